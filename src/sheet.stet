@@ -1,0 +1,174 @@
+// The paper, the staff size and the rest of a part's setup, and where they put the staves.
+// Every distance is in micrometres.
+import ./notation { Mistake, read_thousandths, thousandths_text }
+
+pub type Distance = Int where 0 <= it <= 2_000_000
+
+table Paper | width: Distance | height: Distance {
+  a3        | 297_000         | 420_000
+  a4        | 210_000         | 297_000
+  a5        | 148_000         | 210_000
+  b4        | 250_000         | 353_000
+  letter    | 215_900         | 279_400
+  concert   | 228_600         | 304_800
+}
+
+// The side that the music starts on, or `single` if the player sees one page at a time.
+pub type Opening = right | left | single
+
+// The settings that a part gives. Those that are none follow from the staff size.
+pub type Setup {
+  title: Text = "",
+  player: Text = "",
+  width: Distance = Paper.a4.width,
+  height: Distance = Paper.a4.height,
+  staff: Distance = 7000,
+  margin: Distance = 15_000,
+  clef_room: Distance? = none,
+  min_spacing: Distance? = none,
+  staves: Int? = none,
+  turn_time: Duration = 3s,
+  opening: Opening = :right,
+}
+
+pub type Key = title | player | paper | staff | margin | clef | spacing | staves | turn | opening
+
+pub fn Setup.new() -> Setup { Setup {} }
+
+pub fn Setup.set(edit self, key: Key, value: Str) {
+  match key {
+    :title => @title = value
+    :player => @player = value
+    :paper => {
+      (width, height) = read_paper(value.lower_ascii())
+      @width = width
+      @height = height
+    }
+    :staff => @staff = read_amount(value, "mm", 2000, 50_000)
+    :margin => @margin = read_amount(value, "mm", 0, 1_000_000)
+    :clef => @clef_room = read_amount(value, "mm", 0, 1_000_000)
+    :spacing => @min_spacing = read_amount(value, "mm", 500, 100_000)
+    :turn => @turn_time = Duration.from_ms(read_amount(value, "s", 0, 600_000))
+    :staves => {
+      if value.parse_digits(10) is some(count) and count >= 1 {
+        @staves = count
+      } else {
+        fail Mistake { message: "expected a number of staves, but found '{value}'" }
+      }
+    }
+    :opening => {
+      @opening = Opening.from_name(value)
+        else fail Mistake { message: "expected right, left or single, but found '{value}'" }
+    }
+  }
+}
+
+// Reads `6.5` or `6.5 mm` as thousandths of the unit.
+fn read_amount(value: Str, unit: Str, low: Distance, high: Distance) -> Distance {
+  if read_thousandths(value.trim_suffix(unit).trim()) is some(amount) and low <= amount <= high {
+    return amount
+  }
+
+  range = "{thousandths_text(low)} to {thousandths_text(high)} {unit}"
+  fail Mistake { message: "expected {range}, but found '{value}'" }
+}
+
+fn read_paper(value: Str) -> (Distance, Distance) {
+  if Paper.from_name(value.trim_suffix("landscape").trim()) is some(paper) {
+    if value.ends_with("landscape") { return (paper.height, paper.width) }
+    return (paper.width, paper.height)
+  }
+
+  (width, some(height)) = value.cut('x') else {
+    names = Paper.all.map(paper => paper.name).join(", ")
+    fail Mistake { message: "expected {names} or a size such as 235x310, but found '{value}'" }
+  }
+
+  (read_amount(width, "mm", 1000, 2_000_000), read_amount(height, "mm", 1000, 2_000_000))
+}
+
+// Where a page's staves go. `top` is the first staff's top line.
+pub data Ruling { staves: Int, top: Int, pitch: Int } where staves >= 1
+
+pub data Sheet {
+  title: Text,
+  player: Text,
+  width: Distance,
+  height: Distance,
+  margin: Distance,
+  staff: Distance,
+  clef_room: Distance,  // This is left empty at the start of each line, for the clef and the key.
+  min_spacing: Distance,
+  turn_time: Duration,
+  opening: Opening,
+  first_ruling: Ruling,
+  ruling: Ruling,
+}
+
+pub fn Setup.sheet(self) -> Sheet {
+  space = @staff / 4
+  clef_room = @clef_room else (7 * space)
+  if @width - 2 * @margin <= clef_room {
+    fail Mistake { message: "the margins and the clef leave no room across the paper" }
+  }
+
+  // The running head and the note about the turn each take 3 spaces inside the margins.
+  top = @margin + 3 * space
+  bottom = @height - @margin - 3 * space
+  first_top = if @title.is_empty() { top } else { top + 7 * space }
+  closest_pitch = 10 * space
+  if bottom - first_top < closest_pitch {
+    fail Mistake { message: "the margins leave no room for a staff down the paper" }
+  }
+
+  most = (bottom - top) / closest_pitch
+  staves = @staves else max((bottom - top) / (12 * space), 1)
+  if staves > most {
+    fail Mistake { message: "{staves} staves don't fit on this paper, which has room for {most}" }
+  }
+
+  pitch = (bottom - top) / staves
+  first_staves = max((bottom - first_top) / pitch, 1)
+  above_staff = 5 * space
+  Sheet {
+    title: @title,
+    player: @player,
+    width: @width,
+    height: @height,
+    margin: @margin,
+    staff: @staff,
+    clef_room,
+    min_spacing: @min_spacing else (space * 8 / 5),
+    turn_time: @turn_time,
+    opening: @opening,
+    first_ruling: Ruling {
+      staves: first_staves,
+      top: first_top + above_staff,
+      pitch: (bottom - first_top) / first_staves,
+    },
+    ruling: Ruling { staves, top: top + above_staff, pitch },
+  }
+}
+
+// The distance between two lines of a staff.
+pub fn Sheet.space(self) -> Distance { @staff / 4 }
+
+// The room for bars on each line.
+pub fn Sheet.line_width(self) -> Int { @width - 2 * @margin - @clef_room }
+
+// Pages are indexed from 0.
+pub fn Sheet.ruling_of(self, page: Size) -> Ruling {
+  if page == 0 { @first_ruling } else { @ruling }
+}
+
+// As in a book, left-hand pages have even numbers.
+pub fn Sheet.page_number(self, page: Size) -> Int {
+  page + if @opening is :left { 2 } else { 1 }
+}
+
+// Going from a left-hand page to the one that faces it needs no turn.
+pub fn Sheet.turns_after(self, page: Size) -> Bool {
+  @opening is :single or @page_number(page) % 2 == 1
+}
+
+pub fn millimetres(distance: Int) -> Text { thousandths_text(distance) }
