@@ -1,7 +1,7 @@
 # Notes
 
 ## Open questions
-- **Is an upbeat allowed?** The spec has every bar add up to its meter. So a short first bar is refused unless the part gives it a meter of its own with `upbeat`, and then it has to add up to that.
+- **Is an upbeat allowed?** The spec has every bar add up to its meter. So a short first bar is refused unless the part gives it a meter of its own with `partial`, and then it has to add up to that.
 - **Does a rest just after a turn count?** The spec doesn't say. It counts here, since the player's hands are free, but a rest before the turn is preferred, and a turn that needs the rest overleaf is marked V.S.
 - **How long is long enough?** The spec gives no figure. It's 3 seconds unless the part sets `turn`.
 - **Do several bars of rest each "appear"?** `R*8` is drawn as one multi-bar rest, as in any part, labelled with its first and last bar numbers.

@@ -1,0 +1,51 @@
+const start = "meter 3/4\ntempo 4 = 60\n"
+
+fn refusals(text: Str) -> List<Text> {
+  _ = read_part(text) catch refusal { return refusal.messages }
+  []
+}
+
+fn numbers(music: Str) -> List<Text> { read_part(start + music).bars.map(bar => bar.numbers()) }
+
+test "bars end at a bar line or at the end of a line" {
+  expect numbers("| 2. | 4 4 4 ||\n\n# a comment\nR | R*8 |\t2 r4 # another\r\n")
+    == ["1", "2", "3", "4-11", "12"]
+}
+
+test "an upbeat is bar 0, and shows the meter that follows it" {
+  bars = read_part(start + "partial 1/8\n8 | 2.\npartial 5/8\n2 8").bars
+  expect bars.map(bar => bar.number) == [0, 1, 2]
+  expect bars.map(bar => bar.signature?.beats) == [3, none, none]
+  expect refusals(start + "partial 1/8\n4")
+    == ["line 4: bar 0: it adds up to 1/4, but its meter is 1/8"]
+}
+
+test "a meter or a tempo is marked only where it changes" {
+  bars = read_part(start + "R\n" + start + "R\nmeter 6/8\nR\ntempo 4. = 52.5\nR").bars
+  expect bars.map(bar => bar.signature?.beats) == [3, none, 6, none]
+  expect bars.map(bar => bar.is_tempo_marked) == [true, false, false, true]
+  expect bars[3].tempo.per_minute == 52_500
+}
+
+test "every wrong bar is reported" {
+  expect refusals(start + "4 4 | R*3 | 1\n2. | | 2.") == [
+    "line 3: bar 1: it adds up to 1/2, but its meter is 3/4",
+    "line 3: bar 5: it adds up to 1/1, but its meter is 3/4",
+    "line 4: bar 7: it's empty (write R for a bar's rest)",
+  ]
+}
+
+test "a title keeps its sharps" {
+  expect read_part("title Trio in C# minor # draft\n{start}R").sheet.title == "Trio in C# minor"
+}
+
+test "a part that's incomplete or out of order is refused" {
+  expect refusals(start) == ["the part has no bars"]
+  expect refusals("4") == ["line 1: give a meter first, as in 'meter 3/4'"]
+  expect refusals("meter 1/4\n4") == ["line 2: give a tempo first, as in 'tempo 4 = 96'"]
+  expect refusals("papier a4") == ["line 1: there's no setting called 'papier'"]
+  expect refusals(start + "R\nstaff 6") == ["line 4: 'staff' has to come before the first bar"]
+  expect refusals(start + "R\npartial 1/4") == ["no bar follows the last 'partial'"]
+  expect refusals(start + "partial 1/4\nR*2").size == 1
+  expect refusals(start + "tempo " + each("96", "4 = 0", "3 = 60", "4 = fast") + "\nR").size == 1
+}
