@@ -1,0 +1,112 @@
+// Shares out a line's width. Every note gets the minimum spacing, and what's left over goes to the
+// notes by their weights, which grow with their lengths.
+import ./part { Bar }
+import ./rhythm { Meter, Note }
+import ./sheet { Sheet }
+
+// What some bars ask of a line. They can't be set in less than `least`, and they look best in
+// `least + weight`.
+pub data Demand { least: Int = 0, weight: Int = 0 }
+
+pub fn Demand.plus(self, other: Demand) -> Demand {
+  Demand { least: @least + other.least, weight: @weight + other.weight }
+}
+
+// The extra room that a note gets when it's neither squeezed nor stretched. With the default
+// minimum this gives the traditional 3.5 staff spaces to a quarter, about 5 to a half and 7 to a
+// whole note.
+fn weight(sheet: Sheet, bar: Bar, note: Note) -> Size {
+  quarters = 4.0 * note.length.whole_notes()
+  by_length = 1.2 * F64(sheet.min_spacing) * (quarters * quarters.sqrt()).sqrt()
+  for_count = if bar.count > 1 { F64(sheet.space()) * (6.0 + F64(bar.count).log2()) } else { 0.0 }
+  (by_length + for_count).ceil().to_int(0, 1 << 32) else panic("no note is longer than its bar")
+}
+
+pub fn signature_room(sheet: Sheet, signature: Meter?) -> Size {
+  meter = signature else return 0
+  digits = "{max(meter.beats, meter.unit)}".size
+  sheet.space() * (2 + 3 * digits) / 2
+}
+
+// The room between a bar line and the first note.
+fn lead(sheet: Sheet, bar: Bar) -> Size {
+  sheet.space() * 5 / 4 + signature_room(sheet, bar.signature)
+}
+
+pub fn demand(sheet: Sheet, bar: Bar) -> Demand {
+  Demand {
+    least: lead(sheet, bar) + bar.rhythm.notes.size * sheet.min_spacing,
+    weight: bar.rhythm.notes.sum(note => weight(sheet, bar, note)),
+  }
+}
+
+// A change of meter at the start of a line is announced at the end of the line before.
+pub fn courtesy(bars: [Bar], line_end: Size) -> Meter? { bars.get(line_end)?.signature }
+
+// Positions are measured from the end of the clef's room.
+pub data PlacedBar { bar: Bar, left: Int, ticks: List<Int>, right: Int }
+
+pub data Line { bars: List<PlacedBar>, courtesy: Meter?, end: Int }
+
+// Every note and rest has a tick inside its bar, and at least `minimum` before the next tick or the
+// bar line.
+pub spec fn is_spaced(placed: PlacedBar, minimum: Int) -> Bool {
+  placed.ticks.size == placed.bar.rhythm.notes.size
+    and (every tick in placed.ticks { placed.left <= tick and tick + minimum <= placed.right })
+    and (every i in 1..placed.ticks.size { placed.ticks[i - 1] + minimum <= placed.ticks[i] })
+}
+
+// The bars are spaced, follow one another with no overlap, and end inside the margin.
+pub spec fn is_well_set(line: Line, sheet: Sheet) -> Bool {
+  (every placed in line.bars { is_spaced(placed, sheet.min_spacing) })
+    and (every placed in line.bars { 0 <= placed.left and placed.right <= line.end })
+    and (every i in 1..line.bars.size { line.bars[i - 1].right == line.bars[i].left })
+    and line.end <= sheet.width - 2 * sheet.margin - sheet.clef_room
+}
+
+// Each note gets `spare / weight` times its weight, on top of the minimum.
+data Stretch { spare: Size, weight: Int } where weight >= 1
+
+fn place_bar(sheet: Sheet, bar: Bar, left: Int, stretch: Stretch) -> PlacedBar {
+  claim result.bar == bar and result.left == left and left <= result.right
+  claim is_spaced(result, sheet.min_spacing)
+
+  var ticks = List<Int>(), x = left + lead(sheet, bar)
+  for note in bar.rhythm.notes {
+    ticks.push(x)
+    x += sheet.min_spacing + weight(sheet, bar, note) * stretch.spare / stretch.weight
+  }
+
+  PlacedBar { bar, left, ticks, right: x }
+}
+
+// Sets `bars[from..to]` as one line. They have to fit at the minimum spacing.
+pub fn set_line(sheet: Sheet, bars: [Bar], from: Size, to: Size) -> Line {
+  require from < to <= bars.size
+  claim result.bars.map(placed => placed.bar) == bars[from..to]
+  claim is_well_set(result, sheet)
+
+  next_meter = courtesy(bars, to)
+  courtesy_room = signature_room(sheet, next_meter)
+  var total = Demand { least: courtesy_room }
+  for bar in bars[from..to] { total = total.plus(demand(sheet, bar)) }
+
+  spare = Size.of(sheet.line_width() - total.least) else panic("the bars were chosen to fit")
+
+  // A last line with very little on it is left short.
+  is_ragged = to == bars.size and spare > 3 * total.weight
+  stretch = Stretch { spare: if is_ragged { total.weight } else { spare }, weight: total.weight }
+  var placed_bars = List<PlacedBar>(), x = 0
+  for bar in bars[from..to] {
+    placed = place_bar(sheet, bar, x, stretch)
+    x = placed.right
+    placed_bars.push(placed)
+  }
+
+  end = x + courtesy_room
+  if end > sheet.line_width() {
+    panic("shares that are rounded down can't exceed the spare room")
+  }
+
+  Line { bars: placed_bars, courtesy: next_meter, end }
+}
