@@ -4,6 +4,9 @@ import ./part { Bar }
 import ./rhythm { Meter, Note }
 import ./sheet { Sheet }
 
+// A last line is left short if filling it would stretch the weights more than this many times.
+pub const ragged_above = 3
+
 // What some bars ask of a line. They can't be set in less than `least`, and they look best in
 // `least + weight`.
 pub data Demand { least: Int = 0, weight: Int = 0 }
@@ -93,8 +96,7 @@ pub fn set_line(sheet: Sheet, bars: [Bar], from: Size, to: Size) -> Line {
 
   spare = Size.of(sheet.line_width() - total.least) else panic("the bars were chosen to fit")
 
-  // A last line with very little on it is left short.
-  is_ragged = to == bars.size and spare > 3 * total.weight
+  is_ragged = to == bars.size and spare > ragged_above * total.weight
   stretch = Stretch { spare: if is_ragged { total.weight } else { spare }, weight: total.weight }
   var placed_bars = List<PlacedBar>(), x = 0
   for bar in bars[from..to] {

@@ -1,0 +1,93 @@
+import ./part { read_part }
+
+fn part_of(setup: Str, music: Str) -> Part {
+  read_part("{setup}\nmeter 4/4\ntempo 4 = 60\n{music}")
+}
+
+fn pages_of(part: Part) -> List<List<Size>> { choose(part, turns.silences(part.bars)) }
+
+fn page_ends(part: Part) -> List<Size> { pages_of(part).map(page => page[page.size - 1]) }
+
+const busy = "8*8\n"
+
+test "even bars make even lines" {
+  expect pages_of(part_of("", busy.repeat(12))) == [[4, 8, 12]]
+}
+
+test "a page ends early, or is set tighter, to turn at a rest" {
+  before = each(1, 20, 37, 48, 53)
+  expect page_ends(part_of("", busy.repeat(before) + "R*2\n" + busy.repeat(80)))[0] == before + 1
+}
+
+test "a facing page needs no rest" {
+  expect page_ends(part_of("opening left", busy.repeat(20) + "R\n" + busy.repeat(74)))[0] > 40
+}
+
+test "with no rest long enough, the turn goes to the longest" {
+  music = busy.repeat(30) + "2 r2\n" + busy.repeat(16) + "2. r4\n" + busy.repeat(50)
+  expect page_ends(part_of("", music))[0] == 31
+}
+
+// The cost of some breaks, page by page, or none if they don't fit.
+fn cost_of(part: Part, pages: [List<Size>]) -> Cost? {
+  silences = turns.silences(part.bars)
+  var cost = Cost {}, from = 0
+  for page, line_ends in pages {
+    if line_ends.size > part.sheet.ruling_of(page).staves { return none }
+    for to in line_ends {
+      var demand = Demand {
+        least: spacing.signature_room(part.sheet, part.bars.get(to)?.signature),
+      }
+
+      for bar in part.bars[from..to] { demand = demand.plus(spacing.demand(part.sheet, bar)) }
+      is_last = to == part.bars.size
+      cost = cost.plus(try line_cost(part.sheet.line_width(), demand, to - from, is_last))
+      from = to
+    }
+
+    silence = if from == part.bars.size { none } else { silences[from] }
+    cost = cost.plus(page_cost(part.sheet, page, line_ends.size, silence))
+  }
+
+  cost
+}
+
+// Each digit of `choice` in base 3 says what follows a bar: nothing, a new line or a new page.
+fn numbered_breaks(bar_count: Size, choice: Int) -> List<List<Size>> {
+  var pages = List<List<Size>>(), line_ends = List<Size>()
+  for to in 1..=bar_count {
+    digit = if to == bar_count { 2 } else { choice / Int(3).pow(to - 1) % 3 }
+    if digit > 0 { line_ends.push(to) }
+    if digit == 2 { pages.push(replace(edit line_ends, [])) }
+  }
+
+  pages
+}
+
+table Sample | music: Str {
+  running    | "16*16"
+  walking    | "4*4"
+  held       | "1"
+  short_rest | "8*6 r4"
+  long_rest  | "4 r2."
+  late_entry | "r2 8*4"
+  silent     | "R*3"
+  in_three   | "meter 3/4\n4 4 r4\nmeter 4/4"
+}
+
+test "no other breaks are cheaper" (
+  samples: [Sample; 7],
+  opening: sheet.Opening,
+  staves: u8,
+  has_title: Bool,
+) {
+  title = if has_title { "title Trio" } else { "" }
+  setup = "{title}\npaper 115x110\nstaves {staves % 3 + 1}\nopening {opening.name}"
+  music = part_of(setup, samples.map(sample => sample.music).join("\n"))
+  chosen = cost_of(music, pages_of(music)) else panic("the chosen breaks don't fit")
+  for choice in 0..Int(3).pow(6) {
+    if cost_of(music, numbered_breaks(7, choice)) is some(other) {
+      expect not other.is_below(chosen)
+    }
+  }
+}
