@@ -112,3 +112,5 @@ pub fn set_line(sheet: Sheet, bars: [Bar], from: Size, to: Size) -> Line {
 
   Line { bars: placed_bars, courtesy: next_meter, end }
 }
+
+pub fn Line.last_bar_number(self) -> Int { @bars[@bars.size - 1].bar.last_number() }

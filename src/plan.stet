@@ -1,0 +1,100 @@
+// Casts off a part: sets the lines at the chosen breaks, and judges each page turn.
+import ./breaks
+import ./part { Bar, Part, Refusal }
+import ./sheet { millimetres }
+import ./spacing { Line }
+import ./turns { Silence, Turn }
+
+// `turn` is none on the last page, and on one that faces the next.
+pub data Page { number: Int, lines: List<Line>, turn: Turn? }
+
+spec fn bars_in(lines: [Line]) -> [Bar] {
+  lines.flat_map(line => line.bars.map(placed => placed.bar))
+}
+
+spec fn bars_on(pages: [Page]) -> [Bar] { pages.flat_map(page => bars_in(page.lines)) }
+
+// Whether a page that ends `end` bars into the part is followed by a turn just when it should be,
+// with the time available there, and flagged just when that's too short.
+spec fn is_judged(part: Part, silences: [Silence], page: Size, end: Int, turn: Turn?) -> Bool {
+  is_turned = 0 <= end < part.bars.size and part.sheet.turns_after(page)
+  judged = turn else return not is_turned
+  is_turned
+    and end < silences.size
+    and judged.available == silences[end].total()
+    and (judged.verdict is :hurried) == (judged.available < part.sheet.turn_time)
+}
+
+pub fn cast_off(part: Part) -> List<Page> {
+  // Every bar appears once, in order.
+  claim if succeeds { bars_on(result) == part.bars }
+  claim if succeeds {
+    every page in result {
+      every line in page.lines { spacing.is_well_set(line, part.sheet) }
+    }
+  }
+
+  claim if succeeds {
+    every index, page in result {
+      is_judged(
+        part,
+        turns.silences(part.bars),
+        index,
+        bars_on(result[..index + 1]).size,
+        page.turn,
+      )
+    }
+  }
+
+  refuse_wide_bars(part)
+  silences = turns.silences(part.bars)
+  var pages = List<Page>(), from: Size = 0
+  for index, line_ends in breaks.choose(part, silences) {
+    invariant pages.size == index and from <= part.bars.size and bars_on(pages) == part.bars[..from]
+    invariant every done, page in pages {
+      is_judged(part, silences, done, bars_on(pages[..done + 1]).size, page.turn)
+    }
+
+    lines = set_lines(part, edit from, line_ends)
+    is_turned = from < part.bars.size and part.sheet.turns_after(index)
+    turn = if is_turned { turns.judge(silences[from], part.sheet.turn_time) } else { none }
+    pages.push(Page { number: part.sheet.page_number(index), lines, turn })
+  }
+
+  if from != part.bars.size { panic("the last line ends with the last bar") }
+  pages
+}
+
+// Sets one page's lines, and moves `from` past their bars.
+fn set_lines(part: Part, edit from: Size, line_ends: [Size]) -> List<Line> {
+  require from <= part.bars.size
+  claim old from <= from <= part.bars.size and bars_in(result) == part.bars[old from..from]
+  claim every line in result { spacing.is_well_set(line, part.sheet) }
+
+  var lines = List<Line>()
+  for to in line_ends {
+    invariant old from <= from <= part.bars.size and bars_in(lines) == part.bars[old from..from]
+
+    lines.push(spacing.set_line(part.sheet, part.bars, from, to))
+    from = to
+  }
+
+  lines
+}
+
+fn refuse_wide_bars(part: Part) {
+  var messages = List<Text>()
+  width = part.sheet.line_width()
+  for index, bar in part.bars {
+    courtesy_room = spacing.signature_room(part.sheet, spacing.courtesy(part.bars, index + 1))
+    least = spacing.demand(part.sheet, bar).least + courtesy_room
+    if least > width {
+      needs = "needs {millimetres(least)} mm at the minimum spacing"
+      messages.push("bar {bar.numbers()}: it {needs}, but a line has {millimetres(width)} mm")
+    }
+  }
+
+  if not messages.is_empty() { fail Refusal { messages } }
+}
+
+pub fn Page.last_bar_number(self) -> Int { @lines[@lines.size - 1].last_bar_number() }
