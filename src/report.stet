@@ -1,0 +1,46 @@
+// The plan in words: which bars go on each line, and how each turn works out.
+import ./part { number_range }
+import ./plan { Page }
+import ./sheet { Sheet }
+import ./spacing { Line }
+import ./turns { Turn, seconds }
+
+pub fn turn_note(turn: Turn, sheet: Sheet) -> Text {
+  rest = seconds(turn.available)
+  match turn.verdict {
+    :in_time => "Turn: {rest} of rest"
+    :at_once => "V.S. Turn at once: {rest} of rest, counting the next page"
+    :hurried => "HURRIED TURN: {rest} available, {seconds(sheet.turn_time)} needed"
+  }
+}
+
+// Returns a line for each turn that's hurried.
+pub fn warnings(sheet: Sheet, pages: [Page]) -> List<Text> {
+  pages.filter_map(page => {
+    turn = try page.turn
+    if turn.verdict is not :hurried { return none }
+    "page {page.number}, after bar {page.last_bar_number()}: {turn_note(turn, sheet)}"
+  })
+}
+
+fn bar_numbers(lines: [Line]) -> Text {
+  first = lines[0].bars[0].bar.number
+  last = lines[lines.size - 1].last_bar_number()
+  "{if first == last { "bar" } else { "bars" }} {number_range(first, last)}"
+}
+
+pub fn describe(sheet: Sheet, pages: [Page]) -> Text {
+  var text = ""
+  for page in pages {
+    text.add("Page {page.number}: {bar_numbers(page.lines)}\n")
+    for index, line in page.lines {
+      text.add("  line {"{index + 1}".pad_start(2)}: {bar_numbers([line])}\n")
+    }
+
+    if page.turn is some(turn) { text.add("  {turn_note(turn, sheet)}\n") }
+  }
+
+  page_count = pages.size.with_noun("page", "pages")
+  turn_count = pages.count(page => page.turn is not none).with_noun("turn", "turns")
+  text + "{page_count}, {turn_count}, {warnings(sheet, pages).size} hurried\n"
+}
