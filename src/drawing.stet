@@ -1,0 +1,217 @@
+// Draws a page as SVG, at full size. Staves, bar lines and numbers are black. Guides that won't be
+// on the finished page are in pale blue, like an engraver's pencil.
+import markup
+import ./notation
+import ./part { Tempo }
+import ./plan { Page }
+import ./report
+import ./rhythm { Meter }
+import ./sheet { Sheet, millimetres }
+import ./spacing { Line, PlacedBar }
+
+table Ink | color: Str {
+  black   | "#000"
+  guide   | "#9cc7e8"
+  figure  | "#4f8fc0"
+  alarm   | "#c8102e"
+}
+
+type Anchor = start | middle | end
+
+// Sizes are in hundredths of a staff space.
+data Lettering { size: Int, anchor: Anchor = :start, ink: Ink = :black, is_bold: Bool = false }
+
+type Canvas { space: Int, shapes: List<Html> = [] }
+
+// The picture's unit is the millimetre.
+fn mm(distance: Int) -> Text { millimetres(distance) }
+
+// Converts hundredths of a staff space to micrometres.
+fn Canvas.scaled(self, hundredths: Int) -> Int { @space * hundredths / 100 }
+
+fn Canvas.line(
+  edit self,
+  kind: Str,
+  from: (Int, Int),
+  to: (Int, Int),
+  weight: Int,
+  ink: Ink = :black,
+) {
+  width = mm(@scaled(weight))
+  @shapes.push("""
+    <line class="{kind}" x1="{mm(from.0)}" y1="{mm(from.1)}" x2="{mm(to.0)}" y2="{mm(to.1)}" stroke="{ink.color}" stroke-width="{width}"/>
+
+    """)
+}
+
+fn Canvas.text(edit self, kind: Str, at: (Int, Int), words: Str, style: Lettering) {
+  size = mm(@scaled(style.size))
+  weight = if style.is_bold { "bold" } else { "normal" }
+  @shapes.push("""
+    <text class="{kind}" x="{mm(at.0)}" y="{mm(at.1)}" font-size="{size}" font-weight="{weight}" text-anchor="{style.anchor.name}" fill="{style.ink.color}">{words}</text>
+
+    """)
+}
+
+fn Canvas.note_head(edit self, at: (Int, Int), is_filled: Bool) {
+  fill = if is_filled { "#000" } else { "none" }
+  @shapes.push("""
+    <ellipse cx="{mm(at.0)}" cy="{mm(at.1)}" rx="{mm(@scaled(42))}" ry="{mm(@scaled(30))}" fill="{fill}" stroke="#000" stroke-width="{mm(@scaled(10))}"/>
+
+    """)
+}
+
+// The beat is drawn and not typed, since few fonts have notes.
+fn Canvas.tempo(edit self, left: Int, baseline: Int, tempo: Tempo) {
+  value = tempo.beat.value
+  head = (left + @scaled(45), baseline - @scaled(30))
+  stem = head.0 + @scaled(42)
+  @note_head(head, is_filled: value.denominator >= 4)
+  if value.denominator >= 2 {
+    @line("stem", (stem, head.1), (stem, head.1 - @scaled(210)), 10)
+  }
+
+  if value is :breve {
+    for x in [head.0 - @scaled(55), head.0 + @scaled(55)] {
+      @line("stem", (x, head.1 - @scaled(45)), (x, head.1 + @scaled(45)), 10)
+    }
+  }
+
+  for flag in 0..value.flags {
+    y = head.1 - @scaled(205 - 33 * flag)
+    @line("flag", (stem, y), (stem + @scaled(55), y + @scaled(55)), 16)
+  }
+
+  words = "{".".repeat(tempo.beat.dots)} = {notation.thousandths_text(tempo.per_minute)}"
+  x = stem + @scaled(if tempo.beat.dots > 0 { 20 } else { 80 })
+  @text("tempo", (x, baseline), words, Lettering { size: 180, is_bold: true })
+}
+
+fn Canvas.signature(edit self, sheet: Sheet, left: Int, top: Int, meter: Meter) {
+  x = left + spacing.signature_room(sheet, meter) / 2 + @scaled(20)
+  style = Lettering { size: 280, anchor: :middle, is_bold: true }
+  @text("meter", (x, top + @scaled(196)), "{meter.beats}", style)
+  @text("meter", (x, top + @scaled(396)), "{meter.unit}", style)
+}
+
+fn Canvas.multi_bar_rest(edit self, from: Int, to: Int, top: Int, count: Int) {
+  middle = top + 2 * @space
+  @line("multi-rest", (from, middle), (to, middle), 70)
+  for x in [from, to] {
+    @line("multi-rest", (x, middle - @space), (x, middle + @space), 16)
+  }
+
+  style = Lettering { size: 220, anchor: :middle, is_bold: true }
+  @text("count", ((from + to) / 2, top + @scaled(140)), "{count}", style)
+}
+
+// A note's tick crosses the staff, and a rest's is a stub in the middle of it.
+fn Canvas.ticks(edit self, origin: Int, top: Int, placed: PlacedBar) {
+  for index, tick in placed.ticks {
+    x = origin + tick
+    if placed.bar.rhythm.notes[index].is_rest {
+      @line("rest", (x, top + @scaled(150)), (x, top + @scaled(250)), 55, :guide)
+    } else {
+      @line("note", (x, top - @scaled(40)), (x, top + @scaled(440)), 14, :guide)
+    }
+  }
+}
+
+fn Canvas.bar(edit self, sheet: Sheet, origin: Int, top: Int, placed: PlacedBar) {
+  bar = placed.bar
+  left = origin + placed.left
+  right = origin + placed.right
+  bottom = top + sheet.staff
+  @text("number", (left + @scaled(10), top - @scaled(80)), bar.numbers(), Lettering { size: 130 })
+  if bar.is_tempo_marked { @tempo(left, top - @scaled(250), bar.tempo) }
+  if bar.signature is some(meter) { @signature(sheet, left, top, meter) }
+  if bar.count > 1 {
+    @multi_bar_rest(origin + placed.ticks[0], right - @scaled(125), top, bar.count)
+  } else {
+    @ticks(origin, top, placed)
+  }
+
+  @line("bar", (right, top), (right, bottom), 16)
+  width = (F64(right - left) / 1000.0).to_fixed(1)
+  style = Lettering { size: 105, anchor: :middle, ink: :figure }
+  @text("width", ((left + right) / 2, bottom + @scaled(150)), width, style)
+}
+
+fn Canvas.staff(edit self, sheet: Sheet, top: Int, line: Line) {
+  origin = sheet.margin + sheet.clef_room
+  for placed in line.bars { @bar(sheet, origin, top, placed) }
+  if line.courtesy is some(meter) {
+    @signature(sheet, origin + line.bars[line.bars.size - 1].right, top, meter)
+  }
+
+  // This shows where the clef's room ends and the first bar is measured from.
+  @line("clef", (origin, top), (origin, top + sheet.staff), 8, :figure)
+  for index in 0..5 {
+    y = top + sheet.staff * index / 4
+    @line("staff", (sheet.margin, y), (origin + line.end, y), 10)
+  }
+}
+
+fn Canvas.final_bar_line(edit self, right: Int, top: Int, bottom: Int) {
+  for (inset, weight) in [(20, 50), (85, 16)] {
+    x = right - @scaled(inset)
+    @line("final", (x, top), (x, bottom), weight)
+  }
+}
+
+fn Canvas.heading(edit self, sheet: Sheet, index: Size, number: Int) {
+  baseline = sheet.margin + @scaled(200)
+  centre = sheet.width / 2
+
+  // The page number is at the outer edge.
+  outer = (sheet.width - sheet.margin, Anchor.end)
+  inner = (sheet.margin, Anchor.start)
+  (number_at, player_at) = if number % 2 == 0 { (inner, outer) } else { (outer, inner) }
+  @text("page", (number_at.0, baseline), "{number}", Lettering { size: 200, anchor: number_at.1 })
+  @text("player", (player_at.0, baseline), sheet.player, Lettering {
+    size: 200,
+    anchor: player_at.1,
+  })
+
+  if index == 0 and not sheet.title.is_empty() {
+    // A long title is made smaller to fit. A letter is about 0.6 of its size wide.
+    line_width = sheet.width - 2 * sheet.margin
+    size = min(400, line_width * 1000 / (6 * sheet.title.char_count() * @space))
+    style = Lettering { size, anchor: :middle, is_bold: true }
+    @text("title", (centre, sheet.margin + @scaled(750)), sheet.title, style)
+  }
+}
+
+// Draws `pages[index]`.
+pub fn draw(sheet: Sheet, pages: [Page], index: Size) -> Text {
+  page = pages[index]
+  ruling = sheet.ruling_of(index)
+  var canvas = Canvas { space: sheet.space() }
+  canvas.heading(sheet, index, page.number)
+  for row, line in page.lines { canvas.staff(sheet, ruling.top + row * ruling.pitch, line) }
+
+  last_top = ruling.top + (page.lines.size - 1) * ruling.pitch
+  last_bottom = last_top + sheet.staff
+  if index == pages.size - 1 {
+    right = sheet.margin + sheet.clef_room + page.lines[page.lines.size - 1].end
+    canvas.final_bar_line(right, last_top, last_bottom)
+  }
+
+  if page.turn is some(turn) {
+    is_hurried = turn.verdict is :hurried
+    ink: Ink = if is_hurried { :alarm } else { :black }
+    style = Lettering { size: 180, anchor: :end, ink, is_bold: is_hurried }
+    at = (sheet.width - sheet.margin, last_bottom + canvas.scaled(390))
+    canvas.text("turn", at, report.turn_note(turn, sheet), style)
+  }
+
+  width = mm(sheet.width)
+  height = mm(sheet.height)
+  svg: Html = """
+    <svg xmlns="http://www.w3.org/2000/svg" class="castoff-page" width="{width}mm" height="{height}mm" viewBox="0 0 {width} {height}" font-family="'Times New Roman', 'Liberation Serif', serif" text-rendering="geometricPrecision">
+    <rect width="100%" height="100%" fill="#fff"/>
+    {canvas.shapes}</svg>
+
+    """
+  svg.xml()
+}

@@ -1,0 +1,52 @@
+import ./part { read_part }
+
+fn drawn(text: Str) -> List<Text> {
+  music = read_part("meter 4/4\ntempo 4 = 60\n{text}")
+  pages = plan.cast_off(music)
+  List.filled_by(pages.size, index => draw(music.sheet, pages, index))
+}
+
+fn shapes(svg: Str, kind: Str) -> List<Text> {
+  svg.lines().filter(line => line.contains("class=\"{kind}\"")).map(line => "{line}")
+}
+
+fn words(svg: Str, kind: Str) -> List<Text> {
+  shapes(svg, kind).map(shape => "{(shape.cut('>').1 else "").cut('<').0}")
+}
+
+fn position(shape: Str, name: Str) -> Int {
+  value = shape.cut_text(" {name}=\"").1 else panic("no {name} in {shape}")
+  notation.read_thousandths(value.cut('"').0) else panic("{name} isn't a position")
+}
+
+test "a page is the size of its paper, and a staff the size asked for" {
+  svg = drawn("paper letter\nstaff 6.5\n1")[0]
+  expect svg.contains(`width="215.9mm" height="279.4mm" viewBox="0 0 215.9 279.4"`)
+  lines = shapes(svg, "staff").map(line => position(line, "y1"))
+  expect lines.map(y => y - lines[0]) == [0, 1625, 3250, 4875, 6500]
+}
+
+test "every bar has its number, width and bar line, and every note its tick" {
+  svg = drawn("4 4 r2 | R*7 | 3:2(2 2 2) | R")[0]
+  expect words(svg, "number") == ["1", "2-8", "9", "10"] and words(svg, "count") == ["7"]
+  expect shapes(svg, "note").size == 5 and shapes(svg, "rest").size == 2
+  expect shapes(svg, "bar").size == 4 and shapes(svg, "width").size == 4
+  expect words(svg, "meter") == ["4", "4"] and words(svg, "tempo") == [" = 60"]
+}
+
+test "ticks and bar lines are drawn where they were set" {
+  svg = drawn("4*4")[0]
+  expect shapes(svg, "note").map(tick => position(tick, "x1")) == [33_812, 39_972, 46_132, 52_292]
+  expect position(shapes(svg, "bar")[0], "x1") == 58_452 and words(svg, "width") == ["31.2"]
+}
+
+test "a hurried turn is flagged in red on its page" {
+  pages = drawn("paper 110x80\nstaves 1\n16*14 r8 | 16*16")
+  expect words(pages[0], "turn") == ["HURRIED TURN: 0.5 s available, 3 s needed"]
+  expect shapes(pages[0], "turn")[0].contains(Ink.alarm.color)
+  expect shapes(pages[0], "final").is_empty() and shapes(pages[1], "turn").is_empty()
+}
+
+test "a title can't break the picture" {
+  expect words(drawn("title <b> & \u{1}\n1")[0], "title") == ["&lt;b&gt; &amp; \u{fffd}"]
+}
