@@ -1,10 +1,11 @@
-// castoff PART
+// castoff PART [--out FOLDER]
 //
 // Exits with 1 for a mistake in the part, 2 for a wrong command line or a part that can't be read,
 // and 3 if output was lost. A hurried turn is a warning, and doesn't change the exit code.
 import cli
 import io
 import system
+import ./folder
 import ./part { Refusal }
 import ./plan
 import ./report
@@ -12,9 +13,10 @@ import ./report
 // Plans the lines and pages of a player's part, so that page turns fall on rests.
 data Options {
   part: cli.FileOrDash,  // the part's setup and rhythms, or - for standard input
+  out: cli.File?,        // save the pages in this folder, as page-001.svg and so on
 }
 
-Options is cli.Cli { part as "PART" }
+Options is cli.Cli { part as "PART", out as "-o --out FOLDER" }
 
 type Failure = read_failed(Text) | write_failed(Text)
 
@@ -26,6 +28,15 @@ fn read_input(path: Path?) -> Text {
 fn run(options: Options) {
   music = part.read_part(read_input(options.part.path()))
   pages = plan.cast_off(music)
+  if options.out is some(out) {
+    folder.save_pages(out.path(), music.sheet, pages) catch e {
+      fail Failure.write_failed(match e {
+        folder.InTheWay(file) => "{file.name} isn't one of castoff's pages, so nothing was saved"
+        io.Error(reason) => "the pages weren't all saved: {reason}"
+      })
+    }
+  }
+
   io.write_stdout(report.describe(music.sheet, pages)) catch e {
     fail Failure.write_failed("the plan wasn't all printed: {e}")
   }

@@ -1,6 +1,9 @@
 // These tests run the real main on a simulated machine.
 import tasks
-import server/scenarios { CommandResult, run_command, start_command }
+import server/scenarios {
+  CommandResult, check_concurrent, read_file, run_command, start_command, write_file,
+}
+import ./drawing
 
 // One bar fills each page, and each page is turned.
 const study = """
@@ -38,8 +41,10 @@ const study_warnings = """
 
   """
 
+const short = "opening left\nmeter 2/4\ntempo 4 = 60\n4 4"
+
 fn with_tool(scene: fn()) {
-  scenarios.run(main, autostart: false, files: [("study", study)], scene)
+  scenarios.run(main, autostart: false, files: [("study", study), ("short", short)], scene)
 }
 
 test "the plan is printed, and hurried turns are also warnings" with scenarios {
@@ -73,6 +78,48 @@ test "a plan that can't be printed is a failure" with scenarios {
   })
 }
 
+fn saved_pages() -> List<Int> {
+  [1, 2, 3, 4, 5, 6].filter(number => read_file("out/page-00{number}.svg") is not none)
+}
+
+test "each page is saved, and none is left over from an earlier plan" with scenarios {
+  with_tool(() => {
+    expect run_command("study -o out")
+      == CommandResult { stdout: study_plan, stderr: study_warnings }
+    expect saved_pages() == [1, 2, 3, 4, 5]
+    expect read_file("out/page-004.svg")?.contains("HURRIED TURN: 0.313 s available") == true
+    expect run_command("short -o out").exit_code == 0
+    expect saved_pages() == [2]
+  })
+}
+
+test "other files are never replaced or removed" with scenarios {
+  with_tool(() => {
+    _ = run_command("short -o out")
+    write_file("out/page-005.svg", "her own")
+    expect run_command("study -o out") == CommandResult {
+      exit_code: 3,
+      stderr: "castoff: page-005.svg isn't one of castoff's pages, so nothing was saved\n",
+    }
+
+    expect run_command("short -o out").exit_code == 0
+    expect saved_pages() == [2, 5] and read_file("out/page-005.svg") == "her own"
+  })
+}
+
+test "a part that's refused leaves the pages as they were" with scenarios {
+  with_tool(() => {
+    _ = run_command("short -o out")
+    expect run_command("- -o out", input: "{short} 4").exit_code == 1
+    expect saved_pages() == [2]
+    expect run_command("short -o study").exit_code == 3
+  })
+}
+
+test "two runs at once leave one plan's pages" with scenarios {
+  with_tool(() => check_concurrent("study -o out", "short -o out"))
+}
+
 const every_feature = """
   title T # comment
   paper 120x99.5
@@ -96,6 +143,6 @@ test "a damaged part is cast off or refused" (position: u16, new_byte: u8?) {
   _ = tasks.isolated(limits: tasks.Limits { cpu: :total(5s), memory: 1 << 28 }, () => {
     music = part.read_part(input.utf8_lossy()) catch _ { return 0 }
     pages = plan.cast_off(music) catch _ { return 0 }
-    report.describe(music.sheet, pages).size
+    report.describe(music.sheet, pages).size + drawing.draw(music.sheet, pages, 0).size
   })
 }
