@@ -11,6 +11,7 @@ import ./spacing { Line, PlacedBar }
 
 table Ink | color: Str {
   black   | "#000"
+  wash    | "#eaf3fa"
   guide   | "#9cc7e8"
   figure  | "#4f8fc0"
   alarm   | "#c8102e"
@@ -102,7 +103,7 @@ fn Canvas.multi_bar_rest(edit self, from: Int, to: Int, top: Int, count: Int) {
   }
 
   style = Lettering { size: 220, anchor: :middle, is_bold: true }
-  @text("count", ((from + to) / 2, top + @scaled(140)), "{count}", style)
+  @text("count", ((from + to) / 2, top - @scaled(50)), "{count}", style)
 }
 
 // A note's tick crosses the staff, and a rest's is a stub in the middle of it.
@@ -112,7 +113,7 @@ fn Canvas.ticks(edit self, origin: Int, top: Int, placed: PlacedBar) {
     if placed.bar.rhythm.notes[index].is_rest {
       @line("rest", (x, top + @scaled(150)), (x, top + @scaled(250)), 55, :guide)
     } else {
-      @line("note", (x, top - @scaled(40)), (x, top + @scaled(440)), 14, :guide)
+      @line("note", (x, top - @scaled(40)), (x, top + @scaled(440)), 18, :guide)
     }
   }
 }
@@ -122,30 +123,34 @@ fn Canvas.bar(edit self, sheet: Sheet, origin: Int, top: Int, placed: PlacedBar)
   left = origin + placed.left
   right = origin + placed.right
   bottom = top + sheet.staff
-  @text("number", (left + @scaled(10), top - @scaled(80)), bar.numbers(), Lettering { size: 130 })
+  centre = (left + right) / 2
+  var below = bottom + @scaled(150)
   if bar.is_tempo_marked { @tempo(left, top - @scaled(250), bar.tempo) }
   if bar.signature is some(meter) { @signature(sheet, left, top, meter) }
   if bar.count > 1 {
     @multi_bar_rest(origin + placed.ticks[0], right - @scaled(125), top, bar.count)
+    @text("number", (centre, below), bar.numbers(), Lettering { size: 130, anchor: :middle })
+    below += @scaled(110)
   } else {
+    @text("number", (left + @scaled(10), top - @scaled(80)), bar.numbers(), Lettering { size: 130 })
     @ticks(origin, top, placed)
   }
 
   @line("bar", (right, top), (right, bottom), 16)
   width = (F64(right - left) / 1000.0).to_fixed(1)
   style = Lettering { size: 105, anchor: :middle, ink: :figure }
-  @text("width", ((left + right) / 2, bottom + @scaled(150)), width, style)
+  @text("width", (centre, below), width, style)
 }
 
 fn Canvas.staff(edit self, sheet: Sheet, top: Int, line: Line) {
   origin = sheet.margin + sheet.clef_room
+  middle = top + sheet.staff / 2
+  @line("clef", (sheet.margin, middle), (origin, middle), 400, :wash)
   for placed in line.bars { @bar(sheet, origin, top, placed) }
   if line.courtesy is some(meter) {
     @signature(sheet, origin + line.bars[line.bars.size - 1].right, top, meter)
   }
 
-  // This shows where the clef's room ends and the first bar is measured from.
-  @line("clef", (origin, top), (origin, top + sheet.staff), 8, :figure)
   for index in 0..5 {
     y = top + sheet.staff * index / 4
     @line("staff", (sheet.margin, y), (origin + line.end, y), 10)
@@ -201,7 +206,7 @@ pub fn draw(sheet: Sheet, pages: [Page], index: Size) -> Text {
     is_hurried = turn.verdict is :hurried
     ink: Ink = if is_hurried { :alarm } else { :black }
     style = Lettering { size: 180, anchor: :end, ink, is_bold: is_hurried }
-    at = (sheet.width - sheet.margin, last_bottom + canvas.scaled(390))
+    at = (sheet.width - sheet.margin, last_bottom + canvas.scaled(420))
     canvas.text("turn", at, report.turn_note(turn, sheet), style)
   }
 
