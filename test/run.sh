@@ -31,3 +31,8 @@ expect_text err 'no such file or folder'
 
 expect_exit 0 "$PROGRAM" --help
 expect_text out usage
+
+expect_exit 0 "$PROGRAM" "$(dirname "$0")/../examples/viola.txt" --out viola
+expect_text out 'Page 1: bars 0-60'
+expect_text out '3 pages, 1 turn, 0 hurried'
+expect_text viola/page-001.svg 'Turn: 3.333 s of rest'

@@ -1,0 +1,63 @@
+#!/usr/bin/env python3
+# Casts off 20,000 bars with the built program, and checks the rules on the saved pictures alone.
+import os
+import random
+import subprocess
+from decimal import Decimal
+from pathlib import Path
+from xml.etree import ElementTree
+
+# Each bar's text, its notes and rests, and the seconds of rest at its start and its end.
+SAMPLES = [
+    ("16*16", 16, 0, 0),
+    ("8*8", 8, 0, 0),
+    ("1", 1, 0, 0),
+    ("3:2(8 8 8) 2.", 4, 0, 0),
+    ("64*16 4 4 r4", 19, 0, 0.5),
+    ("r2 4 4", 3, 1, 0),
+    ("4 r2.", 2, 0, 1.5),
+]
+WEIGHTS = [40, 40, 20, 20, 10, 6, 6]
+MINIMUM, RIGHT_MARGIN, NEEDED = Decimal("2.5"), 195, 2
+
+random.seed(1)
+bars = random.choices(SAMPLES, WEIGHTS, k=20_000)
+setup = f"spacing {MINIMUM}\nturn {NEEDED}\nmeter 4/4\ntempo 4 = 120\n"
+Path("part").write_text(setup + "\n".join(bar[0] for bar in bars))
+run = subprocess.run(
+    [os.environ["PROGRAM"], "part", "--out", "pages"], capture_output=True, text=True, check=True
+)
+
+pages = sorted(Path("pages").glob("page-*.svg"))
+done = hurried = in_time = 0
+for number, page in enumerate(pages, 1):
+    ticks, turn = [], None
+    for shape in ElementTree.parse(page).getroot():
+        kind = shape.get("class")
+        if kind == "number":
+            assert shape.text == str(done + 1), f"{page}: bar {shape.text} follows {done}"
+        elif kind in ("note", "rest"):
+            ticks.append(Decimal(shape.get("x1")))
+        elif kind == "bar":
+            edges = ticks + [Decimal(shape.get("x1"))]
+            assert len(ticks) == bars[done][1], f"bar {done + 1} has the wrong ticks"
+            assert all(b - a >= MINIMUM for a, b in zip(edges, edges[1:])), f"bar {done + 1}"
+            assert edges[-1] <= RIGHT_MARGIN, f"bar {done + 1} is in the margin"
+            ticks, done = [], done + 1
+        elif kind == "turn":
+            turn = shape.text
+
+    if number % 2 == 0 or number == len(pages):
+        assert turn is None, f"{page} isn't turned"
+        continue
+
+    free = bars[done - 1][3] + bars[done][2]
+    if free < NEEDED:
+        assert turn == f"HURRIED TURN: {free:g} s available, {NEEDED} s needed", f"{page}: {turn}"
+        hurried += 1
+    else:
+        assert f" {free:g} s of rest" in turn, f"{page}: {turn}"
+        in_time += 1
+
+assert done == len(bars) and hurried > 0 and in_time > 0
+assert len(run.stderr.splitlines()) == hurried
