@@ -5,6 +5,7 @@
 - **Does a rest just after a turn count?** The spec doesn't say. It counts here, since the player's hands are free, but a rest before the turn is preferred, and a turn that needs the rest overleaf is marked V.S.
 - **How long is long enough?** The spec gives no figure. It's 3 seconds unless the part sets `turn`.
 - **Do several bars of rest each "appear"?** `R*8` is drawn as one multi-bar rest, as in any part, labelled with its first and last bar numbers.
+- **What about repeats, fermatas and ties?** The spec has none, so they can't be written. A turn back for a repeat isn't planned for, and a tied note is entered as two notes.
 
 ## Rules that must always hold
 1. Every bar appears once, in order.
@@ -12,4 +13,16 @@
 3. No two notes are closer than the minimum spacing, and no line runs into the margin.
 4. On a line, a longer note never gets less room than a shorter one.
 5. Every page turn without a long enough rest is flagged with the seconds available.
-6. The player is never hurried at a turn if other breaks would have left enough time at all of them.
+6. The player is never hurried at a turn if other breaks, no tighter than is allowed below, would have left enough time at all of them.
+
+## Other rules
+- Time to turn comes before looks, so a page may be left nearly empty to reach a rest. If some turn has to be hurried, the plan has the least missing time in all, counted in half seconds.
+- A note's room is the minimum plus a share that grows with its length to the power of 3/4. Bars that share a line keep at least half of their natural share. A bar alone on a line may go down to the minimum.
+- A bar is never split, and nor is a multi-bar rest. One that can't fit on a line at the minimum spacing is refused, with the width that it needs.
+- Lines are justified, but a last line with little on it keeps its natural spacing.
+- A change of meter at the start of a line is also shown at the end of the line before, and takes room there.
+- Rests are timed to the nearest millisecond, each bar at its own tempo. A rest that's exactly long enough isn't flagged.
+- With `opening left`, the first page is page 2.
+- Every bar that doesn't add up is reported in one run. Reading stops at a wrong setting. A part that's refused saves nothing.
+- Saving first removes the pages that an earlier run left in the folder. A file that castoff didn't write is never replaced or removed, and if it has a name that's needed, nothing is saved.
+- Numbers have generous ranges, which a refusal states: paper up to 2 m, staves of 2 to 50 mm, spacing of 0.5 to 100 mm, meters up to 999/128, counts and tempos up to 9999, and turns up to 600 s. A note has up to four dots.
