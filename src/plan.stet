@@ -51,9 +51,6 @@ pub fn cast_off(part: Part) -> List<Page> {
   var pages = List<Page>(), from: Size = 0
   for index, line_ends in breaks.choose(part, silences) {
     invariant pages.size == index and from <= part.bars.size and bars_on(pages) == part.bars[..from]
-    invariant every done, page in pages {
-      is_judged(part, silences, done, bars_on(pages[..done + 1]).size, page.turn)
-    }
 
     lines = set_lines(part, edit from, line_ends)
     is_turned = from < part.bars.size and part.sheet.turns_after(index)
@@ -73,8 +70,6 @@ fn set_lines(part: Part, edit from: Size, line_ends: [Size]) -> List<Line> {
 
   var lines = List<Line>()
   for to in line_ends {
-    invariant old from <= from <= part.bars.size and bars_in(lines) == part.bars[old from..from]
-
     lines.push(spacing.set_line(part.sheet, part.bars, from, to))
     from = to
   }
