@@ -17,7 +17,7 @@ spec fn bars_on(pages: [Page]) -> [Bar] { pages.flat_map(page => bars_in(page.li
 // Whether a page that ends `end` bars into the part is followed by a turn just when it should be,
 // with the time available there, and flagged just when that's too short.
 spec fn is_judged(part: Part, silences: [Silence], page: Size, end: Int, turn: Turn?) -> Bool {
-  is_turned = 0 <= end < part.bars.size and part.sheet.turns_after(page)
+  is_turned = 0 <= end < part.bars.size and sheet.needs_turn(part.sheet.opening, page)
   judged = turn else return not is_turned
   is_turned
     and end < silences.size
@@ -32,6 +32,15 @@ pub fn cast_off(part: Part) -> List<Page> {
     every page in result {
       every line in page.lines { spacing.is_well_set(line, part.sheet) }
     }
+  }
+
+  claim if succeeds {
+    every index, page in result { page.number == result[0].number + index }
+  }
+
+  // As in a book, a right-hand page has an odd number.
+  claim if succeeds and result.first() is some(page) {
+    page.number == if part.sheet.opening is :left { 2 } else { 1 }
   }
 
   claim if succeeds {

@@ -166,8 +166,19 @@ pub fn Sheet.page_number(self, page: Size) -> Int {
   page + if @opening is :left { 2 } else { 1 }
 }
 
-// Going from a left-hand page to the one that faces it needs no turn.
+// Whether the player has to turn to get from this page to the next. Sides alternate from the one
+// that the music opens on, and she can already see the page that follows a left-hand one.
+pub spec fn needs_turn(opening: Opening, page: Int) -> Bool {
+  match opening {
+    :right => page % 2 == 0
+    :left => page % 2 == 1
+    :single => true
+  }
+}
+
 pub fn Sheet.turns_after(self, page: Size) -> Bool {
+  claim result == needs_turn(@opening, page)
+
   @opening is :single or @page_number(page) % 2 == 1
 }
 
