@@ -190,12 +190,11 @@ fn Canvas.heading(edit self, sheet: Sheet, index: Size, number: Int) {
 // Draws `pages[index]`.
 pub fn draw(sheet: Sheet, pages: [Page], index: Size) -> Text {
   page = pages[index]
-  ruling = sheet.ruling_of(index)
   var canvas = Canvas { space: sheet.space() }
   canvas.heading(sheet, index, page.number)
-  for row, line in page.lines { canvas.staff(sheet, ruling.top + row * ruling.pitch, line) }
+  for row, line in page.lines { canvas.staff(sheet, sheet.staff_top(index, row), line) }
 
-  last_top = ruling.top + (page.lines.size - 1) * ruling.pitch
+  last_top = sheet.staff_top(index, page.lines.size - 1)
   last_bottom = last_top + sheet.staff
   if index == pages.size - 1 {
     right = sheet.margin + sheet.clef_room + page.lines[page.lines.size - 1].end

@@ -40,6 +40,12 @@ test "ticks and bar lines are drawn where they were set" {
   expect position(shapes(svg, "bar")[0], "x1") == 58_452 and words(svg, "width") == ["31.2"]
 }
 
+test "each line is drawn on a staff of its own, below the title on the first page" {
+  pages = drawn("title Trio\npaper 110x110\nopening left\n" + "16*16\n".repeat(5))
+  tops = pages.map(svg => shapes(svg, "bar").map(line => position(line, "y1")))
+  expect tops == [[41_250, 69_875], [29_000, 52_166, 75_332]]
+}
+
 test "a hurried turn is flagged in red on its page" {
   pages = drawn("paper 110x80\nstaves 1\n16*14 r8 | 16*16")
   expect words(pages[0], "turn") == ["HURRIED TURN: 0.5 s available, 3 s needed"]

@@ -30,6 +30,7 @@ pub type Setup {
   turn_time: Duration = 3s,
   opening: Opening = :right,
 }
+  claim @staff >= 2000
 
 pub type Key = title | player | paper | staff | margin | clef | spacing | staves | turn | opening
 
@@ -90,22 +91,34 @@ fn read_paper(value: Str) -> (Distance, Distance) {
 // Where a page's staves go. `top` is the first staff's top line.
 pub data Ruling { staves: Int, top: Int, pitch: Int } where staves >= 1
 
-pub data Sheet {
-  title: Text,
-  player: Text,
-  width: Distance,
-  height: Distance,
-  margin: Distance,
-  staff: Distance,
-  clef_room: Distance,  // This is left empty at the start of each line, for the clef and the key.
-  min_spacing: Distance,
-  turn_time: Duration,
-  opening: Opening,
-  first_ruling: Ruling,
-  ruling: Ruling,
+// The staves have more than a staff's height between them, and lie between the margins.
+spec fn is_on_paper(ruling: Ruling, staff: Int, margin: Int, height: Int) -> Bool {
+  last_top = ruling.top + (ruling.staves - 1) * ruling.pitch
+  margin <= ruling.top and ruling.pitch > 2 * staff and last_top + staff <= height - margin
 }
 
+pub type Sheet {
+  pub readonly title: Text,
+  pub readonly player: Text,
+  pub readonly width: Distance,
+  pub readonly height: Distance,
+  pub readonly margin: Distance,
+  pub readonly staff: Distance,
+  pub readonly clef_room: Distance,  // This is left empty on each line, for the clef and the key.
+  pub readonly min_spacing: Distance,
+  pub readonly turn_time: Duration,
+  pub readonly opening: Opening,
+  pub readonly first_ruling: Ruling,
+  pub readonly ruling: Ruling,
+}
+  claim is_on_paper(@first_ruling, @staff, @margin, @height)
+  claim is_on_paper(@ruling, @staff, @margin, @height)
+
 pub fn Setup.sheet(self) -> Sheet {
+  claim if succeeds and @staves is some(most) {
+    result.ruling.staves == most and result.first_ruling.staves <= most
+  }
+
   space = @staff / 4
   clef_room = @clef_room else (7 * space)
   if @width - 2 * @margin <= clef_room {
@@ -159,6 +172,15 @@ pub fn Sheet.line_width(self) -> Int { @width - 2 * @margin - @clef_room }
 // Pages are indexed from 0.
 pub fn Sheet.ruling_of(self, page: Size) -> Ruling {
   if page == 0 { @first_ruling } else { @ruling }
+}
+
+// Where a staff's top line goes. Rows are indexed from 0.
+pub fn Sheet.staff_top(self, page: Size, row: Size) -> Int {
+  require row < @ruling_of(page).staves
+  claim @margin <= result and result + @staff <= @height - @margin
+
+  ruling = @ruling_of(page)
+  ruling.top + row * ruling.pitch
 }
 
 // As in a book, left-hand pages have even numbers.
