@@ -21,7 +21,7 @@
 - A bar is never split, and nor is a multi-bar rest. One that can't fit on a line at the minimum spacing is refused, with the width that it needs.
 - Lines are justified, but a last line with little on it keeps its natural spacing.
 - A change of meter at the start of a line is also shown at the end of the line before, and takes room there.
-- Rests are timed to the nearest millisecond, each bar at its own tempo. A rest that's exactly long enough isn't flagged.
+- Each bar's rest is timed at its own tempo to the nearest microsecond, and their sum is rounded to the millisecond. A rest that's exactly long enough isn't flagged.
 - With `opening left`, the first page is page 2.
 - Every bar that doesn't add up is reported in one run. Reading stops at a wrong setting. A part that's refused saves nothing.
 - Saving first removes the pages that an earlier run left in the folder. A file that castoff didn't write is never replaced or removed, and if it has a name that's needed, nothing is saved.

@@ -23,8 +23,14 @@ pub type Dots = Int where 0 <= it <= 4
 // A note value as it's written, such as `4.` for a dotted quarter.
 pub data Written { value: Value, dots: Dots }
 
-// Each dot adds half as much as the one before.
+// How long a note with these dots is, in sixteenths of the plain note. Each dot adds half as much
+// as the one before.
+pub spec fn dotted_sixteenths(dots: Dots) -> Int { [16, 24, 28, 30, 31][dots] }
+
 pub fn Written.length(self) -> Length {
+  claim result.numerator * @value.denominator * 16
+    == @value.numerator * dotted_sixteenths(@dots) * result.denominator
+
   Length(@value.numerator * ((2 << @dots) - 1), @value.denominator << @dots)
 }
 

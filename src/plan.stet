@@ -16,13 +16,13 @@ spec fn bars_on(pages: [Page]) -> [Bar] { pages.flat_map(page => bars_in(page.li
 
 // Whether a page that ends `end` bars into the part is followed by a turn just when it should be,
 // with the time available there, and flagged just when that's too short.
-spec fn is_judged(part: Part, silences: [Silence], page: Size, end: Int, turn: Turn?) -> Bool {
-  is_turned = 0 <= end < part.bars.size and sheet.needs_turn(part.sheet.opening, page)
+spec fn is_judged(part: Part, page: Int, end: Int, turn: Turn?) -> Bool {
+  is_turned = end < part.bars.size and sheet.needs_turn(part.sheet.opening, page)
   judged = turn else return not is_turned
+  free = turns.micros_free(part.bars, end)
   is_turned
-    and end < silences.size
-    and judged.available == silences[end].total()
-    and (judged.verdict is :hurried) == (judged.available < part.sheet.turn_time)
+    and judged.available.micros() == free
+    and (judged.verdict is :hurried) == (free < part.sheet.turn_time.micros())
 }
 
 pub fn cast_off(part: Part) -> List<Page> {
@@ -45,13 +45,7 @@ pub fn cast_off(part: Part) -> List<Page> {
 
   claim if succeeds {
     every index, page in result {
-      is_judged(
-        part,
-        turns.silences(part.bars),
-        index,
-        bars_on(result[..index + 1]).size,
-        page.turn,
-      )
+      is_judged(part, index, bars_on(result[..index + 1]).size, page.turn)
     }
   }
 

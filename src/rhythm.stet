@@ -38,7 +38,7 @@ pub fn Meter.length(self) -> Length { Length(@beats, @unit) }
 pub fn Meter.text(self) -> Text { "{@beats}/{@unit}" }
 
 // The notes' total in ticks, where a whole note has `division` of them.
-spec fn ticks_in(notes: [Note], division: Int) -> Int {
+pub spec fn ticks_in(notes: [Note], division: Int) -> Int {
   notes.sum(note => note.length.numerator * (division / note.length.denominator))
 }
 
@@ -47,7 +47,11 @@ spec fn divides_exactly(notes: [Note], division: Int) -> Bool {
 }
 
 // The notes and rests of one bar.
-pub type Rhythm { pub readonly meter: Meter, pub readonly notes: List<Note>, division: Positive }
+pub type Rhythm {
+  pub readonly meter: Meter,
+  pub readonly notes: List<Note>,
+  pub readonly division: Positive,
+}
   // Each note is a whole number of ticks, and those add up exactly to the meter.
   claim divides_exactly(@notes, @division)
   claim ticks_in(@notes, @division) * @meter.unit == @meter.beats * @division
@@ -83,7 +87,7 @@ fn common_denominator(notes: [Note]) -> Positive {
 
 fn count_ticks(notes: [Note], division: Positive) -> Int {
   require notes.all(note => division % note.length.denominator == 0)
-  claim if succeeds { result == ticks_in(notes, division) }
+  claim if succeeds { result == ticks_in(notes, division) and result >= 0 }
 
   var total = 0
   for note in notes {
@@ -96,3 +100,11 @@ fn count_ticks(notes: [Note], division: Positive) -> Int {
 }
 
 pub fn Rhythm.is_silent(self) -> Bool { @notes.all(note => note.is_rest) }
+
+// The ticks that `notes[from..to]` take.
+pub fn Rhythm.ticks(self, from: Size, to: Size) -> Int {
+  require from <= to <= @notes.size
+  claim result == ticks_in(@notes[from..to], @division) and result >= 0
+
+  count_ticks(@notes[from..to], @division) catch _ { panic("the whole bar has been counted") }
+}

@@ -20,6 +20,21 @@ test "the longest rest that can be written doesn't overflow" {
   expect totals("meter 999/1\ntempo 128 = 1\nR*9999")[0] == 999 * 9999 * 128 * 1m
 }
 
+test "a rest of more than 36,000 years is still long enough" {
+  free = totals("2\nmeter 999/1\ntempo 128 = 1\n" + "R*9999\n".repeat(20))[10]
+  expect free > 36_000 * 365 * 24h
+}
+
+test "the finest tuplet at the slowest tempo doesn't overflow" {
+  parts = 1 << 60
+  bar = "{parts}:1(2) {parts}:{parts - 1}(r2)"
+  expect totals("tempo 128.... = 1\n{bar} | 2")[1] == 1_981_935ms
+}
+
+test "dotted beats, tuplets and upbeats are timed as they're written" {
+  expect totals("tempo 4.. = 52.5\n4 3:2(8 r8 r8)\npartial 1/8\nr16. 32")[1] == 680ms
+}
+
 test "a turn is hurried only below the time needed" {
   expect judge(Silence { before: 3s, after: 0s }, 3s).verdict == :in_time
   expect judge(Silence { before: 1s, after: 2s }, 3s).verdict == :at_once
