@@ -14,9 +14,33 @@ pub data Bar {
   tempo: Tempo,
   signature: Meter? = none,  // This is printed before the first note.
   is_tempo_marked: Bool = false,
+  is_partial: Bool = false,  // It was given a meter of its own, as an upbeat is.
 }
 
-pub data Part { sheet: Sheet, bars: List<Bar> }
+// Numbers start at 1, or at 0 with an upbeat, and run on by each bar's count.
+spec fn are_numbered(bars: [Bar]) -> Bool {
+  first = bars.first() else return true
+  first.number == (if first.is_partial { 0 } else { 1 })
+    and every i in 1..bars.size { bars[i].number == bars[i - 1].number + bars[i - 1].count }
+}
+
+// The last time signature that the player has passed.
+spec fn meter_after(bars: [Bar]) -> Meter? {
+  last = bars.last() else return none
+  last.signature else meter_after(bars[..bars.size - 1])
+}
+
+// Each bar adds up to the time signature that's in force there, unless it's a single partial bar.
+spec fn are_in_meter(bars: [Bar]) -> Bool {
+  every i, bar in bars {
+    if bar.is_partial { bar.count == 1 } else { meter_after(bars[..i + 1]) == bar.rhythm.meter }
+  }
+}
+
+pub type Part { pub readonly sheet: Sheet, pub readonly bars: List<Bar> }
+  claim @bars.size > 0
+  claim are_numbered(@bars)
+  claim are_in_meter(@bars)
 
 // Why a part can't be cast off, with one message for each thing to correct.
 pub data Refusal { messages: List<Text> }
@@ -41,9 +65,37 @@ type Reader {
   messages: List<Text> = [],
 }
 
+// This holds until a bar is reported as wrong, and then the part will be refused.
+spec fn Reader.is_in_step(self) -> Bool {
+  are_numbered(@bars)
+    and are_in_meter(@bars)
+    and @printed_meter == meter_after(@bars)
+    and @has_music == (@bars.size > 0)
+    and if @bars.last() is some(bar) {
+      @next_number == bar.number + bar.count
+    } else {
+      @next_number == if @partial is none { 1 } else { 0 }
+    }
+}
+
+spec fn Reader.is_sound(self) -> Bool { @messages.size > 0 or @is_in_step() }
+
+// Whether `after` is `before` with more bars, which have the meter and the tempo that it had been
+// given. A `partial` applies to just the first of them.
+spec fn adds_bars(before: Reader, after: Reader) -> Bool {
+  before.bars.is_prefix_of(after.bars) and every i in before.bars.size..after.bars.size {
+    partial = if i == before.bars.size { before.partial } else { none }
+    after.bars[i].rhythm.meter == (partial else before.meter)
+      and after.bars[i].is_partial == (partial is not none)
+      and after.bars[i].tempo == before.tempo
+  }
+}
+
 pub fn read_part(text: Str) -> Part {
   var reader = Reader {}
   for index, line in text.lines() {
+    invariant reader.is_sound()
+
     // Every wrong bar is reported. But after a wrong setting, the bars that follow would only
     // mislead.
     reader.read_line(index + 1, without_comment(line.replace("\t", " "))) catch mistake {
@@ -66,10 +118,25 @@ fn without_comment(line: Str) -> Str {
   if line.starts_with("#") { "" } else { line.cut_text(" #").0.trim() }
 }
 
-fn Reader.read_line(edit self, line_number: Int, line: Str) {
-  if line.is_empty() { return }
+// Returns a line's first word, and the rest.
+fn split_setting(line: Str) -> (Str, Str) {
   (word, rest) = line.cut(' ')
-  value = (rest else "").trim()
+  (word, (rest else "").trim())
+}
+
+fn Reader.read_line(edit self, line_number: Int, line: Str) {
+  claim if succeeds and (old self).is_sound() { @is_sound() }
+  claim if succeeds and @messages.is_empty() { adds_bars(old self, self) }
+
+  // A meter or a tempo stays in force until the next line that gives one.
+  claim if succeeds {
+    (word, value) = split_setting(line)
+    @meter == (if word == "meter" { notation.read_meter(value) } else { old @meter })
+      and @tempo == (if word == "tempo" { read_tempo(value) } else { old @tempo })
+  }
+
+  if line.is_empty() { return }
+  (word, value) = split_setting(line)
   if Key.from_name(word) is some(key) {
     if @has_music {
       fail Mistake { message: "'{word}' has to come before the first bar" }
@@ -104,11 +171,21 @@ fn read_tempo(value: Str) -> Tempo {
 }
 
 fn Reader.read_bars(edit self, line_number: Int, line: Str) {
+  claim if (old self).is_sound() { @is_sound() }
+  claim if @messages.is_empty() { adds_bars(old self, self) }
+  claim @meter == old @meter and @tempo == old @tempo
+
   meter = @meter else fail Mistake { message: "give a meter first, as in 'meter 3/4'" }
   tempo = @tempo else fail Mistake { message: "give a tempo first, as in 'tempo 4 = 96'" }
-  @has_music = true
   with_single_bar_lines = line.replace("||", "|")
   for text in with_single_bar_lines.trim_prefix("|").trim_suffix("|").split('|') {
+    invariant if (old self).is_sound() { @is_sound() }
+    invariant @meter == meter and @tempo == tempo and @bars.size >= (old @bars).size
+    invariant if @messages.is_empty() {
+      adds_bars(old self, self)
+        and @partial == if @bars.size == (old @bars).size { old @partial } else { none }
+    }
+
     number = @next_number
     @read_bar(text.trim(), meter, tempo) catch mistake {
       @messages.push("line {line_number}: bar {number}: {mistake.message}")
@@ -117,7 +194,21 @@ fn Reader.read_bars(edit self, line_number: Int, line: Str) {
 }
 
 fn Reader.read_bar(edit self, text: Str, meter: Meter, tempo: Tempo) {
+  claim if succeeds and (old self).is_in_step() { @is_in_step() }
+  claim @meter == old @meter and @tempo == old @tempo and @messages == old @messages
+  claim @partial is none
+  claim if fails { @bars == old @bars }
+  claim if succeeds {
+    @bars.last() is some(bar)
+      and @bars == old @bars + [bar]
+      and bar.rhythm.meter == (old @partial else meter)
+      and bar.is_partial == (old @partial is not none)
+      and bar.tempo == tempo
+  }
+
+  @has_music = true
   partial = @partial.take()
+  is_partial = partial is not none
   own_meter = partial else meter
   number = @next_number
   @next_number += 1
@@ -125,7 +216,7 @@ fn Reader.read_bar(edit self, text: Str, meter: Meter, tempo: Tempo) {
   if text.cut('*').0 == "R" {
     count = notation.read_repeated(text).1
     @next_number += count - 1
-    if partial is not none and count > 1 {
+    if is_partial and count > 1 {
       fail Mistake { message: "a multi-bar rest can't be a partial bar" }
     }
   } else {
@@ -136,7 +227,7 @@ fn Reader.read_bar(edit self, text: Str, meter: Meter, tempo: Tempo) {
   signature = if @printed_meter == meter { none } else { meter }
   is_tempo_marked = @bars.last()?.tempo != tempo
   @printed_meter = meter
-  @bars.push(Bar { number, count, rhythm, tempo, signature, is_tempo_marked })
+  @bars.push(Bar { number, count, rhythm, tempo, signature, is_tempo_marked, is_partial })
 }
 
 fn explain(error: RhythmError, meter: Meter) -> Mistake {

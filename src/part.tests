@@ -49,3 +49,66 @@ test "a part that's incomplete or out of order is refused" {
   expect refusals(start + "partial 1/4\nR*2").size == 1
   expect refusals(start + "tempo " + each("96", "4 = 0", "3 = 60", "4 = fast") + "\nR").size == 1
 }
+
+test "a bar is checked against the latest meter, and only the next bar against a partial one" {
+  expect refusals(start + "2.\nmeter 2/4\n2. | 2\npartial 1/4\n4 | 4") == [
+    "line 5: bar 2: it adds up to 3/4, but its meter is 2/4",
+    "line 7: bar 5: it adds up to 1/4, but its meter is 2/4",
+  ]
+}
+
+test "tuplets that can't be added exactly, and paper with no room, are refused" {
+  fine = "{1 << 62}"
+  bar = each("{fine}:1(4)", "1:{fine}(breve)", "1:{fine}(1 1)", "1:{fine}(1) 4")
+  expect refusals(start + bar) == ["line 3: bar 1: its tuplets are too fine to add up exactly"]
+  expect refusals("margin 100\n{start}R")
+    == ["the margins and the clef leave no room across the paper"]
+}
+
+type Quarters = Int where 1 <= it <= 3
+
+// A line of a part. Its bars are full unless it says otherwise.
+type Entry = meter(Quarters) | bars(Quarters) | rest(Quarters) | partial(Quarters) | overfull
+
+test "bars get the numbers and the meters that a reader would count" (entries: List<Entry>) {
+  var text = "{start}", quarters = 3, wrong_bars = List<Text>(), expected = List<(Int, Int)>()
+  var number = if entries.first_where(entry => entry is not :meter(_)) is some(:partial(_)) {
+    0
+  } else {
+    1
+  }
+
+  for entry in entries + [Entry.bars(1)] {
+    match entry {
+      :meter(beats) => {
+        text.add("meter {beats}/4\n")
+        quarters = beats
+      }
+      :bars(count) => {
+        text.add("4*{quarters} |".repeat(count) + "\n")
+        for i in 0..count { expected.push((number + i, quarters)) }
+        number += count
+      }
+      :rest(count) => {
+        text.add("R*{count}\n")
+        expected.push((number, quarters))
+        number += count
+      }
+      :partial(beats) => {
+        text.add("partial {beats}/4\n4*{beats}\n")
+        expected.push((number, beats))
+        number += 1
+      }
+      :overfull => {
+        text.add("4*{quarters} 128\n")
+        wrong_bars.push("bar {number}")
+        number += 1
+      }
+    }
+  }
+
+  expect refusals(text).map(message => "{message.split(':').get(1)?.trim() else ""}") == wrong_bars
+  if wrong_bars.is_empty() {
+    expect read_part(text).bars.map(bar => (bar.number, Int(bar.rhythm.meter.beats))) == expected
+  }
+}
