@@ -4,7 +4,7 @@
 - **Is an upbeat allowed?** The spec has every bar add up to its meter. So a short first bar is refused unless the part gives it a meter of its own with `partial`, and then it has to add up to that.
 - **Does a rest just after a turn count?** The spec doesn't say. It counts here, since the player's hands are free, but a rest before the turn is preferred, and a turn that needs the rest overleaf is marked V.S.
 - **How long is long enough?** The spec gives no figure. It's 3 seconds unless the part sets `turn`.
-- **Do several bars of rest each "appear"?** `R*8` is drawn as one multi-bar rest, as in any part, labelled with its first and last bar numbers.
+- **Do several bars of rest each "appear"?** `R*8` is drawn as one multi-bar rest, as in any part, labelled with its first and last bar numbers. It's a block and not a note, so under rule 4 it has at least the room of one of its bars, but may be wider than a note that lasts longer.
 - **What about repeats, fermatas and ties?** The spec has none, so they can't be written. A turn back for a repeat isn't planned for, and a tied note is entered as two notes.
 
 ## Rules that must always hold

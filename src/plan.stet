@@ -30,7 +30,9 @@ pub fn cast_off(part: Part) -> List<Page> {
   claim if succeeds { bars_on(result) == part.bars }
   claim if succeeds {
     every page in result {
-      every line in page.lines { spacing.is_well_set(line, part.sheet) }
+      every line in page.lines {
+        spacing.is_well_set(line, part.sheet) and spacing.is_proportioned(line)
+      }
     }
   }
 
@@ -69,7 +71,9 @@ pub fn cast_off(part: Part) -> List<Page> {
 fn set_lines(part: Part, edit from: Size, line_ends: [Size]) -> List<Line> {
   require from <= part.bars.size
   claim old from <= from <= part.bars.size and bars_in(result) == part.bars[old from..from]
-  claim every line in result { spacing.is_well_set(line, part.sheet) }
+  claim every line in result {
+    spacing.is_well_set(line, part.sheet) and spacing.is_proportioned(line)
+  }
 
   var lines = List<Line>()
   for to in line_ends {

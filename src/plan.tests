@@ -60,7 +60,9 @@ test "bars are numbered in order, and longer notes get more room" (samples: [Sam
         if placed.bar.count > 1 { continue }
         for i, note in placed.bar.rhythm.notes {
           end = placed.ticks.get(i + 1) else placed.right
-          rooms.push((note.length.whole_notes(), end - placed.ticks[i]))
+          rooms.push(
+            (F64(note.length.numerator) / F64(note.length.denominator), end - placed.ticks[i])
+          )
         }
       }
 

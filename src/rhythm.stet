@@ -29,7 +29,12 @@ pub fn Length.times(self, factor: Length) -> Length {
   Length(numerator, denominator)
 }
 
-pub fn Length.whole_notes(self) -> F64 { F64(@numerator) / F64(@denominator) }
+pub spec fn Length.is_at_most(self, other: Length) -> Bool {
+  @numerator * other.denominator <= other.numerator * @denominator
+}
+
+// The longest meter is 999/1.
+pub spec fn Length.is_within_a_bar(self) -> Bool { @numerator <= 999 * @denominator }
 
 pub fn Length.text(self) -> Text { "{@numerator}/{@denominator}" }
 
@@ -56,6 +61,7 @@ pub type Rhythm {
   claim divides_exactly(@notes, @division)
   claim ticks_in(@notes, @division) * @meter.unit == @meter.beats * @division
   claim @notes.size > 0
+  claim every note in @notes { note.length.is_within_a_bar() }
 
 pub fn Rhythm.new(meter: Meter, notes: [Note]) -> Rhythm {
   claim if succeeds { result.meter == meter and result.notes == notes }
@@ -70,6 +76,10 @@ pub fn Rhythm.new(meter: Meter, notes: [Note]) -> Rhythm {
   ticks = count_ticks(notes, division)
   if i128(ticks) * meter.unit != i128(division) * meter.beats {
     fail RhythmError.wrong_total(Length(ticks, division))
+  }
+
+  prove every i, note in notes { note.length.is_within_a_bar() } by {
+    part_of_total(notes, division, i)
   }
 
   Rhythm { meter, notes, division }
@@ -107,4 +117,14 @@ pub fn Rhythm.ticks(self, from: Size, to: Size) -> Int {
   claim result == ticks_in(@notes[from..to], @division) and result >= 0
 
   count_ticks(@notes[from..to], @division) catch _ { panic("the whole bar has been counted") }
+}
+
+proof fn part_of_total(notes: [Note], division: Int, at: Int) {
+  require 0 <= at < notes.size, division >= 1, divides_exactly(notes, division)
+  require ticks_in(notes, division) <= 999 * division
+  claim notes[at].length.is_within_a_bar()
+
+  spec length = notes[at].length
+  prove ticks_in(notes.without(at), division) >= 0
+  prove length.numerator * (division / length.denominator) <= ticks_in(notes, division)
 }

@@ -1,8 +1,10 @@
 // Shares out a line's width. Every note gets the minimum spacing, and what's left over goes to the
 // notes by their weights, which grow with their lengths.
+part proofs/spacing
+
 import ./part { Bar }
-import ./rhythm { Meter, Note }
-import ./sheet { Sheet }
+import ./rhythm { Length, Meter, Note }
+import ./sheet { Distance, Sheet }
 
 // A last line is left short if filling it would stretch the weights more than this many times.
 pub const ragged_above = 3
@@ -15,14 +17,43 @@ pub fn Demand.plus(self, other: Demand) -> Demand {
   Demand { least: @least + other.least, weight: @weight + other.weight }
 }
 
-// The extra room that a note gets when it's neither squeezed nor stretched. With the default
-// minimum this gives the traditional 3.5 staff spaces to a quarter, about 5 to a half and 7 to a
-// whole note.
+// Powers of a length are counted in these parts of one. Floats could round a longer note down and a
+// shorter one up.
+const unit = 1 << 24
+
+type Quarters = Int where 1 <= it <= 4 * 999 * unit
+
+fn in_quarters(length: Length) -> Quarters {
+  proved require length.is_within_a_bar()
+  claim (result - 1) * length.denominator
+    < 4 * unit * length.numerator
+    <= result * length.denominator
+
+  Int((i128(length.numerator) * 4 * unit - 1) / length.denominator) + 1
+}
+
+fn square_root(parts: Quarters) -> Int { (parts * unit).isqrt() }
+
+// The extra room that a note gets when it's neither squeezed nor stretched, which is 1.2 times the
+// minimum for a quarter and grows with the length to the power of 3/4. With the default minimum
+// this gives the traditional 3.5 staff spaces to a quarter, about 5 to a half and 7 to a whole
+// note.
+fn note_weight(min_spacing: Distance, quarters: Quarters) -> Size {
+  root = square_root(quarters)
+  power = root * square_root(root) / unit
+  (6 * min_spacing * power).ceil_div(5 * unit)
+}
+
+// A multi-bar rest is wider than one bar's rest, the more so the longer it is.
+fn count_weight(sheet: Sheet, bar: Bar) -> Size {
+  if bar.count == 1 { return 0 }
+  (F64(sheet.space()) * (6.0 + F64(bar.count).log2())).ceil().to_int_clamped(0, 1 << 32)
+}
+
 fn weight(sheet: Sheet, bar: Bar, note: Note) -> Size {
-  quarters = 4.0 * note.length.whole_notes()
-  by_length = 1.2 * F64(sheet.min_spacing) * (quarters * quarters.sqrt()).sqrt()
-  for_count = if bar.count > 1 { F64(sheet.space()) * (6.0 + F64(bar.count).log2()) } else { 0.0 }
-  (by_length + for_count).ceil().to_int(0, 1 << 32) else panic("no note is longer than its bar")
+  proved require note.length.is_within_a_bar()
+
+  note_weight(sheet.min_spacing, in_quarters(note.length)) + count_weight(sheet, bar)
 }
 
 pub fn signature_room(sheet: Sheet, signature: Meter?) -> Size {
@@ -67,15 +98,52 @@ pub spec fn is_well_set(line: Line, sheet: Sheet) -> Bool {
     and line.end <= sheet.width - 2 * sheet.margin - sheet.clef_room
 }
 
+// The room from a note's tick to the next one, or to the bar line.
+spec fn room(placed: PlacedBar, note: Int) -> Int {
+  (placed.ticks.get(note + 1) else placed.right) - (placed.ticks.get(note) else 0)
+}
+
+// No note or rest of `bar` has more room than one of `other` that's at least as long.
+spec fn takes_no_more_room(bar: PlacedBar, other: PlacedBar) -> Bool {
+  every i, note in bar.bar.rhythm.notes {
+    every j, longer in other.bar.rhythm.notes {
+      if note.length.is_at_most(longer.length) { room(bar, i) <= room(other, j) }
+    }
+  }
+}
+
+// A longer note never gets less room than a shorter one, so equal ones get the same. A multi-bar
+// rest is a block that may be wider than any note.
+pub spec fn is_proportioned(line: Line) -> Bool {
+  every placed in line.bars {
+    every other in line.bars { placed.bar.count > 1 or takes_no_more_room(placed, other) }
+  }
+}
+
 // Each note gets `spare / weight` times its weight, on top of the minimum.
 data Stretch { spare: Size, weight: Int } where weight >= 1
+
+spec fn is_stretched(sheet: Sheet, placed: PlacedBar, stretch: Stretch) -> Bool {
+  every i, note in placed.bar.rhythm.notes {
+    room(placed, i)
+      == sheet.min_spacing + weight(sheet, placed.bar, note) * stretch.spare / stretch.weight
+  }
+}
 
 fn place_bar(sheet: Sheet, bar: Bar, left: Int, stretch: Stretch) -> PlacedBar {
   claim result.bar == bar and result.left == left and left <= result.right
   claim is_spaced(result, sheet.min_spacing)
+  claim is_stretched(sheet, result, stretch)
 
   var ticks = List<Int>(), x = left + lead(sheet, bar)
-  for note in bar.rhythm.notes {
+  for at, note in bar.rhythm.notes {
+    invariant ticks.size == at
+    invariant every i in 0..at {
+      (ticks.get(i + 1) else x) - ticks[i]
+        == sheet.min_spacing
+          + weight(sheet, bar, bar.rhythm.notes[i]) * stretch.spare / stretch.weight
+    }
+
     ticks.push(x)
     x += sheet.min_spacing + weight(sheet, bar, note) * stretch.spare / stretch.weight
   }
@@ -88,6 +156,7 @@ pub fn set_line(sheet: Sheet, bars: [Bar], from: Size, to: Size) -> Line {
   require from < to <= bars.size
   claim result.bars.map(placed => placed.bar) == bars[from..to]
   claim is_well_set(result, sheet)
+  claim is_proportioned(result)
 
   next_meter = courtesy(bars, to)
   courtesy_room = signature_room(sheet, next_meter)
@@ -100,6 +169,8 @@ pub fn set_line(sheet: Sheet, bars: [Bar], from: Size, to: Size) -> Line {
   stretch = Stretch { spare: if is_ragged { total.weight } else { spare }, weight: total.weight }
   var placed_bars = List<PlacedBar>(), x = 0
   for bar in bars[from..to] {
+    invariant every placed in placed_bars { is_stretched(sheet, placed, stretch) }
+
     placed = place_bar(sheet, bar, x, stretch)
     x = placed.right
     placed_bars.push(placed)
@@ -110,7 +181,9 @@ pub fn set_line(sheet: Sheet, bars: [Bar], from: Size, to: Size) -> Line {
     panic("shares that are rounded down can't exceed the spare room")
   }
 
-  Line { bars: placed_bars, courtesy: next_meter, end }
+  line = Line { bars: placed_bars, courtesy: next_meter, end }
+  proof stretching_keeps_order(sheet, line, stretch)
+  line
 }
 
 pub fn Line.last_bar_number(self) -> Int { @bars[@bars.size - 1].bar.last_number() }
