@@ -28,6 +28,23 @@ test "with no rest long enough, the turn goes to the longest" {
   expect page_ends(part_of("", music))[0] == 31
 }
 
+test "a rest before the turn is preferred to one overleaf" {
+  music = busy.repeat(46) + "4 r2.\n" + busy + "r2. 4\n" + busy.repeat(50)
+  expect page_ends(part_of("", music))[0] == 47
+}
+
+test "a line that's too tight costs more than one that's as much too loose" {
+  demand = Demand { least: 10_000, weight: 99_999 }
+  looks = [59_999, 109_999, 209_999].map(width => line_cost(width + 1, demand, 1, false)?.looks)
+  expect looks == [1441, 0, 480]
+}
+
+test "bars that share a line keep half their weight, and one alone needs only the minimum" {
+  demand = Demand { least: 1000, weight: 600 }
+  expect line_cost(1300, demand, 2, false) is not none and line_cost(1299, demand, 2, false) is none
+  expect line_cost(1000, demand, 1, false) is not none and line_cost(999, demand, 1, false) is none
+}
+
 // The cost of some breaks, page by page, or none if they don't fit.
 fn cost_of(part: Part, pages: [List<Size>]) -> Cost? {
   silences = turns.silences(part.bars)

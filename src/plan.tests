@@ -1,3 +1,5 @@
+import random
+import ./notation
 import ./part { read_part }
 
 fn pages_of(text: Str) -> List<Page> { cast_off(read_part("meter 4/4\ntempo 4 = 60\n{text}")) }
@@ -96,4 +98,71 @@ test "a turn is flagged just when its rest is short" (
 test "no turn is hurried if there are rests enough" (bars: [Sample; 20]) {
   samples = bars.flat_map(sample => [sample, Sample.long_rest])
   expect small_pages(samples, "opening single").all(page => page.turn?.verdict != :hurried)
+}
+
+// The fewest half seconds that turns can be short by, over all the breaks that NOTES.md allows. It
+// tries every end for every page, and uses nothing from the search or from the timing of rests.
+fn least_missing(music: Part, samples: [Sample]) -> Int? {
+  count = samples.size
+  var page_starts = Map<Size, Int>.of_pairs([(0, 0)]), totals = List<Int>()
+  for page in 0..count {
+    ruling = if page == 0 { music.sheet.first_ruling } else { music.sheet.ruling }
+    is_turned = music.sheet.opening is :single or (page % 2 == 0) == (music.sheet.opening is :right)
+    var next_starts = Map<Size, Int>()
+    for from, missing in page_starts {
+      // A line that fits still does without its last bar, so a page can end at any bar up to here.
+      var furthest = from
+      for _ in 0..ruling.staves { furthest = longest_line(music, furthest) }
+
+      if furthest == count { totals.push(missing) }
+      for end in from + 1..=min(furthest, count - 1) {
+        short = max(music.sheet.turn_time.ms() - 1000 * seconds_free(samples, end), 0)
+        total = missing + if is_turned { short.ceil_div(500) } else { 0 }
+        next_starts[end] = min(next_starts.get(end) else total, total)
+      }
+    }
+
+    page_starts = next_starts
+  }
+
+  totals.min()
+}
+
+fn longest_line(music: Part, from: Size) -> Size {
+  var end = from, least = 0, weight = 0
+  for at in from..music.bars.size {
+    demand = spacing.demand(music.sheet, music.bars[at])
+    least += demand.least
+    weight += demand.weight
+    courtesy = spacing.signature_room(music.sheet, music.bars.get(at + 1)?.signature)
+    spare = music.sheet.line_width() - least - courtesy
+    if spare >= 0 and (at == from or 2 * spare >= weight) { end = at + 1 }
+  }
+
+  end
+}
+
+type Staves = Int where 1 <= it <= 4
+
+test "no other breaks leave less time missing at the turns" (seed: u32, staves: Staves) {
+  var rng = random.new(seed)
+
+  // Most bars have no rest, so that there's a choice to get wrong.
+  pool = Sample.all[..] + [Sample.running, :mixed, :held, :running, :mixed, :held]
+  samples = List.filled_by(1 + rng.below(60), _ => pool[rng.below(pool.size)])
+  setup = [
+    ["", "title Trio"][rng.below(2)],
+    "paper {110 + rng.below(70)}x120",
+    "staves {staves}",
+    "opening {sheet.Opening.all[rng.below(3)].name}",
+    "turn {notation.thousandths_text(250 * rng.below(24))}",
+  ]
+
+  bars = samples.map(sample => sample.music).join("\n")
+  music = read_part("{setup.join("\n")}\nmeter 4/4\ntempo 4 = 60\n{bars}")
+  missing = cast_off(music).filter_map(page => page.turn).sum(turn => {
+    max((music.sheet.turn_time - turn.available).ms(), 0).ceil_div(500)
+  })
+
+  expect missing == least_missing(music, samples)
 }
