@@ -25,7 +25,14 @@ spec fn is_judged(part: Part, page: Int, end: Int, turn: Turn?) -> Bool {
     and (judged.verdict is :hurried) == (free < part.sheet.turn_time.micros())
 }
 
+spec fn every_bar_fits(part: Part) -> Bool {
+  every at in 0..part.bars.size { spacing.fits(part.sheet, part.bars, at, at + 1) }
+}
+
 pub fn cast_off(part: Part) -> List<Page> {
+  // A part is refused only if it has a bar that's too wide for a line of its own.
+  claim succeeds == every_bar_fits(part)
+
   // Every bar appears once, in order.
   claim if succeeds { bars_on(result) == part.bars }
   claim if succeeds {
@@ -85,9 +92,15 @@ fn set_lines(part: Part, edit from: Size, line_ends: [Size]) -> List<Line> {
 }
 
 fn refuse_wide_bars(part: Part) {
+  claim succeeds == every_bar_fits(part)
+
   var messages = List<Text>()
   width = part.sheet.line_width()
   for index, bar in part.bars {
+    invariant messages.is_empty()
+      == every at in 0..index { spacing.fits(part.sheet, part.bars, at, at + 1) }
+
+    prove part.bars[index..index + 1] == [bar]
     courtesy_room = spacing.signature_room(part.sheet, spacing.courtesy(part.bars, index + 1))
     least = spacing.demand(part.sheet, bar).least + courtesy_room
     if least > width {

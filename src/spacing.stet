@@ -67,7 +67,34 @@ fn lead(sheet: Sheet, bar: Bar) -> Size {
   sheet.space() * 5 / 4 + signature_room(sheet, bar.signature)
 }
 
+// The width of some bars with every note at the minimum spacing.
+pub spec fn least_for(sheet: Sheet, bars: [Bar]) -> Int {
+  bars.sum(bar => lead(sheet, bar) + bar.rhythm.notes.size * sheet.min_spacing)
+}
+
+// What their natural spacing adds to that.
+pub spec fn weight_for(sheet: Sheet, bars: [Bar]) -> Int {
+  bars.sum(bar => bar.rhythm.notes.sum(note => weight(sheet, bar, note)))
+}
+
+// What's left of a line that has `bars[from..to]` at the minimum spacing.
+pub spec fn spare_for(sheet: Sheet, bars: [Bar], from: Int, to: Int) -> Int {
+  require 0 <= from <= to <= bars.size
+
+  room = sheet.width - 2 * sheet.margin - sheet.clef_room
+  room - least_for(sheet, bars[from..to]) - signature_room(sheet, bars.get(to)?.signature)
+}
+
+// Whether `bars[from..to]` may be a line. Several have to keep half of their natural share.
+pub spec fn fits(sheet: Sheet, bars: [Bar], from: Int, to: Int) -> Bool {
+  if not (0 <= from < to <= bars.size) { return false }
+  spare = spare_for(sheet, bars, from, to)
+  spare >= 0 and (to == from + 1 or 2 * spare >= weight_for(sheet, bars[from..to]))
+}
+
 pub fn demand(sheet: Sheet, bar: Bar) -> Demand {
+  claim result.least == least_for(sheet, [bar]) and result.weight == weight_for(sheet, [bar])
+
   Demand {
     least: lead(sheet, bar) + bar.rhythm.notes.size * sheet.min_spacing,
     weight: bar.rhythm.notes.sum(note => weight(sheet, bar, note)),
@@ -134,10 +161,14 @@ fn place_bar(sheet: Sheet, bar: Bar, left: Int, stretch: Stretch) -> PlacedBar {
   claim result.bar == bar and result.left == left and left <= result.right
   claim is_spaced(result, sheet.min_spacing)
   claim is_stretched(sheet, result, stretch)
+  claim (result.right - left - least_for(sheet, [bar])) * stretch.weight
+    <= weight_for(sheet, [bar]) * stretch.spare
 
   var ticks = List<Int>(), x = left + lead(sheet, bar)
   for at, note in bar.rhythm.notes {
     invariant ticks.size == at
+    invariant (x - left - lead(sheet, bar) - at * sheet.min_spacing) * stretch.weight
+      <= bar.rhythm.notes[..at].sum(done => weight(sheet, bar, done)) * stretch.spare
     invariant every i in 0..at {
       (ticks.get(i + 1) else x) - ticks[i]
         == sheet.min_spacing
@@ -161,14 +192,21 @@ pub fn set_line(sheet: Sheet, bars: [Bar], from: Size, to: Size) -> Line {
   next_meter = courtesy(bars, to)
   courtesy_room = signature_room(sheet, next_meter)
   var total = Demand { least: courtesy_room }
-  for bar in bars[from..to] { total = total.plus(demand(sheet, bar)) }
+  for at, bar in bars[from..to] {
+    invariant total.least == courtesy_room + least_for(sheet, bars[from..to][..at])
+    invariant total.weight == weight_for(sheet, bars[from..to][..at])
+
+    total = total.plus(demand(sheet, bar))
+  }
 
   spare = Size.of(sheet.line_width() - total.least) else panic("the bars were chosen to fit")
 
   is_ragged = to == bars.size and spare > ragged_above * total.weight
   stretch = Stretch { spare: if is_ragged { total.weight } else { spare }, weight: total.weight }
   var placed_bars = List<PlacedBar>(), x = 0
-  for bar in bars[from..to] {
+  for at, bar in bars[from..to] {
+    invariant (x - least_for(sheet, bars[from..to][..at])) * stretch.weight
+      <= weight_for(sheet, bars[from..to][..at]) * stretch.spare
     invariant every placed in placed_bars { is_stretched(sheet, placed, stretch) }
 
     placed = place_bar(sheet, bar, x, stretch)
@@ -176,11 +214,8 @@ pub fn set_line(sheet: Sheet, bars: [Bar], from: Size, to: Size) -> Line {
     placed_bars.push(placed)
   }
 
+  prove x - least_for(sheet, bars[from..to]) <= stretch.spare
   end = x + courtesy_room
-  if end > sheet.line_width() {
-    panic("shares that are rounded down can't exceed the spare room")
-  }
-
   line = Line { bars: placed_bars, courtesy: next_meter, end }
   proof stretching_keeps_order(sheet, line, stretch)
   line
