@@ -1,9 +1,28 @@
 // Chooses the line breaks and the page breaks together, as the cheapest of all ways to set the
 // part.
+part proofs/breaks
+
 import ./part { Part }
-import ./sheet { Sheet }
+import ./sheet { Sheet, staves_on }
 import ./spacing { Demand }
 import ./turns { Silence }
+
+// Whether these lines, given by their ends, take up at `from` and each have room for their bars.
+pub spec fn lines_fit(part: Part, from: Int, line_ends: [Size]) -> Bool {
+  every i, to in line_ends {
+    spacing.fits(part.sheet, part.bars, if i == 0 { from } else { line_ends[i - 1] }, to)
+  }
+}
+
+// Whether `pages` is a way to set the bars from `from` on, starting on page `page`. Each has at
+// least one line, and no more lines than staves.
+pub spec fn is_layout(part: Part, page: Int, from: Int, pages: [List<Size>]) -> Bool {
+  line_ends = pages.first() else return from == part.bars.size
+  end = line_ends.last() else return false
+  line_ends.size <= staves_on(part.sheet, page)
+    and lines_fit(part, from, line_ends)
+    and is_layout(part, page + 1, end, pages[1..])
+}
 
 // Time to turn comes first, and looks only decide between ways that are equally hurried.
 data Cost {
@@ -20,6 +39,9 @@ fn Cost.is_below(self, other: Cost) -> Bool { (@hurry, @looks) < (other.hurry, o
 // Returns none if the bars can't share a line. Several bars have to keep half their weight, so that
 // long notes still look long. A single bar can't be split, so it may go down to the minimum.
 fn line_cost(width: Int, demand: Demand, bar_count: Int, is_last: Bool) -> Cost? {
+  claim (result is not none)
+    == (width >= demand.least and (bar_count <= 1 or 2 * (width - demand.least) >= demand.weight))
+
   spare = width - demand.least
   if spare < 0 or (bar_count > 1 and 2 * spare < demand.weight) { return none }
   shared_out = if is_last { min(spare, spacing.ragged_above * demand.weight) } else { spare }
@@ -64,6 +86,8 @@ fn keep_cheaper(edit best: Route?, route: Route) {
 }
 
 fn slots_for(sheet: Sheet, bar_count: Size) -> List<Slot> {
+  claim are_slots(sheet, bar_count, result)
+
   var slots = List<Slot>()
   for page in 0..3 {
     for line in 1..=min(sheet.ruling_of(page).staves, bar_count) { slots.push(Slot { page, line }) }
@@ -80,12 +104,23 @@ fn start_lines(
   at: Size,
   silence: Silence,
 ) -> List<Route?> {
+  proved require are_in_order(slots)
+  claim result.size == slots.size
+  claim every index, start in result {
+    if start is some(route) { route.from_bar == at and follows(slots, ended, index, route) }
+  }
+
   var starts = List<Route?>.filled(slots.size, none)
   tops = List.filled_by(3, page => {
     slots.find(Slot { page, line: 1 }) else panic("every page has a first line")
   })
 
   for index, slot in slots {
+    invariant starts.size == slots.size
+    invariant every i, start in starts {
+      if start is some(known) { known.from_bar == at and follows(slots, ended, i, known) }
+    }
+
     route = ended[index] else continue
     same_page = Route { cost: route.cost, from_bar: at, from_slot: index }
     if slots.get(index + 1)?.page == slot.page { starts[index + 1] = same_page }
@@ -96,8 +131,24 @@ fn start_lines(
   starts
 }
 
+// Offers each slot the route that starts a line in it, with that line's cost added.
+fn end_line(edit ended: List<Route?>, starts: [Route?], line: Cost) {
+  proved require ended.size == starts.size
+  claim takes_from(old ended, starts, ended)
+
+  for index, start in starts {
+    invariant takes_from(old ended, starts, ended)
+
+    route = start else continue
+    keep_cheaper(edit ended[index], Route { ..route, cost: route.cost.plus(line) })
+  }
+}
+
 // Returns `routes[at][slot]`, the cheapest way to set `bars[..at]` with the last line in `slot`.
 fn search(part: Part, slots: [Slot], silences: [Silence]) -> List<List<Route?>> {
+  proved require are_slots(part.sheet, part.bars.size, slots)
+  claim are_traced(part, slots, result, part.bars.size)
+
   sheet = part.sheet
   bars = part.bars
   demands = bars.map(bar => spacing.demand(sheet, bar))
@@ -107,24 +158,39 @@ fn search(part: Part, slots: [Slot], silences: [Silence]) -> List<List<Route?>> 
 
   var routes = List.filled(bars.size + 1, List<Route?>.filled(slots.size, none))
   for from in 0..bars.size {
+    invariant are_traced(part, slots, routes, from)
+
     var starts = start_lines(sheet, slots, routes[from], from, silences[from])
     if from == 0 {
       starts[0] = Route { cost: Cost {}, from_bar: 0, from_slot: 0 }
     }
 
+    spec before = routes
+    prove are_starts(slots, before[from], from, starts)
     var demand = Demand {}
-    for to in from + 1..=bars.size {
+    for to in from + 1..bars.size + 1 {
+      invariant demand.least == spacing.least_for(sheet, bars[from..to - 1])
+      invariant demand.weight == spacing.weight_for(sheet, bars[from..to - 1])
+      invariant routes.size == before.size
+      invariant every at in 0..routes.size {
+        if from < at < to {
+          spacing.fits(sheet, bars, from, at) and takes_from(before[at], starts, routes[at])
+        } else {
+          routes[at] == before[at]
+        }
+      }
+
+      prove bars[from..to] == bars[from..to - 1] + [bars[to - 1]]
       demand = demand.plus(demands[to - 1])
 
       // A signature takes as much room inside a line as at its end, so no longer line fits either.
       width = sheet.line_width() - courtesy_rooms[to]
       line = line_cost(width, demand, to - from, to == bars.size) else break
-      edit ended = routes[to]
-      for index, start in starts {
-        route = start else continue
-        keep_cheaper(edit ended[index], Route { ..route, cost: route.cost.plus(line) })
-      }
+      prove spacing.fits(sheet, bars, from, to)
+      end_line(edit routes[to], starts, line)
     }
+
+    proof stays_traced(part, slots, before, routes, from, starts)
   }
 
   routes
@@ -133,21 +199,69 @@ fn search(part: Part, slots: [Slot], silences: [Silence]) -> List<List<Route?>> 
 // Returns the pages, each as the ends of its lines, which are indexes into the part's bars.
 // Every bar has to fit on a line by itself.
 pub fn choose(part: Part, silences: [Silence]) -> List<List<Size>> {
+  claim is_layout(part, 0, 0, result)
+
   slots = slots_for(part.sheet, part.bars.size)
   routes = search(part, slots, silences)
   var best: Route? = none
   for index, slot in slots {
+    invariant if best is some(known) {
+      known.from_bar == part.bars.size and known.from_slot < slots.size
+    }
+
     route = routes[part.bars.size][index] else continue
     cost = route.cost.plus(page_cost(part.sheet, slot.page, slot.line, none))
     keep_cheaper(edit best, Route { cost, from_bar: part.bars.size, from_slot: index })
   }
 
+  last = best else panic("one bar on each line is always a way")
+  trace_back(part, slots, routes, last.from_slot)
+}
+
+// Follows the routes back from the part's last line, which is in `last_slot`.
+fn trace_back(
+  part: Part,
+  slots: [Slot],
+  routes: [List<Route?>],
+  last_slot: Size,
+) -> List<List<Size>> {
+  proved require are_slots(part.sheet, part.bars.size, slots)
+  proved require are_traced(part, slots, routes, part.bars.size)
+  claim is_layout(part, 0, 0, result)
+
   var pages = List<List<Size>>(), line_ends = List<Size>()
-  var route = best else panic("one bar on each line is always a way")
-  while route.from_bar > 0 {
-    line_ends.push(route.from_bar)
-    if slots[route.from_slot].line == 1 { pages.push(replace(edit line_ends, []).reversed()) }
-    route = routes[route.from_bar][route.from_slot] else panic("a route only comes from another")
+  var at: Size = part.bars.size, slot = last_slot
+  while at > 0 {
+    invariant at <= part.bars.size
+    invariant if at > 0 {
+      if slot < slots.size {
+        is_tail(part, slots[slot], at, line_ends.reversed(), pages.reversed())
+      }
+    } else {
+      is_layout(part, 0, 0, pages.reversed())
+    }
+
+    route = routes[at][slot] else panic("a route only comes from another")
+    prove is_traced(part, slots, routes, at, slot, route)
+    proof one_line_earlier(
+      part,
+      slots[slot],
+      route.from_bar,
+      at,
+      line_ends.reversed(),
+      pages.reversed(),
+    )
+    spec later_lines = line_ends.reversed()
+    spec later_pages = pages.reversed()
+    line_ends.push(at)
+    prove line_ends.reversed() == [at] + later_lines
+    if slots[slot].line == 1 {
+      pages.push(replace(edit line_ends, []).reversed())
+      prove pages.reversed() == [[at] + later_lines] + later_pages
+    }
+
+    at = route.from_bar
+    slot = route.from_slot
   }
 
   pages.reversed()

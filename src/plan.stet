@@ -47,6 +47,11 @@ pub fn cast_off(part: Part) -> List<Page> {
     every index, page in result { page.number == result[0].number + index }
   }
 
+  // No page is blank, and no line is left without a staff.
+  claim if succeeds {
+    every index, page in result { 1 <= page.lines.size <= sheet.staves_on(part.sheet, index) }
+  }
+
   // As in a book, a right-hand page has an odd number.
   claim if succeeds and result.first() is some(page) {
     page.number == if part.sheet.opening is :left { 2 } else { 1 }
@@ -61,7 +66,10 @@ pub fn cast_off(part: Part) -> List<Page> {
   refuse_wide_bars(part)
   silences = turns.silences(part.bars)
   var pages = List<Page>(), from: Size = 0
-  for index, line_ends in breaks.choose(part, silences) {
+  layout = breaks.choose(part, silences)
+  for index, line_ends in layout {
+    invariant breaks.is_layout(part, index, from, layout[index..])
+    invariant every i, page in pages { 1 <= page.lines.size <= sheet.staves_on(part.sheet, i) }
     invariant pages.size == index and from <= part.bars.size and bars_on(pages) == part.bars[..from]
 
     lines = set_lines(part, edit from, line_ends)
@@ -70,20 +78,22 @@ pub fn cast_off(part: Part) -> List<Page> {
     pages.push(Page { number: part.sheet.page_number(index), lines, turn })
   }
 
-  if from != part.bars.size { panic("the last line ends with the last bar") }
   pages
 }
 
 // Sets one page's lines, and moves `from` past their bars.
 fn set_lines(part: Part, edit from: Size, line_ends: [Size]) -> List<Line> {
-  require from <= part.bars.size
+  proved require from <= part.bars.size and breaks.lines_fit(part, from, line_ends)
+  claim result.size == line_ends.size and from == (line_ends.last() else old from)
   claim old from <= from <= part.bars.size and bars_in(result) == part.bars[old from..from]
   claim every line in result {
     spacing.is_well_set(line, part.sheet) and spacing.is_proportioned(line)
   }
 
   var lines = List<Line>()
-  for to in line_ends {
+  for at, to in line_ends {
+    invariant lines.size == at and from == if at == 0 { old from } else { line_ends[at - 1] }
+
     lines.push(spacing.set_line(part.sheet, part.bars, from, to))
     from = to
   }

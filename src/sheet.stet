@@ -170,7 +170,13 @@ pub fn Sheet.space(self) -> Distance { @staff / 4 }
 pub fn Sheet.line_width(self) -> Int { @width - 2 * @margin - @clef_room }
 
 // Pages are indexed from 0.
+pub spec fn staves_on(sheet: Sheet, page: Int) -> Int {
+  if page == 0 { sheet.first_ruling.staves } else { sheet.ruling.staves }
+}
+
 pub fn Sheet.ruling_of(self, page: Size) -> Ruling {
+  claim result.staves == staves_on(self, page)
+
   if page == 0 { @first_ruling } else { @ruling }
 }
 

@@ -182,9 +182,9 @@ fn place_bar(sheet: Sheet, bar: Bar, left: Int, stretch: Stretch) -> PlacedBar {
   PlacedBar { bar, left, ticks, right: x }
 }
 
-// Sets `bars[from..to]` as one line. They have to fit at the minimum spacing.
+// Sets `bars[from..to]` as one line.
 pub fn set_line(sheet: Sheet, bars: [Bar], from: Size, to: Size) -> Line {
-  require from < to <= bars.size
+  proved require fits(sheet, bars, from, to)
   claim result.bars.map(placed => placed.bar) == bars[from..to]
   claim is_well_set(result, sheet)
   claim is_proportioned(result)
@@ -199,8 +199,7 @@ pub fn set_line(sheet: Sheet, bars: [Bar], from: Size, to: Size) -> Line {
     total = total.plus(demand(sheet, bar))
   }
 
-  spare = Size.of(sheet.line_width() - total.least) else panic("the bars were chosen to fit")
-
+  spare = Size(sheet.line_width() - total.least)
   is_ragged = to == bars.size and spare > ragged_above * total.weight
   stretch = Stretch { spare: if is_ragged { total.weight } else { spare }, weight: total.weight }
   var placed_bars = List<PlacedBar>(), x = 0
