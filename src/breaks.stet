@@ -2,8 +2,8 @@
 // part.
 part proofs/breaks
 
-import ./part { Part }
-import ./sheet { Sheet, staves_on }
+import ./part { Bar, Part }
+import ./sheet { Sheet, needs_turn, staves_on }
 import ./spacing { Demand }
 import ./turns { Silence }
 
@@ -24,6 +24,36 @@ pub spec fn is_layout(part: Part, page: Int, from: Int, pages: [List<Size>]) -> 
     and is_layout(part, page + 1, end, pages[1..])
 }
 
+// The half seconds, rounded up, that a rest is short of the time that a turn needs.
+pub spec fn half_seconds_short(sheet: Sheet, free_micros: Int) -> Int {
+  claim result >= 0
+
+  (max(sheet.turn_time.micros() - free_micros, 0) + 499_999) / 500_000
+}
+
+// The half seconds that the player lacks if this page ends `end` bars into the part.
+pub spec fn hurry_after(part: Part, page: Int, end: Int) -> Int {
+  is_turned = end < part.bars.size and needs_turn(part.sheet.opening, page)
+  if is_turned {
+    half_seconds_short(part.sheet, turns.micros_free(part.bars, end))
+  } else {
+    0
+  }
+}
+
+// The same for all the turns of a layout that starts on page `page`.
+pub spec fn hurry_in(part: Part, page: Int, pages: [List<Size>]) -> Int {
+  line_ends = pages.first() else return 0
+  hurry_after(part, page, line_ends.last() else 0) + hurry_in(part, page + 1, pages[1..])
+}
+
+// Whether `silences` has the time that's free at each bar line.
+pub spec fn are_timed(part: Part, silences: [Silence]) -> Bool {
+  silences.size == part.bars.size + 1 and every at, silence in silences {
+    silence.total().micros() == turns.micros_free(part.bars, at)
+  }
+}
+
 // Time to turn comes first, and looks only decide between ways that are equally hurried.
 data Cost {
   hurry: Int = 0,  // The half seconds that turns are short by, each rounded up.
@@ -41,6 +71,7 @@ fn Cost.is_below(self, other: Cost) -> Bool { (@hurry, @looks) < (other.hurry, o
 fn line_cost(width: Int, demand: Demand, bar_count: Int, is_last: Bool) -> Cost? {
   claim (result is not none)
     == (width >= demand.least and (bar_count <= 1 or 2 * (width - demand.least) >= demand.weight))
+  claim if result is some(cost) { cost.hurry == 0 }
 
   spare = width - demand.least
   if spare < 0 or (bar_count > 1 and 2 * spare < demand.weight) { return none }
@@ -54,6 +85,14 @@ fn line_cost(width: Int, demand: Demand, bar_count: Int, is_last: Bool) -> Cost?
 
 // What it costs to end a page with this many lines. `silence` is none at the end of the part.
 fn page_cost(sheet: Sheet, page: Size, lines: Int, silence: Silence?) -> Cost {
+  proved require (silence?.total() else 0s) >= 0s
+  claim result.hurry
+    == if silence is some(rest) and needs_turn(sheet.opening, page) {
+      half_seconds_short(sheet, rest.total().micros())
+    } else {
+      0
+    }
+
   staves = sheet.ruling_of(page).staves
   empty = staves - lines
   for_emptiness = if silence is none { 1500 } else { 5000 }
@@ -64,7 +103,7 @@ fn page_cost(sheet: Sheet, page: Size, lines: Int, silence: Silence?) -> Cost {
   paper.plus(match turn.verdict {
     :in_time => Cost {}
     :at_once => Cost { looks: 1000 }
-    :hurried => Cost { hurry: (sheet.turn_time - turn.available).ms().ceil_div(500) }
+    :hurried => Cost { hurry: (sheet.turn_time - turn.available).micros().ceil_div(500_000) }
   })
 }
 
@@ -85,30 +124,57 @@ fn keep_cheaper(edit best: Route?, route: Route) {
   best = route
 }
 
+fn slots_on(sheet: Sheet, page: Size, bar_count: Size) -> List<Slot> {
+  claim result.size == min(staves_on(sheet, page), bar_count)
+  claim every index, slot in result { slot.page == page and slot.line == index + 1 }
+
+  lines = min(sheet.ruling_of(page).staves, bar_count)
+  List.filled_by(lines, index => Slot { page, line: index + 1 })
+}
+
 fn slots_for(sheet: Sheet, bar_count: Size) -> List<Slot> {
+  proved require bar_count > 0
   claim are_slots(sheet, bar_count, result)
 
-  var slots = List<Slot>()
-  for page in 0..3 {
-    for line in 1..=min(sheet.ruling_of(page).staves, bar_count) { slots.push(Slot { page, line }) }
+  slots =
+    slots_on(sheet, 0, bar_count) + slots_on(sheet, 1, bar_count) + slots_on(sheet, 2, bar_count)
+  spec first = min(staves_on(sheet, 0), bar_count)
+  spec later = min(staves_on(sheet, 1), bar_count)
+  prove every i, slot in slots {
+    (slot.page, slot.line)
+      == if i < first {
+        (0, i + 1)
+      } else if i < first + later {
+        (1, i - first + 1)
+      } else {
+        (2, i - first - later + 1)
+      }
   }
 
+  prove slots[first] == Slot { page: 1, line: 1 }
+    and slots[first + later] == Slot { page: 2, line: 1 }
   slots
 }
 
 // Given the routes that end a line at bar `at` in each slot, returns those that start one there.
 fn start_lines(
-  sheet: Sheet,
+  part: Part,
   slots: [Slot],
   ended: [Route?],
   at: Size,
   silence: Silence,
 ) -> List<Route?> {
-  proved require are_in_order(slots)
+  proved require are_slots(part.sheet, part.bars.size, slots) and ended.size == slots.size
+  proved require at < part.bars.size
+    and silence.total().micros() == turns.micros_free(part.bars, at)
   claim result.size == slots.size
   claim every index, start in result {
-    if start is some(route) { route.from_bar == at and follows(slots, ended, index, route) }
+    if start is some(route) {
+      route.from_bar == at and follows(part, slots, ended, index, route)
+    }
   }
+
+  claim carries_on(part, slots, ended, at, result, slots.size)
 
   var starts = List<Route?>.filled(slots.size, none)
   tops = List.filled_by(3, page => {
@@ -118,13 +184,17 @@ fn start_lines(
   for index, slot in slots {
     invariant starts.size == slots.size
     invariant every i, start in starts {
-      if start is some(known) { known.from_bar == at and follows(slots, ended, i, known) }
+      if start is some(known) {
+        known.from_bar == at and follows(part, slots, ended, i, known)
+      }
     }
+
+    invariant carries_on(part, slots, ended, at, starts, index)
 
     route = ended[index] else continue
     same_page = Route { cost: route.cost, from_bar: at, from_slot: index }
-    if slots.get(index + 1)?.page == slot.page { starts[index + 1] = same_page }
-    cost = route.cost.plus(page_cost(sheet, slot.page, slot.line, silence))
+    if slots.get(index + 1)?.page == slot.page { keep_cheaper(edit starts[index + 1], same_page) }
+    cost = route.cost.plus(page_cost(part.sheet, slot.page, slot.line, silence))
     keep_cheaper(edit starts[tops[page_after(slot.page)]], Route { ..same_page, cost })
   }
 
@@ -133,64 +203,89 @@ fn start_lines(
 
 // Offers each slot the route that starts a line in it, with that line's cost added.
 fn end_line(edit ended: List<Route?>, starts: [Route?], line: Cost) {
-  proved require ended.size == starts.size
+  proved require ended.size == starts.size and line.hurry == 0
   claim takes_from(old ended, starts, ended)
+  claim improves_on(old ended, ended) and improves_on(starts, ended)
 
   for index, start in starts {
-    invariant takes_from(old ended, starts, ended)
+    invariant takes_from(old ended, starts, ended) and improves_on(old ended, ended)
+    invariant every i in 0..index { is_no_worse(ended[i], starts[i]) }
 
     route = start else continue
     keep_cheaper(edit ended[index], Route { ..route, cost: route.cost.plus(line) })
   }
 }
 
+// What each bar asks of a line, and the room for a change of meter at each bar line.
+data Widths { demands: List<Demand>, courtesy_rooms: List<Size> }
+
+fn measure(part: Part) -> Widths {
+  claim are_measured(part, result)
+
+  Widths {
+    demands: part.bars.map(bar => spacing.demand(part.sheet, bar)),
+    courtesy_rooms: List.filled_by(part.bars.size + 1, at => {
+      spacing.signature_room(part.sheet, spacing.courtesy(part.bars, at))
+    }),
+  }
+}
+
+// Tries every line that starts at bar `from`, after each of the routes in `starts`.
+fn try_lines(
+  part: Part,
+  widths: Widths,
+  edit routes: List<List<Route?>>,
+  from: Size,
+  starts: [Route?],
+) {
+  proved require are_measured(part, widths) and from < part.bars.size
+  proved require is_table(part, routes, starts.size)
+  claim are_tried(part, old routes, from, starts, routes, routes.size)
+
+  bars = part.bars
+  var demand = Demand {}
+  for to in from + 1..routes.size {
+    invariant demand.least == spacing.least_for(part.sheet, bars[from..to - 1])
+    invariant demand.weight == spacing.weight_for(part.sheet, bars[from..to - 1])
+    invariant are_tried(part, old routes, from, starts, routes, to)
+
+    prove bars[from..to] == bars[from..to - 1] + [bars[to - 1]]
+    demand = demand.plus(widths.demands[to - 1])
+    width = part.sheet.line_width() - widths.courtesy_rooms[to]
+    line = line_cost(width, demand, to - from, to == bars.size) else {
+      // A signature takes as much room inside a line as at its end, so no longer line fits either.
+      prove not spacing.fits(part.sheet, bars, from, to)
+      proof longer_lines_fit_worse(part.sheet, bars, from, to)
+      return
+    }
+
+    prove spacing.fits(part.sheet, bars, from, to)
+    end_line(edit routes[to], starts, line)
+  }
+}
+
 // Returns `routes[at][slot]`, the cheapest way to set `bars[..at]` with the last line in `slot`.
 fn search(part: Part, slots: [Slot], silences: [Silence]) -> List<List<Route?>> {
-  proved require are_slots(part.sheet, part.bars.size, slots)
+  proved require are_slots(part.sheet, part.bars.size, slots) and are_timed(part, silences)
   claim are_traced(part, slots, result, part.bars.size)
+  claim are_complete(part, slots, result, part.bars.size)
 
-  sheet = part.sheet
-  bars = part.bars
-  demands = bars.map(bar => spacing.demand(sheet, bar))
-  courtesy_rooms = List.filled_by(bars.size + 1, at => {
-    spacing.signature_room(sheet, spacing.courtesy(bars, at))
-  })
+  widths = measure(part)
+  var routes = List.filled(part.bars.size + 1, List<Route?>.filled(slots.size, none))
+  for from in 0..part.bars.size {
+    invariant are_traced(part, slots, routes, from) and are_complete(part, slots, routes, from)
 
-  var routes = List.filled(bars.size + 1, List<Route?>.filled(slots.size, none))
-  for from in 0..bars.size {
-    invariant are_traced(part, slots, routes, from)
-
-    var starts = start_lines(sheet, slots, routes[from], from, silences[from])
+    var starts = start_lines(part, slots, routes[from], from, silences[from])
     if from == 0 {
       starts[0] = Route { cost: Cost {}, from_bar: 0, from_slot: 0 }
     }
 
     spec before = routes
-    prove are_starts(slots, before[from], from, starts)
-    var demand = Demand {}
-    for to in from + 1..bars.size + 1 {
-      invariant demand.least == spacing.least_for(sheet, bars[from..to - 1])
-      invariant demand.weight == spacing.weight_for(sheet, bars[from..to - 1])
-      invariant routes.size == before.size
-      invariant every at in 0..routes.size {
-        if from < at < to {
-          spacing.fits(sheet, bars, from, at) and takes_from(before[at], starts, routes[at])
-        } else {
-          routes[at] == before[at]
-        }
-      }
-
-      prove bars[from..to] == bars[from..to - 1] + [bars[to - 1]]
-      demand = demand.plus(demands[to - 1])
-
-      // A signature takes as much room inside a line as at its end, so no longer line fits either.
-      width = sheet.line_width() - courtesy_rooms[to]
-      line = line_cost(width, demand, to - from, to == bars.size) else break
-      prove spacing.fits(sheet, bars, from, to)
-      end_line(edit routes[to], starts, line)
-    }
-
+    prove are_starts(part, slots, before[from], from, starts)
+    prove covers(part, slots, before[from], from, starts)
+    try_lines(part, widths, edit routes, from, starts)
     proof stays_traced(part, slots, before, routes, from, starts)
+    proof stays_complete(part, slots, before, routes, from, starts)
   }
 
   routes
@@ -199,15 +294,22 @@ fn search(part: Part, slots: [Slot], silences: [Silence]) -> List<List<Route?>> 
 // Returns the pages, each as the ends of its lines, which are indexes into the part's bars.
 // Every bar has to fit on a line by itself.
 pub fn choose(part: Part, silences: [Silence]) -> List<List<Size>> {
+  proved require are_timed(part, silences)
   claim is_layout(part, 0, 0, result)
+  claim every other: List<List<Size>> {
+    if is_layout(part, 0, 0, other) { hurry_in(part, 0, result) <= hurry_in(part, 0, other) }
+  }
 
   slots = slots_for(part.sheet, part.bars.size)
   routes = search(part, slots, silences)
   var best: Route? = none
   for index, slot in slots {
     invariant if best is some(known) {
-      known.from_bar == part.bars.size and known.from_slot < slots.size
+      known.from_slot < slots.size
+        and routes[part.bars.size][known.from_slot]?.cost.hurry == known.cost.hurry
     }
+
+    invariant every i in 0..index { is_no_worse(best, routes[part.bars.size][i]) }
 
     route = routes[part.bars.size][index] else continue
     cost = route.cost.plus(page_cost(part.sheet, slot.page, slot.line, none))
@@ -215,6 +317,12 @@ pub fn choose(part: Part, silences: [Silence]) -> List<List<Size>> {
   }
 
   last = best else panic("one bar on each line is always a way")
+  prove every other: List<List<Size>> {
+    if is_layout(part, 0, 0, other) { last.cost.hurry <= hurry_in(part, 0, other) }
+  } by {
+    no_layout_is_missed(part, slots, routes, last.cost.hurry, other)
+  }
+
   trace_back(part, slots, routes, last.from_slot)
 }
 
@@ -227,18 +335,24 @@ fn trace_back(
 ) -> List<List<Size>> {
   proved require are_slots(part.sheet, part.bars.size, slots)
   proved require are_traced(part, slots, routes, part.bars.size)
+  proved require last_slot < slots.size and routes[part.bars.size][last_slot] is not none
   claim is_layout(part, 0, 0, result)
+  claim hurry_in(part, 0, result) == routes[part.bars.size][last_slot]?.cost.hurry
 
+  spec total = routes[part.bars.size][last_slot]?.cost.hurry else 0
   var pages = List<List<Size>>(), line_ends = List<Size>()
   var at: Size = part.bars.size, slot = last_slot
   while at > 0 {
     invariant at <= part.bars.size
     invariant if at > 0 {
-      if slot < slots.size {
-        is_tail(part, slots[slot], at, line_ends.reversed(), pages.reversed())
-      }
+      slot < slots.size
+        and is_tail(part, slots[slot], at, line_ends.reversed(), pages.reversed())
+        and routes[at][slot] is some(found)
+        and total
+          == found.cost.hurry
+            + hurry_in_tail(part, slots[slot], at, line_ends.reversed(), pages.reversed())
     } else {
-      is_layout(part, 0, 0, pages.reversed())
+      is_layout(part, 0, 0, pages.reversed()) and total == hurry_in(part, 0, pages.reversed())
     }
 
     route = routes[at][slot] else panic("a route only comes from another")

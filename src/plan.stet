@@ -25,6 +25,17 @@ spec fn is_judged(part: Part, page: Int, end: Int, turn: Turn?) -> Bool {
     and (judged.verdict is :hurried) == (free < part.sheet.turn_time.micros())
 }
 
+// The half seconds that the turns of these pages are short by.
+spec fn hurry_on(part: Part, pages: [Page]) -> Int {
+  pages.sum(page => {
+    if page.turn is some(turn) {
+      breaks.half_seconds_short(part.sheet, turn.available.micros())
+    } else {
+      0
+    }
+  })
+}
+
 spec fn every_bar_fits(part: Part) -> Bool {
   every at in 0..part.bars.size { spacing.fits(part.sheet, part.bars, at, at + 1) }
 }
@@ -63,12 +74,31 @@ pub fn cast_off(part: Part) -> List<Page> {
     }
   }
 
+  // No other breaks leave less time missing.
+  claim if succeeds {
+    every other: List<List<Size>> {
+      if breaks.is_layout(part, 0, 0, other) {
+        hurry_on(part, result) <= breaks.hurry_in(part, 0, other)
+      }
+    }
+  }
+
+  // So she's never hurried if any breaks would have left her time at every turn.
+  claim if succeeds and result.any(page => page.turn?.verdict == :hurried) {
+    every other: List<List<Size>> {
+      if breaks.is_layout(part, 0, 0, other) { breaks.hurry_in(part, 0, other) > 0 }
+    }
+  }
+
   refuse_wide_bars(part)
   silences = turns.silences(part.bars)
   var pages = List<Page>(), from: Size = 0
   layout = breaks.choose(part, silences)
   for index, line_ends in layout {
     invariant breaks.is_layout(part, index, from, layout[index..])
+    invariant hurry_on(part, pages) + breaks.hurry_in(part, index, layout[index..])
+      == breaks.hurry_in(part, 0, layout)
+    invariant if pages.any(page => page.turn?.verdict == :hurried) { hurry_on(part, pages) > 0 }
     invariant every i, page in pages { 1 <= page.lines.size <= sheet.staves_on(part.sheet, i) }
     invariant pages.size == index and from <= part.bars.size and bars_on(pages) == part.bars[..from]
 

@@ -43,6 +43,8 @@ const longest = 1 << 60
 // The time from the player's last note before `bars[at]` to her next, in microseconds that are
 // rounded to the millisecond.
 pub spec fn micros_free(bars: [Bar], at: Int) -> Int {
+  claim result >= 0
+
   if not (0 <= at <= bars.size) { return 0 }
   min(micros_since_note(bars[..at]) + micros_until_note(bars[at..]) + 500, longest) / 1000 * 1000
 }

@@ -46,3 +46,15 @@ proof fn bars_keep_order(sheet: Sheet, bar: PlacedBar, other: PlacedBar, stretch
     weight_keeps_order(sheet.min_spacing, note.length, longer.length)
   }
 }
+
+// A signature takes as much room inside a line as at its end, so a line fits without its last bars.
+pub proof fn shorter_line_fits(sheet: Sheet, bars: [Bar], from: Int, to: Int, later: Int) {
+  require from < to <= later
+  claim if fits(sheet, bars, from, later) { fits(sheet, bars, from, to) }
+
+  if 0 <= from and to < later <= bars.size {
+    prove bars[from..later] == bars[from..to] + [bars[to]] + bars[to + 1..later]
+    prove least_for(sheet, bars[to + 1..later]) >= 0
+    prove weight_for(sheet, bars[to..later]) >= 0
+  }
+}
