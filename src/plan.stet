@@ -142,7 +142,7 @@ fn refuse_wide_bars(part: Part) {
 
     prove part.bars[index..index + 1] == [bar]
     courtesy_room = spacing.signature_room(part.sheet, spacing.courtesy(part.bars, index + 1))
-    least = spacing.demand(part.sheet, bar).least + courtesy_room
+    least = spacing.least_width(part.sheet, bar) + courtesy_room
     if least > width {
       needs = "needs {millimetres(least)} mm at the minimum spacing"
       messages.push("bar {bar.numbers()}: it {needs}, but a line has {millimetres(width)} mm")

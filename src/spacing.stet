@@ -92,13 +92,25 @@ pub spec fn fits(sheet: Sheet, bars: [Bar], from: Int, to: Int) -> Bool {
   spare >= 0 and (to == from + 1 or 2 * spare >= weight_for(sheet, bars[from..to]))
 }
 
+pub fn least_width(sheet: Sheet, bar: Bar) -> Int {
+  lead(sheet, bar) + bar.rhythm.notes.size * sheet.min_spacing
+}
+
 pub fn demand(sheet: Sheet, bar: Bar) -> Demand {
   claim result.least == least_for(sheet, [bar]) and result.weight == weight_for(sheet, [bar])
 
-  Demand {
-    least: lead(sheet, bar) + bar.rhythm.notes.size * sheet.min_spacing,
-    weight: bar.rhythm.notes.sum(note => weight(sheet, bar, note)),
+  // Notes mostly come in runs of one length, and a weight is slow to work out.
+  notes = bar.rhythm.notes
+  var total = 0, share = 0
+  for at, note in notes {
+    invariant total == notes[..at].sum(done => weight(sheet, bar, done))
+    invariant at == 0 or share == weight(sheet, bar, notes[at - 1])
+
+    if at == 0 or note.length != notes[at - 1].length { share = weight(sheet, bar, note) }
+    total += share
   }
+
+  Demand { least: least_width(sheet, bar), weight: total }
 }
 
 // A change of meter at the start of a line is announced at the end of the line before.
