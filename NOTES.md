@@ -22,6 +22,7 @@
 - Lines are justified, but a last line with little on it keeps its natural spacing.
 - A change of meter at the start of a line is also shown at the end of the line before, and takes room there.
 - Each bar's rest is timed at its own tempo to the nearest microsecond, and their sum is rounded to the millisecond. A rest that's exactly long enough isn't flagged.
+- A title, or the note about a turn, is made smaller if it wouldn't fit between the margins.
 - With `opening left`, the first page is page 2.
 - Every bar that doesn't add up is reported in one run. Reading stops at a wrong setting. A part that's refused saves nothing.
 - Saving first removes the pages that an earlier run left in the folder. A file that castoff didn't write is never replaced or removed, and if it has a name that's needed, nothing is saved.

@@ -164,6 +164,12 @@ fn Canvas.final_bar_line(edit self, right: Int, top: Int, bottom: Int) {
   }
 }
 
+// Long words are made smaller to fit between the margins. A letter is about 0.6 of its size wide.
+fn fitting_size(sheet: Sheet, words: Str, largest: Int) -> Int {
+  line_width = sheet.width - 2 * sheet.margin
+  min(largest, line_width * 1000 / (6 * words.char_count() * sheet.space()))
+}
+
 fn Canvas.heading(edit self, sheet: Sheet, index: Size, number: Int) {
   baseline = sheet.margin + @scaled(200)
   centre = sheet.width / 2
@@ -179,9 +185,7 @@ fn Canvas.heading(edit self, sheet: Sheet, index: Size, number: Int) {
   })
 
   if index == 0 and not sheet.title.is_empty() {
-    // A long title is made smaller to fit. A letter is about 0.6 of its size wide.
-    line_width = sheet.width - 2 * sheet.margin
-    size = min(400, line_width * 1000 / (6 * sheet.title.char_count() * @space))
+    size = fitting_size(sheet, sheet.title, 400)
     style = Lettering { size, anchor: :middle, is_bold: true }
     @text("title", (centre, sheet.margin + @scaled(750)), sheet.title, style)
   }
@@ -204,9 +208,16 @@ pub fn draw(sheet: Sheet, pages: [Page], index: Size) -> Text {
   if page.turn is some(turn) {
     is_hurried = turn.verdict is :hurried
     ink: Ink = if is_hurried { :alarm } else { :black }
-    style = Lettering { size: 180, anchor: :end, ink, is_bold: is_hurried }
+    words = report.turn_note(turn, sheet)
+    style = Lettering {
+      size: fitting_size(sheet, words, 180),
+      anchor: :end,
+      ink,
+      is_bold: is_hurried,
+    }
+
     at = (sheet.width - sheet.margin, last_bottom + canvas.scaled(420))
-    canvas.text("turn", at, report.turn_note(turn, sheet), style)
+    canvas.text("turn", at, words, style)
   }
 
   width = mm(sheet.width)

@@ -56,3 +56,18 @@ test "a hurried turn is flagged in red on its page" {
 test "a title can't break the picture" {
   expect words(drawn("title <b> & \u{1}\n1")[0], "title") == ["&lt;b&gt; &amp; \u{fffd}"]
 }
+
+test "a turn's flag stays between the margins, however large the staff" {
+  staff = each(7, 20, 40)
+  flag = shapes(drawn("staff {staff}\nspacing 3\nstaves 1\n" + "16*16\n".repeat(9))[0], "turn")[0]
+  letters = "HURRIED TURN: 0 s available, 3 s needed".size
+  expect position(flag, "x") == 195_000 and flag.contains(`text-anchor="end"`)
+  expect position(flag, "font-size") * letters * 6 / 10 <= 180_000
+}
+
+test "a change of meter is drawn where it happens, and at the end of the line before" {
+  svg = drawn("paper 110x110\n16*16\nmeter 6/8\n32*12 16*6")[0]
+  expect words(svg, "meter") == ["4", "4", "6", "8", "6", "8"]
+  line_end = position(shapes(svg, "bar")[0], "x1")
+  expect line_end < position(shapes(svg, "meter")[2], "x") < 95_000
+}
