@@ -13,6 +13,10 @@ fn is_page_name(name: Str) -> Bool {
 }
 
 pub fn save_pages(folder: Path, sheet: Sheet, pages: [Page]) {
+  claim before io.remove(_, _) { io.save never called }
+  claim if fails InTheWay { .. } { io.remove never called and io.save never called }
+  claim if succeeds { io.save.calls.size == pages.size }
+
   io.make_folders(folder)
   _lock = io.lock("{folder}/")
   names = Set.of(pages.map(page => file_name(page)))

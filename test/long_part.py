@@ -7,18 +7,20 @@ from decimal import Decimal
 from pathlib import Path
 from xml.etree import ElementTree
 
-# Each bar's text, its notes and rests, and the seconds of rest at its start and its end.
+# Each bar's text, the lengths of its notes and rests in 192ths, and the seconds of rest at its start
+# and its end.
 SAMPLES = [
-    ("16*16", 16, 0, 0),
-    ("8*8", 8, 0, 0),
-    ("1", 1, 0, 0),
-    ("3:2(8 8 8) 2.", 4, 0, 0),
-    ("64*16 4 4 r4", 19, 0, 0.5),
-    ("r2 4 4", 3, 1, 0),
-    ("4 r2.", 2, 0, 1.5),
+    ("16*16", [12] * 16, 0, 0),
+    ("8*8", [24] * 8, 0, 0),
+    ("1", [192], 0, 0),
+    ("3:2(8 8 8) 2.", [16, 16, 16, 144], 0, 0),
+    ("64*16 4 4 r4", [3] * 16 + [48] * 3, 0, 0.5),
+    ("r2 4 4", [96, 48, 48], 1, 0),
+    ("4 r2.", [48, 144], 0, 1.5),
 ]
 WEIGHTS = [40, 40, 20, 20, 10, 6, 6]
 MINIMUM, RIGHT_MARGIN, NEEDED = Decimal("2.5"), 195, 2
+STAVES, TOP_MARGIN, FOOT_MARGIN = 12, 15, 282
 
 random.seed(1)
 bars = random.choices(SAMPLES, WEIGHTS, k=20_000)
@@ -31,7 +33,7 @@ run = subprocess.run(
 pages = sorted(Path("pages").glob("page-*.svg"))
 done = hurried = in_time = 0
 for number, page in enumerate(pages, 1):
-    ticks, turn = [], None
+    ticks, turn, lines = [], None, {}
     for shape in ElementTree.parse(page).getroot():
         kind = shape.get("class")
         if kind == "number":
@@ -40,12 +42,21 @@ for number, page in enumerate(pages, 1):
             ticks.append(Decimal(shape.get("x1")))
         elif kind == "bar":
             edges = ticks + [Decimal(shape.get("x1"))]
-            assert len(ticks) == bars[done][1], f"bar {done + 1} has the wrong ticks"
-            assert all(b - a >= MINIMUM for a, b in zip(edges, edges[1:])), f"bar {done + 1}"
+            assert len(ticks) == len(bars[done][1]), f"bar {done + 1} has the wrong ticks"
+            rooms = [b - a for a, b in zip(edges, edges[1:])]
+            assert min(rooms) >= MINIMUM, f"bar {done + 1} is squeezed"
             assert edges[-1] <= RIGHT_MARGIN, f"bar {done + 1} is in the margin"
+            top, bottom = Decimal(shape.get("y1")), Decimal(shape.get("y2"))
+            assert TOP_MARGIN <= top and bottom <= FOOT_MARGIN, f"bar {done + 1} is off the page"
+            assert top >= max(lines, default=0), f"bar {done + 1} is above the one before"
+            lines.setdefault(top, set()).update(zip(bars[done][1], rooms))
             ticks, done = [], done + 1
         elif kind == "turn":
             turn = shape.text
+
+    assert 1 <= len(lines) <= STAVES, f"{page} has {len(lines)} lines"
+    for notes in map(sorted, lines.values()):
+        assert all(a[0] < b[0] and a[1] < b[1] for a, b in zip(notes, notes[1:])), f"{page}: {notes}"
 
     if number % 2 == 0 or number == len(pages):
         assert turn is None, f"{page} isn't turned"
