@@ -24,6 +24,11 @@ pub fn Length.new(numerator: Positive, denominator: Positive) -> Length {
 }
 
 pub fn Length.times(self, factor: Length) -> Length {
+  claim if succeeds {
+    result.numerator * @denominator * factor.denominator
+      == @numerator * factor.numerator * result.denominator
+  }
+
   numerator = @numerator.checked_mul(factor.numerator) else fail RhythmError.too_fine
   denominator = @denominator.checked_mul(factor.denominator) else fail RhythmError.too_fine
   Length(numerator, denominator)

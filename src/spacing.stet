@@ -129,9 +129,11 @@ pub spec fn is_spaced(placed: PlacedBar, minimum: Int) -> Bool {
     and (every i in 1..placed.ticks.size { placed.ticks[i - 1] + minimum <= placed.ticks[i] })
 }
 
-// The bars are spaced, follow one another with no overlap, and end inside the margin.
+// The line has bars, which are spaced, follow one another with no overlap, and end inside the
+// margin.
 pub spec fn is_well_set(line: Line, sheet: Sheet) -> Bool {
-  (every placed in line.bars { is_spaced(placed, sheet.min_spacing) })
+  line.bars.size > 0
+    and (every placed in line.bars { is_spaced(placed, sheet.min_spacing) })
     and (every placed in line.bars { 0 <= placed.left and placed.right <= line.end })
     and (every i in 1..line.bars.size { line.bars[i - 1].right == line.bars[i].left })
     and line.end <= sheet.width - 2 * sheet.margin - sheet.clef_room
