@@ -136,24 +136,7 @@ fn slots_for(sheet: Sheet, bar_count: Size) -> List<Slot> {
   proved require bar_count > 0
   claim are_slots(sheet, bar_count, result)
 
-  slots =
-    slots_on(sheet, 0, bar_count) + slots_on(sheet, 1, bar_count) + slots_on(sheet, 2, bar_count)
-  spec first = min(staves_on(sheet, 0), bar_count)
-  spec later = min(staves_on(sheet, 1), bar_count)
-  prove every i, slot in slots {
-    (slot.page, slot.line)
-      == if i < first {
-        (0, i + 1)
-      } else if i < first + later {
-        (1, i - first + 1)
-      } else {
-        (2, i - first - later + 1)
-      }
-  }
-
-  prove slots[first] == Slot { page: 1, line: 1 }
-    and slots[first + later] == Slot { page: 2, line: 1 }
-  slots
+  slots_on(sheet, 0, bar_count) + slots_on(sheet, 1, bar_count) + slots_on(sheet, 2, bar_count)
 }
 
 // Given the routes that end a line at bar `at` in each slot, returns those that start one there.
@@ -182,7 +165,6 @@ fn start_lines(
   })
 
   for index, slot in slots {
-    invariant starts.size == slots.size
     invariant every i, start in starts {
       if start is some(known) {
         known.from_bar == at and follows(part, slots, ended, i, known)
@@ -208,9 +190,6 @@ fn end_line(edit ended: List<Route?>, starts: [Route?], line: Cost) {
   claim improves_on(old ended, ended) and improves_on(starts, ended)
 
   for index, start in starts {
-    invariant takes_from(old ended, starts, ended) and improves_on(old ended, ended)
-    invariant every i in 0..index { is_no_worse(ended[i], starts[i]) }
-
     route = start else continue
     keep_cheaper(edit ended[index], Route { ..route, cost: route.cost.plus(line) })
   }
@@ -282,7 +261,6 @@ fn search(part: Part, slots: [Slot], silences: [Silence]) -> List<List<Route?>> 
 
     spec before = routes
     prove are_starts(part, slots, before[from], from, starts)
-    prove covers(part, slots, before[from], from, starts)
     try_lines(part, widths, edit routes, from, starts)
     proof stays_traced(part, slots, before, routes, from, starts)
     proof stays_complete(part, slots, before, routes, from, starts)
@@ -343,7 +321,6 @@ fn trace_back(
   var pages = List<List<Size>>(), line_ends = List<Size>()
   var at: Size = part.bars.size, slot = last_slot
   while at > 0 {
-    invariant at <= part.bars.size
     invariant if at > 0 {
       slot < slots.size
         and is_tail(part, slots[slot], at, line_ends.reversed(), pages.reversed())

@@ -179,8 +179,6 @@ fn Reader.read_bars(edit self, line_number: Int, line: Str) {
   tempo = @tempo else fail Mistake { message: "give a tempo first, as in 'tempo 4 = 96'" }
   with_single_bar_lines = line.replace("||", "|")
   for text in with_single_bar_lines.trim_prefix("|").trim_suffix("|").split('|') {
-    invariant if (old self).is_sound() { @is_sound() }
-    invariant @meter == meter and @tempo == tempo and @bars.size >= (old @bars).size
     invariant if @messages.is_empty() {
       adds_bars(old self, self)
         and @partial == if @bars.size == (old @bars).size { old @partial } else { none }

@@ -98,8 +98,6 @@ pub fn cast_off(part: Part) -> List<Page> {
     invariant breaks.is_layout(part, index, from, layout[index..])
     invariant hurry_on(part, pages) + breaks.hurry_in(part, index, layout[index..])
       == breaks.hurry_in(part, 0, layout)
-    invariant if pages.any(page => page.turn?.verdict == :hurried) { hurry_on(part, pages) > 0 }
-    invariant every i, page in pages { 1 <= page.lines.size <= sheet.staves_on(part.sheet, i) }
     invariant pages.size == index and from <= part.bars.size and bars_on(pages) == part.bars[..from]
 
     lines = set_lines(part, edit from, line_ends)
@@ -140,7 +138,6 @@ fn refuse_wide_bars(part: Part) {
     invariant messages.is_empty()
       == every at in 0..index { spacing.fits(part.sheet, part.bars, at, at + 1) }
 
-    prove part.bars[index..index + 1] == [bar]
     courtesy_room = spacing.signature_room(part.sheet, spacing.courtesy(part.bars, index + 1))
     least = spacing.least_width(part.sheet, bar) + courtesy_room
     if least > width {

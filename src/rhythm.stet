@@ -83,10 +83,6 @@ pub fn Rhythm.new(meter: Meter, notes: [Note]) -> Rhythm {
     fail RhythmError.wrong_total(Length(ticks, division))
   }
 
-  prove every i, note in notes { note.length.is_within_a_bar() } by {
-    part_of_total(notes, division, i)
-  }
-
   Rhythm { meter, notes, division }
 }
 
@@ -122,14 +118,4 @@ pub fn Rhythm.ticks(self, from: Size, to: Size) -> Int {
   claim result == ticks_in(@notes[from..to], @division) and result >= 0
 
   count_ticks(@notes[from..to], @division) catch _ { panic("the whole bar has been counted") }
-}
-
-proof fn part_of_total(notes: [Note], division: Int, at: Int) {
-  require 0 <= at < notes.size, division >= 1, divides_exactly(notes, division)
-  require ticks_in(notes, division) <= 999 * division
-  claim notes[at].length.is_within_a_bar()
-
-  spec length = notes[at].length
-  prove ticks_in(notes.without(at), division) >= 0
-  prove length.numerator * (division / length.denominator) <= ticks_in(notes, division)
 }

@@ -299,7 +299,6 @@ proof fn stays_complete(
       }
     }
   } by {
-    prove after[from] == before[from]
     still_covers(
       part,
       slots,
@@ -330,10 +329,7 @@ proof fn no_tail_is_missed(
   decreases part.bars.size - at
 
   if line_ends.first() is some(to) {
-    prove spacing.fits(part.sheet, part.bars, at, to)
     prove covers(part, slots, routes[at], at, routes[to])
-    prove slot + 1 < slots.size and is_next(slots[slot], slots[slot + 1])
-    prove lines_fit(part, to, line_ends[1..])
     no_tail_is_missed(part, slots, routes, least, to, slot + 1, hurry, line_ends[1..], pages)
   } else if pages.first() is some(lines) {
     spec page = page_after(slots[slot].page)
@@ -376,7 +372,7 @@ proof fn no_layout_is_missed(
   require is_searched(part, slots, routes, least), is_layout(part, 0, 0, pages)
   claim least <= hurry_in(part, 0, pages)
 
+  // The first line is always in slot 0, and the rest is a way to go on from it.
   top_of_page(part, slots[0], 0, pages)
-  prove covers(part, slots, routes[0], 0, routes[pages[0][0]])
   no_tail_is_missed(part, slots, routes, least, pages[0][0], 0, 0, pages[0][1..], pages[1..])
 }

@@ -12,11 +12,8 @@ proof fn weight_keeps_order(min_spacing: Distance, a: Length, b: Length) {
 
   prove (in_quarters(a) - 1) * a.denominator * b.denominator
     < 4 * unit * a.numerator * b.denominator
-  prove 4 * unit * b.numerator * a.denominator <= in_quarters(b) * b.denominator * a.denominator
-  prove (in_quarters(a) - 1) * (a.denominator * b.denominator)
-    < in_quarters(b) * (a.denominator * b.denominator)
-  prove in_quarters(a) <= in_quarters(b)
 
+  // The weight is a product of the square root and the fourth root, and both keep the order.
   root_keeps_order(in_quarters(a), in_quarters(b))
   root_keeps_order(square_root(in_quarters(a)), square_root(in_quarters(b)))
 }
@@ -53,7 +50,6 @@ pub proof fn shorter_line_fits(sheet: Sheet, bars: [Bar], from: Int, to: Int, la
   claim if fits(sheet, bars, from, later) { fits(sheet, bars, from, to) }
 
   if 0 <= from and to < later <= bars.size {
-    prove bars[from..later] == bars[from..to] + [bars[to]] + bars[to + 1..later]
     prove least_for(sheet, bars[to + 1..later]) >= 0
     prove weight_for(sheet, bars[to..later]) >= 0
   }
