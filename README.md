@@ -48,12 +48,27 @@ These can go before the first bar. Distances are in millimetres.
 | `title`, `player` | none | the headings |
 
 ## What's proved, and what isn't
-Proved, for the bars as they were read and the plan before it's drawn:
-- Every accepted bar's note lengths add up exactly to its meter.
-- The pages hold every bar once, in order. The proof rests on checks, made on every run, that each line ends later than the one before and the last ends with the last bar.
-- Each note and rest has a tick, at least the minimum spacing before the next tick or the bar line, and a line's bars don't overlap.
-- Every page that's turned has a verdict, which is "hurried" just when the rest that was found at its last bar line is too short. Timing that rest, and telling which pages are turned, are only tested.
+Proved of every part that's accepted, for the bars as they were read:
+- Each bar's note lengths add up exactly to the last time signature at or before it. A `partial` bar adds up to its own meter.
+- The bars on a line of the text get the meter and the tempo that were last given, and `partial` applies to just the next bar.
+- Bar numbers start at 1, or at 0 with an upbeat, and run on by each bar's count.
+- The staves don't overlap, and lie between the top and bottom margins.
 
-Checked on every run: no line runs into the margin.
+Proved of the plan, before it's printed or drawn:
+- The pages hold every bar once, in order, and are numbered in turn. Each page has at least one line and no more lines than staves, and each line has at least one bar.
+- Each note and rest has a tick, at least the minimum spacing before the next tick or the bar line. A line's bars don't overlap, and don't run into the margin.
+- On a line, a longer note or rest never gets less room than a shorter one, and equal ones get the same. A multi-bar rest is only proved to get as much as one of its bars would.
+- The pages that are turned are the right-hand ones, or all with `opening single`, but never the last.
+- A turn's seconds are those from the end of the player's last note to the start of her next, each bar at its own tempo, rounded as NOTES.md says. It's flagged as hurried just when they're fewer than it needs.
+- No other breaks leave less time missing at the turns, counted in half seconds. So no turn is hurried if other breaks would have left time at all of them. This covers all breaks whose lines are no tighter than NOTES.md allows.
+- A part that has been read is refused just when one of its bars is too wide for a line of its own.
 
-Only tested: reading the part and numbering its bars, that longer notes get more room, that the breaks are the best ones (against trying all of them, on short parts), the drawing and the saving. A script checks the saved pages of a 20,000-bar part.
+Proved of saving: the earlier pages are removed before any new one is saved, and a run that stops for a file in the way has removed and saved nothing.
+
+These proofs are about runs that finish. Overflow, indexes and a few things that the search takes for granted, such as that it finds some way to set the part, are checked on every run, which stops if one fails.
+
+Only tested:
+- Reading the text: splitting it into settings, bars and notes with none lost, what each word means, and that a valid part is accepted.
+- The sizes that the proofs take from the code as they stand: a note's natural room, and the room for a time signature and after a bar line. That a longer note gets *more* room, and that lines are justified.
+- That the breaks look the best among those that are equally hurried, against trying all of them on seven bars. That uses the search's own scores for looks, which only examples check. When a turn is marked V.S.
+- Printing the plan and its warnings, drawing, and telling castoff's pages from other files. A script checks the saved pages of a 20,000-bar part.

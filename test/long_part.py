@@ -7,8 +7,8 @@ from decimal import Decimal
 from pathlib import Path
 from xml.etree import ElementTree
 
-# Each bar's text, the lengths of its notes and rests in 192ths, and the seconds of rest at its start
-# and its end.
+# Each bar's text, the lengths of its notes and rests in 192ths, and the seconds of rest at its
+# start and its end.
 SAMPLES = [
     ("16*16", [12] * 16, 0, 0),
     ("8*8", [24] * 8, 0, 0),
@@ -56,7 +56,8 @@ for number, page in enumerate(pages, 1):
 
     assert 1 <= len(lines) <= STAVES, f"{page} has {len(lines)} lines"
     for notes in map(sorted, lines.values()):
-        assert all(a[0] < b[0] and a[1] < b[1] for a, b in zip(notes, notes[1:])), f"{page}: {notes}"
+        for (length, room), (longer, its_room) in zip(notes, notes[1:]):
+            assert length < longer and room < its_room, f"{page}: {notes}"
 
     if number % 2 == 0 or number == len(pages):
         assert turn is None, f"{page} isn't turned"
