@@ -166,3 +166,17 @@ test "no other breaks leave less time missing at the turns" (seed: u32, staves: 
 
   expect missing == least_missing(music, samples)
 }
+
+fn turns_of(pages: [Page]) -> List<Turn> { pages.filter_map(page => page.turn) }
+
+// Each run of eighths just fills the pages that she can see at once, with no room for the rest.
+test "two turns in one rest don't both have all of it" {
+  full_page = "8*8\n".repeat(60)
+  music = each(
+    "opening single\n{full_page}R\n{full_page}",
+    "tempo 4 = 120\n{full_page}R | R\n{full_page}{full_page}",
+  )
+
+  expect turns_of(pages_of(music))
+    == [Turn { available: 4s, verdict: :at_once }, Turn { available: 1s, verdict: :hurried }]
+}
