@@ -14,6 +14,26 @@ spec fn bars_in(lines: [Line]) -> [Bar] {
 
 spec fn bars_on(pages: [Page]) -> [Bar] { pages.flat_map(page => bars_in(page.lines)) }
 
+// The turns that the player has made since her last note, once she has left these pages.
+spec fn turns_since_note(pages: [Page]) -> Int {
+  claim result >= 0
+
+  last = pages.last() else return 0
+  earlier = if turns.has_notes(bars_in(last.lines)) {
+    0
+  } else {
+    turns_since_note(pages[..pages.size - 1])
+  }
+
+  earlier + if last.turn is none { 0 } else { 1 }
+}
+
+// Whether the rest at the end of these pages is long enough for all the turns made in it so far.
+spec fn has_time_for_turns(part: Part, pages: [Page]) -> Bool {
+  turns_since_note(pages) * part.sheet.turn_time.micros()
+    <= turns.micros_free(part.bars, bars_on(pages).size)
+}
+
 // Whether a page that ends `end` bars into the part is followed by a turn just when it should be,
 // with the time available there, and flagged just when that's too short.
 spec fn is_judged(part: Part, page: Int, end: Int, turn: Turn?) -> Bool {
@@ -71,6 +91,15 @@ pub fn cast_off(part: Part) -> List<Page> {
   claim if succeeds {
     every index, page in result {
       is_judged(part, index, bars_on(result[..index + 1]).size, page.turn)
+    }
+  }
+
+  // Unless she's warned, the player can make all her turns between one note and the next.
+  claim if succeeds {
+    every index, page in result {
+      if page.turn is some(turn) and turn.verdict is not :hurried {
+        has_time_for_turns(part, result[..index + 1])
+      }
     }
   }
 

@@ -4,6 +4,8 @@ import ./part { read_part }
 
 fn pages_of(text: Str) -> List<Page> { cast_off(read_part("meter 4/4\ntempo 4 = 60\n{text}")) }
 
+fn turns_of(pages: [Page]) -> List<Turn> { pages.filter_map(page => page.turn) }
+
 test "a bar that can't keep the minimum spacing is refused, and one that just can is set" {
   expect pages_of("paper 93.612x297\n16*16").size == 1
   _ = pages_of("paper 93.611x297\n16*16") catch refusal {
@@ -82,15 +84,19 @@ test "a turn is flagged just when its rest is short" (
   opening: sheet.Opening,
 ) {
   pages = small_pages(samples, "opening {opening.name}")
-  var end = 0
+  var end = 0, earlier_turns = 0
   for index, page in pages {
+    from = end
     end += page.lines.sum(line => line.bars.size)
+    if samples[from..end].any(sample => sample is not :silent) { earlier_turns = 0 }
     is_right_hand = (index % 2 == 0) == (opening is :right)
     expect (page.turn is not none)
       == (index < pages.size - 1 and (opening is :single or is_right_hand))
     turn = page.turn else continue
-    expect turn.available == seconds_free(samples, end) * 1s
-    expect (turn.verdict is :hurried) == (seconds_free(samples, end) < 3)
+    seconds = max(seconds_free(samples, end) - 3 * earlier_turns, 0)
+    expect turn.available == seconds * 1s
+    expect (turn.verdict is :hurried) == (seconds < 3)
+    earlier_turns += 1
   }
 }
 
@@ -104,21 +110,26 @@ test "no turn is hurried if there are rests enough" (bars: [Sample; 20]) {
 // tries every end for every page, and uses nothing from the search or from the timing of rests.
 fn least_missing(music: Part, samples: [Sample]) -> Int? {
   count = samples.size
-  var page_starts = Map<Size, Int>.of_pairs([(0, 0)]), totals = List<Int>()
+  needed = music.sheet.turn_time.ms()
+
+  // A page starts at some bar, after some number of turns since the last note.
+  var page_starts = Map<(Size, Int), Int>.of_pairs([((0, 0), 0)]), totals = List<Int>()
   for page in 0..count {
     ruling = if page == 0 { music.sheet.first_ruling } else { music.sheet.ruling }
     is_turned = music.sheet.opening is :single or (page % 2 == 0) == (music.sheet.opening is :right)
-    var next_starts = Map<Size, Int>()
-    for from, missing in page_starts {
+    var next_starts = Map<(Size, Int), Int>()
+    for (from, made), missing in page_starts {
       // A line that fits still does without its last bar, so a page can end at any bar up to here.
       var furthest = from
       for _ in 0..ruling.staves { furthest = longest_line(music, furthest) }
 
       if furthest == count { totals.push(missing) }
       for end in from + 1..=min(furthest, count - 1) {
-        short = max(music.sheet.turn_time.ms() - 1000 * seconds_free(samples, end), 0)
+        earlier = if samples[from..end].all(sample => sample is :silent) { made } else { 0 }
+        short = ((earlier + 1) * needed - 1000 * seconds_free(samples, end)).clamp(0, needed)
         total = missing + if is_turned { short.ceil_div(500) } else { 0 }
-        next_starts[end] = min(next_starts.get(end) else total, total)
+        next = (end, earlier + if is_turned { 1 } else { 0 })
+        next_starts[next] = min(next_starts.get(next) else total, total)
       }
     }
 
@@ -158,16 +169,29 @@ test "no other breaks leave less time missing at the turns" (seed: u32, staves: 
     "turn {notation.thousandths_text(250 * rng.below(24))}",
   ]
 
+  expect_least_missing(samples, setup.join("\n"))
+}
+
+test "nor when a rest is long enough for only some of its turns" (
+  seed: u32,
+  opening: sheet.Opening,
+) {
+  var rng = random.new(seed)
+  pool = [Sample.running, :running, :short_rest, :late_entry, :silent, :silent, :silent, :silent]
+  samples = List.filled_by(1 + rng.below(24), _ => pool[rng.below(pool.size)])
+  setup = "paper {100 + rng.below(30)}x80\nopening {opening.name}\nturn {1 + rng.below(16)}"
+  expect_least_missing(samples, setup)
+}
+
+fn expect_least_missing(samples: [Sample], setup: Str) {
   bars = samples.map(sample => sample.music).join("\n")
-  music = read_part("{setup.join("\n")}\nmeter 4/4\ntempo 4 = 60\n{bars}")
-  missing = cast_off(music).filter_map(page => page.turn).sum(turn => {
+  music = read_part("{setup}\nmeter 4/4\ntempo 4 = 60\n{bars}")
+  missing = turns_of(cast_off(music)).sum(turn => {
     max((music.sheet.turn_time - turn.available).ms(), 0).ceil_div(500)
   })
 
   expect missing == least_missing(music, samples)
 }
-
-fn turns_of(pages: [Page]) -> List<Turn> { pages.filter_map(page => page.turn) }
 
 // Each run of eighths just fills the pages that she can see at once, with no room for the rest.
 test "two turns in one rest don't both have all of it" {

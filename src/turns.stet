@@ -20,6 +20,8 @@ spec fn micros_for_bars(bars: [Bar]) -> Int { bars.sum(bar => micros_for(bar, ba
 
 spec fn has_note(bar: Bar) -> Bool { bar.rhythm.notes.any(note => not note.is_rest) }
 
+pub spec fn has_notes(bars: [Bar]) -> Bool { bars.any(bar => has_note(bar)) }
+
 // From the end of the player's last note in these bars, or their start if she has none, to their
 // end.
 spec fn micros_since_note(bars: [Bar]) -> Int {
