@@ -12,11 +12,12 @@
 2. A bar's notes and rests add up exactly to its meter, or the part is refused.
 3. No two notes are closer than the minimum spacing, and no line runs into the margin.
 4. On a line, a longer note never gets less room than a shorter one.
-5. Every page turn without a long enough rest is flagged with the seconds available.
+5. Every page turn without a long enough rest is flagged with the seconds available. No second of a rest is counted for two turns.
 6. The player is never hurried at a turn if other breaks, no tighter than is allowed below, would have left enough time at all of them.
 
 ## Other rules
 - Time to turn comes before looks, so a page may be left nearly empty to reach a rest. If some turn has to be hurried, the plan has the least missing time in all, counted in half seconds.
+- If pages of nothing but rests put several turns in one rest, each takes the time that it needs, and the next has what's left.
 - A note's room is the minimum plus a share that grows with its length to the power of 3/4. Bars that share a line keep at least half of their natural share. A bar alone on a line may go down to the minimum.
 - A bar is never split, and nor is a multi-bar rest. One that can't fit on a line at the minimum spacing is refused, with the width that it needs.
 - Lines are justified, but a last line with little on it keeps its natural spacing.

@@ -59,13 +59,13 @@ Proved of the plan, before it's printed or drawn:
 - Each note and rest has a tick, at least the minimum spacing before the next tick or the bar line. A line's bars don't overlap, and don't run into the margin.
 - On a line, a longer note or rest never gets less room than a shorter one, and equal ones get the same. A multi-bar rest counts as one of its bars here, and may get more.
 - The pages that are turned are the right-hand ones, or all with `opening single`, but never the last.
-- A turn's seconds are those from the end of the player's last note to the start of her next, each bar at its own tempo, rounded as NOTES.md says. It's flagged as hurried just when they're fewer than it needs.
+- A turn's seconds are those from the end of the player's last note to the start of her next, each bar at its own tempo, rounded as NOTES.md says, less the time needed by any earlier turns in the same rest. It's flagged as hurried just when they're fewer than it needs.
 - No other breaks leave less time missing at the turns, counted in half seconds. So no turn is hurried if other breaks would have left time at all of them. This covers all breaks whose lines are no tighter than NOTES.md allows.
 - A part that has been read is refused just when one of its bars is too wide for a line of its own.
 
 Proved of saving: the earlier pages are removed before any new one is saved, and a run that stops for a file in the way has removed and saved nothing.
 
-These proofs are about runs that finish. Overflow, indexes and a few things that the search takes for granted, such as that it finds some way to set the part, are checked on every run, which stops if one fails.
+These proofs are about runs that finish. Overflow, indexes and a few things that the search takes for granted, such as that it finds some way to set the part and that its breaks are no more hurried than it reckoned, are checked on every run, which stops if one fails.
 
 Only tested:
 - Reading the text: splitting it into settings, bars and notes with none lost, what each word means, and that a valid part is accepted.

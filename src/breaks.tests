@@ -48,7 +48,7 @@ test "bars that share a line keep half their weight, and one alone needs only th
 // The cost of some breaks, page by page, or none if they don't fit.
 fn cost_of(part: Part, pages: [List<Size>]) -> Cost? {
   silences = turns.silences(part.bars)
-  var cost = Cost {}, from = 0
+  var cost = Cost {}, from = 0, made = 0
   for page, line_ends in pages {
     if line_ends.size > part.sheet.ruling_of(page).staves { return none }
     for to in line_ends {
@@ -57,13 +57,16 @@ fn cost_of(part: Part, pages: [List<Size>]) -> Cost? {
       }
 
       for bar in part.bars[from..to] { demand = demand.plus(spacing.demand(part.sheet, bar)) }
+      if part.bars[from..to].any(bar => not bar.rhythm.is_silent()) { made = 0 }
       is_last = to == part.bars.size
       cost = cost.plus(try line_cost(part.sheet.line_width(), demand, to - from, is_last))
       from = to
     }
 
     silence = if from == part.bars.size { none } else { silences[from] }
-    cost = cost.plus(page_cost(part.sheet, page, line_ends.size, silence))
+    place = Place { page, line: line_ends.size, turns: made }
+    cost = cost.plus(page_cost(part.sheet, place, silence))
+    if part.sheet.turns_after(page) { made += 1 }
   }
 
   cost

@@ -34,15 +34,18 @@ spec fn has_time_for_turns(part: Part, pages: [Page]) -> Bool {
     <= turns.micros_free(part.bars, bars_on(pages).size)
 }
 
-// Whether a page that ends `end` bars into the part is followed by a turn just when it should be,
-// with the time available there, and flagged just when that's too short.
-spec fn is_judged(part: Part, page: Int, end: Int, turn: Turn?) -> Bool {
+// Whether page `page`, which is the last of these, is followed by a turn just when it should be,
+// with the time that earlier turns have left of the rest there, and flagged just when that's too
+// short.
+spec fn is_judged(part: Part, page: Int, pages: [Page]) -> Bool {
+  end = bars_on(pages).size
   is_turned = end < part.bars.size and sheet.needs_turn(part.sheet.opening, page)
-  judged = turn else return not is_turned
-  free = turns.micros_free(part.bars, end)
+  judged = pages.last()?.turn else return not is_turned
+  needed = part.sheet.turn_time
+  left = turns.micros_left(turns.micros_free(part.bars, end), needed, turns_since_note(pages) - 1)
   is_turned
-    and judged.available.micros() == free
-    and (judged.verdict is :hurried) == (free < part.sheet.turn_time.micros())
+    and judged.available.micros() == left
+    and (judged.verdict is :hurried) == (left < needed.micros())
 }
 
 // The half seconds that the turns of these pages are short by.
@@ -89,9 +92,7 @@ pub fn cast_off(part: Part) -> List<Page> {
   }
 
   claim if succeeds {
-    every index, page in result {
-      is_judged(part, index, bars_on(result[..index + 1]).size, page.turn)
-    }
+    every index in 0..result.size { is_judged(part, index, result[..index + 1]) }
   }
 
   // Unless she's warned, the player can make all her turns between one note and the next.
@@ -107,7 +108,7 @@ pub fn cast_off(part: Part) -> List<Page> {
   claim if succeeds {
     every other: List<List<Size>> {
       if breaks.is_layout(part, 0, 0, other) {
-        hurry_on(part, result) <= breaks.hurry_in(part, 0, other)
+        hurry_on(part, result) <= breaks.hurry_in(part, 0, 0, 0, other)
       }
     }
   }
@@ -115,23 +116,29 @@ pub fn cast_off(part: Part) -> List<Page> {
   // So she's never hurried if any breaks would have left her time at every turn.
   claim if succeeds and result.any(page => page.turn?.verdict == :hurried) {
     every other: List<List<Size>> {
-      if breaks.is_layout(part, 0, 0, other) { breaks.hurry_in(part, 0, other) > 0 }
+      if breaks.is_layout(part, 0, 0, other) { breaks.hurry_in(part, 0, 0, 0, other) > 0 }
     }
   }
 
   refuse_wide_bars(part)
   silences = turns.silences(part.bars)
-  var pages = List<Page>(), from: Size = 0
+  var pages = List<Page>(), from: Size = 0, made: Size = 0
   layout = breaks.choose(part, silences)
   for index, line_ends in layout {
     invariant breaks.is_layout(part, index, from, layout[index..])
-    invariant hurry_on(part, pages) + breaks.hurry_in(part, index, layout[index..])
-      == breaks.hurry_in(part, 0, layout)
+    invariant hurry_on(part, pages) + breaks.hurry_in(part, index, from, made, layout[index..])
+      == breaks.hurry_in(part, 0, 0, 0, layout)
+    invariant made == turns_since_note(pages)
+    invariant every i in 0..index { is_judged(part, i, pages[..i + 1]) }
     invariant pages.size == index and from <= part.bars.size and bars_on(pages) == part.bars[..from]
 
+    start = from
     lines = set_lines(part, edit from, line_ends)
+    if turns.is_played(part.bars, start, from) { made = 0 }
     is_turned = from < part.bars.size and part.sheet.turns_after(index)
-    turn = if is_turned { turns.judge(silences[from], part.sheet.turn_time) } else { none }
+    turn = if is_turned { turns.judge(silences[from], part.sheet.turn_time, made) } else { none }
+    if is_turned { made += 1 }
+    proof breaks.no_page_after_the_end(part, index + 1, from, layout[index + 1..])
     pages.push(Page { number: part.sheet.page_number(index), lines, turn })
   }
 

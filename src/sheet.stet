@@ -31,6 +31,7 @@ pub type Setup {
   opening: Opening = :right,
 }
   claim @staff >= 2000
+  claim @turn_time >= 0s
 
 pub type Key = title | player | paper | staff | margin | clef | spacing | staves | turn | opening
 
@@ -113,6 +114,7 @@ pub type Sheet {
 }
   claim is_on_paper(@first_ruling, @staff, @margin, @height)
   claim is_on_paper(@ruling, @staff, @margin, @height)
+  claim @turn_time >= 0s
 
 pub fn Setup.sheet(self) -> Sheet {
   claim if succeeds and @staves is some(most) {

@@ -22,6 +22,11 @@ spec fn has_note(bar: Bar) -> Bool { bar.rhythm.notes.any(note => not note.is_re
 
 pub spec fn has_notes(bars: [Bar]) -> Bool { bars.any(bar => has_note(bar)) }
 
+// Whether the player has a note in `bars[from..to]`.
+pub spec fn plays(bars: [Bar], from: Int, to: Int) -> Bool {
+  any at in from..to { 0 <= at < bars.size and has_note(bars[at]) }
+}
+
 // From the end of the player's last note in these bars, or their start if she has none, to their
 // end.
 spec fn micros_since_note(bars: [Bar]) -> Int {
@@ -60,6 +65,13 @@ pub proof fn no_time_between_notes(bars: [Bar], at: Int) {
 
   one_bar_later(bars, at - 1)
   one_bar_earlier(bars, at)
+}
+
+pub fn is_played(bars: [Bar], from: Size, to: Size) -> Bool {
+  claim result == plays(bars, from, to)
+  claim from <= to <= bars.size and result == has_notes(bars[from..to])
+
+  bars[from..to].any(bar => not bar.rhythm.is_silent())
 }
 
 // The unbroken rest on each side of a bar line.
@@ -150,14 +162,21 @@ pub type Verdict =
 
 pub data Turn { available: Duration, verdict: Verdict }
 
-pub fn judge(silence: Silence, needed: Duration) -> Turn {
-  claim result.available == silence.total()
+// What's left of a rest once each of the turns that came earlier in it has taken its time.
+pub spec fn micros_left(free_micros: Int, needed: Duration, earlier_turns: Int) -> Int {
+  max(free_micros - earlier_turns * needed.micros(), 0)
+}
+
+pub fn judge(silence: Silence, needed: Duration, earlier_turns: Size = 0) -> Turn {
+  proved require needed >= 0s
+  claim result.available.micros() == micros_left(silence.total().micros(), needed, earlier_turns)
   claim (result.verdict is :hurried) == (result.available < needed)
 
-  available = silence.total()
+  used = needed * earlier_turns
+  available = max(silence.total() - used, 0s)
   verdict: Verdict = if available < needed {
     :hurried
-  } else if Silence { ..silence, after: 0s }.total() < needed {
+  } else if Silence { ..silence, after: 0s }.total() - used < needed {
     :at_once
   } else {
     :in_time

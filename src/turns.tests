@@ -43,6 +43,16 @@ test "a turn is hurried only below the time needed" {
   expect seconds(2999ms) == "2.999 s" and seconds(0s) == "0 s"
 }
 
+test "earlier turns take their time from the start of the rest" {
+  rest = Silence { before: 7s, after: 3s }
+  expect [1, 2, 3, 4].map(earlier => judge(rest, 3s, earlier)) == [
+    Turn { available: 7s, verdict: :in_time },
+    Turn { available: 4s, verdict: :at_once },
+    Turn { available: 1s, verdict: :hurried },
+    Turn { available: 0s, verdict: :hurried },
+  ]
+}
+
 test "the silence matches a count of resting eighths" (bars: List<[Bool; 4]>) {
   eighths = [false] + bars.flat_map(bar => copy bar[..]) + [false]
   music = bars.map(bar => bar.map(is_rest => if is_rest { "r8" } else { "8" }).join(" "))

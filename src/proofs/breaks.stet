@@ -1,70 +1,83 @@
 // Why the search only finds breaks that are allowed, and misses none that are less hurried.
 part of breaks
 
-// The slots run down each of the three pages, as far as its staves or the part's bars go.
-spec fn are_slots(sheet: Sheet, bar_count: Int, slots: [Slot]) -> Bool {
-  slots.first() == Slot { page: 0, line: 1 }
-    and slots.has(Slot { page: 1, line: 1 })
-    and slots.has(Slot { page: 2, line: 1 })
-    and (every slot in slots {
-      slot.page < 3 and 1 <= slot.line <= staves_on(sheet, slot.page)
-    })
-    and (every i, a in slots {
-      every j, b in slots {
-        if a == b { i == j }
-      }
-    })
-    and every i, slot in slots {
-      if slot.line < min(staves_on(sheet, slot.page), bar_count) {
-        slots.get(i + 1) is some(next) and next.page == slot.page and next.line == slot.line + 1
-      } else {
-        slots.get(i + 1)?.page != slot.page and slot.line <= bar_count
-      }
+// A slot leads to the places that it says, with no more turns than the player would have made.
+spec fn is_linked(sheet: Sheet, bar_count: Int, places: [Place], slot: Slot) -> Bool {
+  here = slot.place
+  here.page < 3
+    and 1 <= here.line <= staves_on(sheet, here.page)
+    and places.get(slot.played) == Place { ..here, turns: 0 }
+    and places.get(slot.overleaf) is some(top)
+    and top.page == page_after(here.page)
+    and top.line == 1
+    and top.turns <= here.turns + turns_added(sheet, here.page)
+    and if slot.below is some(below) {
+      places.get(below) is some(next)
+        and next.page == here.page
+        and next.line == here.line + 1
+        and next.turns == here.turns
+    } else {
+      here.line >= min(staves_on(sheet, here.page), bar_count)
     }
 }
 
-// The line after one in slot `a` goes on the next staff, or at the top of the next page.
-spec fn is_next(a: Slot, b: Slot) -> Bool {
-  (b.page == a.page and b.line == a.line + 1) or (b.page == page_after(a.page) and b.line == 1)
-}
-
-// What that step costs in half seconds, if it's taken at bar `at`.
-spec fn hurry_between(part: Part, a: Slot, b: Slot, at: Int) -> Int {
-  if b.line == 1 { hurry_after(part, a.page, at) } else { 0 }
-}
-
-// Whether a route for `slot` carries on from one of those that end where its line starts.
-spec fn follows(part: Part, slots: [Slot], ended: [Route?], slot: Int, route: Route) -> Bool {
-  0 <= slot < slots.size
-    and route.from_slot < slots.size
-    and route.from_slot < ended.size
-    and ended[route.from_slot] is some(earlier)
-    and is_next(slots[route.from_slot], slots[slot])
-    and route.cost.hurry
-      == earlier.cost.hurry
-        + hurry_between(part, slots[route.from_slot], slots[slot], route.from_bar)
-}
-
-spec fn is_start(part: Part, slots: [Slot], ended: [Route?], slot: Int, route: Route) -> Bool {
-  if route.from_bar == 0 {
-    slot == 0 and route.cost.hurry == 0
-  } else {
-    follows(part, slots, ended, slot, route)
+spec fn are_slots(sheet: Sheet, bar_count: Int, slots: [Slot]) -> Bool {
+  slots.first()?.place == Place { page: 0, line: 1, turns: 0 } and every slot in slots {
+    is_linked(sheet, bar_count, slots.map(each_one => each_one.place), slot)
   }
 }
 
-spec fn are_starts(
+// The line after one at place `a` goes on the next staff, or at the top of the next page.
+spec fn is_next(a: Place, b: Place) -> Bool {
+  (b.page == a.page and b.line == a.line + 1) or (b.page == page_after(a.page) and b.line == 1)
+}
+
+// Whether a route for `slot` is the first line's, or carries on from one of those that end where
+// its line starts.
+spec fn is_start(slots: [Slot], ended: [Route?], slot: Int, route: Route) -> Bool {
+  if not (0 <= slot < slots.size) { return false }
+  place = slots[slot].place
+  if route.from_bar == 0 { return place.page == 0 and place.line == 1 }
+  route.from_slot < slots.size
+    and route.from_slot < ended.size
+    and ended[route.from_slot] is not none
+    and is_next(slots[route.from_slot].place, place)
+}
+
+spec fn are_starts(slots: [Slot], ended: [Route?], from: Int, starts: [Route?]) -> Bool {
+  starts.size == slots.size and every slot, start in starts {
+    if start is some(route) {
+      route.from_bar == from and is_start(slots, ended, slot, route)
+    }
+  }
+}
+
+// Whether `merged` has the best of the first `count` starts for each staff, and nothing else.
+spec fn are_merged(slots: [Slot], starts: [Route?], merged: [Route?], count: Int) -> Bool {
+  count <= slots.size
+    and starts.size == slots.size
+    and merged.size == slots.size
+    and (every i in 0..count {
+      slots[i].played < slots.size and is_no_worse(merged[slots[i].played], starts[i])
+    })
+    and every slot, route in merged {
+      route is none or any i in 0..count { slots[i].played == slot and starts[i] == route }
+    }
+}
+
+proof fn merging_keeps_starts(
   part: Part,
   slots: [Slot],
   ended: [Route?],
   from: Int,
-  starts: [Route?],
-) -> Bool {
-  starts.size == slots.size and every slot, start in starts {
-    if start is some(route) {
-      route.from_bar == from and is_start(part, slots, ended, slot, route)
-    }
-  }
+  starts: Starts,
+) {
+  require are_slots(part.sheet, part.bars.size, slots)
+  require are_merged(slots, starts.silent, starts.played, slots.size)
+  require are_starts(slots, ended, from, starts.silent)
+  require covers(part, slots, ended, from, starts.silent, false)
+  claim are_starts(slots, ended, from, starts.played)
+  claim covers(part, slots, ended, from, starts.played, true)
 }
 
 spec fn is_traced(
@@ -77,7 +90,7 @@ spec fn is_traced(
 ) -> Bool {
   route.from_bar < routes.size
     and spacing.fits(part.sheet, part.bars, route.from_bar, at)
-    and is_start(part, slots, routes[route.from_bar], slot, route)
+    and is_start(slots, routes[route.from_bar], slot, route)
 }
 
 spec fn is_table(part: Part, routes: [List<Route?>], slot_count: Int) -> Bool {
@@ -100,7 +113,6 @@ spec fn is_same_way(a: Route?, b: Route?) -> Bool {
     and b is some(other)
     and one.from_bar == other.from_bar
     and one.from_slot == other.from_slot
-    and one.cost.hurry == other.cost.hurry
 }
 
 // Each route of `after` is the one that was there before, or the one that was offered.
@@ -116,15 +128,16 @@ spec fn are_tried(
   part: Part,
   before: [List<Route?>],
   from: Int,
-  starts: [Route?],
+  starts: Starts,
   after: [List<Route?>],
   limit: Int,
 ) -> Bool {
   after.size == before.size and every at in 0..after.size {
     if at < limit and spacing.fits(part.sheet, part.bars, from, at) {
-      takes_from(before[at], starts, after[at])
+      offered = if turns.plays(part.bars, from, at) { starts.played } else { starts.silent }
+      takes_from(before[at], offered, after[at])
         and improves_on(before[at], after[at])
-        and improves_on(starts, after[at])
+        and improves_on(offered, after[at])
     } else {
       after[at] == before[at]
     }
@@ -149,59 +162,65 @@ proof fn stays_traced(
   before: [List<Route?>],
   after: [List<Route?>],
   from: Int,
-  starts: [Route?],
+  starts: Starts,
 ) {
   require 0 <= from < part.bars.size, are_traced(part, slots, before, from)
-  require are_starts(part, slots, before[from], from, starts)
+  require are_starts(slots, before[from], from, starts.silent)
+  require are_starts(slots, before[from], from, starts.played)
   require are_tried(part, before, from, starts, after, after.size)
   claim are_traced(part, slots, after, from + 1)
 }
 
-// Whether these lines and pages are a way to go on from a line that ends at bar `at` in `slot`.
-spec fn is_tail(part: Part, slot: Slot, at: Int, line_ends: [Size], pages: [List<Size>]) -> Bool {
-  slot.line + line_ends.size <= staves_on(part.sheet, slot.page)
+// Whether these lines and pages are a way to go on from a line that ends at bar `at` in `place`.
+spec fn is_tail(part: Part, place: Place, at: Int, line_ends: [Size], pages: [List<Size>]) -> Bool {
+  place.line + line_ends.size <= staves_on(part.sheet, place.page)
     and lines_fit(part, at, line_ends)
-    and is_layout(part, page_after(slot.page), line_ends.last() else at, pages)
+    and is_layout(part, page_after(place.page), line_ends.last() else at, pages)
 }
 
 spec fn hurry_in_tail(
   part: Part,
-  slot: Slot,
+  page: Size,
   at: Int,
+  made: Int,
   line_ends: [Size],
   pages: [List<Size>],
 ) -> Int {
-  hurry_after(part, slot.page, line_ends.last() else at)
-    + hurry_in(part, page_after(slot.page), pages)
+  end = line_ends.last() else at
+  earlier = turns_kept(part, at, end, made)
+  hurry_after(part, page, end, earlier)
+    + hurry_in(part, page_after(page), end, earlier + turns_added(part.sheet, page), pages)
 }
 
 // Pages after the first are alike if they're on the same side.
-proof fn same_side(part: Part, a: Int, b: Int, from: Int, pages: [List<Size>]) {
+proof fn same_side(part: Part, a: Int, b: Int, from: Int, made: Int, pages: [List<Size>]) {
   require a >= 1, b >= 1, a % 2 == b % 2
   claim is_layout(part, a, from, pages) == is_layout(part, b, from, pages)
-  claim hurry_in(part, a, pages) == hurry_in(part, b, pages)
+  claim hurry_in(part, a, from, made, pages) == hurry_in(part, b, from, made, pages)
 
   if pages.size > 0 {
-    same_side(part, a + 1, b + 1, pages[0].last() else 0, pages[1..])
+    spec end = pages[0].last() else from
+    spec turned = turns_kept(part, from, end, made) + turns_added(part.sheet, a)
+    same_side(part, a + 1, b + 1, end, turned, pages[1..])
   }
 }
 
 proof fn one_line_earlier(
   part: Part,
-  slot: Slot,
+  place: Place,
   from: Size,
   at: Size,
   line_ends: [Size],
   pages: [List<Size>],
 ) {
-  require slot.page < 3, is_tail(part, slot, at, line_ends, pages)
+  require place.page < 3, is_tail(part, place, at, line_ends, pages)
   require spacing.fits(part.sheet, part.bars, from, at)
   claim lines_fit(part, from, [at] + line_ends)
-  claim if slot.line == 1 { is_layout(part, slot.page, from, [[at] + line_ends] + pages) }
-  claim hurry_in(part, slot.page, [[at] + line_ends] + pages)
-    == hurry_in_tail(part, slot, at, line_ends, pages)
+  claim if place.line == 1 {
+    is_layout(part, place.page, from, [[at] + line_ends] + pages)
+  }
 
-  same_side(part, slot.page + 1, page_after(slot.page), line_ends.last() else at, pages)
+  same_side(part, place.page + 1, page_after(place.page), line_ends.last() else at, 0, pages)
 }
 
 spec fn is_within(route: Route?, hurry: Int) -> Bool {
@@ -217,6 +236,16 @@ spec fn improves_on(before: [Route?], after: [Route?]) -> Bool {
   after.size == before.size and every slot, route in before { is_no_worse(after[slot], route) }
 }
 
+// The slot that a line ends in if it starts in `slot`.
+spec fn landing(slots: [Slot], slot: Int, is_played: Bool) -> Int {
+  if is_played { slots.get(slot)?.played else slot } else { slot }
+}
+
+spec fn reaches(slots: [Slot], next: [Route?], slot: Int, is_played: Bool, hurry: Int) -> Bool {
+  end = landing(slots, slot, is_played)
+  0 <= end < next.size and is_within(next[end], hurry)
+}
+
 // Whether `next` is as good as each way to carry on from the first `count` routes that end at `at`.
 spec fn carries_on(
   part: Part,
@@ -224,25 +253,33 @@ spec fn carries_on(
   ended: [Route?],
   at: Int,
   next: [Route?],
+  is_played: Bool,
   count: Int,
 ) -> Bool {
-  count <= slots.size
-    and ended.size == slots.size
-    and next.size == slots.size
-    and every a in 0..count {
-      every b in 0..slots.size {
-        if ended[a] is some(route) and is_next(slots[a], slots[b]) {
-          is_within(next[b], route.cost.hurry + hurry_between(part, slots[a], slots[b], at))
+  count <= slots.size and ended.size == slots.size and every a in 0..count {
+    if ended[a] is some(route) {
+      slot = slots[a]
+      turned = route.cost.hurry + hurry_after(part, slot.place.page, at, slot.place.turns)
+      reaches(slots, next, slot.overleaf, is_played, turned)
+        and if slot.below is some(below) {
+          reaches(slots, next, below, is_played, route.cost.hurry)
         }
-      }
     }
+  }
 }
 
-spec fn covers(part: Part, slots: [Slot], ended: [Route?], from: Int, next: [Route?]) -> Bool {
+spec fn covers(
+  part: Part,
+  slots: [Slot],
+  ended: [Route?],
+  from: Int,
+  next: [Route?],
+  is_played: Bool,
+) -> Bool {
   if from == 0 {
-    next.size > 0 and is_within(next[0], 0)
+    reaches(slots, next, 0, is_played, 0)
   } else {
-    carries_on(part, slots, ended, from, next, slots.size)
+    carries_on(part, slots, ended, from, next, is_played, slots.size)
   }
 }
 
@@ -251,7 +288,7 @@ spec fn are_complete(part: Part, slots: [Slot], routes: [List<Route?>], done: In
   done <= routes.size and every from in 0..done {
     every to in 0..routes.size {
       if spacing.fits(part.sheet, part.bars, from, to) {
-        covers(part, slots, routes[from], from, routes[to])
+        covers(part, slots, routes[from], from, routes[to], turns.plays(part.bars, from, to))
       }
     }
   }
@@ -273,9 +310,10 @@ proof fn still_covers(
   from: Int,
   next: [Route?],
   better: [Route?],
+  is_played: Bool,
 ) {
-  claim if covers(part, slots, ended, from, next) and improves_on(next, better) {
-    covers(part, slots, ended, from, better)
+  claim if covers(part, slots, ended, from, next, is_played) and improves_on(next, better) {
+    covers(part, slots, ended, from, better, is_played)
   }
 }
 
@@ -285,29 +323,62 @@ proof fn stays_complete(
   before: [List<Route?>],
   after: [List<Route?>],
   done: Int,
-  starts: [Route?],
+  starts: Starts,
 ) {
   require 0 <= done < before.size, after.size == before.size
-  require are_complete(part, slots, before, done), covers(part, slots, before[done], done, starts)
+  require are_complete(part, slots, before, done)
+  require covers(part, slots, before[done], done, starts.silent, false)
+  require covers(part, slots, before[done], done, starts.played, true)
   require are_tried(part, before, done, starts, after, after.size)
   claim are_complete(part, slots, after, done + 1)
 
   prove every from in 0..done + 1 {
     every to in 0..after.size {
       if spacing.fits(part.sheet, part.bars, from, to) {
-        covers(part, slots, after[from], from, after[to])
+        covers(part, slots, after[from], from, after[to], turns.plays(part.bars, from, to))
       }
     }
   } by {
-    still_covers(
-      part,
-      slots,
-      before[from],
-      from,
-      if from == done { starts } else { before[to] },
-      after[to],
-    )
+    spec is_played = turns.plays(part.bars, from, to)
+    spec offered = if is_played { starts.played } else { starts.silent }
+    spec known = if from == done { offered } else { before[to] }
+    still_covers(part, slots, before[from], from, known, after[to], is_played)
   }
+}
+
+// The search may have counted too few turns, and that can only make a turn seem less hurried.
+proof fn fewer_turns_hurry_less(part: Part, page: Int, end: Int, counted: Int, made: Int) {
+  require counted <= made
+  claim hurry_after(part, page, end, counted) <= hurry_after(part, page, end, made)
+}
+
+proof fn lines_advance(part: Part, from: Int, line_ends: [Size]) {
+  require lines_fit(part, from, line_ends)
+  claim from <= (line_ends.last() else from)
+
+  if line_ends.first() is some(to) { lines_advance(part, to, line_ends[1..]) }
+}
+
+// A way to go on is its first line, and a way to go on from that.
+proof fn one_line_later(
+  part: Part,
+  page: Size,
+  at: Int,
+  made: Int,
+  line_ends: [Size],
+  pages: [List<Size>],
+) {
+  require line_ends.size > 0, lines_fit(part, at, line_ends)
+
+  spec to = line_ends[0]
+  claim spacing.fits(part.sheet, part.bars, at, to) and lines_fit(part, to, line_ends[1..])
+  claim hurry_in_tail(part, page, at, made, line_ends, pages)
+    == hurry_in_tail(part, page, to, turns_kept(part, at, to, made), line_ends[1..], pages)
+
+  lines_advance(part, to, line_ends[1..])
+  spec end = line_ends[line_ends.size - 1]
+  prove turns.plays(part.bars, at, end)
+    == (turns.plays(part.bars, at, to) or turns.plays(part.bars, to, end))
 }
 
 // If no route to the end has less hurry than `least`, then nor has any way to go on from a route.
@@ -318,40 +389,70 @@ proof fn no_tail_is_missed(
   least: Int,
   at: Int,
   slot: Int,
+  made: Int,
   hurry: Int,
   line_ends: [Size],
   pages: [List<Size>],
 ) {
-  require is_searched(part, slots, routes, least)
-  require 0 <= slot < slots.size, slots[slot].line <= at <= part.bars.size
-  require is_within(routes[at][slot], hurry), is_tail(part, slots[slot], at, line_ends, pages)
-  claim least <= hurry + hurry_in_tail(part, slots[slot], at, line_ends, pages)
+  require is_searched(part, slots, routes, least), 0 <= slot < slots.size
+
+  spec place = slots[slot].place
+
+  require place.line <= at <= part.bars.size, place.turns <= made
+  require is_within(routes[at][slot], hurry), is_tail(part, place, at, line_ends, pages)
+
+  claim least <= hurry + hurry_in_tail(part, place.page, at, made, line_ends, pages)
+
   decreases part.bars.size - at
 
   if line_ends.first() is some(to) {
-    prove covers(part, slots, routes[at], at, routes[to])
-    no_tail_is_missed(part, slots, routes, least, to, slot + 1, hurry, line_ends[1..], pages)
+    one_line_later(part, place.page, at, made, line_ends, pages)
+    spec is_played = turns.plays(part.bars, at, to)
+    spec next = landing(slots, slots[slot].below else 0, is_played)
+    spec kept = turns_kept(part, at, to, made)
+    prove covers(part, slots, routes[at], at, routes[to], is_played)
+    no_tail_is_missed(part, slots, routes, least, to, next, kept, hurry, line_ends[1..], pages)
   } else if pages.first() is some(lines) {
-    spec page = page_after(slots[slot].page)
-    spec top = slots.find(Slot { page, line: 1 }) else 0
+    spec turned = made + turns_added(part.sheet, place.page)
+    top_of_page(part, page_after(place.page), at, turned, pages)
+    fewer_turns_hurry_less(part, place.page, at, place.turns, made)
     spec to = lines[0]
-    spec turned = hurry + hurry_after(part, slots[slot].page, at)
-    top_of_page(part, slots[top], at, pages)
-    prove covers(part, slots, routes[at], at, routes[to])
-    prove is_next(slots[slot], slots[top])
-    no_tail_is_missed(part, slots, routes, least, to, top, turned, lines[1..], pages[1..])
+    spec is_played = turns.plays(part.bars, at, to)
+    spec next = landing(slots, slots[slot].overleaf, is_played)
+    spec kept = turns_kept(part, at, to, turned)
+    spec total = hurry + hurry_after(part, place.page, at, made)
+    prove covers(part, slots, routes[at], at, routes[to], is_played)
+    no_tail_is_missed(part, slots, routes, least, to, next, kept, total, lines[1..], pages[1..])
   }
 }
 
 // A layout is its first line, and a way to go on from that.
-proof fn top_of_page(part: Part, slot: Slot, from: Int, pages: [List<Size>]) {
-  require slot.page < 3, slot.line == 1, pages.size > 0, is_layout(part, slot.page, from, pages)
-  claim pages[0].size > 0 and spacing.fits(part.sheet, part.bars, from, pages[0][0])
-  claim is_tail(part, slot, pages[0][0], pages[0][1..], pages[1..])
-  claim hurry_in(part, slot.page, pages)
-    == hurry_in_tail(part, slot, pages[0][0], pages[0][1..], pages[1..])
+proof fn top_of_page(part: Part, page: Size, from: Int, made: Int, pages: [List<Size>]) {
+  require page < 3, pages.size > 0, is_layout(part, page, from, pages)
 
-  same_side(part, slot.page + 1, page_after(slot.page), pages[0].last() else 0, pages[1..])
+  spec lines = pages[0]
+  claim lines.size > 0 and spacing.fits(part.sheet, part.bars, from, lines[0])
+  claim is_tail(part, Place { page, line: 1, turns: 0 }, lines[0], lines[1..], pages[1..])
+  claim hurry_in(part, page, from, made, pages) == hurry_in_tail(
+    part,
+    page,
+    lines[0],
+    turns_kept(part, from, lines[0], made),
+    lines[1..],
+    pages[1..],
+  )
+
+  spec end = lines.last() else from
+  spec turned = turns_kept(part, from, end, made) + turns_added(part.sheet, page)
+  one_line_later(part, page, from, made, lines, pages[1..])
+  same_side(part, page + 1, page_after(page), end, turned, pages[1..])
+}
+
+pub proof fn no_page_after_the_end(part: Part, page: Int, from: Int, pages: [List<Size>]) {
+  require is_layout(part, page, from, pages)
+  claim from < part.bars.size or pages.is_empty()
+
+  if pages.size > 0 { prove spacing.fits(part.sheet, part.bars, from, pages[0][0]) }
 }
 
 // The search is over, and no route to the last bar has less hurry than `least`.
@@ -370,9 +471,11 @@ proof fn no_layout_is_missed(
   pages: [List<Size>],
 ) {
   require is_searched(part, slots, routes, least), is_layout(part, 0, 0, pages)
-  claim least <= hurry_in(part, 0, pages)
+  claim least <= hurry_in(part, 0, 0, 0, pages)
 
-  // The first line is always in slot 0, and the rest is a way to go on from it.
-  top_of_page(part, slots[0], 0, pages)
-  no_tail_is_missed(part, slots, routes, least, pages[0][0], 0, 0, pages[0][1..], pages[1..])
+  // The first line always starts in slot 0, and the rest is a way to go on from it.
+  top_of_page(part, 0, 0, 0, pages)
+  spec to = pages[0][0]
+  spec slot = landing(slots, 0, turns.plays(part.bars, 0, to))
+  no_tail_is_missed(part, slots, routes, least, to, slot, 0, 0, pages[0][1..], pages[1..])
 }
