@@ -112,3 +112,7 @@ test "bars get the numbers and the meters that a reader would count" (entries: L
     expect read_part(text).bars.map(bar => (bar.number, Int(bar.rhythm.meter.beats))) == expected
   }
 }
+
+test "a line may start with a breve's rest" {
+  expect refusals("meter 4/2\ntempo 2 = 60\nrbreve | breve").is_empty()
+}
