@@ -113,6 +113,16 @@ test "bars get the numbers and the meters that a reader would count" (entries: L
   }
 }
 
+test "any note or rest may start a line" {
+  written = Written { value: each(notation.Value.all), dots: each(0..5) }
+  word = each("", "r") + written.value.word + ".".repeat(written.dots) + each("", "*1")
+
+  // With 16 of them, even the finest adds up to a meter.
+  bar = word + " {word}".repeat(15)
+  total = written.length().times(rhythm.Length(16, 1))
+  expect refusals("meter {total.text()}\ntempo 4 = 60\n{bar}").is_empty()
+}
+
 test "a line may start with a breve's rest" {
   expect refusals("meter 4/2\ntempo 2 = 60\nrbreve | breve").is_empty()
 }
