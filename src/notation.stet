@@ -41,6 +41,12 @@ pub fn read_written(word: Str) -> Written? {
   Written { value: try Value.all.first_where(value => value.word == plain), dots }
 }
 
+// Reads a note such as `4.`, or a rest such as `r4.`.
+pub fn read_note(word: Str) -> Note? {
+  written = try read_written(word.trim_prefix("r"))
+  Note { length: written.length(), is_rest: word.starts_with("r") }
+}
+
 pub fn read_meter(word: Str) -> Meter {
   if word.cut('/') is (top, some(bottom))
       and Beats.of(top.parse_digits(10) else 0) is some(beats)
@@ -96,12 +102,11 @@ pub fn read_notes(bar: Str) -> List<Note> {
       scale = outer_scales.pop() else fail Mistake { message: "')' closes no tuplet" }
     } else {
       (item, count) = read_repeated(word)
-      written = read_written(item.trim_prefix("r")) else fail Mistake {
+      note = read_note(item) else fail Mistake {
         message: "expected a note such as 4 or 8., or a rest such as r4, but found '{word}'",
       }
 
-      length = written.length().times(scale)
-      notes.grow_by(count, Note { length, is_rest: item.starts_with("r") })
+      notes.grow_by(count, Note { ..note, length: note.length.times(scale) })
     }
   }
 

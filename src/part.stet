@@ -150,11 +150,15 @@ fn Reader.read_line(edit self, line_number: Int, line: Str) {
   } else if word == "partial" {
     @partial = notation.read_meter(value)
     if not @has_music { @next_number = 0 }
-  } else if word.size > 2 and word != "breve" and word.bytes.all(byte => byte.is_letter()) {
+  } else if looks_like_a_setting(word) {
     fail Mistake { message: "there's no setting called '{word}'" }
   } else {
     @read_bars(line_number, line)
   }
+}
+
+fn looks_like_a_setting(word: Str) -> Bool {
+  word.size > 2 and word.bytes.all(byte => byte.is_letter()) and notation.read_note(word) is none
 }
 
 fn read_tempo(value: Str) -> Tempo {
