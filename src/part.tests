@@ -126,3 +126,7 @@ test "any note or rest may start a line" {
 test "a line may start with a breve's rest" {
   expect refusals("meter 4/2\ntempo 2 = 60\nrbreve | breve").is_empty()
 }
+
+test "a comment ends at a lone carriage return" {
+  expect numbers("2. # first\r2. | 2.\n2.") == ["1", "2", "3", "4"]
+}
