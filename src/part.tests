@@ -130,3 +130,19 @@ test "a line may start with a breve's rest" {
 test "a comment ends at a lone carriage return" {
   expect numbers("2. # first\r2. | 2.\n2.") == ["1", "2", "3", "4"]
 }
+
+table LineEnd | text: Str {
+  unix        | "\n"
+  windows     | "\r\n"
+  old_mac     | "\r"
+  line        | "\u{2028}"
+  paragraph   | "\u{2029}"
+}
+
+test "a part reads the same however each of its lines ends" (ends: [LineEnd; 6]) {
+  lines = ["\u{feff}title Trio", "meter 3/4", "tempo 4 = 60 # slow", "# A", "2. | R*2 # B", "4 2"]
+  text = List.filled_by(6, at => "{lines[at]}{ends[at].text}").join("")
+  music = read_part(text)
+  expect music.sheet.title == "Trio" and music.bars.map(bar => bar.numbers()) == ["1", "2-3", "4"]
+  expect refusals(text + "2") == ["line 7: bar 5: it adds up to 1/2, but its meter is 3/4"]
+}
