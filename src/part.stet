@@ -93,7 +93,7 @@ spec fn adds_bars(before: Reader, after: Reader) -> Bool {
 
 pub fn read_part(text: Str) -> Part {
   var reader = Reader {}
-  for index, line in text.lines() {
+  for index, line in with_plain_line_ends(text).lines() {
     invariant reader.is_sound()
 
     // Every wrong bar is reported. But after a wrong setting, the bars that follow would only
@@ -111,6 +111,11 @@ pub fn read_part(text: Str) -> Part {
 
   sheet = reader.setup.sheet() catch mistake { fail Refusal { messages: [mistake.message] } }
   Part { sheet, bars: reader.bars }
+}
+
+// A line has to end wherever an editor shows it ending, or a comment would hide the bars after it.
+fn with_plain_line_ends(text: Str) -> Text {
+  text.replace("\r\n", "\n").replace("\r", "\n").replace("\u{2028}", "\n").replace("\u{2029}", "\n")
 }
 
 // A # inside a word, as in "C# minor", doesn't start a comment.
