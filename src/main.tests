@@ -107,6 +107,19 @@ test "other files are never replaced or removed" with scenarios {
   })
 }
 
+test "a page that she has drawn on, and her copy of a page, are kept" with scenarios {
+  with_tool(() => {
+    _ = run_command("short -o out")
+    page = read_file("out/page-002.svg") else panic("it was saved")
+    with_notes = page.replace("</svg>", `<circle cx="40" cy="30" r="1"/></svg>`)
+    write_file("out/page-2.svg", page)
+    write_file("out/page-002.svg", with_notes)
+    exit_code = run_command("short -o out").exit_code
+    expect read_file("out/page-2.svg") == page
+    expect read_file("out/page-002.svg") == with_notes and exit_code == 3
+  })
+}
+
 test "a part that's refused leaves the pages as they were" with scenarios {
   with_tool(() => {
     _ = run_command("short -o out")
