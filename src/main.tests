@@ -120,6 +120,29 @@ test "a page that she has drawn on, and her copy of a page, are kept" with scena
   })
 }
 
+type Change = insert(u8) | flip_bit | cut_short | rename(u8)
+
+test "a page that's changed in any way is hers" (change: Change, position: u16) with scenarios {
+  with_tool(() => {
+    _ = run_command("short -o out")
+    var name = "out/page-002.svg"
+    var hers = scenarios.read_file_bytes(name) else panic("it was saved")
+
+    // Small numbers are drawn most often, so these count back from the end.
+    at = hers.size - 1 - Int(position) % hers.size
+    match change {
+      :insert(byte) => hers.insert(at + 1, byte)
+      :flip_bit => hers[at] = hers[at] ^ 1
+      :cut_short => hers.truncate(at)
+      :rename(number) => name = "out/page-{(Int(number) + 3).zero_pad(3)}.svg"
+    }
+
+    write_file(name, hers)
+    _ = run_command("study -o out")
+    expect scenarios.read_file_bytes(name) == hers
+  })
+}
+
 test "a part that's refused leaves the pages as they were" with scenarios {
   with_tool(() => {
     _ = run_command("short -o out")
