@@ -230,8 +230,3 @@ pub fn draw(sheet: Sheet, pages: [Page], index: Size) -> Text {
     """
   svg.xml()
 }
-
-// Whether a file begins as `draw` begins one.
-pub fn is_own_page(contents: [u8]) -> Bool {
-  contents.starts_with(`<svg xmlns="http://www.w3.org/2000/svg" class="castoff-page"`)
-}

@@ -1,5 +1,6 @@
 // Saves the pages, so that a folder never mixes two plans or loses someone else's file.
 import io
+import xxh
 import ./drawing
 import ./plan { Page }
 import ./sheet { Sheet }
@@ -10,6 +11,16 @@ fn file_name(page: Page) -> Text { "page-{page.number.zero_pad(3)}.svg" }
 
 fn is_page_name(name: Str) -> Bool {
   name.strip_prefix("page-")?.strip_suffix(".svg")?.parse_digits(10) is not none
+}
+
+// A page's last line, which no longer matches if the file is changed or copied to another name.
+fn seal(name: Str, svg: [u8]) -> Text {
+  "<!-- castoff {xxh.xxh64(svg, seed: xxh.xxh64(name)).hex(16)} -->\n"
+}
+
+fn is_own_page(name: Str, contents: [u8]) -> Bool {
+  svg_size = Size.of(contents.size - seal(name, []).size) else return false
+  contents.ends_with(seal(name, contents[..svg_size]))
 }
 
 pub fn save_pages(folder: Path, sheet: Sheet, pages: [Page]) {
@@ -23,7 +34,7 @@ pub fn save_pages(folder: Path, sheet: Sheet, pages: [Page]) {
   var earlier_pages = List<Text>()
   for name in io.list_names(folder) {
     if not is_page_name(name) { continue }
-    if drawing.is_own_page(io.read("{folder}/{name}")) {
+    if is_own_page(name, io.read("{folder}/{name}")) {
       earlier_pages.push(name)
     } else if names.has(name) {
       fail InTheWay { name }
@@ -33,6 +44,8 @@ pub fn save_pages(folder: Path, sheet: Sheet, pages: [Page]) {
   // These go first, so that a run that's cut short leaves pages missing, but no bar on two pages.
   for name in earlier_pages { io.remove("{folder}/{name}") }
   for index, page in pages {
-    io.save("{folder}/{file_name(page)}", drawing.draw(sheet, pages, index))
+    name = file_name(page)
+    svg = drawing.draw(sheet, pages, index)
+    io.save("{folder}/{name}", svg + seal(name, svg))
   }
 }

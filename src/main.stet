@@ -31,7 +31,7 @@ fn run(options: Options) {
   if options.out is some(out) {
     folder.save_pages(out.path(), music.sheet, pages) catch e {
       fail Failure.write_failed(match e {
-        folder.InTheWay(file) => "{file.name} isn't one of castoff's pages, so nothing was saved"
+        folder.InTheWay(file) => "{file.name} isn't a page as castoff left it, so nothing was saved"
         io.Error(reason) => "the pages weren't all saved: {reason}"
       })
     }

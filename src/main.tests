@@ -99,7 +99,7 @@ test "other files are never replaced or removed" with scenarios {
     write_file("out/page-005.svg", "her own")
     expect run_command("study -o out") == CommandResult {
       exit_code: 3,
-      stderr: "castoff: page-005.svg isn't one of castoff's pages, so nothing was saved\n",
+      stderr: "castoff: page-005.svg isn't a page as castoff left it, so nothing was saved\n",
     }
 
     expect run_command("short -o out").exit_code == 0
