@@ -71,3 +71,55 @@ test "a change of meter is drawn where it happens, and at the end of the line be
   line_end = position(shapes(svg, "bar")[0], "x1")
   expect line_end < position(shapes(svg, "meter")[2], "x") < 95_000
 }
+
+// Letters in Liberation Serif, which has the widths of Times, by the widest in each row as a
+// browser measured it, in thousandths of the size.
+const measured: List<(Text, Int)> = [
+  (" ,.", 250),
+  ("il:-()fjt", 333),
+  ("Iscerz", 444),
+  ("0123456789Jagovxyäö", 500),
+  ("Sbdhknpquü", 556),
+  ("FPBELTZ", 667),
+  ("ACDNRUVXYw", 722),
+  ("GHKOQÖ", 778),
+  ("m", 833),
+  ("M", 944),
+  ("W交", 1000),
+  ("Ю", 1126),
+]
+
+// Where the first words of this kind start and end across the page.
+fn extent(svg: Str, kind: Str) -> (Int, Int) {
+  shape = shapes(svg, kind)[0]
+  thousandths = words(svg, kind)[0].char_list().sum(letter => {
+    measured.first_where(row => row.0.contains("{letter}"))?.1 else panic("not measured")
+  })
+
+  width = thousandths * position(shape, "font-size") / 1000
+  x = position(shape, "x")
+  if shape.contains(`text-anchor="start"`) { return (x, x + width) }
+  if shape.contains(`text-anchor="end"`) { return (x - width, x) }
+  (x - width / 2, x + width / 2)
+}
+
+// The tails of letters such as g reach 0.22 of their size below the line.
+fn foot(shape: Str) -> Int {
+  position(shape, "y") + position(shape, "font-size") * 22 / 100
+}
+
+test "a title in capitals stays between the margins" {
+  (left, right) = extent(drawn("paper A5\ntitle KAMMERSYMPHONIE NUMMER ZWEI\n1")[0], "title")
+  expect 15_000 <= left and right <= 133_000
+}
+
+test "a long player's name stops short of the page number" {
+  player = "Klarinette 2 in B und A (auch Bassklarinette in B und Kleine Klarinette in Es)"
+  svg = drawn("paper A5\nplayer {player}\n1")[0]
+  expect extent(svg, "player").1 < extent(svg, "page").0
+}
+
+test "a turn's flag stays on the paper under the most staves that fit" {
+  svg = drawn("paper 110x80.5\nmargin 0\nstaves 4\n" + "16*16\n".repeat(12))[0]
+  expect foot(shapes(svg, "turn")[0]) <= 80_500
+}
