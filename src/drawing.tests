@@ -1,3 +1,4 @@
+import random
 import ./part { read_part }
 
 fn drawn(text: Str) -> List<Text> {
@@ -122,4 +123,32 @@ test "a long player's name stops short of the page number" {
 test "a turn's flag stays on the paper under the most staves that fit" {
   svg = drawn("paper 110x80.5\nmargin 0\nstaves 4\n" + "16*16\n".repeat(12))[0]
   expect foot(shapes(svg, "turn")[0]) <= 80_500
+}
+
+test "headings and a turn's flag keep to their room on any page" (seed: u32) {
+  var rng = random.new(seed)
+  [title, player] = List.filled_by(2, _ => {
+    letters = measured[1 + rng.below(measured.size - 1)].0.char_list()
+    List.filled_by(1 + rng.below(120), _ => "{letters[rng.below(letters.size)]}").join("")
+  }) else panic("two were made")
+
+  // The paper has from nothing to three spaces to spare below its staves.
+  space = 1 + rng.below(3)
+  margin = rng.below(16)
+  staves = 2 + rng.below(3)
+  width = 2 * margin + 50 * space
+  height = 2 * margin + (6 + 10 * staves + rng.below(4)) * space
+  setup = "paper {width}x{height}\nmargin {margin}\nstaff {4 * space}\nstaves {staves}"
+  pages = drawn("{setup}\nopening single\ntitle {title}\nplayer {player}\n" + "16*16\n".repeat(9))
+  for index, svg in pages[..2] {
+    for kind in ["title", "player", "page", "turn"] {
+      if kind == "title" and index > 0 { continue }
+      (left, right) = extent(svg, kind)
+      expect 1000 * margin <= left and right <= 1000 * (width - margin)
+      expect foot(shapes(svg, kind)[0]) <= 1000 * (height - margin)
+    }
+
+    (first, second) = if index == 0 { ("player", "page") } else { ("page", "player") }
+    expect extent(svg, first).1 < extent(svg, second).0
+  }
 }
