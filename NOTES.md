@@ -23,7 +23,7 @@
 - Lines are justified, but a last line with little on it keeps its natural spacing.
 - A change of meter at the start of a line is also shown at the end of the line before, and takes room there.
 - Each bar's rest is timed at its own tempo to the nearest microsecond, and their sum is rounded to the millisecond. A rest that's exactly long enough isn't flagged.
-- A title, or the note about a turn, is made smaller if it wouldn't fit between the margins.
+- A title, the player's name or the note about a turn is made smaller if it might not fit inside the margins, or beside the page number.
 - With `opening left`, the first page is page 2.
 - A line of the text ends at LF, CR, CR LF, or Unicode's line or paragraph separator.
 - Every bar that doesn't add up is reported in one run. Reading stops at a wrong setting. A part that's refused saves nothing.

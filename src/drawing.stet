@@ -8,6 +8,7 @@ import ./report
 import ./rhythm { Meter }
 import ./sheet { Sheet, millimetres }
 import ./spacing { Line, PlacedBar }
+import ./turns { Turn }
 
 table Ink | color: Str {
   black   | "#000"
@@ -164,10 +165,20 @@ fn Canvas.final_bar_line(edit self, right: Int, top: Int, bottom: Int) {
   }
 }
 
-// Long words are made smaller to fit between the margins. A letter is about 0.6 of its size wide.
-fn fitting_size(sheet: Sheet, words: Str, largest: Int) -> Int {
-  line_width = sheet.width - 2 * sheet.margin
-  min(largest, line_width * 1000 / (6 * words.char_count() * sheet.space()))
+// The most that a letter takes in Times, in hundredths of its size.
+table letter_width(letter: Char) -> Int {
+  'M' or 'W' or 'm' or '&' or '@' or '%' => 100
+  'A'..='Z' or 'w'                       => 80
+  ' '..='~'                              => 60
+  else                                   => 115
+}
+
+fn words_width(words: Str) -> Int { words.char_list().sum(letter => letter_width(letter)) }
+
+// Long words are made smaller to fit in `room` micrometres.
+fn Canvas.fitting_size(self, words: Str, largest: Int, room: Int) -> Int {
+  if words.is_empty() { return largest }
+  (room * 100 * 100 / (words_width(words) * @space)).clamp(0, largest)
 }
 
 fn Canvas.heading(edit self, sheet: Sheet, index: Size, number: Int) {
@@ -179,16 +190,30 @@ fn Canvas.heading(edit self, sheet: Sheet, index: Size, number: Int) {
   inner = (sheet.margin, Anchor.start)
   (number_at, player_at) = if number % 2 == 0 { (inner, outer) } else { (outer, inner) }
   @text("page", (number_at.0, baseline), "{number}", Lettering { size: 200, anchor: number_at.1 })
+  beside_number = sheet.inner_width() - @scaled(2 * words_width("{number}") + 200)
   @text("player", (player_at.0, baseline), sheet.player, Lettering {
-    size: 200,
+    size: @fitting_size(sheet.player, 200, beside_number),
     anchor: player_at.1,
   })
 
   if index == 0 and not sheet.title.is_empty() {
-    size = fitting_size(sheet, sheet.title, 400)
+    size = @fitting_size(sheet.title, 400, sheet.inner_width())
     style = Lettering { size, anchor: :middle, is_bold: true }
     @text("title", (centre, sheet.margin + @scaled(750)), sheet.title, style)
   }
+}
+
+// The note goes under the last staff's figures, and is made smaller if the foot margin is close.
+// Letters reach 0.68 of their size above the line, and 0.22 below.
+fn Canvas.turn(edit self, sheet: Sheet, staff_bottom: Int, turn: Turn) {
+  words = report.turn_note(turn, sheet)
+  to_margin = (sheet.height - sheet.margin - staff_bottom) * 100 / @space
+  size = @fitting_size(words, min(180, (to_margin - 270) * 100 / 90), sheet.inner_width())
+  baseline = staff_bottom + @scaled(min(420, to_margin - (22 * size).ceil_div(100)))
+  is_hurried = turn.verdict is :hurried
+  ink: Ink = if is_hurried { :alarm } else { :black }
+  style = Lettering { size, anchor: :end, ink, is_bold: is_hurried }
+  @text("turn", (sheet.width - sheet.margin, baseline), words, style)
 }
 
 // Draws `pages[index]`.
@@ -205,20 +230,7 @@ pub fn draw(sheet: Sheet, pages: [Page], index: Size) -> Text {
     canvas.final_bar_line(right, last_top, last_bottom)
   }
 
-  if page.turn is some(turn) {
-    is_hurried = turn.verdict is :hurried
-    ink: Ink = if is_hurried { :alarm } else { :black }
-    words = report.turn_note(turn, sheet)
-    style = Lettering {
-      size: fitting_size(sheet, words, 180),
-      anchor: :end,
-      ink,
-      is_bold: is_hurried,
-    }
-
-    at = (sheet.width - sheet.margin, last_bottom + canvas.scaled(420))
-    canvas.text("turn", at, words, style)
-  }
+  if page.turn is some(turn) { canvas.turn(sheet, last_bottom, turn) }
 
   width = mm(sheet.width)
   height = mm(sheet.height)

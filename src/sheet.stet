@@ -168,8 +168,11 @@ pub fn Setup.sheet(self) -> Sheet {
 // The distance between two lines of a staff.
 pub fn Sheet.space(self) -> Distance { @staff / 4 }
 
+// The distance between the margins.
+pub fn Sheet.inner_width(self) -> Int { @width - 2 * @margin }
+
 // The room for bars on each line.
-pub fn Sheet.line_width(self) -> Int { @width - 2 * @margin - @clef_room }
+pub fn Sheet.line_width(self) -> Int { @inner_width() - @clef_room }
 
 // Pages are indexed from 0.
 pub spec fn staves_on(sheet: Sheet, page: Int) -> Int {
