@@ -6,6 +6,11 @@
 - **How long is long enough?** The spec gives no figure. It's 3 seconds unless the part sets `turn`.
 - **Do several bars of rest each "appear"?** `R*8` is drawn as one multi-bar rest, as in any part, labelled with its first and last bar numbers. It's a block and not a note, so under rule 4 it has at least the room of one of its bars, but may be wider than a note that lasts longer.
 - **What about repeats, fermatas and ties?** The spec has none, so they can't be written. A turn back for a repeat isn't planned for, and a tied note is entered as two notes.
+- **May lines be tighter than half their natural share, to reach a rest?** The spec forbids only going below the minimum. They may not here, so 100 bars of quarters before a rest get a hurried turn on A4, though they'd fit on one page above the minimum.
+- **Does a turn after her last note need time?** It's timed to the end of the part like any other, so a last page with only a short rest on it can be flagged.
+- **Should the closing double bar have room of its own?** It's drawn inside the last note's room, and takes 0.85 of a staff space from it. With a `spacing` below that, the last tick can fall inside it.
+- **Should a tempo mark have room of its own?** It has none, so over a very narrow bar it can run into the next mark, or into the margin.
+- **May a title have a word that starts with `#`?** That starts a comment, so `title Sonata #2` gives "Sonata", with no warning. The alternative is to allow no comments after a heading.
 
 ## Rules that must always hold
 1. Every bar appears once, in order.

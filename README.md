@@ -5,7 +5,7 @@ Casts off a player's part. From each bar's rhythm, it gives longer notes more ro
     stet build
     tmp/main examples/viola.txt --out tmp/viola
 
-That saves tmp/viola/page-001.svg and so on. Print them at 100%. Without `--out` it only prints the plan, and `-` reads the part from standard input:
+That saves tmp/viola/page-001.svg and so on. Print them at 100%. The next run replaces them, but never a page that you've changed. Without `--out` it only prints the plan, and `-` reads the part from standard input:
 
     $ printf 'meter 3/4\ntempo 4 = 96\n4 4 4 | 4. 8 r4 | R*8 | 2.\n' | tmp/main -
     Page 1: bars 1-11
@@ -15,7 +15,7 @@ That saves tmp/viola/page-001.svg and so on. Print them at 100%. Without `--out`
 A turn without enough rest is flagged in red on its page, in the plan and on standard error, as in `HURRIED TURN: 0.5 s available, 3 s needed`. The exit code is still 0. It's 1 for a mistake in the part, 2 if the command line is wrong or the part can't be read, and 3 if output was lost.
 
 ## Writing a part
-A part is a text file. A bar ends at `|` or at the end of a line, and `#` starts a comment.
+A part is a text file. A bar ends at `|` or at the end of a line, and a `#` at the start of a line or after a space starts a comment.
 
 | Write | For |
 |-|-|
@@ -56,10 +56,10 @@ Proved of every part that's accepted, for the bars as they were read:
 
 Proved of the plan, before it's printed or drawn:
 - The pages hold every bar once, in order, and are numbered in turn. Each page has at least one line and no more lines than staves, and each line has at least one bar.
-- Each note and rest has a tick, at least the minimum spacing before the next tick or the bar line. A line's bars don't overlap, and don't run into the margin.
+- Each note and rest has a tick, at least the minimum spacing before the next tick or the bar line. The closing double bar is drawn inside that room. A line's bars don't overlap, and don't run into the margin.
 - On a line, a longer note or rest never gets less room than a shorter one, and equal ones get the same. A multi-bar rest counts as one of its bars here, and may get more.
 - The pages that are turned are the right-hand ones, or all with `opening single`, but never the last.
-- A turn's seconds are those from the end of the player's last note to the start of her next, each bar at its own tempo, rounded as NOTES.md says, less the time needed by any earlier turns in the same rest. It's flagged as hurried just when they're fewer than it needs.
+- A turn's seconds are those from the end of the player's last note to the start of her next, each bar at its own tempo, rounded as NOTES.md says, less the time needed by any earlier turns in the same rest. It's flagged as hurried just when they're fewer than it needs. So unless one is flagged, she has time for all her turns between two notes.
 - No other breaks leave less time missing at the turns, counted in half seconds. So no turn is hurried if other breaks would have left time at all of them. This covers all breaks whose lines are no tighter than NOTES.md allows.
 - A part that has been read is refused just when one of its bars is too wide for a line of its own.
 
@@ -71,4 +71,4 @@ Only tested:
 - Reading the text: splitting it into settings, bars and notes with none lost, what each word means, and that a valid part is accepted.
 - The sizes that the proofs take from the code as they stand: a note's natural room, and the room for a time signature and after a bar line. That a longer note gets *more* room, and that lines are justified.
 - That the breaks look the best among those that are equally hurried, against trying all of them on seven bars. That uses the search's own scores for looks, which only examples check. When a turn is marked V.S.
-- Printing the plan and its warnings, drawing, and telling castoff's pages from other files. A script checks the saved pages of a 20,000-bar part.
+- Printing the plan and its warnings, drawing, fitting words to the page, and telling castoff's own unchanged pages from other files. A script checks the saved pages of a 20,000-bar part.
