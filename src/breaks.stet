@@ -234,7 +234,6 @@ fn start_lines(
   }
 
   for index, slot in slots {
-    invariant are_starts(slots, ended, at, starts)
     invariant carries_on(part, slots, ended, at, starts, false, index)
 
     route = ended[index] else continue
@@ -257,8 +256,6 @@ fn after_a_note(slots: [Slot], starts: [Route?]) -> List<Route?> {
 
   var merged = List<Route?>.filled(slots.size, none)
   for index, start in starts {
-    invariant are_merged(slots, starts, merged, index)
-
     route = start else continue
     keep_cheaper(edit merged[slots[index].played], route)
   }
@@ -377,7 +374,6 @@ fn hurry_of(part: Part, silences: [Silence], pages: [List<Size>]) -> Int {
 
   var hurry = 0, from: Size = 0, made: Size = 0
   for page, line_ends in pages {
-    invariant is_layout(part, page, from, pages[page..])
     invariant hurry + hurry_in(part, page, from, made, pages[page..])
       == hurry_in(part, 0, 0, 0, pages)
 
@@ -406,10 +402,6 @@ fn propose(part: Part, silences: [Silence], most_turns: Size) -> Proposal {
   routes = search(part, slots, silences)
   var best: Route? = none
   for index, slot in slots {
-    invariant if best is some(known) {
-      known.from_slot < slots.size and routes[part.bars.size][known.from_slot] is not none
-    }
-
     invariant every i in 0..index { is_no_worse(best, routes[part.bars.size][i]) }
 
     route = routes[part.bars.size][index] else continue

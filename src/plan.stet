@@ -129,7 +129,6 @@ pub fn cast_off(part: Part) -> List<Page> {
     invariant hurry_on(part, pages) + breaks.hurry_in(part, index, from, made, layout[index..])
       == breaks.hurry_in(part, 0, 0, 0, layout)
     invariant made == turns_since_note(pages)
-    invariant every i in 0..index { is_judged(part, i, pages[..i + 1]) }
     invariant pages.size == index and from <= part.bars.size and bars_on(pages) == part.bars[..from]
 
     start = from

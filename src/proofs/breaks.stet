@@ -352,13 +352,6 @@ proof fn fewer_turns_hurry_less(part: Part, page: Int, end: Int, counted: Int, m
   claim hurry_after(part, page, end, counted) <= hurry_after(part, page, end, made)
 }
 
-proof fn lines_advance(part: Part, from: Int, line_ends: [Size]) {
-  require lines_fit(part, from, line_ends)
-  claim from <= (line_ends.last() else from)
-
-  if line_ends.first() is some(to) { lines_advance(part, to, line_ends[1..]) }
-}
-
 // A way to go on is its first line, and a way to go on from that.
 proof fn one_line_later(
   part: Part,
@@ -374,11 +367,6 @@ proof fn one_line_later(
   claim spacing.fits(part.sheet, part.bars, at, to) and lines_fit(part, to, line_ends[1..])
   claim hurry_in_tail(part, page, at, made, line_ends, pages)
     == hurry_in_tail(part, page, to, turns_kept(part, at, to, made), line_ends[1..], pages)
-
-  lines_advance(part, to, line_ends[1..])
-  spec end = line_ends[line_ends.size - 1]
-  prove turns.plays(part.bars, at, end)
-    == (turns.plays(part.bars, at, to) or turns.plays(part.bars, to, end))
 }
 
 // If no route to the end has less hurry than `least`, then nor has any way to go on from a route.
@@ -451,8 +439,6 @@ proof fn top_of_page(part: Part, page: Size, from: Int, made: Int, pages: [List<
 pub proof fn no_page_after_the_end(part: Part, page: Int, from: Int, pages: [List<Size>]) {
   require is_layout(part, page, from, pages)
   claim from < part.bars.size or pages.is_empty()
-
-  if pages.size > 0 { prove spacing.fits(part.sheet, part.bars, from, pages[0][0]) }
 }
 
 // The search is over, and no route to the last bar has less hurry than `least`.

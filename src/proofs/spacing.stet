@@ -49,8 +49,5 @@ pub proof fn shorter_line_fits(sheet: Sheet, bars: [Bar], from: Int, to: Int, la
   require from < to <= later
   claim if fits(sheet, bars, from, later) { fits(sheet, bars, from, to) }
 
-  if 0 <= from and to < later <= bars.size {
-    prove least_for(sheet, bars[to + 1..later]) >= 0
-    prove weight_for(sheet, bars[to..later]) >= 0
-  }
+  if 0 <= from and to < later <= bars.size { prove weight_for(sheet, bars[to..later]) >= 0 }
 }
