@@ -47,6 +47,10 @@ These can go before the first bar. Distances are in millimetres.
 | `staves` | as suits the paper | the most staves on a page |
 | `title`, `player` | none | the headings |
 
+## Limits
+- There are no repeats, fermatas or ties. A turn back for a repeat isn't planned for, and a tied note is entered as two notes.
+- A tempo mark has no room of its own, so over a very narrow bar it can run into the next mark, or into the margin.
+
 ## What's proved, and what isn't
 Proved of every part that's accepted, for the bars as they were read:
 - Each bar's note lengths add up exactly to the last time signature at or before it. A `partial` bar adds up to its own meter.
