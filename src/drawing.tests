@@ -54,6 +54,11 @@ test "a hurried turn is flagged in red on its page" {
   expect shapes(pages[0], "final").is_empty() and shapes(pages[1], "turn").is_empty()
 }
 
+test "the page shows the whole headings" {
+  svg = drawn("title Sonata #2\nplayer Horn #3\n1")[0]
+  expect words(svg, "title") == ["Sonata #2"] and words(svg, "player") == ["Horn #3"]
+}
+
 test "a title can't break the picture" {
   expect words(drawn("title <b> & \u{1}\n1")[0], "title") == ["&lt;b&gt; &amp; \u{fffd}"]
 }

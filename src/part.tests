@@ -146,3 +146,9 @@ test "a part reads the same however each of its lines ends" (ends: [LineEnd; 6])
   expect music.sheet.title == "Trio" and music.bars.map(bar => bar.numbers()) == ["1", "2-3", "4"]
   expect refusals(text + "2") == ["line 7: bar 5: it adds up to 1/2, but its meter is 3/4"]
 }
+
+test "a heading keeps a word that starts with #" {
+  sheet = read_part("title Sonata #2\nplayer Horn #3\n{start}R").sheet
+  expect sheet.title == "Sonata #2" and sheet.player == "Horn #3"
+  expect read_part("title #2\n{start}R").sheet.title == "#2"
+}
