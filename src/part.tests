@@ -152,3 +152,28 @@ test "a heading keeps a word that starts with #" {
   expect sheet.title == "Sonata #2" and sheet.player == "Horn #3"
   expect read_part("title #2\n{start}R").sheet.title == "#2"
 }
+
+table Piece | text: Str {
+  word      | "Trio"
+  hash      | "#"
+  space     | " "
+  tab       | "\t"
+  bar_line  | "|"
+  note      | "4"
+  setting   | "title"
+  accented  | "Flöte"
+}
+
+test "a heading is all that follows its word, which on another line could be a comment" (
+  pieces: List<Piece>,
+  is_indented: Bool,
+) {
+  words = pieces.map(piece => piece.text).join("")
+  indent = if is_indented { " \t" } else { "" }
+  headings = "{indent}title {words}\n{indent}player\t{words}\n"
+  comments = "{indent}#title {words}\n{indent}staff 6 #{words}\n{start}R #{words}"
+  music = read_part(headings + comments)
+  heading = words.replace("\t", " ")
+  expect music.sheet.title == heading.trim() and music.sheet.player == heading.trim()
+  expect music.sheet.staff == 6000 and music.bars.size == 1
+}
