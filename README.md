@@ -15,7 +15,7 @@ That saves tmp/viola/page-001.svg and so on. Print them at 100%. The next run re
 A turn without enough rest is flagged in red on its page, in the plan and on standard error, as in `HURRIED TURN: 0.5 s available, 3 s needed`. The exit code is still 0. It's 1 for a mistake in the part, 2 if the command line is wrong or the part can't be read, and 3 if output was lost.
 
 ## Writing a part
-A part is a text file. A bar ends at `|` or at the end of a line, and a `#` at the start of a line or after a space starts a comment.
+A part is a text file. A bar ends at `|` or at the end of a line, and a `#` at the start of a line or after a space starts a comment. A `title` or `player` line has no comment, so `title Sonata #2` is printed whole.
 
 | Write | For |
 |-|-|

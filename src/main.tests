@@ -157,8 +157,8 @@ test "two runs at once leave one plan's pages" with scenarios {
 }
 
 const every_feature = """
-  title T # comment
-  paper 120x99.5
+  title T #2
+  paper 120x99.5 # comment
   staff 6.5 mm
   margin 9
   clef 8

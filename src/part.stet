@@ -118,8 +118,10 @@ fn with_plain_line_ends(text: Str) -> Text {
   text.replace("\r\n", "\n").replace("\r", "\n").replace("\u{2028}", "\n").replace("\u{2029}", "\n")
 }
 
-// A # inside a word, as in "C# minor", doesn't start a comment.
+// A heading has no comment, since it may be "Sonata #2". On other lines, one starts at a #
+// that begins a word.
 fn without_comment(line: Str) -> Str {
+  if split_setting(line.trim()).0 is "title" | "player" { return line.trim() }
   if line.starts_with("#") { "" } else { line.cut_text(" #").0.trim() }
 }
 

@@ -36,7 +36,8 @@ test "every wrong bar is reported" {
 }
 
 test "a title keeps its sharps" {
-  expect read_part("title Trio in C# minor # draft\n{start}R").sheet.title == "Trio in C# minor"
+  title = "Trio in C# minor # draft"
+  expect read_part("title {title}\n{start}R").sheet.title == title
 }
 
 test "a part that's incomplete or out of order is refused" {

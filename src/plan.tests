@@ -21,6 +21,13 @@ test "the time signature that ends a line counts against its width" {
   expect pages_of("paper 93.612x297\n16*16\nmeter 1/4\n4") fails Refusal { .. }
 }
 
+test "a title that starts with # takes its room on the first page" {
+  setup = "title #2\npaper 100x100\nmargin 10\nclef 0\nstaff 8\nspacing 4"
+  pages = pages_of("{setup}\nmeter 9/8\ntempo 4. = 60\n16*18 | R # there's room for one staff")
+  expect pages.map(page => page.last_bar_number()) == [1, 2]
+  expect turns_of(pages) == [Turn { available: 3s, verdict: :at_once }]
+}
+
 // Each sample's rests are counted by hand, in quarters, which are seconds here.
 table Sample | music: Str                      | bars: Int | rest_before: Int | rest_after: Int {
   running    | "16*16"                         | 1         | 0                | 0
