@@ -120,6 +120,25 @@ test "a page that she has drawn on, and her copy of a page, are kept" with scena
   })
 }
 
+fn leftover_warning(name: Str) -> Text {
+  "castoff: {name} was kept, but isn't part of the new plan\n"
+}
+
+test "a page that she has drawn on is named when a shorter plan leaves it behind" with scenarios {
+  with_tool(() => {
+    _ = run_command("study -o out")
+    page = read_file("out/page-003.svg") else panic("it was saved")
+    write_file("out/page-003.svg", page.replace("</svg>", `<circle r="1"/></svg>`))
+    expect run_command("- -o out", input: "meter 3/4\ntempo 4 = 96\n4 4 4 | 2.\n")
+      == CommandResult {
+        stdout: "Page 1: bars 1-2\n  line  1: bars 1-2\n1 page, 0 turns, 0 hurried\n",
+        stderr: leftover_warning("page-003.svg"),
+      }
+
+    expect saved_pages() == [1, 3]
+  })
+}
+
 type Change = insert(u8) | flip_bit | cut_short | rename(u8)
 
 test "a page that's changed in any way is hers" (change: Change, position: u16) with scenarios {
