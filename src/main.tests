@@ -162,6 +162,47 @@ test "a page that's changed in any way is hers" (change: Change, position: u16) 
   })
 }
 
+// Her files, in order of name. The study needs none of these names.
+table HerFile | file: Str                       | is_like_a_page: Bool {
+  notes       | "notes.txt"                     | false
+  no_number   | "page-.svg"                     | false
+  zero        | "page-000.svg"                  | true
+  picture     | "page-001.png"                  | false
+  next        | "page-006.svg"                  | true
+  draft       | "page-007-draft.svg"            | false
+  far         | "page-1000.svg"                 | true
+  unpadded    | "page-2.svg"                    | true
+  stamped     | "page-20270107132500000000.svg" | true
+}
+
+test "a save names, in order, each page in the folder that isn't in its plan" (
+  files: List<HerFile>,
+  is_first_save: Bool,
+  is_output_lost: Bool,
+) with scenarios {
+  with_tool(() => {
+    // This leaves pages 2 to 6, and the study doesn't need the last.
+    if not is_first_save {
+      _ = run_command("- -o out", input: study.replace("single", "left"))
+    }
+
+    for hers in files { write_file("out/{hers.file}", "her own") }
+    leftovers = HerFile.all.filter(hers => hers.is_like_a_page and files.has(hers))
+    warnings = leftovers.map(hers => leftover_warning(hers.file)).join("")
+    if is_output_lost {
+      process = start_command("study -o out")
+      process.close_output()
+      expect process.wait_for_exit(1m) == 3 and process.stderr().starts_with(warnings)
+    } else {
+      expect run_command("study -o out")
+        == CommandResult { stdout: study_plan, stderr: warnings + study_warnings }
+    }
+
+    for hers in files { expect read_file("out/{hers.file}") == "her own" }
+    expect saved_pages().has(6) == files.has(:next)
+  })
+}
+
 test "a part that's refused leaves the pages as they were" with scenarios {
   with_tool(() => {
     _ = run_command("short -o out")
