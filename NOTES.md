@@ -30,4 +30,5 @@ None.
 - A line of the text ends at LF, CR, CR LF, or Unicode's line or paragraph separator.
 - Every bar that doesn't add up is reported in one run. Reading stops at a wrong setting. A part that's refused saves nothing.
 - Saving first removes the pages that an earlier run left in the folder. A file that castoff didn't write, or a page that has since been changed or renamed, is never replaced or removed, and if it has a name that's needed, nothing is saved. A page is known by a checksum on its last line.
+- After a save, each kept file that's named like a page (`page-`, any digits, `.svg`) but isn't in the new plan gets a line on standard error, even if the plan can't be printed. They come in order of name, letter by letter, before any hurried turns. The exit code is still 0.
 - Numbers have generous ranges, which a refusal states: paper up to 2 m, staves of 2 to 50 mm, spacing of 0.5 to 100 mm, meters up to 999/128, counts and tempos up to 9999, and turns up to 600 s. A note has up to four dots.

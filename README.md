@@ -5,7 +5,7 @@ Casts off a player's part. From each bar's rhythm, it gives longer notes more ro
     stet build
     tmp/main examples/viola.txt --out tmp/viola
 
-That saves tmp/viola/page-001.svg and so on. Print them at 100%. The next run replaces them, but never a page that you've changed. Without `--out` it only prints the plan, and `-` reads the part from standard input:
+That saves tmp/viola/page-001.svg and so on. Print them at 100%. The next run replaces them, but never a page that you've changed. If such a page isn't part of the new plan, it's kept and named on standard error, so that you don't print it with the rest. Without `--out` it only prints the plan, and `-` reads the part from standard input:
 
     $ printf 'meter 3/4\ntempo 4 = 96\n4 4 4 | 4. 8 r4 | R*8 | 2.\n' | tmp/main -
     Page 1: bars 1-11
@@ -75,4 +75,4 @@ Only tested:
 - Reading the text: splitting it into settings, bars and notes with none lost, what each word means, and that a valid part is accepted.
 - The sizes that the proofs take from the code as they stand: a note's natural room, and the room for a time signature and after a bar line. That a longer note gets *more* room, and that lines are justified.
 - That the breaks look the best among those that are equally hurried, against trying all of them on seven bars. That uses the search's own scores for looks, which only examples check. When a turn is marked V.S.
-- Printing the plan and its warnings, drawing, fitting words to the page, and telling castoff's own unchanged pages from other files. A script checks the saved pages of a 20,000-bar part.
+- Printing the plan and its warnings, drawing, fitting words to the page, telling castoff's own unchanged pages from other files, and naming the pages that are left over. A script checks the saved pages of a 20,000-bar part.

@@ -1,4 +1,4 @@
-// Saves the pages, so that a folder never mixes two plans or loses someone else's file.
+// Saves the pages, so that a folder never mixes two plans unnoticed, or loses someone else's file.
 import io
 import xxh
 import ./drawing
@@ -10,7 +10,8 @@ pub data InTheWay { name: Text }
 fn file_name(page: Page) -> Text { "page-{page.number.zero_pad(3)}.svg" }
 
 fn is_page_name(name: Str) -> Bool {
-  name.strip_prefix("page-")?.strip_suffix(".svg")?.parse_digits(10) is not none
+  number = name.strip_prefix("page-")?.strip_suffix(".svg") else return false
+  not number.is_empty() and number.bytes.all(byte => byte.is_digit())
 }
 
 // A page's last line, which no longer matches if the file is changed or copied to another name.
@@ -23,7 +24,8 @@ fn is_own_page(name: Str, contents: [u8]) -> Bool {
   contents.ends_with(seal(name, contents[..svg_size]))
 }
 
-pub fn save_pages(folder: Path, sheet: Sheet, pages: [Page]) {
+// Returns the leftovers in order: her own files that are named like pages, but aren't in this plan.
+pub fn save_pages(folder: Path, sheet: Sheet, pages: [Page]) -> List<Text> {
   claim before io.remove(_, _) { io.save never called }
   claim if fails InTheWay { .. } { io.remove never called and io.save never called }
   claim if succeeds { io.save.calls.size == pages.size }
@@ -31,13 +33,15 @@ pub fn save_pages(folder: Path, sheet: Sheet, pages: [Page]) {
   io.make_folders(folder)
   _lock = io.lock("{folder}/")
   names = Set.of(pages.map(page => file_name(page)))
-  var earlier_pages = List<Text>()
+  var earlier_pages = List<Text>(), leftovers = List<Text>()
   for name in io.list_names(folder) {
     if not is_page_name(name) { continue }
     if is_own_page(name, io.read("{folder}/{name}")) {
       earlier_pages.push(name)
     } else if names.has(name) {
       fail InTheWay { name }
+    } else {
+      leftovers.push(name)
     }
   }
 
@@ -48,4 +52,6 @@ pub fn save_pages(folder: Path, sheet: Sheet, pages: [Page]) {
     svg = drawing.draw(sheet, pages, index)
     io.save("{folder}/{name}", svg + seal(name, svg))
   }
+
+  leftovers
 }

@@ -1,7 +1,8 @@
 // castoff PART [--out FOLDER]
 //
 // Exits with 1 for a mistake in the part, 2 for a wrong command line or a part that can't be read,
-// and 3 if output was lost. A hurried turn is a warning, and doesn't change the exit code.
+// and 3 if output was lost. A hurried turn or a leftover page is a warning, and doesn't change the
+// exit code.
 import cli
 import io
 import system
@@ -28,8 +29,9 @@ fn read_input(path: Path?) -> Text {
 fn run(options: Options) {
   music = part.read_part(read_input(options.part.path()))
   pages = plan.cast_off(music)
+  var leftovers = List<Text>()
   if options.out is some(out) {
-    folder.save_pages(out.path(), music.sheet, pages) catch e {
+    leftovers = folder.save_pages(out.path(), music.sheet, pages) catch e {
       fail Failure.write_failed(match e {
         folder.InTheWay(file) => "{file.name} isn't a page as castoff left it, so nothing was saved"
         io.Error(reason) => "the pages weren't all saved: {reason}"
@@ -37,11 +39,18 @@ fn run(options: Options) {
     }
   }
 
+  // Warnings follow the plan, so that a long one doesn't scroll them out of sight.
   io.write_stdout(report.describe(music.sheet, pages)) catch e {
+    warn_of_leftovers(leftovers)
     fail Failure.write_failed("the plan wasn't all printed: {e}")
   }
 
+  warn_of_leftovers(leftovers)
   for warning in report.warnings(music.sheet, pages) { complain(warning) }
+}
+
+fn warn_of_leftovers(names: [Text]) {
+  for name in names { complain("{name} was kept, but isn't part of the new plan") }
 }
 
 fn complain(message: Str) { io.print_error("castoff: {system.unquoted_line(message)}") }
