@@ -60,7 +60,7 @@ Proved of every part that's accepted, for the bars as they were read:
 
 Proved of the plan, before it's printed or drawn:
 - The pages hold every bar once, in order, and are numbered in turn. Each page has at least one line and no more lines than staves, and each line has at least one bar.
-- Each note and rest has a tick, at least the minimum spacing before the next tick or the bar line. The closing double bar is drawn inside that room. A line's bars don't overlap, and don't run into the margin.
+- Each note and rest has a tick, at least the minimum spacing before the next tick or the bar line. The last line keeps one staff space for the closing double bar, after the last note's room and inside the margin. A line's bars don't overlap, and don't run into the margin.
 - On a line, a longer note or rest never gets less room than a shorter one, and equal ones get the same. A multi-bar rest counts as one of its bars here, and may get more.
 - The pages that are turned are the right-hand ones, or all with `opening single`, but never the last.
 - A turn's seconds are those from the end of the player's last note to the start of her next, each bar at its own tempo, rounded as NOTES.md says, less the time needed by any earlier turns in the same rest. It's flagged as hurried just when they're fewer than it needs. So unless one is flagged, she has time for all her turns between two notes.

@@ -275,16 +275,16 @@ fn end_line(edit ended: List<Route?>, starts: [Route?], line: Cost) {
   }
 }
 
-// What each bar asks of a line, and the room for a change of meter at each bar line.
-data Widths { demands: List<Demand>, courtesy_rooms: List<Size> }
+// What each bar asks of a line, and the room that a line needs to end at each bar line.
+data Widths { demands: List<Demand>, end_rooms: List<Size> }
 
 fn measure(part: Part) -> Widths {
   claim are_measured(part, result)
 
   Widths {
     demands: part.bars.map(bar => spacing.demand(part.sheet, bar)),
-    courtesy_rooms: List.filled_by(part.bars.size + 1, at => {
-      spacing.signature_room(part.sheet, spacing.courtesy(part.bars, at))
+    end_rooms: List.filled_by(part.bars.size + 1, at => {
+      spacing.end_room(part.sheet, part.bars, at)
     }),
   }
 }
@@ -312,7 +312,7 @@ fn try_lines(
 
     prove bars[from..to] == bars[from..to - 1] + [bars[to - 1]]
     demand = demand.plus(widths.demands[to - 1])
-    width = part.sheet.line_width() - widths.courtesy_rooms[to]
+    width = part.sheet.line_width() - widths.end_rooms[to]
     line = line_cost(width, demand, to - from, to == bars.size) else {
       // A signature takes as much room inside a line as at its end, so no longer line fits either.
       prove not spacing.fits(part.sheet, bars, from, to)

@@ -52,13 +52,11 @@ fn cost_of(part: Part, pages: [List<Size>]) -> Cost? {
   for page, line_ends in pages {
     if line_ends.size > part.sheet.ruling_of(page).staves { return none }
     for to in line_ends {
-      var demand = Demand {
-        least: spacing.signature_room(part.sheet, part.bars.get(to)?.signature),
-      }
-
+      is_last = to == part.bars.size
+      courtesy = spacing.signature_room(part.sheet, part.bars.get(to)?.signature)
+      var demand = Demand { least: courtesy + if is_last { part.sheet.space() } else { 0 } }
       for bar in part.bars[from..to] { demand = demand.plus(spacing.demand(part.sheet, bar)) }
       if part.bars[from..to].any(bar => not bar.rhythm.is_silent()) { made = 0 }
-      is_last = to == part.bars.size
       cost = cost.plus(try line_cost(part.sheet.line_width(), demand, to - from, is_last))
       from = to
     }

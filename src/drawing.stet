@@ -119,7 +119,7 @@ fn Canvas.ticks(edit self, origin: Int, top: Int, placed: PlacedBar) {
   }
 }
 
-fn Canvas.bar(edit self, sheet: Sheet, origin: Int, top: Int, placed: PlacedBar) {
+fn Canvas.bar(edit self, sheet: Sheet, origin: Int, top: Int, placed: PlacedBar, is_last: Bool) {
   bar = placed.bar
   left = origin + placed.left
   right = origin + placed.right
@@ -137,17 +137,25 @@ fn Canvas.bar(edit self, sheet: Sheet, origin: Int, top: Int, placed: PlacedBar)
     @ticks(origin, top, placed)
   }
 
-  @line("bar", (right, top), (right, bottom), 16)
+  if is_last {
+    @final_bar_line(right, top, bottom)
+  } else {
+    @line("bar", (right, top), (right, bottom), 16)
+  }
+
   width = (F64(right - left) / 1000.0).to_fixed(1)
   style = Lettering { size: 105, anchor: :middle, ink: :figure }
   @text("width", (centre, below), width, style)
 }
 
-fn Canvas.staff(edit self, sheet: Sheet, top: Int, line: Line) {
+fn Canvas.staff(edit self, sheet: Sheet, top: Int, line: Line, is_last: Bool) {
   origin = sheet.margin + sheet.clef_room
   middle = top + sheet.staff / 2
   @line("clef", (sheet.margin, middle), (origin, middle), 400, :wash)
-  for placed in line.bars { @bar(sheet, origin, top, placed) }
+  for index, placed in line.bars {
+    @bar(sheet, origin, top, placed, is_last: is_last and index == line.bars.size - 1)
+  }
+
   if line.courtesy is some(meter) {
     @signature(sheet, origin + line.bars[line.bars.size - 1].right, top, meter)
   }
@@ -158,9 +166,10 @@ fn Canvas.staff(edit self, sheet: Sheet, top: Int, line: Line) {
   }
 }
 
-fn Canvas.final_bar_line(edit self, right: Int, top: Int, bottom: Int) {
-  for (inset, weight) in [(20, 50), (85, 16)] {
-    x = right - @scaled(inset)
+// The whole thickness of both lines is inside the staff space that starts at `left`.
+fn Canvas.final_bar_line(edit self, left: Int, top: Int, bottom: Int) {
+  for (offset, weight) in [(10, 16), (75, 50)] {
+    x = left + @scaled(offset)
     @line("final", (x, top), (x, bottom), weight)
   }
 }
@@ -221,15 +230,13 @@ pub fn draw(sheet: Sheet, pages: [Page], index: Size) -> Text {
   page = pages[index]
   var canvas = Canvas { space: sheet.space() }
   canvas.heading(sheet, index, page.number)
-  for row, line in page.lines { canvas.staff(sheet, sheet.staff_top(index, row), line) }
-
-  last_top = sheet.staff_top(index, page.lines.size - 1)
-  last_bottom = last_top + sheet.staff
-  if index == pages.size - 1 {
-    right = sheet.margin + sheet.clef_room + page.lines[page.lines.size - 1].end
-    canvas.final_bar_line(right, last_top, last_bottom)
+  last_row = page.lines.size - 1
+  for row, line in page.lines {
+    is_last = index == pages.size - 1 and row == last_row
+    canvas.staff(sheet, sheet.staff_top(index, row), line, is_last)
   }
 
+  last_bottom = sheet.staff_top(index, last_row) + sheet.staff
   if page.turn is some(turn) { canvas.turn(sheet, last_bottom, turn) }
 
   width = mm(sheet.width)

@@ -31,20 +31,42 @@ test "every bar has its number, width and bar line, and every note its tick" {
   svg = drawn("4 4 r2 | R*7 | 3:2(2 2 2) | R")[0]
   expect words(svg, "number") == ["1", "2-8", "9", "10"] and words(svg, "count") == ["7"]
   expect shapes(svg, "note").size == 5 and shapes(svg, "rest").size == 2
-  expect shapes(svg, "bar").size == 4 and shapes(svg, "width").size == 4
+  expect shapes(svg, "bar").size == 3 and shapes(svg, "final").size == 2
+  expect shapes(svg, "width").size == 4
   expect words(svg, "meter") == ["4", "4"] and words(svg, "tempo") == [" = 60"]
 }
 
 test "ticks and bar lines are drawn where they were set" {
-  svg = drawn("4*4")[0]
+  svg = drawn("4*4 | R")[0]
   expect shapes(svg, "note").map(tick => position(tick, "x1")) == [33_812, 39_972, 46_132, 52_292]
-  expect position(shapes(svg, "bar")[0], "x1") == 58_452 and words(svg, "width") == ["31.2"]
+  expect position(shapes(svg, "bar")[0], "x1") == 58_452 and words(svg, "width") == ["31.2", "14.5"]
+  expect shapes(svg, "final").map(line => position(line, "x1")) == [73_118, 74_255]
+}
+
+test "the closing double bar keeps clear of the last tick and of the margin" (seed: u32) {
+  var rng = random.new(seed)
+
+  // The paper has little or nothing to spare for the bar of sixteenths.
+  space = 500 + rng.below(4000)
+  minimum = 500 + rng.below(4000)
+  width = 20_000 + space * 5 / 4 + space * 5 / 2 + 16 * minimum + space + rng.below(3) * space
+  setup = "paper {mm(width)}x297\nmargin 10\nclef 0\nstaff {mm(4 * space)}\nspacing {mm(minimum)}"
+  pages = drawn("{setup}\n" + "16*16\n".repeat(1 + rng.below(20)))
+  svg = pages[pages.size - 1]
+  tick = position(shapes(svg, "note").last() else panic("it has notes"), "x1")
+  staff_end = position(shapes(svg, "staff").last() else panic("it has a staff"), "x2")
+  expect pages.sum(page => shapes(page, "final").size) == 2 and staff_end <= width - 10_000
+  for line in shapes(svg, "final") {
+    half = position(line, "stroke-width").ceil_div(2)
+    expect tick + minimum + half <= position(line, "x1") <= staff_end - half
+  }
 }
 
 test "each line is drawn on a staff of its own, below the title on the first page" {
   pages = drawn("title Trio\npaper 110x110\nopening left\n" + "16*16\n".repeat(5))
-  tops = pages.map(svg => shapes(svg, "bar").map(line => position(line, "y1")))
-  expect tops == [[41_250, 69_875], [29_000, 52_166, 75_332]]
+  bar_lines = pages.map(svg => shapes(svg, "bar") + shapes(svg, "final"))
+  tops = bar_lines.map(lines => lines.map(line => position(line, "y1")))
+  expect tops == [[41_250, 69_875], [29_000, 52_166, 75_332, 75_332]]
 }
 
 test "a hurried turn is flagged in red on its page" {

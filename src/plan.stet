@@ -59,6 +59,10 @@ spec fn hurry_on(part: Part, pages: [Page]) -> Int {
   })
 }
 
+spec fn ends_the_part(part: Part, lines: [Line]) -> Bool {
+  lines.last() is some(line) and spacing.has_room_to_close(line, part.sheet)
+}
+
 spec fn every_bar_fits(part: Part) -> Bool {
   every at in 0..part.bars.size { spacing.fits(part.sheet, part.bars, at, at + 1) }
 }
@@ -75,6 +79,11 @@ pub fn cast_off(part: Part) -> List<Page> {
         spacing.is_well_set(line, part.sheet) and spacing.is_proportioned(line)
       }
     }
+  }
+
+  // No note is crowded by the closing double bar.
+  claim if succeeds {
+    result.last() is some(page) and ends_the_part(part, page.lines)
   }
 
   claim if succeeds {
@@ -153,6 +162,8 @@ fn set_lines(part: Part, edit from: Size, line_ends: [Size]) -> List<Line> {
     spacing.is_well_set(line, part.sheet) and spacing.is_proportioned(line)
   }
 
+  claim if line_ends.last() == part.bars.size { ends_the_part(part, result) }
+
   var lines = List<Line>()
   for at, to in line_ends {
     invariant lines.size == at and from == if at == 0 { old from } else { line_ends[at - 1] }
@@ -173,8 +184,8 @@ fn refuse_wide_bars(part: Part) {
     invariant messages.is_empty()
       == every at in 0..index { spacing.fits(part.sheet, part.bars, at, at + 1) }
 
-    courtesy_room = spacing.signature_room(part.sheet, spacing.courtesy(part.bars, index + 1))
-    least = spacing.least_width(part.sheet, bar) + courtesy_room
+    end_room = spacing.end_room(part.sheet, part.bars, index + 1)
+    least = spacing.least_width(part.sheet, bar) + end_room
     if least > width {
       needs = "needs {millimetres(least)} mm at the minimum spacing"
       messages.push("bar {bar.numbers()}: it {needs}, but a line has {millimetres(width)} mm")

@@ -7,10 +7,10 @@ fn pages_of(text: Str) -> List<Page> { cast_off(read_part("meter 4/4\ntempo 4 = 
 fn turns_of(pages: [Page]) -> List<Turn> { pages.filter_map(page => page.turn) }
 
 test "a bar that can't keep the minimum spacing is refused, and one that just can is set" {
-  expect pages_of("paper 93.612x297\n16*16").size == 1
-  _ = pages_of("paper 93.611x297\n16*16") catch refusal {
+  expect pages_of("paper 95.362x297\n16*16").size == 1
+  _ = pages_of("paper 95.361x297\n16*16") catch refusal {
     expect refusal.messages
-      == ["bar 1: it needs 51.362 mm at the minimum spacing, but a line has 51.361 mm"]
+      == ["bar 1: it needs 53.112 mm at the minimum spacing, but a line has 53.111 mm"]
     return
   }
 
@@ -21,9 +21,20 @@ test "the time signature that ends a line counts against its width" {
   expect pages_of("paper 93.612x297\n16*16\nmeter 1/4\n4") fails Refusal { .. }
 }
 
+// A line has 80 mm, and a first bar of sixteenths takes 79.5 mm of it.
+const narrow = "paper 100x100\nmargin 10\nclef 0\nstaff 8\nspacing 4\nmeter 9/8\ntempo 4. = 60"
+
+test "the closing double bar counts against the width of the last bar, and of no other" {
+  expect pages_of("{narrow}\n16*18") fails Refusal {
+    messages: ["bar 1: it needs 81.5 mm at the minimum spacing, but a line has 80 mm"],
+  }
+
+  pages = pages_of("{narrow}\n16*18 | R")
+  expect pages.size == 1 and pages[0].lines.map(line => line.last_bar_number()) == [1, 2]
+}
+
 test "a title that starts with # takes its room on the first page" {
-  setup = "title #2\npaper 100x100\nmargin 10\nclef 0\nstaff 8\nspacing 4"
-  pages = pages_of("{setup}\nmeter 9/8\ntempo 4. = 60\n16*18 | R # there's room for one staff")
+  pages = pages_of("title #2\n{narrow}\n16*18 | R # there's room for one staff")
   expect pages.map(page => page.last_bar_number()) == [1, 2]
   expect turns_of(pages) == [Turn { available: 3s, verdict: :at_once }]
 }
@@ -153,7 +164,8 @@ fn longest_line(music: Part, from: Size) -> Size {
     least += demand.least
     weight += demand.weight
     courtesy = spacing.signature_room(music.sheet, music.bars.get(at + 1)?.signature)
-    spare = music.sheet.line_width() - least - courtesy
+    double_bar = if at == music.bars.size - 1 { music.sheet.space() } else { 0 }
+    spare = music.sheet.line_width() - least - courtesy - double_bar
     if spare >= 0 and (at == from or 2 * spare >= weight) { end = at + 1 }
   }
 

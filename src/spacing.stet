@@ -77,12 +77,18 @@ pub spec fn weight_for(sheet: Sheet, bars: [Bar]) -> Int {
   bars.sum(bar => bar.rhythm.notes.sum(note => weight(sheet, bar, note)))
 }
 
+// What follows the last bar of a line that ends at `to`. That's one staff space for the closing
+// double bar, and on other lines just any change of meter.
+pub spec fn room_after(sheet: Sheet, bars: [Bar], to: Int) -> Int {
+  if to == bars.size { sheet.staff / 4 } else { signature_room(sheet, bars.get(to)?.signature) }
+}
+
 // What's left of a line that has `bars[from..to]` at the minimum spacing.
 pub spec fn spare_for(sheet: Sheet, bars: [Bar], from: Int, to: Int) -> Int {
   require 0 <= from <= to <= bars.size
 
   room = sheet.width - 2 * sheet.margin - sheet.clef_room
-  room - least_for(sheet, bars[from..to]) - signature_room(sheet, bars.get(to)?.signature)
+  room - least_for(sheet, bars[from..to]) - room_after(sheet, bars, to)
 }
 
 // Whether `bars[from..to]` may be a line. Several have to keep half of their natural share.
@@ -114,7 +120,15 @@ pub fn demand(sheet: Sheet, bar: Bar) -> Demand {
 }
 
 // A change of meter at the start of a line is announced at the end of the line before.
-pub fn courtesy(bars: [Bar], line_end: Size) -> Meter? { bars.get(line_end)?.signature }
+fn courtesy(bars: [Bar], line_end: Size) -> Meter? { bars.get(line_end)?.signature }
+
+// The room at the end of a line, for the closing double bar or a change of meter.
+pub fn end_room(sheet: Sheet, bars: [Bar], line_end: Size) -> Size {
+  claim result == room_after(sheet, bars, line_end)
+
+  if line_end == bars.size { return sheet.space() }
+  signature_room(sheet, courtesy(bars, line_end))
+}
 
 // Positions are measured from the end of the clef's room.
 pub data PlacedBar { bar: Bar, left: Int, ticks: List<Int>, right: Int }
@@ -137,6 +151,15 @@ pub spec fn is_well_set(line: Line, sheet: Sheet) -> Bool {
     and (every placed in line.bars { 0 <= placed.left and placed.right <= line.end })
     and (every i in 1..line.bars.size { line.bars[i - 1].right == line.bars[i].left })
     and line.end <= sheet.width - 2 * sheet.margin - sheet.clef_room
+}
+
+// The line ends with a staff space for the closing double bar, which no tick comes closer to than
+// the minimum spacing.
+pub spec fn has_room_to_close(line: Line, sheet: Sheet) -> Bool {
+  double_bar = line.end - sheet.staff / 4
+  line.bars.last()?.right == double_bar and every placed in line.bars {
+    every tick in placed.ticks { tick + sheet.min_spacing <= double_bar }
+  }
 }
 
 // The room from a note's tick to the next one, or to the bar line.
@@ -202,12 +225,12 @@ pub fn set_line(sheet: Sheet, bars: [Bar], from: Size, to: Size) -> Line {
   claim result.bars.map(placed => placed.bar) == bars[from..to]
   claim is_well_set(result, sheet)
   claim is_proportioned(result)
+  claim if to == bars.size { has_room_to_close(result, sheet) }
 
-  next_meter = courtesy(bars, to)
-  courtesy_room = signature_room(sheet, next_meter)
-  var total = Demand { least: courtesy_room }
+  after_bars = end_room(sheet, bars, to)
+  var total = Demand { least: after_bars }
   for at, bar in bars[from..to] {
-    invariant total.least == courtesy_room + least_for(sheet, bars[from..to][..at])
+    invariant total.least == after_bars + least_for(sheet, bars[from..to][..at])
     invariant total.weight == weight_for(sheet, bars[from..to][..at])
 
     total = total.plus(demand(sheet, bar))
@@ -228,8 +251,7 @@ pub fn set_line(sheet: Sheet, bars: [Bar], from: Size, to: Size) -> Line {
   }
 
   prove x - least_for(sheet, bars[from..to]) <= stretch.spare
-  end = x + courtesy_room
-  line = Line { bars: placed_bars, courtesy: next_meter, end }
+  line = Line { bars: placed_bars, courtesy: courtesy(bars, to), end: x + after_bars }
   proof stretching_keeps_order(sheet, line, stretch)
   line
 }

@@ -21,6 +21,7 @@ SAMPLES = [
 WEIGHTS = [40, 40, 20, 20, 10, 6, 6]
 MINIMUM, RIGHT_MARGIN, NEEDED = Decimal("2.5"), 195, 2
 STAVES, TOP_MARGIN, FOOT_MARGIN = 12, 15, 282
+SPACE = Decimal("1.75")
 
 random.seed(1)
 bars = random.choices(SAMPLES, WEIGHTS, k=20_000)
@@ -40,8 +41,13 @@ for number, page in enumerate(pages, 1):
             assert shape.text == str(done + 1), f"{page}: bar {shape.text} follows {done}"
         elif kind in ("note", "rest"):
             ticks.append(Decimal(shape.get("x1")))
-        elif kind == "bar":
-            edges = ticks + [Decimal(shape.get("x1"))]
+        elif kind == "final" and not ticks:
+            assert done == len(bars), f"the closing double bar follows bar {done}"
+            outer_edge = Decimal(shape.get("x1")) + Decimal(shape.get("stroke-width")) / 2
+            assert edges[-1] + SPACE * Decimal("0.99") <= outer_edge <= RIGHT_MARGIN
+        elif kind in ("bar", "final"):
+            # The closing double bar's thin line is a tenth of a space into its own room.
+            edges = ticks + [Decimal(shape.get("x1")) - (SPACE / 10 if kind == "final" else 0)]
             assert len(ticks) == len(bars[done][1]), f"bar {done + 1} has the wrong ticks"
             rooms = [b - a for a, b in zip(edges, edges[1:])]
             assert min(rooms) >= MINIMUM, f"bar {done + 1} is squeezed"

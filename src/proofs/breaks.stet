@@ -146,14 +146,12 @@ spec fn are_tried(
 
 spec fn are_measured(part: Part, widths: Widths) -> Bool {
   widths.demands.size == part.bars.size
-    and widths.courtesy_rooms.size == part.bars.size + 1
+    and widths.end_rooms.size == part.bars.size + 1
     and (every at, demand in widths.demands {
       demand.least == spacing.least_for(part.sheet, [part.bars[at]])
         and demand.weight == spacing.weight_for(part.sheet, [part.bars[at]])
     })
-    and every at, room in widths.courtesy_rooms {
-      room == spacing.signature_room(part.sheet, part.bars.get(at)?.signature)
-    }
+    and every at, room in widths.end_rooms { room == spacing.room_after(part.sheet, part.bars, at) }
 }
 
 proof fn stays_traced(
