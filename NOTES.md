@@ -14,7 +14,7 @@ None.
 
 ## Other rules
 - Time to turn comes before looks, so a page may be left nearly empty to reach a rest. If some turn has to be hurried, the plan has the least missing time in all, counted in half seconds.
-- A rest just after a turn counts towards it, but a rest before the turn is preferred. A turn that needs the rest overleaf is marked V.S.
+- A rest just after a turn counts towards it, but a rest before the turn is preferred unless the pages would look much worse. A turn that needs the rest overleaf is marked V.S.
 - A turn after her last note is timed like any other, to the end of the part.
 - If pages of nothing but rests put several turns in one rest, each takes the time that it needs, and the next has what's left.
 - A note's room is the minimum plus a share that grows with its length to the power of 3/4. Bars that share a line keep at least `tightest` percent of their natural share, and exactly that is allowed. A bar alone on a line may go down to the minimum at any setting.

@@ -40,6 +40,7 @@ These can go before the first bar. Distances are in millimetres.
 | `paper` | A4 | A3, A4, A5, B4, letter or concert (9 by 12 inches), each with an optional `landscape`, or a size such as `235x310` |
 | `staff` | 7 | the staff's height |
 | `spacing` | 0.4 of the staff | the minimum from one note to the next. All spacing scales with it |
+| `tightest` | 50 | the least percentage of their natural share, above the minimum spacing, that bars on one line keep. It's a whole number from 0 to 100, as in `25` or `25%`. Lower it to let a page reach a rest. At 0 a line may go down to the minimum, as a bar alone on a line always may |
 | `turn` | 3 | the seconds that a turn needs |
 | `opening` | right | the side that the music starts on, `right` or `left`. Only right-hand pages are turned. With `single`, every page is |
 | `margin` | 15 | on all four sides |
@@ -58,13 +59,13 @@ Proved of every part that's accepted, for the bars as they were read:
 - Bar numbers start at 1, or at 0 with an upbeat, and run on by each bar's count.
 - The staves don't overlap, and lie between the top and bottom margins.
 
-Proved of the plan, before it's printed or drawn:
+Proved of the plan, before it's printed or drawn, for every value of `tightest`:
 - The pages hold every bar once, in order, and are numbered in turn. Each page has at least one line and no more lines than staves, and each line has at least one bar.
 - Each note and rest has a tick, at least the minimum spacing before the next tick or the bar line. The last line keeps one staff space for the closing double bar, after the last note's room and inside the margin. A line's bars don't overlap, and don't run into the margin.
 - On a line, a longer note or rest never gets less room than a shorter one, and equal ones get the same. A multi-bar rest counts as one of its bars here, and may get more.
 - The pages that are turned are the right-hand ones, or all with `opening single`, but never the last.
 - A turn's seconds are those from the end of the player's last note to the start of her next, each bar at its own tempo, rounded as NOTES.md says, less the time needed by any earlier turns in the same rest. It's flagged as hurried just when they're fewer than it needs. So unless one is flagged, she has time for all her turns between two notes.
-- No other breaks leave less time missing at the turns, counted in half seconds. So no turn is hurried if other breaks would have left time at all of them. This covers all breaks whose lines are no tighter than NOTES.md allows.
+- No other breaks leave less time missing at the turns, counted in half seconds. So no turn is hurried if other breaks would have left time at all of them. This covers all the breaks that `tightest` allows.
 - A part that has been read is refused just when one of its bars is too wide for a line of its own.
 
 Proved of saving: the earlier pages are removed before any new one is saved, and a run that stops for a file in the way has removed and saved nothing.

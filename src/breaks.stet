@@ -3,7 +3,7 @@
 part proofs/breaks
 
 import ./part { Bar, Part }
-import ./sheet { Sheet, needs_turn, staves_on }
+import ./sheet { Percentage, Sheet, needs_turn, staves_on }
 import ./spacing { Demand }
 import ./turns { Silence }
 
@@ -86,15 +86,23 @@ fn Cost.plus(self, other: Cost) -> Cost {
 
 fn Cost.is_below(self, other: Cost) -> Bool { (@hurry, @looks) < (other.hurry, other.looks) }
 
-// Returns none if the bars can't share a line. Several bars have to keep half their weight, so that
-// long notes still look long. A single bar can't be split, so it may go down to the minimum.
-fn line_cost(width: Int, demand: Demand, bar_count: Int, is_last: Bool) -> Cost? {
+// Returns none if the bars can't share a line. Several bars have to keep `tightest` percent of
+// their weight, so that long notes still look long. A single bar can't be split, so it may go down
+// to the minimum.
+fn line_cost(
+  width: Int,
+  demand: Demand,
+  bar_count: Int,
+  is_last: Bool,
+  tightest: Percentage,
+) -> Cost? {
   claim (result is not none)
-    == (width >= demand.least and (bar_count <= 1 or 2 * (width - demand.least) >= demand.weight))
+    == (width >= demand.least
+      and (bar_count <= 1 or 100 * (width - demand.least) >= tightest * demand.weight))
   claim if result is some(cost) { cost.hurry == 0 }
 
   spare = width - demand.least
-  if spare < 0 or (bar_count > 1 and 2 * spare < demand.weight) { return none }
+  if spare < 0 or (bar_count > 1 and 100 * spare < tightest * demand.weight) { return none }
   shared_out = if is_last { min(spare, spacing.ragged_above * demand.weight) } else { spare }
 
   // Halving and doubling are equally far from ideal, but a tight line is harder to read.
@@ -313,7 +321,7 @@ fn try_lines(
     prove bars[from..to] == bars[from..to - 1] + [bars[to - 1]]
     demand = demand.plus(widths.demands[to - 1])
     width = part.sheet.line_width() - widths.end_rooms[to]
-    line = line_cost(width, demand, to - from, to == bars.size) else {
+    line = line_cost(width, demand, to - from, to == bars.size, part.sheet.tightest) else {
       // A signature takes as much room inside a line as at its end, so no longer line fits either.
       prove not spacing.fits(part.sheet, bars, from, to)
       proof longer_lines_fit_worse(part.sheet, bars, from, to)

@@ -35,14 +35,17 @@ test "a rest before the turn is preferred to one overleaf" {
 
 test "a line that's too tight costs more than one that's as much too loose" {
   demand = Demand { least: 10_000, weight: 99_999 }
-  looks = [59_999, 109_999, 209_999].map(width => line_cost(width + 1, demand, 1, false)?.looks)
+  looks = [59_999, 109_999, 209_999].map(width => line_cost(width + 1, demand, 1, false, 50)?.looks)
   expect looks == [1441, 0, 480]
 }
 
-test "bars that share a line keep half their weight, and one alone needs only the minimum" {
+test "bars on one line keep the tightest share of their weight, and one alone needs none" {
   demand = Demand { least: 1000, weight: 600 }
-  expect line_cost(1300, demand, 2, false) is not none and line_cost(1299, demand, 2, false) is none
-  expect line_cost(1000, demand, 1, false) is not none and line_cost(999, demand, 1, false) is none
+  tightest = each(0..101)
+  for (bar_count, narrowest) in [(2, 1000 + 6 * tightest), (1, 1000)] {
+    expect line_cost(narrowest, demand, bar_count, false, tightest) is not none
+    expect line_cost(narrowest - 1, demand, bar_count, false, tightest) is none
+  }
 }
 
 // The cost of some breaks, page by page, or none if they don't fit.
@@ -57,7 +60,8 @@ fn cost_of(part: Part, pages: [List<Size>]) -> Cost? {
       var demand = Demand { least: courtesy + if is_last { part.sheet.space() } else { 0 } }
       for bar in part.bars[from..to] { demand = demand.plus(spacing.demand(part.sheet, bar)) }
       if part.bars[from..to].any(bar => not bar.rhythm.is_silent()) { made = 0 }
-      cost = cost.plus(try line_cost(part.sheet.line_width(), demand, to - from, is_last))
+      width = part.sheet.line_width()
+      cost = cost.plus(try line_cost(width, demand, to - from, is_last, part.sheet.tightest))
       from = to
     }
 
@@ -98,10 +102,11 @@ test "no other breaks are cheaper" (
   opening: sheet.Opening,
   staves: u8,
   has_title: Bool,
+  tightest: Percentage,
 ) {
   title = if has_title { "title Trio" } else { "" }
   setup = "{title}\npaper 115x110\nstaves {staves % 3 + 1}\nopening {opening.name}"
-  music = part_of(setup, samples.map(sample => sample.music).join("\n"))
+  music = part_of("{setup}\ntightest {tightest}", samples.map(sample => sample.music).join("\n"))
   chosen = cost_of(music, pages_of(music)) else panic("the chosen breaks don't fit")
   for choice in 0..Int(3).pow(6) {
     if cost_of(music, numbered_breaks(7, choice)) is some(other) {

@@ -46,12 +46,13 @@ test "ticks and bar lines are drawn where they were set" {
 test "the closing double bar keeps clear of the last tick and of the margin" (seed: u32) {
   var rng = random.new(seed)
 
-  // The paper has little or nothing to spare for the bar of sixteenths.
+  // The paper has little or nothing to spare for a line of sixteen notes.
   space = 500 + rng.below(4000)
   minimum = 500 + rng.below(4000)
   width = 20_000 + space * 5 / 4 + space * 5 / 2 + 16 * minimum + space + rng.below(3) * space
   setup = "paper {mm(width)}x297\nmargin 10\nclef 0\nstaff {mm(4 * space)}\nspacing {mm(minimum)}"
-  pages = drawn("{setup}\n" + "16*16\n".repeat(1 + rng.below(20)))
+  music = each("16*16\n", "4*4\n").repeat(1 + rng.below(20))
+  pages = drawn("{setup}\ntightest {each(0, 25, 100)}\n{music}")
   svg = pages[pages.size - 1]
   tick = position(shapes(svg, "note").last() else panic("it has notes"), "x1")
   staff_end = position(shapes(svg, "staff").last() else panic("it has a staff"), "x2")

@@ -223,6 +223,7 @@ const every_feature = """
   margin 9
   clef 8
   spacing 2
+  tightest 10%
   staves 2
   turn 2
   opening left

@@ -46,6 +46,10 @@ test "a part that's incomplete or out of order is refused" {
   expect refusals("meter 1/4\n4") == ["line 2: give a tempo first, as in 'tempo 4 = 96'"]
   expect refusals("papier a4") == ["line 1: there's no setting called 'papier'"]
   expect refusals(start + "R\nstaff 6") == ["line 4: 'staff' has to come before the first bar"]
+  expect refusals(start + "R\ntightest 25")
+    == ["line 4: 'tightest' has to come before the first bar"]
+  expect refusals("tightest 101\n{start}R")
+    == ["line 1: expected a whole number from 0 to 100, but found '101'"]
   expect refusals(start + "R\npartial 1/4") == ["no bar follows the last 'partial'"]
   expect refusals(start + "partial 1/4\nR*2").size == 1
   expect refusals(start + "tempo " + each("96", "4 = 0", "3 = 60", "4 = fast") + "\nR").size == 1

@@ -39,6 +39,36 @@ test "a title that starts with # takes its room on the first page" {
   expect turns_of(pages) == [Turn { available: 3s, verdict: :at_once }]
 }
 
+// The bars on each page, where a page has one line with no clef and 4 mm at least for each note.
+fn page_ends(width: Str, tightest: Str, music: Str) -> List<Int> {
+  setup = "paper {width}x100\nmargin 10\nclef 0\nstaff 8\nspacing 4\nstaves 1"
+  pages_of("{setup}\ntightest {tightest}\n{music}").map(page => page.last_bar_number())
+}
+
+test "a line with exactly the tightest share may reach a rest, and a tighter one may not" {
+  music = "4*4 | 4*4 | 4 4 4 r4 | 4 r4 r4 r4 | 1"
+  expect page_ends("118.2", "25%", music) == [4, 5]
+  expect page_ends("118.199", "25%", music) == [3, 5]
+  expect page_ends("118.2", "26", music) == [3, 5]
+}
+
+test "at tightest 0 a line goes down to the minimum spacing, with room for the double bar" {
+  expect page_ends("119.5", "0", "4*4\n".repeat(5)) == [5]
+  expect page_ends("119.499", "0", "4*4\n".repeat(5)).size == 2
+}
+
+test "a bar alone on a line goes down to the minimum spacing at any setting" {
+  expect page_ends("93.5", "{each(0, 50, 100)}", "16*16") == [1]
+}
+
+test "a hundred bars of quarters reach their rest on A4 if lines may be tight enough" {
+  music = "tempo 4 = 120\n" + "4*4\n".repeat(100) + "R*4\n" + "4*4\n".repeat(100)
+  expect turns_of(pages_of(music)) == [Turn { available: 0s, verdict: :hurried }]
+
+  // The rest goes overleaf, since the first page's lines are tight enough without it.
+  expect turns_of(pages_of("tightest 25\n{music}")) == [Turn { available: 8s, verdict: :at_once }]
+}
+
 // Each sample's rests are counted by hand, in quarters, which are seconds here.
 table Sample | music: Str                      | bars: Int | rest_before: Int | rest_after: Int {
   running    | "16*16"                         | 1         | 0                | 0
@@ -166,7 +196,7 @@ fn longest_line(music: Part, from: Size) -> Size {
     courtesy = spacing.signature_room(music.sheet, music.bars.get(at + 1)?.signature)
     double_bar = if at == music.bars.size - 1 { music.sheet.space() } else { 0 }
     spare = music.sheet.line_width() - least - courtesy - double_bar
-    if spare >= 0 and (at == from or 2 * spare >= weight) { end = at + 1 }
+    if spare >= 0 and (at == from or 100 * spare / weight >= music.sheet.tightest) { end = at + 1 }
   }
 
   end
@@ -186,6 +216,7 @@ test "no other breaks leave less time missing at the turns" (seed: u32, staves: 
     "staves {staves}",
     "opening {sheet.Opening.all[rng.below(3)].name}",
     "turn {notation.thousandths_text(250 * rng.below(24))}",
+    ["", "tightest 0", "tightest 100", "tightest {rng.below(101)}"][rng.below(4)],
   ]
 
   expect_least_missing(samples, setup.join("\n"))

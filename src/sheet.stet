@@ -3,6 +3,7 @@
 import ./notation { Mistake, read_thousandths, thousandths_text }
 
 pub type Distance = Int where 0 <= it <= 2_000_000
+pub type Percentage = Int where 0 <= it <= 100
 
 table Paper | width: Distance | height: Distance {
   a3        | 297_000         | 420_000
@@ -26,6 +27,7 @@ pub type Setup {
   margin: Distance = 15_000,
   clef_room: Distance? = none,
   min_spacing: Distance? = none,
+  tightest: Percentage = 50,
   staves: Int? = none,
   turn_time: Duration = 3s,
   opening: Opening = :right,
@@ -33,7 +35,18 @@ pub type Setup {
   claim @staff >= 2000
   claim @turn_time >= 0s
 
-pub type Key = title | player | paper | staff | margin | clef | spacing | staves | turn | opening
+pub type Key =
+  | title
+  | player
+  | paper
+  | staff
+  | margin
+  | clef
+  | spacing
+  | tightest
+  | staves
+  | turn
+  | opening
 
 pub fn Setup.new() -> Setup { Setup {} }
 
@@ -50,6 +63,7 @@ pub fn Setup.set(edit self, key: Key, value: Str) {
     :margin => @margin = read_amount(value, "mm", 0, 1_000_000)
     :clef => @clef_room = read_amount(value, "mm", 0, 1_000_000)
     :spacing => @min_spacing = read_amount(value, "mm", 500, 100_000)
+    :tightest => @tightest = read_percentage(value)
     :turn => @turn_time = Duration.from_ms(read_amount(value, "s", 0, 600_000))
     :staves => {
       if value.parse_digits(10) is some(count) and count >= 1 {
@@ -73,6 +87,15 @@ fn read_amount(value: Str, unit: Str, low: Distance, high: Distance) -> Distance
 
   range = "{thousandths_text(low)} to {thousandths_text(high)} {unit}"
   fail Mistake { message: "expected {range}, but found '{value}'" }
+}
+
+// Reads `25` or `25%`.
+fn read_percentage(value: Str) -> Percentage {
+  if value.trim_suffix("%").trim().parse_digits(10) is some(number) and number <= 100 {
+    return number
+  }
+
+  fail Mistake { message: "expected a whole number from 0 to 100, but found '{value}'" }
 }
 
 fn read_paper(value: Str) -> (Distance, Distance) {
@@ -107,6 +130,7 @@ pub type Sheet {
   pub readonly staff: Distance,
   pub readonly clef_room: Distance,  // This is left empty on each line, for the clef and the key.
   pub readonly min_spacing: Distance,
+  pub readonly tightest: Percentage,  // Bars on one line keep this much of their natural share.
   pub readonly turn_time: Duration,
   pub readonly opening: Opening,
   pub readonly first_ruling: Ruling,
@@ -154,6 +178,7 @@ pub fn Setup.sheet(self) -> Sheet {
     staff: @staff,
     clef_room,
     min_spacing: @min_spacing else (space * 8 / 5),
+    tightest: @tightest,
     turn_time: @turn_time,
     opening: @opening,
     first_ruling: Ruling {

@@ -91,11 +91,13 @@ pub spec fn spare_for(sheet: Sheet, bars: [Bar], from: Int, to: Int) -> Int {
   room - least_for(sheet, bars[from..to]) - room_after(sheet, bars, to)
 }
 
-// Whether `bars[from..to]` may be a line. Several have to keep half of their natural share.
+// Whether `bars[from..to]` may be a line. Several have to keep the percentage of their natural
+// share that `tightest` gives.
 pub spec fn fits(sheet: Sheet, bars: [Bar], from: Int, to: Int) -> Bool {
   if not (0 <= from < to <= bars.size) { return false }
   spare = spare_for(sheet, bars, from, to)
-  spare >= 0 and (to == from + 1 or 2 * spare >= weight_for(sheet, bars[from..to]))
+  keeps_share = 100 * spare >= sheet.tightest * weight_for(sheet, bars[from..to])
+  spare >= 0 and (to == from + 1 or keeps_share)
 }
 
 pub fn least_width(sheet: Sheet, bar: Bar) -> Int {
