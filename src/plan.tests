@@ -35,30 +35,36 @@ test "the closing double bar counts against the width of the last bar, and of no
 
 test "a title that starts with # takes its room on the first page" {
   pages = pages_of("title #2\n{narrow}\n16*18 | R # there's room for one staff")
-  expect pages.map(page => page.last_bar_number()) == [1, 2]
+  expect page_ends(pages) == [1, 2]
   expect turns_of(pages) == [Turn { available: 3s, verdict: :at_once }]
 }
 
-// The bars on each page, where a page has one line with no clef and 4 mm at least for each note.
-fn page_ends(width: Str, tightest: Str, music: Str) -> List<Int> {
+// Pages of one line each, with no clef and at least 4 mm for each note.
+fn one_line_pages(width: Str, tightest: Str, music: Str) -> List<Page> {
   setup = "paper {width}x100\nmargin 10\nclef 0\nstaff 8\nspacing 4\nstaves 1"
-  pages_of("{setup}\ntightest {tightest}\n{music}").map(page => page.last_bar_number())
+  pages_of("{setup}\ntightest {tightest}\n{music}")
 }
+
+fn page_ends(pages: [Page]) -> List<Int> { pages.map(page => page.last_bar_number()) }
 
 test "a line with exactly the tightest share may reach a rest, and a tighter one may not" {
   music = "4*4 | 4*4 | 4 4 4 r4 | 4 r4 r4 r4 | 1"
-  expect page_ends("118.2", "25%", music) == [4, 5]
-  expect page_ends("118.199", "25%", music) == [3, 5]
-  expect page_ends("118.2", "26", music) == [3, 5]
+  exact = one_line_pages("118.2", "25%", music)
+  expect page_ends(exact) == [4, 5]
+  expect turns_of(exact) == [Turn { available: 3s, verdict: :in_time }]
+  for pages in [one_line_pages("118.199", "25%", music), one_line_pages("118.2", "26", music)] {
+    expect page_ends(pages) == [3, 5]
+    expect turns_of(pages) == [Turn { available: 1s, verdict: :hurried }]
+  }
 }
 
 test "at tightest 0 a line goes down to the minimum spacing, with room for the double bar" {
-  expect page_ends("119.5", "0", "4*4\n".repeat(5)) == [5]
-  expect page_ends("119.499", "0", "4*4\n".repeat(5)).size == 2
+  expect one_line_pages("119.5", "0", "4*4\n".repeat(5)).size == 1
+  expect one_line_pages("119.499", "0", "4*4\n".repeat(5)).size == 2
 }
 
 test "a bar alone on a line goes down to the minimum spacing at any setting" {
-  expect page_ends("93.5", "{each(0, 50, 100)}", "16*16") == [1]
+  expect one_line_pages("93.5", "{each(0, 50, 100)}", "16*16").size == 1
 }
 
 test "a hundred bars of quarters reach their rest on A4 if lines may be tight enough" {
