@@ -74,6 +74,6 @@ These proofs are about runs that finish. Overflow, indexes and a few things that
 
 Only tested:
 - Reading the text: splitting it into settings, bars and notes with none lost, what each word means, and that a valid part is accepted.
-- The sizes that the proofs take from the code as they stand: a note's natural room, and the room for a time signature and after a bar line. That a longer note gets *more* room, and that lines are justified.
+- The sizes that the proofs take from the code as they stand: a note's natural room, and the room for a time signature and after a bar line. That a longer note gets *more* room on a line that has any to spare, and that lines are justified.
 - That the breaks look the best among those that are equally hurried, against trying all of them on seven bars. That uses the search's own scores for looks, which only examples check. When a turn is marked V.S.
-- Printing the plan and its warnings, drawing, fitting words to the page, telling castoff's own unchanged pages from other files, and naming the pages that are left over. A script checks the saved pages of a 20,000-bar part.
+- Printing the plan and its warnings, drawing (including the double bar's two lines inside their space), fitting words to the page, telling castoff's own unchanged pages from other files, and naming the pages that are left over. A script checks the saved pages of a 20,000-bar part.
