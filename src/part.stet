@@ -1,5 +1,6 @@
 // Reads a player's part: its setup, and then its bars with their meters and tempos.
 import ./notation { Mistake, Repeats, Written }
+import ./repeats { Marks, Progress }
 import ./rhythm { Meter, Note, Rhythm, RhythmError }
 import ./sheet { Key, Setup, Sheet }
 
@@ -15,6 +16,7 @@ pub data Bar {
   signature: Meter? = none,  // This is printed before the first note.
   is_tempo_marked: Bool = false,
   is_partial: Bool = false,  // It was given a meter of its own, as an upbeat is.
+  marks: Marks = Marks {},
 }
 
 // Numbers start at 1, or at 0 with an upbeat, and run on by each bar's count.
@@ -61,6 +63,7 @@ type Reader {
   printed_meter: Meter? = none,
   has_music: Bool = false,
   next_number: Int = 1,
+  repeat: Progress = Progress(),
   bars: List<Bar> = [],
   messages: List<Text> = [],
 }
@@ -80,10 +83,17 @@ spec fn Reader.is_in_step(self) -> Bool {
 
 spec fn Reader.is_sound(self) -> Bool { @messages.size > 0 or @is_in_step() }
 
+// A `:|` can start a line, so a bar may be given one after it has been read.
+spec fn keeps_bars(before: [Bar], after: [Bar]) -> Bool {
+  before.size <= after.size and every i, bar in before {
+    after[i] == Bar { ..bar, marks: Marks { ..bar.marks, closes: after[i].marks.closes } }
+  }
+}
+
 // Whether `after` is `before` with more bars, which have the meter and the tempo that it had been
 // given. A `partial` applies to just the first of them.
 spec fn adds_bars(before: Reader, after: Reader) -> Bool {
-  before.bars.is_prefix_of(after.bars) and every i in before.bars.size..after.bars.size {
+  keeps_bars(before.bars, after.bars) and every i in before.bars.size..after.bars.size {
     partial = if i == before.bars.size { before.partial } else { none }
     after.bars[i].rhythm.meter == (partial else before.meter)
       and after.bars[i].is_partial == (partial is not none)
@@ -103,7 +113,8 @@ pub fn read_part(text: Str) -> Part {
     }
   }
 
-  if not reader.messages.is_empty() { fail Refusal { messages: reader.messages } }
+  messages = reader.messages + reader.repeat.left_open()
+  if not messages.is_empty() { fail Refusal { messages } }
   if reader.bars.is_empty() { fail Refusal { messages: ["the part has no bars"] } }
   if reader.partial is not none {
     fail Refusal { messages: ["no bar follows the last 'partial'"] }
@@ -188,21 +199,40 @@ fn Reader.read_bars(edit self, line_number: Int, line: Str) {
 
   meter = @meter else fail Mistake { message: "give a meter first, as in 'meter 3/4'" }
   tempo = @tempo else fail Mistake { message: "give a tempo first, as in 'tempo 4 = 96'" }
-  with_single_bar_lines = line.replace("||", "|")
-  for text in with_single_bar_lines.trim_prefix("|").trim_suffix("|").split('|') {
+  for item in repeats.split_line(line) {
     invariant if @messages.is_empty() {
       adds_bars(old self, self)
         and @partial == if @bars.size == (old @bars).size { old @partial } else { none }
     }
 
-    number = @next_number
-    @read_bar(text.trim(), meter, tempo) catch mistake {
-      @messages.push("line {line_number}: bar {number}: {mistake.message}")
+    {
+      match item {
+        :opening => @repeat.open(line_number)
+        :closing => @close_repeat(line_number)
+        :bar(text) => {
+          (ending, notes) = repeats.split_ending(text)
+          number = @next_number
+          @read_bar(notes, meter, tempo, @repeat.marks(ending)) catch mistake {
+            @messages.push("line {line_number}: bar {number}: {mistake.message}")
+          }
+
+          @repeat.pass_bar(line_number, ending)
+        }
+      }
+    } catch mistake {
+      @messages.push("line {line_number}: {mistake.message}")
     }
   }
 }
 
-fn Reader.read_bar(edit self, text: Str, meter: Meter, tempo: Tempo) {
+fn Reader.close_repeat(edit self, line_number: Int) {
+  @repeat.close(line_number)
+
+  // There's no bar only if those before were all wrong.
+  if edit @bars.last() is some(bar) { bar.marks.closes = true }
+}
+
+fn Reader.read_bar(edit self, text: Str, meter: Meter, tempo: Tempo, marks: Marks) {
   claim if succeeds and (old self).is_in_step() { @is_in_step() }
   claim @meter == old @meter and @tempo == old @tempo and @messages == old @messages
   claim @partial is none
@@ -236,7 +266,7 @@ fn Reader.read_bar(edit self, text: Str, meter: Meter, tempo: Tempo) {
   signature = if @printed_meter == meter { none } else { meter }
   is_tempo_marked = @bars.last()?.tempo != tempo
   @printed_meter = meter
-  @bars.push(Bar { number, count, rhythm, tempo, signature, is_tempo_marked, is_partial })
+  @bars.push(Bar { number, count, rhythm, tempo, signature, is_tempo_marked, is_partial, marks })
 }
 
 fn explain(error: RhythmError, meter: Meter) -> Mistake {
