@@ -19,11 +19,27 @@ pub data Bar {
   marks: Marks = Marks {},
 }
 
+// Whether `bars[at]` and the bar before are two parts of one, which a repeat sign divides.
+spec fn shares_number(bars: [Bar], at: Int) -> Bool {
+  require 0 < at < bars.size
+
+  (before, bar) = (bars[at - 1], bars[at])
+  before.is_partial
+    and bar.is_partial
+    and (before.marks.closes or bar.marks.opens)
+    and meter_after(bars[..at]) is some(earlier_meter)
+    and earlier_meter.is_made_of(before.rhythm.meter, bar.rhythm.meter)
+    and meter_after(bars[..at + 1]) is some(meter)
+    and meter.is_made_of(before.rhythm.meter, bar.rhythm.meter)
+}
+
 // Numbers start at 1, or at 0 with an upbeat, and run on by each bar's count.
 spec fn are_numbered(bars: [Bar]) -> Bool {
   first = bars.first() else return true
-  first.number == (if first.is_partial { 0 } else { 1 })
-    and every i in 1..bars.size { bars[i].number == bars[i - 1].number + bars[i - 1].count }
+  first.number == (if first.is_partial { 0 } else { 1 }) and every i in 1..bars.size {
+    bars[i].number
+      == bars[i - 1].number + if shares_number(bars, i) { 0 } else { bars[i - 1].count }
+  }
 }
 
 // The last time signature that the player has passed.
@@ -55,13 +71,18 @@ pub fn number_range(first: Int, last: Int) -> Text {
   if first == last { "{first}" } else { "{first}-{last}" }
 }
 
+// A partial bar's own meter, and the one that was in force there.
+data PartialBar { own: Meter, whole: Meter }
+
 type Reader {
   setup: Setup = Setup(),
   meter: Meter? = none,
   tempo: Tempo? = none,
-  partial: Meter? = none,  // The next bar's own meter, which isn't printed.
+  partial: Meter? = none,            // The next bar's own meter, which isn't printed.
+  last_partial: PartialBar? = none,  // The last bar, if it was partial.
   printed_meter: Meter? = none,
   has_music: Bool = false,
+  is_after_closing: Bool = false,
   next_number: Int = 1,
   repeat: Progress = Progress(),
   bars: List<Bar> = [],
@@ -76,8 +97,11 @@ spec fn Reader.is_in_step(self) -> Bool {
     and @has_music == (@bars.size > 0)
     and if @bars.last() is some(bar) {
       @next_number == bar.number + bar.count
+        and @is_after_closing == bar.marks.closes
+        and @last_partial?.own == (if bar.is_partial { bar.rhythm.meter } else { none })
+        and (@last_partial is none or @last_partial?.whole == @printed_meter)
     } else {
-      @next_number == if @partial is none { 1 } else { 0 }
+      @next_number == (if @partial is none { 1 } else { 0 }) and @last_partial is none
     }
 }
 
@@ -211,8 +235,9 @@ fn Reader.read_bars(edit self, line_number: Int, line: Str) {
         :closing => @close_repeat(line_number)
         :bar(text) => {
           (ending, notes) = repeats.split_ending(text)
-          number = @next_number
-          @read_bar(notes, meter, tempo, @repeat.marks(ending)) catch mistake {
+          marks = @repeat.marks(ending)
+          number = @coming_number(meter, marks)
+          @read_bar(notes, meter, tempo, marks) catch mistake {
             @messages.push("line {line_number}: bar {number}: {mistake.message}")
           }
 
@@ -227,9 +252,23 @@ fn Reader.read_bars(edit self, line_number: Int, line: Str) {
 
 fn Reader.close_repeat(edit self, line_number: Int) {
   @repeat.close(line_number)
+  @is_after_closing = true
 
   // There's no bar only if those before were all wrong.
   if edit @bars.last() is some(bar) { bar.marks.closes = true }
+}
+
+// A partial bar has the last one's number if it completes it, across a repeat sign.
+fn Reader.coming_number(self, meter: Meter, marks: Marks) -> Int {
+  if @last_partial is some(begun)
+      and @partial is some(remainder)
+      and (marks.opens or @is_after_closing)
+      and begun.whole.is_made_of(begun.own, remainder)
+      and meter.is_made_of(begun.own, remainder) {
+    return @next_number - 1
+  }
+
+  @next_number
 }
 
 fn Reader.read_bar(edit self, text: Str, meter: Meter, tempo: Tempo, marks: Marks) {
@@ -245,12 +284,14 @@ fn Reader.read_bar(edit self, text: Str, meter: Meter, tempo: Tempo, marks: Mark
       and bar.tempo == tempo
   }
 
+  number = @coming_number(meter, marks)
+  @next_number = number + 1
   @has_music = true
+  @is_after_closing = marks.closes
   partial = @partial.take()
+  @last_partial = partial.map(own => PartialBar { own, whole: meter })
   is_partial = partial is not none
   own_meter = partial else meter
-  number = @next_number
-  @next_number += 1
   var count: Repeats = 1, notes: List<Note> = [Note { length: own_meter.length(), is_rest: true }]
   if text.cut('*').0 == "R" {
     count = notation.read_repeated(text).1

@@ -252,3 +252,30 @@ test "what only looks like a sign or an ending is refused" {
     each("|", "R : | R", "R |:| R", ": R", "R :", "R | [3 R", "R | 4 [1 2 :| R", "R | [1R :| R")
   expect not refusals(start + music).is_empty()
 }
+
+test "two partial bars share a number if a repeat sign divides them and they make the meter" {
+  expect marked("partial 1/4\n4 | 2.\npartial 2/4\n2 :|\npartial 1/4\n|: 4 | 2.\npartial 2/4\n2 :|")
+    == "0 1 2:| |:2 3 4:|"
+  expect marked("R\npartial 5/8\nR\npartial 1/8\n:| R | R") == "1 2:| 2 3"
+  expect marked("R\npartial 1/2\nR |:\nmeter 6/8\npartial 2/8\nR | R :|") == "1 2 |:2 3:|"
+}
+
+test "other partial bars have a number each" {
+  music = each(
+    "partial 2/4\nR\npartial 1/4\nR",
+    "partial 2/4\nR :|\npartial 1/8\nR",
+    "partial 2/4\nR :|\nmeter 1/4\nR",
+    "meter 2/4\nR :|\nmeter 3/4\npartial 1/4\nR",
+    "partial 2/4\nR :|\nmeter 4/4\npartial {each(1, 2)}/4\nR",
+  )
+
+  expect numbers("R\n{music}") == ["1", "2", "3"]
+}
+
+test "a wrong bar is reported by the number that it shares" {
+  expect refusals(start + "R\npartial 2/4\n4 :|\npartial 1/4\n8 | 1") == [
+    "line 5: bar 2: it adds up to 1/4, but its meter is 2/4",
+    "line 7: bar 2: it adds up to 1/8, but its meter is 1/4",
+    "line 7: bar 3: it adds up to 1/1, but its meter is 3/4",
+  ]
+}

@@ -45,6 +45,11 @@ pub fn Length.text(self) -> Text { "{@numerator}/{@denominator}" }
 
 pub fn Meter.length(self) -> Length { Length(@beats, @unit) }
 
+// Whether bars in these two meters are together as long as one in this.
+pub fn Meter.is_made_of(self, a: Meter, b: Meter) -> Bool {
+  (a.beats * b.unit + b.beats * a.unit) * @unit == @beats * a.unit * b.unit
+}
+
 pub fn Meter.text(self) -> Text { "{@beats}/{@unit}" }
 
 // The notes' total in ticks, where a whole note has `division` of them.
