@@ -122,6 +122,7 @@ fn Canvas.ticks(edit self, origin: Int, top: Int, placed: PlacedBar) {
 fn Canvas.bar(edit self, sheet: Sheet, origin: Int, top: Int, placed: PlacedBar, is_last: Bool) {
   bar = placed.bar
   left = origin + placed.left
+  notes_end = origin + placed.notes_end
   right = origin + placed.right
   bottom = top + sheet.staff
   centre = (left + right) / 2
@@ -129,7 +130,7 @@ fn Canvas.bar(edit self, sheet: Sheet, origin: Int, top: Int, placed: PlacedBar,
   if bar.is_tempo_marked { @tempo(left, top - @scaled(250), bar.tempo) }
   if bar.signature is some(meter) { @signature(sheet, left, top, meter) }
   if bar.count > 1 {
-    @multi_bar_rest(origin + placed.ticks[0], right - @scaled(125), top, bar.count)
+    @multi_bar_rest(origin + placed.ticks[0], notes_end - @scaled(125), top, bar.count)
     @text("number", (centre, below), bar.numbers(), Lettering { size: 130, anchor: :middle })
     below += @scaled(110)
   } else {
@@ -137,7 +138,18 @@ fn Canvas.bar(edit self, sheet: Sheet, origin: Int, top: Int, placed: PlacedBar,
     @ticks(origin, top, placed)
   }
 
-  if is_last {
+  if bar.marks.opens {
+    @repeat_sign(
+      left + spacing.signature_room(sheet, bar.signature),
+      top,
+      bottom,
+      is_closing: false,
+    )
+  }
+
+  if bar.marks.closes {
+    @repeat_sign(notes_end, top, bottom, is_closing: true)
+  } else if is_last {
     @final_bar_line(right, top, bottom)
   } else {
     @line("bar", (right, top), (right, bottom), 16)
@@ -171,6 +183,23 @@ fn Canvas.final_bar_line(edit self, left: Int, top: Int, bottom: Int) {
   for (offset, weight) in [(10, 16), (75, 50)] {
     x = left + @scaled(offset)
     @line("final", (x, top), (x, bottom), weight)
+  }
+}
+
+// The lines and the dots are all inside the two staff spaces that start at `left`.
+fn Canvas.repeat_sign(edit self, left: Int, top: Int, bottom: Int, is_closing: Bool) {
+  (outer_edge, inward) = if is_closing { (left + 2 * @space, -1) } else { (left, 1) }
+  for (offset, weight) in [(26, 50), (95, 16)] {
+    x = outer_edge + inward * @scaled(offset)
+    @line("repeat", (x, top), (x, bottom), weight)
+  }
+
+  dots = outer_edge + inward * @scaled(155)
+  for y in [top + @scaled(150), top + @scaled(250)] {
+    @shapes.push("""
+      <circle class="repeat-dot" cx="{mm(dots)}" cy="{mm(y)}" r="{mm(@scaled(24))}" fill="#000"/>
+
+      """)
   }
 }
 

@@ -180,3 +180,33 @@ test "headings and a turn's flag keep to their room on any page" (seed: u32) {
     expect extent(svg, first).1 < extent(svg, second).0
   }
 }
+
+test "a repeat sign has two lines and two dots, in place of the bar line or the double bar" {
+  svg = drawn("paper 99.5x100\nmargin 10\nclef 0\nstaff 8\nspacing 4\n|: 16*16 :|")[0]
+  expect shapes(svg, "bar").is_empty() and shapes(svg, "final").is_empty()
+  expect words(svg, "width") == ["79.5"]
+
+  // The time signature ends at 15 mm, the last tick is at 81.5 mm, and the margin at 89.5 mm.
+  expect shapes(svg, "repeat").map(line => position(line, "x1")) == [15_520, 16_900, 88_980, 87_600]
+  top = position(shapes(svg, "staff")[0], "y1")
+  expect shapes(svg, "repeat-dot").map(dot => (position(dot, "cx"), position(dot, "cy") - top))
+    == [(18_100, 3000), (18_100, 5000), (86_400, 3000), (86_400, 5000)]
+}
+
+test "a closing sign keeps clear of the last tick and of the margin" (seed: u32) {
+  var rng = random.new(seed)
+  space = 500 + rng.below(4000)
+  minimum = 500 + rng.below(4000)
+  width = 20_000 + space * 5 / 4 + space * 5 / 2 + 16 * minimum + (2 + rng.below(3)) * space
+  setup = "paper {mm(width)}x297\nmargin 10\nclef 0\nstaff {mm(4 * space)}\nspacing {mm(minimum)}"
+  svg = drawn("{setup}\n16*16 :|{each("", " R")}")[0]
+  tick = position(shapes(svg, "note")[15], "x1")
+  for dot in shapes(svg, "repeat-dot") {
+    expect tick + minimum + position(dot, "r") <= position(dot, "cx")
+  }
+
+  for line in shapes(svg, "repeat") {
+    half = position(line, "stroke-width").ceil_div(2)
+    expect tick + minimum + half <= position(line, "x1") <= width - 10_000 - half
+  }
+}

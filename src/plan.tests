@@ -260,3 +260,12 @@ test "two turns in one rest don't both have all of it" {
   expect turns_of(pages_of(music))
     == [Turn { available: 4s, verdict: :at_once }, Turn { available: 1s, verdict: :hurried }]
 }
+
+test "repeat signs count in the width that a bar needs" {
+  setup = "margin 10\nclef 0\nstaff 8\nspacing 4"
+  expect pages_of("paper 99x100\n{setup}\n|: 16*16 :|") fails Refusal {
+    messages: ["bar 1: it needs 79.5 mm at the minimum spacing, but a line has 79 mm"],
+  }
+
+  expect pages_of("paper 99.5x100\n{setup}\n|: 16*16 :|").size == 1
+}

@@ -62,14 +62,23 @@ pub fn signature_room(sheet: Sheet, signature: Meter?) -> Size {
   sheet.space() * (2 + 3 * digits) / 2
 }
 
+// A repeat sign takes two staff spaces.
+fn sign_room(sheet: Sheet, has_sign: Bool) -> Size {
+  if has_sign { 2 * sheet.space() } else { 0 }
+}
+
 // The room between a bar line and the first note.
 fn lead(sheet: Sheet, bar: Bar) -> Size {
-  sheet.space() * 5 / 4 + signature_room(sheet, bar.signature)
+  sheet.space() * 5 / 4 + signature_room(sheet, bar.signature) + sign_room(sheet, bar.marks.opens)
 }
 
 // The width of some bars with every note at the minimum spacing.
 pub spec fn least_for(sheet: Sheet, bars: [Bar]) -> Int {
-  bars.sum(bar => lead(sheet, bar) + bar.rhythm.notes.size * sheet.min_spacing)
+  bars.sum(bar => {
+    lead(sheet, bar)
+      + bar.rhythm.notes.size * sheet.min_spacing
+      + sign_room(sheet, bar.marks.closes)
+  })
 }
 
 // What their natural spacing adds to that.
@@ -78,9 +87,10 @@ pub spec fn weight_for(sheet: Sheet, bars: [Bar]) -> Int {
 }
 
 // What follows the last bar of a line that ends at `to`. That's one staff space for the closing
-// double bar, and on other lines just any change of meter.
+// double bar, unless a repeat sign takes its place, and on other lines just any change of meter.
 pub spec fn room_after(sheet: Sheet, bars: [Bar], to: Int) -> Int {
-  if to == bars.size { sheet.staff / 4 } else { signature_room(sheet, bars.get(to)?.signature) }
+  if to != bars.size { return signature_room(sheet, bars.get(to)?.signature) }
+  if bars.last()?.marks.closes == true { 0 } else { sheet.staff / 4 }
 }
 
 // What's left of a line that has `bars[from..to]` at the minimum spacing.
@@ -101,7 +111,7 @@ pub spec fn fits(sheet: Sheet, bars: [Bar], from: Int, to: Int) -> Bool {
 }
 
 pub fn least_width(sheet: Sheet, bar: Bar) -> Int {
-  lead(sheet, bar) + bar.rhythm.notes.size * sheet.min_spacing
+  lead(sheet, bar) + bar.rhythm.notes.size * sheet.min_spacing + sign_room(sheet, bar.marks.closes)
 }
 
 pub fn demand(sheet: Sheet, bar: Bar) -> Demand {
@@ -128,20 +138,25 @@ fn courtesy(bars: [Bar], line_end: Size) -> Meter? { bars.get(line_end)?.signatu
 pub fn end_room(sheet: Sheet, bars: [Bar], line_end: Size) -> Size {
   claim result == room_after(sheet, bars, line_end)
 
-  if line_end == bars.size { return sheet.space() }
-  signature_room(sheet, courtesy(bars, line_end))
+  if line_end != bars.size { return signature_room(sheet, courtesy(bars, line_end)) }
+  if bars.last() is some(last) and last.marks.closes { 0 } else { sheet.space() }
 }
 
-// Positions are measured from the end of the clef's room.
-pub data PlacedBar { bar: Bar, left: Int, ticks: List<Int>, right: Int }
+// Positions are measured from the end of the clef's room. Any `:|` goes from `notes_end` to
+// `right`.
+pub data PlacedBar { bar: Bar, left: Int, ticks: List<Int>, notes_end: Int, right: Int }
 
 pub data Line { bars: List<PlacedBar>, courtesy: Meter?, end: Int }
 
-// Every note and rest has a tick inside its bar, and at least `minimum` before the next tick or the
-// bar line.
-pub spec fn is_spaced(placed: PlacedBar, minimum: Int) -> Bool {
+// Every note and rest has a tick inside its bar, and at least the minimum spacing before the next
+// tick, the bar line or the repeat sign. Each repeat sign has two staff spaces to itself.
+pub spec fn is_spaced(placed: PlacedBar, sheet: Sheet) -> Bool {
+  minimum = sheet.min_spacing
+  sign = 2 * (sheet.staff / 4)
+  start = placed.left + if placed.bar.marks.opens { sign } else { 0 }
   placed.ticks.size == placed.bar.rhythm.notes.size
-    and (every tick in placed.ticks { placed.left <= tick and tick + minimum <= placed.right })
+    and placed.right == placed.notes_end + (if placed.bar.marks.closes { sign } else { 0 })
+    and (every tick in placed.ticks { start <= tick and tick + minimum <= placed.notes_end })
     and (every i in 1..placed.ticks.size { placed.ticks[i - 1] + minimum <= placed.ticks[i] })
 }
 
@@ -149,24 +164,25 @@ pub spec fn is_spaced(placed: PlacedBar, minimum: Int) -> Bool {
 // margin.
 pub spec fn is_well_set(line: Line, sheet: Sheet) -> Bool {
   line.bars.size > 0
-    and (every placed in line.bars { is_spaced(placed, sheet.min_spacing) })
+    and (every placed in line.bars { is_spaced(placed, sheet) })
     and (every placed in line.bars { 0 <= placed.left and placed.right <= line.end })
     and (every i in 1..line.bars.size { line.bars[i - 1].right == line.bars[i].left })
     and line.end <= sheet.width - 2 * sheet.margin - sheet.clef_room
 }
 
 // The line ends with a staff space for the closing double bar, which no tick comes closer to than
-// the minimum spacing.
+// the minimum spacing. A repeat sign takes its place, with its own two.
 pub spec fn has_room_to_close(line: Line, sheet: Sheet) -> Bool {
-  double_bar = line.end - sheet.staff / 4
-  line.bars.last()?.right == double_bar and every placed in line.bars {
+  last = line.bars.last() else return false
+  double_bar = line.end - (if last.bar.marks.closes { 2 } else { 1 }) * (sheet.staff / 4)
+  last.notes_end == double_bar and every placed in line.bars {
     every tick in placed.ticks { tick + sheet.min_spacing <= double_bar }
   }
 }
 
-// The room from a note's tick to the next one, or to the bar line.
+// The room from a note's tick to the next one, or to the bar line or the repeat sign.
 spec fn room(placed: PlacedBar, note: Int) -> Int {
-  (placed.ticks.get(note + 1) else placed.right) - (placed.ticks.get(note) else 0)
+  (placed.ticks.get(note + 1) else placed.notes_end) - (placed.ticks.get(note) else 0)
 }
 
 // No note or rest of `bar` has more room than one of `other` that's at least as long.
@@ -198,7 +214,7 @@ spec fn is_stretched(sheet: Sheet, placed: PlacedBar, stretch: Stretch) -> Bool 
 
 fn place_bar(sheet: Sheet, bar: Bar, left: Int, stretch: Stretch) -> PlacedBar {
   claim result.bar == bar and result.left == left and left <= result.right
-  claim is_spaced(result, sheet.min_spacing)
+  claim is_spaced(result, sheet)
   claim is_stretched(sheet, result, stretch)
   claim (result.right - left - least_for(sheet, [bar])) * stretch.weight
     <= weight_for(sheet, [bar]) * stretch.spare
@@ -218,7 +234,7 @@ fn place_bar(sheet: Sheet, bar: Bar, left: Int, stretch: Stretch) -> PlacedBar {
     x += sheet.min_spacing + weight(sheet, bar, note) * stretch.spare / stretch.weight
   }
 
-  PlacedBar { bar, left, ticks, right: x }
+  PlacedBar { bar, left, ticks, notes_end: x, right: x + sign_room(sheet, bar.marks.closes) }
 }
 
 // Sets `bars[from..to]` as one line.
