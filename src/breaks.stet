@@ -3,6 +3,7 @@
 part proofs/breaks
 
 import ./part { Bar, Part }
+import ./playing { half_seconds_short }
 import ./sheet { Percentage, Sheet, needs_turn, staves_on }
 import ./spacing { Demand }
 import ./turns { Silence }
@@ -24,11 +25,31 @@ pub spec fn is_layout(part: Part, page: Int, from: Int, pages: [List<Size>]) -> 
     and is_layout(part, page + 1, end, pages[1..])
 }
 
-// The half seconds, rounded up, that a rest is short of the time that a turn needs.
-pub spec fn half_seconds_short(sheet: Sheet, free_micros: Int) -> Int {
-  claim result >= 0
+// Whether a turn follows each of `bars[from..end]`, if they're page `page`.
+pub spec fn turned_on_page(part: Part, page: Int, from: Int, end: Int) -> [Bool] {
+  is_turned = end < part.bars.size and needs_turn(part.sheet.opening, page)
+  range_list(from, end).map(at => is_turned and at == end - 1)
+}
 
-  (max(sheet.turn_time.micros() - free_micros, 0) + 499_999) / 500_000
+// The same for a layout that starts at bar `from` on page `page`.
+pub spec fn turned_in(part: Part, page: Int, from: Int, pages: [List<Size>]) -> [Bool] {
+  line_ends = pages.first() else return []
+  end = line_ends.last() else from
+  turned_on_page(part, page, from, end) + turned_in(part, page + 1, end, pages[1..])
+}
+
+pub fn turned_bars(part: Part, pages: [List<Size>]) -> List<Bool> {
+  proved require is_layout(part, 0, 0, pages)
+  claim result == turned_in(part, 0, 0, pages) and result.size == part.bars.size
+
+  var turned = List<Bool>()
+  for page, line_ends in pages {
+    end = line_ends[line_ends.size - 1]
+    turned.grow_to(end - 1, false)
+    turned.push(end < part.bars.size and part.sheet.turns_after(page))
+  }
+
+  turned
 }
 
 // The half seconds that the player lacks if this page ends `end` bars into the part, and she has

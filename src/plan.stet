@@ -1,12 +1,16 @@
 // Casts off a part: sets the lines at the chosen breaks, and judges each page turn.
 import ./breaks
 import ./part { Bar, Part, Refusal }
+import ./playing { Visit, is_judged, order_of, turns_after }
 import ./sheet { millimetres }
 import ./spacing { Line }
-import ./turns { Silence, Turn }
+import ./turns { Turn }
 
-// `turn` is none on the last page, and on one that faces the next.
-pub data Page { number: Int, lines: List<Line>, turn: Turn? }
+// A turn back for a repeat, or on over a first ending. These are the numbers that are printed.
+pub data Jump { after_bar: Int, is_back: Bool, to_page: Int, turn: Turn }
+
+// `turn` is none on the last page, on one that faces the next, and at the end of a first ending.
+pub data Page { number: Int, lines: List<Line>, jumps: List<Jump>, turn: Turn? }
 
 spec fn bars_in(lines: [Line]) -> [Bar] {
   lines.flat_map(line => line.bars.map(placed => placed.bar))
@@ -14,49 +18,99 @@ spec fn bars_in(lines: [Line]) -> [Bar] {
 
 spec fn bars_on(pages: [Page]) -> [Bar] { pages.flat_map(page => bars_in(page.lines)) }
 
-// The turns that the player has made since her last note, once she has left these pages.
-spec fn turns_since_note(pages: [Page]) -> Int {
-  claim result >= 0
+// Whether a turn follows each bar of these pages.
+spec fn turned_on(part: Part, pages: [Page]) -> [Bool] {
+  if pages.is_empty() { return [] }
+  earlier = pages[..pages.size - 1]
+  turned_on(part, earlier)
+    + breaks.turned_on_page(part, earlier.size, bars_on(earlier).size, bars_on(pages).size)
+}
 
-  last = pages.last() else return 0
-  earlier = if turns.has_notes(bars_in(last.lines)) {
-    0
-  } else {
-    turns_since_note(pages[..pages.size - 1])
+// Whether she turns after `time`, when she has just played one of `bars[from..to]`.
+spec fn leaves(part: Part, turned: [Bool], time: Int, from: Int, to: Int) -> Bool {
+  turns_after(part.bars, turned, time) and from <= order_of(part.bars)[time] < to
+}
+
+// Whether the bar that she plays after `time` is the next that's written.
+spec fn goes_on(part: Part, time: Int) -> Bool {
+  order = order_of(part.bars)
+  0 <= time < order.size - 1 and order[time + 1] == order[time] + 1
+}
+
+// Whether `jump` is the note for a jump that she makes after `time`.
+spec fn is_jump(part: Part, turned: [Bool], time: Int, jump: Jump) -> Bool {
+  order = order_of(part.bars)
+  0 <= time < order.size - 1
+    and not goes_on(part, time)
+    and is_judged(part, turned, time, jump.turn)
+    and jump.after_bar == part.bars[order[time]].number + part.bars[order[time]].count - 1
+    and jump.is_back == (order[time + 1] < order[time])
+}
+
+// What's shown of the turns from some bars: the jumps, and the turn after the last of them.
+data Notes { jumps: List<Jump> = [], turn: Turn? = none }
+
+// Each turn that she makes from `bars[from..to]`, before `until`, has a note that shows no more
+// time than she has.
+spec fn misses_no_turn(
+  part: Part,
+  turned: [Bool],
+  from: Int,
+  to: Int,
+  until: Int,
+  notes: Notes,
+) -> Bool {
+  every time in 0..until {
+    if leaves(part, turned, time, from, to) {
+      if goes_on(part, time) {
+        notes.turn is some(turn)
+          and turn.available.micros() <= playing.micros_available(part, turned, time)
+      } else {
+        any jump in notes.jumps { is_jump(part, turned, time, jump) }
+      }
+    }
   }
-
-  earlier + if last.turn is none { 0 } else { 1 }
 }
 
-// Whether the rest at the end of these pages is long enough for all the turns made in it so far.
-spec fn has_time_for_turns(part: Part, pages: [Page]) -> Bool {
-  turns_since_note(pages) * part.sheet.turn_time.micros()
-    <= turns.micros_free(part.bars, bars_on(pages).size)
-}
-
-// Whether page `page`, which is the last of these, is followed by a turn just when it should be,
-// with the time that earlier turns have left of the rest there, and flagged just when that's too
-// short.
-spec fn is_judged(part: Part, page: Int, pages: [Page]) -> Bool {
-  end = bars_on(pages).size
-  is_turned = end < part.bars.size and sheet.needs_turn(part.sheet.opening, page)
-  judged = pages.last()?.turn else return not is_turned
-  needed = part.sheet.turn_time
-  left = turns.micros_left(turns.micros_free(part.bars, end), needed, turns_since_note(pages) - 1)
-  is_turned
-    and judged.available.micros() == left
-    and (judged.verdict is :hurried) == (left < needed.micros())
-}
-
-// The half seconds that the turns of these pages are short by.
-spec fn hurry_on(part: Part, pages: [Page]) -> Int {
-  pages.sum(page => {
-    if page.turn is some(turn) {
-      breaks.half_seconds_short(part.sheet, turn.available.micros())
-    } else {
-      0
+// Each note has the time for one of those turns, and is flagged just when that's too short.
+spec fn invents_no_turn(part: Part, turned: [Bool], from: Int, to: Int, notes: Notes) -> Bool {
+  times = order_of(part.bars).size
+  (every jump in notes.jumps {
+    any time in 0..times {
+      leaves(part, turned, time, from, to) and is_jump(part, turned, time, jump)
     }
   })
+    and (notes.turn is none or any time in 0..times {
+      leaves(part, turned, time, to - 1, to)
+        and goes_on(part, time)
+        and is_judged(part, turned, time, notes.turn)
+    })
+}
+
+// Whether the last of these pages shows just the turns that she makes from it.
+spec fn is_noted(part: Part, turned: [Bool], pages: [Page]) -> Bool {
+  page = pages.last() else return true
+  (from, to) = (bars_on(pages[..pages.size - 1]).size, bars_on(pages).size)
+  notes = Notes { jumps: page.jumps, turn: page.turn }
+  misses_no_turn(part, turned, from, to, order_of(part.bars).size, notes)
+    and invents_no_turn(part, turned, from, to, notes)
+}
+
+spec fn has_warning(page: Page) -> Bool {
+  page.turn?.verdict == :hurried or any jump in page.jumps { jump.turn.verdict is :hurried }
+}
+
+// Unless the last of these pages warns her, each rest that she turns from it in is long enough for
+// that turn and all the earlier ones in the same rest.
+spec fn warns_if_short(part: Part, turned: [Bool], pages: [Page]) -> Bool {
+  page = pages.last() else return true
+  (from, to) = (bars_on(pages[..pages.size - 1]).size, bars_on(pages).size)
+  has_warning(page) or every time in 0..order_of(part.bars).size {
+    if leaves(part, turned, time, from, to) {
+      (playing.turns_since_note(part.bars, turned, time) + 1) * part.sheet.turn_time.micros()
+        <= playing.micros_free_after(part.bars, time)
+    }
+  }
 }
 
 spec fn ends_the_part(part: Part, lines: [Line]) -> Bool {
@@ -101,15 +155,13 @@ pub fn cast_off(part: Part) -> List<Page> {
   }
 
   claim if succeeds {
-    every index in 0..result.size { is_judged(part, index, result[..index + 1]) }
+    every index in 0..result.size { is_noted(part, turned_on(part, result), result[..index + 1]) }
   }
 
   // Unless she's warned, the player can make all her turns between one note and the next.
   claim if succeeds {
-    every index, page in result {
-      if page.turn is some(turn) and turn.verdict is not :hurried {
-        has_time_for_turns(part, result[..index + 1])
-      }
+    every index in 0..result.size {
+      warns_if_short(part, turned_on(part, result), result[..index + 1])
     }
   }
 
@@ -117,40 +169,77 @@ pub fn cast_off(part: Part) -> List<Page> {
   claim if succeeds {
     every other: List<List<Size>> {
       if breaks.is_layout(part, 0, 0, other) {
-        hurry_on(part, result) <= breaks.hurry_in(part, 0, 0, 0, other)
+        playing.hurry(part, turned_on(part, result))
+          <= playing.hurry(part, breaks.turned_in(part, 0, 0, other))
       }
     }
   }
 
   // So she's never hurried if any breaks would have left her time at every turn.
-  claim if succeeds and result.any(page => page.turn?.verdict == :hurried) {
+  claim if succeeds and result.any(page => has_warning(page)) {
     every other: List<List<Size>> {
-      if breaks.is_layout(part, 0, 0, other) { breaks.hurry_in(part, 0, 0, 0, other) > 0 }
+      if breaks.is_layout(part, 0, 0, other) {
+        playing.hurry(part, breaks.turned_in(part, 0, 0, other)) > 0
+      }
     }
   }
 
   refuse_wide_bars(part)
-  silences = turns.silences(part.bars)
-  var pages = List<Page>(), from: Size = 0, made: Size = 0
-  layout = breaks.choose(part, silences)
+  course = playing.course_of(part.bars)
+  layout = breaks.choose(part, turns.silences(part.bars))
+  turned = breaks.turned_bars(part, layout)
+  notes = note_turns(part, course.visits, turned, page_numbers(part, layout))
+  var pages = List<Page>(), from: Size = 0
   for index, line_ends in layout {
     invariant breaks.is_layout(part, index, from, layout[index..])
-    invariant hurry_on(part, pages) + breaks.hurry_in(part, index, from, made, layout[index..])
-      == breaks.hurry_in(part, 0, 0, 0, layout)
-    invariant made == turns_since_note(pages)
     invariant pages.size == index and from <= part.bars.size and bars_on(pages) == part.bars[..from]
 
     start = from
     lines = set_lines(part, edit from, line_ends)
-    if turns.is_played(part.bars, start, from) { made = 0 }
-    is_turned = from < part.bars.size and part.sheet.turns_after(index)
-    turn = if is_turned { turns.judge(silences[from], part.sheet.turn_time, made) } else { none }
-    if is_turned { made += 1 }
-    proof breaks.no_page_after_the_end(part, index + 1, from, layout[index + 1..])
-    pages.push(Page { number: part.sheet.page_number(index), lines, turn })
+    jumps = notes[start..from].flat_map(bar => bar.jumps)
+    pages.push(Page {
+      number: part.sheet.page_number(index),
+      lines,
+      jumps,
+      turn: notes[from - 1].turn,
+    })
   }
 
   pages
+}
+
+// The number of the page that each bar is on.
+fn page_numbers(part: Part, layout: [List<Size>]) -> List<Int> {
+  var numbers = List<Int>()
+  for index, line_ends in layout {
+    numbers.grow_to(line_ends[line_ends.size - 1], part.sheet.page_number(index))
+  }
+
+  numbers
+}
+
+// Returns the notes for the turns from each bar.
+fn note_turns(part: Part, visits: [Visit], turned: [Bool], page_of: [Int]) -> List<Notes> {
+  proved require playing.are_visits(part.bars, visits) and turned.size == part.bars.size
+  claim result.size == part.bars.size
+  claim every at, notes in result {
+    misses_no_turn(part, turned, at, at + 1, visits.size, notes)
+      and invents_no_turn(part, turned, at, at + 1, notes)
+  }
+
+  var notes = List.filled(part.bars.size, Notes {})
+  for time, judged in playing.judge_turns(part, visits, turned) {
+    turn = judged else continue
+    (from, to) = (visits[time].bar, visits[time + 1].bar)
+    if to == from + 1 {
+      notes[from].turn = turn.worse(notes[from].turn else turn)
+    } else {
+      after_bar = part.bars[from].last_number()
+      notes[from].jumps.push(Jump { after_bar, is_back: to < from, to_page: page_of[to], turn })
+    }
+  }
+
+  notes
 }
 
 // Sets one page's lines, and moves `from` past their bars.

@@ -3,6 +3,7 @@
 // A `time` is a position in the playing order. `turned` says, for each bar as it's written, whether
 // a page turn comes after it.
 import ./part { Bar, Part }
+import ./sheet { Sheet }
 import ./turns { Silence, Turn }
 
 // The bar that a `:|` after `bars[at]` would go back to.
@@ -67,6 +68,27 @@ pub spec fn micros_free_after(bars: [Bar], time: Int) -> Int {
 pub spec fn micros_available(part: Part, turned: [Bool], time: Int) -> Int {
   earlier = turns_since_note(part.bars, turned, time)
   turns.micros_left(micros_free_after(part.bars, time), part.sheet.turn_time, earlier)
+}
+
+// The half seconds, rounded up, that a rest is short of the time that a turn needs.
+pub spec fn half_seconds_short(sheet: Sheet, free_micros: Int) -> Int {
+  claim result >= 0
+
+  (max(sheet.turn_time.micros() - free_micros, 0) + 499_999) / 500_000
+}
+
+// The half seconds that she lacks in all the turns that she has made by `time`.
+pub spec fn hurry_until(part: Part, turned: [Bool], time: Int) -> Int {
+  claim result >= 0
+
+  if time <= 0 { return 0 }
+  earlier = hurry_until(part, turned, time - 1)
+  if not turns_after(part.bars, turned, time - 1) { return earlier }
+  earlier + half_seconds_short(part.sheet, micros_available(part, turned, time - 1))
+}
+
+pub spec fn hurry(part: Part, turned: [Bool]) -> Int {
+  hurry_until(part, turned, order_of(part.bars).size)
 }
 
 // A bar as it's played once, and the rest at its end.

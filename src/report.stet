@@ -1,6 +1,6 @@
 // The plan in words: which bars go on each line, and how each turn works out.
 import ./part { number_range }
-import ./plan { Page }
+import ./plan { Jump, Page }
 import ./sheet { Sheet }
 import ./spacing { Line }
 import ./turns { Turn, seconds }
@@ -14,13 +14,30 @@ pub fn turn_note(turn: Turn, sheet: Sheet) -> Text {
   }
 }
 
+pub fn jump_heading(jump: Jump) -> Text {
+  "After bar {jump.after_bar}, {if jump.is_back { "back" } else { "on" }} to page {jump.to_page}."
+}
+
+pub fn jump_note(jump: Jump, sheet: Sheet) -> Text {
+  "{jump_heading(jump)} {turn_note(jump.turn, sheet)}"
+}
+
 // Returns a line for each turn that's hurried.
 pub fn warnings(sheet: Sheet, pages: [Page]) -> List<Text> {
-  pages.filter_map(page => {
-    turn = try page.turn
-    if turn.verdict is not :hurried { return none }
-    "page {page.number}, after bar {page.last_bar_number()}: {turn_note(turn, sheet)}"
-  })
+  var lines = List<Text>()
+  for page in pages {
+    for jump in page.jumps {
+      if jump.turn.verdict is :hurried {
+        lines.push("page {page.number}: {jump_note(jump, sheet)}")
+      }
+    }
+
+    if page.turn is some(turn) and turn.verdict is :hurried {
+      lines.push("page {page.number}, after bar {page.last_bar_number()}: {turn_note(turn, sheet)}")
+    }
+  }
+
+  lines
 }
 
 fn bar_numbers(lines: [Line]) -> Text {
@@ -37,10 +54,12 @@ pub fn describe(sheet: Sheet, pages: [Page]) -> Text {
       text.add("  line {"{index + 1}".pad_start(2)}: {bar_numbers([line])}\n")
     }
 
+    for jump in page.jumps { text.add("  {jump_note(jump, sheet)}\n") }
     if page.turn is some(turn) { text.add("  {turn_note(turn, sheet)}\n") }
   }
 
   page_count = pages.size.with_noun("page", "pages")
-  turn_count = pages.count(page => page.turn is not none).with_noun("turn", "turns")
+  notes = pages.count(page => page.turn is not none) + pages.sum(page => page.jumps.size)
+  turn_count = notes.with_noun("turn", "turns")
   text + "{page_count}, {turn_count}, {warnings(sheet, pages).size} hurried\n"
 }

@@ -185,5 +185,14 @@ pub fn judge(silence: Silence, needed: Duration, earlier_turns: Size = 0) -> Tur
   Turn { available, verdict }
 }
 
+// A turn that's made twice is shown once, with the lesser time and the stronger warning.
+pub fn Turn.worse(self, other: Turn) -> Turn {
+  is_milder = Int(@verdict) < Int(other.verdict)
+  Turn {
+    available: min(@available, other.available),
+    verdict: if is_milder { other.verdict } else { @verdict },
+  }
+}
+
 // Shows a time such as "2.5 s". It's exact, so a turn that's flagged never seems long enough.
 pub fn seconds(time: Duration) -> Text { "{notation.thousandths_text(time.ms())} s" }

@@ -64,3 +64,12 @@ test "the silence matches a count of resting eighths" (bars: List<[Bool; 4]>) {
     expect found[at + 1] == (end - first) * 500ms
   }
 }
+
+test "a turn that's made twice has the lesser time, and is V.S. if either time needs that" {
+  in_time = Turn { available: 3s, verdict: :in_time }
+  at_once = Turn { available: 5s, verdict: :at_once }
+  hurried = Turn { available: 1s, verdict: :hurried }
+  expect in_time.worse(at_once) == Turn { available: 3s, verdict: :at_once }
+  expect at_once.worse(in_time) == in_time.worse(at_once)
+  expect at_once.worse(hurried) == hurried and hurried.worse(in_time) == hurried
+}
