@@ -3,10 +3,10 @@
 part proofs/breaks
 
 import ./part { Bar, Part }
-import ./playing { half_seconds_short }
+import ./playing { Course, Visit }
 import ./sheet { Percentage, Sheet, needs_turn, staves_on }
 import ./spacing { Demand }
-import ./turns { Silence }
+import ./tally { Cost, Counter, Step, Tally }
 
 // Whether these lines, given by their ends, take up at `from` and each have room for their bars.
 pub spec fn lines_fit(part: Part, from: Int, line_ends: [Size]) -> Bool {
@@ -52,60 +52,17 @@ pub fn turned_bars(part: Part, pages: [List<Size>]) -> List<Bool> {
   turned
 }
 
-// The half seconds that the player lacks if this page ends `end` bars into the part, and she has
-// already made `earlier` turns since her last note.
-pub spec fn hurry_after(part: Part, page: Int, end: Int, earlier: Int) -> Int {
-  is_turned = end < part.bars.size and needs_turn(part.sheet.opening, page)
-  if not is_turned { return 0 }
-  free = turns.micros_free(part.bars, end)
-  half_seconds_short(part.sheet, turns.micros_left(free, part.sheet.turn_time, earlier))
-}
-
-// Her turns since her last note when she reaches bar `to`, if they were `made` at bar `from` and
-// there's no turn between.
-pub spec fn turns_kept(part: Part, from: Int, to: Int, made: Int) -> Int {
-  if turns.plays(part.bars, from, to) { 0 } else { made }
-}
-
-pub spec fn turns_added(sheet: Sheet, page: Int) -> Int {
-  if needs_turn(sheet.opening, page) { 1 } else { 0 }
-}
-
-// The half seconds that she lacks in all the turns of a layout. It starts at bar `from` on page
-// `page`, when she has `made` turns since her last note.
-pub spec fn hurry_in(part: Part, page: Int, from: Int, made: Int, pages: [List<Size>]) -> Int {
-  line_ends = pages.first() else return 0
-  end = line_ends.last() else from
-  earlier = turns_kept(part, from, end, made)
-  hurry_after(part, page, end, earlier)
-    + hurry_in(part, page + 1, end, earlier + turns_added(part.sheet, page), pages[1..])
+// The half seconds that the player lacks in all the turns that she makes, with these breaks.
+pub spec fn hurry_in(part: Part, pages: [List<Size>]) -> Int {
+  playing.hurry(part, turned_in(part, 0, 0, pages))
 }
 
 // No breaks leave less time missing than this.
 pub spec fn is_least_hurry(part: Part, hurry: Int) -> Bool {
   every other: List<List<Size>> {
-    if is_layout(part, 0, 0, other) { hurry <= hurry_in(part, 0, 0, 0, other) }
+    if is_layout(part, 0, 0, other) { hurry <= hurry_in(part, other) }
   }
 }
-
-// Whether `silences` has the time that's free at each bar line.
-pub spec fn are_timed(part: Part, silences: [Silence]) -> Bool {
-  silences.size == part.bars.size + 1 and every at, silence in silences {
-    silence.total().micros() == turns.micros_free(part.bars, at)
-  }
-}
-
-// Time to turn comes first, and looks only decide between ways that are equally hurried.
-data Cost {
-  hurry: Int = 0,  // The half seconds that turns are short by, each rounded up.
-  looks: Int = 0,
-}
-
-fn Cost.plus(self, other: Cost) -> Cost {
-  Cost { hurry: @hurry + other.hurry, looks: @looks + other.looks }
-}
-
-fn Cost.is_below(self, other: Cost) -> Bool { (@hurry, @looks) < (other.hurry, other.looks) }
 
 // Returns none if the bars can't share a line. Several bars have to keep `tightest` percent of
 // their weight, so that long notes still look long. A single bar can't be split, so it may go down
@@ -132,38 +89,12 @@ fn line_cost(
   Cost { looks: (severity * distance * distance).to_int() else panic("a logarithm is small") }
 }
 
-// The half seconds that a turn is short by, after `earlier` others in the same rest.
-fn turn_hurry(sheet: Sheet, rest: Silence, earlier: Size) -> Int {
-  claim result
-    == half_seconds_short(sheet, turns.micros_left(rest.total().micros(), sheet.turn_time, earlier))
-
-  available = turns.judge(rest, sheet.turn_time, earlier).available
-  max(sheet.turn_time - available, 0s).micros().ceil_div(500_000)
-}
-
-// What it costs to end a page at this place. `silence` is none at the end of the part.
-fn page_cost(sheet: Sheet, place: Place, silence: Silence?) -> Cost {
-  claim result.hurry
-    == if silence is some(rest) and needs_turn(sheet.opening, place.page) {
-      left = turns.micros_left(rest.total().micros(), sheet.turn_time, place.turns)
-      half_seconds_short(sheet, left)
-    } else {
-      0
-    }
-
+// What it costs to end a page at this place, apart from any turn.
+fn page_cost(sheet: Sheet, place: Place, is_last: Bool) -> Cost {
   staves = sheet.ruling_of(place.page).staves
   empty = staves - place.line
-  for_emptiness = if silence is none { 1500 } else { 5000 }
-  paper = Cost { looks: 1500 + for_emptiness * empty * empty / (staves * staves) }
-  rest = silence else return paper
-  if not sheet.turns_after(place.page) { return paper }
-
-  // Looks don't depend on earlier turns, so `choose` only has to check the hurry.
-  is_rest_overleaf = turns.judge(rest, sheet.turn_time).verdict is :at_once
-  paper.plus(Cost {
-    hurry: turn_hurry(sheet, rest, place.turns),
-    looks: if is_rest_overleaf { 1000 } else { 0 },
-  })
+  for_emptiness = if is_last { 1500 } else { 5000 }
+  Cost { looks: 1500 + for_emptiness * empty * empty / (staves * staves) }
 }
 
 // Every page is ruled and turned like page 0, 1 or 2, so the search needs only those three.
@@ -171,52 +102,49 @@ fn page_after(page: Size) -> Size {
   if page == 1 { 2 } else { 1 }
 }
 
-// Where a line is on a page, counting from 1, and the turns that the player has made since her last
-// note.
-data Place { page: Size, line: Int, turns: Size }
+// Where a line is on a page, counting from 1.
+data Place { page: Size, line: Int }
 
 // A place, and the indexes of the slots that it leads to.
 data Slot {
   place: Place,
   below: Size?,    // the next staff
   overleaf: Size,  // the top of the next page
-  played: Size,    // the same staff, once she has played a note
 }
 
-// The cheapest way found to reach some point, and the line that it came by: the slot that the line
-// before was in, and the bar that that one ended at.
-data Route { cost: Cost, from_bar: Size, from_slot: Size }
+// The cheapest way found to reach some point, and the line that it came by: the bar that the line
+// before ended at, and that one's layer and slot.
+data Route { cost: Cost, from_bar: Size, from_layer: u32, from_slot: u32 }
+
+// The routes with one tally, by slot. Most bar lines are reached with just one tally.
+data Layer { tally: Tally, routes: List<Route?> }
 
 fn keep_cheaper(edit best: Route?, route: Route) {
   if best is some(known) and not route.cost.is_below(known.cost) { return }
   best = route
 }
 
-fn places_on(sheet: Sheet, page: Size, bar_count: Size, most_turns: Size) -> List<Place> {
+fn places_on(sheet: Sheet, page: Size, bar_count: Size) -> List<Place> {
   proved require bar_count > 0
-  claim result.first() == Place { page, line: 1, turns: 0 }
+  claim result.first() == Place { page, line: 1 }
   claim every place in result {
     place.page == page and 1 <= place.line <= staves_on(sheet, page)
   }
 
   lines = min(sheet.ruling_of(page).staves, bar_count)
-  List.filled_by(lines * (most_turns + 1), index => {
-    Place { page, line: index % lines + 1, turns: index / lines }
-  })
+  List.filled_by(lines, index => Place { page, line: index + 1 })
 }
 
 fn index_of(places: [Place], place: Place) -> Size {
   places.find(place) else panic("every place has a slot")
 }
 
-// The slots count the turns in one rest up to `most_turns`, and take any more to be that many.
-fn slots_for(sheet: Sheet, bar_count: Size, most_turns: Size) -> List<Slot> {
+fn slots_for(sheet: Sheet, bar_count: Size) -> List<Slot> {
   proved require bar_count > 0
   claim are_slots(sheet, bar_count, result)
 
-  places = places_on(sheet, 0, bar_count, most_turns)
-    + places_on(sheet, 1, bar_count, most_turns)
-    + places_on(sheet, 2, bar_count, most_turns)
+  places =
+    places_on(sheet, 0, bar_count) + places_on(sheet, 1, bar_count) + places_on(sheet, 2, bar_count)
 
   var slots = List<Slot>()
   for at, place in places {
@@ -225,7 +153,6 @@ fn slots_for(sheet: Sheet, bar_count: Size, most_turns: Size) -> List<Slot> {
     }
 
     is_lowest = place.line >= min(sheet.ruling_of(place.page).staves, bar_count)
-    turned = min(place.turns + if sheet.turns_after(place.page) { 1 } else { 0 }, most_turns)
     slots.push(Slot {
       place,
       below: if is_lowest {
@@ -233,8 +160,7 @@ fn slots_for(sheet: Sheet, bar_count: Size, most_turns: Size) -> List<Slot> {
       } else {
         index_of(places, Place { ..place, line: place.line + 1 })
       },
-      overleaf: index_of(places, Place { page: page_after(place.page), line: 1, turns: turned }),
-      played: index_of(places, Place { ..place, turns: 0 }),
+      overleaf: index_of(places, Place { page: page_after(place.page), line: 1 }),
     })
   }
 
@@ -242,65 +168,79 @@ fn slots_for(sheet: Sheet, bar_count: Size, most_turns: Size) -> List<Slot> {
   slots
 }
 
-// Given the routes that end a line at bar `at` in each slot, returns those that start one there.
+// Returns the index of the layer with this tally, which is added if it's new. Layers are kept in
+// order, so that routes with fewer turns are tried first.
+fn layer_for(edit layers: List<Layer>, tally: Tally, slot_count: Size) -> Size {
+  at = layers.find_where(layer => layer.tally >= tally) else layers.size
+  if at == layers.size or layers[at].tally != tally {
+    layers.insert(at, Layer { tally, routes: List.filled(slot_count, none) })
+  }
+
+  at
+}
+
+// Keeps a route unless another is as cheap with no more turns, so that the layers stay few.
+fn offer(edit layers: List<Layer>, slot_count: Size, slot: Size, tally: Tally, route: Route) {
+  for layer in layers {
+    if layer.routes[slot] is some(known)
+        and not route.cost.is_below(known.cost)
+        and layer.tally.is_at_most(tally) {
+      return
+    }
+  }
+
+  at = layer_for(edit layers, tally, slot_count)
+  layers[at].routes[slot] = route
+}
+
+// Given the routes that end a line at bar `at`, returns those that start one there, with the
+// tallies that they have after its first bar.
 fn start_lines(
   part: Part,
+  counter: Counter,
   slots: [Slot],
-  ended: [Route?],
+  ended: [Layer],
   at: Size,
-  silence: Silence,
-) -> List<Route?> {
-  proved require are_slots(part.sheet, part.bars.size, slots) and ended.size == slots.size
-  proved require at < part.bars.size
-    and silence.total().micros() == turns.micros_free(part.bars, at)
-  claim are_starts(slots, ended, at, result)
-  claim covers(part, slots, ended, at, result, false)
-
-  var starts = List<Route?>.filled(slots.size, none)
+) -> List<Layer> {
+  var starts = List<Layer>()
   if at == 0 {
-    starts[0] = Route { cost: Cost {}, from_bar: 0, from_slot: 0 }
+    first = Route { cost: Cost {}, from_bar: 0, from_layer: 0, from_slot: 0 }
+    offer(edit starts, slots.size, 0, Tally {}, first)
     return starts
   }
 
-  for index, slot in slots {
-    invariant carries_on(part, slots, ended, at, starts, false, index)
+  for from_layer, layer in ended {
+    straight_on = counter.cross(part, layer.tally, at, is_turned: false)
+    with_turn = counter.cross(part, layer.tally, at, is_turned: true)
+    for from_slot, slot in slots {
+      so_far = layer.routes[from_slot]?.cost else continue
+      route = Route {
+        cost: so_far.plus(straight_on.cost),
+        from_bar: at,
+        from_layer: u32(from_layer),
+        from_slot: u32(from_slot),
+      }
 
-    route = ended[index] else continue
-    same_page = Route { cost: route.cost, from_bar: at, from_slot: index }
-    if slot.below is some(below) { keep_cheaper(edit starts[below], same_page) }
-    cost = route.cost.plus(page_cost(part.sheet, slot.place, silence))
-    keep_cheaper(edit starts[slot.overleaf], Route { ..same_page, cost })
+      if slot.below is some(below) {
+        offer(edit starts, slots.size, below, straight_on.tally, route)
+      }
+
+      step = if part.sheet.turns_after(slot.place.page) { with_turn } else { straight_on }
+      cost = so_far.plus(step.cost).plus(page_cost(part.sheet, slot.place, is_last: false))
+      offer(edit starts, slots.size, slot.overleaf, step.tally, Route { ..route, cost })
+    }
   }
 
   starts
 }
 
-// The routes that start a line, in the slots that it ends in if it's all rests, and if it isn't.
-data Starts { silent: List<Route?>, played: List<Route?> }
-
-// A note ends the rest, so routes that differ only in their turns since the last one meet again.
-fn after_a_note(slots: [Slot], starts: [Route?]) -> List<Route?> {
-  proved require starts.size == slots.size and every slot in slots { slot.played < slots.size }
-  claim are_merged(slots, starts, result, slots.size)
-
-  var merged = List<Route?>.filled(slots.size, none)
+// Offers each slot the route that starts a line in it, with that line's cost and tally.
+fn end_line(edit ended: List<Layer>, starts: [Route?], line: Step) {
+  at = layer_for(edit ended, line.tally, starts.size)
+  edit routes = ended[at].routes
   for index, start in starts {
     route = start else continue
-    keep_cheaper(edit merged[slots[index].played], route)
-  }
-
-  merged
-}
-
-// Offers each slot the route that starts a line in it, with that line's cost added.
-fn end_line(edit ended: List<Route?>, starts: [Route?], line: Cost) {
-  proved require ended.size == starts.size and line.hurry == 0
-  claim takes_from(old ended, starts, ended)
-  claim improves_on(old ended, ended) and improves_on(starts, ended)
-
-  for index, start in starts {
-    route = start else continue
-    keep_cheaper(edit ended[index], Route { ..route, cost: route.cost.plus(line) })
+    keep_cheaper(edit routes[index], Route { ..route, cost: route.cost.plus(line.cost) })
   }
 }
 
@@ -318,102 +258,85 @@ fn measure(part: Part) -> Widths {
   }
 }
 
-// Tries every line that starts at bar `from`, after each of the routes in `starts`.
-fn try_lines(
-  part: Part,
-  widths: Widths,
-  edit routes: List<List<Route?>>,
-  from: Size,
-  starts: Starts,
-) {
-  proved require are_measured(part, widths) and from < part.bars.size
-  proved require is_table(part, routes, starts.silent.size)
-    and starts.played.size == starts.silent.size
-  claim are_tried(part, old routes, from, starts, routes, routes.size)
-
+// Returns the cost of each line that can start at bar `from`, shortest first.
+fn line_costs(part: Part, widths: Widths, from: Size) -> List<Cost> {
   bars = part.bars
-  var demand = Demand {}, is_played = false
-  for to in from + 1..routes.size {
-    invariant demand.least == spacing.least_for(part.sheet, bars[from..to - 1])
-    invariant demand.weight == spacing.weight_for(part.sheet, bars[from..to - 1])
-    invariant is_played == turns.plays(bars, from, to - 1)
-    invariant are_tried(part, old routes, from, starts, routes, to)
-
-    prove bars[from..to] == bars[from..to - 1] + [bars[to - 1]]
+  var demand = Demand {}, costs = List<Cost>()
+  for to in from + 1..bars.size + 1 {
     demand = demand.plus(widths.demands[to - 1])
     width = part.sheet.line_width() - widths.end_rooms[to]
-    line = line_cost(width, demand, to - from, to == bars.size, part.sheet.tightest) else {
-      // A signature takes as much room inside a line as at its end, so no longer line fits either.
-      prove not spacing.fits(part.sheet, bars, from, to)
-      proof longer_lines_fit_worse(part.sheet, bars, from, to)
-      return
+
+    // A signature takes as much room inside a line as at its end, so no longer line fits either.
+    cost = line_cost(width, demand, to - from, to == bars.size, part.sheet.tightest) else break
+    costs.push(cost)
+  }
+
+  costs
+}
+
+// Tries each of `lines`, which start at bar `from`, after each of the routes in `start`.
+fn try_lines(
+  part: Part,
+  counter: Counter,
+  edit table: List<List<Layer>>,
+  from: Size,
+  lines: [Cost],
+  start: Layer,
+) {
+  var so_far = Step { tally: start.tally, cost: Cost {} }
+  for index, line in lines {
+    if index > 0 {
+      step = counter.cross(part, so_far.tally, from + index, is_turned: false)
+      so_far = Step { ..step, cost: so_far.cost.plus(step.cost) }
     }
 
-    prove spacing.fits(part.sheet, bars, from, to)
-    is_played = is_played or not bars[to - 1].rhythm.is_silent()
-    prove is_played == turns.plays(bars, from, to)
-    end_line(edit routes[to], if is_played { starts.played } else { starts.silent }, line)
+    end_line(edit table[from + index + 1], start.routes, Step {
+      ..so_far,
+      cost: so_far.cost.plus(line),
+    })
   }
 }
 
-// Returns `routes[at][slot]`, the cheapest way to set `bars[..at]` with the last line in `slot`.
-fn search(part: Part, slots: [Slot], silences: [Silence]) -> List<List<Route?>> {
-  proved require are_slots(part.sheet, part.bars.size, slots) and are_timed(part, silences)
-  claim are_traced(part, slots, result, part.bars.size)
-  claim are_complete(part, slots, result, part.bars.size)
-
+// Returns, for each `at`, the cheapest ways to set `bars[..at]`, by tally and by the last line's
+// slot.
+fn search(part: Part, counter: Counter, slots: [Slot]) -> List<List<Layer>> {
   widths = measure(part)
-  var routes = List.filled(part.bars.size + 1, List<Route?>.filled(slots.size, none))
+  var table = List.filled(part.bars.size + 1, List<Layer>())
   for from in 0..part.bars.size {
-    invariant are_traced(part, slots, routes, from) and are_complete(part, slots, routes, from)
-
-    silent = start_lines(part, slots, routes[from], from, silences[from])
-    starts = Starts { played: after_a_note(slots, silent), silent }
-    spec before = routes
-    proof merging_keeps_starts(part, slots, before[from], from, starts)
-    try_lines(part, widths, edit routes, from, starts)
-    proof stays_traced(part, slots, before, routes, from, starts)
-    proof stays_complete(part, slots, before, routes, from, starts)
+    lines = line_costs(part, widths, from)
+    for start in start_lines(part, counter, slots, table[from], from) {
+      try_lines(part, counter, edit table, from, lines, start)
+    }
   }
 
-  routes
+  table
 }
 
 // Returns the pages, each as the ends of its lines, which are indexes into the part's bars.
 // Every bar has to fit on a line by itself.
-pub fn choose(part: Part, silences: [Silence]) -> List<List<Size>> {
-  proved require are_timed(part, silences)
+pub fn choose(part: Part, course: Course) -> List<List<Size>> {
+  proved require playing.are_visits(part.bars, course.visits)
   claim is_layout(part, 0, 0, result)
-  claim is_least_hurry(part, hurry_in(part, 0, 0, 0, result))
+  claim is_least_hurry(part, hurry_in(part, result))
 
   // Counting the turns that share a rest multiplies the search's work, and seldom matters. So it
   // counts more of them only while its answer is more hurried than it took it to be.
-  var most_turns: Size = 0
+  var counter = Counter { course, most_turns: 0 }
   loop {
-    proposal = propose(part, silences, most_turns)
-    if hurry_of(part, silences, proposal.pages) <= proposal.hurry { return proposal.pages }
-    if most_turns >= part.bars.size { panic("every turn has been counted") }
-    most_turns = 2 * most_turns + 1
+    proposal = propose(part, counter)
+    if hurry_of(part, course.visits, proposal.pages) <= proposal.hurry { return proposal.pages }
+    if counter.most_turns >= course.visits.size { panic("every turn has been counted") }
+    counter.most_turns = 2 * counter.most_turns + 1
   }
 }
 
-fn hurry_of(part: Part, silences: [Silence], pages: [List<Size>]) -> Int {
-  proved require are_timed(part, silences) and is_layout(part, 0, 0, pages)
-  claim result == hurry_in(part, 0, 0, 0, pages)
+fn hurry_of(part: Part, visits: [Visit], pages: [List<Size>]) -> Int {
+  proved require playing.are_visits(part.bars, visits) and is_layout(part, 0, 0, pages)
+  claim result == hurry_in(part, pages)
 
-  var hurry = 0, from: Size = 0, made: Size = 0
-  for page, line_ends in pages {
-    invariant hurry + hurry_in(part, page, from, made, pages[page..])
-      == hurry_in(part, 0, 0, 0, pages)
-
-    end = line_ends[line_ends.size - 1]
-    if turns.is_played(part.bars, from, end) { made = 0 }
-    if part.sheet.turns_after(page) {
-      if end < part.bars.size { hurry += turn_hurry(part.sheet, silences[end], made) }
-      made += 1
-    }
-
-    from = end
+  var hurry = 0
+  for judged in playing.judge_turns(part, visits, turned_bars(part, pages)) {
+    if judged is some(turn) { hurry += tally.hurry_at(part.sheet, turn) }
   }
 
   hurry
@@ -422,76 +345,59 @@ fn hurry_of(part: Part, silences: [Silence], pages: [List<Size>]) -> Int {
 // The cheapest pages, and their hurry, as far as the turns that share a rest were counted.
 data Proposal { pages: List<List<Size>>, hurry: Int }
 
-fn propose(part: Part, silences: [Silence], most_turns: Size) -> Proposal {
-  proved require are_timed(part, silences)
+fn propose(part: Part, counter: Counter) -> Proposal {
   claim is_layout(part, 0, 0, result.pages)
   claim is_least_hurry(part, result.hurry)
 
-  slots = slots_for(part.sheet, part.bars.size, most_turns)
-  routes = search(part, slots, silences)
-  var best: Route? = none
-  for index, slot in slots {
-    invariant every i in 0..index { is_no_worse(best, routes[part.bars.size][i]) }
-
-    route = routes[part.bars.size][index] else continue
-    cost = route.cost.plus(page_cost(part.sheet, slot.place, none))
-    keep_cheaper(edit best, Route { cost, from_bar: part.bars.size, from_slot: index })
+  slots = slots_for(part.sheet, part.bars.size)
+  table = search(part, counter, slots)
+  last = finish(part, counter, slots, table[part.bars.size]) else {
+    panic("one bar on each line is always a way")
   }
 
-  last = best else panic("one bar on each line is always a way")
-  prove every other: List<List<Size>> {
-    if is_layout(part, 0, 0, other) { last.cost.hurry <= hurry_in(part, 0, 0, 0, other) }
-  } by {
-    no_layout_is_missed(part, slots, routes, last.cost.hurry, other)
-  }
-
-  Proposal { pages: trace_back(part, slots, routes, last.from_slot), hurry: last.cost.hurry }
+  Proposal { pages: trace_back(part, slots, table, last), hurry: last.cost.hurry }
 }
 
-// Follows the routes back from the part's last line, which is in `last_slot`.
-fn trace_back(
-  part: Part,
-  slots: [Slot],
-  routes: [List<Route?>],
-  last_slot: Size,
-) -> List<List<Size>> {
-  proved require are_slots(part.sheet, part.bars.size, slots)
-  proved require are_traced(part, slots, routes, part.bars.size)
-  proved require last_slot < slots.size and routes[part.bars.size][last_slot] is not none
+// Returns the cheapest way to end the part, after the routes that end its last line.
+fn finish(part: Part, counter: Counter, slots: [Slot], ended: [Layer]) -> Route? {
+  var best: Route? = none
+  for from_layer, layer in ended {
+    turn_back = counter.cross(part, layer.tally, part.bars.size, is_turned: false).cost
+    for from_slot, slot in slots {
+      so_far = layer.routes[from_slot]?.cost else continue
+      cost = so_far.plus(turn_back).plus(page_cost(part.sheet, slot.place, is_last: true))
+
+      // A tie goes to the earlier kind of page, and then to the fewer turns.
+      if best is some(known) {
+        known_page = slots[known.from_slot].place.page
+        if not (cost.is_below(known.cost)
+            or (cost == known.cost and slot.place.page < known_page)) {
+          continue
+        }
+      }
+
+      best = Route {
+        cost,
+        from_bar: part.bars.size,
+        from_layer: u32(from_layer),
+        from_slot: u32(from_slot),
+      }
+    }
+  }
+
+  best
+}
+
+// Follows the routes back from the end of the part.
+fn trace_back(part: Part, slots: [Slot], table: [List<Layer>], last: Route) -> List<List<Size>> {
   claim is_layout(part, 0, 0, result)
 
-  var pages = List<List<Size>>(), line_ends = List<Size>()
-  var at: Size = part.bars.size, slot = last_slot
-  while at > 0 {
-    invariant if at > 0 {
-      slot < slots.size
-        and is_tail(part, slots[slot].place, at, line_ends.reversed(), pages.reversed())
-        and routes[at][slot] is not none
-    } else {
-      is_layout(part, 0, 0, pages.reversed())
-    }
-
-    route = routes[at][slot] else panic("a route only comes from another")
-    prove is_traced(part, slots, routes, at, slot, route)
-    proof one_line_earlier(
-      part,
-      slots[slot].place,
-      route.from_bar,
-      at,
-      line_ends.reversed(),
-      pages.reversed(),
-    )
-    spec later_lines = line_ends.reversed()
-    spec later_pages = pages.reversed()
+  var pages = List<List<Size>>(), line_ends = List<Size>(), next = last
+  while next.from_bar > 0 {
+    (at, slot) = (next.from_bar, next.from_slot)
     line_ends.push(at)
-    prove line_ends.reversed() == [at] + later_lines
-    if slots[slot].place.line == 1 {
-      pages.push(replace(edit line_ends, []).reversed())
-      prove pages.reversed() == [[at] + later_lines] + later_pages
-    }
-
-    at = route.from_bar
-    slot = route.from_slot
+    if slots[slot].place.line == 1 { pages.push(replace(edit line_ends, []).reversed()) }
+    next = table[at][next.from_layer].routes[slot] else panic("a route only comes from another")
   }
 
   pages.reversed()

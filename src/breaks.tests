@@ -1,10 +1,13 @@
+import random
+import ./model
 import ./part { read_part }
+import ./turns
 
 fn part_of(setup: Str, music: Str) -> Part {
   read_part("{setup}\nmeter 4/4\ntempo 4 = 60\n{music}")
 }
 
-fn pages_of(part: Part) -> List<List<Size>> { choose(part, turns.silences(part.bars)) }
+fn pages_of(part: Part) -> List<List<Size>> { choose(part, playing.course_of(part.bars)) }
 
 fn page_ends(part: Part) -> List<Size> { pages_of(part).map(page => page[page.size - 1]) }
 
@@ -48,27 +51,35 @@ test "bars on one line keep the tightest share of their weight, and one alone ne
   }
 }
 
-// The cost of some breaks, page by page, or none if they don't fit.
-fn cost_of(part: Part, pages: [List<Size>]) -> Cost? {
-  silences = turns.silences(part.bars)
-  var cost = Cost {}, from = 0, made = 0
+// The cost of some breaks, with the turns in playing order, or none if they don't fit.
+fn cost_of(part: Part, visits: [Visit], pages: [List<Size>]) -> Cost? {
+  var cost = Cost {}, from = 0, turned = List<Bool>()
   for page, line_ends in pages {
     if line_ends.size > part.sheet.ruling_of(page).staves { return none }
     for to in line_ends {
       is_last = to == part.bars.size
       courtesy = spacing.signature_room(part.sheet, part.bars.get(to)?.signature)
-      var demand = Demand { least: courtesy + if is_last { part.sheet.space() } else { 0 } }
+      has_double_bar = is_last and not part.bars[to - 1].marks.closes
+      var demand = Demand { least: courtesy + if has_double_bar { part.sheet.space() } else { 0 } }
       for bar in part.bars[from..to] { demand = demand.plus(spacing.demand(part.sheet, bar)) }
-      if part.bars[from..to].any(bar => not bar.rhythm.is_silent()) { made = 0 }
       width = part.sheet.line_width()
       cost = cost.plus(try line_cost(width, demand, to - from, is_last, part.sheet.tightest))
       from = to
     }
 
-    silence = if from == part.bars.size { none } else { silences[from] }
-    place = Place { page, line: line_ends.size, turns: made }
-    cost = cost.plus(page_cost(part.sheet, place, silence))
-    if part.sheet.turns_after(page) { made += 1 }
+    place = Place { page, line: line_ends.size }
+    cost = cost.plus(page_cost(part.sheet, place, is_last: from == part.bars.size))
+    turned.grow_to(from - 1, false)
+    turned.push(from < part.bars.size and part.sheet.turns_after(page))
+  }
+
+  for time, judged in playing.judge_turns(part, visits, turned) {
+    turn = judged else continue
+    is_overleaf = turns.judge(visits[time].rest, part.sheet.turn_time).verdict is :at_once
+    cost = cost.plus(Cost {
+      hurry: tally.hurry_at(part.sheet, turn),
+      looks: if is_overleaf { 1000 } else { 0 },
+    })
   }
 
   cost
@@ -107,10 +118,27 @@ test "no other breaks are cheaper" (
   title = if has_title { "title Trio" } else { "" }
   setup = "{title}\npaper 115x110\nstaves {staves % 3 + 1}\nopening {opening.name}"
   music = part_of("{setup}\ntightest {tightest}", samples.map(sample => sample.music).join("\n"))
-  chosen = cost_of(music, pages_of(music)) else panic("the chosen breaks don't fit")
-  for choice in 0..Int(3).pow(6) {
-    if cost_of(music, numbered_breaks(7, choice)) is some(other) {
+  expect_cheapest(music)
+}
+
+fn expect_cheapest(music: Part) {
+  visits = playing.course_of(music.bars).visits
+  chosen = cost_of(music, visits, pages_of(music)) else panic("the chosen breaks don't fit")
+  for choice in 0..Int(3).pow(music.bars.size - 1) {
+    if cost_of(music, visits, numbered_breaks(music.bars.size, choice)) is some(other) {
       expect not other.is_below(chosen)
     }
   }
+}
+
+test "nor are any in a part with repeats" (seed: u32, opening: sheet.Opening) {
+  var rng = random.new(seed)
+  piece = model.draw_piece(edit rng, 1 + rng.below(7))
+  setup = "paper {103 + rng.below(30)}x110\nstaves {1 + rng.below(3)}\nopening {opening.name}"
+  expect_cheapest(read_part("{setup}\nturn {rng.below(12)}\n{piece.music}"))
+}
+
+test "a page ends early so that a repeat needs no turn back" {
+  setup = "paper 60x100\nmargin 10\nclef 0\nstaff 8\nspacing 4\ntightest 100\nstaves 2"
+  expect pages_of(part_of(setup, "2. r4 |: 4 r4 r2 | 1 | 1 | 1 :|")) == [[1], [2, 3], [4, 5]]
 }

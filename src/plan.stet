@@ -169,8 +169,7 @@ pub fn cast_off(part: Part) -> List<Page> {
   claim if succeeds {
     every other: List<List<Size>> {
       if breaks.is_layout(part, 0, 0, other) {
-        playing.hurry(part, turned_on(part, result))
-          <= playing.hurry(part, breaks.turned_in(part, 0, 0, other))
+        playing.hurry(part, turned_on(part, result)) <= breaks.hurry_in(part, other)
       }
     }
   }
@@ -178,15 +177,13 @@ pub fn cast_off(part: Part) -> List<Page> {
   // So she's never hurried if any breaks would have left her time at every turn.
   claim if succeeds and result.any(page => has_warning(page)) {
     every other: List<List<Size>> {
-      if breaks.is_layout(part, 0, 0, other) {
-        playing.hurry(part, breaks.turned_in(part, 0, 0, other)) > 0
-      }
+      if breaks.is_layout(part, 0, 0, other) { breaks.hurry_in(part, other) > 0 }
     }
   }
 
   refuse_wide_bars(part)
   course = playing.course_of(part.bars)
-  layout = breaks.choose(part, turns.silences(part.bars))
+  layout = breaks.choose(part, course)
   turned = breaks.turned_bars(part, layout)
   notes = note_turns(part, course.visits, turned, page_numbers(part, layout))
   var pages = List<Page>(), from: Size = 0

@@ -1,4 +1,5 @@
 import random
+import ./model
 import ./notation
 import ./part { read_part }
 
@@ -200,7 +201,8 @@ fn longest_line(music: Part, from: Size) -> Size {
     least += demand.least
     weight += demand.weight
     courtesy = spacing.signature_room(music.sheet, music.bars.get(at + 1)?.signature)
-    double_bar = if at == music.bars.size - 1 { music.sheet.space() } else { 0 }
+    has_double_bar = at == music.bars.size - 1 and not music.bars[at].marks.closes
+    double_bar = if has_double_bar { music.sheet.space() } else { 0 }
     spare = music.sheet.line_width() - least - courtesy - double_bar
     if spare >= 0 and (at == from or 100 * spare / weight >= music.sheet.tightest) { end = at + 1 }
   }
@@ -268,4 +270,87 @@ test "repeat signs count in the width that a bar needs" {
   }
 
   expect pages_of("paper 99.5x100\n{setup}\n|: 16*16 :|").size == 1
+}
+
+// A line has room for one bar of sixteenths, or a few others.
+fn part_with_repeats(edit rng: random.Rng, piece: model.Piece) -> Part {
+  setup = [
+    "paper {103 + rng.below(30)}x110",
+    "staves {1 + rng.below(2)}",
+    "opening {sheet.Opening.all[rng.below(3)].name}",
+    "turn {notation.thousandths_text(250 * rng.below([16, 64][rng.below(2)]))}",
+    "tightest {[0, 50, 100, 100][rng.below(4)]}",
+  ]
+
+  read_part("{setup.join("\n")}\n{piece.music}")
+}
+
+fn turned_after(music: Part, ends: [Int]) -> List<Bool> {
+  var turned = List.filled(music.bars.size, false)
+  for page, end in ends[..ends.size - 1] {
+    opening = music.sheet.opening
+    turned[end - 1] = opening is :single or (page % 2 == 0) == (opening is :right)
+  }
+
+  turned
+}
+
+// The one note for these turns, which are all from the same bar to the same bar.
+fn note_for(made: [model.Made], needed: Int) -> Turn? {
+  available = try made.map(turn => turn.available).min()
+  verdict: turns.Verdict = if available < needed {
+    :hurried
+  } else if made.any(turn => max(turn.before_turn, 0) < needed) {
+    :at_once
+  } else {
+    :in_time
+  }
+
+  Turn { available: available * 1ms, verdict }
+}
+
+test "each page shows the turns that are made from it as the part is played" (seed: u32) {
+  var rng = random.new(seed)
+  piece = model.draw_piece(edit rng, 1 + rng.below(30))
+  music = part_with_repeats(edit rng, piece)
+  needed = music.sheet.turn_time.ms()
+  pages = cast_off(music)
+  ends = page_ends(pages)
+  made = piece.turns(turned_after(music, ends), needed)
+  for index, page in pages {
+    from_page = made.filter(turn => ends.count(end => end <= turn.from) == index)
+    expect page.turn == note_for(from_page.filter(turn => turn.to == turn.from + 1), needed)
+    jumps = from_page.filter(turn => turn.to != turn.from + 1).sorted_by(turn => turn.from)
+    expect page.jumps == jumps.map(jump => Jump {
+      after_bar: jump.from + 1,
+      is_back: jump.to < jump.from,
+      to_page: pages[ends.count(end => end <= jump.to)].number,
+      turn: note_for([jump], needed) else panic("it's made"),
+    })
+  }
+}
+
+// Tries every way to go on from pages that end at these bars.
+fn least_missing_after(music: Part, piece: model.Piece, ends: [Int]) -> Int {
+  from = ends.last() else 0
+  if from == music.bars.size {
+    return piece.missing(turned_after(music, ends), music.sheet.turn_time.ms())
+  }
+
+  var furthest = from, least = Int.max_value()
+  for _ in 0..music.sheet.ruling.staves { furthest = longest_line(music, furthest) }
+  for end in from + 1..=furthest {
+    least = min(least, least_missing_after(music, piece, ends + [end]))
+  }
+
+  least
+}
+
+test "no other breaks leave less time missing as a part with repeats is played" (seed: u32) {
+  var rng = random.new(seed)
+  piece = model.draw_piece(edit rng, 1 + rng.below(11))
+  music = part_with_repeats(edit rng, piece)
+  missing =
+    piece.missing(turned_after(music, page_ends(cast_off(music))), music.sheet.turn_time.ms())
+  expect missing == least_missing_after(music, piece, [])
 }

@@ -3,7 +3,7 @@
 import ./part { Part }
 import ./playing { Course, half_seconds_short }
 import ./sheet { Sheet }
-import ./turns { Silence }
+import ./turns { Silence, Turn }
 
 // Time to turn comes first, and looks only decide between ways that are equally hurried.
 pub data Cost {
@@ -29,6 +29,8 @@ pub data Tally {
   turns_on: Bool = false,    // The jump over the first ending will be a turn.
 }
 
+pub Tally is Ordered
+
 // If so, no way to go on costs more after this tally than after the other.
 pub fn Tally.is_at_most(self, other: Tally) -> Bool {
   @turns <= other.turns
@@ -38,13 +40,17 @@ pub fn Tally.is_at_most(self, other: Tally) -> Bool {
     and (other.turns_on or not @turns_on)
 }
 
-// The half seconds that a turn is short by, after `earlier` others in the same rest.
+// The half seconds that a turn is short by.
+pub fn hurry_at(sheet: Sheet, turn: Turn) -> Int {
+  max(sheet.turn_time - turn.available, 0s).micros().ceil_div(500_000)
+}
+
+// The same, after `earlier` others in this rest.
 fn turn_hurry(sheet: Sheet, rest: Silence, earlier: Size) -> Int {
   claim result
     == half_seconds_short(sheet, turns.micros_left(rest.total().micros(), sheet.turn_time, earlier))
 
-  available = turns.judge(rest, sheet.turn_time, earlier).available
-  max(sheet.turn_time - available, 0s).micros().ceil_div(500_000)
+  hurry_at(sheet, turns.judge(rest, sheet.turn_time, earlier))
 }
 
 // Looks don't depend on earlier turns, so counting too few of those only makes the hurry too low.
@@ -53,7 +59,7 @@ fn turn_looks(sheet: Sheet, rest: Silence) -> Int {
 }
 
 // Makes a turn in a rest that has had `made` already.
-fn turn(sheet: Sheet, rest: Silence, edit made: Size) -> Cost {
+fn make_turn(sheet: Sheet, rest: Silence, edit made: Size) -> Cost {
   cost = Cost { hurry: turn_hurry(sheet, rest, made), looks: turn_looks(sheet, rest) }
   made += 1
   cost
@@ -72,7 +78,7 @@ pub data Step { tally: Tally, cost: Cost }
 fn Tally.turn_page(self, sheet: Sheet, course: Course, bar: Size) -> Step {
   passage = course.passages[bar]
   var tally = self
-  var cost = turn(sheet, course.visits[passage.time].rest, edit tally.turns)
+  var cost = make_turn(sheet, course.visits[passage.time].rest, edit tally.turns)
   repeat = passage.repeat else return Step { tally, cost }
   tally.turns_back = true
   if bar + 1 >= repeat.ending {
@@ -85,7 +91,7 @@ fn Tally.turn_page(self, sheet: Sheet, course: Course, bar: Size) -> Step {
     tally.leading += 1
     cost.looks += turn_looks(sheet, second_rest)
   } else {
-    cost = cost.plus(turn(sheet, second_rest, edit tally.turns_again))
+    cost = cost.plus(make_turn(sheet, second_rest, edit tally.turns_again))
   }
 
   Step { tally, cost }
@@ -102,11 +108,12 @@ fn Tally.close(
 ) -> Step {
   rest = course.visits[time].rest
   var made = @turns, cost = Cost {}
-  if @turns_back { cost = turn(sheet, rest, edit made) }
+  if @turns_back { cost = make_turn(sheet, rest, edit made) }
   cost.hurry += hurry_of_run(sheet, rest, made, @leading)
   made = if repeat.first_note < repeat.ending { @turns_again } else { made + @leading }
   if (is_turned or @turns_on) and repeat.to < course.passages.size {
-    cost = cost.plus(turn(sheet, course.visits[time + repeat.ending - repeat.from].rest, edit made))
+    cost =
+      cost.plus(make_turn(sheet, course.visits[time + repeat.ending - repeat.from].rest, edit made))
   }
 
   Step { tally: Tally { turns: made }, cost }
