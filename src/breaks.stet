@@ -108,8 +108,9 @@ data Place { page: Size, line: Int }
 // A place, and the indexes of the slots that it leads to.
 data Slot {
   place: Place,
-  below: Size?,    // the next staff
-  overleaf: Size,  // the top of the next page
+  below: Size?,       // the next staff
+  overleaf: Size,     // the top of the next page
+  ending_page: Cost,  // what it costs to go there
 }
 
 // The cheapest way found to reach some point, and the line that it came by: the bar that the line
@@ -161,6 +162,7 @@ fn slots_for(sheet: Sheet, bar_count: Size) -> List<Slot> {
         index_of(places, Place { ..place, line: place.line + 1 })
       },
       overleaf: index_of(places, Place { page: page_after(place.page), line: 1 }),
+      ending_page: page_cost(sheet, place, is_last: false),
     })
   }
 
@@ -170,8 +172,12 @@ fn slots_for(sheet: Sheet, bar_count: Size) -> List<Slot> {
 
 // Returns the index of the layer with this tally, which is added if it's new. Layers are kept in
 // order, so that routes with fewer turns are tried first.
-fn layer_for(edit layers: List<Layer>, tally: Tally, slot_count: Size) -> Size {
-  at = layers.find_where(layer => layer.tally >= tally) else layers.size
+inline fn layer_for(edit layers: List<Layer>, tally: Tally, slot_count: Size) -> Size {
+  if layers.first()?.tally == tally { 0 } else { find_or_add_layer(edit layers, tally, slot_count) }
+}
+
+fn find_or_add_layer(edit layers: List<Layer>, tally: Tally, slot_count: Size) -> Size {
+  at = layers.partition_point(layer => layer.tally < tally)
   if at == layers.size or layers[at].tally != tally {
     layers.insert(at, Layer { tally, routes: List.filled(slot_count, none) })
   }
@@ -226,7 +232,7 @@ fn start_lines(
       }
 
       step = if part.sheet.turns_after(slot.place.page) { with_turn } else { straight_on }
-      cost = so_far.plus(step.cost).plus(page_cost(part.sheet, slot.place, is_last: false))
+      cost = so_far.plus(step.cost).plus(slot.ending_page)
       offer(edit starts, slots.size, slot.overleaf, step.tally, Route { ..route, cost })
     }
   }
@@ -285,7 +291,8 @@ fn try_lines(
 ) {
   var so_far = Step { tally: start.tally, cost: Cost {} }
   for index, line in lines {
-    if index > 0 {
+    // There's no page turn inside a line, so an empty tally stays empty and costs nothing.
+    if index > 0 and so_far.tally != Tally {} {
       step = counter.cross(part, so_far.tally, from + index, is_turned: false)
       so_far = Step { ..step, cost: so_far.cost.plus(step.cost) }
     }

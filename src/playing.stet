@@ -138,11 +138,17 @@ fn visits_in(bars: [Bar], order: [Size]) -> List<Visit> {
   proved require order == order_of(bars)
   claim are_visits(bars, result)
 
-  played = order.map(at => bars[at])
-  silences = turns.silences(played)
+  // Bars are slow to copy, and without a repeat there's no need.
+  has_repeat = bars.any(bar => bar.marks.closes)
+  silences = if has_repeat {
+    turns.silences(order.map(at => bars[at]))
+  } else {
+    turns.silences(bars)
+  }
+
   List.filled_by(order.size, time => Visit {
     bar: order[time],
-    has_note: not played[time].rhythm.is_silent(),
+    has_note: not bars[order[time]].rhythm.is_silent(),
     rest: silences[time + 1],
   })
 }

@@ -136,7 +136,7 @@ fn Tally.play(self, course: Course, bar: Size) -> Tally {
 }
 
 // A part's course, and how many turns in one rest are counted. Any more are taken to be that many.
-pub data Counter { course: Course, most_turns: Size }
+pub data Counter { course: read Course, most_turns: Size }
 
 // Crosses the bar line before `bars[at]`, with or without a page turn, and plays any bar after it.
 pub fn Counter.cross(self, part: Part, before: Tally, at: Size, is_turned: Bool) -> Step {

@@ -4,7 +4,8 @@ import ./notation
 import ./part { read_part }
 
 fn hurry_counted(part: Part, turned: [Bool], most_turns: Size) -> Int {
-  counter = Counter { course: playing.course_of(part.bars), most_turns }
+  course = playing.course_of(part.bars)
+  counter = Counter { course, most_turns }
   var tally = Tally {}, hurry = 0
   for at in 1..=part.bars.size {
     step = counter.cross(part, tally, at, turned[at - 1])

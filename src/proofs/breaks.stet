@@ -5,6 +5,7 @@ part of breaks
 spec fn is_linked(sheet: Sheet, bar_count: Int, places: [Place], slot: Slot) -> Bool {
   here = slot.place
   here.page < 3
+    and slot.ending_page.hurry == 0
     and 1 <= here.line <= staves_on(sheet, here.page)
     and places.get(slot.overleaf) == Place { page: page_after(here.page), line: 1 }
     and if slot.below is some(below) {
