@@ -4,6 +4,7 @@ import markup
 import ./notation
 import ./part { Tempo }
 import ./plan { Page }
+import ./repeats { Marks }
 import ./report
 import ./rhythm { Meter }
 import ./sheet { Sheet, millimetres }
@@ -96,15 +97,48 @@ fn Canvas.signature(edit self, sheet: Sheet, left: Int, top: Int, meter: Meter) 
   @text("meter", (x, top + @scaled(396)), "{meter.unit}", style)
 }
 
-fn Canvas.multi_bar_rest(edit self, from: Int, to: Int, top: Int, count: Int) {
+fn Canvas.multi_bar_rest(edit self, from: Int, to: Int, top: Int) {
   middle = top + 2 * @space
   @line("multi-rest", (from, middle), (to, middle), 70)
   for x in [from, to] {
     @line("multi-rest", (x, middle - @space), (x, middle + @space), 16)
   }
+}
 
+// An ending's bracket runs between the bar numbers and the tempo marks. This draws one bar's part
+// of it, and returns where the room inside it starts and ends.
+fn Canvas.bracket(edit self, left: Int, right: Int, top: Int, marks: Marks) -> (Int, Int) {
+  (y, hook) = (top - @scaled(220), top - @scaled(60))
+  is_start = marks.ending != :rest_of_first
+  is_closed = marks.closes and marks.ending != :second
+  start = if is_start { left + @scaled(10) } else { left }
+  end = if is_closed or marks.ending == :second { right - @scaled(30) } else { right }
+  @line("bracket", (start, y), (end, y), 12)
+  if is_closed { @line("bracket", (end, y), (end, hook), 12) }
+  if not is_start { return (left + @scaled(10), right - @scaled(50)) }
+
+  // A digit and a full stop are three quarters as wide as they're high.
+  size = min(150, ((right - left) * 100 / @space - 40) * 4 / 3)
+  label = if marks.ending == :second { "2." } else { "1." }
+  @line("bracket", (start, y), (start, hook), 12)
+  @text("ending", (left + @scaled(35), top - @scaled(80)), label, Lettering { size, is_bold: true })
+  (left + @scaled(220), right - @scaled(50))
+}
+
+// Digits are half as wide as they're high.
+fn Canvas.digits_width(self, number: Int, size: Int) -> Int { @scaled("{number}".size * size / 2) }
+
+// A multi-bar rest's count goes over its middle. Under a bracket it keeps to the `room` there, and
+// if that's too little, it goes on the staff.
+fn Canvas.count(edit self, middle: Int, top: Int, count: Int, room: (Int, Int)?) {
   style = Lettering { size: 220, anchor: :middle, is_bold: true }
-  @text("count", ((from + to) / 2, top - @scaled(50)), "{count}", style)
+  half = @digits_width(count, style.size) / 2
+  (from, to) = room else (middle - half, middle + half)
+  if from + half <= to - half {
+    @text("count", (middle.clamp(from + half, to - half), top - @scaled(50)), "{count}", style)
+  } else {
+    @text("count", (middle, top + @scaled(95)), "{count}", Lettering { ..style, size: 130 })
+  }
 }
 
 // A note's tick crosses the staff, and a rest's is a stub in the middle of it.
@@ -129,15 +163,23 @@ fn Canvas.bar(edit self, sheet: Sheet, origin: Int, top: Int, placed: PlacedBar,
   var below = bottom + @scaled(150)
   if bar.is_tempo_marked { @tempo(left, top - @scaled(250), bar.tempo) }
   if bar.signature is some(meter) { @signature(sheet, left, top, meter) }
+  room = if bar.marks.ending is none { none } else { @bracket(left, right, top, bar.marks) }
   if bar.count > 1 {
-    @multi_bar_rest(origin + placed.ticks[0], notes_end - @scaled(125), top, bar.count)
+    (from, to) = (origin + placed.ticks[0], notes_end - @scaled(125))
+    @multi_bar_rest(from, to, top)
+    @count((from + to) / 2, top, bar.count, room)
+  }
+
+  has_no_room = room is some((from, to)) and from + @digits_width(bar.number, 130) > to
+  if bar.count > 1 or has_no_room {
     @text("number", (centre, below), bar.numbers(), Lettering { size: 130, anchor: :middle })
     below += @scaled(110)
   } else {
-    @text("number", (left + @scaled(10), top - @scaled(80)), bar.numbers(), Lettering { size: 130 })
-    @ticks(origin, top, placed)
+    x = room?.0 else (left + @scaled(10))
+    @text("number", (x, top - @scaled(80)), bar.numbers(), Lettering { size: 130 })
   }
 
+  if bar.count == 1 { @ticks(origin, top, placed) }
   if bar.marks.opens {
     @repeat_sign(
       left + spacing.signature_room(sheet, bar.signature),

@@ -109,6 +109,7 @@ const measured: List<(Text, Int)> = [
   ("Iscerz", 444),
   ("0123456789Jagovxyäö", 500),
   ("Sbdhknpquü", 556),
+  ("=", 570),
   ("FPBELTZ", 667),
   ("ACDNRUVXYw", 722),
   ("GHKOQÖ", 778),
@@ -208,5 +209,97 @@ test "a closing sign keeps clear of the last tick and of the margin" (seed: u32)
   for line in shapes(svg, "repeat") {
     half = position(line, "stroke-width").ceil_div(2)
     expect tick + minimum + half <= position(line, "x1") <= width - 10_000 - half
+  }
+}
+
+// Where the brackets' long lines start and end, and where their hooks are.
+fn brackets(svg: Str) -> (List<(Int, Int)>, List<Int>) {
+  lines = shapes(svg, "bracket").map(line => (position(line, "x1"), position(line, "x2")))
+  (
+    lines.filter(line => line.0 != line.1),
+    lines.filter(line => line.0 == line.1).map(line => line.0),
+  )
+}
+
+test "each ending has a numbered bracket, which goes on over a break" {
+  setup = "paper 60x100\nmargin 10\nclef 0\nstaff 8\nspacing 4\ntightest 100\nstaves 1"
+  pages = drawn("{setup}\n4 r2. | [1 1 | 1 | 1 :| {each("", "[2 ")}1 | 1")
+  expect pages.map(svg => words(svg, "ending")) == [[], ["1."], [], [], ["2."], []]
+  expect pages.map(svg => brackets(svg)) == [
+    ([], []),
+    ([(10_200, 50_000)], [10_200]),
+    ([(10_000, 50_000)], []),
+    ([(10_000, 49_400)], [49_400]),
+    ([(10_200, 49_400)], [10_200]),
+    ([], []),
+  ]
+}
+
+// The edges of some ink.
+data Box { kind: Text, left: Int, right: Int, top: Int, bottom: Int }
+
+fn Box.meets(self, other: Box) -> Bool {
+  @left < other.right and other.left < @right and @top < other.bottom and other.top < @bottom
+}
+
+// Letters reach 0.68 of their size above the line, and only some go below it.
+fn word_boxes(svg: Str, kind: Str) -> List<Box> {
+  shapes(svg, kind).map(shape => {
+    (left, right) = extent(shape, kind)
+    baseline = position(shape, "y")
+    has_tails = words(shape, kind)[0].char_list().any(letter => letter is 'g' | 'p' | 'y' | ',')
+    top = baseline - position(shape, "font-size") * 68 / 100
+    Box { kind, left, right, top, bottom: if has_tails { foot(shape) } else { baseline } }
+  })
+}
+
+fn line_boxes(svg: Str, kind: Str) -> List<Box> {
+  shapes(svg, kind).map(shape => {
+    half = position(shape, "stroke-width") / 2
+    (x1, x2) = (position(shape, "x1"), position(shape, "x2"))
+    (y1, y2) = (position(shape, "y1"), position(shape, "y2"))
+    (across, down) = if x1 == x2 { (half, 0) } else { (0, half) }
+    Box {
+      kind,
+      left: x1 - across,
+      right: x2 + across,
+      top: min(y1, y2) - down,
+      bottom: max(y1, y2) + down,
+    }
+  })
+}
+
+// What's drawn of these kinds is inside margins of 10 mm, and clear of all the other words.
+fn expect_clear(svg: Str, width: Int, height: Int, kinds: [Str]) {
+  word_kinds = [
+    "ending", "jump", "turn", "number", "count", "width", "tempo", "meter", "page", "title",
+  ]
+  all_words = word_kinds.flat_map(kind => word_boxes(svg, kind))
+  for index, box in all_words + line_boxes(svg, "bracket") + line_boxes(svg, "repeat") {
+    if not kinds.has(box.kind) { continue }
+    expect 10_000 <= box.left and box.right <= 1000 * width - 10_000
+    expect 10_000 <= box.top and box.bottom <= 1000 * height - 10_000
+    for other_index, other in all_words { expect index == other_index or not box.meets(other) }
+  }
+}
+
+test "signs and brackets keep clear of the words, however tight the lines" (seed: u32) {
+  var rng = random.new(seed)
+  pool = ["1", "1", "R*2", "R*12", "8*8", "partial 1/8\n8", "tempo 4 = {60 + rng.below(9)}\n1"]
+  var music: Text = ["", "R*120\n"][rng.below(2)]
+  for _ in 0..8 {
+    for (before, after) in [("|: ", ""), ("[1 ", ""), ("", " :|"), ("", "")] {
+      (setting, bar) = pool[rng.below(pool.size)].cut_last('\n')
+      music.add(if bar is some(notes) { "{setting}\n{before}{notes}" } else { "{before}{setting}" })
+      music.add("{after}\n")
+    }
+  }
+
+  // With no rests long enough, lines are squeezed to save turns.
+  width = 80 + rng.below(100)
+  setup =
+    "paper {width}x80\nmargin 10\nstaves {1 + rng.below(2)}\ntightest 0\nturn 600\nopening single"
+  for svg in drawn("{setup}\n{music}") {
+    expect_clear(svg, width, 80, ["ending", "bracket", "repeat"])
   }
 }
