@@ -32,6 +32,8 @@
 - The closing double bar has one staff space, after the last note's room and inside the margin. It counts in choosing breaks, in justifying and in the width that a refusal says the last bar needs. Like a change of meter at the end of a line, it's left out of the width that's printed under the bar. A `:|` that ends the part replaces it and its space.
 - Each bar's rest is timed at its own tempo to the nearest microsecond, and their sum is rounded to the millisecond. A rest that's exactly long enough isn't flagged.
 - A title, the player's name or the note about a turn is made smaller if it might not fit inside the margins, or beside the page number.
+- On a page with jumps, all its notes about turns are stacked at the foot, and broken into rows if the paper is narrow. Rather than be smaller than a bar number, they push the staves closer together, as far as their figures allow.
+- In an ending's first bar, the bar number follows the bracket's own, or goes under the staff if there's no room.
 - With `opening left`, the first page is page 2.
 - A line of the text ends at LF, CR, CR LF, or Unicode's line or paragraph separator.
 - Every bar that doesn't add up, and every misplaced repeat sign or ending, is reported in one run. Reading stops at a wrong setting. A part that's refused saves nothing.

@@ -290,10 +290,136 @@ fn Canvas.turn(edit self, sheet: Sheet, staff_bottom: Int, turn: Turn) {
   to_margin = (sheet.height - sheet.margin - staff_bottom) * 100 / @space
   size = @fitting_size(words, min(180, (to_margin - 270) * 100 / 90), sheet.inner_width())
   baseline = staff_bottom + @scaled(min(420, to_margin - (22 * size).ceil_div(100)))
+  @text("turn", (sheet.width - sheet.margin, baseline), words, turn_style(turn, size))
+}
+
+fn turn_style(turn: Turn, size: Int) -> Lettering {
   is_hurried = turn.verdict is :hurried
-  ink: Ink = if is_hurried { :alarm } else { :black }
-  style = Lettering { size, anchor: :end, ink, is_bold: is_hurried }
-  @text("turn", (sheet.width - sheet.margin, baseline), words, style)
+  Lettering {
+    size,
+    anchor: :end,
+    ink: if is_hurried { :alarm } else { :black },
+    is_bold: is_hurried,
+  }
+}
+
+// A row of the notes at the foot of a page with jumps.
+// `height` is in hundredths of the letters' size, and includes any gap above.
+data Row { kind: Text, words: Text, turn: Turn, height: Int }
+
+// Breaks a sentence between its words, into rows that fit across the page where they can.
+fn Canvas.wrapped(self, sheet: Sheet, sentence: Str, size: Int) -> List<Text> {
+  var rows = List<Text>()
+  for word in sentence.words() {
+    if edit rows.last() is some(row) and @fits_across(sheet, "{row} {word}", size) {
+      row.add(" {word}")
+    } else {
+      rows.push(word)
+    }
+  }
+
+  rows
+}
+
+fn Canvas.fits_across(self, sheet: Sheet, words: Str, size: Int) -> Bool {
+  @fitting_size(words, size, sheet.inner_width()) == size
+}
+
+// Adds a note, after a gap. If it's too long for one row, each of its parts starts another.
+fn Canvas.add_rows(
+  self,
+  sheet: Sheet,
+  edit rows: List<Row>,
+  kind: Str,
+  parts: [Text],
+  turn: Turn,
+  size: Int,
+) {
+  whole = parts.join(" ")
+  lines: List<Text> = if @fits_across(sheet, whole, size) {
+    [whole]
+  } else {
+    parts.flat_map(part => @wrapped(sheet, part, size))
+  }
+
+  for at, words in lines {
+    rows.push(Row {
+      kind,
+      words,
+      turn,
+      height: if at == 0 and not rows.is_empty() { 150 } else { 120 },
+    })
+  }
+}
+
+fn Canvas.rows(self, sheet: Sheet, page: Page, size: Int) -> List<Row> {
+  var rows = List<Row>()
+  for jump in page.jumps {
+    parts = [report.jump_heading(jump), report.turn_note(jump.turn, sheet)]
+    @add_rows(sheet, edit rows, "jump", parts, jump.turn, size)
+  }
+
+  if page.turn is some(turn) {
+    @add_rows(sheet, edit rows, "turn", [report.turn_note(turn, sheet)], turn, size)
+  }
+
+  rows
+}
+
+// The room that a staff's figures and marks take above it, and below it.
+fn Canvas.room_above(self, line: Line) -> Int {
+  @scaled(if line.bars.any(placed => placed.bar.is_tempo_marked) { 500 } else { 250 })
+}
+
+fn Canvas.room_below(self, line: Line) -> Int {
+  has_two_rows =
+    line.bars.any(placed => placed.bar.count > 1 or placed.bar.marks.ending is not none)
+  @scaled(if has_two_rows { 290 } else { 180 })
+}
+
+// How far each staff could go up, if it and those above it were as close as their figures allow.
+fn Canvas.slack(self, sheet: Sheet, index: Size, lines: [Line]) -> List<Int> {
+  var slack = List<Int>(), total = 0
+  for row, line in lines {
+    gap = if row == 0 {
+      5 * @space
+    } else {
+      sheet.ruling_of(index).pitch - sheet.staff - @room_below(lines[row - 1])
+    }
+
+    total += max(gap - @room_above(line), 0)
+    slack.push(total)
+  }
+
+  slack
+}
+
+// Stacks the notes of a page with jumps under its last staff, as large as they fit. Rather than be
+// smaller than a bar number, they push the staves up. Returns how far each staff has to go.
+fn Canvas.jumps(edit self, sheet: Sheet, index: Size, page: Page) -> List<Int> {
+  last_row = page.lines.size - 1
+  staff_bottom = sheet.staff_top(index, last_row) + sheet.staff
+  foot = sheet.height - sheet.margin
+  room = foot - staff_bottom - @room_below(page.lines[last_row])
+  slack = @slack(sheet, index, page.lines)
+  for size in reverse 0..181 {
+    rows = @rows(sheet, page, size)
+    height = rows.sum(row => @scaled(size * row.height / 100))
+    lift = max(height - room, 0)
+    if lift > if size > 130 { 0 } else { slack[last_row] } { continue }
+    if not rows.all(row => @fits_across(sheet, row.words, size)) { continue }
+
+    var y = min(staff_bottom + @scaled(290), foot - height)
+    for row in rows {
+      y += @scaled(size * row.height / 100)
+      baseline = y - @scaled(size * 30 / 100)
+      @text(row.kind, (sheet.width - sheet.margin, baseline), row.words, turn_style(row.turn, size))
+    }
+
+    return slack.map(most => if lift == 0 { 0 } else { most * lift / slack[last_row] })
+  }
+
+  panic("a page keeps room for a turn's note")
 }
 
 // Draws `pages[index]`.
@@ -301,14 +427,16 @@ pub fn draw(sheet: Sheet, pages: [Page], index: Size) -> Text {
   page = pages[index]
   var canvas = Canvas { space: sheet.space() }
   canvas.heading(sheet, index, page.number)
+  has_jumps = not page.jumps.is_empty()
+  lifts = if has_jumps { canvas.jumps(sheet, index, page) } else { List.filled(page.lines.size, 0) }
   last_row = page.lines.size - 1
   for row, line in page.lines {
     is_last = index == pages.size - 1 and row == last_row
-    canvas.staff(sheet, sheet.staff_top(index, row), line, is_last)
+    canvas.staff(sheet, sheet.staff_top(index, row) - lifts[row], line, is_last)
   }
 
   last_bottom = sheet.staff_top(index, last_row) + sheet.staff
-  if page.turn is some(turn) { canvas.turn(sheet, last_bottom, turn) }
+  if not has_jumps and page.turn is some(turn) { canvas.turn(sheet, last_bottom, turn) }
 
   width = mm(sheet.width)
   height = mm(sheet.height)
