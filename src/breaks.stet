@@ -44,9 +44,16 @@ pub fn turned_bars(part: Part, pages: [List<Size>]) -> List<Bool> {
 
   var turned = List<Bool>()
   for page, line_ends in pages {
+    invariant is_layout(part, page, turned.size, pages[page..])
+    invariant turned + turned_in(part, page, turned.size, pages[page..])
+      == turned_in(part, 0, 0, pages)
+
     end = line_ends[line_ends.size - 1]
+    spec before = turned
+    proof lines_run_on(part, turned.size, line_ends)
     turned.grow_to(end - 1, false)
     turned.push(end < part.bars.size and part.sheet.turns_after(page))
+    prove turned == before + turned_on_page(part, page, before.size, end)
   }
 
   turned

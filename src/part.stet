@@ -251,11 +251,22 @@ fn Reader.read_bars(edit self, line_number: Int, line: Str) {
 }
 
 fn Reader.close_repeat(edit self, line_number: Int) {
+  claim if (old self).is_in_step() { @is_in_step() }
+  claim keeps_bars(old @bars, @bars) and @bars.size == (old @bars).size
+  claim @meter == old @meter and @tempo == old @tempo and @partial == old @partial
+  claim @messages == old @messages
+
   @repeat.close(line_number)
   @is_after_closing = true
 
   // There's no bar only if those before were all wrong.
   if edit @bars.last() is some(bar) { bar.marks.closes = true }
+  proof closing_keeps_meters(old @bars, @bars)
+}
+
+proof fn closing_keeps_meters(before: [Bar], after: [Bar]) {
+  require keeps_bars(before, after), before.size == after.size
+  claim every end in 0..=before.size { meter_after(after[..end]) == meter_after(before[..end]) }
 }
 
 // A partial bar has the last one's number if it completes it, across a repeat sign.

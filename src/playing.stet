@@ -2,6 +2,8 @@
 //
 // A `time` is a position in the playing order. `turned` says, for each bar as it's written, whether
 // a page turn comes after it.
+part proofs/playing
+
 import ./part { Bar, Part }
 import ./sheet { Sheet }
 import ./turns { Silence, Turn }
@@ -38,6 +40,14 @@ spec fn order_until(bars: [Bar], end: Int) -> [Int] {
 pub spec fn order_of(bars: [Bar]) -> [Int] { order_until(bars, bars.size) }
 
 pub spec fn as_played(bars: [Bar]) -> [Bar] { order_of(bars).map(at => bars[at]) }
+
+// So without repeats, all that's claimed of the playing order is true of the bars as they stand.
+pub proof fn played_as_written(bars: [Bar]) {
+  require every bar in bars { not bar.marks.closes }
+  claim order_of(bars) == range_list(0, bars.size) and as_played(bars) == bars
+
+  prove every end in 0..=bars.size { order_until(bars, end) == range_list(0, end) }
+}
 
 // Whether she turns on leaving the bar that she plays at `time`. A jump is one turn, however many
 // lie between its two bars.
@@ -112,26 +122,66 @@ pub spec fn are_visits(bars: [Bar], visits: [Visit]) -> Bool {
   }
 }
 
+pub spec fn is_course(bars: [Bar], course: Course) -> Bool {
+  are_visits(bars, course.visits)
+    and course.passages.size == bars.size
+    and are_passages(bars, order_of(bars), course.passages)
+}
+
 pub fn course_of(bars: [Bar]) -> Course {
-  claim are_visits(bars, result.visits)
+  claim is_course(bars, result)
 
   var order = List<Size>(), passages = List<Passage>(), from: Size = 0, ending: Size = 0
   for at, bar in bars {
+    invariant order == order_until(bars, at) and passages.size == at
+    invariant from
+      == if at == 0 or bars[at - 1].marks.closes { at } else { repeat_start(bars, at - 1) }
+    invariant at == 0 or ending == ending_start(bars, at - 1)
+    invariant are_passages(bars, order, passages) and are_played_once(order, passages, from)
+
     if bar.marks.opens { from = at }
     if at == from or bar.marks.ending is not some(:first | :rest_of_first) { ending = at + 1 }
+    spec (earlier_order, earlier_passages) = (order, passages)
     passages.push(Passage { time: order.size, repeat: none })
     order.push(at)
-    if not bar.marks.closes { continue }
-
-    rests =
-      bars[from..ending].find_where(again => not again.rhythm.is_silent()) else (ending - from)
-    repeat = Repeat { from, first_note: from + rests, ending, to: at + 1 }
-    for inside in from..at + 1 { passages[inside].repeat = repeat }
-    for again in from..ending { order.push(again) }
-    from = at + 1
+    proof one_more_bar(bars, earlier_order, earlier_passages, order, passages)
+    if bar.marks.closes {
+      add_repeat(bars, edit order, edit passages, from, ending)
+      from = at + 1
+    }
   }
 
   Course { visits: visits_in(bars, order), passages }
+}
+
+// Plays again the bars `from..ending`, which began the repeat that has just closed.
+fn add_repeat(
+  bars: [Bar],
+  edit order: List<Size>,
+  edit passages: List<Passage>,
+  from: Size,
+  ending: Size,
+) {
+  proved require from < ending <= passages.size <= bars.size
+  proved require are_passages(bars, order, passages) and are_played_once(order, passages, from)
+  claim order == old order + range_list(from, ending) and passages.size == (old passages).size
+  claim are_passages(bars, order, passages)
+
+  rests = bars[from..ending].find_where(bar => not bar.rhythm.is_silent()) else (ending - from)
+  repeat = Repeat { from, first_note: from + rests, ending, to: passages.size }
+  for at in from..repeat.to {
+    invariant is_marked(old passages, passages, repeat, at)
+
+    passages[at].repeat = repeat
+  }
+
+  for at in from..ending {
+    invariant order == old order + range_list(from, at)
+
+    order.push(at)
+  }
+
+  proof one_more_repeat(bars, old order, old passages, passages, repeat)
 }
 
 fn visits_in(bars: [Bar], order: [Size]) -> List<Visit> {
@@ -144,6 +194,12 @@ fn visits_in(bars: [Bar], order: [Size]) -> List<Visit> {
     turns.silences(order.map(at => bars[at]))
   } else {
     turns.silences(bars)
+  }
+
+  proof if not has_repeat { played_as_written(bars) }
+  prove silences.size == order.size + 1
+  prove every at in 0..=order.size {
+    silences[at].total().micros() == turns.micros_free(as_played(bars), at)
   }
 
   List.filled_by(order.size, time => Visit {
@@ -170,8 +226,20 @@ pub fn judge_turns(part: Part, visits: [Visit], turned: [Bool]) -> List<Turn?> {
 
   var judged = List<Turn?>(), made: Size = 0
   for time, visit in visits {
+    invariant judged.size == time and every i, turn in judged { is_judged(part, turned, i, turn) }
+    invariant made
+      == if time == 0 {
+        0
+      } else {
+        turns_since_note(part.bars, turned, time - 1)
+          + if turns_after(part.bars, turned, time - 1) { 1 } else { 0 }
+      }
+
     if visit.has_note { made = 0 }
+    prove made == turns_since_note(part.bars, turned, time)
     next = visits.get(time + 1)?.bar else visit.bar
+    prove turns_after(part.bars, turned, time)
+      == has_turn(turned, min(visit.bar, next), max(visit.bar, next))
     if turned[min(visit.bar, next)..max(visit.bar, next)].has(true) {
       judged.push(turns.judge(visit.rest, part.sheet.turn_time, made))
       made += 1

@@ -213,7 +213,7 @@ spec fn is_stretched(sheet: Sheet, placed: PlacedBar, stretch: Stretch) -> Bool 
 }
 
 fn place_bar(sheet: Sheet, bar: Bar, left: Int, stretch: Stretch) -> PlacedBar {
-  claim result.bar == bar and result.left == left and left <= result.right
+  claim result.bar == bar and result.left == left and left <= result.notes_end <= result.right
   claim is_spaced(result, sheet)
   claim is_stretched(sheet, result, stretch)
   claim (result.right - left - least_for(sheet, [bar])) * stretch.weight
@@ -262,6 +262,9 @@ pub fn set_line(sheet: Sheet, bars: [Bar], from: Size, to: Size) -> Line {
     invariant (x - least_for(sheet, bars[from..to][..at])) * stretch.weight
       <= weight_for(sheet, bars[from..to][..at]) * stretch.spare
     invariant every placed in placed_bars { is_stretched(sheet, placed, stretch) }
+    invariant if placed_bars.last() is some(last) {
+      last.right == x and every placed in placed_bars { placed.notes_end <= last.notes_end <= x }
+    }
 
     placed = place_bar(sheet, bar, x, stretch)
     x = placed.right
@@ -269,6 +272,10 @@ pub fn set_line(sheet: Sheet, bars: [Bar], from: Size, to: Size) -> Line {
   }
 
   prove x - least_for(sheet, bars[from..to]) <= stretch.spare
+  prove every placed in placed_bars {
+    placed.notes_end <= placed_bars[placed_bars.size - 1].notes_end
+  }
+
   line = Line { bars: placed_bars, courtesy: courtesy(bars, to), end: x + after_bars }
   proof stretching_keeps_order(sheet, line, stretch)
   line

@@ -18,7 +18,7 @@ spec fn micros_for(bar: Bar, notes: [Note]) -> Int {
 
 spec fn micros_for_bars(bars: [Bar]) -> Int { bars.sum(bar => micros_for(bar, bar.rhythm.notes)) }
 
-spec fn has_note(bar: Bar) -> Bool { bar.rhythm.notes.any(note => not note.is_rest) }
+pub spec fn has_note(bar: Bar) -> Bool { bar.rhythm.notes.any(note => not note.is_rest) }
 
 pub spec fn has_notes(bars: [Bar]) -> Bool { bars.any(bar => has_note(bar)) }
 

@@ -30,3 +30,8 @@ spec fn are_measured(part: Part, widths: Widths) -> Bool {
     })
     and every at, room in widths.end_rooms { room == spacing.room_after(part.sheet, part.bars, at) }
 }
+
+pub proof fn lines_run_on(part: Part, from: Int, line_ends: [Size]) {
+  require lines_fit(part, from, line_ends)
+  claim every i in 0..line_ends.size { 0 <= from < line_ends[i] <= part.bars.size }
+}
