@@ -1,12 +1,12 @@
 // Chooses the line breaks and the page breaks together, as the cheapest of all ways to set the
 // part.
-part proofs/breaks
+part proofs/breaks, proofs/least_hurry
 
 import ./part { Bar, Part }
-import ./playing { Course, Visit }
+import ./playing { Course, Visit, has_turn, is_course }
 import ./sheet { Percentage, Sheet, needs_turn, staves_on }
 import ./spacing { Demand }
-import ./tally { Cost, Counter, Step, Tally }
+import ./tally { Cost, Count, Counter, Rival, Step, Tally, hurry_paid, is_within_count, true_count }
 
 // Whether these lines, given by their ends, take up at `from` and each have room for their bars.
 pub spec fn lines_fit(part: Part, from: Int, line_ends: [Size]) -> Bool {
@@ -180,10 +180,14 @@ fn slots_for(sheet: Sheet, bar_count: Size) -> List<Slot> {
 // Returns the index of the layer with this tally, which is added if it's new. Layers are kept in
 // order, so that routes with fewer turns are tried first.
 inline fn layer_for(edit layers: List<Layer>, tally: Tally, slot_count: Size) -> Size {
+  claim has_layer(old layers, layers, slot_count, tally, result)
+
   if layers.first()?.tally == tally { 0 } else { find_or_add_layer(edit layers, tally, slot_count) }
 }
 
 fn find_or_add_layer(edit layers: List<Layer>, tally: Tally, slot_count: Size) -> Size {
+  claim has_layer(old layers, layers, slot_count, tally, result)
+
   at = layers.partition_point(layer => layer.tally < tally)
   if at == layers.size or layers[at].tally != tally {
     layers.insert(at, Layer { tally, routes: List.filled(slot_count, none) })
@@ -193,7 +197,11 @@ fn find_or_add_layer(edit layers: List<Layer>, tally: Tally, slot_count: Size) -
 }
 
 // Keeps a route unless another is as cheap with no more turns, so that the layers stay few.
-fn offer(edit layers: List<Layer>, slot_count: Size, slot: Size, tally: Tally, route: Route) {
+fn offer(edit layers: List<Layer>, slots: [Slot], slot: Size, tally: Tally, route: Route) {
+  proved require is_start(slots, slot, route) and are_starts(slots, layers, route.from_bar)
+  claim are_starts(slots, layers, route.from_bar)
+  claim keeps(old layers, layers) and has_route(layers, slot, tally, route.cost.hurry)
+
   for layer in layers {
     if layer.routes[slot] is some(known)
         and not route.cost.is_below(known.cost)
@@ -202,8 +210,10 @@ fn offer(edit layers: List<Layer>, slot_count: Size, slot: Size, tally: Tally, r
     }
   }
 
-  at = layer_for(edit layers, tally, slot_count)
-  layers[at].routes[slot] = route
+  at = layer_for(edit layers, tally, slots.size)
+  spec before = layers
+  keep_cheaper(edit layers[at].routes[slot], route)
+  proof one_layer_improves(before, layers, at)
 }
 
 // Given the routes that end a line at bar `at`, returns those that start one there, with the
@@ -215,45 +225,91 @@ fn start_lines(
   ended: [Layer],
   at: Size,
 ) -> List<Layer> {
+  proved require is_ready(part, counter.course, slots) and at < part.bars.size
+  claim are_starts(slots, result, at)
+  claim covers(part, counter.course, slots, ended, at, result, at + 1)
+
   var starts = List<Layer>()
   if at == 0 {
     first = Route { cost: Cost {}, from_bar: 0, from_layer: 0, from_slot: 0 }
-    offer(edit starts, slots.size, 0, Tally {}, first)
+    offer(edit starts, slots, 0, Tally {}, first)
+    proof first_line_starts(part, counter.course, slots, ended, starts)
     return starts
   }
 
-  for from_layer, layer in ended {
-    straight_on = counter.cross(part, layer.tally, at, is_turned: false)
-    with_turn = counter.cross(part, layer.tally, at, is_turned: true)
-    for from_slot, slot in slots {
-      so_far = layer.routes[from_slot]?.cost else continue
-      route = Route {
-        cost: so_far.plus(straight_on.cost),
-        from_bar: at,
-        from_layer: u32(from_layer),
-        from_slot: u32(from_slot),
-      }
-
-      if slot.below is some(below) {
-        offer(edit starts, slots.size, below, straight_on.tally, route)
-      }
-
-      step = if part.sheet.turns_after(slot.place.page) { with_turn } else { straight_on }
-      cost = so_far.plus(step.cost).plus(slot.ending_page)
-      offer(edit starts, slots.size, slot.overleaf, step.tally, Route { ..route, cost })
+  for index, layer in ended {
+    invariant are_starts(slots, starts, at)
+    invariant every i in 0..index {
+      carries_on(part, counter.course, slots, ended[i], at, starts)
     }
+
+    start_after(part, counter, slots, layer, u32(index), at, edit starts)
   }
 
   starts
 }
 
+// Offers `starts` each way to go on from a route in `layer`: on the next staff, and overleaf.
+fn start_after(
+  part: Part,
+  counter: Counter,
+  slots: [Slot],
+  layer: Layer,
+  from_layer: u32,
+  at: Size,
+  edit starts: List<Layer>,
+) {
+  proved require is_ready(part, counter.course, slots) and 0 < at < part.bars.size
+  proved require are_starts(slots, starts, at)
+  claim are_starts(slots, starts, at) and keeps(old starts, starts)
+  claim carries_on(part, counter.course, slots, layer, at, starts)
+
+  straight_on = counter.cross(part, layer.tally, at, is_turned: false)
+  with_turn = counter.cross(part, layer.tally, at, is_turned: true)
+  for index, slot in slots {
+    invariant are_starts(slots, starts, at) and keeps(old starts, starts)
+    invariant every i in 0..index {
+      is_offered(part, slots, layer, i, straight_on, with_turn, starts)
+    }
+
+    so_far = layer.routes[index]?.cost else continue
+    cost = so_far.plus(straight_on.cost)
+    route = Route { cost, from_bar: at, from_layer, from_slot: u32(index) }
+    if slot.below is some(below) { offer(edit starts, slots, below, straight_on.tally, route) }
+    step = if part.sheet.turns_after(slot.place.page) { with_turn } else { straight_on }
+    overleaf = Route { ..route, cost: so_far.plus(step.cost).plus(slot.ending_page) }
+    offer(edit starts, slots, slot.overleaf, step.tally, overleaf)
+  }
+
+  proof offers_carry_on(part, counter.course, slots, layer, at, straight_on, with_turn, starts)
+}
+
 // Offers each slot the route that starts a line in it, with that line's cost and tally.
 fn end_line(edit ended: List<Layer>, starts: [Route?], line: Step) {
+  proved require every layer in ended { layer.routes.size == starts.size }
+  claim keeps(old ended, ended) and takes_from(old ended, starts, ended)
+  claim has_routes(ended, starts, line)
+
   at = layer_for(edit ended, line.tally, starts.size)
-  edit routes = ended[at].routes
+  spec before = ended
+  offer_all(edit ended[at].routes, starts, line.cost)
+  proof one_layer_improves(before, ended, at)
+}
+
+fn offer_all(edit routes: List<Route?>, starts: [Route?], line: Cost) {
+  proved require routes.size == starts.size
+  claim improves_on(old routes, routes)
+  claim every slot, route in routes {
+    route == (old routes)[slot] or is_same_way(route, starts[slot])
+  }
+
+  claim every slot, start in starts {
+    if start is some(route) { is_within(routes[slot], route.cost.hurry + line.hurry) }
+  }
+
   for index, start in starts {
     route = start else continue
-    keep_cheaper(edit routes[index], Route { ..route, cost: route.cost.plus(line.cost) })
+    keep_cheaper(edit routes[index], Route { ..route, cost: route.cost.plus(line) })
   }
 }
 
@@ -273,53 +329,140 @@ fn measure(part: Part) -> Widths {
 
 // Returns the cost of each line that can start at bar `from`, shortest first.
 fn line_costs(part: Part, widths: Widths, from: Size) -> List<Cost> {
+  proved require are_measured(part, widths) and from < part.bars.size
+  claim are_lines(part, from, result)
+  claim every to in from + result.size + 1..part.bars.size + 1 {
+    not spacing.fits(part.sheet, part.bars, from, to)
+  }
+
   bars = part.bars
   var demand = Demand {}, costs = List<Cost>()
   for to in from + 1..bars.size + 1 {
+    invariant demand.least == spacing.least_for(part.sheet, bars[from..to - 1])
+    invariant demand.weight == spacing.weight_for(part.sheet, bars[from..to - 1])
+    invariant costs.size == to - from - 1 and are_lines(part, from, costs)
+
+    prove bars[from..to] == bars[from..to - 1] + [bars[to - 1]]
     demand = demand.plus(widths.demands[to - 1])
     width = part.sheet.line_width() - widths.end_rooms[to]
+    cost = line_cost(width, demand, to - from, to == bars.size, part.sheet.tightest) else {
+      // A signature takes as much room inside a line as at its end, so no longer line fits either.
+      prove not spacing.fits(part.sheet, bars, from, to)
+      proof longer_lines_fit_worse(part.sheet, bars, from, to)
+      return costs
+    }
 
-    // A signature takes as much room inside a line as at its end, so no longer line fits either.
-    cost = line_cost(width, demand, to - from, to == bars.size, part.sheet.tightest) else break
+    prove spacing.fits(part.sheet, bars, from, to)
     costs.push(cost)
   }
 
   costs
 }
 
+// Takes a line on across the bar line before `bars[at]`.
+inline fn lengthen(part: Part, counter: Counter, so_far: Step, at: Size) -> Step {
+  proved require is_course(part.bars, counter.course) and 0 < at < part.bars.size
+  claim is_longer(part, counter.course, so_far, at, result)
+
+  // There's no page turn inside a line, so an empty tally stays empty and costs nothing.
+  if so_far.tally == Tally {} {
+    prove is_longer(part, counter.course, so_far, at, so_far) by {
+      empty_stays_fair(part, counter.course, so_far, at)
+    }
+
+    return so_far
+  }
+
+  step = counter.cross(part, so_far.tally, at, is_turned: false)
+  Step { ..step, cost: so_far.cost.plus(step.cost) }
+}
+
 // Tries each of `lines`, which start at bar `from`, after each of the routes in `start`.
 fn try_lines(
   part: Part,
   counter: Counter,
+  slots: [Slot],
   edit table: List<List<Layer>>,
   from: Size,
   lines: [Cost],
   start: Layer,
 ) {
+  proved require is_course(part.bars, counter.course) and are_lines(part, from, lines)
+  proved require are_traced(part, slots, table) and are_starts(slots, [start], from)
+  claim are_traced(part, slots, table) and only_gains(old table, table, from)
+  claim every to in from + 1..from + lines.size + 1 {
+    extends(part, counter.course, start, from, table[to], to)
+  }
+
   var so_far = Step { tally: start.tally, cost: Cost {} }
   for index, line in lines {
-    // There's no page turn inside a line, so an empty tally stays empty and costs nothing.
-    if index > 0 and so_far.tally != Tally {} {
-      step = counter.cross(part, so_far.tally, from + index, is_turned: false)
-      so_far = Step { ..step, cost: so_far.cost.plus(step.cost) }
+    invariant are_traced(part, slots, table) and only_gains(old table, table, from)
+    invariant every to in from + 1..from + index + 1 {
+      extends(part, counter.course, start, from, table[to], to)
     }
 
-    end_line(edit table[from + index + 1], start.routes, Step {
-      ..so_far,
-      cost: so_far.cost.plus(line),
-    })
+    invariant is_line(part, counter.course, start.tally, from, from + max(index, 1), so_far)
+
+    end = from + index + 1
+    if index > 0 { so_far = lengthen(part, counter, so_far, end - 1) }
+    step = Step { ..so_far, cost: so_far.cost.plus(line) }
+    prove is_line(part, counter.course, start.tally, from, end, step)
+    spec before = table
+    end_line(edit table[end], start.routes, step)
+    proof line_extends(part, counter.course, start, from, step, table[end], end)
+    proof stays_traced(part, slots, before[end], start, from, table[end], end)
+  }
+}
+
+// Tries every line that starts at bar `from`, after each of the routes that end there.
+fn try_bar(
+  part: Part,
+  counter: Counter,
+  slots: [Slot],
+  widths: Widths,
+  edit table: List<List<Layer>>,
+  from: Size,
+) {
+  proved require is_ready(part, counter.course, slots) and are_measured(part, widths)
+  proved require from < part.bars.size and are_traced(part, slots, table)
+  claim are_traced(part, slots, table) and only_gains(old table, table, from)
+  claim is_complete(part, counter.course, slots, table, from)
+
+  lines = line_costs(part, widths, from)
+  starts = start_lines(part, counter, slots, table[from], from)
+  for index, start in starts {
+    invariant are_traced(part, slots, table) and only_gains(old table, table, from)
+    invariant are_tried(part, counter.course, starts, index, from, lines.size, table)
+
+    spec before = table
+    try_lines(part, counter, slots, edit table, from, lines, start)
+    proof stays_tried(part, counter.course, starts, index, from, lines.size, before, table)
+  }
+
+  prove every to in from + 1..from + lines.size + 1 {
+    covers(part, counter.course, slots, table[from], from, table[to], to)
+  } by {
+    lines_cover(part, counter.course, slots, table[from], from, starts, table[to], to)
   }
 }
 
 // Returns, for each `at`, the cheapest ways to set `bars[..at]`, by tally and by the last line's
 // slot.
 fn search(part: Part, counter: Counter, slots: [Slot]) -> List<List<Layer>> {
+  proved require is_ready(part, counter.course, slots)
+  claim are_traced(part, slots, result)
+  claim every from in 0..part.bars.size { is_complete(part, counter.course, slots, result, from) }
+
   widths = measure(part)
   var table = List.filled(part.bars.size + 1, List<Layer>())
   for from in 0..part.bars.size {
-    lines = line_costs(part, widths, from)
-    for start in start_lines(part, counter, slots, table[from], from) {
-      try_lines(part, counter, edit table, from, lines, start)
+    invariant are_traced(part, slots, table)
+    invariant every done in 0..from { is_complete(part, counter.course, slots, table, done) }
+
+    spec before = table
+    try_bar(part, counter, slots, widths, edit table, from)
+    prove every done in 0..from { is_complete(part, counter.course, slots, table, done) } by {
+      stays_complete(part, counter.course, slots, before, table, from, done)
     }
   }
 
@@ -329,7 +472,7 @@ fn search(part: Part, counter: Counter, slots: [Slot]) -> List<List<Layer>> {
 // Returns the pages, each as the ends of its lines, which are indexes into the part's bars.
 // Every bar has to fit on a line by itself.
 pub fn choose(part: Part, course: Course) -> List<List<Size>> {
-  proved require playing.are_visits(part.bars, course.visits)
+  proved require is_course(part.bars, course)
   claim is_layout(part, 0, 0, result)
   claim is_least_hurry(part, hurry_in(part, result))
 
@@ -360,6 +503,7 @@ fn hurry_of(part: Part, visits: [Visit], pages: [List<Size>]) -> Int {
 data Proposal { pages: List<List<Size>>, hurry: Int }
 
 fn propose(part: Part, counter: Counter) -> Proposal {
+  proved require is_course(part.bars, counter.course)
   claim is_layout(part, 0, 0, result.pages)
   claim is_least_hurry(part, result.hurry)
 
@@ -369,25 +513,53 @@ fn propose(part: Part, counter: Counter) -> Proposal {
     panic("one bar on each line is always a way")
   }
 
+  prove every other: List<List<Size>> {
+    if is_layout(part, 0, 0, other) { last.cost.hurry <= hurry_in(part, other) }
+  } by {
+    no_layout_is_missed(part, counter.course, slots, table, last, other)
+  }
+
   Proposal { pages: trace_back(part, slots, table, last), hurry: last.cost.hurry }
 }
 
 // Returns the cheapest way to end the part, after the routes that end its last line.
 fn finish(part: Part, counter: Counter, slots: [Slot], ended: [Layer]) -> Route? {
+  proved require is_course(part.bars, counter.course)
+  claim if result is some(last) {
+    last.from_bar == part.bars.size and last.from_slot < slots.size
+  }
+
+  claim every layer in ended { is_finished(part, counter.course, layer, slots.size, result) }
+
   var best: Route? = none
   for from_layer, layer in ended {
+    invariant if best is some(last) {
+      last.from_bar == part.bars.size and last.from_slot < slots.size
+    }
+
+    invariant every i in 0..from_layer {
+      is_finished(part, counter.course, ended[i], slots.size, best)
+    }
+
     turn_back = counter.cross(part, layer.tally, part.bars.size, is_turned: false).cost
+    spec earlier = best
     for from_slot, slot in slots {
+      invariant if best is some(last) {
+        last.from_bar == part.bars.size and last.from_slot < slots.size
+      }
+
+      invariant is_no_worse(best, earlier) and every i in 0..from_slot {
+        if layer.routes.get(i) is some(some(route)) {
+          is_within(best, route.cost.hurry + turn_back.hurry)
+        }
+      }
+
       so_far = layer.routes[from_slot]?.cost else continue
       cost = so_far.plus(turn_back).plus(page_cost(part.sheet, slot.place, is_last: true))
 
       // A tie goes to the earlier kind of page, and then to the fewer turns.
-      if best is some(known) {
-        known_page = slots[known.from_slot].place.page
-        if not (cost.is_below(known.cost)
-            or (cost == known.cost and slot.place.page < known_page)) {
-          continue
-        }
+      if best is some(known) and not cost.is_below(known.cost) {
+        if cost != known.cost or slots[known.from_slot].place.page <= slot.place.page { continue }
       }
 
       best = Route {
@@ -397,6 +569,8 @@ fn finish(part: Part, counter: Counter, slots: [Slot], ended: [Layer]) -> Route?
         from_slot: u32(from_slot),
       }
     }
+
+    prove is_finished(part, counter.course, layer, slots.size, best)
   }
 
   best
@@ -404,14 +578,44 @@ fn finish(part: Part, counter: Counter, slots: [Slot], ended: [Layer]) -> Route?
 
 // Follows the routes back from the end of the part.
 fn trace_back(part: Part, slots: [Slot], table: [List<Layer>], last: Route) -> List<List<Size>> {
+  proved require are_slots(part.sheet, part.bars.size, slots) and are_traced(part, slots, table)
+  proved require last.from_bar == part.bars.size and last.from_slot < slots.size
   claim is_layout(part, 0, 0, result)
 
   var pages = List<List<Size>>(), line_ends = List<Size>(), next = last
   while next.from_bar > 0 {
+    invariant if next.from_bar > 0 {
+      next.from_slot < slots.size
+        and is_tail(
+          part,
+          slots[next.from_slot].place,
+          next.from_bar,
+          line_ends.reversed(),
+          pages.reversed(),
+        )
+    } else {
+      is_layout(part, 0, 0, pages.reversed())
+    }
+
     (at, slot) = (next.from_bar, next.from_slot)
-    line_ends.push(at)
-    if slots[slot].place.line == 1 { pages.push(replace(edit line_ends, []).reversed()) }
     next = table[at][next.from_layer].routes[slot] else panic("a route only comes from another")
+    prove spacing.fits(part.sheet, part.bars, next.from_bar, at) and is_start(slots, slot, next)
+    proof one_line_earlier(
+      part,
+      slots[slot].place,
+      next.from_bar,
+      at,
+      line_ends.reversed(),
+      pages.reversed(),
+    )
+    spec later_lines = line_ends.reversed()
+    spec later_pages = pages.reversed()
+    line_ends.push(at)
+    prove line_ends.reversed() == [at] + later_lines
+    if slots[slot].place.line == 1 {
+      pages.push(replace(edit line_ends, []).reversed())
+      prove pages.reversed() == [[at] + later_lines] + later_pages
+    }
   }
 
   pages.reversed()

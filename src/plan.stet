@@ -1,4 +1,6 @@
 // Casts off a part: sets the lines at the chosen breaks, and judges each page turn.
+part proofs/plan
+
 import ./breaks
 import ./part { Bar, Part, Refusal }
 import ./playing { Visit, is_judged, order_of, turns_after }
@@ -50,8 +52,17 @@ spec fn is_jump(part: Part, turned: [Bool], time: Int, jump: Jump) -> Bool {
 // What's shown of the turns from some bars: the jumps, and the turn after the last of them.
 data Notes { jumps: List<Jump> = [], turn: Turn? = none }
 
-// Each turn that she makes from `bars[from..to]`, before `until`, has a note that shows no more
-// time than she has.
+// Whether the turn after `time` has a note, which shows no more time than she has.
+spec fn shows(part: Part, turned: [Bool], time: Int, notes: Notes) -> Bool {
+  if not goes_on(part, time) {
+    return any jump in notes.jumps { is_jump(part, turned, time, jump) }
+  }
+
+  notes.turn is some(turn)
+    and turn.available.micros() <= playing.micros_available(part, turned, time)
+}
+
+// That's so of each turn that she makes from `bars[from..to]`, before `until`.
 spec fn misses_no_turn(
   part: Part,
   turned: [Bool],
@@ -61,14 +72,7 @@ spec fn misses_no_turn(
   notes: Notes,
 ) -> Bool {
   every time in 0..until {
-    if leaves(part, turned, time, from, to) {
-      if goes_on(part, time) {
-        notes.turn is some(turn)
-          and turn.available.micros() <= playing.micros_available(part, turned, time)
-      } else {
-        any jump in notes.jumps { is_jump(part, turned, time, jump) }
-      }
-    }
+    if leaves(part, turned, time, from, to) { shows(part, turned, time, notes) }
   }
 }
 
@@ -190,9 +194,15 @@ pub fn cast_off(part: Part) -> List<Page> {
   for index, line_ends in layout {
     invariant breaks.is_layout(part, index, from, layout[index..])
     invariant pages.size == index and from <= part.bars.size and bars_on(pages) == part.bars[..from]
+    invariant turned_on(part, pages) == turned[..from]
+    invariant turned[from..] == breaks.turned_in(part, index, from, layout[index..])
+    invariant are_noted(part, turned, pages)
 
     start = from
+    spec earlier = pages
     lines = set_lines(part, edit from, line_ends)
+    proof breaks.no_page_after_the_end(part, index + 1, from, layout[index + 1..])
+    proof one_page_of_turns(part, turned, index, start, layout[index..])
     jumps = notes[start..from].flat_map(bar => bar.jumps)
     pages.push(Page {
       number: part.sheet.page_number(index),
@@ -200,8 +210,12 @@ pub fn cast_off(part: Part) -> List<Page> {
       jumps,
       turn: notes[from - 1].turn,
     })
+
+    proof one_more_page(part, turned, notes, earlier, pages, start, from)
   }
 
+  prove turned_on(part, pages) == turned
+  proof notes_warn(part, turned, pages)
   pages
 }
 
@@ -218,22 +232,26 @@ fn page_numbers(part: Part, layout: [List<Size>]) -> List<Int> {
 // Returns the notes for the turns from each bar.
 fn note_turns(part: Part, visits: [Visit], turned: [Bool], page_of: [Int]) -> List<Notes> {
   proved require playing.are_visits(part.bars, visits) and turned.size == part.bars.size
-  claim result.size == part.bars.size
-  claim every at, notes in result {
-    misses_no_turn(part, turned, at, at + 1, visits.size, notes)
-      and invents_no_turn(part, turned, at, at + 1, notes)
-  }
+  claim are_bar_notes(part, turned, visits.size, result)
 
   var notes = List.filled(part.bars.size, Notes {})
   for time, judged in playing.judge_turns(part, visits, turned) {
+    invariant are_bar_notes(part, turned, time, notes)
+
     turn = judged else continue
     (from, to) = (visits[time].bar, visits[time + 1].bar)
+    spec before = notes
     if to == from + 1 {
       notes[from].turn = turn.worse(notes[from].turn else turn)
+      proof turn_is_noted(part, turned, time, from, turn, before[from], notes[from])
     } else {
       after_bar = part.bars[from].last_number()
-      notes[from].jumps.push(Jump { after_bar, is_back: to < from, to_page: page_of[to], turn })
+      jump = Jump { after_bar, is_back: to < from, to_page: page_of[to], turn }
+      notes[from].jumps.push(jump)
+      proof jump_is_noted(part, turned, time, from, jump, before[from], notes[from])
     }
+
+    proof others_stay_noted(part, turned, time, from, before, notes)
   }
 
   notes

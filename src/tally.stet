@@ -1,7 +1,11 @@
 // Adds up what the turns cost, going through the bars once as they're written, as the search does.
 // So it follows both times through a repeat side by side, and settles the jumps at the `:|`.
+part proofs/tally
+
 import ./part { Part }
-import ./playing { Course, half_seconds_short }
+import ./playing {
+  Course, Repeat, half_seconds_short, has_turn, hurry_until, is_course, order_of, turns_since_note,
+}
 import ./sheet { Sheet }
 import ./turns { Silence, Turn }
 
@@ -47,8 +51,7 @@ pub fn hurry_at(sheet: Sheet, turn: Turn) -> Int {
 
 // The same, after `earlier` others in this rest.
 fn turn_hurry(sheet: Sheet, rest: Silence, earlier: Size) -> Int {
-  claim result
-    == half_seconds_short(sheet, turns.micros_left(rest.total().micros(), sheet.turn_time, earlier))
+  claim result == short_by(sheet, rest.total().micros(), earlier)
 
   hurry_at(sheet, turns.judge(rest, sheet.turn_time, earlier))
 }
@@ -66,8 +69,15 @@ fn make_turn(sheet: Sheet, rest: Silence, edit made: Size) -> Cost {
 }
 
 fn hurry_of_run(sheet: Sheet, rest: Silence, earlier: Size, count: Size) -> Int {
+  claim result == run_short_by(sheet, rest.total().micros(), earlier, count)
+
   var hurry = 0
-  for done in 0..count { hurry += turn_hurry(sheet, rest, earlier + done) }
+  for done in 0..count {
+    invariant hurry == run_short_by(sheet, rest.total().micros(), earlier, done)
+
+    hurry += turn_hurry(sheet, rest, earlier + done)
+  }
+
   hurry
 }
 
@@ -103,7 +113,7 @@ fn Tally.close(
   sheet: Sheet,
   course: Course,
   time: Size,
-  repeat: playing.Repeat,
+  repeat: Repeat,
   is_turned: Bool,
 ) -> Step {
   rest = course.visits[time].rest
@@ -135,14 +145,31 @@ fn Tally.play(self, course: Course, bar: Size) -> Tally {
   Tally { ..self, turns: 0, turns_again: if is_skipped { @turns_again } else { 0 } }
 }
 
+// Leaves a bar, and plays any that's written next.
+fn Tally.pass(self, sheet: Sheet, course: Course, bar: Size, is_turned: Bool) -> Step {
+  step = @leave(sheet, course, bar, is_turned)
+  if bar + 1 == course.passages.size { return step }
+  Step { ..step, tally: step.tally.play(course, bar + 1) }
+}
+
 // A part's course, and how many turns in one rest are counted. Any more are taken to be that many.
 pub data Counter { course: read Course, most_turns: Size }
 
 // Crosses the bar line before `bars[at]`, with or without a page turn, and plays any bar after it.
 pub fn Counter.cross(self, part: Part, before: Tally, at: Size, is_turned: Bool) -> Step {
-  if at == 0 { return Step { tally: Tally {}, cost: Cost {} } }
-  step = before.leave(part.sheet, @course, at - 1, is_turned)
-  after = if at < part.bars.size { step.tally.play(@course, at) } else { step.tally }
+  proved require is_course(part.bars, @course) and 0 < at <= part.bars.size
+  claim is_crossing(part, @course, before, at, is_turned, result)
+
+  step = before.pass(part.sheet, @course, at - 1, is_turned)
+  prove every rival: Rival {
+    is_fair_to(part, @course, rival, before, at, is_turned, step)
+  } by {
+    if agrees(part, @course, rival, before, at, is_turned) {
+      passing_is_fair(part, @course, rival.turned, at - 1, before, is_turned)
+    }
+  }
+
+  after = step.tally
   tally = Tally {
     ..after,
     turns: min(after.turns, @most_turns),

@@ -20,8 +20,6 @@ spec fn micros_for_bars(bars: [Bar]) -> Int { bars.sum(bar => micros_for(bar, ba
 
 pub spec fn has_note(bar: Bar) -> Bool { bar.rhythm.notes.any(note => not note.is_rest) }
 
-pub spec fn has_notes(bars: [Bar]) -> Bool { bars.any(bar => has_note(bar)) }
-
 // Whether the player has a note in `bars[from..to]`.
 pub spec fn plays(bars: [Bar], from: Int, to: Int) -> Bool {
   any at in from..to { 0 <= at < bars.size and has_note(bars[at]) }
@@ -67,11 +65,13 @@ pub proof fn no_time_between_notes(bars: [Bar], at: Int) {
   one_bar_earlier(bars, at)
 }
 
-pub fn is_played(bars: [Bar], from: Size, to: Size) -> Bool {
-  claim result == plays(bars, from, to)
-  claim from <= to <= bars.size and result == has_notes(bars[from..to])
+// Both ends of a silent bar are in the same rest.
+pub proof fn same_rest(bars: [Bar], at: Int) {
+  require 0 <= at < bars.size, not has_note(bars[at])
+  claim micros_free(bars, at + 1) == micros_free(bars, at)
 
-  bars[from..to].any(bar => not bar.rhythm.is_silent())
+  one_bar_later(bars, at)
+  one_bar_earlier(bars, at)
 }
 
 // The unbroken rest on each side of a bar line.

@@ -1,0 +1,195 @@
+// Why the pages show just the turns that the player makes, and warn of each that's hurried.
+part of plan
+
+spec fn is_bar_noted(part: Part, turned: [Bool], at: Int, until: Int, notes: Notes) -> Bool {
+  misses_no_turn(part, turned, at, at + 1, until, notes)
+    and invents_no_turn(part, turned, at, at + 1, notes)
+}
+
+spec fn are_bar_notes(part: Part, turned: [Bool], until: Int, notes: [Notes]) -> Bool {
+  notes.size == part.bars.size
+    and every at in 0..notes.size { is_bar_noted(part, turned, at, until, notes[at]) }
+}
+
+proof fn turn_is_noted(
+  part: Part,
+  turned: [Bool],
+  time: Int,
+  at: Int,
+  turn: Turn,
+  before: Notes,
+  after: Notes,
+) {
+  require is_bar_noted(part, turned, at, time, before), is_judged(part, turned, time, turn)
+  require leaves(part, turned, time, at, at + 1), goes_on(part, time)
+  require after.jumps == before.jumps, after.turn == turn.worse(before.turn else turn)
+  claim is_bar_noted(part, turned, at, time + 1, after)
+
+  // The note is that of whichever time had less.
+  if before.turn is some(earlier) and earlier.available < turn.available {
+    prove every other in 0..order_of(part.bars).size {
+      if is_judged(part, turned, other, earlier) { is_judged(part, turned, other, after.turn) }
+    }
+  } else {
+    prove is_judged(part, turned, time, after.turn)
+  }
+}
+
+proof fn jump_is_noted(
+  part: Part,
+  turned: [Bool],
+  time: Int,
+  at: Int,
+  jump: Jump,
+  before: Notes,
+  after: Notes,
+) {
+  require is_bar_noted(part, turned, at, time, before)
+  require leaves(part, turned, time, at, at + 1), is_jump(part, turned, time, jump)
+  require after.jumps == before.jumps + [jump], after.turn == before.turn
+  claim is_bar_noted(part, turned, at, time + 1, after)
+}
+
+proof fn others_stay_noted(
+  part: Part,
+  turned: [Bool],
+  time: Int,
+  from: Int,
+  before: [Notes],
+  after: [Notes],
+) {
+  require are_bar_notes(part, turned, time, before), after.size == before.size
+  require leaves(part, turned, time, from, from + 1), 0 <= from < after.size
+  require is_bar_noted(part, turned, from, time + 1, after[from])
+  require every at in 0..after.size { at == from or after[at] == before[at] }
+  claim are_bar_notes(part, turned, time + 1, after)
+}
+
+// Only a page's last bar can have a page turn after it, so its notes are those of all its bars.
+proof fn page_has_its_notes(
+  part: Part,
+  turned: [Bool],
+  notes: [Notes],
+  from: Int,
+  to: Int,
+  page: Notes,
+) {
+  spec times = order_of(part.bars).size
+
+  require are_bar_notes(part, turned, times, notes), 0 <= from < to <= notes.size
+  require not playing.has_turn(turned, from, to - 1), page.turn == notes[to - 1].turn
+  require page.jumps == notes[from..to].flat_map(bar => bar.jumps)
+
+  claim misses_no_turn(part, turned, from, to, times, page)
+  claim invents_no_turn(part, turned, from, to, page)
+
+  prove every time in 0..times {
+    if leaves(part, turned, time, from, to) { shows(part, turned, time, page) }
+  } by {
+    spec at = order_of(part.bars)[time]
+    prove is_bar_noted(part, turned, at, times, notes[at])
+    prove leaves(part, turned, time, at, at + 1)
+    prove shows(part, turned, time, notes[at])
+    prove every jump in notes[at].jumps { page.jumps.has(jump) }
+  }
+
+  prove every jump in page.jumps {
+    any time in 0..times {
+      leaves(part, turned, time, from, to) and is_jump(part, turned, time, jump)
+    }
+  } by {
+    if notes[from..to].find_where(bar => bar.jumps.has(jump)) is some(i) {
+      prove is_bar_noted(part, turned, from + i, times, notes[from + i])
+    }
+  }
+
+  prove is_bar_noted(part, turned, to - 1, times, notes[to - 1])
+}
+
+proof fn one_page_of_turns(part: Part, turned: [Bool], page: Int, from: Int, layout: [List<Size>]) {
+  require 0 <= from <= turned.size, layout.size > 0, breaks.is_layout(part, page, from, layout)
+  require turned[from..] == breaks.turned_in(part, page, from, layout)
+
+  spec end = layout[0].last() else from
+  claim from < end <= turned.size
+    and turned[from..end] == breaks.turned_on_page(part, page, from, end)
+  claim turned[end..] == breaks.turned_in(part, page + 1, end, layout[1..])
+
+  breaks.lines_run_on(part, from, layout[0])
+}
+
+spec fn are_noted(part: Part, turned: [Bool], pages: [Page]) -> Bool {
+  every index in 0..pages.size { is_noted(part, turned, pages[..index + 1]) }
+}
+
+proof fn one_more_page(
+  part: Part,
+  turned: [Bool],
+  notes: [Notes],
+  earlier: [Page],
+  pages: [Page],
+  from: Int,
+  to: Int,
+) {
+  require are_bar_notes(part, turned, order_of(part.bars).size, notes),
+    are_noted(part, turned, earlier)
+  require pages.size == earlier.size + 1, pages[..earlier.size] == earlier
+  require from == bars_on(earlier).size,
+    to == bars_on(pages).size,
+    from < to <= notes.size,
+    to <= turned.size
+  require turned_on(part, earlier) == turned[..from]
+  require turned[from..to] == breaks.turned_on_page(part, earlier.size, from, to)
+
+  spec page = pages[earlier.size]
+
+  require page.turn == notes[to - 1].turn, page.jumps == notes[from..to].flat_map(bar => bar.jumps)
+
+  claim are_noted(part, turned, pages) and turned_on(part, pages) == turned[..to]
+
+  page_has_its_notes(part, turned, notes, from, to, Notes { jumps: page.jumps, turn: page.turn })
+  prove is_noted(part, turned, pages)
+  prove every index in 0..earlier.size { pages[..index + 1] == earlier[..index + 1] }
+}
+
+proof fn short_turn_counts(part: Part, turned: [Bool], time: Int, later: Int) {
+  require turns_after(part.bars, turned, time), time < later
+  require playing.micros_available(part, turned, time) < part.sheet.turn_time.micros()
+  claim playing.hurry_until(part, turned, later) > 0
+  decreases later - time
+
+  if later > time + 1 { short_turn_counts(part, turned, time, later - 1) }
+}
+
+proof fn page_warns(part: Part, turned: [Bool], pages: [Page]) {
+  require pages.size > 0, is_noted(part, turned, pages)
+
+  spec page = pages[pages.size - 1]
+  claim warns_if_short(part, turned, pages)
+  claim if has_warning(page) { playing.hurry(part, turned) > 0 }
+
+  spec times = order_of(part.bars).size
+  spec needed = part.sheet.turn_time.micros()
+  prove every time in 0..times {
+    if turns_after(part.bars, turned, time)
+        and playing.micros_available(part, turned, time) < needed {
+      playing.hurry(part, turned) > 0
+    }
+  } by {
+    short_turn_counts(part, turned, time, times)
+  }
+
+  prove if page.turn is some(turn) {
+    (turn.verdict is :hurried) == (turn.available.micros() < needed)
+  }
+}
+
+proof fn notes_warn(part: Part, turned: [Bool], pages: [Page]) {
+  require are_noted(part, turned, pages)
+  claim every index in 0..pages.size {
+    warns_if_short(part, turned, pages[..index + 1])
+      and (not has_warning(pages[index]) or playing.hurry(part, turned) > 0)
+  } by {
+    page_warns(part, turned, pages[..index + 1])
+  }
+}
