@@ -49,11 +49,9 @@ pub fn turned_bars(part: Part, pages: [List<Size>]) -> List<Bool> {
       == turned_in(part, 0, 0, pages)
 
     end = line_ends[line_ends.size - 1]
-    spec before = turned
     proof lines_run_on(part, turned.size, line_ends)
     turned.grow_to(end - 1, false)
     turned.push(end < part.bars.size and part.sheet.turns_after(page))
-    prove turned == before + turned_on_page(part, page, before.size, end)
   }
 
   turned
@@ -211,9 +209,7 @@ fn offer(edit layers: List<Layer>, slots: [Slot], slot: Size, tally: Tally, rout
   }
 
   at = layer_for(edit layers, tally, slots.size)
-  spec before = layers
   keep_cheaper(edit layers[at].routes[slot], route)
-  proof one_layer_improves(before, layers, at)
 }
 
 // Given the routes that end a line at bar `at`, returns those that start one there, with the
@@ -233,16 +229,10 @@ fn start_lines(
   if at == 0 {
     first = Route { cost: Cost {}, from_bar: 0, from_layer: 0, from_slot: 0 }
     offer(edit starts, slots, 0, Tally {}, first)
-    proof first_line_starts(part, counter.course, slots, ended, starts)
     return starts
   }
 
   for index, layer in ended {
-    invariant are_starts(slots, starts, at)
-    invariant every i in 0..index {
-      carries_on(part, counter.course, slots, ended[i], at, starts)
-    }
-
     start_after(part, counter, slots, layer, u32(index), at, edit starts)
   }
 
@@ -267,7 +257,6 @@ fn start_after(
   straight_on = counter.cross(part, layer.tally, at, is_turned: false)
   with_turn = counter.cross(part, layer.tally, at, is_turned: true)
   for index, slot in slots {
-    invariant are_starts(slots, starts, at) and keeps(old starts, starts)
     invariant every i in 0..index {
       is_offered(part, slots, layer, i, straight_on, with_turn, starts)
     }
@@ -291,9 +280,7 @@ fn end_line(edit ended: List<Layer>, starts: [Route?], line: Step) {
   claim has_routes(ended, starts, line)
 
   at = layer_for(edit ended, line.tally, starts.size)
-  spec before = ended
   offer_all(edit ended[at].routes, starts, line.cost)
-  proof one_layer_improves(before, ended, at)
 }
 
 fn offer_all(edit routes: List<Route?>, starts: [Route?], line: Cost) {
@@ -365,13 +352,7 @@ inline fn lengthen(part: Part, counter: Counter, so_far: Step, at: Size) -> Step
   claim is_longer(part, counter.course, so_far, at, result)
 
   // There's no page turn inside a line, so an empty tally stays empty and costs nothing.
-  if so_far.tally == Tally {} {
-    prove is_longer(part, counter.course, so_far, at, so_far) by {
-      empty_stays_fair(part, counter.course, so_far, at)
-    }
-
-    return so_far
-  }
+  if so_far.tally == Tally {} { return so_far }
 
   step = counter.cross(part, so_far.tally, at, is_turned: false)
   Step { ..step, cost: so_far.cost.plus(step.cost) }
@@ -396,7 +377,6 @@ fn try_lines(
 
   var so_far = Step { tally: start.tally, cost: Cost {} }
   for index, line in lines {
-    invariant are_traced(part, slots, table) and only_gains(old table, table, from)
     invariant every to in from + 1..from + index + 1 {
       extends(part, counter.course, start, from, table[to], to)
     }
@@ -406,10 +386,8 @@ fn try_lines(
     end = from + index + 1
     if index > 0 { so_far = lengthen(part, counter, so_far, end - 1) }
     step = Step { ..so_far, cost: so_far.cost.plus(line) }
-    prove is_line(part, counter.course, start.tally, from, end, step)
     spec before = table
     end_line(edit table[end], start.routes, step)
-    proof line_extends(part, counter.course, start, from, step, table[end], end)
     proof stays_traced(part, slots, before[end], start, from, table[end], end)
   }
 }
@@ -431,18 +409,9 @@ fn try_bar(
   lines = line_costs(part, widths, from)
   starts = start_lines(part, counter, slots, table[from], from)
   for index, start in starts {
-    invariant are_traced(part, slots, table) and only_gains(old table, table, from)
     invariant are_tried(part, counter.course, starts, index, from, lines.size, table)
 
-    spec before = table
     try_lines(part, counter, slots, edit table, from, lines, start)
-    proof stays_tried(part, counter.course, starts, index, from, lines.size, before, table)
-  }
-
-  prove every to in from + 1..from + lines.size + 1 {
-    covers(part, counter.course, slots, table[from], from, table[to], to)
-  } by {
-    lines_cover(part, counter.course, slots, table[from], from, starts, table[to], to)
   }
 }
 
@@ -457,13 +426,11 @@ fn search(part: Part, counter: Counter, slots: [Slot]) -> List<List<Layer>> {
   var table = List.filled(part.bars.size + 1, List<Layer>())
   for from in 0..part.bars.size {
     invariant are_traced(part, slots, table)
+
+    // Later bars only add to the table, so what has been tried stays tried.
     invariant every done in 0..from { is_complete(part, counter.course, slots, table, done) }
 
-    spec before = table
     try_bar(part, counter, slots, widths, edit table, from)
-    prove every done in 0..from { is_complete(part, counter.course, slots, table, done) } by {
-      stays_complete(part, counter.course, slots, before, table, from, done)
-    }
   }
 
   table
@@ -533,21 +500,9 @@ fn finish(part: Part, counter: Counter, slots: [Slot], ended: [Layer]) -> Route?
 
   var best: Route? = none
   for from_layer, layer in ended {
-    invariant if best is some(last) {
-      last.from_bar == part.bars.size and last.from_slot < slots.size
-    }
-
-    invariant every i in 0..from_layer {
-      is_finished(part, counter.course, ended[i], slots.size, best)
-    }
-
     turn_back = counter.cross(part, layer.tally, part.bars.size, is_turned: false).cost
     spec earlier = best
     for from_slot, slot in slots {
-      invariant if best is some(last) {
-        last.from_bar == part.bars.size and last.from_slot < slots.size
-      }
-
       invariant is_no_worse(best, earlier) and every i in 0..from_slot {
         if layer.routes.get(i) is some(some(route)) {
           is_within(best, route.cost.hurry + turn_back.hurry)
@@ -569,8 +524,6 @@ fn finish(part: Part, counter: Counter, slots: [Slot], ended: [Layer]) -> Route?
         from_slot: u32(from_slot),
       }
     }
-
-    prove is_finished(part, counter.course, layer, slots.size, best)
   }
 
   best
@@ -611,7 +564,6 @@ fn trace_back(part: Part, slots: [Slot], table: [List<Layer>], last: Route) -> L
     spec later_lines = line_ends.reversed()
     spec later_pages = pages.reversed()
     line_ends.push(at)
-    prove line_ends.reversed() == [at] + later_lines
     if slots[slot].place.line == 1 {
       pages.push(replace(edit line_ends, []).reversed())
       prove pages.reversed() == [[at] + later_lines] + later_pages

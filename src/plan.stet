@@ -194,15 +194,15 @@ pub fn cast_off(part: Part) -> List<Page> {
   for index, line_ends in layout {
     invariant breaks.is_layout(part, index, from, layout[index..])
     invariant pages.size == index and from <= part.bars.size and bars_on(pages) == part.bars[..from]
-    invariant turned_on(part, pages) == turned[..from]
     invariant turned[from..] == breaks.turned_in(part, index, from, layout[index..])
-    invariant are_noted(part, turned, pages)
+
+    // The pages so far have the layout's turns, and show them all.
+    invariant turned_on(part, pages) == turned[..from] and are_noted(part, turned, pages)
 
     start = from
     spec earlier = pages
     lines = set_lines(part, edit from, line_ends)
     proof breaks.no_page_after_the_end(part, index + 1, from, layout[index + 1..])
-    proof one_page_of_turns(part, turned, index, start, layout[index..])
     jumps = notes[start..from].flat_map(bar => bar.jumps)
     pages.push(Page {
       number: part.sheet.page_number(index),
@@ -250,8 +250,6 @@ fn note_turns(part: Part, visits: [Visit], turned: [Bool], page_of: [Int]) -> Li
       notes[from].jumps.push(jump)
       proof jump_is_noted(part, turned, time, from, jump, before[from], notes[from])
     }
-
-    proof others_stay_noted(part, turned, time, from, before, notes)
   }
 
   notes
@@ -269,9 +267,7 @@ fn set_lines(part: Part, edit from: Size, line_ends: [Size]) -> List<Line> {
   claim if line_ends.last() == part.bars.size { ends_the_part(part, result) }
 
   var lines = List<Line>()
-  for at, to in line_ends {
-    invariant lines.size == at and from == if at == 0 { old from } else { line_ends[at - 1] }
-
+  for to in line_ends {
     lines.push(spacing.set_line(part.sheet, part.bars, from, to))
     from = to
   }

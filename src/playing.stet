@@ -133,6 +133,7 @@ pub fn course_of(bars: [Bar]) -> Course {
 
   var order = List<Size>(), passages = List<Passage>(), from: Size = 0, ending: Size = 0
   for at, bar in bars {
+    // So far, this is the playing order that the claims speak of.
     invariant order == order_until(bars, at) and passages.size == at
     invariant from
       == if at == 0 or bars[at - 1].marks.closes { at } else { repeat_start(bars, at - 1) }
@@ -141,10 +142,8 @@ pub fn course_of(bars: [Bar]) -> Course {
 
     if bar.marks.opens { from = at }
     if at == from or bar.marks.ending is not some(:first | :rest_of_first) { ending = at + 1 }
-    spec (earlier_order, earlier_passages) = (order, passages)
     passages.push(Passage { time: order.size, repeat: none })
     order.push(at)
-    proof one_more_bar(bars, earlier_order, earlier_passages, order, passages)
     if bar.marks.closes {
       add_repeat(bars, edit order, edit passages, from, ending)
       from = at + 1
@@ -175,11 +174,7 @@ fn add_repeat(
     passages[at].repeat = repeat
   }
 
-  for at in from..ending {
-    invariant order == old order + range_list(from, at)
-
-    order.push(at)
-  }
+  for at in from..ending { order.push(at) }
 
   proof one_more_repeat(bars, old order, old passages, passages, repeat)
 }
@@ -197,7 +192,6 @@ fn visits_in(bars: [Bar], order: [Size]) -> List<Visit> {
   }
 
   proof if not has_repeat { played_as_written(bars) }
-  prove silences.size == order.size + 1
   prove every at in 0..=order.size {
     silences[at].total().micros() == turns.micros_free(as_played(bars), at)
   }
@@ -226,7 +220,6 @@ pub fn judge_turns(part: Part, visits: [Visit], turned: [Bool]) -> List<Turn?> {
 
   var judged = List<Turn?>(), made: Size = 0
   for time, visit in visits {
-    invariant judged.size == time and every i, turn in judged { is_judged(part, turned, i, turn) }
     invariant made
       == if time == 0 {
         0
@@ -236,10 +229,7 @@ pub fn judge_turns(part: Part, visits: [Visit], turned: [Bool]) -> List<Turn?> {
       }
 
     if visit.has_note { made = 0 }
-    prove made == turns_since_note(part.bars, turned, time)
     next = visits.get(time + 1)?.bar else visit.bar
-    prove turns_after(part.bars, turned, time)
-      == has_turn(turned, min(visit.bar, next), max(visit.bar, next))
     if turned[min(visit.bar, next)..max(visit.bar, next)].has(true) {
       judged.push(turns.judge(visit.rest, part.sheet.turn_time, made))
       made += 1

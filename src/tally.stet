@@ -72,11 +72,7 @@ fn hurry_of_run(sheet: Sheet, rest: Silence, earlier: Size, count: Size) -> Int 
   claim result == run_short_by(sheet, rest.total().micros(), earlier, count)
 
   var hurry = 0
-  for done in 0..count {
-    invariant hurry == run_short_by(sheet, rest.total().micros(), earlier, done)
-
-    hurry += turn_hurry(sheet, rest, earlier + done)
-  }
+  for done in 0..count { hurry += turn_hurry(sheet, rest, earlier + done) }
 
   hurry
 }

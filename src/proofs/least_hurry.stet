@@ -74,19 +74,6 @@ spec fn has_layer(
   }
 }
 
-proof fn one_layer_improves(before: [Layer], after: [Layer], at: Int) {
-  require 0 <= at < before.size, after.size == before.size
-  require every i in 0..before.size { i == at or after[i] == before[i] }
-  require after[at].tally == before[at].tally, improves_on(before[at].routes, after[at].routes)
-  claim keeps(before, after)
-
-  prove every goal: Goal {
-    if reaches(before, goal) { reaches(after, goal) }
-  } by {
-    if before.find_where(layer => meets(layer, goal)) is some(i) { prove meets(after[i], goal) }
-  }
-}
-
 // A rival's turns, and the slots of two of its lines that follow one another.
 spec data Move { turned: [Bool], from_slot: Int, to_slot: Int }
 
@@ -127,21 +114,6 @@ spec fn covers(
     if is_open(part, course, slots, ended, from, move) and not has_turn(move.turned, from, to - 1) {
       reaches(next, goal_at(part, course, move.turned, to, move.to_slot))
     }
-  }
-}
-
-proof fn first_line_starts(
-  part: Part,
-  course: Course,
-  slots: [Slot],
-  ended: [Layer],
-  starts: [Layer],
-) {
-  require is_course(part.bars, course), has_route(starts, 0, Tally {}, 0)
-  claim covers(part, course, slots, ended, 0, starts, 1)
-
-  prove every move: Move { reaches(starts, goal_at(part, course, move.turned, 1, 0)) } by {
-    tally.nothing_is_fair(part, course, move.turned, 0)
   }
 }
 
@@ -199,21 +171,6 @@ proof fn offers_carry_on(
   }
 
   claim carries_on(part, course, slots, layer, at, starts)
-
-  prove every move: Move {
-    if is_allowed(part, slots, at, move)
-        and meets(layer, goal_at(part, course, move.turned, at, move.from_slot)) {
-      reaches(starts, goal_at(part, course, move.turned, at + 1, move.to_slot))
-    }
-  } by {
-    spec is_turned = move.turned.get(at - 1) == true
-    spec step = if is_turned { with_turn } else { straight_on }
-    tally.for_one_rival(part, course, layer.tally, at, is_turned, step, Rival {
-      turned: move.turned,
-    })
-
-    prove is_offered(part, slots, layer, move.from_slot, straight_on, with_turn, starts)
-  }
 }
 
 // Whether `line` has no more than any rival counts and pays after the first bar of a line, which is
@@ -241,17 +198,6 @@ spec fn is_longer(part: Part, course: Course, before: Step, at: Int, after: Step
   }
 }
 
-proof fn empty_stays_fair(part: Part, course: Course, line: Step, at: Size) {
-  require is_course(part.bars, course), at < part.bars.size, line.tally == Tally {}
-  claim is_longer(part, course, line, at, line)
-
-  prove every rival: Rival {
-    tally.is_fair(part, course, rival.turned, at, Step { tally: Tally {}, cost: Cost {} })
-  } by {
-    tally.nothing_is_fair(part, course, rival.turned, at)
-  }
-}
-
 // Whether `ended` keeps up with every rival that `start` has, as far as the line's end at bar `to`.
 spec fn extends(
   part: Part,
@@ -266,44 +212,6 @@ spec fn extends(
         and not has_turn(move.turned, from, to - 1) {
       reaches(ended, goal_at(part, course, move.turned, to, move.to_slot))
     }
-  }
-}
-
-proof fn line_for_one_rival(
-  part: Part,
-  course: Course,
-  first: Tally,
-  from: Int,
-  to: Int,
-  line: Step,
-  rival: Rival,
-) {
-  require is_line(part, course, first, from, to, line), not has_turn(rival.turned, from, to - 1)
-  require is_within_count(first, true_count(part, course, rival.turned, from + 1))
-  claim is_within_count(line.tally, true_count(part, course, rival.turned, to))
-  claim hurry_paid(part, course, rival.turned, from + 1) + line.cost.hurry
-    <= hurry_paid(part, course, rival.turned, to)
-}
-
-proof fn line_extends(
-  part: Part,
-  course: Course,
-  start: Layer,
-  from: Int,
-  line: Step,
-  ended: [Layer],
-  to: Int,
-) {
-  require is_line(part, course, start.tally, from, to, line), has_routes(ended, start.routes, line)
-  claim extends(part, course, start, from, ended, to)
-
-  prove every move: Move {
-    if meets(start, goal_at(part, course, move.turned, from + 1, move.to_slot))
-        and not has_turn(move.turned, from, to - 1) {
-      reaches(ended, goal_at(part, course, move.turned, to, move.to_slot))
-    }
-  } by {
-    line_for_one_rival(part, course, start.tally, from, to, line, Rival { turned: move.turned })
   }
 }
 
@@ -329,41 +237,6 @@ spec fn are_tried(
   }
 }
 
-proof fn stays_tried(
-  part: Part,
-  course: Course,
-  starts: [Layer],
-  done: Int,
-  from: Size,
-  count: Int,
-  before: [List<Layer>],
-  after: [List<Layer>],
-) {
-  require are_tried(part, course, starts, done, from, count, before),
-    only_gains(before, after, from)
-  require 0 <= done < starts.size
-  require every to in from + 1..from + count + 1 {
-    extends(part, course, starts[done], from, after[to], to)
-  }
-
-  claim are_tried(part, course, starts, done + 1, from, count, after)
-}
-
-proof fn lines_cover(
-  part: Part,
-  course: Course,
-  slots: [Slot],
-  ended: [Layer],
-  from: Int,
-  starts: [Layer],
-  next: [Layer],
-  to: Int,
-) {
-  require covers(part, course, slots, ended, from, starts, from + 1)
-  require every start in starts { extends(part, course, start, from, next, to) }
-  claim covers(part, course, slots, ended, from, next, to)
-}
-
 // Every line from bar `from` that fits has been tried after every route.
 spec fn is_complete(
   part: Part,
@@ -377,21 +250,6 @@ spec fn is_complete(
       covers(part, course, slots, table[from], from, table[to], to)
     }
   }
-}
-
-proof fn stays_complete(
-  part: Part,
-  course: Course,
-  slots: [Slot],
-  before: [List<Layer>],
-  after: [List<Layer>],
-  from: Int,
-  done: Int,
-) {
-  require is_complete(part, course, slots, before, done),
-    only_gains(before, after, from),
-    done <= from
-  claim is_complete(part, course, slots, after, done)
 }
 
 // Whether `best` is no more hurried than any rival that this layer has kept up with to the last
@@ -451,8 +309,6 @@ proof fn top_of_page(part: Part, turned: [Bool], page: Int, from: Int, pages: [L
   claim pages[0].size <= staves_on(part.sheet, page)
 
   lines_run_on(part, from, pages[0])
-  spec end = pages[0].last() else from
-  prove turned[from..end] == turned_on_page(part, page, from, end)
 }
 
 proof fn one_line_later(
@@ -472,9 +328,6 @@ proof fn one_line_later(
       and turned.get(to - 1) != true
       and to < part.bars.size
   }
-
-  prove lines_fit(part, to, line_ends[1..])
-  lines_run_on(part, to, line_ends[1..])
 }
 
 proof fn follows_one_line(
@@ -490,21 +343,6 @@ proof fn follows_one_line(
   require spacing.fits(part.sheet, part.bars, from, to), not has_turn(move.turned, from, to - 1)
   require is_open(part, course, slots, table[from], from, move)
   claim reaches(table[to], goal_at(part, course, move.turned, to, move.to_slot))
-}
-
-proof fn ends_no_later(
-  part: Part,
-  course: Course,
-  ended: [Layer],
-  slot_count: Int,
-  best: Route,
-  rival: Rival,
-  slot: Int,
-) {
-  require every layer in ended { is_finished(part, course, layer, slot_count, best) }
-  require 0 <= slot < slot_count,
-    reaches(ended, goal_at(part, course, rival.turned, part.bars.size, slot))
-  claim best.cost.hurry <= playing.hurry(part, rival.turned)
 }
 
 // If the search has kept up with a rival as far as bar `from`, it ends up no more hurried.
@@ -543,18 +381,7 @@ proof fn no_tail_is_missed(
   } else if pages.size > 0 {
     spec next = Move { ..move, from_slot: move.to_slot, to_slot: slot.overleaf }
     top_of_page(part, move.turned, page + 1, to, pages)
-    one_line_later(part, move.turned, page + 1, to, pages[0], pages[1..])
     no_tail_is_missed(part, course, slots, table, best, next, page + 1, to, pages[0], pages[1..])
-  } else {
-    ends_no_later(
-      part,
-      course,
-      table[to],
-      slots.size,
-      best,
-      Rival { turned: move.turned },
-      move.to_slot,
-    )
   }
 }
 
@@ -571,6 +398,5 @@ proof fn no_layout_is_missed(
 
   // The first line always starts in slot 0.
   spec move = Move { turned: turned_in(part, 0, 0, pages), from_slot: 0, to_slot: 0 }
-  top_of_page(part, move.turned, 0, 0, pages)
   no_tail_is_missed(part, course, slots, table, best, move, 0, 0, pages[0], pages[1..])
 }

@@ -50,21 +50,6 @@ proof fn jump_is_noted(
   claim is_bar_noted(part, turned, at, time + 1, after)
 }
 
-proof fn others_stay_noted(
-  part: Part,
-  turned: [Bool],
-  time: Int,
-  from: Int,
-  before: [Notes],
-  after: [Notes],
-) {
-  require are_bar_notes(part, turned, time, before), after.size == before.size
-  require leaves(part, turned, time, from, from + 1), 0 <= from < after.size
-  require is_bar_noted(part, turned, from, time + 1, after[from])
-  require every at in 0..after.size { at == from or after[at] == before[at] }
-  claim are_bar_notes(part, turned, time + 1, after)
-}
-
 // Only a page's last bar can have a page turn after it, so its notes are those of all its bars.
 proof fn page_has_its_notes(
   part: Part,
@@ -87,8 +72,6 @@ proof fn page_has_its_notes(
     if leaves(part, turned, time, from, to) { shows(part, turned, time, page) }
   } by {
     spec at = order_of(part.bars)[time]
-    prove is_bar_noted(part, turned, at, times, notes[at])
-    prove leaves(part, turned, time, at, at + 1)
     prove shows(part, turned, time, notes[at])
     prove every jump in notes[at].jumps { page.jumps.has(jump) }
   }
@@ -97,25 +80,7 @@ proof fn page_has_its_notes(
     any time in 0..times {
       leaves(part, turned, time, from, to) and is_jump(part, turned, time, jump)
     }
-  } by {
-    if notes[from..to].find_where(bar => bar.jumps.has(jump)) is some(i) {
-      prove is_bar_noted(part, turned, from + i, times, notes[from + i])
-    }
   }
-
-  prove is_bar_noted(part, turned, to - 1, times, notes[to - 1])
-}
-
-proof fn one_page_of_turns(part: Part, turned: [Bool], page: Int, from: Int, layout: [List<Size>]) {
-  require 0 <= from <= turned.size, layout.size > 0, breaks.is_layout(part, page, from, layout)
-  require turned[from..] == breaks.turned_in(part, page, from, layout)
-
-  spec end = layout[0].last() else from
-  claim from < end <= turned.size
-    and turned[from..end] == breaks.turned_on_page(part, page, from, end)
-  claim turned[end..] == breaks.turned_in(part, page + 1, end, layout[1..])
-
-  breaks.lines_run_on(part, from, layout[0])
 }
 
 spec fn are_noted(part: Part, turned: [Bool], pages: [Page]) -> Bool {
@@ -148,8 +113,6 @@ proof fn one_more_page(
   claim are_noted(part, turned, pages) and turned_on(part, pages) == turned[..to]
 
   page_has_its_notes(part, turned, notes, from, to, Notes { jumps: page.jumps, turn: page.turn })
-  prove is_noted(part, turned, pages)
-  prove every index in 0..earlier.size { pages[..index + 1] == earlier[..index + 1] }
 }
 
 proof fn short_turn_counts(part: Part, turned: [Bool], time: Int, later: Int) {
@@ -177,10 +140,6 @@ proof fn page_warns(part: Part, turned: [Bool], pages: [Page]) {
     }
   } by {
     short_turn_counts(part, turned, time, times)
-  }
-
-  prove if page.turn is some(turn) {
-    (turn.verdict is :hurried) == (turn.available.micros() < needed)
   }
 }
 

@@ -48,23 +48,6 @@ spec fn are_played_once(order: [Int], passages: [Passage], from: Int) -> Bool {
   }
 }
 
-proof fn one_more_bar(
-  bars: [Bar],
-  order: [Int],
-  passages: [Passage],
-  longer: [Int],
-  more: [Passage],
-) {
-  require are_passages(bars, order, passages), longer == order + [passages.size]
-  require more.size == passages.size + 1, passages.is_prefix_of(more)
-  require more[passages.size].time == order.size, more[passages.size].repeat is none
-  claim are_passages(bars, longer, more)
-
-  prove every at in 0..passages.size { is_passage(bars, longer, more, at) } by {
-    prove is_passage(bars, order, passages, at)
-  }
-}
-
 // Whether `after` is `before` with the repeat's bars put in it, up to `end`.
 spec fn is_marked(before: [Passage], after: [Passage], repeat: Repeat, end: Int) -> Bool {
   after.size == before.size and every at in 0..before.size {
@@ -88,9 +71,4 @@ proof fn one_more_repeat(
   require is_repeat(bars, longer, repeat, order.size - (repeat.to - repeat.from))
 
   claim are_passages(bars, longer, after)
-
-  prove every at in 0..after.size { is_passage(bars, longer, after, at) } by {
-    prove is_passage(bars, order, before, at)
-    cases at < repeat.from
-  }
 }

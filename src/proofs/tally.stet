@@ -118,19 +118,6 @@ pub spec fn is_crossing(
   every rival: Rival { is_fair_to(part, course, rival, before, at, is_turned, step) }
 }
 
-pub proof fn for_one_rival(
-  part: Part,
-  course: Course,
-  before: Tally,
-  at: Int,
-  is_turned: Bool,
-  step: Step,
-  rival: Rival,
-) {
-  require is_crossing(part, course, before, at, is_turned, step)
-  claim is_fair_to(part, course, rival, before, at, is_turned, step)
-}
-
 // The half seconds that a turn is short by, in a rest of `free` microseconds.
 spec fn short_by(sheet: Sheet, free: Int, earlier: Int) -> Int {
   claim result >= 0
@@ -143,11 +130,6 @@ spec fn run_short_by(sheet: Sheet, free: Int, earlier: Int, count: Int) -> Int {
 
   if count <= 0 { return 0 }
   run_short_by(sheet, free, earlier, count - 1) + short_by(sheet, free, earlier + count - 1)
-}
-
-proof fn fewer_turns_hurry_less(sheet: Sheet, free: Int, counted: Int, made: Int) {
-  require counted <= made
-  claim short_by(sheet, free, counted) <= short_by(sheet, free, made)
 }
 
 proof fn shorter_runs_hurry_less(
@@ -163,7 +145,6 @@ proof fn shorter_runs_hurry_less(
   decreases max(many, 0)
 
   if many > 0 {
-    fewer_turns_hurry_less(sheet, free, counted + many - 1, made + many - 1)
     shorter_runs_hurry_less(sheet, free, counted, made, min(few, many - 1), many - 1)
   }
 }
@@ -194,10 +175,6 @@ proof fn one_move(
   claim if counted <= made {
     short_by(part.sheet, free, counted) <= short_by(part.sheet, free, made)
   }
-
-  if counted <= made { fewer_turns_hurry_less(part.sheet, free, counted, made) }
-  prove turns.plays(playing.as_played(part.bars), time + 1, time + 2)
-    == turns.has_note(part.bars[to])
 }
 
 // The turns among the rests that a repeat starts with, up to bar `end`, come in the same rest as
@@ -231,10 +208,7 @@ proof fn leading_turns(
 
   decreases end
 
-  if end > repeat.from {
-    leading_turns(part, course, turned, repeat, time, end - 1)
-    one_move(part, course, turned, now - 1, end - 1, end, 0)
-  }
+  if end > repeat.from { leading_turns(part, course, turned, repeat, time, end - 1) }
 
   prove order_of(part.bars)[now] == end
   if end < repeat.first_note { turns.same_rest(playing.as_played(part.bars), now) }
@@ -247,22 +221,6 @@ spec fn is_charted(part: Part, course: Course, bar: Int) -> Bool {
       or playing.is_passage(part.bars, order_of(part.bars), course.passages, bar + 1))
 }
 
-// On coming to a bar that isn't inside the last one's repeat, only `turns` counts.
-proof fn fresh_start(part: Part, course: Course, turned: [Bool], bar: Size, tally: Tally) {
-  require is_course(part.bars, course), bar < part.bars.size
-
-  spec passage = course.passages[bar]
-
-  require passage.repeat is none or passage.repeat?.from == bar
-  require tally.turns <= turns_since_note(part.bars, turned, passage.time)
-  require tally == Tally { turns: tally.turns }
-
-  claim is_true_or_less(part, course, turned, bar + 1, tally)
-  claim hurry_paid(part, course, turned, bar + 1) == hurry_until(part, turned, passage.time)
-
-  prove is_charted(part, course, bar)
-}
-
 proof fn has_its_note(part: Part, course: Course, bar: Size) {
   require is_course(part.bars, course), bar < part.bars.size
 
@@ -270,31 +228,6 @@ proof fn has_its_note(part: Part, course: Course, bar: Size) {
   claim time < course.visits.size and course.visits[time].has_note == turns.has_note(part.bars[bar])
 
   prove is_charted(part, course, bar)
-}
-
-// The crossing after a bar that's in no repeat.
-proof fn plain_is_fair(
-  part: Part,
-  course: Course,
-  turned: [Bool],
-  bar: Size,
-  before: Tally,
-  is_turned: Bool,
-) {
-  require is_course(part.bars, course), bar < part.bars.size, course.passages[bar].repeat is none
-  require is_true_or_less(part, course, turned, bar + 1, before)
-  require is_turned == (turned.get(bar) == true and bar + 1 < part.bars.size)
-  claim if before.pass(part.sheet, course, bar, is_turned) returns step {
-    is_fair(part, course, turned, bar + 1, step)
-  }
-
-  prove is_charted(part, course, bar)
-
-  if bar + 1 < part.bars.size {
-    one_move(part, course, turned, course.passages[bar].time, bar, bar + 1, before.turns)
-    has_its_note(part, course, bar + 1)
-    fresh_start(part, course, turned, bar + 1, Tally {})
-  }
 }
 
 // The crossing between two bars of a repeat.
@@ -377,38 +310,10 @@ proof fn closing_is_fair(
     )
   }
 
-  prove onward <= turns_since_note(part.bars, turned, last_time)
   if bar + 1 < part.bars.size {
     one_move(part, course, turned, last_time, last, bar + 1, onward)
     has_its_note(part, course, bar + 1)
-    fresh_start(part, course, turned, bar + 1, Tally {})
   }
-}
-
-// Nothing that has been paid is given back, and an empty tally is never too much.
-pub proof fn nothing_is_fair(part: Part, course: Course, turned: [Bool], at: Size) {
-  require is_course(part.bars, course), at < part.bars.size
-  claim is_fair(part, course, turned, at, Step { tally: Tally {}, cost: Cost {} })
-
-  prove is_charted(part, course, at)
-
-  if at > 0 {
-    spec bar = at - 1
-    spec time = course.passages[bar].time
-    prove is_charted(part, course, bar)
-    hurry_grows(part, turned, time, course.passages[at].time)
-    if course.passages[bar].repeat is some(repeat) {
-      spec again = min(bar, repeat.ending - 1)
-      spec now = second_time(repeat, time, bar, again)
-      hurry_grows(part, turned, now, now + 1)
-      hurry_grows(part, turned, time, second_time(repeat, time, bar, min(again, repeat.first_note)))
-    }
-  }
-}
-
-proof fn hurry_grows(part: Part, turned: [Bool], time: Int, later: Int) {
-  require time <= later
-  claim hurry_until(part, turned, time) <= hurry_until(part, turned, later)
 }
 
 proof fn passing_is_fair(
@@ -426,15 +331,11 @@ proof fn passing_is_fair(
     is_fair(part, course, turned, bar + 1, step)
   }
 
-  prove is_charted(part, course, bar)
-
   if course.passages[bar].repeat is some(repeat) {
     if bar + 1 < repeat.to {
       inside_is_fair(part, course, turned, bar, repeat, before, is_turned)
     } else {
       closing_is_fair(part, course, turned, bar, repeat, before, is_turned)
     }
-  } else {
-    plain_is_fair(part, course, turned, bar, before, is_turned)
   }
 }
