@@ -24,6 +24,13 @@ A part is a text file. A bar ends at `|` or at the end of a line, and a `#` at t
 | `16*4` | four sixteenths |
 | `3:2(8 8 8)` | a tuplet, here three in the time of two. They can nest |
 | `R`, `R*8` | a bar's rest, and a multi-bar rest |
+| `[1`, `[2` | a first or second ending, before the notes of the bar that starts it. `[2` may be left out |
+
+`|:` opens a repeat, `:|` closes it, and `:|:` does both. Each stands wherever `|` may. A `:|` without a `|:` goes back to the previous `:|`, or else to the start. A first ending runs to the `:|`, and the next bar is the second:
+
+    |: 4 4 4 | 2. | [1 2 r4 :| [2 2. | R*8
+
+Bars are printed once. Turns are timed as the part is played, and a jump that needs one gets a note on the page that she leaves, as in `After bar 8, back to page 1. Turn: 4 s of rest`.
 
 These go on lines of their own, before the first bar or between any two:
 
@@ -31,7 +38,7 @@ These go on lines of their own, before the first bar or between any two:
 |-|-|
 | `meter 6/8` | the meter, which is required |
 | `tempo 4. = 60` | the beat and the beats a minute, which are required |
-| `partial 1/4` | the next bar's own meter, which isn't printed. An upbeat is bar 0 |
+| `partial 1/4` | the next bar's own meter, which isn't printed. An upbeat is bar 0. Two that a repeat sign divides, and that make the meter, share a number |
 
 These can go before the first bar. Distances are in millimetres.
 
@@ -49,23 +56,25 @@ These can go before the first bar. Distances are in millimetres.
 | `title`, `player` | none | the headings |
 
 ## Limits
-- There are no repeats, fermatas or ties. A turn back for a repeat isn't planned for, and a tied note is entered as two notes.
+- There's no D.C. or D.S., and there are no third endings or nested repeats.
+- There are no fermatas or ties. A tied note is entered as two notes.
+- The search can take minutes if a repeat has more than about a hundred pages of nothing but rests, and they're barely long enough for their turns.
 - A tempo mark has no room of its own, so over a very narrow bar it can run into the next mark, or into the margin.
 
 ## What's proved, and what isn't
 Proved of every part that's accepted, for the bars as they were read:
 - Each bar's note lengths add up exactly to the last time signature at or before it. A `partial` bar adds up to its own meter.
 - The bars on a line of the text get the meter and the tempo that were last given, and `partial` applies to just the next bar.
-- Bar numbers start at 1, or at 0 with an upbeat, and run on by each bar's count.
-- The staves don't overlap, and lie between the top and bottom margins.
+- Bar numbers start at 1, or at 0 with an upbeat, and run on by each bar's count, except that the two parts of a bar that a repeat sign divides share one.
+- The staves, as they're ruled, don't overlap, and lie between the top and bottom margins. Moving them up to make room for a jump's note is only tested.
 
 Proved of the plan, before it's printed or drawn, for every value of `tightest`:
 - The pages hold every bar once, in order, and are numbered in turn. Each page has at least one line and no more lines than staves, and each line has at least one bar.
-- Each note and rest has a tick, at least the minimum spacing before the next tick or the bar line. The last line keeps one staff space for the closing double bar, after the last note's room and inside the margin. A line's bars don't overlap, and don't run into the margin.
+- Each note and rest has a tick, at least the minimum spacing before the next tick, the bar line or the repeat sign. Each repeat sign has two staff spaces of its bar with no tick in them. Unless the part ends with one, the last line keeps one staff space for the closing double bar, after the last note's room and inside the margin. A line's bars don't overlap, and don't run into the margin.
 - On a line, a longer note or rest never gets less room than a shorter one, and equal ones get the same. A multi-bar rest counts as one of its bars here, and may get more.
-- The pages that are turned are the right-hand ones, or all with `opening single`, but never the last.
-- A turn's seconds are those from the end of the player's last note to the start of her next, each bar at its own tempo, rounded as NOTES.md says, less the time needed by any earlier turns in the same rest. It's flagged as hurried just when they're fewer than it needs. So unless one is flagged, she has time for all her turns between two notes.
-- No other breaks leave less time missing at the turns, counted in half seconds. So no turn is hurried if other breaks would have left time at all of them. This covers all the breaks that `tightest` allows.
+- Each turn that the player makes, in playing order, has a note on the page that she leaves, and there are no other notes about turns. Page turns follow the right-hand pages, or all with `opening single`, but never the last. A jump is one turn if any lie between its two bars.
+- A turn's seconds are those from the end of her last note to the start of her next as played, each bar at its own tempo, rounded as NOTES.md says, less the time needed by any earlier turns in the same rest. One that's made twice shows the lesser time. It's flagged as hurried just when that's less than it needs. So unless one is flagged, she has time for all her turns between two notes.
+- No other breaks leave less time missing at the turns, jumps included, counted in half seconds each time that they're made. So no turn is hurried if other breaks would have left time at all of them. This covers all the breaks that `tightest` allows.
 - A part that has been read is refused just when one of its bars is too wide for a line of its own.
 
 Proved of saving: the earlier pages are removed before any new one is saved, and a run that stops for a file in the way has removed and saved nothing.
@@ -73,7 +82,7 @@ Proved of saving: the earlier pages are removed before any new one is saved, and
 These proofs are about runs that finish. Overflow, indexes and a few things that the search takes for granted, such as that it finds some way to set the part and that its breaks are no more hurried than it reckoned, are checked on every run, which stops if one fails.
 
 Only tested:
-- Reading the text: splitting it into settings, bars and notes with none lost, what each word means, and that a valid part is accepted.
+- Reading the text: splitting it into settings, bars and notes with none lost, what each word means, which bars the repeat signs and endings belong to, that misplaced ones are refused, and that a valid part is accepted.
 - The sizes that the proofs take from the code as they stand: a note's natural room, and the room for a time signature and after a bar line. That a longer note gets *more* room on a line that has any to spare, and that lines are justified.
-- That the breaks look the best among those that are equally hurried, against trying all of them on seven bars. That uses the search's own scores for looks, which only examples check. When a turn is marked V.S.
-- Printing the plan and its warnings, drawing (including the double bar's two lines inside their space), fitting words to the page, telling castoff's own unchanged pages from other files, and naming the pages that are left over. A script checks the saved pages of a 20,000-bar part.
+- That the breaks look the best among those that are equally hurried, against trying all of them on seven bars. That uses the search's own scores for looks, which only examples check. When a turn is marked V.S., the page that a jump's note names, and that a page's jumps are listed once each, in order.
+- Printing the plan and its warnings, drawing (including the double bar and the repeat signs inside their spaces, and the endings' brackets), fitting words to the page and keeping the jumps' notes clear, telling castoff's own unchanged pages from other files, and naming the pages that are left over. One script checks the saved pages of a 20,000-bar part, and another the plan of 100,000 bars with repeats.
