@@ -17,7 +17,11 @@ pub data Bar {
   is_tempo_marked: Bool = false,
   is_partial: Bool = false,  // It was given a meter of its own, as an upbeat is.
   marks: Marks = Marks {},
+  is_kept_with_next: Bool = false,
 }
+
+// A `keep`, on this line of the text, which puts `bars[from..to]` on one line.
+pub data Keep { line: Int, from: Size, to: Int }
 
 // Whether `bars[at]` and the bar before are two parts of one, which a repeat sign divides.
 spec fn shares_number(bars: [Bar], at: Int) -> Bool {
@@ -55,7 +59,11 @@ spec fn are_in_meter(bars: [Bar]) -> Bool {
   }
 }
 
-pub type Part { pub readonly sheet: Sheet, pub readonly bars: List<Bar> }
+pub type Part {
+  pub readonly sheet: Sheet,
+  pub readonly bars: List<Bar>,
+  pub readonly keeps: List<Keep>,
+}
   claim @bars.size > 0
   claim are_numbered(@bars)
   claim are_in_meter(@bars)
@@ -85,6 +93,9 @@ type Reader {
   is_after_closing: Bool = false,
   next_number: Int = 1,
   repeat: Progress = Progress(),
+  written: Size = 0,  // The bars so far, with any that were wrong.
+  keeps: List<Keep> = [],
+  kept_until: Int = 0,  // Where the furthest of them ends.
   bars: List<Bar> = [],
   messages: List<Text> = [],
 }
@@ -137,7 +148,7 @@ pub fn read_part(text: Str) -> Part {
     }
   }
 
-  messages = reader.messages + reader.repeat.left_open()
+  messages = reader.messages + reader.repeat.left_open() + reader.unfilled_keeps()
   if not messages.is_empty() { fail Refusal { messages } }
   if reader.bars.is_empty() { fail Refusal { messages: ["the part has no bars"] } }
   if reader.partial is not none {
@@ -145,7 +156,15 @@ pub fn read_part(text: Str) -> Part {
   }
 
   sheet = reader.setup.sheet() catch mistake { fail Refusal { messages: [mistake.message] } }
-  Part { sheet, bars: reader.bars }
+  Part { sheet, bars: reader.bars, keeps: reader.keeps }
+}
+
+// Reports each `keep` that's short of bars if the part ends here.
+fn Reader.unfilled_keeps(self) -> List<Text> {
+  @keeps.filter(keep => keep.to > @written).map(keep => {
+    found = (@written - keep.from).with_noun("bar", "bars")
+    "line {keep.line}: 'keep {keep.to - keep.from}' has {found} after it"
+  })
 }
 
 // A line has to end wherever an editor shows it ending, or a comment would hide the bars after it.
@@ -192,6 +211,10 @@ fn Reader.read_line(edit self, line_number: Int, line: Str) {
   } else if word == "partial" {
     @partial = notation.read_meter(value)
     if not @has_music { @next_number = 0 }
+  } else if word == "keep" {
+    keep = Keep { line: line_number, from: @written, to: @written + read_keep_count(value) }
+    @kept_until = max(@kept_until, keep.to)
+    @keeps.push(keep)
   } else if looks_like_a_setting(word) {
     fail Mistake { message: "there's no setting called '{word}'" }
   } else {
@@ -201,6 +224,11 @@ fn Reader.read_line(edit self, line_number: Int, line: Str) {
 
 fn looks_like_a_setting(word: Str) -> Bool {
   word.size > 2 and word.bytes.all(byte => byte.is_letter()) and notation.read_note(word) is none
+}
+
+fn read_keep_count(value: Str) -> Int {
+  if value.parse_digits(10) is some(count) and 2 <= count <= 9999 { return count }
+  fail Mistake { message: "expected a count of bars from 2 to 9999, but found '{value}'" }
 }
 
 fn read_tempo(value: Str) -> Tempo {
@@ -298,6 +326,7 @@ fn Reader.read_bar(edit self, text: Str, meter: Meter, tempo: Tempo, marks: Mark
   number = @coming_number(meter, marks)
   @next_number = number + 1
   @has_music = true
+  @written += 1
   @is_after_closing = marks.closes
   partial = @partial.take()
   @last_partial = partial.map(own => PartialBar { own, whole: meter })
@@ -318,7 +347,17 @@ fn Reader.read_bar(edit self, text: Str, meter: Meter, tempo: Tempo, marks: Mark
   signature = if @printed_meter == meter { none } else { meter }
   is_tempo_marked = @bars.last()?.tempo != tempo
   @printed_meter = meter
-  @bars.push(Bar { number, count, rhythm, tempo, signature, is_tempo_marked, is_partial, marks })
+  @bars.push(Bar {
+    number,
+    count,
+    rhythm,
+    tempo,
+    signature,
+    is_tempo_marked,
+    is_partial,
+    marks,
+    is_kept_with_next: @written < @kept_until,
+  })
 }
 
 fn explain(error: RhythmError, meter: Meter) -> Mistake {
