@@ -75,8 +75,12 @@ pub fn Bar.last_number(self) -> Int { @number + @count - 1 }
 
 pub fn Bar.numbers(self) -> Text { number_range(@number, @last_number()) }
 
-pub fn number_range(first: Int, last: Int) -> Text {
+fn number_range(first: Int, last: Int) -> Text {
   if first == last { "{first}" } else { "{first}-{last}" }
+}
+
+pub fn name_bars(first: Int, last: Int) -> Text {
+  "{if first == last { "bar" } else { "bars" }} {number_range(first, last)}"
 }
 
 // A partial bar's own meter, and the one that was in force there.

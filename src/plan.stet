@@ -2,7 +2,7 @@
 part proofs/plan
 
 import ./breaks
-import ./part { Bar, Part, Refusal }
+import ./part { Bar, Part, Refusal, name_bars }
 import ./playing { Visit, is_judged, order_of, turns_after }
 import ./sheet { millimetres }
 import ./spacing { Line }
@@ -185,7 +185,7 @@ pub fn cast_off(part: Part) -> List<Page> {
     }
   }
 
-  refuse_wide_bars(part)
+  refuse_too_wide(part)
   course = playing.course_of(part.bars)
   layout = breaks.choose(part, course)
   turned = breaks.turned_bars(part, layout)
@@ -275,24 +275,44 @@ fn set_lines(part: Part, edit from: Size, line_ends: [Size]) -> List<Line> {
   lines
 }
 
-fn refuse_wide_bars(part: Part) {
+// A bar or a group has to fit on a line of its own, at the minimum spacing.
+fn refuse_too_wide(part: Part) {
   claim succeeds == every_bar_fits(part)
 
-  var messages = List<Text>()
+  var messages = List<Text>(), group_start: Size = 0, group_width = 0
   width = part.sheet.line_width()
   for index, bar in part.bars {
     invariant messages.is_empty()
       == every at in 0..index { spacing.fits(part.sheet, part.bars, at, at + 1) }
 
     end_room = spacing.end_room(part.sheet, part.bars, index + 1)
-    least = spacing.least_width(part.sheet, bar) + end_room
-    if least > width {
-      needs = "needs {millimetres(least)} mm at the minimum spacing"
-      messages.push("bar {bar.numbers()}: it {needs}, but a line has {millimetres(width)} mm")
+    bar_width = spacing.least_width(part.sheet, bar)
+    if bar_width + end_room > width {
+      messages.push("bar {bar.numbers()}: it {needs(bar_width + end_room, width)}")
     }
+
+    group_width += bar_width
+    if bar.is_kept_with_next { continue }
+    if group_start < index and group_width + end_room > width {
+      group = name_group(part, group_start, index + 1)
+      messages.push("{group}: the group {needs(group_width + end_room, width)}")
+    }
+
+    group_start = index + 1
+    group_width = 0
   }
 
   if not messages.is_empty() { fail Refusal { messages } }
+}
+
+fn needs(least: Int, width: Int) -> Text {
+  "needs {millimetres(least)} mm at the minimum spacing, but a line has {millimetres(width)} mm"
+}
+
+// Names `bars[from..to]` by the line of their first `keep`, and by their numbers.
+fn name_group(part: Part, from: Size, to: Size) -> Text {
+  keep = part.keeps[part.keeps.partition_point(earlier => earlier.from < from)]
+  "line {keep.line}: {name_bars(part.bars[from].number, part.bars[to - 1].last_number())}"
 }
 
 pub fn Page.last_bar_number(self) -> Int { @lines[@lines.size - 1].last_bar_number() }

@@ -354,3 +354,28 @@ test "no other breaks leave less time missing as a part with repeats is played" 
     piece.missing(turned_after(music, page_ends(cast_off(music))), music.sheet.turn_time.ms())
   expect missing == least_missing_after(music, piece, [])
 }
+
+// The setup of these takes lines 1 to 9. A bar of quarters needs 18.5 mm, and a meter 5 mm.
+test "a group that can't keep the minimum spacing is refused, with what ends its line" {
+  music = "keep 2\n4*4 | 4*4"
+  expect one_line_pages("63.999", "0", music) fails Refusal {
+    messages: [
+      "line 10: bars 1-2: the group needs 44 mm at the minimum spacing, but a line has 43.999 mm",
+    ],
+  }
+
+  expect one_line_pages("62", "0", "{music} | 1").size == 2
+  expect one_line_pages("66.999", "0", "{music}\nmeter 1/4\n4") fails Refusal { .. }
+  expect one_line_pages("65.999", "0", "{music} :| 1") fails Refusal { .. }
+}
+
+test "each group that's too wide is named by its first keep, as is each bar that's too wide" {
+  music = "keep 2\n1 | 1\nkeep 2\n4*4\nkeep 2\n4*4 | R*8\nkeep 2\n16*16 | 1 | 1"
+  expect one_line_pages("60", "0", music) fails Refusal {
+    messages: [
+      "line 12: bars 3-12: the group needs 43.5 mm at the minimum spacing, but a line has 40 mm",
+      "bar 13: it needs 66.5 mm at the minimum spacing, but a line has 40 mm",
+      "line 16: bars 13-14: the group needs 73 mm at the minimum spacing, but a line has 40 mm",
+    ],
+  }
+}

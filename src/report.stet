@@ -1,5 +1,5 @@
 // The plan in words: which bars go on each line, and how each turn works out.
-import ./part { number_range }
+import ./part { name_bars }
 import ./plan { Jump, Page }
 import ./sheet { Sheet }
 import ./spacing { Line }
@@ -41,9 +41,7 @@ pub fn warnings(sheet: Sheet, pages: [Page]) -> List<Text> {
 }
 
 fn bar_numbers(lines: [Line]) -> Text {
-  first = lines[0].bars[0].bar.number
-  last = lines[lines.size - 1].last_bar_number()
-  "{if first == last { "bar" } else { "bars" }} {number_range(first, last)}"
+  name_bars(lines[0].bars[0].bar.number, lines[lines.size - 1].last_bar_number())
 }
 
 pub fn describe(sheet: Sheet, pages: [Page]) -> Text {
