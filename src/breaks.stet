@@ -69,23 +69,23 @@ pub spec fn is_least_hurry(part: Part, hurry: Int) -> Bool {
   }
 }
 
-// Returns none if the bars can't share a line. Several bars have to keep `tightest` percent of
-// their weight, so that long notes still look long. A single bar can't be split, so it may go down
-// to the minimum.
+// Returns none if the bars can't share a line. Those that may be parted have to keep `tightest`
+// percent of their weight, so that long notes still look long. A single bar or group can't be
+// split, so it may go down to the minimum.
 fn line_cost(
   width: Int,
   demand: Demand,
-  bar_count: Int,
+  may_be_parted: Bool,
   is_last: Bool,
   tightest: Percentage,
 ) -> Cost? {
   claim (result is not none)
     == (width >= demand.least
-      and (bar_count <= 1 or 100 * (width - demand.least) >= tightest * demand.weight))
+      and (not may_be_parted or 100 * (width - demand.least) >= tightest * demand.weight))
   claim if result is some(cost) { cost.hurry == 0 }
 
   spare = width - demand.least
-  if spare < 0 or (bar_count > 1 and 100 * spare < tightest * demand.weight) { return none }
+  if spare < 0 or (may_be_parted and 100 * spare < tightest * demand.weight) { return none }
   shared_out = if is_last { min(spare, spacing.ragged_above * demand.weight) } else { spare }
 
   // Halving and doubling are equally far from ideal, but a tight line is harder to read.
@@ -314,8 +314,9 @@ fn measure(part: Part) -> Widths {
   }
 }
 
-// Returns the cost of each line that can start at bar `from`, shortest first.
-fn line_costs(part: Part, widths: Widths, from: Size) -> List<Cost> {
+// Returns the cost of each line that can start at bar `from`, shortest first, with none for those
+// that would end inside a group.
+fn line_costs(part: Part, widths: Widths, from: Size) -> List<Cost?> {
   proved require are_measured(part, widths) and from < part.bars.size
   claim are_lines(part, from, result)
   claim every to in from + result.size + 1..part.bars.size + 1 {
@@ -323,7 +324,8 @@ fn line_costs(part: Part, widths: Widths, from: Size) -> List<Cost> {
   }
 
   bars = part.bars
-  var demand = Demand {}, costs = List<Cost>()
+  if from > 0 and bars[from - 1].is_kept_with_next { return [] }
+  var demand = Demand {}, costs = List<Cost?>(), may_be_parted = false
   for to in from + 1..bars.size + 1 {
     invariant demand.least == spacing.least_for(part.sheet, bars[from..to - 1])
     invariant demand.weight == spacing.weight_for(part.sheet, bars[from..to - 1])
@@ -331,8 +333,13 @@ fn line_costs(part: Part, widths: Widths, from: Size) -> List<Cost> {
 
     prove bars[from..to] == bars[from..to - 1] + [bars[to - 1]]
     demand = demand.plus(widths.demands[to - 1])
+    if bars[to - 1].is_kept_with_next {
+      costs.push(none)
+      continue
+    }
+
     width = part.sheet.line_width() - widths.end_rooms[to]
-    cost = line_cost(width, demand, to - from, to == bars.size, part.sheet.tightest) else {
+    cost = line_cost(width, demand, may_be_parted, to == bars.size, part.sheet.tightest) else {
       // A signature takes as much room inside a line as at its end, so no longer line fits either.
       prove not spacing.fits(part.sheet, bars, from, to)
       proof longer_lines_fit_worse(part.sheet, bars, from, to)
@@ -341,6 +348,7 @@ fn line_costs(part: Part, widths: Widths, from: Size) -> List<Cost> {
 
     prove spacing.fits(part.sheet, bars, from, to)
     costs.push(cost)
+    may_be_parted = true
   }
 
   costs
@@ -365,7 +373,7 @@ fn try_lines(
   slots: [Slot],
   edit table: List<List<Layer>>,
   from: Size,
-  lines: [Cost],
+  lines: [Cost?],
   start: Layer,
 ) {
   proved require is_course(part.bars, counter.course) and are_lines(part, from, lines)
@@ -385,7 +393,8 @@ fn try_lines(
 
     end = from + index + 1
     if index > 0 { so_far = lengthen(part, counter, so_far, end - 1) }
-    step = Step { ..so_far, cost: so_far.cost.plus(line) }
+    cost = line else continue
+    step = Step { ..so_far, cost: so_far.cost.plus(cost) }
     spec before = table
     end_line(edit table[end], start.routes, step)
     proof stays_traced(part, slots, before[end], start, from, table[end], end)
@@ -437,7 +446,7 @@ fn search(part: Part, counter: Counter, slots: [Slot]) -> List<List<Layer>> {
 }
 
 // Returns the pages, each as the ends of its lines, which are indexes into the part's bars.
-// Every bar has to fit on a line by itself.
+// Every bar and every group has to fit on a line by itself.
 pub fn choose(part: Part, course: Course) -> List<List<Size>> {
   proved require is_course(part.bars, course)
   claim is_layout(part, 0, 0, result)
@@ -477,7 +486,7 @@ fn propose(part: Part, counter: Counter) -> Proposal {
   slots = slots_for(part.sheet, part.bars.size)
   table = search(part, counter, slots)
   last = finish(part, counter, slots, table[part.bars.size]) else {
-    panic("one bar on each line is always a way")
+    panic("one bar or group on each line is always a way")
   }
 
   prove every other: List<List<Size>> {

@@ -38,16 +38,17 @@ test "a rest before the turn is preferred to one overleaf" {
 
 test "a line that's too tight costs more than one that's as much too loose" {
   demand = Demand { least: 10_000, weight: 99_999 }
-  looks = [59_999, 109_999, 209_999].map(width => line_cost(width + 1, demand, 1, false, 50)?.looks)
+  looks =
+    [59_999, 109_999, 209_999].map(width => line_cost(width + 1, demand, false, false, 50)?.looks)
   expect looks == [1441, 0, 480]
 }
 
 test "bars on one line keep the tightest share of their weight, and one alone needs none" {
   demand = Demand { least: 1000, weight: 600 }
   tightest = each(0..101)
-  for (bar_count, narrowest) in [(2, 1000 + 6 * tightest), (1, 1000)] {
-    expect line_cost(narrowest, demand, bar_count, false, tightest) is not none
-    expect line_cost(narrowest - 1, demand, bar_count, false, tightest) is none
+  for (may_be_parted, narrowest) in [(true, 1000 + 6 * tightest), (false, 1000)] {
+    expect line_cost(narrowest, demand, may_be_parted, false, tightest) is not none
+    expect line_cost(narrowest - 1, demand, may_be_parted, false, tightest) is none
   }
 }
 
@@ -63,7 +64,9 @@ fn cost_of(part: Part, visits: [Visit], pages: [List<Size>]) -> Cost? {
       var demand = Demand { least: courtesy + if has_double_bar { part.sheet.space() } else { 0 } }
       for bar in part.bars[from..to] { demand = demand.plus(spacing.demand(part.sheet, bar)) }
       width = part.sheet.line_width()
-      cost = cost.plus(try line_cost(width, demand, to - from, is_last, part.sheet.tightest))
+      if part.bars[to - 1].is_kept_with_next { return none }
+      may_be_parted = part.bars[from..to - 1].any(bar => not bar.is_kept_with_next)
+      cost = cost.plus(try line_cost(width, demand, may_be_parted, is_last, part.sheet.tightest))
       from = to
     }
 

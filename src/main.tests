@@ -369,6 +369,7 @@ const every_feature = """
   opening left
   meter 3/4
   tempo 4. = 60
+  keep 2
   partial 1/8
   8 | 3:2(8 r8 5:4(32*5)) 4. r8 || R*12 | R |: R | [1 2. :|: [2 R :|
   """
@@ -381,5 +382,141 @@ test "a damaged part is cast off or refused" (position: u16, new_byte: u8?) {
     music = part.read_part(input.utf8_lossy()) catch _ { return 0 }
     pages = plan.cast_off(music) catch _ { return 0 }
     report.describe(music.sheet, pages).size + drawing.draw(music.sheet, pages, 0).size
+  })
+}
+
+test "a group that's too tight gets a line to itself" with scenarios {
+  with_tool(() => {
+    stdout = """
+      Page 1: bar 1
+        line  1: bar 1
+        Turn: 3 s of rest
+      Page 2: bars 2-3
+        line  1: bars 2-3
+      Page 3: bar 4
+        line  1: bar 4
+      3 pages, 1 turn, 0 hurried
+
+      """
+    music = "4 r4 r2\nkeep 2\n1 | 1\n1"
+    expect run_with_one_bar_lines("staves 1", music) == CommandResult { stdout }
+  })
+}
+
+test "a partial bar and a multi-bar rest each count as one bar of a group" with scenarios {
+  with_tool(() => {
+    stdout = """
+      Page 1: bars 0-9
+        line  1: bars 0-9
+        Turn: 32 s of rest
+      Page 2: bar 10
+        line  1: bar 10
+      Page 3: bar 11
+        line  1: bar 11
+      3 pages, 1 turn, 0 hurried
+
+      """
+    music = "keep 3\npartial 1/4\n4 | 1\nR*8 | 1 | 1"
+    expect run_with_one_bar_lines("staves 1", music) == CommandResult { stdout }
+  })
+}
+
+test "keeps that share a bar are one line, and those that follow each other may be two"
+    with scenarios {
+  with_tool(() => {
+    stdout = """
+      Page 1: bars 1-3
+        line  1: bars 1-3
+        Turn: 3 s of rest
+      Page 2: bars 4-5
+        line  1: bars 4-5
+      Page 3: bars 6-7
+        line  1: bars 6-7
+      3 pages, 1 turn, 0 hurried
+
+      """
+    music = "keep 2\n1\nkeep 2\n1\n4 r4 r2\nkeep 2\n1 | 1\nkeep 2\n1\ntempo 4 = 120\nmeter 3/4\n2."
+    expect run_with_one_bar_lines("staves 1", music) == CommandResult { stdout }
+  })
+}
+
+test "other bars may share a group's line" with scenarios {
+  with_tool(() => {
+    stdout = """
+      Page 1: bars 1-3
+        line  1: bars 1-3
+        Turn: 3 s of rest
+      Page 2: bars 4-5
+        line  1: bars 4-5
+      2 pages, 1 turn, 0 hurried
+
+      """
+    music = "keep 2\n1 | 1 | 4 r4 r2 | 4*4 | 4*4"
+    expect run_with_one_bar_lines("paper 100x100\nstaves 1\nopening single", music)
+      == CommandResult { stdout }
+  })
+}
+
+test "a turn is hurried rather than a group parted" with scenarios {
+  with_tool(() => {
+    stdout = """
+      Page 1: bars 1-2
+        line  1: bars 1-2
+        HURRIED TURN: 0 s available, 3 s needed
+      Page 2: bar 3
+        line  1: bar 3
+      2 pages, 1 turn, 1 hurried
+
+      """
+    stderr = """
+      castoff: page 1, after bar 2: HURRIED TURN: 0 s available, 3 s needed
+
+      """
+    music = "keep 2\n4 r4 r2 | 1 | 1"
+    expect run_with_one_bar_lines("staves 1", music) == CommandResult { stdout, stderr }
+  })
+}
+
+test "a group may hold both endings, and the turn back" with scenarios {
+  with_tool(() => {
+    stdout = """
+      Page 1: bar 1
+        line  1: bar 1
+        Turn: 3 s of rest
+      Page 2: bar 2
+        line  1: bar 2
+      Page 3: bars 3-5
+        line  1: bars 3-5
+        After bar 4, back to page 1. HURRIED TURN: 0 s available, 3 s needed
+      3 pages, 2 turns, 1 hurried
+
+      """
+    stderr = """
+      castoff: page 3: After bar 4, back to page 1. HURRIED TURN: 0 s available, 3 s needed
+
+      """
+    music = "|: 4 r4 r2 | 1\nkeep 3\n[1 1 | 1 :| [2 1"
+    expect run_with_one_bar_lines("staves 1", music) == CommandResult { stdout, stderr }
+  })
+}
+
+test "a keep that can't be followed is a mistake in the part" with scenarios {
+  with_tool(() => {
+    start = "meter 4/4\ntempo 4 = 60\n"
+    expect run_command("-", input: "{start}1\nkeep 3\n1\nR*8\n")
+      == CommandResult { exit_code: 1, stderr: "castoff: line 4: 'keep 3' has 2 bars after it\n" }
+    expect run_command("-", input: "{start}keep 1\n1 | 1\n") == CommandResult {
+      exit_code: 1,
+      stderr: "castoff: line 3: expected a count of bars from 2 to 9999, but found '1'\n",
+    }
+
+    expect run_command("- -o out", input: "{start}keep 4\n" + "16*16\n".repeat(4))
+      == CommandResult {
+        exit_code: 1,
+        stderr: "castoff: line 3: bars 1-4: the group needs 194.073 mm at the minimum spacing, "
+          + "but a line has 167.75 mm\n",
+      }
+
+    expect saved_pages().is_empty()
   })
 }

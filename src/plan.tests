@@ -364,7 +364,7 @@ test "a group that can't keep the minimum spacing is refused, with what ends its
     ],
   }
 
-  expect one_line_pages("62", "0", "{music} | 1").size == 2
+  expect page_ends(one_line_pages("62", "0", "{music} | 1")) == [2, 3]
   expect one_line_pages("66.999", "0", "{music}\nmeter 1/4\n4") fails Refusal { .. }
   expect one_line_pages("65.999", "0", "{music} :| 1") fails Refusal { .. }
 }
@@ -378,4 +378,14 @@ test "each group that's too wide is named by its first keep, as is each bar that
       "line 16: bars 13-14: the group needs 73 mm at the minimum spacing, but a line has 40 mm",
     ],
   }
+}
+
+test "a group alone on a line goes down to the minimum spacing at any setting" {
+  expect page_ends(one_line_pages("64", "{each(0, 50, 100)}", "keep 2\n4*4 | 4*4")) == [2]
+}
+
+test "another bar shares a group's line only if the whole line keeps the tightest share" {
+  music = "{each("keep 3\n4*4 | 4*4", "4*4\nkeep 2\n4*4")} | 4 4 4 r4 | 4 r4 r4 r4 | 1"
+  expect page_ends(one_line_pages("118.2", "25", music)) == [4, 5]
+  expect page_ends(one_line_pages("118.199", "25", music)) == [3, 5]
 }

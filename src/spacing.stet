@@ -101,13 +101,24 @@ pub spec fn spare_for(sheet: Sheet, bars: [Bar], from: Int, to: Int) -> Int {
   room - least_for(sheet, bars[from..to]) - room_after(sheet, bars, to)
 }
 
-// Whether `bars[from..to]` may be a line. Several have to keep the percentage of their natural
-// share that `tightest` gives.
+// Whether a line may end before `bars[at]`, which it may not inside a group.
+pub spec fn may_break(bars: [Bar], at: Int) -> Bool { bars.get(at - 1)?.is_kept_with_next != true }
+
+// Whether `bars[from..to]` are more than one bar or group.
+pub spec fn may_be_parted(bars: [Bar], from: Int, to: Int) -> Bool {
+  any at in from + 1..to { may_break(bars, at) }
+}
+
+// Whether `bars[from..to]` may be a line. Unless they're just one bar or one group, they have to
+// keep the percentage of their natural share that `tightest` gives.
 pub spec fn fits(sheet: Sheet, bars: [Bar], from: Int, to: Int) -> Bool {
   if not (0 <= from < to <= bars.size) { return false }
   spare = spare_for(sheet, bars, from, to)
   keeps_share = 100 * spare >= sheet.tightest * weight_for(sheet, bars[from..to])
-  spare >= 0 and (to == from + 1 or keeps_share)
+  may_break(bars, from)
+    and may_break(bars, to)
+    and spare >= 0
+    and (keeps_share or not may_be_parted(bars, from, to))
 }
 
 pub fn least_width(sheet: Sheet, bar: Bar) -> Int {

@@ -45,10 +45,11 @@ spec fn is_ready(part: Part, course: Course, slots: [Slot]) -> Bool {
   is_course(part.bars, course) and are_slots(part.sheet, part.bars.size, slots)
 }
 
-// Whether these are the costs of the shortest lines from bar `from`, which all fit.
-spec fn are_lines(part: Part, from: Int, costs: [Cost]) -> Bool {
+// Whether these are the shortest lines from bar `from`, with a cost for just those that fit.
+spec fn are_lines(part: Part, from: Int, costs: [Cost?]) -> Bool {
   0 <= from and from + costs.size <= part.bars.size and every index, cost in costs {
-    cost.hurry == 0 and spacing.fits(part.sheet, part.bars, from, from + index + 1)
+    cost?.hurry
+      == if spacing.fits(part.sheet, part.bars, from, from + index + 1) { 0 } else { none }
   }
 }
 
