@@ -1,6 +1,7 @@
 import random
 import ./model
 import ./part { read_part }
+import ./plan
 import ./turns
 
 fn part_of(setup: Str, music: Str) -> Part {
@@ -139,6 +140,23 @@ test "nor are any in a part with repeats" (seed: u32, opening: sheet.Opening) {
   piece = model.draw_piece(edit rng, 1 + rng.below(7))
   setup = "paper {103 + rng.below(30)}x110\nstaves {1 + rng.below(3)}\nopening {opening.name}"
   expect_cheapest(read_part("{setup}\nturn {rng.below(12)}\n{piece.music}"))
+}
+
+fn has_room(music: Part) -> Bool {
+  _ = plan.cast_off(music) catch _ { return false }
+  true
+}
+
+test "nor are any that keep the groups" (seed: u32, opening: sheet.Opening) {
+  var rng = random.new(seed)
+  var piece = model.draw_piece(edit rng, 2 + rng.below(6))
+  piece.draw_keeps(edit rng)
+  setup = "staves {1 + rng.below(3)}\nopening {opening.name}\nturn {rng.below(12)}\n{piece.music}"
+
+  // The paper is as narrow as the groups allow, to within 10 mm.
+  var width = 103
+  while not has_room(read_part("paper {width}x110\n{setup}")) { width += 10 }
+  expect_cheapest(read_part("paper {width}x110\n{setup}"))
 }
 
 test "a page ends early so that a repeat needs no turn back" {

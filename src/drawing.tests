@@ -357,3 +357,11 @@ test "a page's jumps are legible and clear of all else, however full or narrow i
     }
   }
 }
+
+test "kept bars are drawn on one staff, and the keep itself draws nothing" {
+  setup = "paper 60x100\nmargin 10\nclef 0\nstaff 8\nspacing 4\nstaves 1\n"
+  music = "partial 1/4\n4 | 1 | 1 | 1"
+  numbers = drawn("{setup}tightest 100\nkeep 3\n{music}").map(svg => words(svg, "number"))
+  expect numbers == [["0", "1", "2"], ["3"]]
+  expect drawn("keep 3\n{music}") == drawn(music)
+}

@@ -1,5 +1,5 @@
-// Draws parts with repeats, and works out their turns slowly, from the rules alone. It uses nothing
-// from the program.
+// Draws parts with repeats and groups, and works out their turns slowly, from the rules alone. It
+// uses nothing from the program.
 import random
 
 // Each sample's rests are counted by hand, in quarters, which are seconds here.
@@ -14,7 +14,12 @@ pub table Sample | music: Str | rest_before: Int | rest_after: Int {
 }
 
 // A part's bars, the order that they're played in, and how it's written.
-pub data Piece { bars: List<Sample> = [], order: List<Size> = [], music: Text = "" }
+pub data Piece {
+  bars: List<Sample> = [],
+  order: List<Size> = [],
+  music: Text = "",
+  keeps: List<(Int, Int)> = [],  // each one's first bar and count
+}
 
 pub fn draw_piece(edit rng: random.Rng, bar_count: Size) -> Piece {
   pool = Sample.all[..] + List.filled([0, 3, 12][rng.below(3)], Sample.silent)
@@ -42,6 +47,28 @@ pub fn draw_piece(edit rng: random.Rng, bar_count: Size) -> Piece {
   }
 
   piece
+}
+
+// Writes `keep` before some of the bars, which each have a line of the text after the first two.
+pub fn Piece.draw_keeps(edit self, edit rng: random.Rng) {
+  var music = ""
+  for index, line in @music.lines() {
+    at = index - 2
+    while 0 <= at < @bars.size - 1 and rng.below(4) == 0 {
+      count = min(2 + rng.below(4) / 3, @bars.size - at)
+      @keeps.push((at, count))
+      music.add("keep {count}\n")
+    }
+
+    music.add("{line}\n")
+  }
+
+  @music = music
+}
+
+// Whether a break before `bars[at]` would part the bars of some `keep`.
+pub fn Piece.is_kept_across(self, at: Int) -> Bool {
+  @keeps.any(((first, count)) => first < at < first + count)
 }
 
 // A turn from one bar to another, with the milliseconds that it has in all, and before the turn.

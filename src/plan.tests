@@ -194,17 +194,20 @@ fn least_missing(music: Part, samples: [Sample]) -> Int? {
   totals.min()
 }
 
-fn longest_line(music: Part, from: Size) -> Size {
-  var end = from, least = 0, weight = 0
+// Returns `from` if no line fits.
+fn longest_line(music: Part, from: Size, piece: model.Piece = model.Piece {}) -> Size {
+  var end = from, least = 0, weight = 0, is_alone = true
   for at in from..music.bars.size {
     demand = spacing.demand(music.sheet, music.bars[at])
     least += demand.least
     weight += demand.weight
+    if piece.is_kept_across(at + 1) { continue }
     courtesy = spacing.signature_room(music.sheet, music.bars.get(at + 1)?.signature)
     has_double_bar = at == music.bars.size - 1 and not music.bars[at].marks.closes
     double_bar = if has_double_bar { music.sheet.space() } else { 0 }
     spare = music.sheet.line_width() - least - courtesy - double_bar
-    if spare >= 0 and (at == from or 100 * spare / weight >= music.sheet.tightest) { end = at + 1 }
+    if spare >= 0 and (is_alone or 100 * spare / weight >= music.sheet.tightest) { end = at + 1 }
+    is_alone = false
   }
 
   end
@@ -272,10 +275,10 @@ test "repeat signs count in the width that a bar needs" {
   expect pages_of("paper 99.5x100\n{setup}\n|: 16*16 :|").size == 1
 }
 
-// A line has room for one bar of sixteenths, or a few others.
-fn part_with_repeats(edit rng: random.Rng, piece: model.Piece) -> Part {
+// A line has room for one bar of sixteenths, or a few others, unless the paper is made wider.
+fn part_with_repeats(edit rng: random.Rng, piece: model.Piece, wider_by: Int = 0) -> Part {
   setup = [
-    "paper {103 + rng.below(30)}x110",
+    "paper {103 + wider_by + rng.below(30)}x110",
     "staves {1 + rng.below(2)}",
     "opening {sheet.Opening.all[rng.below(3)].name}",
     "turn {notation.thousandths_text(250 * rng.below([16, 64][rng.below(2)]))}",
@@ -338,8 +341,9 @@ fn least_missing_after(music: Part, piece: model.Piece, ends: [Int]) -> Int {
   }
 
   var furthest = from, least = Int.max_value()
-  for _ in 0..music.sheet.ruling.staves { furthest = longest_line(music, furthest) }
+  for _ in 0..music.sheet.ruling.staves { furthest = longest_line(music, furthest, piece) }
   for end in from + 1..=furthest {
+    if piece.is_kept_across(end) { continue }
     least = min(least, least_missing_after(music, piece, ends + [end]))
   }
 
@@ -388,4 +392,26 @@ test "another bar shares a group's line only if the whole line keeps the tightes
   music = "{each("keep 3\n4*4 | 4*4", "4*4\nkeep 2\n4*4")} | 4 4 4 r4 | 4 r4 r4 r4 | 1"
   expect page_ends(one_line_pages("118.2", "25", music)) == [4, 5]
   expect page_ends(one_line_pages("118.199", "25", music)) == [3, 5]
+}
+
+test "groups are kept, with the least time missing, unless one has no room" (seed: u32) {
+  var rng = random.new(seed)
+  var piece = model.draw_piece(edit rng, 2 + rng.below(11))
+  piece.draw_keeps(edit rng)
+  music = part_with_repeats(edit rng, piece, wider_by: rng.below(40))
+  for at in 0..music.bars.size {
+    if not piece.is_kept_across(at) and longest_line(music, at, piece) == at {
+      expect cast_off(music) fails Refusal { .. }
+      return
+    }
+  }
+
+  pages = cast_off(music)
+  for line in pages.flat_map(page => page.lines) {
+    (from, to) = (line.bars[0].bar.number - 1, line.last_bar_number())
+    expect not piece.is_kept_across(to) and to <= longest_line(music, from, piece)
+  }
+
+  missing = piece.missing(turned_after(music, page_ends(pages)), music.sheet.turn_time.ms())
+  expect missing == least_missing_after(music, piece, [])
 }

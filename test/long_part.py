@@ -1,5 +1,6 @@
 #!/usr/bin/env python3
 # Casts off 20,000 bars with the built program, and checks the rules on the saved pictures alone.
+# Some bars in the second half are kept together.
 import os
 import random
 import subprocess
@@ -26,7 +27,10 @@ SPACE = Decimal("1.75")
 random.seed(1)
 bars = random.choices(SAMPLES, WEIGHTS, k=20_000)
 setup = f"spacing {MINIMUM}\nturn {NEEDED}\nmeter 4/4\ntempo 4 = 120\n"
-Path("part").write_text(setup + "\n".join(bar[0] for bar in bars))
+keeps = {at: random.choice([2, 3]) for at in range(10_000, len(bars) - 3, 7)}
+kept_with_last = {at + later for at, count in keeps.items() for later in range(1, count)}
+written = [(f"keep {keeps[at]}\n" if at in keeps else "") + bar[0] for at, bar in enumerate(bars)]
+Path("part").write_text(setup + "\n".join(written))
 run = subprocess.run(
     [os.environ["PROGRAM"], "part", "--out", "pages"], capture_output=True, text=True, check=True
 )
@@ -55,6 +59,7 @@ for number, page in enumerate(pages, 1):
             top, bottom = Decimal(shape.get("y1")), Decimal(shape.get("y2"))
             assert TOP_MARGIN <= top and bottom <= FOOT_MARGIN, f"bar {done + 1} is off the page"
             assert top >= max(lines, default=0), f"bar {done + 1} is above the one before"
+            assert top in lines or done not in kept_with_last, f"bar {done + 1} has left its group"
             lines.setdefault(top, set()).update(zip(bars[done][1], rooms))
             ticks, done = [], done + 1
         elif kind == "turn":
