@@ -330,6 +330,7 @@ fn line_costs(part: Part, widths: Widths, from: Size) -> List<Cost?> {
     invariant demand.least == spacing.least_for(part.sheet, bars[from..to - 1])
     invariant demand.weight == spacing.weight_for(part.sheet, bars[from..to - 1])
     invariant costs.size == to - from - 1 and are_lines(part, from, costs)
+    invariant may_be_parted == spacing.may_be_parted(bars, from, to)
 
     prove bars[from..to] == bars[from..to - 1] + [bars[to - 1]]
     demand = demand.plus(widths.demands[to - 1])
@@ -339,6 +340,7 @@ fn line_costs(part: Part, widths: Widths, from: Size) -> List<Cost?> {
     }
 
     width = part.sheet.line_width() - widths.end_rooms[to]
+    proof fits_by_demand(part.sheet, bars, from, to, width, demand, may_be_parted)
     cost = line_cost(width, demand, may_be_parted, to == bars.size, part.sheet.tightest) else {
       // A signature takes as much room inside a line as at its end, so no longer line fits either.
       prove not spacing.fits(part.sheet, bars, from, to)
@@ -380,13 +382,13 @@ fn try_lines(
   proved require are_traced(part, slots, table) and are_starts(slots, [start], from)
   claim are_traced(part, slots, table) and only_gains(old table, table, from)
   claim every to in from + 1..from + lines.size + 1 {
-    extends(part, counter.course, start, from, table[to], to)
+    lines[to - from - 1] is none or extends(part, counter.course, start, from, table[to], to)
   }
 
   var so_far = Step { tally: start.tally, cost: Cost {} }
   for index, line in lines {
     invariant every to in from + 1..from + index + 1 {
-      extends(part, counter.course, start, from, table[to], to)
+      lines[to - from - 1] is none or extends(part, counter.course, start, from, table[to], to)
     }
 
     invariant is_line(part, counter.course, start.tally, from, from + max(index, 1), so_far)
@@ -418,7 +420,7 @@ fn try_bar(
   lines = line_costs(part, widths, from)
   starts = start_lines(part, counter, slots, table[from], from)
   for index, start in starts {
-    invariant are_tried(part, counter.course, starts, index, from, lines.size, table)
+    invariant are_tried(part, counter.course, starts, index, from, lines, table)
 
     try_lines(part, counter, slots, edit table, from, lines, start)
   }

@@ -59,6 +59,13 @@ spec fn are_in_meter(bars: [Bar]) -> Bool {
   }
 }
 
+// A bar is kept with the next just when some `keep` has them both.
+spec fn are_grouped(bars: [Bar], keeps: [Keep]) -> Bool {
+  every i, bar in bars {
+    bar.is_kept_with_next == any keep in keeps { keep.from <= i and i + 1 < keep.to }
+  }
+}
+
 pub type Part {
   pub readonly sheet: Sheet,
   pub readonly bars: List<Bar>,
@@ -67,6 +74,8 @@ pub type Part {
   claim @bars.size > 0
   claim are_numbered(@bars)
   claim are_in_meter(@bars)
+  claim are_grouped(@bars, @keeps)
+  claim every keep in @keeps { keep.to <= @bars.size }
 
 // Why a part can't be cast off, with one message for each thing to correct.
 pub data Refusal { messages: List<Text> }
@@ -108,6 +117,10 @@ type Reader {
 spec fn Reader.is_in_step(self) -> Bool {
   are_numbered(@bars)
     and are_in_meter(@bars)
+    and are_grouped(@bars, @keeps)
+    and @written == @bars.size
+    and (every keep in @keeps { keep.from <= @written and keep.to <= @kept_until })
+    and (@kept_until == 0 or any keep in @keeps { keep.to == @kept_until })
     and @printed_meter == meter_after(@bars)
     and @has_music == (@bars.size > 0)
     and if @bars.last() is some(bar) {
@@ -200,6 +213,19 @@ fn Reader.read_line(edit self, line_number: Int, line: Str) {
       and @tempo == (if word == "tempo" { read_tempo(value) } else { old @tempo })
   }
 
+  // A `keep` starts at the next bar, and no other line adds or removes one.
+  claim if succeeds {
+    (word, value) = split_setting(line)
+    if word == "keep" {
+      @keeps.last() is some(keep)
+        and @keeps == old @keeps + [keep]
+        and keep.from == old @written
+        and keep.to == keep.from + read_keep_count(value)
+    } else {
+      @keeps == old @keeps
+    }
+  }
+
   if line.is_empty() { return }
   (word, value) = split_setting(line)
   if Key.from_name(word) is some(key) {
@@ -251,7 +277,7 @@ fn read_tempo(value: Str) -> Tempo {
 fn Reader.read_bars(edit self, line_number: Int, line: Str) {
   claim if (old self).is_sound() { @is_sound() }
   claim if @messages.is_empty() { adds_bars(old self, self) }
-  claim @meter == old @meter and @tempo == old @tempo
+  claim @meter == old @meter and @tempo == old @tempo and @keeps == old @keeps
 
   meter = @meter else fail Mistake { message: "give a meter first, as in 'meter 3/4'" }
   tempo = @tempo else fail Mistake { message: "give a tempo first, as in 'tempo 4 = 96'" }
@@ -286,7 +312,7 @@ fn Reader.close_repeat(edit self, line_number: Int) {
   claim if (old self).is_in_step() { @is_in_step() }
   claim keeps_bars(old @bars, @bars) and @bars.size == (old @bars).size
   claim @meter == old @meter and @tempo == old @tempo and @partial == old @partial
-  claim @messages == old @messages
+  claim @messages == old @messages and @keeps == old @keeps
 
   @repeat.close(line_number)
   @is_after_closing = true
@@ -317,7 +343,7 @@ fn Reader.coming_number(self, meter: Meter, marks: Marks) -> Int {
 fn Reader.read_bar(edit self, text: Str, meter: Meter, tempo: Tempo, marks: Marks) {
   claim if succeeds and (old self).is_in_step() { @is_in_step() }
   claim @meter == old @meter and @tempo == old @tempo and @messages == old @messages
-  claim @partial is none
+  claim @partial is none and @keeps == old @keeps
   claim if fails { @bars == old @bars }
   claim if succeeds {
     @bars.last() is some(bar)

@@ -2,7 +2,7 @@
 part proofs/plan
 
 import ./breaks
-import ./part { Bar, Part, Refusal, name_bars }
+import ./part { Bar, Keep, Part, Refusal, name_bars }
 import ./playing { Visit, is_judged, order_of, turns_after }
 import ./sheet { millimetres }
 import ./spacing { Line }
@@ -122,12 +122,45 @@ spec fn ends_the_part(part: Part, lines: [Line]) -> Bool {
 }
 
 spec fn every_bar_fits(part: Part) -> Bool {
-  every at in 0..part.bars.size { spacing.fits(part.sheet, part.bars, at, at + 1) }
+  every at in 0..part.bars.size { spacing.spare_for(part.sheet, part.bars, at, at + 1) >= 0 }
+}
+
+// Whether each group that ends by `until` has room on a line of its own, at the minimum spacing.
+spec fn every_group_fits(part: Part, until: Int) -> Bool {
+  every to in 1..min(until, part.bars.size) + 1 {
+    every from in 0..to {
+      if spacing.is_group(part.bars, from, to) {
+        spacing.spare_for(part.sheet, part.bars, from, to) >= 0
+      }
+    }
+  }
+}
+
+spec fn ends_a_group(line: Line) -> Bool { line.bars.last()?.bar.is_kept_with_next == false }
+
+// The number of bars as far as the end of this line of this page.
+spec fn line_end(pages: [Page], page: Int, line: Int) -> Int {
+  require 0 <= page < pages.size and 0 <= line < pages[page].lines.size
+
+  bars_on(pages[..page]).size + bars_in(pages[page].lines[..line + 1]).size
+}
+
+spec fn is_on_one_line(keep: Keep, pages: [Page]) -> Bool {
+  every page in 0..pages.size {
+    every line in 0..pages[page].lines.size {
+      not (keep.from < line_end(pages, page, line) < keep.to)
+    }
+  }
 }
 
 pub fn cast_off(part: Part) -> List<Page> {
-  // A part is refused only if it has a bar that's too wide for a line of its own.
-  claim succeeds == every_bar_fits(part)
+  // A part is refused only if it has a bar or a group that's too wide for a line of its own.
+  claim succeeds == (every_bar_fits(part) and every_group_fits(part, part.bars.size))
+
+  // No line ends among the bars of a `keep`.
+  claim if succeeds {
+    every keep in part.keeps { is_on_one_line(keep, result) }
+  }
 
   // Every bar appears once, in order.
   claim if succeeds { bars_on(result) == part.bars }
@@ -195,6 +228,9 @@ pub fn cast_off(part: Part) -> List<Page> {
     invariant breaks.is_layout(part, index, from, layout[index..])
     invariant pages.size == index and from <= part.bars.size and bars_on(pages) == part.bars[..from]
     invariant turned[from..] == breaks.turned_in(part, index, from, layout[index..])
+    invariant every page in pages {
+      every line in page.lines { ends_a_group(line) }
+    }
 
     // The pages so far have the layout's turns, and show them all.
     invariant turned_on(part, pages) == turned[..from] and are_noted(part, turned, pages)
@@ -216,6 +252,7 @@ pub fn cast_off(part: Part) -> List<Page> {
 
   prove turned_on(part, pages) == turned
   proof notes_warn(part, turned, pages)
+  proof keeps_stay_whole(part, pages)
   pages
 }
 
@@ -264,6 +301,7 @@ fn set_lines(part: Part, edit from: Size, line_ends: [Size]) -> List<Line> {
     spacing.is_well_set(line, part.sheet) and spacing.is_proportioned(line)
   }
 
+  claim every line in result { ends_a_group(line) }
   claim if line_ends.last() == part.bars.size { ends_the_part(part, result) }
 
   var lines = List<Line>()
@@ -277,13 +315,17 @@ fn set_lines(part: Part, edit from: Size, line_ends: [Size]) -> List<Line> {
 
 // A bar or a group has to fit on a line of its own, at the minimum spacing.
 fn refuse_too_wide(part: Part) {
-  claim succeeds == every_bar_fits(part)
+  claim succeeds == (every_bar_fits(part) and every_group_fits(part, part.bars.size))
 
   var messages = List<Text>(), group_start: Size = 0, group_width = 0
   width = part.sheet.line_width()
   for index, bar in part.bars {
+    invariant group_start <= index and spacing.may_break(part.bars, group_start)
+    invariant not spacing.may_be_parted(part.bars, group_start, index + 1)
+    invariant group_width == spacing.least_for(part.sheet, part.bars[group_start..index])
     invariant messages.is_empty()
-      == every at in 0..index { spacing.fits(part.sheet, part.bars, at, at + 1) }
+      == (every_group_fits(part, index)
+        and every at in 0..index { spacing.spare_for(part.sheet, part.bars, at, at + 1) >= 0 })
 
     end_room = spacing.end_room(part.sheet, part.bars, index + 1)
     bar_width = spacing.least_width(part.sheet, bar)

@@ -109,6 +109,11 @@ pub spec fn may_be_parted(bars: [Bar], from: Int, to: Int) -> Bool {
   any at in from + 1..to { may_break(bars, at) }
 }
 
+// Whether they're the whole of one group, or one bar that's in none.
+pub spec fn is_group(bars: [Bar], from: Int, to: Int) -> Bool {
+  may_break(bars, from) and may_break(bars, to) and not may_be_parted(bars, from, to)
+}
+
 // Whether `bars[from..to]` may be a line. Unless they're just one bar or one group, they have to
 // keep the percentage of their natural share that `tightest` gives.
 pub spec fn fits(sheet: Sheet, bars: [Bar], from: Int, to: Int) -> Bool {

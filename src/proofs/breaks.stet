@@ -53,8 +53,28 @@ spec fn are_lines(part: Part, from: Int, costs: [Cost?]) -> Bool {
   }
 }
 
+// A line that parts no group fits just when `line_cost` says so.
+proof fn fits_by_demand(
+  sheet: Sheet,
+  bars: [Bar],
+  from: Int,
+  to: Int,
+  width: Int,
+  demand: Demand,
+  may_be_parted: Bool,
+) {
+  require 0 <= from < to <= bars.size, spacing.may_break(bars, from), spacing.may_break(bars, to)
+  require width == sheet.line_width() - spacing.room_after(sheet, bars, to)
+  require demand.least == spacing.least_for(sheet, bars[from..to])
+  require demand.weight == spacing.weight_for(sheet, bars[from..to])
+  require may_be_parted == spacing.may_be_parted(bars, from, to)
+  claim spacing.fits(sheet, bars, from, to)
+    == (width >= demand.least
+      and (not may_be_parted or 100 * (width - demand.least) >= sheet.tightest * demand.weight))
+}
+
 proof fn longer_lines_fit_worse(sheet: Sheet, bars: [Bar], from: Int, to: Int) {
-  require 0 <= from < to
+  require 0 <= from < to, spacing.may_break(bars, to)
   claim every later in to..bars.size + 1 {
     if spacing.fits(sheet, bars, from, later) { spacing.fits(sheet, bars, from, to) }
   } by {

@@ -222,18 +222,20 @@ spec fn only_gains(before: [List<Layer>], after: [List<Layer>], from: Int) -> Bo
   }
 }
 
-// Whether the first `done` of `starts` have been tried with the `count` shortest lines.
+// Whether the first `done` of `starts` have been tried with each of `lines` that fits.
 spec fn are_tried(
   part: Part,
   course: Course,
   starts: [Layer],
   done: Int,
   from: Size,
-  count: Int,
+  lines: [Cost?],
   table: [List<Layer>],
 ) -> Bool {
-  done <= starts.size and from + count < table.size and every i in 0..done {
-    every to in from + 1..from + count + 1 { extends(part, course, starts[i], from, table[to], to) }
+  done <= starts.size and from + lines.size < table.size and every i in 0..done {
+    every to in from + 1..from + lines.size + 1 {
+      lines[to - from - 1] is none or extends(part, course, starts[i], from, table[to], to)
+    }
   }
 }
 

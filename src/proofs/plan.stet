@@ -1,4 +1,5 @@
-// Why the pages show just the turns that the player makes, and warn of each that's hurried.
+// Why the pages show just the turns that the player makes, warn of each that's hurried, and part no
+// bars that are kept together.
 part of plan
 
 spec fn is_bar_noted(part: Part, turned: [Bool], at: Int, until: Int, notes: Notes) -> Bool {
@@ -150,5 +151,39 @@ proof fn notes_warn(part: Part, turned: [Bool], pages: [Page]) {
       and (not has_warning(pages[index]) or playing.hurry(part, turned) > 0)
   } by {
     page_warns(part, turned, pages[..index + 1])
+  }
+}
+
+proof fn line_parts_no_keep(part: Part, pages: [Page], page: Int, line: Int) {
+  require bars_on(pages) == part.bars, 0 <= page < pages.size, 0 <= line < pages[page].lines.size
+  require ends_a_group(pages[page].lines[line])
+
+  spec end = line_end(pages, page, line)
+  claim every keep in part.keeps { not (keep.from < end < keep.to) }
+
+  spec lines = pages[page].lines
+  prove pages == pages[..page] + [pages[page]] + pages[page + 1..]
+  prove part.bars == bars_on(pages[..page]) + bars_in(lines) + bars_on(pages[page + 1..])
+  prove lines == lines[..line + 1] + lines[line + 1..]
+  prove bars_in(lines) == bars_in(lines[..line + 1]) + bars_in(lines[line + 1..])
+  prove bars_in(lines[..line + 1])
+    == bars_in(lines[..line]) + lines[line].bars.map(placed => placed.bar)
+  prove part.bars.get(end - 1) == lines[line].bars.last()?.bar
+}
+
+proof fn keeps_stay_whole(part: Part, pages: [Page]) {
+  require bars_on(pages) == part.bars
+  require every page in pages {
+    every line in page.lines { ends_a_group(line) }
+  }
+
+  claim every keep in part.keeps { is_on_one_line(keep, pages) }
+
+  prove every page in 0..pages.size {
+    every line in 0..pages[page].lines.size {
+      every keep in part.keeps { not (keep.from < line_end(pages, page, line) < keep.to) }
+    }
+  } by {
+    line_parts_no_keep(part, pages, page, line)
   }
 }

@@ -44,9 +44,10 @@ proof fn bars_keep_order(sheet: Sheet, bar: PlacedBar, other: PlacedBar, stretch
   }
 }
 
-// A signature takes as much room inside a line as at its end, so a line fits without its last bars.
+// A signature takes as much room inside a line as at its end, so a line fits without its last bars
+// or groups.
 pub proof fn shorter_line_fits(sheet: Sheet, bars: [Bar], from: Int, to: Int, later: Int) {
-  require from < to <= later
+  require from < to <= later, may_break(bars, to)
   claim if fits(sheet, bars, from, later) { fits(sheet, bars, from, to) }
 
   if 0 <= from and to < later <= bars.size { prove weight_for(sheet, bars[to..later]) >= 0 }
