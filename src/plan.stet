@@ -277,15 +277,12 @@ fn note_turns(part: Part, visits: [Visit], turned: [Bool], page_of: [Int]) -> Li
 
     turn = judged else continue
     (from, to) = (visits[time].bar, visits[time + 1].bar)
-    spec before = notes
     if to == from + 1 {
       notes[from].turn = turn.worse(notes[from].turn else turn)
-      proof turn_is_noted(part, turned, time, from, turn, before[from], notes[from])
     } else {
       after_bar = part.bars[from].last_number()
       jump = Jump { after_bar, is_back: to < from, to_page: page_of[to], turn }
       notes[from].jumps.push(jump)
-      proof jump_is_noted(part, turned, time, from, jump, before[from], notes[from])
     }
   }
 

@@ -12,45 +12,6 @@ spec fn are_bar_notes(part: Part, turned: [Bool], until: Int, notes: [Notes]) ->
     and every at in 0..notes.size { is_bar_noted(part, turned, at, until, notes[at]) }
 }
 
-proof fn turn_is_noted(
-  part: Part,
-  turned: [Bool],
-  time: Int,
-  at: Int,
-  turn: Turn,
-  before: Notes,
-  after: Notes,
-) {
-  require is_bar_noted(part, turned, at, time, before), is_judged(part, turned, time, turn)
-  require leaves(part, turned, time, at, at + 1), goes_on(part, time)
-  require after.jumps == before.jumps, after.turn == turn.worse(before.turn else turn)
-  claim is_bar_noted(part, turned, at, time + 1, after)
-
-  // The note is that of whichever time had less.
-  if before.turn is some(earlier) and earlier.available < turn.available {
-    prove every other in 0..order_of(part.bars).size {
-      if is_judged(part, turned, other, earlier) { is_judged(part, turned, other, after.turn) }
-    }
-  } else {
-    prove is_judged(part, turned, time, after.turn)
-  }
-}
-
-proof fn jump_is_noted(
-  part: Part,
-  turned: [Bool],
-  time: Int,
-  at: Int,
-  jump: Jump,
-  before: Notes,
-  after: Notes,
-) {
-  require is_bar_noted(part, turned, at, time, before)
-  require leaves(part, turned, time, at, at + 1), is_jump(part, turned, time, jump)
-  require after.jumps == before.jumps + [jump], after.turn == before.turn
-  claim is_bar_noted(part, turned, at, time + 1, after)
-}
-
 // Only a page's last bar can have a page turn after it, so its notes are those of all its bars.
 proof fn page_has_its_notes(
   part: Part,
@@ -165,7 +126,6 @@ proof fn line_parts_no_keep(part: Part, pages: [Page], page: Int, line: Int) {
   prove pages == pages[..page] + [pages[page]] + pages[page + 1..]
   prove part.bars == bars_on(pages[..page]) + bars_in(lines) + bars_on(pages[page + 1..])
   prove lines == lines[..line + 1] + lines[line + 1..]
-  prove bars_in(lines) == bars_in(lines[..line + 1]) + bars_in(lines[line + 1..])
   prove bars_in(lines[..line + 1])
     == bars_in(lines[..line]) + lines[line].bars.map(placed => placed.bar)
   prove part.bars.get(end - 1) == lines[line].bars.last()?.bar

@@ -210,7 +210,6 @@ proof fn leading_turns(
 
   if end > repeat.from { leading_turns(part, course, turned, repeat, time, end - 1) }
 
-  prove order_of(part.bars)[now] == end
   if end < repeat.first_note { turns.same_rest(playing.as_played(part.bars), now) }
 }
 
@@ -312,7 +311,6 @@ proof fn closing_is_fair(
 
   if bar + 1 < part.bars.size {
     one_move(part, course, turned, last_time, last, bar + 1, onward)
-    has_its_note(part, course, bar + 1)
   }
 }
 
