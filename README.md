@@ -39,6 +39,9 @@ These go on lines of their own, before the first bar or between any two:
 | `meter 6/8` | the meter, which is required |
 | `tempo 4. = 60` | the beat and the beats a minute, which are required |
 | `partial 1/4` | the next bar's own meter, which isn't printed. An upbeat is bar 0. Two that a repeat sign divides, and that make the meter, share a number |
+| `keep 4` | the next four bars on one line. The count is from 2 to 9999, and a multi-bar rest or a `partial` bar is one |
+
+`keep`s that share a bar make one group. Other bars may join a group's line if `tightest` allows the whole line, and a group that's too tight for that gets a line to itself. A group is never parted, even to avoid a hurried turn. If it's too wide for a line at the minimum spacing, the part is refused, with the width that the group needs.
 
 These can go before the first bar. Distances are in millimetres.
 
@@ -47,7 +50,7 @@ These can go before the first bar. Distances are in millimetres.
 | `paper` | A4 | A3, A4, A5, B4, letter or concert (9 by 12 inches), each with an optional `landscape`, or a size such as `235x310` |
 | `staff` | 7 | the staff's height |
 | `spacing` | 0.4 of the staff | the minimum from one note to the next. All spacing scales with it |
-| `tightest` | 50 | the least percentage of their natural share, above the minimum spacing, that bars on one line keep. It's a whole number from 0 to 100, as in `25` or `25%`. Lower it to let a page reach a rest. At 0 a line may go down to the minimum, as a bar alone on a line always may |
+| `tightest` | 50 | the least percentage of their natural share, above the minimum spacing, that bars on one line keep. It's a whole number from 0 to 100, as in `25` or `25%`. Lower it to let a page reach a rest. At 0 a line may go down to the minimum, as a bar or a group alone on a line always may |
 | `turn` | 3 | the seconds that a turn needs |
 | `opening` | right | the side that the music starts on, `right` or `left`. Only right-hand pages are turned. With `single`, every page is |
 | `margin` | 15 | on all four sides |
@@ -66,23 +69,25 @@ Proved of every part that's accepted, for the bars as they were read:
 - Each bar's note lengths add up exactly to the last time signature at or before it. A `partial` bar adds up to its own meter.
 - The bars on a line of the text get the meter and the tempo that were last given, and `partial` applies to just the next bar.
 - Bar numbers start at 1, or at 0 with an upbeat, and run on by each bar's count, except that the two parts of a bar that a repeat sign divides share one.
+- Each `keep` covers as many bars as its count, from the next one on, and the part has them all. A bar is held to the next just when some `keep` covers both.
 - The staves, as they're ruled, don't overlap, and lie between the top and bottom margins. Moving them up to make room for a jump's note is only tested.
 
 Proved of the plan, before it's printed or drawn, for every value of `tightest`:
 - The pages hold every bar once, in order, and are numbered in turn. Each page has at least one line and no more lines than staves, and each line has at least one bar.
+- No line ends among the bars of a `keep`.
 - Each note and rest has a tick, at least the minimum spacing before the next tick, the bar line or the repeat sign. Each repeat sign has two staff spaces of its bar with no tick in them. Unless the part ends with one, the last line keeps one staff space for the closing double bar, after the last note's room and inside the margin. A line's bars don't overlap, and don't run into the margin.
 - On a line, a longer note or rest never gets less room than a shorter one, and equal ones get the same. A multi-bar rest counts as one of its bars here, and may get more.
 - Each turn that the player makes, in playing order, has a note on the page that she leaves, and there are no other notes about turns. Page turns follow the right-hand pages, or all with `opening single`, but never the last. A jump is one turn if any lie between its two bars.
 - A turn's seconds are those from the end of her last note to the start of her next as played, each bar at its own tempo, rounded as NOTES.md says, less the time needed by any earlier turns in the same rest. One that's made twice shows the lesser time. It's flagged as hurried just when that's less than it needs. So unless one is flagged, she has time for all her turns between two notes.
-- No other breaks leave less time missing at the turns, jumps included, counted in half seconds each time that they're made. So no turn is hurried if other breaks would have left time at all of them. This covers all the breaks that `tightest` allows.
-- A part that has been read is refused just when one of its bars is too wide for a line of its own.
+- No other breaks leave less time missing at the turns, jumps included, counted in half seconds each time that they're made. So no turn is hurried if other breaks would have left time at all of them. This covers all the breaks that `tightest` and the groups allow.
+- A part that has been read is refused just when one of its bars or groups is too wide for a line of its own.
 
 Proved of saving: the earlier pages are removed before any new one is saved, and a run that stops for a file in the way has removed and saved nothing.
 
 These proofs are about runs that finish. Overflow, indexes and a few things that the search takes for granted, such as that it finds some way to set the part and that its breaks are no more hurried than it reckoned, are checked on every run, which stops if one fails.
 
 Only tested:
-- Reading the text: splitting it into settings, bars and notes with none lost, what each word means, which bars the repeat signs and endings belong to, that misplaced ones are refused, and that a valid part is accepted.
+- Reading the text: splitting it into settings, bars and notes with none lost, what each word means, which bars the repeat signs and endings belong to, that misplaced ones and wrong counts for `keep` are refused, what a refusal says, and that a valid part is accepted.
 - The sizes that the proofs take from the code as they stand: a note's natural room, and the room for a time signature and after a bar line. That a longer note gets *more* room on a line that has any to spare, and that lines are justified.
 - That the breaks look the best among those that are equally hurried, against trying all of them on seven bars. That uses the search's own scores for looks, which only examples check. When a turn is marked V.S., the page that a jump's note names, and that a page's jumps are listed once each, in order.
-- Printing the plan and its warnings, drawing (including the double bar and the repeat signs inside their spaces, and the endings' brackets), fitting words to the page and keeping the jumps' notes clear, telling castoff's own unchanged pages from other files, and naming the pages that are left over. One script checks the saved pages of a 20,000-bar part, and another the plan of 100,000 bars with repeats.
+- Printing the plan and its warnings, drawing (including the double bar and the repeat signs inside their spaces, and the endings' brackets), fitting words to the page and keeping the jumps' notes clear, telling castoff's own unchanged pages from other files, and naming the pages that are left over. One script checks the saved pages of a 20,000-bar part, including that each group is on one staff, and another the plan of 100,000 bars with repeats.
