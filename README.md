@@ -65,29 +65,38 @@ These can go before the first bar. Distances are in millimetres.
 - A tempo mark has no room of its own, so over a very narrow bar it can run into the next mark, or into the margin.
 
 ## What's proved, and what isn't
-Proved of every part that's accepted, for the bars as they were read:
+The proofs take the bars and the settings as they were read. Reading them is only tested, and so are printing and drawing the plan.
+
+Proved of every part that's accepted:
 - Each bar's note lengths add up exactly to the last time signature at or before it. A `partial` bar adds up to its own meter.
-- The bars on a line of the text get the meter and the tempo that were last given, and `partial` applies to just the next bar.
-- Bar numbers start at 1, or at 0 with an upbeat, and run on by each bar's count, except that the two parts of a bar that a repeat sign divides share one.
-- Each `keep` covers as many bars as its count, from the next one on, and the part has them all. A bar is held to the next just when some `keep` covers both.
-- The staves, as they're ruled, don't overlap, and lie between the top and bottom margins. Moving them up to make room for a jump's note is only tested.
+- Each bar gets the meter and the tempo that were last given, and `partial` applies to just the next bar.
+- Bar numbers start at 1, or at 0 with an upbeat, and run on with no gaps, counting every bar of a multi-bar rest. Two `partial` bars share a number just when a repeat sign divides them and together they make the meter.
+- Each `keep` covers as many bars as its count, from the next one on, and the part has them all. Two bars in a row have to share a line just when some `keep` covers both.
+- The staves don't overlap, and lie between the top and bottom margins. Moving them up to make room for the words about a jump is only tested.
 
-Proved of the plan, before it's printed or drawn, for every value of `tightest`:
+Proved of the plan, for every value of `tightest`:
 - The pages hold every bar once, in order, and are numbered in turn. Each page has at least one line and no more lines than staves, and each line has at least one bar.
-- No line ends among the bars of a `keep`.
-- Each note and rest has a tick, at least the minimum spacing before the next tick, the bar line or the repeat sign. Each repeat sign has two staff spaces of its bar with no tick in them. Unless the part ends with one, the last line keeps one staff space for the closing double bar, after the last note's room and inside the margin. A line's bars don't overlap, and don't run into the margin.
+- The bars of a `keep` are all on one line.
+- Each note and rest has a tick, at least the minimum spacing before the next tick, the bar line or the repeat sign. A line's bars don't overlap, and don't run into the margin.
+- Each repeat sign has two staff spaces of its bar with no tick in them. The closing double bar has one, after the last note's room and inside the margin, unless a repeat sign takes its place.
 - On a line, a longer note or rest never gets less room than a shorter one, and equal ones get the same. A multi-bar rest counts as one of its bars here, and may get more.
-- Each turn that the player makes, in playing order, has a note on the page that she leaves, and there are no other notes about turns. Page turns follow the right-hand pages, or all with `opening single`, but never the last. A jump is one turn if any lie between its two bars.
-- A turn's seconds are those from the end of her last note to the start of her next as played, each bar at its own tempo, rounded as NOTES.md says, less the time needed by any earlier turns in the same rest. One that's made twice shows the lesser time. It's flagged as hurried just when that's less than it needs. So unless one is flagged, she has time for all her turns between two notes.
-- No other breaks leave less time missing at the turns, jumps included, counted in half seconds each time that they're made. So no turn is hurried if other breaks would have left time at all of them. This covers all the breaks that `tightest` and the groups allow.
-- A part that has been read is refused just when one of its bars or groups is too wide for a line of its own.
+- Each turn that the player makes is shown on the page that she leaves, and no others are shown. She turns after each right-hand page, or after every page with `opening single`, but never after the last. A jump, back or over a first ending, is one turn if any page turns lie between its two bars.
+- A turn's seconds run from the end of her last note to the start of her next as played, with each bar at its own tempo, and are rounded as NOTES.md says. Earlier turns in the same rest take their time first. A turn that's made twice shows the lesser time.
+- A turn is flagged as hurried just when it has less time than it needs. So unless one is flagged, she has time for every turn.
+- Of all the breaks that `tightest` and the groups allow, none leave less time missing at the turns. That's counted in half seconds, for every turn and jump, each time that it's made. So no turn is hurried if other breaks would have left time at all of them.
+- A part that has been read is refused just when one of its bars or groups is too wide for a line of its own, at the minimum spacing.
 
-Proved of saving: the earlier pages are removed before any new one is saved, and a run that stops for a file in the way has removed and saved nothing.
+Proved of saving: nothing is removed once the first new page has been saved, and a run that stops for a file in the way has removed and saved nothing. Which files are removed or replaced is only tested: all the earlier pages, and never one that you've changed.
 
-These proofs are about runs that finish. Overflow, indexes and a few things that the search takes for granted, such as that it finds some way to set the part and that its breaks are no more hurried than it reckoned, are checked on every run, which stops if one fails.
+These proofs are about runs that finish. Some things are checked on every run instead, and the run stops if one fails: overflow, indexes, that the search finds some way to set the part, and that its breaks are no more hurried than it reckoned.
 
 Only tested:
-- Reading the text: splitting it into settings, bars and notes with none lost, what each word means, which bars the repeat signs and endings belong to, that misplaced ones and wrong counts for `keep` are refused, what a refusal says, and that a valid part is accepted.
-- The sizes that the proofs take from the code as they stand: a note's natural room, and the room for a time signature and after a bar line. That a longer note gets *more* room on a line that has any to spare, and that lines are justified.
-- That the breaks look the best among those that are equally hurried, against trying all of them on seven bars. That uses the search's own scores for looks, which only examples check. When a turn is marked V.S., the page that a jump's note names, and that a page's jumps are listed once each, in order.
-- Printing the plan and its warnings, drawing (including the double bar and the repeat signs inside their spaces, and the endings' brackets), fitting words to the page and keeping the jumps' notes clear, telling castoff's own unchanged pages from other files, and naming the pages that are left over. One script checks the saved pages of a 20,000-bar part, including that each group is on one staff, and another the plan of 100,000 bars with repeats.
+- Reading the text: splitting it into settings, bars and notes with none lost, what each word and number means, and that the plan uses the settings that you gave. Which bars the repeat signs and endings belong to, and whether two `partial` bars make the meter.
+- That a valid part is accepted, that misplaced signs and wrong counts for `keep` are refused, and what a refusal says.
+- The sizes that the proofs take on trust: a note's natural room, the room after a bar line, and the room for a time signature, which a `|:` has to follow. That a longer note gets *more* room on a line that has any to spare, and that lines are justified.
+- That the breaks look the best among those that are equally hurried, against trying all of them on seven bars. That uses the search's own scores for looks, which only examples check.
+- When a turn is marked V.S., which page a jump is said to go to, and that a page's jumps are listed once each, in order.
+- Printing the plan and its warnings, and naming the pages that are left over.
+- Drawing, which includes the double bar and the repeat signs inside their spaces, the endings' brackets, fitting words to the page, and keeping the words about jumps clear.
+
+One script checks the saved pages of a 20,000-bar part, including that each group is on one staff. Another checks the plan of 100,000 bars with repeats.
