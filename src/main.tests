@@ -1,4 +1,5 @@
 // These tests run the real main on a simulated machine.
+import sim
 import tasks
 import server/scenarios {
   CommandResult, check_concurrent, read_file, run_command, start_command, write_file,
@@ -214,6 +215,33 @@ test "a part that's refused leaves the pages as they were" with scenarios {
 
 test "two runs at once leave one plan's pages" with scenarios {
   with_tool(() => check_concurrent("study -o out", "short -o out"))
+}
+
+test "a page that she saves just after the old one has gone is kept, and is in the way"
+    with scenarios {
+  with_tool(() => {
+    _ = run_command("study -o out")
+    for operation in 1..1000 {
+      (result, was_gone) = sim.pause_at_file_operation(
+        operation,
+        1m,
+        () => run_command("study -o out"),
+        _ => {
+          is_gone = read_file("out/page-003.svg") is none
+          if is_gone { write_file("out/page-003.svg", "her own") }
+          is_gone
+        },
+      )
+
+      if was_gone == false { continue }
+      expect read_file("out/page-003.svg") == "her own"
+      expect result.exit_code == 3 and result.stderr.contains("page-003.svg")
+      expect saved_pages() == [1, 2, 3] and not result.stderr.contains("nothing was saved")
+      return
+    }
+
+    panic("the old page never went")
+  })
 }
 
 // Each line has room for one bar.
