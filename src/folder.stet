@@ -30,6 +30,13 @@ pub fn save_pages(folder: Path, sheet: Sheet, pages: [Page]) -> List<Text> {
   claim if fails InTheWay { .. } { io.remove never called and io.save never called }
   claim if succeeds { io.save.calls.size == pages.size }
 
+  // She may save under a page's name at any time, so what has one is never replaced or removed.
+  claim never uses files except [
+    files.read, io.make_folders, io.lock, io.save_new, io.rename_new, io.remove,
+  ]
+
+  claim before io.remove(removed, _) { io.rename_new(to: removed) returned _ }
+
   io.make_folders(folder)
   _lock = io.lock("{folder}/")
   names = Set.of(pages.map(page => file_name(page)))

@@ -244,6 +244,50 @@ test "a page that she saves just after the old one has gone is kept, and is in t
   })
 }
 
+// The earlier plan has pages 2 to 6, and the study has 1 to 5.
+test "a page that she saves at any point in a run is kept, and named unless she saved over a new one"
+    with scenarios {
+  number = each(1, 3, 6)
+  name = "page-00{number}.svg"
+  with_tool(() => {
+    _ = run_command("study -o new")
+    for operation in 1..1000 {
+      _ = run_command("- -o out", input: study.replace("single", "left"))
+      (result, met) = sim.pause_at_file_operation(
+        operation,
+        1m,
+        () => run_command("study -o out"),
+        _ => {
+          found = read_file("out/{name}")
+          write_file("out/{name}", "her own")
+          found is not none and found == read_file("new/{name}")
+        },
+      )
+
+      was_new = met else return
+      expect read_file("out/{name}") == "her own"
+      if was_new {
+        expect result == CommandResult { stdout: study_plan, stderr: study_warnings }
+      } else if number == 6 {
+        expect result
+          == CommandResult { stdout: study_plan, stderr: leftover_warning(name) + study_warnings }
+      } else {
+        saved = [1, 2, 3, 4, 5].count(page => {
+          read_file("out/page-00{page}.svg") == read_file("new/page-00{page}.svg")
+        })
+
+        what = if saved == 0 { "nothing was saved" } else { "only {saved} of 5 pages" }
+        expect result.exit_code == 3 and result.stderr.starts_with("castoff: {name} ")
+        expect result.stderr.contains(what)
+      }
+
+      scenarios.remove_file("out/{name}")
+    }
+
+    panic("the run never ended")
+  })
+}
+
 // Each line has room for one bar.
 const one_bar_lines = "paper 60x100\nmargin 10\nclef 0\nstaff 8\nspacing 4\ntightest 100\n"
 
