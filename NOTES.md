@@ -10,7 +10,7 @@
 4. On a line, a longer note never gets less room than a shorter one. A multi-bar rest is a block and not a note: it has at least the room of one of its bars, and may be wider than a note that lasts longer.
 5. Every page turn that the player makes as the part is played, forward or back, is flagged with the seconds available if its rest is too short. No second of a rest is counted for two turns.
 6. The player is never hurried at a turn if breaks that `tightest` and the groups allow would have left enough time at all the turns that she makes.
-7. A file that the engraver made or changed is never replaced or removed.
+7. A file that the engraver made or changed is never replaced or removed, even if she saves it during a run.
 8. Bars that she keeps together are on one line, in the plan and on the saved pages.
 
 ## Other rules
@@ -40,6 +40,6 @@
 - With `opening left`, the first page is page 2.
 - A line of the text ends at LF, CR, CR LF, or Unicode's line or paragraph separator.
 - Every bar that doesn't add up, every misplaced repeat sign or ending, and every `keep` with too few bars after it is reported in one run. A wrong bar still counts for a `keep`. Reading stops at a wrong setting, which includes a wrong count for `keep`. A part that's refused saves nothing.
-- Saving first removes the pages that an earlier run left in the folder. A file that castoff didn't write, or a page that has since been changed or renamed, is never replaced or removed, and if it has a name that's needed, nothing is saved. A page is known by a checksum on its last line.
+- Saving first removes the pages that an earlier run left in the folder. A file that castoff didn't write, or a page that has since been changed or renamed, is never replaced or removed, and if it has a name that's needed, nothing is saved. If it gets that name during the run, the save stops there and says how many pages it saved. A page is known by a checksum on its last line.
 - After a save, each kept file that's named like a page (`page-`, any digits, `.svg`) but isn't in the new plan gets a line on standard error, even if the plan can't be printed. They come in order of name, letter by letter, before any hurried turns. The exit code is still 0.
 - Numbers have generous ranges, which a refusal states: paper up to 2 m, staves of 2 to 50 mm, spacing of 0.5 to 100 mm, meters up to 999/128, counts and tempos up to 9999, and turns up to 600 s. A note has up to four dots.

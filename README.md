@@ -14,6 +14,17 @@ That saves tmp/viola/page-001.svg and so on. Print them at 100%. The next run re
 
 A turn without enough rest is flagged in red on its page, in the plan and on standard error, as in `HURRIED TURN: 0.5 s available, 3 s needed`. The exit code is still 0. It's 1 for a mistake in the part, 2 if the command line is wrong or the part can't be read, and 3 if output was lost.
 
+## Saving over earlier pages
+- A page that you drew or changed is kept, even if you save it during a run. If the plan needs its name, the save stops with exit code 3, names it as in the way, and says whether any pages were saved. A page that another program has open for writing counts as changed.
+- An unchanged copy of a page under its name, or a link to one within the folder, is castoff's own, and is replaced or removed. What the link leads to is kept.
+- A folder, a broken link or a link out of the folder that's named like a page stops the save, even if the plan doesn't need that name.
+- The earlier pages are removed first, so a save that fails can leave pages missing.
+- Each earlier page is renamed, as in page-003.svg.castoff-old, while it's checked for the last time. If a run is killed just then, the next one gives the page its name back. If you've used that name in between, both files are kept, and nothing is saved until you move one.
+
+Two instants can't be guarded:
+- Your editor opens an unchanged page just before castoff renames it, and writes to it only after that last check. On a local disk under Linux, castoff sees that a file of yours is open, unless the opening itself is still under way. Elsewhere it can't tell, and what's written is lost.
+- On a disk that can neither rename without replacing nor make hard links, as some shared folders can't, castoff looks whether a name is free and then takes it. A page that you save between the two is replaced.
+
 ## Writing a part
 A part is a text file. A bar ends at `|` or at the end of a line, and a `#` at the start of a line or after a space starts a comment. A `title` or `player` line has no comment, so `title Sonata #2` is printed whole.
 
@@ -86,7 +97,7 @@ Proved of the plan, for every value of `tightest`:
 - Of all the breaks that `tightest` and the groups allow, none leave less time missing at the turns. That's counted in half seconds, for every turn and jump, each time that it's made. So no turn is hurried if other breaks would have left time at all of them.
 - A part that has been read is refused just when one of its bars or groups is too wide for a line of its own, at the minimum spacing.
 
-Proved of saving: nothing is removed once the first new page has been saved, and a run that stops for a file in the way has removed and saved nothing. Which files are removed or replaced is only tested: all the earlier pages, and never one that you've changed.
+Proved of saving: a page is only saved under a name that's free, and a file is only removed once it has been renamed and then passed the check for changes. Nothing is removed once the first new page has been saved, and a run that finds a file in the way at its first look has removed and saved nothing. That the check tells your pages from castoff's, and that all the earlier pages go, is only tested.
 
 These proofs are about runs that finish. Some things are checked on every run instead, and the run stops if one fails: overflow, indexes, that the search finds some way to set the part, and that its breaks are no more hurried than it reckoned.
 

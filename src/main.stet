@@ -34,6 +34,12 @@ fn run(options: Options) {
     leftovers = folder.save_pages(out.path(), music.sheet, pages) catch e {
       fail Failure.write_failed(match e {
         folder.InTheWay(file) => "{file.name} isn't a page as castoff left it, so nothing was saved"
+        folder.Interrupted(file) => {
+          "{file.name} was written during the run and is in the way, so {outcome(file.saved, pages.size)}"
+        }
+        folder.LeftAside(file) => {
+          "{file.aside} is an earlier version of {file.name} and is in the way, so nothing was saved"
+        }
         io.Error(reason) => "the pages weren't all saved: {reason}"
       })
     }
@@ -47,6 +53,10 @@ fn run(options: Options) {
 
   warn_of_leftovers(leftovers)
   for warning in report.warnings(music.sheet, pages) { complain(warning) }
+}
+
+fn outcome(saved: Size, planned: Size) -> Text {
+  if saved == 0 { "nothing was saved" } else { "only {saved} of {planned} pages could be saved" }
 }
 
 fn warn_of_leftovers(names: [Text]) {

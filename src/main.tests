@@ -288,6 +288,50 @@ test "a page that she saves at any point in a run is kept, and named unless she 
   })
 }
 
+test "a page that a killed run left aside gets its name back, unless she has used that since"
+    with scenarios {
+  with_tool(() => {
+    _ = run_command("short -o out")
+    page = read_file("out/page-002.svg") else panic("it was saved")
+    scenarios.remove_file("out/page-002.svg")
+    write_file("out/page-002.svg.castoff-old", page)
+    write_file("out/page-003.svg.castoff-old", "her own")
+    result = run_command("short -o out")
+    expect result.exit_code == 0 and result.stderr == leftover_warning("page-003.svg")
+    expect read_file("out/page-002.svg") == page and read_file("out/page-003.svg") == "her own"
+
+    write_file("out/page-003.svg.castoff-old", "her draft")
+    expect run_command("short -o out") == CommandResult {
+      exit_code: 3,
+      stderr: "castoff: page-003.svg.castoff-old is an earlier version of page-003.svg "
+        + "and is in the way, so nothing was saved\n",
+    }
+
+    expect read_file("out/page-003.svg.castoff-old") == "her draft"
+    expect read_file("out/page-003.svg") == "her own" and saved_pages() == [2, 3]
+  })
+}
+
+test "a run that's killed at any point leaves nothing in the way of the next" with scenarios {
+  with_tool(() => {
+    _ = run_command("short -o out")
+    for operation in 1..1000 {
+      process = start_command("short -o out")
+      (_, killed) = sim.pause_at_file_operation(
+        operation,
+        1m,
+        () => process.wait_for_exit(1m),
+        caller => sim.kill(caller),
+      )
+      if killed is none { return }
+      expect run_command("short -o out").exit_code == 0
+      expect saved_pages() == [2] and read_file("out/page-002.svg.castoff-old") is none
+    }
+
+    panic("the run never ended")
+  })
+}
+
 // Each line has room for one bar.
 const one_bar_lines = "paper 60x100\nmargin 10\nclef 0\nstaff 8\nspacing 4\ntightest 100\n"
 

@@ -36,3 +36,27 @@ expect_exit 0 "$PROGRAM" "$(dirname "$0")/../examples/viola.txt" --out viola
 expect_text out 'Page 1: bars 0-60'
 expect_text out '3 pages, 1 turn, 0 hurried'
 expect_text viola/page-001.svg 'Turn: 3.333 s of rest'
+
+# An editor that opened a page before the run may write to it afterwards.
+exec 3>> viola/page-002.svg
+expect_exit 3 "$PROGRAM" "$(dirname "$0")/../examples/viola.txt" --out viola
+echo 'her own' >&3
+exec 3>&-
+expect_text err page-002.svg
+expect_text viola/page-002.svg 'her own'
+
+# A link to an unchanged page in the folder is castoff's own, though what it leads to is kept.
+mkdir -p linked/final
+cp viola/page-001.svg linked/final
+ln -s final/page-001.svg linked/page-001.svg
+expect_exit 0 "$PROGRAM" "$(dirname "$0")/../examples/viola.txt" --out linked
+[ ! -L linked/page-001.svg ]
+cmp viola/page-001.svg linked/final/page-001.svg
+
+# A folder, a broken link or a link out of the folder stops the save if it's named like a page.
+for make in mkdir 'ln -s missing' 'ln -s ../part'; do
+  $make linked/page-009.svg
+  expect_exit 3 "$PROGRAM" "$(dirname "$0")/../examples/viola.txt" --out linked
+  expect_text err page-009.svg
+  rm -r linked/page-009.svg
+done
