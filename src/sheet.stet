@@ -145,6 +145,14 @@ pub fn Setup.sheet(self) -> Sheet {
     result.ruling.staves == most and result.first_ruling.staves <= most
   }
 
+  // A title takes one staff's place, and only if the staves would otherwise have less than 12
+  // spaces each. It has 7 of its own, and the running head and the note about the turn have 6.
+  claim if succeeds {
+    staves = result.ruling.staves
+    has_room = @title.is_empty() or (13 + 12 * staves) * (@staff / 4) <= @height - 2 * @margin
+    result.first_ruling.staves == if has_room or staves == 1 { staves } else { staves - 1 }
+  }
+
   space = @staff / 4
   clef_room = @clef_room else (7 * space)
   if @width - 2 * @margin <= clef_room {
