@@ -69,6 +69,8 @@ These can go before the first bar. Distances are in millimetres.
 | `staves` | as suits the paper | the most staves on a page |
 | `title`, `player` | none | the headings |
 
+Under a title, the first page keeps the full count of staves if there's room for 12 staff spaces each, as default staves have. Otherwise it has one fewer, unless it has only one.
+
 ## Limits
 - There's no D.C. or D.S., and there are no third endings or nested repeats.
 - There are no fermatas or ties. A tied note is entered as two notes.
@@ -83,6 +85,7 @@ Proved of every part that's accepted:
 - Each bar gets the meter and the tempo that were last given, and `partial` applies to just the next bar.
 - Bar numbers start at 1, or at 0 with an upbeat, and run on with no gaps, counting every bar of a multi-bar rest. Two `partial` bars share a number just when a repeat sign divides them and together they make the meter.
 - Each `keep` covers as many bars as its count, from the next one on, and the part has them all. Two bars in a row have to share a line just when some `keep` covers both.
+- The first page has as many staves as the others, unless its title leaves less than 12 staff spaces for each. Then it has one fewer, but never none.
 - The staves don't overlap, and lie between the top and bottom margins. Moving them up to make room for the words about a jump is only tested.
 
 Proved of the plan, for every value of `tightest`:

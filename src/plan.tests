@@ -35,7 +35,8 @@ test "the closing double bar counts against the width of the last bar, and of no
 }
 
 test "a title that starts with # takes its room on the first page" {
-  pages = pages_of("title #2\n{narrow}\n16*18 | R # there's room for one staff")
+  expect page_ends(pages_of("title #2\n{narrow}\n16*18 | R # there's room for both")) == [2]
+  pages = pages_of("title #2\n{narrow}\npaper 100x90\n16*18 | R # there's room for one staff")
   expect page_ends(pages) == [1, 2]
   expect turns_of(pages) == [Turn { available: 3s, verdict: :at_once }]
 }

@@ -164,18 +164,19 @@ pub fn Setup.sheet(self) -> Sheet {
   bottom = @height - @margin - 3 * space
   first_top = if @title.is_empty() { top } else { top + 7 * space }
   closest_pitch = 10 * space
+  usual_pitch = 12 * space
   if bottom - first_top < closest_pitch {
     fail Mistake { message: "the margins leave no room for a staff down the paper" }
   }
 
   most = (bottom - top) / closest_pitch
-  staves = @staves else max((bottom - top) / (12 * space), 1)
+  staves = @staves else max((bottom - top) / usual_pitch, 1)
   if staves > most {
     fail Mistake { message: "{staves} staves don't fit on this paper, which has room for {most}" }
   }
 
-  pitch = (bottom - top) / staves
-  first_staves = max((bottom - first_top) / pitch, 1)
+  keeps_count = @title.is_empty() or bottom - first_top >= staves * usual_pitch
+  first_staves = if keeps_count { staves } else { max(staves - 1, 1) }
   above_staff = 5 * space
   Sheet {
     title: @title,
@@ -194,7 +195,7 @@ pub fn Setup.sheet(self) -> Sheet {
       top: first_top + above_staff,
       pitch: (bottom - first_top) / first_staves,
     },
-    ruling: Ruling { staves, top: top + above_staff, pitch },
+    ruling: Ruling { staves, top: top + above_staff, pitch: (bottom - top) / staves },
   }
 }
 
