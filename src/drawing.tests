@@ -365,3 +365,17 @@ test "kept bars are drawn on one staff, and the keep itself draws nothing" {
   expect numbers == [["0", "1", "2"], ["3"]]
   expect drawn("keep 3\n{music}") == drawn(music)
 }
+
+test "a second ending shows a meter and a tempo that changed in the first" {
+  setup = "paper 79.5x200\nmargin 10\nclef 0\nstaff 8\nspacing 4\ntempo 4 = 120"
+  change = "meter 3/4\ntempo 4 = 60\n"
+  [svg] = drawn("{setup}\n|: 1\n{change}[1 16*12 :|{each(" ", "\n{change}")}[2 16*12")
+    else panic("it's one page")
+  expect words(svg, "tempo") == [" = 120", " = 60", " = 60"]
+
+  // Only the first of the three lines ends with a signature.
+  expect shapes(svg, "staff").size == 15
+  expect words(svg, "meter") == ["4", "4", "3", "4", "3", "4", "3", "4"]
+  expect shapes(svg, "meter").map(digit => position(digit, "x") > 60_000)
+    == [false, false, true, true, false, false, false, false]
+}

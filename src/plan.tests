@@ -416,3 +416,10 @@ test "groups are kept, with the least time missing, unless one has no room" (see
   missing = piece.missing(turned_after(music, page_ends(pages)), music.sheet.turn_time.ms())
   expect missing == least_missing_after(music, piece, [])
 }
+
+test "a second ending's signature counts in the width that it needs" {
+  setup = "paper 77x200\nmargin 10\nclef 0\nstaff 8\nspacing 4\ntempo 4 = 120"
+  expect pages_of("{setup}\n|: 1\nmeter 3/4\n[1 2. :| [2 16*12") fails Refusal {
+    messages: ["bar 3: it needs 57.5 mm at the minimum spacing, but a line has 57 mm"],
+  }
+}
