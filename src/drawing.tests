@@ -1,4 +1,5 @@
 import random
+import ./model
 import ./part { read_part }
 
 fn drawn(text: Str) -> List<Text> {
@@ -378,4 +379,52 @@ test "a second ending shows a meter and a tempo that changed in the first" {
   expect words(svg, "meter") == ["4", "4", "3", "4", "3", "4", "3", "4"]
   expect shapes(svg, "meter").map(digit => position(digit, "x") > 60_000)
     == [false, false, true, true, false, false, false, false]
+}
+
+// What's drawn at the start of a bar, and after it if it ends a line.
+data Signs { meter: List<Text> = [], tempo: List<Text> = [], line_end: List<Text>? = none }
+
+// A bar's width is drawn last, and a line's staff after its bars.
+fn signs_by_bar(pages: [Text]) -> List<Signs> {
+  var bars = List<Signs>(), next = Signs {}
+  for shape in pages.flat_map(svg => svg.lines()) {
+    next.meter.append(words(shape, "meter"))
+    next.tempo.append(words(shape, "tempo"))
+    if shape.contains(`class="width"`) { bars.push(replace(edit next, Signs {})) }
+    if shape.contains(`class="staff"`)
+        and edit bars.last() is some(last)
+        and last.line_end is none {
+      last.line_end = replace(edit next.meter, [])
+    }
+  }
+
+  bars
+}
+
+test "at a second ending, the last meter and tempo that she has seen are those in force" (
+  seed: u32,
+) {
+  var rng = random.new(seed)
+  var piece = model.draw_piece(edit rng, 3 + rng.below(12))
+  piece.draw_changes(edit rng)
+  signs = signs_by_bar(drawn("paper {112 + rng.below(60)}x150\n{piece.music}"))
+  var meter = "", tempo = ""
+  for at in piece.order {
+    if not signs[at].meter.is_empty() { meter = signs[at].meter.join("/") }
+    if signs[at].tempo is [mark] { tempo = mark }
+    if piece.jump_to(at) is not none {
+      expect meter == piece.meters[at] and tempo == " = {piece.tempos[at]}"
+    }
+  }
+
+  // Nothing is shown needlessly, and a line's end only announces a change from its last bar.
+  for at, shown in signs {
+    sources = [at - 1, piece.jump_to(at) else (at - 1)]
+    expect shown.meter.is_empty() == sources.all(from => piece.meters.get(from) == piece.meters[at])
+    expect shown.tempo.is_empty() == sources.all(from => piece.tempos.get(from) == piece.tempos[at])
+    if shown.line_end is some(digits) {
+      next = piece.meters.get(at + 1) else piece.meters[at]
+      expect digits.join("/") == if next == piece.meters[at] { "" } else { next }
+    }
+  }
 }

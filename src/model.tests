@@ -19,6 +19,8 @@ pub data Piece {
   order: List<Size> = [],
   music: Text = "",
   keeps: List<(Int, Int)> = [],  // each one's first bar and count
+  meters: List<Text> = [],
+  tempos: List<Int> = [],
 }
 
 pub fn draw_piece(edit rng: random.Rng, bar_count: Size) -> Piece {
@@ -64,6 +66,30 @@ pub fn Piece.draw_keeps(edit self, edit rng: random.Rng) {
   }
 
   @music = music
+}
+
+// Gives each bar a meter and a tempo, which change now and then, but never change how long it is.
+pub fn Piece.draw_changes(edit self, edit rng: random.Rng) {
+  var music = "", beats = 4, beat = 4
+  for index, line in @music.lines() {
+    if index >= 2 and not line.starts_with("keep") {
+      if rng.below(3) == 0 { beats = [2, 4, 16][rng.below(3)] }
+      if rng.below(3) == 0 { beat = [2, 4, 8][rng.below(3)] }
+      @meters.push("{beats}/{beats}")
+      @tempos.push(15 * beat)
+      music.add("meter {beats}/{beats}\ntempo {beat} = {15 * beat}\n")
+    }
+
+    music.add("{line}\n")
+  }
+
+  @music = music
+}
+
+// The bar that she jumps from to reach `bars[at]`, if that's a second ending.
+pub fn Piece.jump_to(self, at: Int) -> Size? {
+  from = @order.get((try @order.find(at)) - 1)
+  if from == at - 1 { none } else { from }
 }
 
 // Whether a break before `bars[at]` would part the bars of some `keep`.
