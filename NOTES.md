@@ -2,6 +2,8 @@
 
 ## Open questions
 - What should happen to a `keep` group that's too wide for a line even at the minimum spacing? It can't be set without breaking rule 3 or rule 8, so for now the part is refused, with the width that the group needs.
+- Does a signature at the end of a line count as seen, for rule 9, if it announces a first ending that she skips? Say that the ending starts a line in 3/4 and goes back to 4/4 before its `:|`. The second time, she passes a 3/4 at the end of the line, and jumps to a second ending in 4/4. For now that ending shows no signature, since its meter is that of the bar that she jumps from.
+- Does rule 9 cover a jump back to a second ending that also starts the next repeat? If the meter or the tempo changes later in that repeat, she comes back with the later one in mind. For now that's a jump back like any other, and shows nothing new.
 
 ## Rules that must always hold
 1. Every bar appears once, in order.
@@ -12,6 +14,7 @@
 6. The player is never hurried at a turn if breaks that `tightest` and the groups allow would have left enough time at all the turns that she makes.
 7. A file that the engraver made or changed is never replaced or removed, even if she saves it during a run.
 8. Bars that she keeps together are on one line, in the plan and on the saved pages.
+9. At a second ending, the last meter and tempo that the player has seen, as she plays, are the ones in force.
 
 ## Other rules
 - Time to turn comes before looks, so a page may be left nearly empty to reach a rest. If some turn has to be hurried, the plan has the least missing time in all, counted in half seconds, over every turn each time that it's made. A group is never parted for a turn, so that's the least among the breaks that keep the groups.
@@ -31,7 +34,7 @@
 - `keep` counts bars as they're written, so a multi-bar rest is one, and so is each `partial` bar, even if two share a number. `keep`s that share a bar make one group, and those that only follow each other don't.
 - A group that can't fit on a line at the minimum spacing is refused, with the line of its first `keep` and the width that it needs. Any of its bars that's too wide by itself is named too.
 - Lines are justified, but a last line with little on it keeps its natural spacing.
-- A change of meter at the start of a line is also shown at the end of the line before, and takes room there.
+- A signature at the start of a line is also shown at the end of the line before, and takes room there, if it differs from the meter there.
 - The closing double bar has one staff space, after the last note's room and inside the margin. It counts in choosing breaks, in justifying and in the width that a refusal says the last bar needs. Like a change of meter at the end of a line, it's left out of the width that's printed under the bar. A `:|` that ends the part replaces it and its space.
 - Each bar's rest is timed at its own tempo to the nearest microsecond, and their sum is rounded to the millisecond. A rest that's exactly long enough isn't flagged.
 - A title, the player's name or the note about a turn is made smaller if it might not fit inside the margins, or beside the page number.

@@ -41,6 +41,8 @@ A part is a text file. A bar ends at `|` or at the end of a line, and a `#` at t
 
     |: 4 4 4 | 2. | [1 2 r4 :| [2 2. | R*8
 
+A second ending shows its meter if that differs from the bar before it or from the bar that she jumps from, and likewise its tempo, whether or not you give them again. A jump back shows nothing new.
+
 Bars are printed once. Turns are timed as the part is played, and a jump that needs one gets a note on the page that she leaves, as in `After bar 8, back to page 1. Turn: 4 s of rest`.
 
 These go on lines of their own, before the first bar or between any two:

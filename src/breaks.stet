@@ -342,7 +342,7 @@ fn line_costs(part: Part, widths: Widths, from: Size) -> List<Cost?> {
     width = part.sheet.line_width() - widths.end_rooms[to]
     proof fits_by_demand(part.sheet, bars, from, to, width, demand, may_be_parted)
     cost = line_cost(width, demand, may_be_parted, to == bars.size, part.sheet.tightest) else {
-      // A signature takes as much room inside a line as at its end, so no longer line fits either.
+      // A signature takes no less room inside a line than at its end, so no longer line fits.
       prove not spacing.fits(part.sheet, bars, from, to)
       proof longer_lines_fit_worse(part.sheet, bars, from, to)
       return costs

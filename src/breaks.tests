@@ -60,7 +60,13 @@ fn cost_of(part: Part, visits: [Visit], pages: [List<Size>]) -> Cost? {
     if line_ends.size > part.sheet.ruling_of(page).staves { return none }
     for to in line_ends {
       is_last = to == part.bars.size
-      courtesy = spacing.signature_room(part.sheet, part.bars.get(to)?.signature)
+      next = part.bars.get(to)?.meter
+      courtesy = if next == part.bars[to - 1].meter {
+        0
+      } else {
+        spacing.signature_room(part.sheet, next)
+      }
+
       has_double_bar = is_last and not part.bars[to - 1].marks.closes
       var demand = Demand { least: courtesy + if has_double_bar { part.sheet.space() } else { 0 } }
       for bar in part.bars[from..to] { demand = demand.plus(spacing.demand(part.sheet, bar)) }

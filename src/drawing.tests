@@ -409,10 +409,12 @@ test "at a second ending, the last meter and tempo that she has seen are those i
   piece.draw_changes(edit rng)
   signs = signs_by_bar(drawn("paper {112 + rng.below(60)}x150\n{piece.music}"))
   var meter = "", tempo = ""
-  for at in piece.order {
+  for time, at in piece.order {
     if not signs[at].meter.is_empty() { meter = signs[at].meter.join("/") }
     if signs[at].tempo is [mark] { tempo = mark }
-    if piece.jump_to(at) is not none {
+
+    // A second ending may also start a repeat, but a jump back shows nothing new.
+    if time > 0 and at > piece.order[time - 1] + 1 {
       expect meter == piece.meters[at] and tempo == " = {piece.tempos[at]}"
     }
   }

@@ -12,6 +12,7 @@ pub data Bar {
   number: Int,
   count: Repeats = 1,
   rhythm: Rhythm,
+  meter: Meter,  // This is the one in force, which isn't a partial bar's own.
   tempo: Tempo,
   signature: Meter? = none,  // This is printed before the first note.
   is_tempo_marked: Bool = false,
@@ -31,10 +32,8 @@ spec fn shares_number(bars: [Bar], at: Int) -> Bool {
   before.is_partial
     and bar.is_partial
     and (before.marks.closes or bar.marks.opens)
-    and meter_after(bars[..at]) is some(earlier_meter)
-    and earlier_meter.is_made_of(before.rhythm.meter, bar.rhythm.meter)
-    and meter_after(bars[..at + 1]) is some(meter)
-    and meter.is_made_of(before.rhythm.meter, bar.rhythm.meter)
+    and before.meter.is_made_of(before.rhythm.meter, bar.rhythm.meter)
+    and bar.meter.is_made_of(before.rhythm.meter, bar.rhythm.meter)
 }
 
 // Numbers start at 1, or at 0 with an upbeat, and run on by each bar's count.
@@ -55,7 +54,8 @@ spec fn meter_after(bars: [Bar]) -> Meter? {
 // Each bar adds up to the time signature that's in force there, unless it's a single partial bar.
 spec fn are_in_meter(bars: [Bar]) -> Bool {
   every i, bar in bars {
-    if bar.is_partial { bar.count == 1 } else { meter_after(bars[..i + 1]) == bar.rhythm.meter }
+    meter_after(bars[..i + 1]) == bar.meter
+      and if bar.is_partial { bar.count == 1 } else { bar.rhythm.meter == bar.meter }
   }
 }
 
@@ -101,7 +101,6 @@ type Reader {
   tempo: Tempo? = none,
   partial: Meter? = none,            // The next bar's own meter, which isn't printed.
   last_partial: PartialBar? = none,  // The last bar, if it was partial.
-  printed_meter: Meter? = none,
   has_music: Bool = false,
   is_after_closing: Bool = false,
   next_number: Int = 1,
@@ -121,13 +120,12 @@ spec fn Reader.is_in_step(self) -> Bool {
     and @written == @bars.size
     and (every keep in @keeps { keep.from <= @written and keep.to <= @kept_until })
     and (@kept_until == 0 or any keep in @keeps { keep.to == @kept_until })
-    and @printed_meter == meter_after(@bars)
     and @has_music == (@bars.size > 0)
     and if @bars.last() is some(bar) {
       @next_number == bar.number + bar.count
         and @is_after_closing == bar.marks.closes
         and @last_partial?.own == (if bar.is_partial { bar.rhythm.meter } else { none })
-        and (@last_partial is none or @last_partial?.whole == @printed_meter)
+        and (@last_partial is none or @last_partial?.whole == bar.meter)
     } else {
       @next_number == (if @partial is none { 1 } else { 0 }) and @last_partial is none
     }
@@ -374,15 +372,20 @@ fn Reader.read_bar(edit self, text: Str, meter: Meter, tempo: Tempo, marks: Mark
   }
 
   rhythm = Rhythm(own_meter, notes) catch e { fail explain(e, own_meter) }
-  signature = if @printed_meter == meter { none } else { meter }
-  is_tempo_marked = @bars.last()?.tempo != tempo
-  @printed_meter = meter
+  var is_meter_marked = @bars.last()?.meter != meter, is_tempo_marked = @bars.last()?.tempo != tempo
+  if marks.ending == :second
+      and @bars.last_where(bar => not bar.marks.is_in_first_ending()) is some(jumped_from) {
+    if jumped_from.meter != meter { is_meter_marked = true }
+    if jumped_from.tempo != tempo { is_tempo_marked = true }
+  }
+
   @bars.push(Bar {
     number,
     count,
     rhythm,
+    meter,
     tempo,
-    signature,
+    signature: if is_meter_marked { meter } else { none },
     is_tempo_marked,
     is_partial,
     marks,

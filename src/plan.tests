@@ -203,7 +203,13 @@ fn longest_line(music: Part, from: Size, piece: model.Piece = model.Piece {}) ->
     least += demand.least
     weight += demand.weight
     if piece.is_kept_across(at + 1) { continue }
-    courtesy = spacing.signature_room(music.sheet, music.bars.get(at + 1)?.signature)
+    next = music.bars.get(at + 1)?.meter
+    courtesy = if next == music.bars[at].meter {
+      0
+    } else {
+      spacing.signature_room(music.sheet, next)
+    }
+
     has_double_bar = at == music.bars.size - 1 and not music.bars[at].marks.closes
     double_bar = if has_double_bar { music.sheet.space() } else { 0 }
     spare = music.sheet.line_width() - least - courtesy - double_bar
@@ -422,4 +428,14 @@ test "a second ending's signature counts in the width that it needs" {
   expect pages_of("{setup}\n|: 1\nmeter 3/4\n[1 2. :| [2 16*12") fails Refusal {
     messages: ["bar 3: it needs 57.5 mm at the minimum spacing, but a line has 57 mm"],
   }
+}
+
+test "no other breaks leave less time missing when endings change the meter" (seed: u32) {
+  var rng = random.new(seed)
+  var piece = model.draw_piece(edit rng, 3 + rng.below(9))
+  piece.draw_changes(edit rng)
+  music = part_with_repeats(edit rng, piece, wider_by: 9)
+  missing =
+    piece.missing(turned_after(music, page_ends(cast_off(music))), music.sheet.turn_time.ms())
+  expect missing == least_missing_after(music, piece, [])
 }

@@ -6,6 +6,8 @@ pub type Ending = first | rest_of_first | second
 // The repeat signs on each side of a bar, and the ending that it's in.
 pub data Marks { opens: Bool = false, closes: Bool = false, ending: Ending? = none }
 
+pub fn Marks.is_in_first_ending(self) -> Bool { @ending is some(:first | :rest_of_first) }
+
 // What a line of music is made of. A bar's text includes any `[1` or `[2`.
 pub type Item = opening | closing | bar(Text)
 

@@ -89,8 +89,12 @@ pub spec fn weight_for(sheet: Sheet, bars: [Bar]) -> Int {
 // What follows the last bar of a line that ends at `to`. That's one staff space for the closing
 // double bar, unless a repeat sign takes its place, and on other lines just any change of meter.
 pub spec fn room_after(sheet: Sheet, bars: [Bar], to: Int) -> Int {
-  if to != bars.size { return signature_room(sheet, bars.get(to)?.signature) }
-  if bars.last()?.marks.closes == true { 0 } else { sheet.staff / 4 }
+  if to == bars.size {
+    return if bars.last()?.marks.closes == true { 0 } else { sheet.staff / 4 }
+  }
+
+  is_change = bars.get(to - 1)?.meter != bars.get(to)?.meter
+  if is_change { signature_room(sheet, bars.get(to)?.signature) } else { 0 }
 }
 
 // What's left of a line that has `bars[from..to]` at the minimum spacing.
@@ -147,8 +151,12 @@ pub fn demand(sheet: Sheet, bar: Bar) -> Demand {
   Demand { least: least_width(sheet, bar), weight: total }
 }
 
-// A change of meter at the start of a line is announced at the end of the line before.
-fn courtesy(bars: [Bar], line_end: Size) -> Meter? { bars.get(line_end)?.signature }
+// A change of meter at the start of a line is announced at the end of the line before. A second
+// ending may have a signature just for the jump to it, which is no change there.
+fn courtesy(bars: [Bar], line_end: Size) -> Meter? {
+  next = try bars.get(line_end)
+  if bars.get(line_end - 1)?.meter == next.meter { none } else { next.signature }
+}
 
 // The room at the end of a line, for the closing double bar or a change of meter.
 pub fn end_room(sheet: Sheet, bars: [Bar], line_end: Size) -> Size {

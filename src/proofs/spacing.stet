@@ -44,8 +44,8 @@ proof fn bars_keep_order(sheet: Sheet, bar: PlacedBar, other: PlacedBar, stretch
   }
 }
 
-// A signature takes as much room inside a line as at its end, so a line fits without its last bars
-// or groups.
+// A signature takes no less room inside a line than at its end, so a line fits without its last
+// bars or groups.
 pub proof fn shorter_line_fits(sheet: Sheet, bars: [Bar], from: Int, to: Int, later: Int) {
   require from < to <= later, may_break(bars, to)
   claim if fits(sheet, bars, from, later) { fits(sheet, bars, from, to) }
