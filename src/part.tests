@@ -260,6 +260,12 @@ test "two partial bars share a number if a repeat sign divides them and they mak
   expect marked("R\npartial 1/2\nR |:\nmeter 6/8\npartial 2/8\nR | R :|") == "1 2 |:2 3:|"
 }
 
+test "a second ending doesn't share its number with the first, but may with the bar after it" {
+  half = "partial 1/2\n"
+  gavotte = "meter 2/2\n{half}|: 2 | 1\n{half}[1 2 :|\n{half}[2 2\n{half}|: 2 | 1 :|"
+  expect numbers(gavotte) == ["0", "1", "2", "3", "3", "4"]
+}
+
 test "other partial bars have a number each" {
   music = each(
     "partial 2/4\nR\npartial 1/4\nR",
