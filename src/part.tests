@@ -1,3 +1,6 @@
+import random
+import ./model
+
 const start = "meter 3/4\ntempo 4 = 60\n"
 
 fn refusals(text: Str) -> List<Text> {
@@ -264,6 +267,28 @@ test "a second ending doesn't share its number with the first, but may with the 
   half = "partial 1/2\n"
   gavotte = "meter 2/2\n{half}|: 2 | 1\n{half}[1 2 :|\n{half}[2 2\n{half}|: 2 | 1 :|"
   expect numbers(gavotte) == ["0", "1", "2", "3", "3", "4"]
+}
+
+test "two halves share a number just if she plays them in a row across a repeat sign" (seed: u32) {
+  var rng = random.new(seed)
+  piece = model.draw_piece(edit rng, 2 + rng.below(12))
+
+  // After the first two, each line has one bar. Its signs are kept, and it becomes a rest.
+  lines = piece.music.lines()[2..]
+  is_half = lines.map(_ => rng.below(4) > 0)
+  var text = "meter 4/4\ntempo 4 = 60\n"
+  for at, line in lines {
+    if is_half[at] { text.add("partial 1/2\n") }
+    signs = line.trim_suffix(" :|").trim_suffix(piece.bars[at].music)
+    text.add("{signs}R{if line.ends_with(":|") { " :|" } else { "" }}\n")
+  }
+
+  bars = read_part(text).bars
+  for at in 1..bars.size {
+    is_divided = lines[at - 1].ends_with(":|") or lines[at].starts_with("|:")
+    is_one_bar = is_half[at - 1] and is_half[at] and is_divided and piece.jump_to(at) is none
+    expect bars[at].number == bars[at - 1].number + if is_one_bar { 0 } else { 1 }
+  }
 }
 
 test "other partial bars have a number each" {
