@@ -25,7 +25,7 @@
 - A turn that's made twice is shown once, with the lesser time. Unless it's hurried, it's V.S. if either time needs that. The turn at the end of a first ending is never made, and isn't shown. The plan's last line counts the notes that are shown.
 - A repeat sign stands just where `|` may. So it needs a bar on its line of the text, `:| |:` has an empty bar in it, and `:||:` is `:|:`.
 - A second ending is one bar, or one multi-bar rest. It has its bracket whether or not `[2` is written, and may start the next repeat.
-- Two `partial` bars that a repeat sign divides, and that together make the meter, share one number. If the meter changes between them, they have to make both meters, as 3/4 and 6/8 can. An upbeat that's completed in that way is still bar 0.
+- Two `partial` bars that a repeat sign divides, and that together make the meter, share one number, unless the later one is a second ending. If the meter changes between them, they have to make both meters, as 3/4 and 6/8 can. An upbeat that's completed in that way is still bar 0.
 - A repeat sign takes two staff spaces, which count in its bar's width everywhere, the printed figure included. A `|:` comes after its bar's time signature.
 - A note's room is the minimum plus a share that grows with its length to the power of 3/4. Bars that share a line keep at least `tightest` percent of their natural share, and exactly that is allowed. A bar or a group that's alone on a line may go down to the minimum at any setting.
 - A short first bar is refused unless `partial` gives it a meter of its own.

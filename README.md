@@ -51,7 +51,7 @@ These go on lines of their own, before the first bar or between any two:
 |-|-|
 | `meter 6/8` | the meter, which is required |
 | `tempo 4. = 60` | the beat and the beats a minute, which are required |
-| `partial 1/4` | the next bar's own meter, which isn't printed. An upbeat is bar 0. Two that a repeat sign divides, and that make the meter, share a number |
+| `partial 1/4` | the next bar's own meter, which isn't printed. An upbeat is bar 0. Two that a repeat sign divides, and that make the meter, share a number. A second ending never shares the first ending's, but may share with the bar after it |
 | `keep 4` | the next four bars on one line. The count is from 2 to 9999, and a multi-bar rest or a `partial` bar is one |
 
 `keep`s that share a bar make one group. Other bars may join a group's line if `tightest` allows the whole line, and a group that's too tight for that gets a line to itself. A group is never parted, even to avoid a hurried turn. If it's too wide for a line at the minimum spacing, the part is refused, with the width that the group needs.
@@ -85,7 +85,7 @@ The proofs take the bars and the settings as they were read. Reading them is onl
 Proved of every part that's accepted:
 - Each bar's note lengths add up exactly to the last time signature at or before it. A `partial` bar adds up to its own meter.
 - Each bar gets the meter and the tempo that were last given, and `partial` applies to just the next bar.
-- Bar numbers start at 1, or at 0 with an upbeat, and run on with no gaps, counting every bar of a multi-bar rest. Two `partial` bars share a number just when a repeat sign divides them and together they make the meter.
+- Bar numbers start at 1, or at 0 with an upbeat, and run on with no gaps, counting every bar of a multi-bar rest. Two `partial` bars share a number just when a repeat sign divides them, together they make the meter, and the later one isn't a second ending.
 - Each `keep` covers as many bars as its count, from the next one on, and the part has them all. Two bars in a row have to share a line just when some `keep` covers both.
 - The first page has as many staves as the others, unless its title leaves less than 12 staff spaces for each. Then it has one fewer, but never none.
 - The staves don't overlap, and lie between the top and bottom margins. Moving them up to make room for the words about a jump is only tested.

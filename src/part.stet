@@ -24,7 +24,8 @@ pub data Bar {
 // A `keep`, on this line of the text, which puts `bars[from..to]` on one line.
 pub data Keep { line: Int, from: Size, to: Int }
 
-// Whether `bars[at]` and the bar before are two parts of one, which a repeat sign divides.
+// Whether `bars[at]` and the bar before are two parts of one, which a repeat sign divides. The
+// two endings aren't, since they're never played in a row.
 spec fn shares_number(bars: [Bar], at: Int) -> Bool {
   require 0 < at < bars.size
 
@@ -32,6 +33,7 @@ spec fn shares_number(bars: [Bar], at: Int) -> Bool {
   before.is_partial
     and bar.is_partial
     and (before.marks.closes or bar.marks.opens)
+    and bar.marks.ending != :second
     and before.meter.is_made_of(before.rhythm.meter, bar.rhythm.meter)
     and bar.meter.is_made_of(before.rhythm.meter, bar.rhythm.meter)
 }
@@ -330,6 +332,7 @@ fn Reader.coming_number(self, meter: Meter, marks: Marks) -> Int {
   if @last_partial is some(begun)
       and @partial is some(remainder)
       and (marks.opens or @is_after_closing)
+      and marks.ending != :second
       and begun.whole.is_made_of(begun.own, remainder)
       and meter.is_made_of(begun.own, remainder) {
     return @next_number - 1
