@@ -430,3 +430,12 @@ test "at a second ending, the last meter and tempo that she has seen are those i
     }
   }
 }
+
+test "the ranges under two squeezed multi-bar rests can both be read" {
+  music = "tempo 4 = 120\nR*120\nkeep 6\n16*16 | 16*16 | R*12 | R*16 | 16*16 | 4*4"
+  [svg] = drawn(music) else panic("it's one page")
+  expect words(svg, "number") == ["1-120", "121", "122", "123-134", "135-150", "151", "152"]
+  expect words(svg, "width")[3..5] == ["5.3", "5.4"]
+  expect_clear(svg, 210, 297, ["number", "width", "count"])
+  expect shapes(svg, "number").all(number => position(number, "font-size") == 2275)
+}
