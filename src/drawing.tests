@@ -439,3 +439,33 @@ test "the ranges under two squeezed multi-bar rests can both be read" {
   expect_clear(svg, 210, 297, ["number", "width", "count"])
   expect shapes(svg, "number").all(number => position(number, "font-size") == 2275)
 }
+
+test "every bar's number is by its bar, and clear of all other figures, however narrow the bars" (
+  seed: u32,
+) {
+  var rng = random.new(seed)
+  pool = ["1", "1", "R*2", "R*12", "R*120", "R*9999", "8*8"]
+  var music = ["", "R*120\n", "R*9999\n"][rng.below(3)] + "keep 15\n"
+  for _ in 0..3 {
+    for (before, after) in [("|: ", ""), ("", ""), ("[1 ", ""), ("", " :|"), ("", "")] {
+      music.add("{before}{pool[rng.below(pool.size)]}{after}\n")
+    }
+  }
+
+  // The group's line has little or nothing to spare at the minimum spacing.
+  setup = "margin 10\nclef 0\nstaff {4 + rng.below(12)}\nspacing {mm(500 + rng.below(3000))}"
+  part = read_part("{setup}\nmeter 4/4\ntempo 4 = 60\n{music}")
+  least = part.bars.sum(bar => spacing.least_width(part.sheet, bar)) + part.sheet.space()
+  width = 20 + least.ceil_div(1000) + rng.below(3) * rng.below(20)
+  [svg] = drawn("paper {width}x297\n{setup}\n{music}") else panic("it's one page")
+  expect words(svg, "number") == part.bars.map(bar => bar.numbers())
+  expect_clear(svg, width, 297, ["number"])
+
+  // A bar's width is printed under its middle.
+  for at, box in word_boxes(svg, "number") {
+    middle = position(shapes(svg, "width")[at], "x")
+    half = (notation.read_thousandths(words(svg, "width")[at]) else panic("it's a width")) / 2
+    expect box.left < middle + half and middle - half < box.right
+    expect box.right - box.left >= min(half, part.sheet.space() / 2)
+  }
+}
