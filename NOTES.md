@@ -15,6 +15,7 @@
 7. A file that the engraver made or changed is never replaced or removed, even if she saves it during a run.
 8. Bars that she keeps together are on one line, in the plan and on the saved pages.
 9. At a second ending, the last meter and tempo that the player has seen, as she plays, are the ones in force.
+10. No bar number is printed over another.
 
 ## Other rules
 - Time to turn comes before looks, so a page may be left nearly empty to reach a rest. If some turn has to be hurried, the plan has the least missing time in all, counted in half seconds, over every turn each time that it's made. A group is never parted for a turn, so that's the least among the breaks that keep the groups.
@@ -39,6 +40,7 @@
 - Each bar's rest is timed at its own tempo to the nearest microsecond, and their sum is rounded to the millisecond. A rest that's exactly long enough isn't flagged.
 - A title, the player's name or the note about a turn is made smaller if it might not fit inside the margins, or beside the page number.
 - On a page with jumps, all its notes about turns are stacked at the foot, and broken into rows if the paper is narrow. Rather than be smaller than a bar number, they push the staves closer together, as far as their figures allow.
+- A number over the staff, a rest's count and a bar's width are made smaller rather than leave their bar. A number or a range under the staff may reach under the bars beside it. It's moved aside to clear their figures and the margins, and made smaller only if that isn't enough. No break or width changes for this.
 - In an ending's first bar, the bar number follows the bracket's own, or goes under the staff if there's no room.
 - With `opening left`, the first page is page 2.
 - A line of the text ends at LF, CR, CR LF, or Unicode's line or paragraph separator.

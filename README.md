@@ -77,7 +77,8 @@ Under a title, the first page keeps the full count of staves if there's room for
 - There's no D.C. or D.S., and there are no third endings or nested repeats.
 - There are no fermatas or ties. A tied note is entered as two notes.
 - The search can take minutes if a repeat has more than about a hundred pages of nothing but rests, and they're barely long enough for their turns.
-- A tempo mark has no room of its own, so over a very narrow bar it can run into the next mark, or into the margin.
+- A tempo mark has no room of its own, so over a very narrow bar it can run into the next mark, or into the margin. If you ask for more staves than the default, it can also run into the figures of the staff above.
+- No bar number is printed over another, but numbers have no room of their own either. Where very narrow bars follow one another, their figures are made as small as that takes.
 
 ## What's proved, and what isn't
 The proofs take the bars and the settings as they were read. Reading them is only tested, and so are printing and drawing the plan.

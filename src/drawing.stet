@@ -106,8 +106,8 @@ fn Canvas.multi_bar_rest(edit self, from: Int, to: Int, top: Int) {
 }
 
 // An ending's bracket runs between the bar numbers and the tempo marks. This draws one bar's part
-// of it, and returns where the room inside it starts and ends.
-fn Canvas.bracket(edit self, left: Int, right: Int, top: Int, marks: Marks) -> (Int, Int) {
+// of it.
+fn Canvas.bracket(edit self, left: Int, right: Int, top: Int, marks: Marks) {
   (y, hook) = (top - @scaled(220), top - @scaled(60))
   is_start = marks.ending != :rest_of_first
   is_closed = marks.closes and marks.ending != :second
@@ -115,30 +115,120 @@ fn Canvas.bracket(edit self, left: Int, right: Int, top: Int, marks: Marks) -> (
   end = if is_closed or marks.ending == :second { right - @scaled(30) } else { right }
   @line("bracket", (start, y), (end, y), 12)
   if is_closed { @line("bracket", (end, y), (end, hook), 12) }
-  if not is_start { return (left + @scaled(10), right - @scaled(50)) }
+  if not is_start { return }
 
   // A digit and a full stop are three quarters as wide as they're high.
   size = min(150, ((right - left) * 100 / @space - 40) * 4 / 3)
   label = if marks.ending == :second { "2." } else { "1." }
   @line("bracket", (start, y), (start, hook), 12)
   @text("ending", (left + @scaled(35), top - @scaled(80)), label, Lettering { size, is_bold: true })
-  (left + @scaled(220), right - @scaled(50))
 }
 
-// Digits are half as wide as they're high.
-fn Canvas.digits_width(self, number: Int, size: Int) -> Int { @scaled("{number}".size * size / 2) }
+// Where the room under a bar's part of a bracket starts and ends, if it has one.
+fn Canvas.bracket_room(self, origin: Int, placed: PlacedBar) -> (Int, Int)? {
+  ending = try placed.bar.marks.ending
+  indent = if ending is :rest_of_first { 10 } else { 220 }
+  (origin + placed.left + @scaled(indent), origin + placed.right - @scaled(50))
+}
 
-// A multi-bar rest's count goes over its middle. Under a bracket it keeps to the `room` there, and
-// if that's too little, it goes on the staff.
-fn Canvas.count(edit self, middle: Int, top: Int, count: Int, room: (Int, Int)?) {
-  style = Lettering { size: 220, anchor: :middle, is_bold: true }
-  half = @digits_width(count, style.size) / 2
-  (from, to) = room else (middle - half, middle + half)
-  if from + half <= to - half {
-    @text("count", (middle.clamp(from + half, to - half), top - @scaled(50)), "{count}", style)
-  } else {
-    @text("count", (middle, top + @scaled(95)), "{count}", Lettering { ..style, size: 130 })
+// In hundredths of its size, in Times.
+table figure_width(figure: u8) -> Int {
+  '.'  => 25
+  '-'  => 34
+  else => 50
+}
+
+fn Canvas.figures_width(self, figures: Str, size: Int) -> Int {
+  @scaled((figures.bytes.sum(figure => figure_width(figure)) * size).ceil_div(100))
+}
+
+fn Canvas.figures_size(self, figures: Str, largest: Int, room: Int) -> Int {
+  min(largest, room * 100 / @figures_width(figures, 100))
+}
+
+// Figures keep this far inside their room, so that two never read as one.
+const figure_margin = 20
+
+// Draws figures centred at `at`, but moves them aside to stay in `room`, and makes them smaller if
+// that isn't enough.
+fn Canvas.figures(
+  edit self,
+  kind: Str,
+  at: (Int, Int),
+  figures: Str,
+  style: Lettering,
+  room: (Int, Int),
+) {
+  (from, to) = (room.0 + @scaled(figure_margin), room.1 - @scaled(figure_margin))
+  size = @figures_size(figures, style.size, to - from)
+  half = @figures_width(figures, size) / 2
+  x = min(max(at.0, from + half), to - half)
+  @text(kind, (x, at.1), figures, Lettering { ..style, size })
+}
+
+const count_style = Lettering { size: 220, anchor: :middle, is_bold: true }
+const number_style = Lettering { size: 130, anchor: :middle }
+const width_style = Lettering { size: 105, anchor: :middle, ink: :figure }
+
+// A multi-bar rest's count goes over its middle, and keeps to its bar. Under a bracket it keeps to
+// the room there, and if that's too little, it goes on the staff.
+fn Canvas.count(edit self, origin: Int, middle: Int, top: Int, placed: PlacedBar) {
+  count = "{placed.bar.count}"
+  baseline = top - @scaled(50)
+  half = @figures_width(count, count_style.size) / 2
+  match @bracket_room(origin, placed) {
+    none => {
+      room = (origin + placed.left, origin + placed.right)
+      @figures("count", (middle, baseline), count, count_style, room)
+    }
+    some((from, to)) if from + half <= to - half => {
+      @text("count", (middle.clamp(from + half, to - half), baseline), count, count_style)
+    }
+    else =>
+      @text("count", (middle, top + @scaled(95)), count, Lettering { ..count_style, size: 130 })
   }
+}
+
+fn width_figure(placed: PlacedBar) -> Text {
+  (F64(placed.right - placed.left) / 1000.0).to_fixed(1)
+}
+
+// A multi-bar rest's numbers go under the staff, as does one that has no room under a bracket.
+fn Canvas.is_numbered_below(self, placed: PlacedBar) -> Bool {
+  placed.bar.count > 1
+    or (@bracket_room(0, placed) is some((from, to))
+      and from + @figures_width(placed.bar.numbers(), number_style.size) > to)
+}
+
+// What a bar's figures in the first row under the staff leave free on each side, inside the bar.
+fn Canvas.free_beside(self, placed: PlacedBar) -> Int {
+  taken = if @is_numbered_below(placed) {
+    @figures_width(placed.bar.numbers(), number_style.size)
+  } else {
+    @figures_width(width_figure(placed), width_style.size)
+  }
+
+  max((placed.right - placed.left - taken) / 2 - @scaled(figure_margin), 0)
+}
+
+// A number under the staff has its own bar, and what the bars beside it leave free.
+fn Canvas.number_room(self, sheet: Sheet, origin: Int, line: Line, index: Size) -> (Int, Int) {
+  var from: Int = sheet.margin, to = sheet.width - sheet.margin
+  if line.bars.get(index - 1) is some(before) {
+    from = origin + before.right - @free_beside(before)
+  }
+
+  if line.bars.get(index + 1) is some(after) { to = origin + after.left + @free_beside(after) }
+  (from, to)
+}
+
+// A number over the staff is made smaller rather than leave its bar.
+fn Canvas.number_above(edit self, origin: Int, top: Int, placed: PlacedBar) {
+  number = placed.bar.numbers()
+  (from, to) = @bracket_room(origin, placed)
+    else (origin + placed.left + @scaled(10), origin + placed.right - @scaled(figure_margin))
+  size = @figures_size(number, number_style.size, to - from)
+  @text("number", (from, top - @scaled(80)), number, Lettering { size })
 }
 
 // A note's tick crosses the staff, and a rest's is a stub in the middle of it.
@@ -153,7 +243,16 @@ fn Canvas.ticks(edit self, origin: Int, top: Int, placed: PlacedBar) {
   }
 }
 
-fn Canvas.bar(edit self, sheet: Sheet, origin: Int, top: Int, placed: PlacedBar, is_last: Bool) {
+fn Canvas.bar(
+  edit self,
+  sheet: Sheet,
+  origin: Int,
+  top: Int,
+  line: Line,
+  index: Size,
+  is_last: Bool,
+) {
+  placed = line.bars[index]
   bar = placed.bar
   left = origin + placed.left
   notes_end = origin + placed.notes_end
@@ -163,20 +262,19 @@ fn Canvas.bar(edit self, sheet: Sheet, origin: Int, top: Int, placed: PlacedBar,
   var below = bottom + @scaled(150)
   if bar.is_tempo_marked { @tempo(left, top - @scaled(250), bar.tempo) }
   if bar.signature is some(meter) { @signature(sheet, left, top, meter) }
-  room = if bar.marks.ending is none { none } else { @bracket(left, right, top, bar.marks) }
+  if bar.marks.ending is not none { @bracket(left, right, top, bar.marks) }
   if bar.count > 1 {
     (from, to) = (origin + placed.ticks[0], notes_end - @scaled(125))
     @multi_bar_rest(from, to, top)
-    @count((from + to) / 2, top, bar.count, room)
+    @count(origin, (from + to) / 2, top, placed)
   }
 
-  has_no_room = room is some((from, to)) and from + @digits_width(bar.number, 130) > to
-  if bar.count > 1 or has_no_room {
-    @text("number", (centre, below), bar.numbers(), Lettering { size: 130, anchor: :middle })
+  if @is_numbered_below(placed) {
+    room = @number_room(sheet, origin, line, index)
+    @figures("number", (centre, below), bar.numbers(), number_style, room)
     below += @scaled(110)
   } else {
-    x = room?.0 else (left + @scaled(10))
-    @text("number", (x, top - @scaled(80)), bar.numbers(), Lettering { size: 130 })
+    @number_above(origin, top, placed)
   }
 
   if bar.count == 1 { @ticks(origin, top, placed) }
@@ -197,17 +295,15 @@ fn Canvas.bar(edit self, sheet: Sheet, origin: Int, top: Int, placed: PlacedBar,
     @line("bar", (right, top), (right, bottom), 16)
   }
 
-  width = (F64(right - left) / 1000.0).to_fixed(1)
-  style = Lettering { size: 105, anchor: :middle, ink: :figure }
-  @text("width", (centre, below), width, style)
+  @figures("width", (centre, below), width_figure(placed), width_style, (left, right))
 }
 
 fn Canvas.staff(edit self, sheet: Sheet, top: Int, line: Line, is_last: Bool) {
   origin = sheet.margin + sheet.clef_room
   middle = top + sheet.staff / 2
   @line("clef", (sheet.margin, middle), (origin, middle), 400, :wash)
-  for index, placed in line.bars {
-    @bar(sheet, origin, top, placed, is_last: is_last and index == line.bars.size - 1)
+  for index in 0..line.bars.size {
+    @bar(sheet, origin, top, line, index, is_last: is_last and index == line.bars.size - 1)
   }
 
   if line.courtesy is some(meter) {
