@@ -1,7 +1,6 @@
 # Notes
 
 ## Open questions
-- What should happen to a `keep` group that's too wide for a line even at the minimum spacing? It can't be set without breaking rule 3 or rule 8, so for now the part is refused, with the width that the group needs.
 - Does a signature at the end of a line count as seen, for rule 9, if it announces a first ending that she skips? Say that the ending starts a line in 3/4 and goes back to 4/4 before its `:|`. The second time, she passes a 3/4 at the end of the line, and jumps to a second ending in 4/4. For now that ending shows no signature, since its meter is that of the bar that she jumps from.
 - Does rule 9 cover a jump back to a second ending that also starts the next repeat? If the meter or the tempo changes later in that repeat, she comes back with the later one in mind. For now that's a jump back like any other, and shows nothing new.
 
