@@ -86,6 +86,7 @@ The proofs take the bars and the settings as they were read. Reading them is onl
 Proved of every part that's accepted:
 - Each bar's note lengths add up exactly to the last time signature at or before it. A `partial` bar adds up to its own meter.
 - Each bar gets the meter and the tempo that were last given, and `partial` applies to just the next bar.
+- The first bar is marked with its meter and its tempo. Another is marked with each just when it differs from the bar before or, at a second ending, from the last bar before the first ending.
 - Bar numbers start at 1, or at 0 with an upbeat, and run on with no gaps, counting every bar of a multi-bar rest. Two `partial` bars share a number just when a repeat sign divides them, together they make the meter, and the later one isn't a second ending.
 - Each `keep` covers as many bars as its count, from the next one on, and the part has them all. Two bars in a row have to share a line just when some `keep` covers both.
 - The first page has as many staves as the others, unless its title leaves less than 12 staff spaces for each. Then it has one fewer, but never none.
@@ -114,6 +115,6 @@ Only tested:
 - That the breaks look the best among those that are equally hurried, against trying all of them on seven bars. That uses the search's own scores for looks, which only examples check.
 - When a turn is marked V.S., which page a jump is said to go to, and that a page's jumps are listed once each, in order.
 - Printing the plan and its warnings, and naming the pages that are left over.
-- Drawing, which includes the double bar and the repeat signs inside their spaces, the endings' brackets, fitting words to the page, and keeping the words about jumps clear.
+- Drawing, which includes the double bar and the repeat signs inside their spaces, the endings' brackets, fitting words to the page, and keeping bar numbers and the words about jumps clear. Which signatures are also shown at the end of the line before, and that the player has last seen the right meter and tempo when she jumps to a second ending.
 
 One script checks the saved pages of a 20,000-bar part, including that each group is on one staff. Another checks the plan of 100,000 bars with repeats.

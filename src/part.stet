@@ -61,6 +61,33 @@ spec fn are_in_meter(bars: [Bar]) -> Bool {
   }
 }
 
+// Whether `bars[from]` is the bar before `bars[to]`, or the one that she jumps from to reach it
+// over a first ending.
+spec fn leads_to(bars: [Bar], from: Int, to: Int) -> Bool {
+  require 0 <= from < to < bars.size
+
+  from == to - 1
+    or (bars[to].marks.ending == :second
+      and bars[from].marks.ending is not some(:first | :rest_of_first)
+      and every at in from + 1..to { bars[at].marks.ending is some(:first | :rest_of_first) })
+}
+
+// The first bar shows its meter and its tempo. Another shows each just if it differs from that of
+// a bar that leads there.
+spec fn is_marked(bars: [Bar], at: Int) -> Bool {
+  require 0 <= at < bars.size
+
+  bar = bars[at]
+  has_new_meter = any from in 0..at { leads_to(bars, from, at) and bars[from].meter != bar.meter }
+  has_new_tempo = any from in 0..at { leads_to(bars, from, at) and bars[from].tempo != bar.tempo }
+  bar.signature == (if at == 0 or has_new_meter { bar.meter } else { none })
+    and bar.is_tempo_marked == (at == 0 or has_new_tempo)
+}
+
+spec fn are_marked(bars: [Bar]) -> Bool {
+  every at in 0..bars.size { is_marked(bars, at) }
+}
+
 // A bar is kept with the next just when some `keep` has them both.
 spec fn are_grouped(bars: [Bar], keeps: [Keep]) -> Bool {
   every i, bar in bars {
@@ -76,6 +103,7 @@ pub type Part {
   claim @bars.size > 0
   claim are_numbered(@bars)
   claim are_in_meter(@bars)
+  claim are_marked(@bars)
   claim are_grouped(@bars, @keeps)
   claim every keep in @keeps { keep.to <= @bars.size }
 
@@ -118,6 +146,7 @@ type Reader {
 spec fn Reader.is_in_step(self) -> Bool {
   are_numbered(@bars)
     and are_in_meter(@bars)
+    and are_marked(@bars)
     and are_grouped(@bars, @keeps)
     and @written == @bars.size
     and (every keep in @keeps { keep.from <= @written and keep.to <= @kept_until })
@@ -149,6 +178,7 @@ spec fn adds_bars(before: Reader, after: Reader) -> Bool {
     partial = if i == before.bars.size { before.partial } else { none }
     after.bars[i].rhythm.meter == (partial else before.meter)
       and after.bars[i].is_partial == (partial is not none)
+      and after.bars[i].meter == before.meter
       and after.bars[i].tempo == before.tempo
   }
 }
@@ -351,6 +381,7 @@ fn Reader.read_bar(edit self, text: Str, meter: Meter, tempo: Tempo, marks: Mark
       and @bars == old @bars + [bar]
       and bar.rhythm.meter == (old @partial else meter)
       and bar.is_partial == (old @partial is not none)
+      and bar.meter == meter
       and bar.tempo == tempo
   }
 
