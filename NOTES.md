@@ -1,9 +1,5 @@
 # Notes
 
-## Open questions
-- Does a signature at the end of a line count as seen, for rule 9, if it announces a first ending that she skips? Say that the ending starts a line in 3/4 and goes back to 4/4 before its `:|`. The second time, she passes a 3/4 at the end of the line, and jumps to a second ending in 4/4. For now that ending shows no signature, since its meter is that of the bar that she jumps from.
-- Does rule 9 cover a jump back to a second ending that also starts the next repeat? If the meter or the tempo changes later in that repeat, she comes back with the later one in mind. For now that's a jump back like any other, and shows nothing new.
-
 ## Rules that must always hold
 1. Every bar appears once, in order.
 2. A bar's notes and rests add up exactly to its meter, or the part is refused.
@@ -13,7 +9,7 @@
 6. The player is never hurried at a turn if breaks that `tightest` and the groups allow would have left enough time at all the turns that she makes.
 7. A file that the engraver made or changed is never replaced or removed, even if she saves it during a run.
 8. Bars that she keeps together are on one line, in the plan and on the saved pages.
-9. At a second ending, the last meter and tempo that the player has seen, as she plays, are the ones in force.
+9. When the player jumps over a first ending, the last meter and tempo that she has seen at the second ending are the ones in force. The rule doesn't cover a jump back, which shows nothing new, even to a second ending. A signature at a line's end belongs to the bar that it announces, so one for a skipped first ending doesn't count as seen.
 10. No bar number is printed over another.
 
 ## Other rules

@@ -41,7 +41,7 @@ A part is a text file. A bar ends at `|` or at the end of a line, and a `#` at t
 
     |: 4 4 4 | 2. | [1 2 r4 :| [2 2. | R*8
 
-A second ending shows its meter if that differs from the bar before it or from the bar that she jumps from, and likewise its tempo, whether or not you give them again. A jump back shows nothing new.
+A second ending shows its meter if that differs from the bar before it or from the bar that she jumps from, and likewise its tempo, whether or not you give them again.
 
 Bars are printed once. Turns are timed as the part is played, and a jump that needs one gets a note on the page that she leaves, as in `After bar 8, back to page 1. Turn: 4 s of rest`.
 
@@ -76,6 +76,8 @@ Under a title, the first page keeps the full count of staves if there's room for
 ## Limits
 - There's no D.C. or D.S., and there are no third endings or nested repeats.
 - There are no fermatas or ties. A tied note is entered as two notes.
+- A jump back shows no new meter or tempo, even if it goes to a second ending that starts the next repeat.
+- A signature at a line's end belongs to the bar that it announces. If that bar starts a first ending, the player also passes the signature when she skips the ending, and the second ending shows nothing to cancel it.
 - The search can take minutes if a repeat has more than about a hundred pages of nothing but rests, and they're barely long enough for their turns.
 - A tempo mark has no room of its own, so over a very narrow bar it can run into the next mark, or into the margin. If you ask for more staves than the default, it can also run into the figures of the staff above.
 - No bar number is printed over another, but numbers have no room of their own either. Where very narrow bars follow one another, their figures are made as small as that takes.

@@ -401,7 +401,7 @@ fn signs_by_bar(pages: [Text]) -> List<Signs> {
   bars
 }
 
-test "at a second ending, the last meter and tempo that she has seen are those in force" (
+test "after a jump over a first ending, the last meter and tempo that she has seen are in force" (
   seed: u32,
 ) {
   var rng = random.new(seed)
