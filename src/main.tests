@@ -44,6 +44,9 @@ const study_warnings = """
 
 const short = "opening left\nmeter 2/4\ntempo 4 = 60\n4 4"
 
+const two_bars = "meter 3/4\ntempo 4 = 96\n4 4 4 | 2.\n"
+const two_bars_plan = "Page 1: bars 1-2\n  line  1: bars 1-2\n1 page, 0 turns, 0 hurried\n"
+
 fn with_tool(scene: fn()) {
   scenarios.run(main, autostart: false, files: [("study", study), ("short", short)], scene)
 }
@@ -53,6 +56,14 @@ test "the plan is printed, and hurried turns are also warnings" with scenarios {
     expected = CommandResult { stdout: study_plan, stderr: study_warnings }
     expect run_command("study") == expected
     expect run_command("-", input: study) == expected
+  })
+}
+
+test "a part may have CR LF, nested tuplets and double dots" with scenarios {
+  with_tool(() => {
+    setup = "paper A5 landscape\r\nmeter 2/4\r\ntempo 4 = 60\r\n"
+    write_file("trio.txt", setup + "3:2(4 3:2(8 8 8) 4) # nested\r\n4.. 16\r\n")
+    expect run_command("trio.txt") == CommandResult { stdout: two_bars_plan }
   })
 }
 
@@ -94,6 +105,27 @@ test "each page is saved, and none is left over from an earlier plan" with scena
   })
 }
 
+// The checksum is written out, so that a change to it can't disown the pages that she already has.
+test "a page that an earlier version saved is still known as castoff's" with scenarios {
+  with_tool(() => {
+    write_file("out/page-002.svg", "<svg/>\n<!-- castoff 5a8a4f9f1f0cd1b9 -->\n")
+    expect run_command("- -o out", input: two_bars) == CommandResult { stdout: two_bars_plan }
+    expect saved_pages() == [1]
+  })
+}
+
+test "nothing is saved if her file has the first page's name" with scenarios {
+  with_tool(() => {
+    write_file("out/page-001.svg", "<svg/>\n")
+    expect run_command("- --out out", input: two_bars) == CommandResult {
+      exit_code: 3,
+      stderr: "castoff: page-001.svg isn't a page as castoff left it, so nothing was saved\n",
+    }
+
+    expect saved_pages() == [1] and read_file("out/page-001.svg") == "<svg/>\n"
+  })
+}
+
 test "other files are never replaced or removed" with scenarios {
   with_tool(() => {
     _ = run_command("short -o out")
@@ -130,11 +162,8 @@ test "a page that she has drawn on is named when a shorter plan leaves it behind
     _ = run_command("study -o out")
     page = read_file("out/page-003.svg") else panic("it was saved")
     write_file("out/page-003.svg", page.replace("</svg>", `<circle r="1"/></svg>`))
-    expect run_command("- -o out", input: "meter 3/4\ntempo 4 = 96\n4 4 4 | 2.\n")
-      == CommandResult {
-        stdout: "Page 1: bars 1-2\n  line  1: bars 1-2\n1 page, 0 turns, 0 hurried\n",
-        stderr: leftover_warning("page-003.svg"),
-      }
+    expect run_command("- -o out", input: two_bars)
+      == CommandResult { stdout: two_bars_plan, stderr: leftover_warning("page-003.svg") }
 
     expect saved_pages() == [1, 3]
   })
@@ -312,6 +341,23 @@ test "a page that a killed run left aside gets its name back, unless she has use
   })
 }
 
+test "her page that was left aside is named by each save that doesn't need it" with scenarios {
+  with_tool(() => {
+    write_file("out/page-002.svg.castoff-old", "<svg/>\n")
+    stderr = leftover_warning("page-002.svg")
+    expect run_command("- --out out", input: two_bars)
+      == CommandResult { stdout: two_bars_plan, stderr }
+    expect saved_pages() == [1, 2] and read_file("out/page-002.svg") == "<svg/>\n"
+    expect read_file("out/page-002.svg.castoff-old") is none
+
+    stdout = "Page 1: bars 1-9\n  line  1: bars 1-9\n1 page, 0 turns, 0 hurried\n"
+    expect run_command("- --out out", input: "meter 3/4\ntempo 4 = 96\nR*8 | 2.\n")
+      == CommandResult { stdout, stderr }
+    expect read_file("out/page-001.svg")?.contains(">1-8<") == true
+    expect saved_pages() == [1, 2] and read_file("out/page-002.svg") == "<svg/>\n"
+  })
+}
+
 test "a run that's killed at any point leaves nothing in the way of the next" with scenarios {
   with_tool(() => {
     _ = run_command("short -o out")
@@ -337,6 +383,22 @@ const one_bar_lines = "paper 60x100\nmargin 10\nclef 0\nstaff 8\nspacing 4\ntigh
 
 fn run_with_one_bar_lines(setup: Str, music: Str) -> CommandResult {
   run_command("-", input: "{one_bar_lines}{setup}\nmeter 4/4\ntempo 4 = 60\n{music}\n")
+}
+
+test "the rest overleaf is timed at its own tempo, and exactly enough is in time" with scenarios {
+  with_tool(() => {
+    stdout = """
+      Page 1: bar 1
+        line  1: bar 1
+        V.S. Turn at once: 2.5 s of rest, counting the next page
+      Page 2: bar 2
+        line  1: bar 2
+      2 pages, 1 turn, 0 hurried
+
+      """
+    expect run_with_one_bar_lines("staves 1\nturn 2.5", "2. r4\ntempo 4 = 80\nr2 2")
+      == CommandResult { stdout }
+  })
 }
 
 test "a turn back is listed under the page that she leaves, and a turn made twice is shown once"
@@ -624,6 +686,12 @@ test "a keep that can't be followed is a mistake in the part" with scenarios {
     expect run_command("-", input: "{start}keep 1\n1 | 1\n") == CommandResult {
       exit_code: 1,
       stderr: "castoff: line 3: expected a count of bars from 2 to 9999, but found '1'\n",
+    }
+
+    expect run_with_one_bar_lines("staves 1", "keep 2\n4*4 | 4*4") == CommandResult {
+      exit_code: 1,
+      stderr: "castoff: line 10: bars 1-2: the group needs 44 mm at the minimum spacing, "
+        + "but a line has 40 mm\n",
     }
 
     expect run_command("- -o out", input: "{start}keep 4\n" + "16*16\n".repeat(4))

@@ -58,6 +58,13 @@ test "a part that's incomplete or out of order is refused" {
   expect refusals(start + "tempo " + each("96", "4 = 0", "3 = 60", "4 = fast") + "\nR").size == 1
 }
 
+test "a setting is too late even after a bar that's wrong" {
+  expect refusals(start + "4 4\nstaff 6\n2.") == [
+    "line 3: bar 1: it adds up to 1/2, but its meter is 3/4",
+    "line 4: 'staff' has to come before the first bar",
+  ]
+}
+
 test "a bar is checked against the latest meter, and only the next bar against a partial one" {
   expect refusals(start + "2.\nmeter 2/4\n2. | 2\npartial 1/4\n4 | 4") == [
     "line 5: bar 2: it adds up to 3/4, but its meter is 2/4",
@@ -308,6 +315,21 @@ test "a wrong bar is reported by the number that it shares" {
     "line 5: bar 2: it adds up to 1/4, but its meter is 2/4",
     "line 7: bar 2: it adds up to 1/8, but its meter is 1/4",
     "line 7: bar 3: it adds up to 1/1, but its meter is 3/4",
+  ]
+}
+
+test "a wrong bar is numbered on from a multi-bar rest and a divided bar" {
+  expect refusals(start + "R*3\npartial 2/4\n4 :|\npartial 1/4\n4 | 2 4.") == [
+    "line 5: bar 4: it adds up to 1/4, but its meter is 2/4",
+    "line 7: bar 5: it adds up to 7/8, but its meter is 3/4",
+  ]
+}
+
+test "a wrong multi-bar rest takes its numbers, or one if its count is what's wrong" {
+  expect refusals(start + "R\npartial 1/4\nR*3 | R*0 | 4") == [
+    "line 5: bar 2: a multi-bar rest can't be a partial bar",
+    "line 5: bar 5: the count in 'R*0' has to be from 1 to 9999",
+    "line 5: bar 6: it adds up to 1/4, but its meter is 3/4",
   ]
 }
 
