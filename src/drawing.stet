@@ -1,6 +1,6 @@
-// Draws a page as SVG, at full size. Staves, bar lines and numbers are black. Guides that won't be
-// on the finished page are in pale blue, like an engraver's pencil.
+// Draws a page as SVG, at full size.
 import markup
+import ./drawing/lettering { Anchor, Ink, Lettering, ascent, descent, figures_width, words_width }
 import ./notation
 import ./part { Tempo }
 import ./plan { Page }
@@ -11,26 +11,12 @@ import ./sheet { Sheet, millimetres }
 import ./spacing { Line, PlacedBar }
 import ./turns { Turn }
 
-table Ink | color: Str {
-  black   | "#000"
-  wash    | "#eaf3fa"
-  guide   | "#9cc7e8"
-  figure  | "#4f8fc0"
-  alarm   | "#c8102e"
-}
-
-type Anchor = start | middle | end
-
-// Sizes are in hundredths of a staff space.
-data Lettering { size: Int, anchor: Anchor = :start, ink: Ink = :black, is_bold: Bool = false }
-
-type Canvas { space: Int, shapes: List<Html> = [] }
+type Canvas { sheet: read Sheet, shapes: List<Html> = [] }
 
 // The picture's unit is the millimetre.
 fn mm(distance: Int) -> Text { millimetres(distance) }
 
-// Converts hundredths of a staff space to micrometres.
-fn Canvas.scaled(self, hundredths: Int) -> Int { @space * hundredths / 100 }
+fn Canvas.scaled(self, hundredths: Int) -> Int { @sheet.scaled(hundredths) }
 
 fn Canvas.line(
   edit self,
@@ -98,12 +84,14 @@ fn Canvas.signature(edit self, sheet: Sheet, left: Int, top: Int, meter: Meter) 
 }
 
 fn Canvas.multi_bar_rest(edit self, from: Int, to: Int, top: Int) {
-  middle = top + 2 * @space
+  middle = top + 2 * @sheet.space()
   @line("multi-rest", (from, middle), (to, middle), 70)
   for x in [from, to] {
-    @line("multi-rest", (x, middle - @space), (x, middle + @space), 16)
+    @line("multi-rest", (x, middle - @sheet.space()), (x, middle + @sheet.space()), 16)
   }
 }
+
+const ending_style = Lettering { size: 150, is_bold: true }
 
 // An ending's bracket runs between the bar numbers and the tempo marks. This draws one bar's part
 // of it.
@@ -117,11 +105,10 @@ fn Canvas.bracket(edit self, left: Int, right: Int, top: Int, marks: Marks) {
   if is_closed { @line("bracket", (end, y), (end, hook), 12) }
   if not is_start { return }
 
-  // A digit and a full stop are three quarters as wide as they're high.
-  size = min(150, ((right - left) * 100 / @space - 40) * 4 / 3)
   label = if marks.ending == :second { "2." } else { "1." }
+  style = ending_style.fitted(figures_width(label), @sheet.in_hundredths(right - left) - 40)
   @line("bracket", (start, y), (start, hook), 12)
-  @text("ending", (left + @scaled(35), top - @scaled(80)), label, Lettering { size, is_bold: true })
+  @text("ending", (left + @scaled(35), top - @scaled(80)), label, style)
 }
 
 // Where the room under a bar's part of a bracket starts and ends, if it has one.
@@ -129,21 +116,6 @@ fn Canvas.bracket_room(self, origin: Int, placed: PlacedBar) -> (Int, Int)? {
   ending = try placed.bar.marks.ending
   indent = if ending is :rest_of_first { 10 } else { 220 }
   (origin + placed.left + @scaled(indent), origin + placed.right - @scaled(50))
-}
-
-// In hundredths of its size, in Times.
-table figure_width(figure: u8) -> Int {
-  '.'  => 25
-  '-'  => 34
-  else => 50
-}
-
-fn Canvas.figures_width(self, figures: Str, size: Int) -> Int {
-  @scaled((figures.bytes.sum(figure => figure_width(figure)) * size).ceil_div(100))
-}
-
-fn Canvas.figures_size(self, figures: Str, largest: Int, room: Int) -> Int {
-  min(largest, room * 100 / @figures_width(figures, 100))
 }
 
 // Figures keep this far inside their room, so that two never read as one.
@@ -160,10 +132,10 @@ fn Canvas.figures(
   room: (Int, Int),
 ) {
   (from, to) = (room.0 + @scaled(figure_margin), room.1 - @scaled(figure_margin))
-  size = @figures_size(figures, style.size, to - from)
-  half = @figures_width(figures, size) / 2
+  fitted = style.fitted_to_figures(@sheet, figures, to - from)
+  half = fitted.measure(@sheet, figures) / 2
   x = min(max(at.0, from + half), to - half)
-  @text(kind, (x, at.1), figures, Lettering { ..style, size })
+  @text(kind, (x, at.1), figures, fitted)
 }
 
 const count_style = Lettering { size: 220, anchor: :middle, is_bold: true }
@@ -175,7 +147,7 @@ const width_style = Lettering { size: 105, anchor: :middle, ink: :figure }
 fn Canvas.count(edit self, origin: Int, middle: Int, top: Int, placed: PlacedBar) {
   count = "{placed.bar.count}"
   baseline = top - @scaled(50)
-  half = @figures_width(count, count_style.size) / 2
+  half = count_style.measure(@sheet, count) / 2
   match @bracket_room(origin, placed) {
     none => {
       room = (origin + placed.left, origin + placed.right)
@@ -197,15 +169,15 @@ fn width_figure(placed: PlacedBar) -> Text {
 fn Canvas.is_numbered_below(self, placed: PlacedBar) -> Bool {
   placed.bar.count > 1
     or (@bracket_room(0, placed) is some((from, to))
-      and from + @figures_width(placed.bar.numbers(), number_style.size) > to)
+      and from + number_style.measure(@sheet, placed.bar.numbers()) > to)
 }
 
 // What a bar's figures in the first row under the staff leave free on each side, inside the bar.
 fn Canvas.free_beside(self, placed: PlacedBar) -> Int {
   taken = if @is_numbered_below(placed) {
-    @figures_width(placed.bar.numbers(), number_style.size)
+    number_style.measure(@sheet, placed.bar.numbers())
   } else {
-    @figures_width(width_figure(placed), width_style.size)
+    width_style.measure(@sheet, width_figure(placed))
   }
 
   max((placed.right - placed.left - taken) / 2 - @scaled(figure_margin), 0)
@@ -227,8 +199,8 @@ fn Canvas.number_above(edit self, origin: Int, top: Int, placed: PlacedBar) {
   number = placed.bar.numbers()
   (from, to) = @bracket_room(origin, placed)
     else (origin + placed.left + @scaled(10), origin + placed.right - @scaled(figure_margin))
-  size = @figures_size(number, number_style.size, to - from)
-  @text("number", (from, top - @scaled(80)), number, Lettering { size })
+  style = Lettering { ..number_style, anchor: :start }.fitted_to_figures(@sheet, number, to - from)
+  @text("number", (from, top - @scaled(80)), number, style)
 }
 
 // A note's tick crosses the staff, and a rest's is a stub in the middle of it.
@@ -326,7 +298,7 @@ fn Canvas.final_bar_line(edit self, left: Int, top: Int, bottom: Int) {
 
 // The lines and the dots are all inside the two staff spaces that start at `left`.
 fn Canvas.repeat_sign(edit self, left: Int, top: Int, bottom: Int, is_closing: Bool) {
-  (outer_edge, inward) = if is_closing { (left + 2 * @space, -1) } else { (left, 1) }
+  (outer_edge, inward) = if is_closing { (left + 2 * @sheet.space(), -1) } else { (left, 1) }
   for (offset, weight) in [(26, 50), (95, 16)] {
     x = outer_edge + inward * @scaled(offset)
     @line("repeat", (x, top), (x, bottom), weight)
@@ -341,22 +313,6 @@ fn Canvas.repeat_sign(edit self, left: Int, top: Int, bottom: Int, is_closing: B
   }
 }
 
-// The most that a letter takes in Times, in hundredths of its size.
-table letter_width(letter: Char) -> Int {
-  'M' or 'W' or 'm' or '&' or '@' or '%' => 100
-  'A'..='Z' or 'w'                       => 80
-  ' '..='~'                              => 60
-  else                                   => 115
-}
-
-fn words_width(words: Str) -> Int { words.char_list().sum(letter => letter_width(letter)) }
-
-// Long words are made smaller to fit in `room` micrometres.
-fn Canvas.fitting_size(self, words: Str, largest: Int, room: Int) -> Int {
-  if words.is_empty() { return largest }
-  (room * 100 * 100 / (words_width(words) * @space)).clamp(0, largest)
-}
-
 fn Canvas.heading(edit self, sheet: Sheet, index: Size, number: Int) {
   baseline = sheet.margin + @scaled(200)
   centre = sheet.width / 2
@@ -367,26 +323,29 @@ fn Canvas.heading(edit self, sheet: Sheet, index: Size, number: Int) {
   (number_at, player_at) = if number % 2 == 0 { (inner, outer) } else { (outer, inner) }
   @text("page", (number_at.0, baseline), "{number}", Lettering { size: 200, anchor: number_at.1 })
   beside_number = sheet.inner_width() - @scaled(2 * words_width("{number}") + 200)
-  @text("player", (player_at.0, baseline), sheet.player, Lettering {
-    size: @fitting_size(sheet.player, 200, beside_number),
-    anchor: player_at.1,
-  })
+  player_style =
+    Lettering { size: 200, anchor: player_at.1 }.fitted_to_words(sheet, sheet.player, beside_number)
+  @text("player", (player_at.0, baseline), sheet.player, player_style)
 
   if index == 0 and not sheet.title.is_empty() {
-    size = @fitting_size(sheet.title, 400, sheet.inner_width())
-    style = Lettering { size, anchor: :middle, is_bold: true }
+    style = Lettering { size: 400, anchor: :middle, is_bold: true }.fitted_to_words(
+      sheet,
+      sheet.title,
+      sheet.inner_width(),
+    )
     @text("title", (centre, sheet.margin + @scaled(750)), sheet.title, style)
   }
 }
 
 // The note goes under the last staff's figures, and is made smaller if the foot margin is close.
-// Letters reach 0.68 of their size above the line, and 0.22 below.
 fn Canvas.turn(edit self, sheet: Sheet, staff_bottom: Int, turn: Turn) {
   words = report.turn_note(turn, sheet)
-  to_margin = (sheet.height - sheet.margin - staff_bottom) * 100 / @space
-  size = @fitting_size(words, min(180, (to_margin - 270) * 100 / 90), sheet.inner_width())
-  baseline = staff_bottom + @scaled(min(420, to_margin - (22 * size).ceil_div(100)))
-  @text("turn", (sheet.width - sheet.margin, baseline), words, turn_style(turn, size))
+  to_margin = sheet.in_hundredths(sheet.height - sheet.margin - staff_bottom)
+  style = turn_style(turn, 180)
+    .fitted(ascent + descent, to_margin - 270)
+    .fitted_to_words(sheet, words, sheet.inner_width())
+  baseline = staff_bottom + @scaled(min(420, to_margin - (descent * style.size).ceil_div(100)))
+  @text("turn", (sheet.width - sheet.margin, baseline), words, style)
 }
 
 fn turn_style(turn: Turn, size: Int) -> Lettering {
@@ -418,7 +377,7 @@ fn Canvas.wrapped(self, sheet: Sheet, sentence: Str, size: Int) -> List<Text> {
 }
 
 fn Canvas.fits_across(self, sheet: Sheet, words: Str, size: Int) -> Bool {
-  @fitting_size(words, size, sheet.inner_width()) == size
+  Lettering { size }.fitted_to_words(sheet, words, sheet.inner_width()).size == size
 }
 
 // Adds a note, after a gap. If it's too long for one row, each of its parts starts another.
@@ -478,7 +437,7 @@ fn Canvas.slack(self, sheet: Sheet, index: Size, lines: [Line]) -> List<Int> {
   var slack = List<Int>(), total = 0
   for row, line in lines {
     gap = if row == 0 {
-      5 * @space
+      5 * @sheet.space()
     } else {
       sheet.ruling_of(index).pitch - sheet.staff - @room_below(lines[row - 1])
     }
@@ -521,7 +480,7 @@ fn Canvas.jumps(edit self, sheet: Sheet, index: Size, page: Page) -> List<Int> {
 // Draws `pages[index]`.
 pub fn draw(sheet: Sheet, pages: [Page], index: Size) -> Text {
   page = pages[index]
-  var canvas = Canvas { space: sheet.space() }
+  var canvas = Canvas { sheet }
   canvas.heading(sheet, index, page.number)
   has_jumps = not page.jumps.is_empty()
   lifts = if has_jumps { canvas.jumps(sheet, index, page) } else { List.filled(page.lines.size, 0) }

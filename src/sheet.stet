@@ -202,6 +202,12 @@ pub fn Setup.sheet(self) -> Sheet {
 // The distance between two lines of a staff.
 pub fn Sheet.space(self) -> Distance { @staff / 4 }
 
+// Converts hundredths of a staff space to micrometres.
+pub fn Sheet.scaled(self, hundredths: Int) -> Int { @space() * hundredths / 100 }
+
+// Converts micrometres to hundredths of a staff space.
+pub fn Sheet.in_hundredths(self, distance: Int) -> Int { distance * 100 / @space() }
+
 // The distance between the margins.
 pub fn Sheet.inner_width(self) -> Int { @width - 2 * @margin }
 
