@@ -1,5 +1,6 @@
 // Draws a page as SVG, at full size.
 import markup
+import ./drawing/heights
 import ./drawing/lettering { Anchor, Ink, Lettering, ascent, descent, figures_width, words_width }
 import ./notation
 import ./part { Tempo }
@@ -7,7 +8,7 @@ import ./plan { Page }
 import ./repeats { Marks }
 import ./report
 import ./rhythm { Meter }
-import ./sheet { Sheet, millimetres }
+import ./sheet { Sheet, millimetres, spaces_above_staff }
 import ./spacing { Line, PlacedBar }
 import ./turns { Turn }
 
@@ -53,11 +54,11 @@ fn Canvas.note_head(edit self, at: (Int, Int), is_filled: Bool) {
 // The beat is drawn and not typed, since few fonts have notes.
 fn Canvas.tempo(edit self, left: Int, baseline: Int, tempo: Tempo) {
   value = tempo.beat.value
-  head = (left + @scaled(45), baseline - @scaled(30))
+  head = (left + @scaled(45), baseline - @scaled(heights.head_rise))
   stem = head.0 + @scaled(42)
   @note_head(head, is_filled: value.denominator >= 4)
   if value.denominator >= 2 {
-    @line("stem", (stem, head.1), (stem, head.1 - @scaled(210)), 10)
+    @line("stem", (stem, head.1), (stem, head.1 - @scaled(heights.stem_length)), 10)
   }
 
   if value is :breve {
@@ -67,7 +68,7 @@ fn Canvas.tempo(edit self, left: Int, baseline: Int, tempo: Tempo) {
   }
 
   for flag in 0..value.flags {
-    y = head.1 - @scaled(205 - 33 * flag)
+    y = head.1 - @scaled(heights.stem_length - 5 - 33 * flag)
     @line("flag", (stem, y), (stem + @scaled(55), y + @scaled(55)), 16)
   }
 
@@ -96,7 +97,7 @@ const ending_style = Lettering { size: 150, is_bold: true }
 // An ending's bracket runs between the bar numbers and the tempo marks. This draws one bar's part
 // of it.
 fn Canvas.bracket(edit self, left: Int, right: Int, top: Int, marks: Marks) {
-  (y, hook) = (top - @scaled(220), top - @scaled(60))
+  (y, hook) = (top - @scaled(heights.bracket_line), top - @scaled(heights.hook_end))
   is_start = marks.ending != :rest_of_first
   is_closed = marks.closes and marks.ending != :second
   start = if is_start { left + @scaled(10) } else { left }
@@ -108,7 +109,7 @@ fn Canvas.bracket(edit self, left: Int, right: Int, top: Int, marks: Marks) {
   label = if marks.ending == :second { "2." } else { "1." }
   style = ending_style.fitted(figures_width(label), @sheet.in_hundredths(right - left) - 40)
   @line("bracket", (start, y), (start, hook), 12)
-  @text("ending", (left + @scaled(35), top - @scaled(80)), label, style)
+  @text("ending", (left + @scaled(35), top - @scaled(heights.number_baseline)), label, style)
 }
 
 // Where the room under a bar's part of a bracket starts and ends, if it has one.
@@ -146,7 +147,7 @@ const width_style = Lettering { size: 105, anchor: :middle, ink: :figure }
 // the room there, and if that's too little, it goes on the staff.
 fn Canvas.count(edit self, origin: Int, middle: Int, top: Int, placed: PlacedBar) {
   count = "{placed.bar.count}"
-  baseline = top - @scaled(50)
+  baseline = top - @scaled(heights.count_baseline)
   half = count_style.measure(@sheet, count) / 2
   match @bracket_room(origin, placed) {
     none => {
@@ -200,7 +201,7 @@ fn Canvas.number_above(edit self, origin: Int, top: Int, placed: PlacedBar) {
   (from, to) = @bracket_room(origin, placed)
     else (origin + placed.left + @scaled(10), origin + placed.right - @scaled(figure_margin))
   style = Lettering { ..number_style, anchor: :start }.fitted_to_figures(@sheet, number, to - from)
-  @text("number", (from, top - @scaled(80)), number, style)
+  @text("number", (from, top - @scaled(heights.number_baseline)), number, style)
 }
 
 // A note's tick crosses the staff, and a rest's is a stub in the middle of it.
@@ -231,8 +232,11 @@ fn Canvas.bar(
   right = origin + placed.right
   bottom = top + sheet.staff
   centre = (left + right) / 2
-  var below = bottom + @scaled(150)
-  if bar.is_tempo_marked { @tempo(left, top - @scaled(250), bar.tempo) }
+  var below = bottom + @scaled(heights.first_row)
+  if bar.is_tempo_marked {
+    @tempo(left, top - @scaled(heights.tempo_baseline), bar.tempo)
+  }
+
   if bar.signature is some(meter) { @signature(sheet, left, top, meter) }
   if bar.marks.ending is not none { @bracket(left, right, top, bar.marks) }
   if bar.count > 1 {
@@ -244,7 +248,7 @@ fn Canvas.bar(
   if @is_numbered_below(placed) {
     room = @number_room(sheet, origin, line, index)
     @figures("number", (centre, below), bar.numbers(), number_style, room)
-    below += @scaled(110)
+    below += @scaled(heights.row_pitch)
   } else {
     @number_above(origin, top, placed)
   }
@@ -342,9 +346,10 @@ fn Canvas.turn(edit self, sheet: Sheet, staff_bottom: Int, turn: Turn) {
   words = report.turn_note(turn, sheet)
   to_margin = sheet.in_hundredths(sheet.height - sheet.margin - staff_bottom)
   style = turn_style(turn, 180)
-    .fitted(ascent + descent, to_margin - 270)
+    .fitted(ascent + descent, to_margin - heights.just_under_figures)
     .fitted_to_words(sheet, words, sheet.inner_width())
-  baseline = staff_bottom + @scaled(min(420, to_margin - (descent * style.size).ceil_div(100)))
+  baseline = staff_bottom
+    + @scaled(min(heights.under_figures + 130, to_margin - (descent * style.size).ceil_div(100)))
   @text("turn", (sheet.width - sheet.margin, baseline), words, style)
 }
 
@@ -421,28 +426,17 @@ fn Canvas.rows(self, sheet: Sheet, page: Page, size: Int) -> List<Row> {
   rows
 }
 
-// The room that a staff's figures and marks take above it, and below it.
-fn Canvas.room_above(self, line: Line) -> Int {
-  @scaled(if line.bars.any(placed => placed.bar.is_tempo_marked) { 500 } else { 250 })
-}
-
-fn Canvas.room_below(self, line: Line) -> Int {
-  has_two_rows =
-    line.bars.any(placed => placed.bar.count > 1 or placed.bar.marks.ending is not none)
-  @scaled(if has_two_rows { 290 } else { 180 })
-}
-
 // How far each staff could go up, if it and those above it were as close as their figures allow.
 fn Canvas.slack(self, sheet: Sheet, index: Size, lines: [Line]) -> List<Int> {
   var slack = List<Int>(), total = 0
   for row, line in lines {
     gap = if row == 0 {
-      5 * @sheet.space()
+      spaces_above_staff * @sheet.space()
     } else {
-      sheet.ruling_of(index).pitch - sheet.staff - @room_below(lines[row - 1])
+      sheet.ruling_of(index).pitch - sheet.staff - heights.room_below(sheet, lines[row - 1])
     }
 
-    total += max(gap - @room_above(line), 0)
+    total += max(gap - heights.room_above(sheet, line), 0)
     slack.push(total)
   }
 
@@ -455,16 +449,16 @@ fn Canvas.jumps(edit self, sheet: Sheet, index: Size, page: Page) -> List<Int> {
   last_row = page.lines.size - 1
   staff_bottom = sheet.staff_top(index, last_row) + sheet.staff
   foot = sheet.height - sheet.margin
-  room = foot - staff_bottom - @room_below(page.lines[last_row])
+  room = foot - staff_bottom - heights.room_below(sheet, page.lines[last_row])
   slack = @slack(sheet, index, page.lines)
   for size in reverse 0..181 {
     rows = @rows(sheet, page, size)
     height = rows.sum(row => @scaled(size * row.height / 100))
     lift = max(height - room, 0)
-    if lift > if size > 130 { 0 } else { slack[last_row] } { continue }
+    if lift > if size > number_style.size { 0 } else { slack[last_row] } { continue }
     if not rows.all(row => @fits_across(sheet, row.words, size)) { continue }
 
-    var y = min(staff_bottom + @scaled(290), foot - height)
+    var y = min(staff_bottom + @scaled(heights.under_figures), foot - height)
     for row in rows {
       y += @scaled(size * row.height / 100)
       baseline = y - @scaled(size * 30 / 100)

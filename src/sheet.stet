@@ -112,6 +112,9 @@ fn read_paper(value: Str) -> (Distance, Distance) {
   (read_amount(width, "mm", 1000, 2_000_000), read_amount(height, "mm", 1000, 2_000_000))
 }
 
+// Each staff's share of the page starts this many staff spaces above its top line.
+pub const spaces_above_staff = 5
+
 // Where a page's staves go. `top` is the first staff's top line.
 pub data Ruling { staves: Int, top: Int, pitch: Int } where staves >= 1
 
@@ -177,7 +180,7 @@ pub fn Setup.sheet(self) -> Sheet {
 
   keeps_count = @title.is_empty() or bottom - first_top >= staves * usual_pitch
   first_staves = if keeps_count { staves } else { max(staves - 1, 1) }
-  above_staff = 5 * space
+  above_staff = spaces_above_staff * space
   Sheet {
     title: @title,
     player: @player,
