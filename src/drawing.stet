@@ -1,16 +1,17 @@
 // Draws a page as SVG, at full size.
 import markup
+import ./drawing/foot
 import ./drawing/heights
-import ./drawing/lettering { Anchor, Ink, Lettering, ascent, descent, figures_width, words_width }
+import ./drawing/lettering {
+  Anchor, Ink, Kind, Label, Lettering, figures_width, number_style, words_width,
+}
 import ./notation
 import ./part { Tempo }
 import ./plan { Page }
 import ./repeats { Marks }
-import ./report
 import ./rhythm { Meter }
-import ./sheet { Sheet, millimetres, spaces_above_staff }
+import ./sheet { Sheet, millimetres }
 import ./spacing { Line, PlacedBar }
-import ./turns { Turn }
 
 type Canvas { sheet: read Sheet, shapes: List<Html> = [] }
 
@@ -34,13 +35,17 @@ fn Canvas.line(
     """)
 }
 
-fn Canvas.text(edit self, kind: Str, at: (Int, Int), words: Str, style: Lettering) {
+fn Canvas.text(edit self, kind: Kind, at: (Int, Int), words: Str, style: Lettering) {
   size = mm(@scaled(style.size))
   weight = if style.is_bold { "bold" } else { "normal" }
   @shapes.push("""
-    <text class="{kind}" x="{mm(at.0)}" y="{mm(at.1)}" font-size="{size}" font-weight="{weight}" text-anchor="{style.anchor.name}" fill="{style.ink.color}">{words}</text>
+    <text class="{kind.name}" x="{mm(at.0)}" y="{mm(at.1)}" font-size="{size}" font-weight="{weight}" text-anchor="{style.anchor.name}" fill="{style.ink.color}">{words}</text>
 
     """)
+}
+
+fn Canvas.labels(edit self, labels: [Label]) {
+  for label in labels { @text(label.kind, label.at, label.words, label.style) }
 }
 
 fn Canvas.note_head(edit self, at: (Int, Int), is_filled: Bool) {
@@ -74,14 +79,14 @@ fn Canvas.tempo(edit self, left: Int, baseline: Int, tempo: Tempo) {
 
   words = "{".".repeat(tempo.beat.dots)} = {notation.thousandths_text(tempo.per_minute)}"
   x = stem + @scaled(if tempo.beat.dots > 0 { 20 } else { 80 })
-  @text("tempo", (x, baseline), words, Lettering { size: 180, is_bold: true })
+  @text(:tempo, (x, baseline), words, Lettering { size: 180, is_bold: true })
 }
 
 fn Canvas.signature(edit self, sheet: Sheet, left: Int, top: Int, meter: Meter) {
   x = left + spacing.signature_room(sheet, meter) / 2 + @scaled(20)
   style = Lettering { size: 280, anchor: :middle, is_bold: true }
-  @text("meter", (x, top + @scaled(196)), "{meter.beats}", style)
-  @text("meter", (x, top + @scaled(396)), "{meter.unit}", style)
+  @text(:meter, (x, top + @scaled(196)), "{meter.beats}", style)
+  @text(:meter, (x, top + @scaled(396)), "{meter.unit}", style)
 }
 
 fn Canvas.multi_bar_rest(edit self, from: Int, to: Int, top: Int) {
@@ -109,7 +114,7 @@ fn Canvas.bracket(edit self, left: Int, right: Int, top: Int, marks: Marks) {
   label = if marks.ending == :second { "2." } else { "1." }
   style = ending_style.fitted(figures_width(label), @sheet.in_hundredths(right - left) - 40)
   @line("bracket", (start, y), (start, hook), 12)
-  @text("ending", (left + @scaled(35), top - @scaled(heights.number_baseline)), label, style)
+  @text(:ending, (left + @scaled(35), top - @scaled(heights.number_baseline)), label, style)
 }
 
 // Where the room under a bar's part of a bracket starts and ends, if it has one.
@@ -126,7 +131,7 @@ const figure_margin = 20
 // that isn't enough.
 fn Canvas.figures(
   edit self,
-  kind: Str,
+  kind: Kind,
   at: (Int, Int),
   figures: Str,
   style: Lettering,
@@ -140,7 +145,6 @@ fn Canvas.figures(
 }
 
 const count_style = Lettering { size: 220, anchor: :middle, is_bold: true }
-const number_style = Lettering { size: 130, anchor: :middle }
 const width_style = Lettering { size: 105, anchor: :middle, ink: :figure }
 
 // A multi-bar rest's count goes over its middle, and keeps to its bar. Under a bracket it keeps to
@@ -152,13 +156,13 @@ fn Canvas.count(edit self, origin: Int, middle: Int, top: Int, placed: PlacedBar
   match @bracket_room(origin, placed) {
     none => {
       room = (origin + placed.left, origin + placed.right)
-      @figures("count", (middle, baseline), count, count_style, room)
+      @figures(:count, (middle, baseline), count, count_style, room)
     }
     some((from, to)) if from + half <= to - half => {
-      @text("count", (middle.clamp(from + half, to - half), baseline), count, count_style)
+      @text(:count, (middle.clamp(from + half, to - half), baseline), count, count_style)
     }
     else =>
-      @text("count", (middle, top + @scaled(95)), count, Lettering { ..count_style, size: 130 })
+      @text(:count, (middle, top + @scaled(95)), count, Lettering { ..count_style, size: 130 })
   }
 }
 
@@ -201,7 +205,7 @@ fn Canvas.number_above(edit self, origin: Int, top: Int, placed: PlacedBar) {
   (from, to) = @bracket_room(origin, placed)
     else (origin + placed.left + @scaled(10), origin + placed.right - @scaled(figure_margin))
   style = Lettering { ..number_style, anchor: :start }.fitted_to_figures(@sheet, number, to - from)
-  @text("number", (from, top - @scaled(heights.number_baseline)), number, style)
+  @text(:number, (from, top - @scaled(heights.number_baseline)), number, style)
 }
 
 // A note's tick crosses the staff, and a rest's is a stub in the middle of it.
@@ -247,7 +251,7 @@ fn Canvas.bar(
 
   if @is_numbered_below(placed) {
     room = @number_room(sheet, origin, line, index)
-    @figures("number", (centre, below), bar.numbers(), number_style, room)
+    @figures(:number, (centre, below), bar.numbers(), number_style, room)
     below += @scaled(heights.row_pitch)
   } else {
     @number_above(origin, top, placed)
@@ -271,7 +275,7 @@ fn Canvas.bar(
     @line("bar", (right, top), (right, bottom), 16)
   }
 
-  @figures("width", (centre, below), width_figure(placed), width_style, (left, right))
+  @figures(:width, (centre, below), width_figure(placed), width_style, (left, right))
 }
 
 fn Canvas.staff(edit self, sheet: Sheet, top: Int, line: Line, is_last: Bool) {
@@ -325,11 +329,11 @@ fn Canvas.heading(edit self, sheet: Sheet, index: Size, number: Int) {
   outer = (sheet.width - sheet.margin, Anchor.end)
   inner = (sheet.margin, Anchor.start)
   (number_at, player_at) = if number % 2 == 0 { (inner, outer) } else { (outer, inner) }
-  @text("page", (number_at.0, baseline), "{number}", Lettering { size: 200, anchor: number_at.1 })
+  @text(:page, (number_at.0, baseline), "{number}", Lettering { size: 200, anchor: number_at.1 })
   beside_number = sheet.inner_width() - @scaled(2 * words_width("{number}") + 200)
   player_style =
     Lettering { size: 200, anchor: player_at.1 }.fitted_to_words(sheet, sheet.player, beside_number)
-  @text("player", (player_at.0, baseline), sheet.player, player_style)
+  @text(:player, (player_at.0, baseline), sheet.player, player_style)
 
   if index == 0 and not sheet.title.is_empty() {
     style = Lettering { size: 400, anchor: :middle, is_bold: true }.fitted_to_words(
@@ -337,138 +341,8 @@ fn Canvas.heading(edit self, sheet: Sheet, index: Size, number: Int) {
       sheet.title,
       sheet.inner_width(),
     )
-    @text("title", (centre, sheet.margin + @scaled(750)), sheet.title, style)
+    @text(:title, (centre, sheet.margin + @scaled(750)), sheet.title, style)
   }
-}
-
-// The note goes under the last staff's figures, and is made smaller if the foot margin is close.
-fn Canvas.turn(edit self, sheet: Sheet, staff_bottom: Int, turn: Turn) {
-  words = report.turn_note(turn, sheet)
-  to_margin = sheet.in_hundredths(sheet.height - sheet.margin - staff_bottom)
-  style = turn_style(turn, 180)
-    .fitted(ascent + descent, to_margin - heights.just_under_figures)
-    .fitted_to_words(sheet, words, sheet.inner_width())
-  baseline = staff_bottom
-    + @scaled(min(heights.under_figures + 130, to_margin - (descent * style.size).ceil_div(100)))
-  @text("turn", (sheet.width - sheet.margin, baseline), words, style)
-}
-
-fn turn_style(turn: Turn, size: Int) -> Lettering {
-  is_hurried = turn.verdict is :hurried
-  Lettering {
-    size,
-    anchor: :end,
-    ink: if is_hurried { :alarm } else { :black },
-    is_bold: is_hurried,
-  }
-}
-
-// A row of the notes at the foot of a page with jumps.
-// `height` is in hundredths of the letters' size, and includes any gap above.
-data Row { kind: Text, words: Text, turn: Turn, height: Int }
-
-// Breaks a sentence between its words, into rows that fit across the page where they can.
-fn Canvas.wrapped(self, sheet: Sheet, sentence: Str, size: Int) -> List<Text> {
-  var rows = List<Text>()
-  for word in sentence.words() {
-    if edit rows.last() is some(row) and @fits_across(sheet, "{row} {word}", size) {
-      row.add(" {word}")
-    } else {
-      rows.push(word)
-    }
-  }
-
-  rows
-}
-
-fn Canvas.fits_across(self, sheet: Sheet, words: Str, size: Int) -> Bool {
-  Lettering { size }.fitted_to_words(sheet, words, sheet.inner_width()).size == size
-}
-
-// Adds a note, after a gap. If it's too long for one row, each of its parts starts another.
-fn Canvas.add_rows(
-  self,
-  sheet: Sheet,
-  edit rows: List<Row>,
-  kind: Str,
-  parts: [Text],
-  turn: Turn,
-  size: Int,
-) {
-  whole = parts.join(" ")
-  lines: List<Text> = if @fits_across(sheet, whole, size) {
-    [whole]
-  } else {
-    parts.flat_map(part => @wrapped(sheet, part, size))
-  }
-
-  for at, words in lines {
-    rows.push(Row {
-      kind,
-      words,
-      turn,
-      height: if at == 0 and not rows.is_empty() { 150 } else { 120 },
-    })
-  }
-}
-
-fn Canvas.rows(self, sheet: Sheet, page: Page, size: Int) -> List<Row> {
-  var rows = List<Row>()
-  for jump in page.jumps {
-    parts = [report.jump_heading(jump), report.turn_note(jump.turn, sheet)]
-    @add_rows(sheet, edit rows, "jump", parts, jump.turn, size)
-  }
-
-  if page.turn is some(turn) {
-    @add_rows(sheet, edit rows, "turn", [report.turn_note(turn, sheet)], turn, size)
-  }
-
-  rows
-}
-
-// How far each staff could go up, if it and those above it were as close as their figures allow.
-fn Canvas.slack(self, sheet: Sheet, index: Size, lines: [Line]) -> List<Int> {
-  var slack = List<Int>(), total = 0
-  for row, line in lines {
-    gap = if row == 0 {
-      spaces_above_staff * @sheet.space()
-    } else {
-      sheet.ruling_of(index).pitch - sheet.staff - heights.room_below(sheet, lines[row - 1])
-    }
-
-    total += max(gap - heights.room_above(sheet, line), 0)
-    slack.push(total)
-  }
-
-  slack
-}
-
-// Stacks the notes of a page with jumps under its last staff, as large as they fit. Rather than be
-// smaller than a bar number, they push the staves up. Returns how far each staff has to go.
-fn Canvas.jumps(edit self, sheet: Sheet, index: Size, page: Page) -> List<Int> {
-  last_row = page.lines.size - 1
-  staff_bottom = sheet.staff_top(index, last_row) + sheet.staff
-  foot = sheet.height - sheet.margin
-  room = foot - staff_bottom - heights.room_below(sheet, page.lines[last_row])
-  slack = @slack(sheet, index, page.lines)
-  for size in reverse 0..181 {
-    rows = @rows(sheet, page, size)
-    height = rows.sum(row => @scaled(size * row.height / 100))
-    lift = max(height - room, 0)
-    if lift > if size > number_style.size { 0 } else { slack[last_row] } { continue }
-    if not rows.all(row => @fits_across(sheet, row.words, size)) { continue }
-
-    var y = min(staff_bottom + @scaled(heights.under_figures), foot - height)
-    for row in rows {
-      y += @scaled(size * row.height / 100)
-      baseline = y - @scaled(size * 30 / 100)
-      @text(row.kind, (sheet.width - sheet.margin, baseline), row.words, turn_style(row.turn, size))
-    }
-
-    return slack.map(most => if lift == 0 { 0 } else { most * lift / slack[last_row] })
-  }
-
-  panic("a page keeps room for a turn's note")
 }
 
 // Draws `pages[index]`.
@@ -476,16 +350,18 @@ pub fn draw(sheet: Sheet, pages: [Page], index: Size) -> Text {
   page = pages[index]
   var canvas = Canvas { sheet }
   canvas.heading(sheet, index, page.number)
+  page_foot = foot.lay_out(sheet, index, page)
+
+  // The file has a page's notes before its staves if it has jumps, and otherwise after them.
   has_jumps = not page.jumps.is_empty()
-  lifts = if has_jumps { canvas.jumps(sheet, index, page) } else { List.filled(page.lines.size, 0) }
+  if has_jumps { canvas.labels(page_foot.labels) }
   last_row = page.lines.size - 1
   for row, line in page.lines {
     is_last = index == pages.size - 1 and row == last_row
-    canvas.staff(sheet, sheet.staff_top(index, row) - lifts[row], line, is_last)
+    canvas.staff(sheet, sheet.staff_top(index, row) - page_foot.lifts[row], line, is_last)
   }
 
-  last_bottom = sheet.staff_top(index, last_row) + sheet.staff
-  if not has_jumps and page.turn is some(turn) { canvas.turn(sheet, last_bottom, turn) }
+  if not has_jumps { canvas.labels(page_foot.labels) }
 
   width = mm(sheet.width)
   height = mm(sheet.height)

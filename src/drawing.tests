@@ -1,6 +1,7 @@
 import random
 import ./model
 import ./part { read_part }
+import ./report
 
 fn drawn(text: Str) -> List<Text> {
   music = read_part("meter 4/4\ntempo 4 = 60\n{text}")

@@ -15,6 +15,25 @@ pub type Anchor = start | middle | end
 // Sizes are in hundredths of a staff space.
 pub data Lettering { size: Int, anchor: Anchor = :start, ink: Ink = :black, is_bold: Bool = false }
 
+// What some text is for. Its name is its class in the SVG.
+pub type Kind =
+  | page
+  | player
+  | title
+  | tempo
+  | meter
+  | ending
+  | count
+  | number
+  | width
+  | jump
+  | turn
+
+// Text that has its place on the page.
+pub data Label { kind: Kind, at: (Int, Int), words: Text, style: Lettering }
+
+pub const number_style = Lettering { size: 130, anchor: :middle }
+
 // How far letters reach above and below their baseline. These and the widths that follow are in
 // hundredths of the letters' size.
 pub const ascent = 68
