@@ -1,14 +1,13 @@
 // Draws a page as SVG, at full size.
 import markup
+import ./drawing/figures
 import ./drawing/foot
 import ./drawing/heights
-import ./drawing/lettering {
-  Anchor, Ink, Kind, Label, Lettering, figures_width, number_style, words_width,
-}
+import ./drawing/lettering { Anchor, Ink, Kind, Label, Lettering, words_width }
+import ./drawing/staff { Staff }
 import ./notation
 import ./part { Tempo }
 import ./plan { Page }
-import ./repeats { Marks }
 import ./rhythm { Meter }
 import ./sheet { Sheet, millimetres }
 import ./spacing { Line, PlacedBar }
@@ -44,8 +43,10 @@ fn Canvas.text(edit self, kind: Kind, at: (Int, Int), words: Str, style: Letteri
     """)
 }
 
+fn Canvas.label(edit self, label: Label) { @text(label.kind, label.at, label.words, label.style) }
+
 fn Canvas.labels(edit self, labels: [Label]) {
-  for label in labels { @text(label.kind, label.at, label.words, label.style) }
+  for label in labels { @label(label) }
 }
 
 fn Canvas.note_head(edit self, at: (Int, Int), is_filled: Bool) {
@@ -97,115 +98,21 @@ fn Canvas.multi_bar_rest(edit self, from: Int, to: Int, top: Int) {
   }
 }
 
-const ending_style = Lettering { size: 150, is_bold: true }
-
-// An ending's bracket runs between the bar numbers and the tempo marks. This draws one bar's part
-// of it.
-fn Canvas.bracket(edit self, left: Int, right: Int, top: Int, marks: Marks) {
-  (y, hook) = (top - @scaled(heights.bracket_line), top - @scaled(heights.hook_end))
+// Draws one bar's part of an ending's bracket.
+fn Canvas.bracket(edit self, staff: Staff, placed: PlacedBar) {
+  (bar, marks) = (staff.span_of(placed), placed.bar.marks)
+  (y, hook) = (staff.up(heights.bracket_line), staff.up(heights.hook_end))
   is_start = marks.ending != :rest_of_first
   is_closed = marks.closes and marks.ending != :second
-  start = if is_start { left + @scaled(10) } else { left }
-  end = if is_closed or marks.ending == :second { right - @scaled(30) } else { right }
+  is_end = is_closed or marks.ending == :second
+  start = if is_start { bar.from + @scaled(figures.bracket_indent) } else { bar.from }
+  end = if is_end { bar.to - @scaled(figures.bracket_end_gap) } else { bar.to }
   @line("bracket", (start, y), (end, y), 12)
   if is_closed { @line("bracket", (end, y), (end, hook), 12) }
-  if not is_start { return }
-
-  label = if marks.ending == :second { "2." } else { "1." }
-  style = ending_style.fitted(figures_width(label), @sheet.in_hundredths(right - left) - 40)
-  @line("bracket", (start, y), (start, hook), 12)
-  @text(:ending, (left + @scaled(35), top - @scaled(heights.number_baseline)), label, style)
-}
-
-// Where the room under a bar's part of a bracket starts and ends, if it has one.
-fn Canvas.bracket_room(self, origin: Int, placed: PlacedBar) -> (Int, Int)? {
-  ending = try placed.bar.marks.ending
-  indent = if ending is :rest_of_first { 10 } else { 220 }
-  (origin + placed.left + @scaled(indent), origin + placed.right - @scaled(50))
-}
-
-// Figures keep this far inside their room, so that two never read as one.
-const figure_margin = 20
-
-// Draws figures centred at `at`, but moves them aside to stay in `room`, and makes them smaller if
-// that isn't enough.
-fn Canvas.figures(
-  edit self,
-  kind: Kind,
-  at: (Int, Int),
-  figures: Str,
-  style: Lettering,
-  room: (Int, Int),
-) {
-  (from, to) = (room.0 + @scaled(figure_margin), room.1 - @scaled(figure_margin))
-  fitted = style.fitted_to_figures(@sheet, figures, to - from)
-  half = fitted.measure(@sheet, figures) / 2
-  x = min(max(at.0, from + half), to - half)
-  @text(kind, (x, at.1), figures, fitted)
-}
-
-const count_style = Lettering { size: 220, anchor: :middle, is_bold: true }
-const width_style = Lettering { size: 105, anchor: :middle, ink: :figure }
-
-// A multi-bar rest's count goes over its middle, and keeps to its bar. Under a bracket it keeps to
-// the room there, and if that's too little, it goes on the staff.
-fn Canvas.count(edit self, origin: Int, middle: Int, top: Int, placed: PlacedBar) {
-  count = "{placed.bar.count}"
-  baseline = top - @scaled(heights.count_baseline)
-  half = count_style.measure(@sheet, count) / 2
-  match @bracket_room(origin, placed) {
-    none => {
-      room = (origin + placed.left, origin + placed.right)
-      @figures(:count, (middle, baseline), count, count_style, room)
-    }
-    some((from, to)) if from + half <= to - half => {
-      @text(:count, (middle.clamp(from + half, to - half), baseline), count, count_style)
-    }
-    else =>
-      @text(:count, (middle, top + @scaled(95)), count, Lettering { ..count_style, size: 130 })
+  if is_start {
+    @line("bracket", (start, y), (start, hook), 12)
+    @label(figures.ending(staff, placed))
   }
-}
-
-fn width_figure(placed: PlacedBar) -> Text {
-  (F64(placed.right - placed.left) / 1000.0).to_fixed(1)
-}
-
-// A multi-bar rest's numbers go under the staff, as does one that has no room under a bracket.
-fn Canvas.is_numbered_below(self, placed: PlacedBar) -> Bool {
-  placed.bar.count > 1
-    or (@bracket_room(0, placed) is some((from, to))
-      and from + number_style.measure(@sheet, placed.bar.numbers()) > to)
-}
-
-// What a bar's figures in the first row under the staff leave free on each side, inside the bar.
-fn Canvas.free_beside(self, placed: PlacedBar) -> Int {
-  taken = if @is_numbered_below(placed) {
-    number_style.measure(@sheet, placed.bar.numbers())
-  } else {
-    width_style.measure(@sheet, width_figure(placed))
-  }
-
-  max((placed.right - placed.left - taken) / 2 - @scaled(figure_margin), 0)
-}
-
-// A number under the staff has its own bar, and what the bars beside it leave free.
-fn Canvas.number_room(self, sheet: Sheet, origin: Int, line: Line, index: Size) -> (Int, Int) {
-  var from: Int = sheet.margin, to = sheet.width - sheet.margin
-  if line.bars.get(index - 1) is some(before) {
-    from = origin + before.right - @free_beside(before)
-  }
-
-  if line.bars.get(index + 1) is some(after) { to = origin + after.left + @free_beside(after) }
-  (from, to)
-}
-
-// A number over the staff is made smaller rather than leave its bar.
-fn Canvas.number_above(edit self, origin: Int, top: Int, placed: PlacedBar) {
-  number = placed.bar.numbers()
-  (from, to) = @bracket_room(origin, placed)
-    else (origin + placed.left + @scaled(10), origin + placed.right - @scaled(figure_margin))
-  style = Lettering { ..number_style, anchor: :start }.fitted_to_figures(@sheet, number, to - from)
-  @text(:number, (from, top - @scaled(heights.number_baseline)), number, style)
 }
 
 // A note's tick crosses the staff, and a rest's is a stub in the middle of it.
@@ -220,43 +127,27 @@ fn Canvas.ticks(edit self, origin: Int, top: Int, placed: PlacedBar) {
   }
 }
 
-fn Canvas.bar(
-  edit self,
-  sheet: Sheet,
-  origin: Int,
-  top: Int,
-  line: Line,
-  index: Size,
-  is_last: Bool,
-) {
-  placed = line.bars[index]
+fn Canvas.bar(edit self, staff: Staff, index: Size, is_last: Bool) {
+  (sheet, origin, top) = (staff.sheet, staff.x(0), staff.top)
+  placed = staff.line.bars[index]
   bar = placed.bar
   left = origin + placed.left
   notes_end = origin + placed.notes_end
   right = origin + placed.right
   bottom = top + sheet.staff
-  centre = (left + right) / 2
-  var below = bottom + @scaled(heights.first_row)
   if bar.is_tempo_marked {
     @tempo(left, top - @scaled(heights.tempo_baseline), bar.tempo)
   }
 
   if bar.signature is some(meter) { @signature(sheet, left, top, meter) }
-  if bar.marks.ending is not none { @bracket(left, right, top, bar.marks) }
+  if bar.marks.ending is not none { @bracket(staff, placed) }
   if bar.count > 1 {
     (from, to) = (origin + placed.ticks[0], notes_end - @scaled(125))
     @multi_bar_rest(from, to, top)
-    @count(origin, (from + to) / 2, top, placed)
+    @label(figures.count(staff, placed, (from + to) / 2))
   }
 
-  if @is_numbered_below(placed) {
-    room = @number_room(sheet, origin, line, index)
-    @figures(:number, (centre, below), bar.numbers(), number_style, room)
-    below += @scaled(heights.row_pitch)
-  } else {
-    @number_above(origin, top, placed)
-  }
-
+  @label(figures.number(staff, index))
   if bar.count == 1 { @ticks(origin, top, placed) }
   if bar.marks.opens {
     @repeat_sign(
@@ -275,7 +166,7 @@ fn Canvas.bar(
     @line("bar", (right, top), (right, bottom), 16)
   }
 
-  @figures(:width, (centre, below), width_figure(placed), width_style, (left, right))
+  @label(figures.width(staff, placed))
 }
 
 fn Canvas.staff(edit self, sheet: Sheet, top: Int, line: Line, is_last: Bool) {
@@ -283,7 +174,7 @@ fn Canvas.staff(edit self, sheet: Sheet, top: Int, line: Line, is_last: Bool) {
   middle = top + sheet.staff / 2
   @line("clef", (sheet.margin, middle), (origin, middle), 400, :wash)
   for index in 0..line.bars.size {
-    @bar(sheet, origin, top, line, index, is_last: is_last and index == line.bars.size - 1)
+    @bar(Staff { sheet, line, top }, index, is_last: is_last and index == line.bars.size - 1)
   }
 
   if line.courtesy is some(meter) {
