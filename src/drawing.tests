@@ -1,7 +1,11 @@
 import random
+import ./drawing/lettering { Ink }
 import ./model
+import ./notation
 import ./part { read_part }
 import ./report
+import ./sheet { millimetres }
+import ./spacing
 
 fn drawn(text: Str) -> List<Text> {
   music = read_part("meter 4/4\ntempo 4 = 60\n{text}")
@@ -52,7 +56,7 @@ test "the closing double bar keeps clear of the last tick and of the margin" (se
   space = 500 + rng.below(4000)
   minimum = 500 + rng.below(4000)
   width = 20_000 + space * 5 / 4 + space * 5 / 2 + 16 * minimum + space + rng.below(3) * space
-  setup = "paper {mm(width)}x297\nmargin 10\nclef 0\nstaff {mm(4 * space)}\nspacing {mm(minimum)}"
+  setup = "paper {millimetres(width)}x297\nmargin 10\nclef 0\nstaff {millimetres(4 * space)}\nspacing {millimetres(minimum)}"
   music = each("16*16\n", "4*4\n").repeat(1 + rng.below(20))
   pages = drawn("{setup}\ntightest {each(0, 25, 100)}\n{music}")
   svg = pages[pages.size - 1]
@@ -201,7 +205,7 @@ test "a closing sign keeps clear of the last tick and of the margin" (seed: u32)
   space = 500 + rng.below(4000)
   minimum = 500 + rng.below(4000)
   width = 20_000 + space * 5 / 4 + space * 5 / 2 + 16 * minimum + (2 + rng.below(3)) * space
-  setup = "paper {mm(width)}x297\nmargin 10\nclef 0\nstaff {mm(4 * space)}\nspacing {mm(minimum)}"
+  setup = "paper {millimetres(width)}x297\nmargin 10\nclef 0\nstaff {millimetres(4 * space)}\nspacing {millimetres(minimum)}"
   svg = drawn("{setup}\n16*16 :|{each("", " R")}")[0]
   tick = position(shapes(svg, "note")[15], "x1")
   for dot in shapes(svg, "repeat-dot") {
@@ -329,7 +333,7 @@ test "a page's jumps are legible and clear of all else, however full or narrow i
   width = 20 + (45 + rng.below(60)) * space
   height = 20 + (6 + 10 * staves + rng.below(4)) * space
   setup = "paper {width}x{height}\nmargin 10\nstaff {4 * space}\nstaves {staves}\nopening single"
-  spacing_line = "spacing {mm((width - 20 - 17 * space) * 1000 / 8)}\n"
+  spacing_line = "spacing {millimetres((width - 20 - 17 * space) * 1000 / 8)}\n"
   var music = "8*8\n"
   for _ in 0..4 {
     for start in ["|: ", "[1 "] {
@@ -454,7 +458,8 @@ test "every bar's number is by its bar, and clear of all other figures, however 
   }
 
   // The group's line has little or nothing to spare at the minimum spacing.
-  setup = "margin 10\nclef 0\nstaff {4 + rng.below(12)}\nspacing {mm(500 + rng.below(3000))}"
+  setup =
+    "margin 10\nclef 0\nstaff {4 + rng.below(12)}\nspacing {millimetres(500 + rng.below(3000))}"
   part = read_part("{setup}\nmeter 4/4\ntempo 4 = 60\n{music}")
   least = part.bars.sum(bar => spacing.least_width(part.sheet, bar)) + part.sheet.space()
   width = 20 + least.ceil_div(1000) + rng.below(3) * rng.below(20)
