@@ -122,24 +122,40 @@ pub fn name_bars(first: Int, last: Int) -> Text {
   "{if first == last { "bar" } else { "bars" }} {number_range(first, last)}"
 }
 
-// A partial bar's own meter, and the one that was in force there.
-data PartialBar { own: Meter, whole: Meter }
+// What's known of a bar without reading its notes, and so is known of a wrong bar too.
+data Outline {
+  number: Int,
+  count: Repeats = 1,
+  meter: Meter,     // This is the one in force.
+  partial: Meter?,  // This is its own, if it was given one.
+  marks: Marks,
+}
 
 type Reader {
   setup: Setup = Setup(),
   meter: Meter? = none,
   tempo: Tempo? = none,
-  partial: Meter? = none,            // The next bar's own meter, which isn't printed.
-  last_partial: PartialBar? = none,  // The last bar, if it was partial.
-  has_music: Bool = false,
-  is_after_closing: Bool = false,
-  next_number: Int = 1,
+  partial: Meter? = none,  // The next bar's own meter, which isn't printed.
   repeat: Progress = Progress(),
-  written: Size = 0,  // The bars so far, with any that were wrong.
   keeps: List<Keep> = [],
   kept_until: Int = 0,  // Where the furthest of them ends.
   bars: List<Bar> = [],
   messages: List<Text> = [],
+
+  // A wrong bar isn't added to `bars`, but it's still counted for a `keep`, and later mistakes are
+  // still reported by the right numbers. So these two cover the wrong bars as well.
+  written: Size = 0,
+  last_written: Outline? = none,
+}
+
+spec fn outline_of(bar: Bar) -> Outline {
+  Outline {
+    number: bar.number,
+    count: bar.count,
+    meter: bar.meter,
+    partial: if bar.is_partial { bar.rhythm.meter } else { none },
+    marks: bar.marks,
+  }
 }
 
 // This holds until a bar is reported as wrong, and then the part will be refused.
@@ -151,15 +167,7 @@ spec fn Reader.is_in_step(self) -> Bool {
     and @written == @bars.size
     and (every keep in @keeps { keep.from <= @written and keep.to <= @kept_until })
     and (@kept_until == 0 or any keep in @keeps { keep.to == @kept_until })
-    and @has_music == (@bars.size > 0)
-    and if @bars.last() is some(bar) {
-      @next_number == bar.number + bar.count
-        and @is_after_closing == bar.marks.closes
-        and @last_partial?.own == (if bar.is_partial { bar.rhythm.meter } else { none })
-        and (@last_partial is none or @last_partial?.whole == bar.meter)
-    } else {
-      @next_number == (if @partial is none { 1 } else { 0 }) and @last_partial is none
-    }
+    and @last_written == if @bars.last() is some(bar) { outline_of(bar) } else { none }
 }
 
 spec fn Reader.is_sound(self) -> Bool { @messages.size > 0 or @is_in_step() }
@@ -259,7 +267,7 @@ fn Reader.read_line(edit self, line_number: Int, line: Str) {
   if line.is_empty() { return }
   (word, value) = split_setting(line)
   if Key.from_name(word) is some(key) {
-    if @has_music {
+    if @written > 0 {
       fail Mistake { message: "'{word}' has to come before the first bar" }
     }
 
@@ -270,7 +278,6 @@ fn Reader.read_line(edit self, line_number: Int, line: Str) {
     @tempo = read_tempo(value)
   } else if word == "partial" {
     @partial = notation.read_meter(value)
-    if not @has_music { @next_number = 0 }
   } else if word == "keep" {
     keep = Keep { line: line_number, from: @written, to: @written + read_keep_count(value) }
     @kept_until = max(@kept_until, keep.to)
@@ -323,12 +330,7 @@ fn Reader.read_bars(edit self, line_number: Int, line: Str) {
         :closing => @close_repeat(line_number)
         :bar(text) => {
           (ending, notes) = repeats.split_ending(text)
-          marks = @repeat.marks(ending)
-          number = @coming_number(meter, marks)
-          @read_bar(notes, meter, tempo, marks) catch mistake {
-            @messages.push("line {line_number}: bar {number}: {mistake.message}")
-          }
-
+          @read_bar(line_number, notes, meter, tempo, @repeat.marks(ending))
           @repeat.pass_bar(line_number, ending)
         }
       }
@@ -345,7 +347,7 @@ fn Reader.close_repeat(edit self, line_number: Int) {
   claim @messages == old @messages and @keeps == old @keeps
 
   @repeat.close(line_number)
-  @is_after_closing = true
+  if edit @last_written is some(outline) { outline.marks.closes = true }
 
   // There's no bar only if those before were all wrong.
   if edit @bars.last() is some(bar) { bar.marks.closes = true }
@@ -357,26 +359,21 @@ proof fn closing_keeps_meters(before: [Bar], after: [Bar]) {
   claim every end in 0..=before.size { meter_after(after[..end]) == meter_after(before[..end]) }
 }
 
-// A partial bar has the last one's number if it completes it, across a repeat sign.
-fn Reader.coming_number(self, meter: Meter, marks: Marks) -> Int {
-  if @last_partial is some(begun)
-      and @partial is some(remainder)
-      and (marks.opens or @is_after_closing)
-      and marks.ending != :second
-      and begun.whole.is_made_of(begun.own, remainder)
-      and meter.is_made_of(begun.own, remainder) {
-    return @next_number - 1
-  }
-
-  @next_number
-}
-
-fn Reader.read_bar(edit self, text: Str, meter: Meter, tempo: Tempo, marks: Marks) {
-  claim if succeeds and (old self).is_in_step() { @is_in_step() }
-  claim @meter == old @meter and @tempo == old @tempo and @messages == old @messages
+// Adds the bar, or reports what's wrong with it.
+fn Reader.read_bar(
+  edit self,
+  line_number: Int,
+  text: Str,
+  meter: Meter,
+  tempo: Tempo,
+  marks: Marks,
+) {
+  claim if (old self).is_sound() { @is_sound() }
+  claim @meter == old @meter and @tempo == old @tempo
   claim @partial is none and @keeps == old @keeps
-  claim if fails { @bars == old @bars }
-  claim if succeeds {
+  claim if @messages != old @messages {
+    @messages.size == (old @messages).size + 1 and @bars == old @bars
+  } else {
     @bars.last() is some(bar)
       and @bars == old @bars + [bar]
       and bar.rhythm.meter == (old @partial else meter)
@@ -385,46 +382,102 @@ fn Reader.read_bar(edit self, text: Str, meter: Meter, tempo: Tempo, marks: Mark
       and bar.tempo == tempo
   }
 
-  number = @coming_number(meter, marks)
-  @next_number = number + 1
-  @has_music = true
-  @written += 1
-  @is_after_closing = marks.closes
   partial = @partial.take()
-  @last_partial = partial.map(own => PartialBar { own, whole: meter })
-  is_partial = partial is not none
-  own_meter = partial else meter
-  var count: Repeats = 1, notes: List<Note> = [Note { length: own_meter.length(), is_rest: true }]
-  if text.cut('*').0 == "R" {
-    count = notation.read_repeated(text).1
-    @next_number += count - 1
-    if is_partial and count > 1 {
-      fail Mistake { message: "a multi-bar rest can't be a partial bar" }
+  number = number_after(@last_written, meter, partial, marks)
+  var outline = Outline { number, meter, partial, marks }
+  @written += 1
+  {
+    if is_whole_bar_rest(text) { outline.count = notation.read_repeated(text).1 }
+    @add_bar(outline, read_rhythm(text, outline), tempo)
+  } catch mistake {
+    @messages.push("line {line_number}: bar {number}: {mistake.message}")
+  }
+
+  @last_written = outline
+}
+
+// The number of the bar that follows `last`. An upbeat is bar 0, and a partial bar has the last
+// one's number if it completes it, across a repeat sign.
+fn number_after(last: Outline?, meter: Meter, partial: Meter?, marks: Marks) -> Int {
+  before = last else return if partial is none { 1 } else { 0 }
+  completes_it = before.partial is some(begun)
+    and partial is some(remainder)
+    and (before.marks.closes or marks.opens)
+    and marks.ending != :second
+    and before.meter.is_made_of(begun, remainder)
+    and meter.is_made_of(begun, remainder)
+  before.number + before.count - if completes_it { 1 } else { 0 }
+}
+
+fn is_whole_bar_rest(text: Str) -> Bool { text.cut('*').0 == "R" }
+
+fn read_rhythm(text: Str, outline: Outline) -> Rhythm {
+  claim if succeeds {
+    result.meter == (outline.partial else outline.meter)
+      and (outline.partial is none or outline.count == 1)
+  }
+
+  if outline.partial is not none and outline.count > 1 {
+    fail Mistake { message: "a multi-bar rest can't be a partial bar" }
+  }
+
+  meter = outline.partial else outline.meter
+  {
+    if is_whole_bar_rest(text) {
+      Rhythm(meter, [Note { length: meter.length(), is_rest: true }])
+    } else {
+      Rhythm(meter, notation.read_notes(text))
     }
-  } else {
-    notes = notation.read_notes(text) catch RhythmError(e) { fail explain(e, own_meter) }
+  } catch RhythmError(e) {
+    fail explain(e, meter)
   }
+}
 
-  rhythm = Rhythm(own_meter, notes) catch e { fail explain(e, own_meter) }
-  var is_meter_marked = @bars.last()?.meter != meter, is_tempo_marked = @bars.last()?.tempo != tempo
-  if marks.ending == :second
-      and @bars.last_where(bar => not bar.marks.is_in_first_ending()) is some(jumped_from) {
-    if jumped_from.meter != meter { is_meter_marked = true }
-    if jumped_from.tempo != tempo { is_tempo_marked = true }
-  }
+fn Reader.add_bar(edit self, outline: Outline, take rhythm: Rhythm, tempo: Tempo) {
+  proved require rhythm.meter == (outline.partial else outline.meter)
+  proved require outline.partial is none or outline.count == 1
+  claim self == Reader { ..old self, bars: @bars }
+  claim @bars.last() is some(bar)
+    and @bars == old @bars + [bar]
+    and outline_of(bar) == outline
+    and bar.rhythm.meter == rhythm.meter
+    and bar.tempo == tempo
+    and bar.is_kept_with_next == (@written < @kept_until)
+  claim if are_marked(old @bars) { are_marked(@bars) }
+  claim if are_marked(old @bars) and are_in_meter(old @bars) { are_in_meter(@bars) }
 
+  changes = changes_at(@bars, outline, tempo)
   @bars.push(Bar {
-    number,
-    count,
+    number: outline.number,
+    count: outline.count,
     rhythm,
-    meter,
+    meter: outline.meter,
     tempo,
-    signature: if is_meter_marked { meter } else { none },
-    is_tempo_marked,
-    is_partial,
-    marks,
+    signature: if changes.meter { outline.meter } else { none },
+    is_tempo_marked: changes.tempo,
+    is_partial: outline.partial is not none,
+    marks: outline.marks,
     is_kept_with_next: @written < @kept_until,
   })
+}
+
+// Whether a bar has to show its meter, and its tempo.
+data Changes { meter: Bool, tempo: Bool }
+
+// She comes to the bar after `bars` from the last of them. To a second ending, she comes from the
+// last one before the first ending, so both are compared.
+fn changes_at(bars: [Bar], outline: Outline, tempo: Tempo) -> Changes {
+  before = bars.last()
+  played_before = if outline.marks.ending == :second {
+    bars.last_where(bar => not bar.marks.is_in_first_ending()) else before
+  } else {
+    before
+  }
+
+  Changes {
+    meter: before?.meter != outline.meter or played_before?.meter != outline.meter,
+    tempo: before?.tempo != tempo or played_before?.tempo != tempo,
+  }
 }
 
 fn explain(error: RhythmError, meter: Meter) -> Mistake {
