@@ -125,7 +125,7 @@ data Route { cost: Cost, from_bar: Size, from_layer: u32, from_slot: u32 }
 // The routes with one tally, by slot. Most bar lines are reached with just one tally.
 data Layer { tally: Tally, routes: List<Route?> }
 
-fn keep_cheaper(edit best: Route?, route: Route) {
+fn take_if_cheaper(edit best: Route?, route: Route) {
   if best is some(known) and not route.cost.is_below(known.cost) { return }
   best = route
 }
@@ -198,7 +198,7 @@ fn find_or_add_layer(edit layers: List<Layer>, tally: Tally, slot_count: Size) -
 fn offer(edit layers: List<Layer>, slots: [Slot], slot: Size, tally: Tally, route: Route) {
   proved require is_start(slots, slot, route) and are_starts(slots, layers, route.from_bar)
   claim are_starts(slots, layers, route.from_bar)
-  claim keeps(old layers, layers) and has_route(layers, slot, tally, route.cost.hurry)
+  claim loses_no_goal(old layers, layers) and has_route(layers, slot, tally, route.cost.hurry)
 
   for layer in layers {
     if layer.routes[slot] is some(known)
@@ -209,7 +209,7 @@ fn offer(edit layers: List<Layer>, slots: [Slot], slot: Size, tally: Tally, rout
   }
 
   at = layer_for(edit layers, tally, slots.size)
-  keep_cheaper(edit layers[at].routes[slot], route)
+  take_if_cheaper(edit layers[at].routes[slot], route)
 }
 
 // Given the routes that end a line at bar `at`, returns those that start one there, with the
@@ -251,7 +251,7 @@ fn start_after(
 ) {
   proved require is_ready(part, counter.course, slots) and 0 < at < part.bars.size
   proved require are_starts(slots, starts, at)
-  claim are_starts(slots, starts, at) and keeps(old starts, starts)
+  claim are_starts(slots, starts, at) and loses_no_goal(old starts, starts)
   claim carries_on(part, counter.course, slots, layer, at, starts)
 
   straight_on = counter.cross(part, layer.tally, at, is_turned: false)
@@ -276,7 +276,7 @@ fn start_after(
 // Offers each slot the route that starts a line in it, with that line's cost and tally.
 fn end_line(edit ended: List<Layer>, starts: [Route?], line: Step) {
   proved require every layer in ended { layer.routes.size == starts.size }
-  claim keeps(old ended, ended) and takes_from(old ended, starts, ended)
+  claim loses_no_goal(old ended, ended) and takes_from(old ended, starts, ended)
   claim has_routes(ended, starts, line)
 
   at = layer_for(edit ended, line.tally, starts.size)
@@ -296,7 +296,7 @@ fn offer_all(edit routes: List<Route?>, starts: [Route?], line: Cost) {
 
   for index, start in starts {
     route = start else continue
-    keep_cheaper(edit routes[index], Route { ..route, cost: route.cost.plus(line) })
+    take_if_cheaper(edit routes[index], Route { ..route, cost: route.cost.plus(line) })
   }
 }
 

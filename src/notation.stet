@@ -4,7 +4,8 @@ import ./rhythm { BeatUnit, Beats, Length, Meter, Note, Positive }
 // Something that the engraver has to correct, in her words.
 pub data Mistake { message: Text }
 
-pub type Repeats = Int where 1 <= it <= 9999
+// The count after a `*`, as in `16*4` or `R*8`.
+pub type Multiplier = Int where 1 <= it <= 9999
 
 pub table Value         | word: Str | numerator: Positive | denominator: Positive | flags: Int {
   breve                 | "breve"   | 2                   | 1                     | 0
@@ -72,9 +73,9 @@ pub fn thousandths_text(thousandths: Int) -> Text {
 }
 
 // Splits `16*4` into `16` and 4. A word with no star stands once.
-pub fn read_repeated(word: Str) -> (Str, Repeats) {
+pub fn split_multiplier(word: Str) -> (Str, Multiplier) {
   (item, some(digits)) = word.cut('*') else return (word, 1)
-  count = Repeats.of(digits.parse_digits(10) else 0)
+  count = Multiplier.of(digits.parse_digits(10) else 0)
     else fail Mistake { message: "the count in '{word}' has to be from 1 to 9999" }
   (item, count)
 }
@@ -101,7 +102,7 @@ pub fn read_notes(bar: Str) -> List<Note> {
     } else if word == ")" {
       scale = outer_scales.pop() else fail Mistake { message: "')' closes no tuplet" }
     } else {
-      (item, count) = read_repeated(word)
+      (item, count) = split_multiplier(word)
       note = read_note(item) else fail Mistake {
         message: "expected a note such as 4 or 8., or a rest such as r4, but found '{word}'",
       }

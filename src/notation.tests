@@ -2,7 +2,7 @@ fn lengths(bar: Str) -> Text {
   read_notes(bar).map(note => (if note.is_rest { "r" } else { "" }) + note.length.text()).join(" ")
 }
 
-test "values, dots, rests and repeats" {
+test "values, dots, rests and multipliers" {
   expect lengths("breve 1 2 4 8 16 32 64 128") == "2/1 1/1 1/2 1/4 1/8 1/16 1/32 1/64 1/128"
   expect lengths("4. r2.. 8...") == "3/8 r7/8 15/64"
   expect lengths("16*3 r8*2") == "1/16 1/16 1/16 r1/8 r1/8"

@@ -1,23 +1,23 @@
 // Reads a player's part: its setup, and then its bars with their meters and tempos.
-import ./notation { Mistake, Repeats, Written }
-import ./repeats { Marks, Progress }
+import ./notation { Mistake, Multiplier, Written }
+import ./repeats { Progress, RepeatMarks }
 import ./rhythm { Meter, Note, Rhythm, RhythmError }
 import ./sheet { Key, Setup, Sheet }
 
 pub type MilliBeats = Int where 1000 <= it <= 9_999_000
-pub data Tempo { beat: Written, per_minute: MilliBeats }
+pub data Tempo { beat: Written, millibeats_per_minute: MilliBeats }
 
 // One bar, or a multi-bar rest, which stands for `count` bars and is never split.
 pub data Bar {
   number: Int,
-  count: Repeats = 1,
+  count: Multiplier = 1,
   rhythm: Rhythm,
   meter: Meter,  // This is the one in force, which isn't a partial bar's own.
   tempo: Tempo,
   signature: Meter? = none,  // This is printed before the first note.
-  is_tempo_marked: Bool = false,
+  shows_tempo: Bool = false,
   is_partial: Bool = false,  // It was given a meter of its own, as an upbeat is.
-  marks: Marks = Marks {},
+  marks: RepeatMarks = RepeatMarks {},
   is_kept_with_next: Bool = false,
 }
 
@@ -74,18 +74,18 @@ spec fn leads_to(bars: [Bar], from: Int, to: Int) -> Bool {
 
 // The first bar shows its meter and its tempo. Another shows each just if it differs from that of
 // a bar that leads there.
-spec fn is_marked(bars: [Bar], at: Int) -> Bool {
+spec fn shows_its_changes(bars: [Bar], at: Int) -> Bool {
   require 0 <= at < bars.size
 
   bar = bars[at]
   has_new_meter = any from in 0..at { leads_to(bars, from, at) and bars[from].meter != bar.meter }
   has_new_tempo = any from in 0..at { leads_to(bars, from, at) and bars[from].tempo != bar.tempo }
   bar.signature == (if at == 0 or has_new_meter { bar.meter } else { none })
-    and bar.is_tempo_marked == (at == 0 or has_new_tempo)
+    and bar.shows_tempo == (at == 0 or has_new_tempo)
 }
 
-spec fn are_marked(bars: [Bar]) -> Bool {
-  every at in 0..bars.size { is_marked(bars, at) }
+spec fn show_their_changes(bars: [Bar]) -> Bool {
+  every at in 0..bars.size { shows_its_changes(bars, at) }
 }
 
 // A bar is kept with the next just when some `keep` has them both.
@@ -103,7 +103,7 @@ pub type Part {
   claim @bars.size > 0
   claim are_numbered(@bars)
   claim are_in_meter(@bars)
-  claim are_marked(@bars)
+  claim show_their_changes(@bars)
   claim are_grouped(@bars, @keeps)
   claim every keep in @keeps { keep.to <= @bars.size }
 
@@ -125,10 +125,10 @@ pub fn name_bars(first: Int, last: Int) -> Text {
 // What's known of a bar without reading its notes, and so is known of a wrong bar too.
 data Outline {
   number: Int,
-  count: Repeats = 1,
+  count: Multiplier = 1,
   meter: Meter,     // This is the one in force.
   partial: Meter?,  // This is its own, if it was given one.
-  marks: Marks,
+  marks: RepeatMarks,
 }
 
 type Reader {
@@ -162,7 +162,7 @@ spec fn outline_of(bar: Bar) -> Outline {
 spec fn Reader.is_in_step(self) -> Bool {
   are_numbered(@bars)
     and are_in_meter(@bars)
-    and are_marked(@bars)
+    and show_their_changes(@bars)
     and are_grouped(@bars, @keeps)
     and @written == @bars.size
     and (every keep in @keeps { keep.from <= @written and keep.to <= @kept_until })
@@ -173,16 +173,16 @@ spec fn Reader.is_in_step(self) -> Bool {
 spec fn Reader.is_sound(self) -> Bool { @messages.size > 0 or @is_in_step() }
 
 // A `:|` can start a line, so a bar may be given one after it has been read.
-spec fn keeps_bars(before: [Bar], after: [Bar]) -> Bool {
+spec fn starts_with_bars(before: [Bar], after: [Bar]) -> Bool {
   before.size <= after.size and every i, bar in before {
-    after[i] == Bar { ..bar, marks: Marks { ..bar.marks, closes: after[i].marks.closes } }
+    after[i] == Bar { ..bar, marks: RepeatMarks { ..bar.marks, closes: after[i].marks.closes } }
   }
 }
 
 // Whether `after` is `before` with more bars, which have the meter and the tempo that it had been
 // given. A `partial` applies to just the first of them.
 spec fn adds_bars(before: Reader, after: Reader) -> Bool {
-  keeps_bars(before.bars, after.bars) and every i in before.bars.size..after.bars.size {
+  starts_with_bars(before.bars, after.bars) and every i in before.bars.size..after.bars.size {
     partial = if i == before.bars.size { before.partial } else { none }
     after.bars[i].rhythm.meter == (partial else before.meter)
       and after.bars[i].is_partial == (partial is not none)
@@ -302,8 +302,8 @@ fn read_tempo(value: Str) -> Tempo {
   if value.cut('=') is (left, some(right))
       and notation.read_written(left.trim()) is some(beat)
       and notation.read_thousandths(right.trim()) is some(thousandths)
-      and MilliBeats.of(thousandths) is some(per_minute) {
-    return Tempo { beat, per_minute }
+      and MilliBeats.of(thousandths) is some(millibeats_per_minute) {
+    return Tempo { beat, millibeats_per_minute }
   }
 
   fail Mistake {
@@ -342,7 +342,7 @@ fn Reader.read_bars(edit self, line_number: Int, line: Str) {
 
 fn Reader.close_repeat(edit self, line_number: Int) {
   claim if (old self).is_in_step() { @is_in_step() }
-  claim keeps_bars(old @bars, @bars) and @bars.size == (old @bars).size
+  claim starts_with_bars(old @bars, @bars) and @bars.size == (old @bars).size
   claim @meter == old @meter and @tempo == old @tempo and @partial == old @partial
   claim @messages == old @messages and @keeps == old @keeps
 
@@ -351,11 +351,11 @@ fn Reader.close_repeat(edit self, line_number: Int) {
 
   // There's no bar only if those before were all wrong.
   if edit @bars.last() is some(bar) { bar.marks.closes = true }
-  proof closing_keeps_meters(old @bars, @bars)
+  proof closing_changes_no_meter(old @bars, @bars)
 }
 
-proof fn closing_keeps_meters(before: [Bar], after: [Bar]) {
-  require keeps_bars(before, after), before.size == after.size
+proof fn closing_changes_no_meter(before: [Bar], after: [Bar]) {
+  require starts_with_bars(before, after), before.size == after.size
   claim every end in 0..=before.size { meter_after(after[..end]) == meter_after(before[..end]) }
 }
 
@@ -366,7 +366,7 @@ fn Reader.read_bar(
   text: Str,
   meter: Meter,
   tempo: Tempo,
-  marks: Marks,
+  marks: RepeatMarks,
 ) {
   claim if (old self).is_sound() { @is_sound() }
   claim @meter == old @meter and @tempo == old @tempo
@@ -387,7 +387,7 @@ fn Reader.read_bar(
   var outline = Outline { number, meter, partial, marks }
   @written += 1
   {
-    if is_whole_bar_rest(text) { outline.count = notation.read_repeated(text).1 }
+    if is_whole_bar_rest(text) { outline.count = notation.split_multiplier(text).1 }
     @add_bar(outline, read_rhythm(text, outline), tempo)
   } catch mistake {
     @messages.push("line {line_number}: bar {number}: {mistake.message}")
@@ -398,7 +398,7 @@ fn Reader.read_bar(
 
 // The number of the bar that follows `last`. An upbeat is bar 0, and a partial bar has the last
 // one's number if it completes it, across a repeat sign.
-fn number_after(last: Outline?, meter: Meter, partial: Meter?, marks: Marks) -> Int {
+fn number_after(last: Outline?, meter: Meter, partial: Meter?, marks: RepeatMarks) -> Int {
   before = last else return if partial is none { 1 } else { 0 }
   completes_it = before.partial is some(begun)
     and partial is some(remainder)
@@ -443,8 +443,8 @@ fn Reader.add_bar(edit self, outline: Outline, take rhythm: Rhythm, tempo: Tempo
     and bar.rhythm.meter == rhythm.meter
     and bar.tempo == tempo
     and bar.is_kept_with_next == (@written < @kept_until)
-  claim if are_marked(old @bars) { are_marked(@bars) }
-  claim if are_marked(old @bars) and are_in_meter(old @bars) { are_in_meter(@bars) }
+  claim if show_their_changes(old @bars) { show_their_changes(@bars) }
+  claim if show_their_changes(old @bars) and are_in_meter(old @bars) { are_in_meter(@bars) }
 
   changes = changes_at(@bars, outline, tempo)
   @bars.push(Bar {
@@ -454,7 +454,7 @@ fn Reader.add_bar(edit self, outline: Outline, take rhythm: Rhythm, tempo: Tempo
     meter: outline.meter,
     tempo,
     signature: if changes.meter { outline.meter } else { none },
-    is_tempo_marked: changes.tempo,
+    shows_tempo: changes.tempo,
     is_partial: outline.partial is not none,
     marks: outline.marks,
     is_kept_with_next: @written < @kept_until,

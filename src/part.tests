@@ -26,8 +26,8 @@ test "an upbeat is bar 0, and shows the meter that follows it" {
 test "a meter or a tempo is marked only where it changes" {
   bars = read_part(start + "R\n" + start + "R\nmeter 6/8\nR\ntempo 4. = 52.5\nR").bars
   expect bars.map(bar => bar.signature?.beats) == [3, none, 6, none]
-  expect bars.map(bar => bar.is_tempo_marked) == [true, false, false, true]
-  expect bars[3].tempo.per_minute == 52_500
+  expect bars.map(bar => bar.shows_tempo) == [true, false, false, true]
+  expect bars[3].tempo.millibeats_per_minute == 52_500
 }
 
 test "every wrong bar is reported" {

@@ -50,15 +50,15 @@ spec fn is_jump(part: Part, turned: [Bool], time: Int, jump: Jump) -> Bool {
 }
 
 // What's shown of the turns from some bars: the jumps, and the turn after the last of them.
-data Notes { jumps: List<Jump> = [], turn: Turn? = none }
+data ShownTurns { jumps: List<Jump> = [], turn: Turn? = none }
 
 // Whether the turn after `time` has a note, which shows no more time than she has.
-spec fn shows(part: Part, turned: [Bool], time: Int, notes: Notes) -> Bool {
+spec fn shows(part: Part, turned: [Bool], time: Int, shown: ShownTurns) -> Bool {
   if not goes_on(part, time) {
-    return any jump in notes.jumps { is_jump(part, turned, time, jump) }
+    return any jump in shown.jumps { is_jump(part, turned, time, jump) }
   }
 
-  notes.turn is some(turn)
+  shown.turn is some(turn)
     and turn.available.micros() <= playing.micros_available(part, turned, time)
 }
 
@@ -69,35 +69,35 @@ spec fn misses_no_turn(
   from: Int,
   to: Int,
   until: Int,
-  notes: Notes,
+  shown: ShownTurns,
 ) -> Bool {
   every time in 0..until {
-    if leaves(part, turned, time, from, to) { shows(part, turned, time, notes) }
+    if leaves(part, turned, time, from, to) { shows(part, turned, time, shown) }
   }
 }
 
 // Each note has the time for one of those turns, and is flagged just when that's too short.
-spec fn invents_no_turn(part: Part, turned: [Bool], from: Int, to: Int, notes: Notes) -> Bool {
+spec fn invents_no_turn(part: Part, turned: [Bool], from: Int, to: Int, shown: ShownTurns) -> Bool {
   times = order_of(part.bars).size
-  (every jump in notes.jumps {
+  (every jump in shown.jumps {
     any time in 0..times {
       leaves(part, turned, time, from, to) and is_jump(part, turned, time, jump)
     }
   })
-    and (notes.turn is none or any time in 0..times {
+    and (shown.turn is none or any time in 0..times {
       leaves(part, turned, time, to - 1, to)
         and goes_on(part, time)
-        and is_judged(part, turned, time, notes.turn)
+        and is_judged(part, turned, time, shown.turn)
     })
 }
 
 // Whether the last of these pages shows just the turns that she makes from it.
-spec fn is_noted(part: Part, turned: [Bool], pages: [Page]) -> Bool {
+spec fn shows_its_turns(part: Part, turned: [Bool], pages: [Page]) -> Bool {
   page = pages.last() else return true
   (from, to) = (bars_on(pages[..pages.size - 1]).size, bars_on(pages).size)
-  notes = Notes { jumps: page.jumps, turn: page.turn }
-  misses_no_turn(part, turned, from, to, order_of(part.bars).size, notes)
-    and invents_no_turn(part, turned, from, to, notes)
+  shown = ShownTurns { jumps: page.jumps, turn: page.turn }
+  misses_no_turn(part, turned, from, to, order_of(part.bars).size, shown)
+    and invents_no_turn(part, turned, from, to, shown)
 }
 
 spec fn has_warning(page: Page) -> Bool {
@@ -192,7 +192,9 @@ pub fn cast_off(part: Part) -> List<Page> {
   }
 
   claim if succeeds {
-    every index in 0..result.size { is_noted(part, turned_on(part, result), result[..index + 1]) }
+    every index in 0..result.size {
+      shows_its_turns(part, turned_on(part, result), result[..index + 1])
+    }
   }
 
   // Unless she's warned, the player can make all her turns between one note and the next.
@@ -222,7 +224,7 @@ pub fn cast_off(part: Part) -> List<Page> {
   course = playing.course_of(part.bars)
   layout = breaks.choose(part, course)
   turned = breaks.turned_bars(part, layout)
-  notes = note_turns(part, course.visits, turned, page_numbers(part, layout))
+  shown = turns_by_bar(part, course.visits, turned, page_numbers(part, layout))
   var pages = List<Page>(), from: Size = 0
   for index, line_ends in layout {
     invariant breaks.is_layout(part, index, from, layout[index..])
@@ -233,25 +235,25 @@ pub fn cast_off(part: Part) -> List<Page> {
     }
 
     // The pages so far have the layout's turns, and show them all.
-    invariant turned_on(part, pages) == turned[..from] and are_noted(part, turned, pages)
+    invariant turned_on(part, pages) == turned[..from] and show_their_turns(part, turned, pages)
 
     start = from
     spec earlier = pages
     lines = set_lines(part, edit from, line_ends)
     proof breaks.no_page_after_the_end(part, index + 1, from, layout[index + 1..])
-    jumps = notes[start..from].flat_map(bar => bar.jumps)
+    jumps = shown[start..from].flat_map(bar => bar.jumps)
     pages.push(Page {
       number: part.sheet.page_number(index),
       lines,
       jumps,
-      turn: notes[from - 1].turn,
+      turn: shown[from - 1].turn,
     })
 
-    proof one_more_page(part, turned, notes, earlier, pages, start, from)
+    proof one_more_page(part, turned, shown, earlier, pages, start, from)
   }
 
   prove turned_on(part, pages) == turned
-  proof notes_warn(part, turned, pages)
+  proof pages_warn(part, turned, pages)
   proof keeps_stay_whole(part, pages)
   pages
 }
@@ -266,27 +268,27 @@ fn page_numbers(part: Part, layout: [List<Size>]) -> List<Int> {
   numbers
 }
 
-// Returns the notes for the turns from each bar.
-fn note_turns(part: Part, visits: [Visit], turned: [Bool], page_of: [Int]) -> List<Notes> {
+// Returns what's shown of the turns from each bar.
+fn turns_by_bar(part: Part, visits: [Visit], turned: [Bool], page_of: [Int]) -> List<ShownTurns> {
   proved require playing.are_visits(part.bars, visits) and turned.size == part.bars.size
-  claim are_bar_notes(part, turned, visits.size, result)
+  claim are_shown_by_bar(part, turned, visits.size, result)
 
-  var notes = List.filled(part.bars.size, Notes {})
+  var shown = List.filled(part.bars.size, ShownTurns {})
   for time, judged in playing.judge_turns(part, visits, turned) {
-    invariant are_bar_notes(part, turned, time, notes)
+    invariant are_shown_by_bar(part, turned, time, shown)
 
     turn = judged else continue
     (from, to) = (visits[time].bar, visits[time + 1].bar)
     if to == from + 1 {
-      notes[from].turn = turn.worse(notes[from].turn else turn)
+      shown[from].turn = turn.worse(shown[from].turn else turn)
     } else {
       after_bar = part.bars[from].last_number()
       jump = Jump { after_bar, is_back: to < from, to_page: page_of[to], turn }
-      notes[from].jumps.push(jump)
+      shown[from].jumps.push(jump)
     }
   }
 
-  notes
+  shown
 }
 
 // Sets one page's lines, and moves `from` past their bars.

@@ -169,7 +169,7 @@ fn add_repeat(
   rests = bars[from..ending].find_where(bar => not bar.rhythm.is_silent()) else (ending - from)
   repeat = Repeat { from, first_note: from + rests, ending, to: passages.size }
   for at in from..repeat.to {
-    invariant is_marked(old passages, passages, repeat, at)
+    invariant is_put_in_repeat(old passages, passages, repeat, at)
 
     passages[at].repeat = repeat
   }

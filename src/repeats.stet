@@ -4,9 +4,9 @@ import ./notation { Mistake }
 pub type Ending = first | rest_of_first | second
 
 // The repeat signs on each side of a bar, and the ending that it's in.
-pub data Marks { opens: Bool = false, closes: Bool = false, ending: Ending? = none }
+pub data RepeatMarks { opens: Bool = false, closes: Bool = false, ending: Ending? = none }
 
-pub fn Marks.is_in_first_ending(self) -> Bool { @ending is some(:first | :rest_of_first) }
+pub fn RepeatMarks.is_in_first_ending(self) -> Bool { @ending is some(:first | :rest_of_first) }
 
 // What a line of music is made of. A bar's text includes any `[1` or `[2`.
 pub type Item = opening | closing | bar(Text)
@@ -80,7 +80,7 @@ pub fn Progress.close(edit self, line: Int) {
 }
 
 // The marks of the next bar, as far as they're known before it.
-pub fn Progress.marks(self, written: Ending?) -> Marks {
+pub fn Progress.marks(self, written: Ending?) -> RepeatMarks {
   ending: Ending? = if @awaited_ending is not none {
     :second
   } else if @ending_on is not none {
@@ -89,7 +89,7 @@ pub fn Progress.marks(self, written: Ending?) -> Marks {
     written
   }
 
-  Marks { opens: @opened_on is not none and not @has_bars, ending }
+  RepeatMarks { opens: @opened_on is not none and not @has_bars, ending }
 }
 
 pub fn Progress.pass_bar(edit self, line: Int, written: Ending?) {

@@ -178,8 +178,8 @@ pub fn Setup.sheet(self) -> Sheet {
     fail Mistake { message: "{staves} staves don't fit on this paper, which has room for {most}" }
   }
 
-  keeps_count = @title.is_empty() or bottom - first_top >= staves * usual_pitch
-  first_staves = if keeps_count { staves } else { max(staves - 1, 1) }
+  has_full_count = @title.is_empty() or bottom - first_top >= staves * usual_pitch
+  first_staves = if has_full_count { staves } else { max(staves - 1, 1) }
   above_staff = spaces_above_staff * space
   Sheet {
     title: @title,

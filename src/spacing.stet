@@ -123,11 +123,11 @@ pub spec fn is_group(bars: [Bar], from: Int, to: Int) -> Bool {
 pub spec fn fits(sheet: Sheet, bars: [Bar], from: Int, to: Int) -> Bool {
   if not (0 <= from < to <= bars.size) { return false }
   spare = spare_for(sheet, bars, from, to)
-  keeps_share = 100 * spare >= sheet.tightest * weight_for(sheet, bars[from..to])
+  has_its_share = 100 * spare >= sheet.tightest * weight_for(sheet, bars[from..to])
   may_break(bars, from)
     and may_break(bars, to)
     and spare >= 0
-    and (keeps_share or not may_be_parted(bars, from, to))
+    and (has_its_share or not may_be_parted(bars, from, to))
 }
 
 pub fn least_width(sheet: Sheet, bar: Bar) -> Int {

@@ -12,7 +12,7 @@ spec fn micros_for(bar: Bar, notes: [Note]) -> Int {
   beat = bar.tempo.beat.length()
   ticks = bar.count * rhythm.ticks_in(notes, bar.rhythm.division)
   dividend = ticks * beat.denominator * 1000 * 60_000_000
-  divisor = bar.rhythm.division * beat.numerator * bar.tempo.per_minute
+  divisor = bar.rhythm.division * beat.numerator * bar.tempo.millibeats_per_minute
   (2 * dividend + divisor) / (2 * divisor)
 }
 
@@ -87,7 +87,7 @@ fn time_for(bar: Bar, from: Size, to: Size) -> Duration {
 
   beat = bar.tempo.beat.length()
   dividend = i128(bar.rhythm.ticks(from, to)) * bar.count * beat.denominator * 60_000_000_000
-  divisor = i128(bar.rhythm.division) * beat.numerator * bar.tempo.per_minute
+  divisor = i128(bar.rhythm.division) * beat.numerator * bar.tempo.millibeats_per_minute
   Int((2 * dividend + divisor) / (2 * divisor)) * 1us
 }
 

@@ -29,7 +29,7 @@ pub const just_under_figures = second_row + least_gap
 
 // The micrometres that a line's figures and marks take above its staff.
 pub fn room_above(sheet: Sheet, line: Line) -> Int {
-  has_tempo = line.bars.any(placed => placed.bar.is_tempo_marked)
+  has_tempo = line.bars.any(placed => placed.bar.shows_tempo)
   sheet.scaled(tempo_baseline + if has_tempo { head_rise + stem_length + least_gap } else { 0 })
 }
 

@@ -54,7 +54,7 @@ fn draw_bar(edit canvas: Canvas, staff: Staff, index: Size, ends_part: Bool) {
 // What the player is told at the start of a bar: its tempo, its meter and its ending.
 fn draw_instructions(edit canvas: Canvas, staff: Staff, placed: PlacedBar) {
   (bar, left) = (placed.bar, staff.x(placed.left))
-  if bar.is_tempo_marked { draw_tempo(edit canvas, staff, left, bar.tempo) }
+  if bar.shows_tempo { draw_tempo(edit canvas, staff, left, bar.tempo) }
   if bar.signature is some(meter) { draw_signature(edit canvas, staff, left, meter) }
   if bar.marks.ending is not none { draw_bracket(edit canvas, staff, placed) }
 }
@@ -81,7 +81,7 @@ fn draw_tempo(edit canvas: Canvas, staff: Staff, left: Int, tempo: Tempo) {
     canvas.line("flag", (stem, root), (stem + sheet.scaled(55), root + sheet.scaled(55)), thin)
   }
 
-  words = "{".".repeat(tempo.beat.dots)} = {notation.thousandths_text(tempo.per_minute)}"
+  words = "{".".repeat(tempo.beat.dots)} = {notation.thousandths_text(tempo.millibeats_per_minute)}"
   at = (stem + sheet.scaled(if tempo.beat.dots > 0 { 20 } else { 80 }), baseline)
   canvas.text(Label { kind: :tempo, at, words, style: tempo_style })
 }

@@ -37,7 +37,7 @@ spec fn reaches(layers: [Layer], goal: Goal) -> Bool {
   any layer in layers { meets(layer, goal) }
 }
 
-spec fn keeps(before: [Layer], after: [Layer]) -> Bool {
+spec fn loses_no_goal(before: [Layer], after: [Layer]) -> Bool {
   every goal: Goal {
     if reaches(before, goal) { reaches(after, goal) }
   }
@@ -68,7 +68,7 @@ spec fn has_layer(
   counted: Tally,
   at: Int,
 ) -> Bool {
-  after.get(at)?.tally == counted and keeps(before, after) and every layer in after {
+  after.get(at)?.tally == counted and loses_no_goal(before, after) and every layer in after {
     before.has(layer)
       or (layer.routes.size == slot_count and every route in layer.routes { route is none })
   }
@@ -218,7 +218,7 @@ spec fn extends(
 // Nothing has changed as far as bar `from`, and nothing after it has been lost.
 spec fn only_gains(before: [List<Layer>], after: [List<Layer>], from: Int) -> Bool {
   after.size == before.size and every at in 0..before.size {
-    keeps(before[at], after[at]) and (at > from or after[at] == before[at])
+    loses_no_goal(before[at], after[at]) and (at > from or after[at] == before[at])
   }
 }
 

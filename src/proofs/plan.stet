@@ -2,30 +2,36 @@
 // bars that are kept together.
 part of plan
 
-spec fn is_bar_noted(part: Part, turned: [Bool], at: Int, until: Int, notes: Notes) -> Bool {
-  misses_no_turn(part, turned, at, at + 1, until, notes)
-    and invents_no_turn(part, turned, at, at + 1, notes)
-}
-
-spec fn are_bar_notes(part: Part, turned: [Bool], until: Int, notes: [Notes]) -> Bool {
-  notes.size == part.bars.size
-    and every at in 0..notes.size { is_bar_noted(part, turned, at, until, notes[at]) }
-}
-
-// Only a page's last bar can have a page turn after it, so its notes are those of all its bars.
-proof fn page_has_its_notes(
+spec fn is_shown_for_bar(
   part: Part,
   turned: [Bool],
-  notes: [Notes],
+  at: Int,
+  until: Int,
+  shown: ShownTurns,
+) -> Bool {
+  misses_no_turn(part, turned, at, at + 1, until, shown)
+    and invents_no_turn(part, turned, at, at + 1, shown)
+}
+
+spec fn are_shown_by_bar(part: Part, turned: [Bool], until: Int, shown: [ShownTurns]) -> Bool {
+  shown.size == part.bars.size
+    and every at in 0..shown.size { is_shown_for_bar(part, turned, at, until, shown[at]) }
+}
+
+// Only a page's last bar can have a page turn after it, so the page shows what all its bars do.
+proof fn page_shows_its_turns(
+  part: Part,
+  turned: [Bool],
+  shown: [ShownTurns],
   from: Int,
   to: Int,
-  page: Notes,
+  page: ShownTurns,
 ) {
   spec times = order_of(part.bars).size
 
-  require are_bar_notes(part, turned, times, notes), 0 <= from < to <= notes.size
-  require not playing.has_turn(turned, from, to - 1), page.turn == notes[to - 1].turn
-  require page.jumps == notes[from..to].flat_map(bar => bar.jumps)
+  require are_shown_by_bar(part, turned, times, shown), 0 <= from < to <= shown.size
+  require not playing.has_turn(turned, from, to - 1), page.turn == shown[to - 1].turn
+  require page.jumps == shown[from..to].flat_map(bar => bar.jumps)
 
   claim misses_no_turn(part, turned, from, to, times, page)
   claim invents_no_turn(part, turned, from, to, page)
@@ -34,8 +40,8 @@ proof fn page_has_its_notes(
     if leaves(part, turned, time, from, to) { shows(part, turned, time, page) }
   } by {
     spec at = order_of(part.bars)[time]
-    prove shows(part, turned, time, notes[at])
-    prove every jump in notes[at].jumps { page.jumps.has(jump) }
+    prove shows(part, turned, time, shown[at])
+    prove every jump in shown[at].jumps { page.jumps.has(jump) }
   }
 
   prove every jump in page.jumps {
@@ -45,36 +51,39 @@ proof fn page_has_its_notes(
   }
 }
 
-spec fn are_noted(part: Part, turned: [Bool], pages: [Page]) -> Bool {
-  every index in 0..pages.size { is_noted(part, turned, pages[..index + 1]) }
+spec fn show_their_turns(part: Part, turned: [Bool], pages: [Page]) -> Bool {
+  every index in 0..pages.size { shows_its_turns(part, turned, pages[..index + 1]) }
 }
 
 proof fn one_more_page(
   part: Part,
   turned: [Bool],
-  notes: [Notes],
+  shown: [ShownTurns],
   earlier: [Page],
   pages: [Page],
   from: Int,
   to: Int,
 ) {
-  require are_bar_notes(part, turned, order_of(part.bars).size, notes),
-    are_noted(part, turned, earlier)
+  require are_shown_by_bar(part, turned, order_of(part.bars).size, shown),
+    show_their_turns(part, turned, earlier)
   require pages.size == earlier.size + 1, pages[..earlier.size] == earlier
   require from == bars_on(earlier).size,
     to == bars_on(pages).size,
-    from < to <= notes.size,
+    from < to <= shown.size,
     to <= turned.size
   require turned_on(part, earlier) == turned[..from]
   require turned[from..to] == breaks.turned_on_page(part, earlier.size, from, to)
 
   spec page = pages[earlier.size]
 
-  require page.turn == notes[to - 1].turn, page.jumps == notes[from..to].flat_map(bar => bar.jumps)
+  require page.turn == shown[to - 1].turn, page.jumps == shown[from..to].flat_map(bar => bar.jumps)
 
-  claim are_noted(part, turned, pages) and turned_on(part, pages) == turned[..to]
+  claim show_their_turns(part, turned, pages) and turned_on(part, pages) == turned[..to]
 
-  page_has_its_notes(part, turned, notes, from, to, Notes { jumps: page.jumps, turn: page.turn })
+  page_shows_its_turns(part, turned, shown, from, to, ShownTurns {
+    jumps: page.jumps,
+    turn: page.turn,
+  })
 }
 
 proof fn short_turn_counts(part: Part, turned: [Bool], time: Int, later: Int) {
@@ -87,7 +96,7 @@ proof fn short_turn_counts(part: Part, turned: [Bool], time: Int, later: Int) {
 }
 
 proof fn page_warns(part: Part, turned: [Bool], pages: [Page]) {
-  require pages.size > 0, is_noted(part, turned, pages)
+  require pages.size > 0, shows_its_turns(part, turned, pages)
 
   spec page = pages[pages.size - 1]
   claim warns_if_short(part, turned, pages)
@@ -105,8 +114,8 @@ proof fn page_warns(part: Part, turned: [Bool], pages: [Page]) {
   }
 }
 
-proof fn notes_warn(part: Part, turned: [Bool], pages: [Page]) {
-  require are_noted(part, turned, pages)
+proof fn pages_warn(part: Part, turned: [Bool], pages: [Page]) {
+  require show_their_turns(part, turned, pages)
   claim every index in 0..pages.size {
     warns_if_short(part, turned, pages[..index + 1])
       and (not has_warning(pages[index]) or playing.hurry(part, turned) > 0)

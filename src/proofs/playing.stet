@@ -49,7 +49,7 @@ spec fn are_played_once(order: [Int], passages: [Passage], from: Int) -> Bool {
 }
 
 // Whether `after` is `before` with the repeat's bars put in it, up to `end`.
-spec fn is_marked(before: [Passage], after: [Passage], repeat: Repeat, end: Int) -> Bool {
+spec fn is_put_in_repeat(before: [Passage], after: [Passage], repeat: Repeat, end: Int) -> Bool {
   after.size == before.size and every at in 0..before.size {
     after[at].time == before[at].time
       and after[at].repeat == if repeat.from <= at < end { repeat } else { before[at].repeat }
@@ -64,7 +64,7 @@ proof fn one_more_repeat(
   repeat: Repeat,
 ) {
   require are_passages(bars, order, before), are_played_once(order, before, repeat.from)
-  require is_marked(before, after, repeat, repeat.to), repeat.to == before.size
+  require is_put_in_repeat(before, after, repeat, repeat.to), repeat.to == before.size
 
   spec longer = order + range_list(repeat.from, repeat.ending)
 
