@@ -2,6 +2,7 @@
 // part.
 part proofs/breaks, proofs/least_hurry
 
+import ./looks
 import ./part { Bar, Part }
 import ./playing { Course, Visit, has_turn, is_course }
 import ./sheet { Percentage, Sheet, needs_turn, staves_on }
@@ -87,19 +88,12 @@ fn line_cost(
   spare = width - demand.least
   if spare < 0 or (may_be_parted and 100 * spare < tightest * demand.weight) { return none }
   shared_out = if is_last { min(spare, spacing.ragged_above * demand.weight) } else { spare }
-
-  // Halving and doubling are equally far from ideal, but a tight line is harder to read.
-  distance = (F64(shared_out + 1) / F64(demand.weight + 1)).ln()
-  severity = if distance < 0.0 { 3000.0 } else { 1000.0 }
-  Cost { looks: (severity * distance * distance).to_int() else panic("a logarithm is small") }
+  Cost { looks: looks.of_line(shared_out, demand.weight) }
 }
 
 // What it costs to end a page at this place, apart from any turn.
 fn page_cost(sheet: Sheet, place: Place, is_last: Bool) -> Cost {
-  staves = sheet.ruling_of(place.page).staves
-  empty = staves - place.line
-  for_emptiness = if is_last { 1500 } else { 5000 }
-  Cost { looks: 1500 + for_emptiness * empty * empty / (staves * staves) }
+  Cost { looks: looks.of_page(sheet.ruling_of(place.page).staves, place.line, is_last) }
 }
 
 // Every page is ruled and turned like page 0, 1 or 2, so the search needs only those three.

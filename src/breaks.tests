@@ -39,9 +39,9 @@ test "a rest before the turn is preferred to one overleaf" {
 
 test "a line that's too tight costs more than one that's as much too loose" {
   demand = Demand { least: 10_000, weight: 99_999 }
-  looks =
+  scores =
     [59_999, 109_999, 209_999].map(width => line_cost(width + 1, demand, false, false, 50)?.looks)
-  expect looks == [1441, 0, 480]
+  expect scores == [1441, 0, 480]
 }
 
 test "bars on one line keep the tightest share of their weight, and one alone needs none" {

@@ -2,6 +2,7 @@
 // So it follows both times through a repeat side by side, and settles the jumps at the `:|`.
 part proofs/tally
 
+import ./looks
 import ./part { Part }
 import ./playing {
   Course, Repeat, half_seconds_short, has_turn, hurry_until, is_course, order_of, turns_since_note,
@@ -58,7 +59,7 @@ fn turn_hurry(sheet: Sheet, rest: Silence, earlier: Size) -> Int {
 
 // Looks don't depend on earlier turns, so counting too few of those only makes the hurry too low.
 fn turn_looks(sheet: Sheet, rest: Silence) -> Int {
-  if turns.judge(rest, sheet.turn_time).verdict is :at_once { 1000 } else { 0 }
+  looks.of_turn(turns.judge(rest, sheet.turn_time).verdict)
 }
 
 // Makes a turn in a rest that has had `made` already.
