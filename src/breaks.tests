@@ -2,39 +2,37 @@ import random
 import ./model
 import ./part { read_part }
 import ./plan
+import ./testing/parts { one_bar_lines, part_of }
 import ./turns
 
-fn part_of(setup: Str, music: Str) -> Part {
-  read_part("{setup}\nmeter 4/4\ntempo 4 = 60\n{music}")
+fn layout_of(part: Part) -> List<List<Size>> { choose(part, playing.course_of(part.bars)) }
+
+// How many bars the first page gets, where a multi-bar rest is one.
+fn first_page_size(text: Str) -> Size {
+  layout_of(part_of(text))[0].last() else panic("it's blank")
 }
-
-fn pages_of(part: Part) -> List<List<Size>> { choose(part, playing.course_of(part.bars)) }
-
-fn page_ends(part: Part) -> List<Size> { pages_of(part).map(page => page[page.size - 1]) }
 
 const busy = "8*8\n"
 
-test "even bars make even lines" {
-  expect pages_of(part_of("", busy.repeat(12))) == [[4, 8, 12]]
-}
+test "even bars make even lines" { expect layout_of(part_of(busy.repeat(12))) == [[4, 8, 12]] }
 
 test "a page ends early, or is set tighter, to turn at a rest" {
   before = each(1, 20, 37, 48, 53)
-  expect page_ends(part_of("", busy.repeat(before) + "R*2\n" + busy.repeat(80)))[0] == before + 1
+  expect first_page_size(busy.repeat(before) + "R*2\n" + busy.repeat(80)) == before + 1
 }
 
 test "a facing page needs no rest" {
-  expect page_ends(part_of("opening left", busy.repeat(20) + "R\n" + busy.repeat(74)))[0] > 40
+  expect first_page_size("opening left\n" + busy.repeat(20) + "R\n" + busy.repeat(74)) > 40
 }
 
 test "with no rest long enough, the turn goes to the longest" {
   music = busy.repeat(30) + "2 r2\n" + busy.repeat(16) + "2. r4\n" + busy.repeat(50)
-  expect page_ends(part_of("", music))[0] == 31
+  expect first_page_size(music) == 31
 }
 
 test "a rest before the turn is preferred to one overleaf" {
   music = busy.repeat(46) + "4 r2.\n" + busy + "r2. 4\n" + busy.repeat(50)
-  expect page_ends(part_of("", music))[0] == 47
+  expect first_page_size(music) == 47
 }
 
 test "a line that's too tight costs more than one that's as much too loose" {
@@ -127,13 +125,13 @@ test "no other breaks are cheaper" (
 ) {
   title = if has_title { "title Trio" } else { "" }
   setup = "{title}\npaper 115x110\nstaves {staves % 3 + 1}\nopening {opening.name}"
-  music = part_of("{setup}\ntightest {tightest}", samples.map(sample => sample.music).join("\n"))
-  expect_cheapest(music)
+  music = samples.map(sample => sample.music).join("\n")
+  expect_cheapest(part_of("{setup}\ntightest {tightest}\n{music}"))
 }
 
 fn expect_cheapest(music: Part) {
   visits = playing.course_of(music.bars).visits
-  chosen = cost_of(music, visits, pages_of(music)) else panic("the chosen breaks don't fit")
+  chosen = cost_of(music, visits, layout_of(music)) else panic("the chosen breaks don't fit")
   for choice in 0..Int(3).pow(music.bars.size - 1) {
     if cost_of(music, visits, numbered_breaks(music.bars.size, choice)) is some(other) {
       expect not other.is_below(chosen)
@@ -166,6 +164,6 @@ test "nor are any that keep the groups" (seed: u32, opening: sheet.Opening) {
 }
 
 test "a page ends early so that a repeat needs no turn back" {
-  setup = "paper 60x100\nmargin 10\nclef 0\nstaff 8\nspacing 4\ntightest 100\nstaves 2"
-  expect pages_of(part_of(setup, "2. r4 |: 4 r4 r2 | 1 | 1 | 1 :|")) == [[1], [2, 3], [4, 5]]
+  music = part_of("{one_bar_lines}staves 2\n2. r4 |: 4 r4 r2 | 1 | 1 | 1 :|")
+  expect layout_of(music) == [[1], [2, 3], [4, 5]]
 }

@@ -2,13 +2,13 @@ import random
 import ./drawing/lettering { Ink }
 import ./model
 import ./notation
-import ./part { read_part }
 import ./report
 import ./sheet { millimetres }
 import ./spacing
+import ./testing/parts { one_bar_lines, part_of, round_setup }
 
 fn drawn(text: Str) -> List<Text> {
-  music = read_part("meter 4/4\ntempo 4 = 60\n{text}")
+  music = part_of(text)
   pages = plan.cast_off(music)
   List.filled_by(pages.size, index => draw(music.sheet, pages, index))
 }
@@ -189,7 +189,7 @@ test "headings and a turn's flag keep to their room on any page" (seed: u32) {
 }
 
 test "a repeat sign has two lines and two dots, in place of the bar line or the double bar" {
-  svg = drawn("paper 99.5x100\nmargin 10\nclef 0\nstaff 8\nspacing 4\n|: 16*16 :|")[0]
+  svg = drawn(round_setup("99.5x100") + "|: 16*16 :|")[0]
   expect shapes(svg, "bar").is_empty() and shapes(svg, "final").is_empty()
   expect words(svg, "width") == ["79.5"]
 
@@ -228,7 +228,7 @@ fn brackets(svg: Str) -> (List<(Int, Int)>, List<Int>) {
 }
 
 test "each ending has a numbered bracket, which goes on over a break" {
-  setup = "paper 60x100\nmargin 10\nclef 0\nstaff 8\nspacing 4\ntightest 100\nstaves 1"
+  setup = "{one_bar_lines}staves 1"
   pages = drawn("{setup}\n4 r2. | [1 1 | 1 | 1 :| {each("", "[2 ")}1 | 1")
   expect pages.map(svg => words(svg, "ending")) == [[], ["1."], [], [], ["2."], []]
   expect pages.map(svg => brackets(svg)) == [
@@ -346,7 +346,7 @@ test "a page's jumps are legible and clear of all else, however full or narrow i
     music.add("8*8 :| R*2\n")
   }
 
-  part = read_part("{setup}\n{spacing_line}meter 4/4\ntempo 4 = 60\n{music}")
+  part = part_of("{setup}\n{spacing_line}{music}")
   pages = plan.cast_off(part)
   for index, page in pages {
     if page.jumps.is_empty() { continue }
@@ -365,15 +365,14 @@ test "a page's jumps are legible and clear of all else, however full or narrow i
 }
 
 test "kept bars are drawn on one staff, and the keep itself draws nothing" {
-  setup = "paper 60x100\nmargin 10\nclef 0\nstaff 8\nspacing 4\nstaves 1\n"
   music = "partial 1/4\n4 | 1 | 1 | 1"
-  numbers = drawn("{setup}tightest 100\nkeep 3\n{music}").map(svg => words(svg, "number"))
+  numbers = drawn("{one_bar_lines}staves 1\nkeep 3\n{music}").map(svg => words(svg, "number"))
   expect numbers == [["0", "1", "2"], ["3"]]
   expect drawn("keep 3\n{music}") == drawn(music)
 }
 
 test "a second ending shows a meter and a tempo that changed in the first" {
-  setup = "paper 79.5x200\nmargin 10\nclef 0\nstaff 8\nspacing 4\ntempo 4 = 120"
+  setup = round_setup("79.5x200") + "tempo 4 = 120"
   change = "meter 3/4\ntempo 4 = 60\n"
   [svg] = drawn("{setup}\n|: 1\n{change}[1 16*12 :|{each(" ", "\n{change}")}[2 16*12")
     else panic("it's one page")
@@ -460,7 +459,7 @@ test "every bar's number is by its bar, and clear of all other figures, however 
   // The group's line has little or nothing to spare at the minimum spacing.
   setup =
     "margin 10\nclef 0\nstaff {4 + rng.below(12)}\nspacing {millimetres(500 + rng.below(3000))}"
-  part = read_part("{setup}\nmeter 4/4\ntempo 4 = 60\n{music}")
+  part = part_of("{setup}\n{music}")
   least = part.bars.sum(bar => spacing.least_width(part.sheet, bar)) + part.sheet.space()
   width = 20 + least.ceil_div(1000) + rng.below(3) * rng.below(20)
   [svg] = drawn("paper {width}x297\n{setup}\n{music}") else panic("it's one page")

@@ -5,6 +5,7 @@ import server/scenarios {
   CommandResult, check_concurrent, read_file, run_command, start_command, write_file,
 }
 import ./drawing
+import ./testing/parts { common_time, one_bar_lines, round_setup }
 
 // One bar fills each page, and each page is turned.
 const study = """
@@ -378,11 +379,8 @@ test "a run that's killed at any point leaves nothing in the way of the next" wi
   })
 }
 
-// Each line has room for one bar.
-const one_bar_lines = "paper 60x100\nmargin 10\nclef 0\nstaff 8\nspacing 4\ntightest 100\n"
-
 fn run_with_one_bar_lines(setup: Str, music: Str) -> CommandResult {
-  run_command("-", input: "{one_bar_lines}{setup}\nmeter 4/4\ntempo 4 = 60\n{music}\n")
+  run_command("-", input: "{one_bar_lines}{setup}\n{common_time}{music}\n")
 }
 
 test "the rest overleaf is timed at its own tempo, and exactly enough is in time" with scenarios {
@@ -526,7 +524,7 @@ test "a turn back leaves less of its rest for the turn that follows" with scenar
 
 test "a bar that a repeat sign divides is counted once in the plan" with scenarios {
   with_tool(() => {
-    setup = "paper 200x70\nmargin 10\nclef 0\nstaff 8\nspacing 4\nmeter 3/4\ntempo 4 = 60"
+    setup = round_setup("200x70") + "meter 3/4\ntempo 4 = 60"
     music = "partial 1/4\n4 | 2.\npartial 2/4\n2 :|\npartial 1/4\n|: 4 | 2.\npartial 2/4\n2 :|"
     expect run_command("-", input: "{setup}\n{music}\n") == CommandResult {
       stdout: "Page 1: bars 0-4\n  line  1: bars 0-4\n1 page, 0 turns, 0 hurried\n",
@@ -680,10 +678,9 @@ test "a group may hold both endings, and the turn back" with scenarios {
 
 test "a keep that can't be followed is a mistake in the part" with scenarios {
   with_tool(() => {
-    start = "meter 4/4\ntempo 4 = 60\n"
-    expect run_command("-", input: "{start}1\nkeep 3\n1\nR*8\n")
+    expect run_command("-", input: "{common_time}1\nkeep 3\n1\nR*8\n")
       == CommandResult { exit_code: 1, stderr: "castoff: line 4: 'keep 3' has 2 bars after it\n" }
-    expect run_command("-", input: "{start}keep 1\n1 | 1\n") == CommandResult {
+    expect run_command("-", input: "{common_time}keep 1\n1 | 1\n") == CommandResult {
       exit_code: 1,
       stderr: "castoff: line 3: expected a count of bars from 2 to 9999, but found '1'\n",
     }
@@ -694,7 +691,7 @@ test "a keep that can't be followed is a mistake in the part" with scenarios {
         + "but a line has 40 mm\n",
     }
 
-    expect run_command("- -o out", input: "{start}keep 4\n" + "16*16\n".repeat(4))
+    expect run_command("- -o out", input: "{common_time}keep 4\n" + "16*16\n".repeat(4))
       == CommandResult {
         exit_code: 1,
         stderr: "castoff: line 3: bars 1-4: the group needs 194.073 mm at the minimum spacing, "

@@ -2,10 +2,7 @@ import random
 import ./model
 import ./notation
 import ./part { read_part }
-
-fn pages_of(text: Str) -> List<Page> { cast_off(read_part("meter 4/4\ntempo 4 = 60\n{text}")) }
-
-fn turns_of(pages: [Page]) -> List<Turn> { pages.filter_map(page => page.turn) }
+import ./testing/parts { one_line_pages, page_ends, pages_of, part_of, round_setup, turns_of }
 
 test "a bar that can't keep the minimum spacing is refused, and one that just can is set" {
   expect pages_of("paper 95.362x297\n16*16").size == 1
@@ -23,7 +20,7 @@ test "the time signature that ends a line counts against its width" {
 }
 
 // A line has 80 mm, and a first bar of sixteenths takes 79.5 mm of it.
-const narrow = "paper 100x100\nmargin 10\nclef 0\nstaff 8\nspacing 4\nmeter 9/8\ntempo 4. = 60"
+const narrow: Text = round_setup("100x100") + "meter 9/8\ntempo 4. = 60"
 
 test "the closing double bar counts against the width of the last bar, and of no other" {
   expect pages_of("{narrow}\n16*18") fails Refusal {
@@ -40,14 +37,6 @@ test "a title that starts with # takes its room on the first page" {
   expect page_ends(pages) == [1, 2]
   expect turns_of(pages) == [Turn { available: 3s, verdict: :at_once }]
 }
-
-// Pages of one line each, with no clef and at least 4 mm for each note.
-fn one_line_pages(width: Str, tightest: Str, music: Str) -> List<Page> {
-  setup = "paper {width}x100\nmargin 10\nclef 0\nstaff 8\nspacing 4\nstaves 1"
-  pages_of("{setup}\ntightest {tightest}\n{music}")
-}
-
-fn page_ends(pages: [Page]) -> List<Int> { pages.map(page => page.last_bar_number()) }
 
 test "a line with exactly the tightest share may reach a rest, and a tighter one may not" {
   music = "4*4 | 4*4 | 4 4 4 r4 | 4 r4 r4 r4 | 1"
@@ -253,7 +242,7 @@ test "nor when a rest is long enough for only some of its turns" (
 
 fn expect_least_missing(samples: [Sample], setup: Str) {
   bars = samples.map(sample => sample.music).join("\n")
-  music = read_part("{setup}\nmeter 4/4\ntempo 4 = 60\n{bars}")
+  music = part_of("{setup}\n{bars}")
   missing = turns_of(cast_off(music)).sum(turn => {
     max((music.sheet.turn_time - turn.available).ms(), 0).ceil_div(500)
   })
@@ -274,12 +263,11 @@ test "two turns in one rest don't both have all of it" {
 }
 
 test "repeat signs count in the width that a bar needs" {
-  setup = "margin 10\nclef 0\nstaff 8\nspacing 4"
-  expect pages_of("paper 99x100\n{setup}\n|: 16*16 :|") fails Refusal {
+  expect pages_of(round_setup("99x100") + "|: 16*16 :|") fails Refusal {
     messages: ["bar 1: it needs 79.5 mm at the minimum spacing, but a line has 79 mm"],
   }
 
-  expect pages_of("paper 99.5x100\n{setup}\n|: 16*16 :|").size == 1
+  expect pages_of(round_setup("99.5x100") + "|: 16*16 :|").size == 1
 }
 
 // A line has room for one bar of sixteenths, or a few others, unless the paper is made wider.
@@ -424,7 +412,7 @@ test "groups are kept, with the least time missing, unless one has no room" (see
 }
 
 test "a second ending's signature counts in the width that it needs" {
-  setup = "paper 77x200\nmargin 10\nclef 0\nstaff 8\nspacing 4\ntempo 4 = 120"
+  setup = round_setup("77x200") + "tempo 4 = 120"
   expect pages_of("{setup}\n|: 1\nmeter 3/4\n[1 2. :| [2 16*12") fails Refusal {
     messages: ["bar 3: it needs 57.5 mm at the minimum spacing, but a line has 57 mm"],
   }

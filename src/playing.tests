@@ -1,6 +1,4 @@
-import ./part { read_part }
-
-fn part_of(music: Str) -> Part { read_part("meter 4/4\ntempo 4 = 60\n{music}") }
+import ./testing/parts { part_of }
 
 fn order(music: Str) -> List<Int> {
   course_of(part_of(music).bars).visits.map(visit => visit.bar + 1)

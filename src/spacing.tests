@@ -1,8 +1,9 @@
 import ./part { read_part }
 import ./rhythm { BeatUnit, Beats }
+import ./testing/parts { part_of }
 
 fn line_of(text: Str, to: Size) -> Line {
-  music = read_part("meter 4/4\ntempo 4 = 60\n{text}")
+  music = part_of(text)
   set_line(music.sheet, music.bars, 0, to)
 }
 
@@ -35,7 +36,7 @@ test "natural room grows with the length to the power of 3/4" (beats: Beats, uni
 }
 
 test "a multi-bar rest is wider the more bars it has" {
-  rests = read_part("meter 4/4\ntempo 4 = 60\nR | R*2 | R*16")
+  rests = part_of("R | R*2 | R*16")
   expect rests.bars.map(bar => demand(rests.sheet, bar).weight) == [9504, 21_754, 27_004]
 }
 
@@ -73,7 +74,7 @@ test "each repeat sign adds two staff spaces to its bar, and takes none from a n
 }
 
 test "a repeat sign stays with its bar at a break" {
-  music = read_part("meter 4/4\ntempo 4 = 60\n1 :|: 1 :|")
+  music = part_of("1 :|: 1 :|")
   first = set_line(music.sheet, music.bars, 0, 1)
   expect first.end == 167_750 and first.bars[0].notes_end == 167_750 - 3500
   expect set_line(music.sheet, music.bars, 1, 2).bars[0].ticks == [3500 + 2187]
