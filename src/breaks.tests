@@ -1,5 +1,5 @@
 import random
-import ./model
+import ./testing/model { Sample, music_of }
 import ./part { read_part }
 import ./plan
 import ./testing/parts { one_bar_lines, part_of }
@@ -105,17 +105,6 @@ fn numbered_breaks(bar_count: Size, choice: Int) -> List<List<Size>> {
   pages
 }
 
-table Sample | music: Str {
-  running    | "16*16"
-  walking    | "4*4"
-  held       | "1"
-  short_rest | "8*6 r4"
-  long_rest  | "4 r2."
-  late_entry | "r2 8*4"
-  silent     | "R*3"
-  in_three   | "meter 3/4\n4 4 r4\nmeter 4/4"
-}
-
 test "no other breaks are cheaper" (
   samples: [Sample; 7],
   opening: sheet.Opening,
@@ -125,8 +114,7 @@ test "no other breaks are cheaper" (
 ) {
   title = if has_title { "title Trio" } else { "" }
   setup = "{title}\npaper 115x110\nstaves {staves % 3 + 1}\nopening {opening.name}"
-  music = samples.map(sample => sample.music).join("\n")
-  expect_cheapest(part_of("{setup}\ntightest {tightest}\n{music}"))
+  expect_cheapest(part_of("{setup}\ntightest {tightest}\n{music_of(samples)}"))
 }
 
 fn expect_cheapest(music: Part) {
@@ -143,7 +131,7 @@ test "nor are any in a part with repeats" (seed: u32, opening: sheet.Opening) {
   var rng = random.new(seed)
   piece = model.draw_piece(edit rng, 1 + rng.below(7))
   setup = "paper {103 + rng.below(30)}x110\nstaves {1 + rng.below(3)}\nopening {opening.name}"
-  expect_cheapest(read_part("{setup}\nturn {rng.below(12)}\n{piece.music}"))
+  expect_cheapest(read_part("{setup}\nturn {rng.below(12)}\n{piece.text()}"))
 }
 
 fn has_room(music: Part) -> Bool {
@@ -155,7 +143,7 @@ test "nor are any that keep the groups" (seed: u32, opening: sheet.Opening) {
   var rng = random.new(seed)
   var piece = model.draw_piece(edit rng, 2 + rng.below(6))
   piece.draw_keeps(edit rng)
-  setup = "staves {1 + rng.below(3)}\nopening {opening.name}\nturn {rng.below(12)}\n{piece.music}"
+  setup = "staves {1 + rng.below(3)}\nopening {opening.name}\nturn {rng.below(12)}\n{piece.text()}"
 
   // The paper is as narrow as the groups allow, to within 10 mm.
   var width = 103

@@ -1,6 +1,6 @@
 import random
 import ./drawing/lettering { Ink }
-import ./model
+import ./testing/model
 import ./notation
 import ./report
 import ./sheet { millimetres }
@@ -411,7 +411,7 @@ test "after a jump over a first ending, the last meter and tempo that she has se
   var rng = random.new(seed)
   var piece = model.draw_piece(edit rng, 3 + rng.below(12))
   piece.draw_changes(edit rng)
-  signs = signs_by_bar(drawn("paper {112 + rng.below(60)}x150\n{piece.music}"))
+  signs = signs_by_bar(drawn("paper {112 + rng.below(60)}x150\n{piece.text()}"))
   var meter = "", tempo = ""
   for time, at in piece.order {
     if not signs[at].meter.is_empty() { meter = signs[at].meter.join("/") }
@@ -419,18 +419,19 @@ test "after a jump over a first ending, the last meter and tempo that she has se
 
     // A second ending may also start a repeat, but a jump back shows nothing new.
     if time > 0 and at > piece.order[time - 1] + 1 {
-      expect meter == piece.meters[at] and tempo == " = {piece.tempos[at]}"
+      expect meter == piece.bars[at].meter and tempo == " = {piece.bars[at].tempo()}"
     }
   }
 
   // Nothing is shown needlessly, and a line's end only announces a change from its last bar.
   for at, shown in signs {
+    bar = piece.bars[at]
     sources = [at - 1, piece.jump_to(at) else (at - 1)]
-    expect shown.meter.is_empty() == sources.all(from => piece.meters.get(from) == piece.meters[at])
-    expect shown.tempo.is_empty() == sources.all(from => piece.tempos.get(from) == piece.tempos[at])
+    expect shown.meter.is_empty() == sources.all(from => piece.bars.get(from)?.meter == bar.meter)
+    expect shown.tempo.is_empty() == sources.all(from => piece.bars.get(from)?.beat == bar.beat)
     if shown.line_end is some(digits) {
-      next = piece.meters.get(at + 1) else piece.meters[at]
-      expect digits.join("/") == if next == piece.meters[at] { "" } else { next }
+      next = piece.bars.get(at + 1)?.meter else bar.meter
+      expect digits.join("/") == if next == bar.meter { "" } else { next }
     }
   }
 }

@@ -1,5 +1,5 @@
 import random
-import ./model
+import ./testing/model
 
 const start = "meter 3/4\ntempo 4 = 60\n"
 
@@ -168,7 +168,7 @@ test "a heading keeps a word that starts with #" {
   expect read_part("title #2\n{start}R").sheet.title == "#2"
 }
 
-table Piece | text: Str {
+table Scrap | text: Str {
   word      | "Trio"
   hash      | "#"
   space     | " "
@@ -180,10 +180,10 @@ table Piece | text: Str {
 }
 
 test "a heading is all that follows its word, which on another line could be a comment" (
-  pieces: List<Piece>,
+  scraps: List<Scrap>,
   is_indented: Bool,
 ) {
-  words = pieces.map(piece => piece.text).join("")
+  words = scraps.map(scrap => scrap.text).join("")
   indent = if is_indented { " \t" } else { "" }
   headings = "{indent}title {words}\n{indent}player\t{words}\n"
   comments = "{indent}#title {words}\n{indent}staff 6 #{words}\n{start}R #{words}"
@@ -278,22 +278,13 @@ test "a second ending doesn't share its number with the first, but may with the 
 
 test "two halves share a number just if she plays them in a row across a repeat sign" (seed: u32) {
   var rng = random.new(seed)
-  piece = model.draw_piece(edit rng, 2 + rng.below(12))
-
-  // After the first two, each line has one bar. Its signs are kept, and it becomes a rest.
-  lines = piece.music.lines()[2..]
-  is_half = lines.map(_ => rng.below(4) > 0)
-  var text = "meter 4/4\ntempo 4 = 60\n"
-  for at, line in lines {
-    if is_half[at] { text.add("partial 1/2\n") }
-    signs = line.trim_suffix(" :|").trim_suffix(piece.bars[at].music)
-    text.add("{signs}R{if line.ends_with(":|") { " :|" } else { "" }}\n")
-  }
-
-  bars = read_part(text).bars
+  var piece = model.draw_piece(edit rng, 2 + rng.below(12))
+  piece.draw_halves(edit rng)
+  bars = read_part(piece.text()).bars
   for at in 1..bars.size {
-    is_divided = lines[at - 1].ends_with(":|") or lines[at].starts_with("|:")
-    is_one_bar = is_half[at - 1] and is_half[at] and is_divided and piece.jump_to(at) is none
+    (before, bar) = (piece.bars[at - 1], piece.bars[at])
+    is_divided = before.closes or bar.opens
+    is_one_bar = before.is_half and bar.is_half and is_divided and piece.jump_to(at) is none
     expect bars[at].number == bars[at - 1].number + if is_one_bar { 0 } else { 1 }
   }
 }

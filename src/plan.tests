@@ -1,5 +1,5 @@
 import random
-import ./model
+import ./testing/model { Sample, music_of }
 import ./notation
 import ./part { read_part }
 import ./testing/parts { one_line_pages, page_ends, pages_of, part_of, round_setup, turns_of }
@@ -66,35 +66,23 @@ test "a hundred bars of quarters reach their rest on A4 if lines may be tight en
   expect turns_of(pages_of("tightest 25\n{music}")) == [Turn { available: 8s, verdict: :at_once }]
 }
 
-// Each sample's rests are counted by hand, in quarters, which are seconds here.
-table Sample | music: Str                      | bars: Int | rest_before: Int | rest_after: Int {
-  running    | "16*16"                         | 1         | 0                | 0
-  mixed      | "2 3:2(8 8 8) 8. 32 32"         | 1         | 0                | 0
-  held       | "1"                             | 1         | 0                | 0
-  short_rest | "8*6 r4"                        | 1         | 0                | 1
-  long_rest  | "4 r2."                         | 1         | 0                | 3
-  late_entry | "r2 8*4"                        | 1         | 2                | 0
-  silent     | "R*2"                           | 2         | 8                | 8
-  in_three   | "meter 3/4\nr4 4 r4\nmeter 4/4" | 1         | 1                | 1
-}
-
 fn seconds_free(samples: [Sample], at: Size) -> Int {
   var seconds = 0
   for sample in samples[at..] {
     seconds += sample.rest_before
-    if sample is not :silent { break }
+    if not sample.is_silent { break }
   }
 
   for sample in reverse samples[..at] {
     seconds += sample.rest_after
-    if sample is not :silent { break }
+    if not sample.is_silent { break }
   }
 
   seconds
 }
 
 fn small_pages(samples: [Sample], setup: Str) -> List<Page> {
-  pages_of("paper 120x90\n{setup}\n{samples.map(sample => sample.music).join("\n")}")
+  pages_of("paper 120x90\n{setup}\n{music_of(samples)}")
 }
 
 test "bars are numbered in order, and longer notes get more room" (samples: [Sample; 30]) {
@@ -133,7 +121,7 @@ test "a turn is flagged just when its rest is short" (
   for index, page in pages {
     from = end
     end += page.lines.sum(line => line.bars.size)
-    if samples[from..end].any(sample => sample is not :silent) { earlier_turns = 0 }
+    if samples[from..end].any(sample => not sample.is_silent) { earlier_turns = 0 }
     is_right_hand = (index % 2 == 0) == (opening is :right)
     expect (page.turn is not none)
       == (index < pages.size - 1 and (opening is :single or is_right_hand))
@@ -170,7 +158,7 @@ fn least_missing(music: Part, samples: [Sample]) -> Int? {
 
       if furthest == count { totals.push(missing) }
       for end in from + 1..=min(furthest, count - 1) {
-        earlier = if samples[from..end].all(sample => sample is :silent) { made } else { 0 }
+        earlier = if samples[from..end].all(sample => sample.is_silent) { made } else { 0 }
         short = ((earlier + 1) * needed - 1000 * seconds_free(samples, end)).clamp(0, needed)
         total = missing + if is_turned { short.ceil_div(500) } else { 0 }
         next = (end, earlier + if is_turned { 1 } else { 0 })
@@ -215,7 +203,7 @@ test "no other breaks leave less time missing at the turns" (seed: u32, staves: 
   var rng = random.new(seed)
 
   // Most bars have no rest, so that there's a choice to get wrong.
-  pool = Sample.all[..] + [Sample.running, :mixed, :held, :running, :mixed, :held]
+  pool = Sample.all[..] + [Sample.running, :mixed, :held].flat_map(sample => List.filled(4, sample))
   samples = List.filled_by(1 + rng.below(60), _ => pool[rng.below(pool.size)])
   setup = [
     ["", "title Trio"][rng.below(2)],
@@ -234,15 +222,15 @@ test "nor when a rest is long enough for only some of its turns" (
   opening: sheet.Opening,
 ) {
   var rng = random.new(seed)
-  pool = [Sample.running, :running, :short_rest, :late_entry, :silent, :silent, :silent, :silent]
+  pool =
+    [Sample.running, :running, :short_rest, :late_entry][..] + List.filled(4, Sample.two_silent)
   samples = List.filled_by(1 + rng.below(24), _ => pool[rng.below(pool.size)])
   setup = "paper {100 + rng.below(30)}x80\nopening {opening.name}\nturn {1 + rng.below(16)}"
   expect_least_missing(samples, setup)
 }
 
 fn expect_least_missing(samples: [Sample], setup: Str) {
-  bars = samples.map(sample => sample.music).join("\n")
-  music = part_of("{setup}\n{bars}")
+  music = part_of("{setup}\n{music_of(samples)}")
   missing = turns_of(cast_off(music)).sum(turn => {
     max((music.sheet.turn_time - turn.available).ms(), 0).ceil_div(500)
   })
@@ -280,7 +268,7 @@ fn part_with_repeats(edit rng: random.Rng, piece: model.Piece, wider_by: Int = 0
     "tightest {[0, 50, 100, 100][rng.below(4)]}",
   ]
 
-  read_part("{setup.join("\n")}\n{piece.music}")
+  read_part("{setup.join("\n")}\n{piece.text()}")
 }
 
 fn turned_after(music: Part, ends: [Int]) -> List<Bool> {

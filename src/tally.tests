@@ -1,5 +1,5 @@
 import random
-import ./model
+import ./testing/model
 import ./notation
 import ./part { read_part }
 
@@ -20,7 +20,7 @@ test "counting as it's written gives the time that's missing as it's played" (se
   var rng = random.new(seed)
   piece = model.draw_piece(edit rng, 1 + rng.below(24))
   needed = 250 * rng.below(64)
-  part = read_part("turn {notation.thousandths_text(needed)}\n{piece.music}")
+  part = read_part("turn {notation.thousandths_text(needed)}\n{piece.text()}")
   for odds in 1..8 {
     turned =
       List.filled_by(piece.bars.size, at => at < piece.bars.size - 1 and rng.below(odds) == 0)
