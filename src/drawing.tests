@@ -1,29 +1,14 @@
 import random
 import ./drawing/lettering { Ink }
-import ./testing/model
 import ./notation
 import ./report
 import ./sheet { millimetres }
 import ./spacing
+import ./testing/model
 import ./testing/parts { one_bar_lines, part_of, round_setup }
-
-fn drawn(text: Str) -> List<Text> {
-  music = part_of(text)
-  pages = plan.cast_off(music)
-  List.filled_by(pages.size, index => draw(music.sheet, pages, index))
-}
-
-fn shapes(svg: Str, kind: Str) -> List<Text> {
-  svg.lines().filter(line => line.contains("class=\"{kind}\"")).map(line => "{line}")
-}
-
-fn words(svg: Str, kind: Str) -> List<Text> {
-  shapes(svg, kind).map(shape => "{(shape.cut('>').1 else "").cut('<').0}")
-}
-
-fn position(shape: Str, name: Str) -> Int {
-  value = shape.cut_text(" {name}=\"").1 else panic("no {name} in {shape}")
-  notation.read_thousandths(value.cut('"').0) else panic("{name} isn't a position")
+import ./testing/svg {
+  brackets, drawn, expect_clear, extent, foot, measured, position, shapes, signs_by_bar, word_boxes,
+  words,
 }
 
 test "a page is the size of its paper, and a staff the size asked for" {
@@ -107,43 +92,6 @@ test "a change of meter is drawn where it happens, and at the end of the line be
   expect line_end < position(shapes(svg, "meter")[2], "x") < 95_000
 }
 
-// Letters in Liberation Serif, which has the widths of Times, by the widest in each row as a
-// browser measured it, in thousandths of the size.
-const measured: List<(Text, Int)> = [
-  (" ,.", 250),
-  ("il:-()fjt", 333),
-  ("Iscerz", 444),
-  ("0123456789Jagovxyäö", 500),
-  ("Sbdhknpquü", 556),
-  ("=", 570),
-  ("FPBELTZ", 667),
-  ("ACDNRUVXYw", 722),
-  ("GHKOQÖ", 778),
-  ("m", 833),
-  ("M", 944),
-  ("W交", 1000),
-  ("Ю", 1126),
-]
-
-// Where the first words of this kind start and end across the page.
-fn extent(svg: Str, kind: Str) -> (Int, Int) {
-  shape = shapes(svg, kind)[0]
-  thousandths = words(svg, kind)[0].char_list().sum(letter => {
-    measured.first_where(row => row.0.contains("{letter}"))?.1 else panic("not measured")
-  })
-
-  width = thousandths * position(shape, "font-size") / 1000
-  x = position(shape, "x")
-  if shape.contains(`text-anchor="start"`) { return (x, x + width) }
-  if shape.contains(`text-anchor="end"`) { return (x - width, x) }
-  (x - width / 2, x + width / 2)
-}
-
-// The tails of letters such as g reach 0.22 of their size below the line.
-fn foot(shape: Str) -> Int {
-  position(shape, "y") + position(shape, "font-size") * 22 / 100
-}
-
 test "a title in capitals stays between the margins" {
   (left, right) = extent(drawn("paper A5\ntitle KAMMERSYMPHONIE NUMMER ZWEI\n1")[0], "title")
   expect 15_000 <= left and right <= 133_000
@@ -218,15 +166,6 @@ test "a closing sign keeps clear of the last tick and of the margin" (seed: u32)
   }
 }
 
-// Where the brackets' long lines start and end, and where their hooks are.
-fn brackets(svg: Str) -> (List<(Int, Int)>, List<Int>) {
-  lines = shapes(svg, "bracket").map(line => (position(line, "x1"), position(line, "x2")))
-  (
-    lines.filter(line => line.0 != line.1),
-    lines.filter(line => line.0 == line.1).map(line => line.0),
-  )
-}
-
 test "each ending has a numbered bracket, which goes on over a break" {
   setup = "{one_bar_lines}staves 1"
   pages = drawn("{setup}\n4 r2. | [1 1 | 1 | 1 :| {each("", "[2 ")}1 | 1")
@@ -239,54 +178,6 @@ test "each ending has a numbered bracket, which goes on over a break" {
     ([(10_200, 49_400)], [10_200]),
     ([], []),
   ]
-}
-
-// The edges of some ink.
-data Box { kind: Text, left: Int, right: Int, top: Int, bottom: Int }
-
-fn Box.meets(self, other: Box) -> Bool {
-  @left < other.right and other.left < @right and @top < other.bottom and other.top < @bottom
-}
-
-// Letters reach 0.68 of their size above the line, and only some go below it.
-fn word_boxes(svg: Str, kind: Str) -> List<Box> {
-  shapes(svg, kind).map(shape => {
-    (left, right) = extent(shape, kind)
-    baseline = position(shape, "y")
-    has_tails = words(shape, kind)[0].char_list().any(letter => letter is 'g' | 'p' | 'y' | ',')
-    top = baseline - position(shape, "font-size") * 68 / 100
-    Box { kind, left, right, top, bottom: if has_tails { foot(shape) } else { baseline } }
-  })
-}
-
-fn line_boxes(svg: Str, kind: Str) -> List<Box> {
-  shapes(svg, kind).map(shape => {
-    half = position(shape, "stroke-width") / 2
-    (x1, x2) = (position(shape, "x1"), position(shape, "x2"))
-    (y1, y2) = (position(shape, "y1"), position(shape, "y2"))
-    (across, down) = if x1 == x2 { (half, 0) } else { (0, half) }
-    Box {
-      kind,
-      left: x1 - across,
-      right: x2 + across,
-      top: min(y1, y2) - down,
-      bottom: max(y1, y2) + down,
-    }
-  })
-}
-
-// What's drawn of these kinds is inside margins of 10 mm, and clear of all the other words.
-fn expect_clear(svg: Str, width: Int, height: Int, kinds: [Str]) {
-  word_kinds = [
-    "ending", "jump", "turn", "number", "count", "width", "tempo", "meter", "page", "title",
-  ]
-  all_words = word_kinds.flat_map(kind => word_boxes(svg, kind))
-  for index, box in all_words + line_boxes(svg, "bracket") + line_boxes(svg, "repeat") {
-    if not kinds.has(box.kind) { continue }
-    expect 10_000 <= box.left and box.right <= 1000 * width - 10_000
-    expect 10_000 <= box.top and box.bottom <= 1000 * height - 10_000
-    for other_index, other in all_words { expect index == other_index or not box.meets(other) }
-  }
 }
 
 test "signs and brackets keep clear of the words, however tight the lines" (seed: u32) {
@@ -383,26 +274,6 @@ test "a second ending shows a meter and a tempo that changed in the first" {
   expect words(svg, "meter") == ["4", "4", "3", "4", "3", "4", "3", "4"]
   expect shapes(svg, "meter").map(digit => position(digit, "x") > 60_000)
     == [false, false, true, true, false, false, false, false]
-}
-
-// What's drawn at the start of a bar, and after it if it ends a line.
-data Signs { meter: List<Text> = [], tempo: List<Text> = [], line_end: List<Text>? = none }
-
-// A bar's width is drawn last, and a line's staff after its bars.
-fn signs_by_bar(pages: [Text]) -> List<Signs> {
-  var bars = List<Signs>(), next = Signs {}
-  for shape in pages.flat_map(svg => svg.lines()) {
-    next.meter.append(words(shape, "meter"))
-    next.tempo.append(words(shape, "tempo"))
-    if shape.contains(`class="width"`) { bars.push(replace(edit next, Signs {})) }
-    if shape.contains(`class="staff"`)
-        and edit bars.last() is some(last)
-        and last.line_end is none {
-      last.line_end = replace(edit next.meter, [])
-    }
-  }
-
-  bars
 }
 
 test "after a jump over a first ending, the last meter and tempo that she has seen are in force" (
