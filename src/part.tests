@@ -1,37 +1,29 @@
 import random
 import ./testing/model
-
-const start = "meter 3/4\ntempo 4 = 60\n"
-
-fn refusals(text: Str) -> List<Text> {
-  _ = read_part(text) catch refusal { return refusal.messages }
-  []
-}
-
-fn numbers(music: Str) -> List<Text> { read_part(start + music).bars.map(bar => bar.numbers()) }
+import ./testing/parts { numbers_of, refusals, signs_of, three_four }
 
 test "bars end at a bar line or at the end of a line" {
-  expect numbers("| 2. | 4 4 4 ||\n\n# a comment\nR | R*8 |\t2 r4 # another\r\n")
+  expect numbers_of("| 2. | 4 4 4 ||\n\n# a comment\nR | R*8 |\t2 r4 # another\r\n")
     == ["1", "2", "3", "4-11", "12"]
 }
 
 test "an upbeat is bar 0, and shows the meter that follows it" {
-  bars = read_part(start + "partial 1/8\n8 | 2.\npartial 5/8\n2 8").bars
+  bars = read_part(three_four + "partial 1/8\n8 | 2.\npartial 5/8\n2 8").bars
   expect bars.map(bar => bar.number) == [0, 1, 2]
   expect bars.map(bar => bar.signature?.beats) == [3, none, none]
-  expect refusals(start + "partial 1/8\n4")
+  expect refusals(three_four + "partial 1/8\n4")
     == ["line 4: bar 0: it adds up to 1/4, but its meter is 1/8"]
 }
 
 test "a meter or a tempo is marked only where it changes" {
-  bars = read_part(start + "R\n" + start + "R\nmeter 6/8\nR\ntempo 4. = 52.5\nR").bars
+  bars = read_part(three_four + "R\n" + three_four + "R\nmeter 6/8\nR\ntempo 4. = 52.5\nR").bars
   expect bars.map(bar => bar.signature?.beats) == [3, none, 6, none]
   expect bars.map(bar => bar.shows_tempo) == [true, false, false, true]
   expect bars[3].tempo.millibeats_per_minute == 52_500
 }
 
 test "every wrong bar is reported" {
-  expect refusals(start + "4 4 | R*3 | 1\n2. | | 2.") == [
+  expect refusals(three_four + "4 4 | R*3 | 1\n2. | | 2.") == [
     "line 3: bar 1: it adds up to 1/2, but its meter is 3/4",
     "line 3: bar 5: it adds up to 1/1, but its meter is 3/4",
     "line 4: bar 7: it's empty (write R for a bar's rest)",
@@ -40,33 +32,34 @@ test "every wrong bar is reported" {
 
 test "a title keeps its sharps" {
   title = "Trio in C# minor # draft"
-  expect read_part("title {title}\n{start}R").sheet.title == title
+  expect read_part("title {title}\n{three_four}R").sheet.title == title
 }
 
 test "a part that's incomplete or out of order is refused" {
-  expect refusals(start) == ["the part has no bars"]
+  expect refusals(three_four) == ["the part has no bars"]
   expect refusals("4") == ["line 1: give a meter first, as in 'meter 3/4'"]
   expect refusals("meter 1/4\n4") == ["line 2: give a tempo first, as in 'tempo 4 = 96'"]
   expect refusals("papier a4") == ["line 1: there's no setting called 'papier'"]
-  expect refusals(start + "R\nstaff 6") == ["line 4: 'staff' has to come before the first bar"]
-  expect refusals(start + "R\ntightest 25")
+  expect refusals(three_four + "R\nstaff 6") == ["line 4: 'staff' has to come before the first bar"]
+  expect refusals(three_four + "R\ntightest 25")
     == ["line 4: 'tightest' has to come before the first bar"]
-  expect refusals("tightest 101\n{start}R")
+  expect refusals("tightest 101\n{three_four}R")
     == ["line 1: expected a whole number from 0 to 100, but found '101'"]
-  expect refusals(start + "R\npartial 1/4") == ["no bar follows the last 'partial'"]
-  expect refusals(start + "partial 1/4\nR*2").size == 1
-  expect refusals(start + "tempo " + each("96", "4 = 0", "3 = 60", "4 = fast") + "\nR").size == 1
+  expect refusals(three_four + "R\npartial 1/4") == ["no bar follows the last 'partial'"]
+  expect refusals(three_four + "partial 1/4\nR*2").size == 1
+  expect refusals(three_four + "tempo " + each("96", "4 = 0", "3 = 60", "4 = fast") + "\nR").size
+    == 1
 }
 
 test "a setting is too late even after a bar that's wrong" {
-  expect refusals(start + "4 4\nstaff 6\n2.") == [
+  expect refusals(three_four + "4 4\nstaff 6\n2.") == [
     "line 3: bar 1: it adds up to 1/2, but its meter is 3/4",
     "line 4: 'staff' has to come before the first bar",
   ]
 }
 
 test "a bar is checked against the latest meter, and only the next bar against a partial one" {
-  expect refusals(start + "2.\nmeter 2/4\n2. | 2\npartial 1/4\n4 | 4") == [
+  expect refusals(three_four + "2.\nmeter 2/4\n2. | 2\npartial 1/4\n4 | 4") == [
     "line 5: bar 2: it adds up to 3/4, but its meter is 2/4",
     "line 7: bar 5: it adds up to 1/4, but its meter is 2/4",
   ]
@@ -75,8 +68,8 @@ test "a bar is checked against the latest meter, and only the next bar against a
 test "tuplets that can't be added exactly, and paper with no room, are refused" {
   fine = "{1 << 62}"
   bar = each("{fine}:1(4)", "1:{fine}(breve)", "1:{fine}(1 1)", "1:{fine}(1) 4")
-  expect refusals(start + bar) == ["line 3: bar 1: its tuplets are too fine to add up exactly"]
-  expect refusals("margin 100\n{start}R")
+  expect refusals(three_four + bar) == ["line 3: bar 1: its tuplets are too fine to add up exactly"]
+  expect refusals("margin 100\n{three_four}R")
     == ["the margins and the clef leave no room across the paper"]
 }
 
@@ -86,7 +79,7 @@ type Quarters = Int where 1 <= it <= 3
 type Entry = meter(Quarters) | bars(Quarters) | rest(Quarters) | partial(Quarters) | overfull
 
 test "bars get the numbers and the meters that a reader would count" (entries: List<Entry>) {
-  var text = "{start}", quarters = 3, wrong_bars = List<Text>(), expected = List<(Int, Int)>()
+  var text = "{three_four}", quarters = 3, wrong_bars = List<Text>(), expected = List<(Int, Int)>()
   var number = if entries.first_where(entry => entry is not :meter(_)) is some(:partial(_)) {
     0
   } else {
@@ -143,7 +136,7 @@ test "a line may start with a breve's rest" {
 }
 
 test "a comment ends at a lone carriage return" {
-  expect numbers("2. # first\r2. | 2.\n2.") == ["1", "2", "3", "4"]
+  expect numbers_of("2. # first\r2. | 2.\n2.") == ["1", "2", "3", "4"]
 }
 
 table LineEnd | text: Str {
@@ -163,9 +156,9 @@ test "a part reads the same however each of its lines ends" (ends: [LineEnd; 6])
 }
 
 test "a heading keeps a word that starts with #" {
-  sheet = read_part("title Sonata #2\nplayer Horn #3\n{start}R").sheet
+  sheet = read_part("title Sonata #2\nplayer Horn #3\n{three_four}R").sheet
   expect sheet.title == "Sonata #2" and sheet.player == "Horn #3"
-  expect read_part("title #2\n{start}R").sheet.title == "#2"
+  expect read_part("title #2\n{three_four}R").sheet.title == "#2"
 }
 
 table Scrap | text: Str {
@@ -186,22 +179,11 @@ test "a heading is all that follows its word, which on another line could be a c
   words = scraps.map(scrap => scrap.text).join("")
   indent = if is_indented { " \t" } else { "" }
   headings = "{indent}title {words}\n{indent}player\t{words}\n"
-  comments = "{indent}#title {words}\n{indent}staff 6 #{words}\n{start}R #{words}"
+  comments = "{indent}#title {words}\n{indent}staff 6 #{words}\n{three_four}R #{words}"
   music = read_part(headings + comments)
   heading = words.replace("\t", " ")
   expect music.sheet.title == heading.trim() and music.sheet.player == heading.trim()
   expect music.sheet.staff == 6000 and music.bars.size == 1
-}
-
-// Each bar's number, with its signs and its ending.
-fn marked(music: Str) -> Text {
-  read_part(start + music).bars
-    .map(bar => {
-      opening = if bar.marks.opens { "|:" } else { "" }
-      ending = bar.marks.ending.map(kind => "({kind.name})") else ""
-      "{opening}{bar.numbers()}{ending}{if bar.marks.closes { ":|" } else { "" }}"
-    })
-    .join(" ")
 }
 
 test "a repeat sign stands wherever a bar line may" {
@@ -213,14 +195,14 @@ test "a repeat sign stands wherever a bar line may" {
     "R ||: R || R :||: R*2 :|| R",
   )
 
-  expect marked(music) == "1 |:2 3:| |:4-5:| 6"
-  expect marked("|:3:2(4 4 4) 4:|") == "|:1:|"
+  expect signs_of(music) == "1 |:2 3:| |:4-5:| 6"
+  expect signs_of("|:3:2(4 4 4) 4:|") == "|:1:|"
 }
 
 test "a first ending runs to the closing sign, and the next bar is the second" {
-  expect marked("R | [1 R | R*2 :| {each("", "[2 ")}2. | R")
+  expect signs_of("R | [1 R | R*2 :| {each("", "[2 ")}2. | R")
     == "1 2(first) 3-4(rest_of_first):| 5(second) 6"
-  expect marked("R\n[1 R :|: [2 R | [1 R :| R") == "1 2(first):| |:3(second) 4(first):| 5(second)"
+  expect signs_of("R\n[1 R :|: [2 R | [1 R :| R") == "1 2(first):| |:3(second) 4(first):| 5(second)"
 }
 
 table Misplaced | music: Str            | message: Str {
@@ -244,12 +226,12 @@ table Misplaced | music: Str            | message: Str {
 
 test "a misplaced sign or ending is reported with its line" {
   case = each(Misplaced.all)
-  expect refusals(start + case.music)[0] == case.message
-  expect refusals(start + case.music).size == 1
+  expect refusals(three_four + case.music)[0] == case.message
+  expect refusals(three_four + case.music).size == 1
 }
 
 test "a wrong bar and a wrong sign are both reported, and neither causes another" {
-  expect refusals(start + "|: 4 :|\n[2 R\n|: 2") == [
+  expect refusals(three_four + "|: 4 :|\n[2 R\n|: 2") == [
     "line 3: bar 1: it adds up to 1/4, but its meter is 3/4",
     "line 4: '[2' has to be the bar after a first ending's ':|'",
     "line 5: bar 3: it adds up to 1/2, but its meter is 3/4",
@@ -260,20 +242,21 @@ test "a wrong bar and a wrong sign are both reported, and neither causes another
 test "what only looks like a sign or an ending is refused" {
   music =
     each("|", "R : | R", "R |:| R", ": R", "R :", "R | [3 R", "R | 4 [1 2 :| R", "R | [1R :| R")
-  expect not refusals(start + music).is_empty()
+  expect not refusals(three_four + music).is_empty()
 }
 
 test "two partial bars share a number if a repeat sign divides them and they make the meter" {
-  expect marked("partial 1/4\n4 | 2.\npartial 2/4\n2 :|\npartial 1/4\n|: 4 | 2.\npartial 2/4\n2 :|")
-    == "0 1 2:| |:2 3 4:|"
-  expect marked("R\npartial 5/8\nR\npartial 1/8\n:| R | R") == "1 2:| 2 3"
-  expect marked("R\npartial 1/2\nR |:\nmeter 6/8\npartial 2/8\nR | R :|") == "1 2 |:2 3:|"
+  expect signs_of(
+    "partial 1/4\n4 | 2.\npartial 2/4\n2 :|\npartial 1/4\n|: 4 | 2.\npartial 2/4\n2 :|"
+  ) == "0 1 2:| |:2 3 4:|"
+  expect signs_of("R\npartial 5/8\nR\npartial 1/8\n:| R | R") == "1 2:| 2 3"
+  expect signs_of("R\npartial 1/2\nR |:\nmeter 6/8\npartial 2/8\nR | R :|") == "1 2 |:2 3:|"
 }
 
 test "a second ending doesn't share its number with the first, but may with the bar after it" {
   half = "partial 1/2\n"
   gavotte = "meter 2/2\n{half}|: 2 | 1\n{half}[1 2 :|\n{half}[2 2\n{half}|: 2 | 1 :|"
-  expect numbers(gavotte) == ["0", "1", "2", "3", "3", "4"]
+  expect numbers_of(gavotte) == ["0", "1", "2", "3", "3", "4"]
 }
 
 test "two halves share a number just if she plays them in a row across a repeat sign" (seed: u32) {
@@ -298,11 +281,11 @@ test "other partial bars have a number each" {
     "partial 2/4\nR :|\nmeter 4/4\npartial {each(1, 2)}/4\nR",
   )
 
-  expect numbers("R\n{music}") == ["1", "2", "3"]
+  expect numbers_of("R\n{music}") == ["1", "2", "3"]
 }
 
 test "a wrong bar is reported by the number that it shares" {
-  expect refusals(start + "R\npartial 2/4\n4 :|\npartial 1/4\n8 | 1") == [
+  expect refusals(three_four + "R\npartial 2/4\n4 :|\npartial 1/4\n8 | 1") == [
     "line 5: bar 2: it adds up to 1/4, but its meter is 2/4",
     "line 7: bar 2: it adds up to 1/8, but its meter is 1/4",
     "line 7: bar 3: it adds up to 1/1, but its meter is 3/4",
@@ -310,14 +293,14 @@ test "a wrong bar is reported by the number that it shares" {
 }
 
 test "a wrong bar is numbered on from a multi-bar rest and a divided bar" {
-  expect refusals(start + "R*3\npartial 2/4\n4 :|\npartial 1/4\n4 | 2 4.") == [
+  expect refusals(three_four + "R*3\npartial 2/4\n4 :|\npartial 1/4\n4 | 2 4.") == [
     "line 5: bar 4: it adds up to 1/4, but its meter is 2/4",
     "line 7: bar 5: it adds up to 7/8, but its meter is 3/4",
   ]
 }
 
 test "a wrong multi-bar rest takes its numbers, or one if its count is what's wrong" {
-  expect refusals(start + "R\npartial 1/4\nR*3 | R*0 | 4") == [
+  expect refusals(three_four + "R\npartial 1/4\nR*3 | R*0 | 4") == [
     "line 5: bar 2: a multi-bar rest can't be a partial bar",
     "line 5: bar 5: the count in 'R*0' has to be from 1 to 9999",
     "line 5: bar 6: it adds up to 1/4, but its meter is 3/4",
@@ -326,7 +309,7 @@ test "a wrong multi-bar rest takes its numbers, or one if its count is what's wr
 
 // The bars' numbers, with a + between those that are kept together.
 fn grouped(music: Str) -> Text {
-  bars = read_part(start + music).bars
+  bars = read_part(three_four + music).bars
   bars.map(bar => "{bar.numbers()}{if bar.is_kept_with_next { "+" } else { " " }}").join("").trim()
 }
 
@@ -347,19 +330,20 @@ test "keeps that share a bar make one group, and those that only follow each oth
 
 test "a wrong count is reported with the keep's line" {
   count = each("", "0", "1", "10000", "-2", "+2", "2.5", "two", "2 | R", "9".repeat(30))
-  expect refusals("{start}keep {count}\nR | R")
+  expect refusals("{three_four}keep {count}\nR | R")
     == ["line 3: expected a count of bars from 2 to 9999, but found '{count}'"]
 }
 
 test "each keep with too few bars after it is reported with its line" {
-  expect refusals(start + "R\nkeep 3\nR\nR*8") == ["line 4: 'keep 3' has 2 bars after it"]
-  expect refusals(start + "keep 2") == ["line 3: 'keep 2' has 0 bars after it"]
-  expect refusals(start + "keep 9\nkeep 2\nR\nkeep 2\nR :|")
+  expect refusals(three_four + "R\nkeep 3\nR\nR*8") == ["line 4: 'keep 3' has 2 bars after it"]
+  expect refusals(three_four + "keep 2") == ["line 3: 'keep 2' has 0 bars after it"]
+  expect refusals(three_four + "keep 9\nkeep 2\nR\nkeep 2\nR :|")
     == ["line 3: 'keep 9' has 2 bars after it", "line 6: 'keep 2' has 1 bar after it"]
 }
 
 test "a wrong bar still counts for a keep" {
   wrong_bar = "line 4: bar 1: it adds up to 1/4, but its meter is 3/4"
-  expect refusals(start + "keep 2\n4 | R") == [wrong_bar]
-  expect refusals(start + "keep 3\n4 | R") == [wrong_bar, "line 3: 'keep 3' has 2 bars after it"]
+  expect refusals(three_four + "keep 2\n4 | R") == [wrong_bar]
+  expect refusals(three_four + "keep 3\n4 | R")
+    == [wrong_bar, "line 3: 'keep 3' has 2 bars after it"]
 }

@@ -1,8 +1,12 @@
 import random
-import ./testing/model { Sample, music_of }
 import ./notation
-import ./part { read_part }
-import ./testing/parts { one_line_pages, page_ends, pages_of, part_of, round_setup, turns_of }
+import ./testing/model { Sample, music_of }
+import ./testing/parts {
+  narrow, one_line_pages, page_ends, pages_of, part_of, round_setup, turns_of,
+}
+import ./testing/slow_search {
+  least_missing, least_missing_after, longest_line, part_with_repeats, seconds_free, turned_after,
+}
 
 test "a bar that can't keep the minimum spacing is refused, and one that just can is set" {
   expect pages_of("paper 95.362x297\n16*16").size == 1
@@ -18,9 +22,6 @@ test "a bar that can't keep the minimum spacing is refused, and one that just ca
 test "the time signature that ends a line counts against its width" {
   expect pages_of("paper 93.612x297\n16*16\nmeter 1/4\n4") fails Refusal { .. }
 }
-
-// A line has 80 mm, and a first bar of sixteenths takes 79.5 mm of it.
-const narrow: Text = round_setup("100x100") + "meter 9/8\ntempo 4. = 60"
 
 test "the closing double bar counts against the width of the last bar, and of no other" {
   expect pages_of("{narrow}\n16*18") fails Refusal {
@@ -64,21 +65,6 @@ test "a hundred bars of quarters reach their rest on A4 if lines may be tight en
 
   // The rest goes overleaf, since the first page's lines are tight enough without it.
   expect turns_of(pages_of("tightest 25\n{music}")) == [Turn { available: 8s, verdict: :at_once }]
-}
-
-fn seconds_free(samples: [Sample], at: Size) -> Int {
-  var seconds = 0
-  for sample in samples[at..] {
-    seconds += sample.rest_before
-    if not sample.is_silent { break }
-  }
-
-  for sample in reverse samples[..at] {
-    seconds += sample.rest_after
-    if not sample.is_silent { break }
-  }
-
-  seconds
 }
 
 fn small_pages(samples: [Sample], setup: Str) -> List<Page> {
@@ -137,64 +123,6 @@ test "a turn is flagged just when its rest is short" (
 test "no turn is hurried if there are rests enough" (bars: [Sample; 20]) {
   samples = bars.flat_map(sample => [sample, Sample.long_rest])
   expect small_pages(samples, "opening single").all(page => page.turn?.verdict != :hurried)
-}
-
-// The fewest half seconds that turns can be short by, over all the breaks that NOTES.md allows. It
-// tries every end for every page, and uses nothing from the search or from the timing of rests.
-fn least_missing(music: Part, samples: [Sample]) -> Int? {
-  count = samples.size
-  needed = music.sheet.turn_time.ms()
-
-  // A page starts at some bar, after some number of turns since the last note.
-  var page_starts = Map<(Size, Int), Int>.of_pairs([((0, 0), 0)]), totals = List<Int>()
-  for page in 0..count {
-    ruling = if page == 0 { music.sheet.first_ruling } else { music.sheet.ruling }
-    is_turned = music.sheet.opening is :single or (page % 2 == 0) == (music.sheet.opening is :right)
-    var next_starts = Map<(Size, Int), Int>()
-    for (from, made), missing in page_starts {
-      // A line that fits still does without its last bar, so a page can end at any bar up to here.
-      var furthest = from
-      for _ in 0..ruling.staves { furthest = longest_line(music, furthest) }
-
-      if furthest == count { totals.push(missing) }
-      for end in from + 1..=min(furthest, count - 1) {
-        earlier = if samples[from..end].all(sample => sample.is_silent) { made } else { 0 }
-        short = ((earlier + 1) * needed - 1000 * seconds_free(samples, end)).clamp(0, needed)
-        total = missing + if is_turned { short.ceil_div(500) } else { 0 }
-        next = (end, earlier + if is_turned { 1 } else { 0 })
-        next_starts[next] = min(next_starts.get(next) else total, total)
-      }
-    }
-
-    page_starts = next_starts
-  }
-
-  totals.min()
-}
-
-// Returns `from` if no line fits.
-fn longest_line(music: Part, from: Size, piece: model.Piece = model.Piece {}) -> Size {
-  var end = from, least = 0, weight = 0, is_alone = true
-  for at in from..music.bars.size {
-    demand = spacing.demand(music.sheet, music.bars[at])
-    least += demand.least
-    weight += demand.weight
-    if piece.is_kept_across(at + 1) { continue }
-    next = music.bars.get(at + 1)?.meter
-    courtesy = if next == music.bars[at].meter {
-      0
-    } else {
-      spacing.signature_room(music.sheet, next)
-    }
-
-    has_double_bar = at == music.bars.size - 1 and not music.bars[at].marks.closes
-    double_bar = if has_double_bar { music.sheet.space() } else { 0 }
-    spare = music.sheet.line_width() - least - courtesy - double_bar
-    if spare >= 0 and (is_alone or 100 * spare / weight >= music.sheet.tightest) { end = at + 1 }
-    is_alone = false
-  }
-
-  end
 }
 
 type Staves = Int where 1 <= it <= 4
@@ -258,29 +186,6 @@ test "repeat signs count in the width that a bar needs" {
   expect pages_of(round_setup("99.5x100") + "|: 16*16 :|").size == 1
 }
 
-// A line has room for one bar of sixteenths, or a few others, unless the paper is made wider.
-fn part_with_repeats(edit rng: random.Rng, piece: model.Piece, wider_by: Int = 0) -> Part {
-  setup = [
-    "paper {103 + wider_by + rng.below(30)}x110",
-    "staves {1 + rng.below(2)}",
-    "opening {sheet.Opening.all[rng.below(3)].name}",
-    "turn {notation.thousandths_text(250 * rng.below([16, 64][rng.below(2)]))}",
-    "tightest {[0, 50, 100, 100][rng.below(4)]}",
-  ]
-
-  read_part("{setup.join("\n")}\n{piece.text()}")
-}
-
-fn turned_after(music: Part, ends: [Int]) -> List<Bool> {
-  var turned = List.filled(music.bars.size, false)
-  for page, end in ends[..ends.size - 1] {
-    opening = music.sheet.opening
-    turned[end - 1] = opening is :single or (page % 2 == 0) == (opening is :right)
-  }
-
-  turned
-}
-
 // The one note for these turns, which are all from the same bar to the same bar.
 fn note_for(made: [model.Made], needed: Int) -> Turn? {
   available = try made.map(turn => turn.available).min()
@@ -314,23 +219,6 @@ test "each page shows the turns that are made from it as the part is played" (se
       turn: note_for([jump], needed) else panic("it's made"),
     })
   }
-}
-
-// Tries every way to go on from pages that end at these bars.
-fn least_missing_after(music: Part, piece: model.Piece, ends: [Int]) -> Int {
-  from = ends.last() else 0
-  if from == music.bars.size {
-    return piece.missing(turned_after(music, ends), music.sheet.turn_time.ms())
-  }
-
-  var furthest = from, least = Int.max_value()
-  for _ in 0..music.sheet.ruling.staves { furthest = longest_line(music, furthest, piece) }
-  for end in from + 1..=furthest {
-    if piece.is_kept_across(end) { continue }
-    least = min(least, least_missing_after(music, piece, ends + [end]))
-  }
-
-  least
 }
 
 test "no other breaks leave less time missing as a part with repeats is played" (seed: u32) {

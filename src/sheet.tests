@@ -1,8 +1,4 @@
-fn sheet_with(settings: [(Key, Str)]) -> Sheet {
-  var setup = Setup()
-  for (key, value) in settings { setup.set(key, value) }
-  setup.sheet()
-}
+import ./testing/parts { sheet_with }
 
 test "the default is twelve 7 mm staves on A4, and a title takes the place of one" {
   sheet = sheet_with([(:title, "Trio")])

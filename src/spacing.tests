@@ -1,16 +1,6 @@
 import ./part { read_part }
 import ./rhythm { BeatUnit, Beats }
-import ./testing/parts { part_of }
-
-fn line_of(text: Str, to: Size) -> Line {
-  music = part_of(text)
-  set_line(music.sheet, music.bars, 0, to)
-}
-
-fn rooms(placed: PlacedBar) -> List<Int> {
-  edges = placed.ticks + [placed.right]
-  List.filled_by(placed.ticks.size, i => edges[i + 1] - edges[i])
-}
+import ./testing/parts { line_of, part_of, rooms }
 
 test "longer notes get more room, equal ones the same, and the line is filled" {
   line = line_of("2 4 8 16 32 64 r64 | 3:2(4 4 4) 4 r4 | 1", 2)
