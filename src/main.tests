@@ -1,14 +1,12 @@
 // These tests run the real main on a simulated machine.
-import sim
 import tasks
-import server/scenarios {
-  CommandResult, check_concurrent, read_file, run_command, start_command, write_file,
-}
+import server/scenarios { CommandResult, read_file, run_command, start_command, write_file }
 import ./drawing
+import ./plan { Page }
 import ./testing/parts { common_time, one_bar_lines, round_setup }
 
 // One bar fills each page, and each page is turned.
-const study = """
+pub const study = """
   title Study & <Fugue>
   paper 110x80
   staves 1
@@ -18,7 +16,7 @@ const study = """
   32*8 r2. | 16*14 r8 | r2 32*16 | 16*15 r16 | 16*16
   """
 
-const study_plan = """
+pub const study_plan = """
   Page 1: bar 1
     line  1: bar 1
     Turn: 3.75 s of rest
@@ -37,18 +35,19 @@ const study_plan = """
 
   """
 
-const study_warnings = """
+pub const study_warnings = """
   castoff: page 3, after bar 3: HURRIED TURN: 0 s available, 3 s needed
   castoff: page 4, after bar 4: HURRIED TURN: 0.313 s available, 3 s needed
 
   """
 
-const short = "opening left\nmeter 2/4\ntempo 4 = 60\n4 4"
+pub const short = "opening left\nmeter 2/4\ntempo 4 = 60\n4 4"
 
-const two_bars = "meter 3/4\ntempo 4 = 96\n4 4 4 | 2.\n"
-const two_bars_plan = "Page 1: bars 1-2\n  line  1: bars 1-2\n1 page, 0 turns, 0 hurried\n"
+pub const two_bars = "meter 3/4\ntempo 4 = 96\n4 4 4 | 2.\n"
 
-fn with_tool(scene: fn()) {
+pub const two_bars_plan = "Page 1: bars 1-2\n  line  1: bars 1-2\n1 page, 0 turns, 0 hurried\n"
+
+pub fn with_tool(scene: fn()) {
   scenarios.run(main, autostart: false, files: [("study", study), ("short", short)], scene)
 }
 
@@ -91,295 +90,15 @@ test "a plan that can't be printed is a failure" with scenarios {
   })
 }
 
-fn saved_pages() -> List<Int> {
+pub fn saved_pages() -> List<Int> {
   [1, 2, 3, 4, 5, 6].filter(number => read_file("out/page-00{number}.svg") is not none)
 }
 
-test "each page is saved, and none is left over from an earlier plan" with scenarios {
-  with_tool(() => {
-    expect run_command("study -o out")
-      == CommandResult { stdout: study_plan, stderr: study_warnings }
-    expect saved_pages() == [1, 2, 3, 4, 5]
-    expect read_file("out/page-004.svg")?.contains("HURRIED TURN: 0.313 s available") == true
-    expect run_command("short -o out").exit_code == 0
-    expect saved_pages() == [2]
-  })
-}
-
-// The checksum is written out, so that a change to it can't disown the pages that she already has.
-test "a page that an earlier version saved is still known as castoff's" with scenarios {
-  with_tool(() => {
-    write_file("out/page-002.svg", "<svg/>\n<!-- castoff 5a8a4f9f1f0cd1b9 -->\n")
-    expect run_command("- -o out", input: two_bars) == CommandResult { stdout: two_bars_plan }
-    expect saved_pages() == [1]
-  })
-}
-
-test "nothing is saved if her file has the first page's name" with scenarios {
-  with_tool(() => {
-    write_file("out/page-001.svg", "<svg/>\n")
-    expect run_command("- --out out", input: two_bars) == CommandResult {
-      exit_code: 3,
-      stderr: "castoff: page-001.svg isn't a page as castoff left it, so nothing was saved\n",
-    }
-
-    expect saved_pages() == [1] and read_file("out/page-001.svg") == "<svg/>\n"
-  })
-}
-
-test "other files are never replaced or removed" with scenarios {
-  with_tool(() => {
-    _ = run_command("short -o out")
-    write_file("out/page-005.svg", "her own")
-    expect run_command("study -o out") == CommandResult {
-      exit_code: 3,
-      stderr: "castoff: page-005.svg isn't a page as castoff left it, so nothing was saved\n",
-    }
-
-    expect run_command("short -o out").exit_code == 0
-    expect saved_pages() == [2, 5] and read_file("out/page-005.svg") == "her own"
-  })
-}
-
-test "a page that she has drawn on, and her copy of a page, are kept" with scenarios {
-  with_tool(() => {
-    _ = run_command("short -o out")
-    page = read_file("out/page-002.svg") else panic("it was saved")
-    with_notes = page.replace("</svg>", `<circle cx="40" cy="30" r="1"/></svg>`)
-    write_file("out/page-2.svg", page)
-    write_file("out/page-002.svg", with_notes)
-    exit_code = run_command("short -o out").exit_code
-    expect read_file("out/page-2.svg") == page
-    expect read_file("out/page-002.svg") == with_notes and exit_code == 3
-  })
-}
-
-fn leftover_warning(name: Str) -> Text {
+pub fn leftover_warning(name: Str) -> Text {
   "castoff: {name} was kept, but isn't part of the new plan\n"
 }
 
-test "a page that she has drawn on is named when a shorter plan leaves it behind" with scenarios {
-  with_tool(() => {
-    _ = run_command("study -o out")
-    page = read_file("out/page-003.svg") else panic("it was saved")
-    write_file("out/page-003.svg", page.replace("</svg>", `<circle r="1"/></svg>`))
-    expect run_command("- -o out", input: two_bars)
-      == CommandResult { stdout: two_bars_plan, stderr: leftover_warning("page-003.svg") }
-
-    expect saved_pages() == [1, 3]
-  })
-}
-
-type Change = insert(u8) | flip_bit | cut_short | rename(u8)
-
-test "a page that's changed in any way is hers" (change: Change, position: u16) with scenarios {
-  with_tool(() => {
-    _ = run_command("short -o out")
-    var name = "out/page-002.svg"
-    var hers = scenarios.read_file_bytes(name) else panic("it was saved")
-
-    // Small numbers are drawn most often, so these count back from the end.
-    at = hers.size - 1 - Int(position) % hers.size
-    match change {
-      :insert(byte) => hers.insert(at + 1, byte)
-      :flip_bit => hers[at] = hers[at] ^ 1
-      :cut_short => hers.truncate(at)
-      :rename(number) => name = "out/page-{(Int(number) + 3).zero_pad(3)}.svg"
-    }
-
-    write_file(name, hers)
-    _ = run_command("study -o out")
-    expect scenarios.read_file_bytes(name) == hers
-  })
-}
-
-// Her files, in order of name. The study needs none of these names.
-table HerFile | file: Str                       | is_like_a_page: Bool {
-  notes       | "notes.txt"                     | false
-  no_number   | "page-.svg"                     | false
-  zero        | "page-000.svg"                  | true
-  picture     | "page-001.png"                  | false
-  next        | "page-006.svg"                  | true
-  draft       | "page-007-draft.svg"            | false
-  far         | "page-1000.svg"                 | true
-  unpadded    | "page-2.svg"                    | true
-  stamped     | "page-20270107132500000000.svg" | true
-}
-
-test "a save names, in order, each page in the folder that isn't in its plan" (
-  files: List<HerFile>,
-  is_first_save: Bool,
-  is_output_lost: Bool,
-) with scenarios {
-  with_tool(() => {
-    // This leaves pages 2 to 6, and the study doesn't need the last.
-    if not is_first_save {
-      _ = run_command("- -o out", input: study.replace("single", "left"))
-    }
-
-    for hers in files { write_file("out/{hers.file}", "her own") }
-    leftovers = HerFile.all.filter(hers => hers.is_like_a_page and files.has(hers))
-    warnings = leftovers.map(hers => leftover_warning(hers.file)).join("")
-    if is_output_lost {
-      process = start_command("study -o out")
-      process.close_output()
-      expect process.wait_for_exit(1m) == 3 and process.stderr().starts_with(warnings)
-    } else {
-      expect run_command("study -o out")
-        == CommandResult { stdout: study_plan, stderr: warnings + study_warnings }
-    }
-
-    for hers in files { expect read_file("out/{hers.file}") == "her own" }
-    expect saved_pages().has(6) == files.has(:next)
-  })
-}
-
-test "a part that's refused leaves the pages as they were" with scenarios {
-  with_tool(() => {
-    _ = run_command("short -o out")
-    expect run_command("- -o out", input: "{short} 4").exit_code == 1
-    expect saved_pages() == [2]
-    expect run_command("short -o study").exit_code == 3
-  })
-}
-
-test "two runs at once leave one plan's pages" with scenarios {
-  with_tool(() => check_concurrent("study -o out", "short -o out"))
-}
-
-test "a page that she saves just after the old one has gone is kept, and is in the way"
-    with scenarios {
-  with_tool(() => {
-    _ = run_command("study -o out")
-    for operation in 1..1000 {
-      (result, was_gone) = sim.pause_at_file_operation(
-        operation,
-        1m,
-        () => run_command("study -o out"),
-        _ => {
-          is_gone = read_file("out/page-003.svg") is none
-          if is_gone { write_file("out/page-003.svg", "her own") }
-          is_gone
-        },
-      )
-
-      if was_gone == false { continue }
-      expect read_file("out/page-003.svg") == "her own"
-      expect result.exit_code == 3 and result.stderr.contains("page-003.svg")
-      expect saved_pages() == [1, 2, 3] and not result.stderr.contains("nothing was saved")
-      return
-    }
-
-    panic("the old page never went")
-  })
-}
-
-// The earlier plan has pages 2 to 6, and the study has 1 to 5.
-test "a page that she saves at any point in a run is kept, and named unless she saved over a new one"
-    with scenarios {
-  number = each(1, 3, 6)
-  name = "page-00{number}.svg"
-  with_tool(() => {
-    _ = run_command("study -o new")
-    for operation in 1..1000 {
-      _ = run_command("- -o out", input: study.replace("single", "left"))
-      (result, met) = sim.pause_at_file_operation(
-        operation,
-        1m,
-        () => run_command("study -o out"),
-        _ => {
-          found = read_file("out/{name}")
-          write_file("out/{name}", "her own")
-          found is not none and found == read_file("new/{name}")
-        },
-      )
-
-      was_new = met else return
-      expect read_file("out/{name}") == "her own"
-      if was_new {
-        expect result == CommandResult { stdout: study_plan, stderr: study_warnings }
-      } else if number == 6 {
-        expect result
-          == CommandResult { stdout: study_plan, stderr: leftover_warning(name) + study_warnings }
-      } else {
-        saved = [1, 2, 3, 4, 5].count(page => {
-          read_file("out/page-00{page}.svg") == read_file("new/page-00{page}.svg")
-        })
-
-        what = if saved == 0 { "nothing was saved" } else { "only {saved} of 5 pages" }
-        expect result.exit_code == 3 and result.stderr.starts_with("castoff: {name} ")
-        expect result.stderr.contains(what)
-      }
-
-      scenarios.remove_file("out/{name}")
-    }
-
-    panic("the run never ended")
-  })
-}
-
-test "a page that a killed run left aside gets its name back, unless she has used that since"
-    with scenarios {
-  with_tool(() => {
-    _ = run_command("short -o out")
-    page = read_file("out/page-002.svg") else panic("it was saved")
-    scenarios.remove_file("out/page-002.svg")
-    write_file("out/page-002.svg.castoff-old", page)
-    write_file("out/page-003.svg.castoff-old", "her own")
-    result = run_command("short -o out")
-    expect result.exit_code == 0 and result.stderr == leftover_warning("page-003.svg")
-    expect read_file("out/page-002.svg") == page and read_file("out/page-003.svg") == "her own"
-
-    write_file("out/page-003.svg.castoff-old", "her draft")
-    expect run_command("short -o out") == CommandResult {
-      exit_code: 3,
-      stderr: "castoff: page-003.svg.castoff-old is an earlier version of page-003.svg "
-        + "and is in the way, so nothing was saved\n",
-    }
-
-    expect read_file("out/page-003.svg.castoff-old") == "her draft"
-    expect read_file("out/page-003.svg") == "her own" and saved_pages() == [2, 3]
-  })
-}
-
-test "her page that was left aside is named by each save that doesn't need it" with scenarios {
-  with_tool(() => {
-    write_file("out/page-002.svg.castoff-old", "<svg/>\n")
-    stderr = leftover_warning("page-002.svg")
-    expect run_command("- --out out", input: two_bars)
-      == CommandResult { stdout: two_bars_plan, stderr }
-    expect saved_pages() == [1, 2] and read_file("out/page-002.svg") == "<svg/>\n"
-    expect read_file("out/page-002.svg.castoff-old") is none
-
-    stdout = "Page 1: bars 1-9\n  line  1: bars 1-9\n1 page, 0 turns, 0 hurried\n"
-    expect run_command("- --out out", input: "meter 3/4\ntempo 4 = 96\nR*8 | 2.\n")
-      == CommandResult { stdout, stderr }
-    expect read_file("out/page-001.svg")?.contains(">1-8<") == true
-    expect saved_pages() == [1, 2] and read_file("out/page-002.svg") == "<svg/>\n"
-  })
-}
-
-test "a run that's killed at any point leaves nothing in the way of the next" with scenarios {
-  with_tool(() => {
-    _ = run_command("short -o out")
-    for operation in 1..1000 {
-      process = start_command("short -o out")
-      (_, killed) = sim.pause_at_file_operation(
-        operation,
-        1m,
-        () => process.wait_for_exit(1m),
-        caller => sim.kill(caller),
-      )
-      if killed is none { return }
-      expect run_command("short -o out").exit_code == 0
-      expect saved_pages() == [2] and read_file("out/page-002.svg.castoff-old") is none
-    }
-
-    panic("the run never ended")
-  })
-}
-
-fn run_with_one_bar_lines(setup: Str, music: Str) -> CommandResult {
+pub fn run_with_one_bar_lines(setup: Str, music: Str) -> CommandResult {
   run_command("-", input: "{one_bar_lines}{setup}\n{common_time}{music}\n")
 }
 
