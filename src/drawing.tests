@@ -255,13 +255,6 @@ test "a page's jumps are legible and clear of all else, however full or narrow i
   }
 }
 
-test "kept bars are drawn on one staff, and the keep itself draws nothing" {
-  music = "partial 1/4\n4 | 1 | 1 | 1"
-  numbers = drawn("{one_bar_lines}staves 1\nkeep 3\n{music}").map(svg => words(svg, "number"))
-  expect numbers == [["0", "1", "2"], ["3"]]
-  expect drawn("keep 3\n{music}") == drawn(music)
-}
-
 test "a second ending shows a meter and a tempo that changed in the first" {
   setup = round_setup("79.5x200") + "tempo 4 = 120"
   change = "meter 3/4\ntempo 4 = 60\n"

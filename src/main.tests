@@ -280,147 +280,6 @@ test "a damaged part is cast off or refused" (position: u16, new_byte: u8?) {
   })
 }
 
-test "a group that's too tight gets a line to itself" with scenarios {
-  with_tool(() => {
-    stdout = """
-      Page 1: bar 1
-        line  1: bar 1
-        Turn: 3 s of rest
-      Page 2: bars 2-3
-        line  1: bars 2-3
-      Page 3: bar 4
-        line  1: bar 4
-      3 pages, 1 turn, 0 hurried
-
-      """
-    music = "4 r4 r2\nkeep 2\n1 | 1\n1"
-    expect run_with_one_bar_lines("staves 1", music) == CommandResult { stdout }
-  })
-}
-
-test "a partial bar and a multi-bar rest each count as one bar of a group" with scenarios {
-  with_tool(() => {
-    stdout = """
-      Page 1: bars 0-9
-        line  1: bars 0-9
-        Turn: 32 s of rest
-      Page 2: bar 10
-        line  1: bar 10
-      Page 3: bar 11
-        line  1: bar 11
-      3 pages, 1 turn, 0 hurried
-
-      """
-    music = "keep 3\npartial 1/4\n4 | 1\nR*8 | 1 | 1"
-    expect run_with_one_bar_lines("staves 1", music) == CommandResult { stdout }
-  })
-}
-
-test "keeps that share a bar are one line, and those that follow each other may be two"
-    with scenarios {
-  with_tool(() => {
-    stdout = """
-      Page 1: bars 1-3
-        line  1: bars 1-3
-        Turn: 3 s of rest
-      Page 2: bars 4-5
-        line  1: bars 4-5
-      Page 3: bars 6-7
-        line  1: bars 6-7
-      3 pages, 1 turn, 0 hurried
-
-      """
-    music = "keep 2\n1\nkeep 2\n1\n4 r4 r2\nkeep 2\n1 | 1\nkeep 2\n1\ntempo 4 = 120\nmeter 3/4\n2."
-    expect run_with_one_bar_lines("staves 1", music) == CommandResult { stdout }
-  })
-}
-
-test "other bars may share a group's line" with scenarios {
-  with_tool(() => {
-    stdout = """
-      Page 1: bars 1-3
-        line  1: bars 1-3
-        Turn: 3 s of rest
-      Page 2: bars 4-5
-        line  1: bars 4-5
-      2 pages, 1 turn, 0 hurried
-
-      """
-    music = "keep 2\n1 | 1 | 4 r4 r2 | 4*4 | 4*4"
-    expect run_with_one_bar_lines("paper 100x100\nstaves 1\nopening single", music)
-      == CommandResult { stdout }
-  })
-}
-
-test "a turn is hurried rather than a group parted" with scenarios {
-  with_tool(() => {
-    stdout = """
-      Page 1: bars 1-2
-        line  1: bars 1-2
-        HURRIED TURN: 0 s available, 3 s needed
-      Page 2: bar 3
-        line  1: bar 3
-      2 pages, 1 turn, 1 hurried
-
-      """
-    stderr = """
-      castoff: page 1, after bar 2: HURRIED TURN: 0 s available, 3 s needed
-
-      """
-    music = "keep 2\n4 r4 r2 | 1 | 1"
-    expect run_with_one_bar_lines("staves 1", music) == CommandResult { stdout, stderr }
-  })
-}
-
-test "a group may hold both endings, and the turn back" with scenarios {
-  with_tool(() => {
-    stdout = """
-      Page 1: bar 1
-        line  1: bar 1
-        Turn: 3 s of rest
-      Page 2: bar 2
-        line  1: bar 2
-      Page 3: bars 3-5
-        line  1: bars 3-5
-        After bar 4, back to page 1. HURRIED TURN: 0 s available, 3 s needed
-      3 pages, 2 turns, 1 hurried
-
-      """
-    stderr = """
-      castoff: page 3: After bar 4, back to page 1. HURRIED TURN: 0 s available, 3 s needed
-
-      """
-    music = "|: 4 r4 r2 | 1\nkeep 3\n[1 1 | 1 :| [2 1"
-    expect run_with_one_bar_lines("staves 1", music) == CommandResult { stdout, stderr }
-  })
-}
-
-test "a keep that can't be followed is a mistake in the part" with scenarios {
-  with_tool(() => {
-    expect run_command("-", input: "{common_time}1\nkeep 3\n1\nR*8\n")
-      == CommandResult { exit_code: 1, stderr: "castoff: line 4: 'keep 3' has 2 bars after it\n" }
-    expect run_command("-", input: "{common_time}keep 1\n1 | 1\n") == CommandResult {
-      exit_code: 1,
-      stderr: "castoff: line 3: expected a count of bars from 2 to 9999, but found '1'\n",
-    }
-
-    expect run_with_one_bar_lines("staves 1", "keep 2\n4*4 | 4*4") == CommandResult {
-      exit_code: 1,
-      stderr: "castoff: line 10: bars 1-2: the group needs 44 mm at the minimum spacing, "
-        + "but a line has 40 mm\n",
-    }
-
-    expect run_command("- -o out", input: "{common_time}keep 4\n" + "16*16\n".repeat(4))
-      == CommandResult {
-        exit_code: 1,
-        stderr: "castoff: line 3: bars 1-4: the group needs 194.073 mm at the minimum spacing, "
-          + "but a line has 167.75 mm\n",
-      }
-
-    expect saved_pages().is_empty()
-  })
-}
-
 test "a title costs no staff if there's room for both" with scenarios {
   with_tool(() => {
     stdout = """

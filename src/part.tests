@@ -306,44 +306,3 @@ test "a wrong multi-bar rest takes its numbers, or one if its count is what's wr
     "line 5: bar 6: it adds up to 1/4, but its meter is 3/4",
   ]
 }
-
-// The bars' numbers, with a + between those that are kept together.
-fn grouped(music: Str) -> Text {
-  bars = read_part(three_four + music).bars
-  bars.map(bar => "{bar.numbers()}{if bar.is_kept_with_next { "+" } else { " " }}").join("").trim()
-}
-
-test "a keep counts the bars as they're written" {
-  expect grouped("R\nkeep 3 # a run\nR | R*8\nR | R") == "1 2+3-10+11 12"
-  expect grouped("partial 1/4\nkeep 2\nstaff 6\n4 | R | R") == "0+1 2"
-  expect grouped("R\nkeep 2\npartial 2/4\n2 :|\npartial 1/4\n4 | R") == "1 2+2 3"
-  expect grouped("R\nkeep 3\n[1 R\nmeter 2/4\ntempo 4 = 90\n:| [2 R |: R | R :|") == "1 2+3+4 5"
-  expect grouped("keep 9999\n" + "R\n".repeat(10_000)).ends_with("+9998+9999 10000")
-}
-
-test "keeps that share a bar make one group, and those that only follow each other don't" {
-  expect grouped("keep 2\nR\nkeep 2\nR | R | R") == "1+2+3 4"
-  expect grouped("keep 2\nR | R\nkeep 2\nR | R") == "1+2 3+4"
-  expect grouped("keep 4\nR\nkeep 2\nR | R | R | R") == "1+2+3+4 5"
-  expect grouped("{each("keep 3\nkeep 2", "keep 2\nkeep 3")}\nR | R | R | R") == "1+2+3 4"
-}
-
-test "a wrong count is reported with the keep's line" {
-  count = each("", "0", "1", "10000", "-2", "+2", "2.5", "two", "2 | R", "9".repeat(30))
-  expect refusals("{three_four}keep {count}\nR | R")
-    == ["line 3: expected a count of bars from 2 to 9999, but found '{count}'"]
-}
-
-test "each keep with too few bars after it is reported with its line" {
-  expect refusals(three_four + "R\nkeep 3\nR\nR*8") == ["line 4: 'keep 3' has 2 bars after it"]
-  expect refusals(three_four + "keep 2") == ["line 3: 'keep 2' has 0 bars after it"]
-  expect refusals(three_four + "keep 9\nkeep 2\nR\nkeep 2\nR :|")
-    == ["line 3: 'keep 9' has 2 bars after it", "line 6: 'keep 2' has 1 bar after it"]
-}
-
-test "a wrong bar still counts for a keep" {
-  wrong_bar = "line 4: bar 1: it adds up to 1/4, but its meter is 3/4"
-  expect refusals(three_four + "keep 2\n4 | R") == [wrong_bar]
-  expect refusals(three_four + "keep 3\n4 | R")
-    == [wrong_bar, "line 3: 'keep 3' has 2 bars after it"]
-}

@@ -5,7 +5,7 @@ import ./testing/parts {
   narrow, one_line_pages, page_ends, pages_of, part_of, round_setup, turns_of,
 }
 import ./testing/slow_search {
-  least_missing, least_missing_after, longest_line, part_with_repeats, seconds_free, turned_after,
+  least_missing, least_missing_after, part_with_repeats, seconds_free, turned_after,
 }
 
 test "a bar that can't keep the minimum spacing is refused, and one that just can is set" {
@@ -227,63 +227,6 @@ test "no other breaks leave less time missing as a part with repeats is played" 
   music = part_with_repeats(edit rng, piece)
   missing =
     piece.missing(turned_after(music, page_ends(cast_off(music))), music.sheet.turn_time.ms())
-  expect missing == least_missing_after(music, piece, [])
-}
-
-// The setup of these takes lines 1 to 9. A bar of quarters needs 18.5 mm, and a meter 5 mm.
-test "a group that can't keep the minimum spacing is refused, with what ends its line" {
-  music = "keep 2\n4*4 | 4*4"
-  expect one_line_pages("63.999", "0", music) fails Refusal {
-    messages: [
-      "line 10: bars 1-2: the group needs 44 mm at the minimum spacing, but a line has 43.999 mm",
-    ],
-  }
-
-  expect page_ends(one_line_pages("62", "0", "{music} | 1")) == [2, 3]
-  expect one_line_pages("66.999", "0", "{music}\nmeter 1/4\n4") fails Refusal { .. }
-  expect one_line_pages("65.999", "0", "{music} :| 1") fails Refusal { .. }
-}
-
-test "each group that's too wide is named by its first keep, as is each bar that's too wide" {
-  music = "keep 2\n1 | 1\nkeep 2\n4*4\nkeep 2\n4*4 | R*8\nkeep 2\n16*16 | 1 | 1"
-  expect one_line_pages("60", "0", music) fails Refusal {
-    messages: [
-      "line 12: bars 3-12: the group needs 43.5 mm at the minimum spacing, but a line has 40 mm",
-      "bar 13: it needs 66.5 mm at the minimum spacing, but a line has 40 mm",
-      "line 16: bars 13-14: the group needs 73 mm at the minimum spacing, but a line has 40 mm",
-    ],
-  }
-}
-
-test "a group alone on a line goes down to the minimum spacing at any setting" {
-  expect page_ends(one_line_pages("64", "{each(0, 50, 100)}", "keep 2\n4*4 | 4*4")) == [2]
-}
-
-test "another bar shares a group's line only if the whole line keeps the tightest share" {
-  music = "{each("keep 3\n4*4 | 4*4", "4*4\nkeep 2\n4*4")} | 4 4 4 r4 | 4 r4 r4 r4 | 1"
-  expect page_ends(one_line_pages("118.2", "25", music)) == [4, 5]
-  expect page_ends(one_line_pages("118.199", "25", music)) == [3, 5]
-}
-
-test "groups are kept, with the least time missing, unless one has no room" (seed: u32) {
-  var rng = random.new(seed)
-  var piece = model.draw_piece(edit rng, 2 + rng.below(11))
-  piece.draw_keeps(edit rng)
-  music = part_with_repeats(edit rng, piece, wider_by: rng.below(40))
-  for at in 0..music.bars.size {
-    if not piece.is_kept_across(at) and longest_line(music, at, piece) == at {
-      expect cast_off(music) fails Refusal { .. }
-      return
-    }
-  }
-
-  pages = cast_off(music)
-  for line in pages.flat_map(page => page.lines) {
-    (from, to) = (line.bars[0].bar.number - 1, line.last_bar_number())
-    expect not piece.is_kept_across(to) and to <= longest_line(music, from, piece)
-  }
-
-  missing = piece.missing(turned_after(music, page_ends(pages)), music.sheet.turn_time.ms())
   expect missing == least_missing_after(music, piece, [])
 }
 
