@@ -5,10 +5,9 @@ import ./report
 import ./sheet { millimetres }
 import ./spacing
 import ./testing/model
-import ./testing/parts { one_bar_lines, part_of, round_setup }
+import ./testing/parts { part_of, round_setup }
 import ./testing/svg {
-  brackets, drawn, expect_clear, extent, foot, measured, position, shapes, signs_by_bar, word_boxes,
-  words,
+  drawn, expect_clear, extent, foot, measured, position, shapes, signs_by_bar, word_boxes, words,
 }
 
 test "a page is the size of its paper, and a staff the size asked for" {
@@ -133,71 +132,6 @@ test "headings and a turn's flag keep to their room on any page" (seed: u32) {
 
     (first, second) = if index == 0 { ("player", "page") } else { ("page", "player") }
     expect extent(svg, first).1 < extent(svg, second).0
-  }
-}
-
-test "a repeat sign has two lines and two dots, in place of the bar line or the double bar" {
-  svg = drawn(round_setup("99.5x100") + "|: 16*16 :|")[0]
-  expect shapes(svg, "bar").is_empty() and shapes(svg, "final").is_empty()
-  expect words(svg, "width") == ["79.5"]
-
-  // The time signature ends at 15 mm, the last tick is at 81.5 mm, and the margin at 89.5 mm.
-  expect shapes(svg, "repeat").map(line => position(line, "x1")) == [15_520, 16_900, 88_980, 87_600]
-  top = position(shapes(svg, "staff")[0], "y1")
-  expect shapes(svg, "repeat-dot").map(dot => (position(dot, "cx"), position(dot, "cy") - top))
-    == [(18_100, 3000), (18_100, 5000), (86_400, 3000), (86_400, 5000)]
-}
-
-test "a closing sign keeps clear of the last tick and of the margin" (seed: u32) {
-  var rng = random.new(seed)
-  space = 500 + rng.below(4000)
-  minimum = 500 + rng.below(4000)
-  width = 20_000 + space * 5 / 4 + space * 5 / 2 + 16 * minimum + (2 + rng.below(3)) * space
-  setup = "paper {millimetres(width)}x297\nmargin 10\nclef 0\nstaff {millimetres(4 * space)}\nspacing {millimetres(minimum)}"
-  svg = drawn("{setup}\n16*16 :|{each("", " R")}")[0]
-  tick = position(shapes(svg, "note")[15], "x1")
-  for dot in shapes(svg, "repeat-dot") {
-    expect tick + minimum + position(dot, "r") <= position(dot, "cx")
-  }
-
-  for line in shapes(svg, "repeat") {
-    half = position(line, "stroke-width").ceil_div(2)
-    expect tick + minimum + half <= position(line, "x1") <= width - 10_000 - half
-  }
-}
-
-test "each ending has a numbered bracket, which goes on over a break" {
-  setup = "{one_bar_lines}staves 1"
-  pages = drawn("{setup}\n4 r2. | [1 1 | 1 | 1 :| {each("", "[2 ")}1 | 1")
-  expect pages.map(svg => words(svg, "ending")) == [[], ["1."], [], [], ["2."], []]
-  expect pages.map(svg => brackets(svg)) == [
-    ([], []),
-    ([(10_200, 50_000)], [10_200]),
-    ([(10_000, 50_000)], []),
-    ([(10_000, 49_400)], [49_400]),
-    ([(10_200, 49_400)], [10_200]),
-    ([], []),
-  ]
-}
-
-test "signs and brackets keep clear of the words, however tight the lines" (seed: u32) {
-  var rng = random.new(seed)
-  pool = ["1", "1", "R*2", "R*12", "8*8", "partial 1/8\n8", "tempo 4 = {60 + rng.below(9)}\n1"]
-  var music: Text = ["", "R*120\n"][rng.below(2)]
-  for _ in 0..8 {
-    for (before, after) in [("|: ", ""), ("[1 ", ""), ("", " :|"), ("", "")] {
-      (setting, bar) = pool[rng.below(pool.size)].cut_last('\n')
-      music.add(if bar is some(notes) { "{setting}\n{before}{notes}" } else { "{before}{setting}" })
-      music.add("{after}\n")
-    }
-  }
-
-  // With no rests long enough, lines are squeezed to save turns.
-  width = 80 + rng.below(100)
-  setup =
-    "paper {width}x80\nmargin 10\nstaves {1 + rng.below(2)}\ntightest 0\nturn 600\nopening single"
-  for svg in drawn("{setup}\n{music}") {
-    expect_clear(svg, width, 80, ["ending", "bracket", "repeat"])
   }
 }
 

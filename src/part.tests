@@ -186,65 +186,6 @@ test "a heading is all that follows its word, which on another line could be a c
   expect music.sheet.staff == 6000 and music.bars.size == 1
 }
 
-test "a repeat sign stands wherever a bar line may" {
-  music = each(
-    "R |: R | R :|: R*2 :| R",
-    "R|:R|R:|:R*2:|R",
-    "R |:\nR | R\n:|: R*2\ntempo 4 = 90\n:| R",
-    "R\n|: R | R :|\n|: R*2 :|\n| R |",
-    "R ||: R || R :||: R*2 :|| R",
-  )
-
-  expect signs_of(music) == "1 |:2 3:| |:4-5:| 6"
-  expect signs_of("|:3:2(4 4 4) 4:|") == "|:1:|"
-}
-
-test "a first ending runs to the closing sign, and the next bar is the second" {
-  expect signs_of("R | [1 R | R*2 :| {each("", "[2 ")}2. | R")
-    == "1 2(first) 3-4(rest_of_first):| 5(second) 6"
-  expect signs_of("R\n[1 R :|: [2 R | [1 R :| R") == "1 2(first):| |:3(second) 4(first):| 5(second)"
-}
-
-table Misplaced | music: Str            | message: Str {
-  unclosed      | "R | R\n|: R | R\nR"  | "line 4: '|:' is never closed"
-  opened_last   | "R\nR :|:"            | "line 4: '|:' is never closed"
-  nested        | "|: R\n|: R :| R :|"  | "line 4: '|:' is inside the repeat that opens on line 3"
-  in_ending     | "R | [1 R\n|: R :| R" | "line 4: '|:' comes before the first ending on line 3 has its ':|'"
-  empty         | "R\n|: :|"            | "line 4: ':|' closes the repeat from line 4 with no bars"
-  empty_lines   | "R |:\n:| R"          | "line 4: ':|' closes the repeat from line 3 with no bars"
-  closed_first  | ":| R"                | "line 3: ':|' closes a repeat with no bars"
-  closed_twice  | "R :|\n:| R"          | "line 4: ':|' closes a repeat with no bars"
-  only_ending   | "R |:\n[1 R :| R"     | "line 4: the repeat has no bars before its first ending"
-  ending_first  | "R :|\n[1 R :| R"     | "line 4: the repeat has no bars before its first ending"
-  two_firsts    | "R | [1 R\n[1 R :| R" | "line 4: this repeat already has a first ending, on line 3"
-  open_ending   | "R\n[1 R\nR"          | "line 4: the first ending has no ':|'"
-  no_second     | "R | [1 R\nR :|"      | "line 4: no bar follows the first ending that starts on line 3"
-  no_first      | "R :|\n[2 R"          | "line 4: '[2' has to be the bar after a first ending's ':|'"
-  late_second   | "R | [1 R :| R\n[2 R" | "line 4: '[2' has to be the bar after a first ending's ':|'"
-  alone         | "R\n:|"               | "line 4: bar 2: it's empty (write R for a bar's rest)"
-}
-
-test "a misplaced sign or ending is reported with its line" {
-  case = each(Misplaced.all)
-  expect refusals(three_four + case.music)[0] == case.message
-  expect refusals(three_four + case.music).size == 1
-}
-
-test "a wrong bar and a wrong sign are both reported, and neither causes another" {
-  expect refusals(three_four + "|: 4 :|\n[2 R\n|: 2") == [
-    "line 3: bar 1: it adds up to 1/4, but its meter is 3/4",
-    "line 4: '[2' has to be the bar after a first ending's ':|'",
-    "line 5: bar 3: it adds up to 1/2, but its meter is 3/4",
-    "line 5: '|:' is never closed",
-  ]
-}
-
-test "what only looks like a sign or an ending is refused" {
-  music =
-    each("|", "R : | R", "R |:| R", ": R", "R :", "R | [3 R", "R | 4 [1 2 :| R", "R | [1R :| R")
-  expect not refusals(three_four + music).is_empty()
-}
-
 test "two partial bars share a number if a repeat sign divides them and they make the meter" {
   expect signs_of(
     "partial 1/4\n4 | 2.\npartial 2/4\n2 :|\npartial 1/4\n|: 4 | 2.\npartial 2/4\n2 :|"

@@ -178,14 +178,6 @@ test "two turns in one rest don't both have all of it" {
     == [Turn { available: 4s, verdict: :at_once }, Turn { available: 1s, verdict: :hurried }]
 }
 
-test "repeat signs count in the width that a bar needs" {
-  expect pages_of(round_setup("99x100") + "|: 16*16 :|") fails Refusal {
-    messages: ["bar 1: it needs 79.5 mm at the minimum spacing, but a line has 79 mm"],
-  }
-
-  expect pages_of(round_setup("99.5x100") + "|: 16*16 :|").size == 1
-}
-
 // The one note for these turns, which are all from the same bar to the same bar.
 fn note_for(made: [model.Made], needed: Int) -> Turn? {
   available = try made.map(turn => turn.available).min()

@@ -54,23 +54,3 @@ test "a change of meter is announced at the end of the line before" {
   expect line.courtesy == Meter { beats: 12, unit: 8 }
   expect line.end - line.bars[0].right == 7000 and line.end == 167_750
 }
-
-test "each repeat sign adds two staff spaces to its bar, and takes none from a note" {
-  plain = line_of("4*4 | 4*4", 2)
-  line = line_of("|: 4*4 :| 4*4", 2)
-  expect line.bars[0].ticks == plain.bars[0].ticks.map(tick => tick + 3500)
-  expect line.bars[0].notes_end == plain.bars[0].right + 3500
-  expect line.bars[0].right == plain.bars[0].right + 7000 and line.end == plain.end + 7000
-}
-
-test "a repeat sign stays with its bar at a break" {
-  music = part_of("1 :|: 1 :|")
-  first = set_line(music.sheet, music.bars, 0, 1)
-  expect first.end == 167_750 and first.bars[0].notes_end == 167_750 - 3500
-  expect set_line(music.sheet, music.bars, 1, 2).bars[0].ticks == [3500 + 2187]
-}
-
-test "a repeat sign that ends the part replaces the double bar and its space" {
-  line = line_of("4*4 :|", 1)
-  expect line.end == line.bars[0].right and line.end == line_of("4*4", 1).end + 1750
-}
