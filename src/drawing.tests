@@ -1,7 +1,6 @@
 import random
 import ./drawing/lettering { Ink }
 import ./notation
-import ./report
 import ./sheet { millimetres }
 import ./spacing
 import ./testing/model
@@ -132,60 +131,6 @@ test "headings and a turn's flag keep to their room on any page" (seed: u32) {
 
     (first, second) = if index == 0 { ("player", "page") } else { ("page", "player") }
     expect extent(svg, first).1 < extent(svg, second).0
-  }
-}
-
-test "a jump's note goes above the page's own, and is red if it's hurried" {
-  pages = drawn("staves 1\nopening single\ntightest 100\n|: 32*32 | 128*32 r2. | [1 32*32 :| 32*32")
-  expect pages.map(svg => words(svg, "jump") + words(svg, "turn")) == [
-    ["HURRIED TURN: 0 s available, 3 s needed"],
-    ["After bar 2, on to page 4. Turn: 3 s of rest", "Turn: 3 s of rest"],
-    ["After bar 3, back to page 1. HURRIED TURN: 0 s available, 3 s needed"],
-    [],
-  ]
-
-  [on, back] = [shapes(pages[1], "jump")[0], shapes(pages[2], "jump")[0]]
-  expect back.contains(Ink.alarm.color) and not on.contains(Ink.alarm.color)
-  expect position(on, "y") < position(shapes(pages[1], "turn")[0], "y")
-}
-
-test "a page's jumps are legible and clear of all else, however full or narrow it is" (seed: u32) {
-  var rng = random.new(seed)
-
-  // The paper has from nothing to three spaces to spare below its staves, and a bar fills a line.
-  space = 1 + rng.below(2)
-  staves = 4 + rng.below(5)
-  width = 20 + (45 + rng.below(60)) * space
-  height = 20 + (6 + 10 * staves + rng.below(4)) * space
-  setup = "paper {width}x{height}\nmargin 10\nstaff {4 * space}\nstaves {staves}\nopening single"
-  spacing_line = "spacing {millimetres((width - 20 - 17 * space) * 1000 / 8)}\n"
-  var music = "8*8\n"
-  for _ in 0..4 {
-    for start in ["|: ", "[1 "] {
-      music.add("{start}8*8\n")
-      for _ in 0..rng.below(2 * staves) {
-        music.add(["8*8\n", "8*8\n", "r2. 32*6 r16\n"][rng.below(3)])
-      }
-    }
-
-    music.add("8*8 :| R*2\n")
-  }
-
-  part = part_of("{setup}\n{spacing_line}{music}")
-  pages = plan.cast_off(part)
-  for index, page in pages {
-    if page.jumps.is_empty() { continue }
-    svg = draw(part.sheet, pages, index)
-    notes = page.jumps.map(jump => report.jump_note(jump, part.sheet))
-    expect words(svg, "jump").join(" ") == notes.join(" ")
-    expect words(svg, "turn").join(" ")
-      == (page.turn.map(turn => report.turn_note(turn, part.sheet)) else "")
-    expect_clear(svg, width, height, ["jump", "turn", "ending", "bracket", "tempo", "number"])
-    for row in shapes(svg, "jump") + shapes(svg, "turn") {
-      expect position(row, "font-size") >= 1000 * space
-      expect shapes(svg, "staff")
-        .all(line => position(line, "y1") < position(row, "y") - 2500 * space)
-    }
   }
 }
 

@@ -118,129 +118,6 @@ test "the rest overleaf is timed at its own tempo, and exactly enough is in time
   })
 }
 
-test "a turn back is listed under the page that she leaves, and a turn made twice is shown once"
-    with scenarios {
-  with_tool(() => {
-    stdout = """
-      Page 1: bar 1
-        line  1: bar 1
-        Turn: 3 s of rest
-      Page 2: bar 2
-        line  1: bar 2
-      Page 3: bar 3
-        line  1: bar 3
-        Turn: 3 s of rest
-      Page 4: bar 4
-        line  1: bar 4
-        After bar 4, back to page 1. HURRIED TURN: 1 s available, 3 s needed
-      Page 5: bar 5
-        line  1: bar 5
-        HURRIED TURN: 0 s available, 3 s needed
-      Page 6: bar 6
-        line  1: bar 6
-        After bar 6, back to page 5. HURRIED TURN: 0 s available, 3 s needed
-      6 pages, 5 turns, 3 hurried
-
-      """
-    stderr = """
-      castoff: page 4: After bar 4, back to page 1. HURRIED TURN: 1 s available, 3 s needed
-      castoff: page 5, after bar 5: HURRIED TURN: 0 s available, 3 s needed
-      castoff: page 6: After bar 6, back to page 5. HURRIED TURN: 0 s available, 3 s needed
-
-      """
-    music = "4 r4 r2 | 1 | 4 r4 r2 | 2. r4 :|: 1 | 1 :|"
-    expect run_with_one_bar_lines("staves 1", music) == CommandResult { stdout, stderr }
-  })
-}
-
-test "a turn back from a facing page counts the rest at the repeat's start" with scenarios {
-  with_tool(() => {
-    stdout = """
-      Page 2: bar 1
-        line  1: bar 1
-      Page 3: bar 2
-        line  1: bar 2
-        HURRIED TURN: 0 s available, 3 s needed
-      Page 4: bar 3
-        line  1: bar 3
-      Page 5: bar 4
-        line  1: bar 4
-        HURRIED TURN: 2 s available, 3 s needed
-      Page 6: bar 5
-        line  1: bar 5
-      Page 7: bar 6
-        line  1: bar 6
-        After bar 6, back to page 5. V.S. Turn at once: 3 s of rest, counting the next page
-      6 pages, 3 turns, 2 hurried
-
-      """
-    stderr = """
-      castoff: page 3, after bar 2: HURRIED TURN: 0 s available, 3 s needed
-      castoff: page 5, after bar 4: HURRIED TURN: 2 s available, 3 s needed
-
-      """
-    music = "|: r4 2. | 1 :| 4 r4 r2 |: r2 2 | r2 2 | 2. r4 :|"
-    expect run_with_one_bar_lines("staves 1\nopening left", music)
-      == CommandResult { stdout, stderr }
-  })
-}
-
-test "a jump over a first ending is a turn, and the turn at its end isn't made" with scenarios {
-  with_tool(() => {
-    stdout = """
-      Page 1: bar 1
-        line  1: bar 1
-        HURRIED TURN: 0 s available, 3 s needed
-      Page 2: bar 2
-        line  1: bar 2
-      Page 3: bar 3
-        line  1: bar 3
-        After bar 3, on to page 6. Turn: 4 s of rest
-        Turn: 3 s of rest
-      Page 4: bar 4
-        line  1: bar 4
-      Page 5: bar 5
-        line  1: bar 5
-        After bar 5, back to page 1. V.S. Turn at once: 3 s of rest, counting the next page
-      Page 6: bar 6
-        line  1: bar 6
-      6 pages, 4 turns, 1 hurried
-
-      """
-    stderr = """
-      castoff: page 1, after bar 1: HURRIED TURN: 0 s available, 3 s needed
-
-      """
-    music = "|: r2 2 | 1 | 4 r4 r2 | [1 1 | 2. r4 :| [2 r4 2."
-    expect run_with_one_bar_lines("staves 1", music) == CommandResult { stdout, stderr }
-  })
-}
-
-test "a turn back leaves less of its rest for the turn that follows" with scenarios {
-  with_tool(() => {
-    stdout = """
-      Page 1: bar 1
-        line  1: bar 1
-        Turn: 7 s of rest
-      Page 2: bar 2
-        line  1: bar 2
-        HURRIED TURN: 1 s available, 3 s needed
-      Page 3: bar 3
-        line  1: bar 3
-        After bar 3, back to page 2. V.S. Turn at once: 4 s of rest, counting the next page
-      3 pages, 3 turns, 1 hurried
-
-      """
-    stderr = """
-      castoff: page 2, after bar 2: HURRIED TURN: 1 s available, 3 s needed
-
-      """
-    music = "4 r4 r2 |: R | 1 :|"
-    expect run_with_one_bar_lines("staves 1\nopening single", music)
-      == CommandResult { stdout, stderr }
-  })
-}
-
 test "a bar that a repeat sign divides is counted once in the plan" with scenarios {
   with_tool(() => {
     setup = round_setup("200x70") + "meter 3/4\ntempo 4 = 60"

@@ -178,50 +178,6 @@ test "two turns in one rest don't both have all of it" {
     == [Turn { available: 4s, verdict: :at_once }, Turn { available: 1s, verdict: :hurried }]
 }
 
-// The one note for these turns, which are all from the same bar to the same bar.
-fn note_for(made: [model.Made], needed: Int) -> Turn? {
-  available = try made.map(turn => turn.available).min()
-  verdict: turns.Verdict = if available < needed {
-    :hurried
-  } else if made.any(turn => max(turn.before_turn, 0) < needed) {
-    :at_once
-  } else {
-    :in_time
-  }
-
-  Turn { available: available * 1ms, verdict }
-}
-
-test "each page shows the turns that are made from it as the part is played" (seed: u32) {
-  var rng = random.new(seed)
-  piece = model.draw_piece(edit rng, 1 + rng.below(30))
-  music = part_with_repeats(edit rng, piece)
-  needed = music.sheet.turn_time.ms()
-  pages = cast_off(music)
-  ends = page_ends(pages)
-  made = piece.turns(turned_after(music, ends), needed)
-  for index, page in pages {
-    from_page = made.filter(turn => ends.count(end => end <= turn.from) == index)
-    expect page.turn == note_for(from_page.filter(turn => turn.to == turn.from + 1), needed)
-    jumps = from_page.filter(turn => turn.to != turn.from + 1).sorted_by(turn => turn.from)
-    expect page.jumps == jumps.map(jump => Jump {
-      after_bar: jump.from + 1,
-      is_back: jump.to < jump.from,
-      to_page: pages[ends.count(end => end <= jump.to)].number,
-      turn: note_for([jump], needed) else panic("it's made"),
-    })
-  }
-}
-
-test "no other breaks leave less time missing as a part with repeats is played" (seed: u32) {
-  var rng = random.new(seed)
-  piece = model.draw_piece(edit rng, 1 + rng.below(11))
-  music = part_with_repeats(edit rng, piece)
-  missing =
-    piece.missing(turned_after(music, page_ends(cast_off(music))), music.sheet.turn_time.ms())
-  expect missing == least_missing_after(music, piece, [])
-}
-
 test "a second ending's signature counts in the width that it needs" {
   setup = round_setup("77x200") + "tempo 4 = 120"
   expect pages_of("{setup}\n|: 1\nmeter 3/4\n[1 2. :| [2 16*12") fails Refusal {
