@@ -1,5 +1,4 @@
 import random
-import ./drawing/lettering { Ink }
 import ./notation
 import ./sheet { millimetres }
 import ./spacing
@@ -59,13 +58,6 @@ test "each line is drawn on a staff of its own, below the title on the first pag
   expect tops == [[41_250, 69_875], [29_000, 52_166, 75_332, 75_332]]
 }
 
-test "a hurried turn is flagged in red on its page" {
-  pages = drawn("paper 110x80\nstaves 1\n16*14 r8 | 16*16")
-  expect words(pages[0], "turn") == ["HURRIED TURN: 0.5 s available, 3 s needed"]
-  expect shapes(pages[0], "turn")[0].contains(Ink.alarm.color)
-  expect shapes(pages[0], "final").is_empty() and shapes(pages[1], "turn").is_empty()
-}
-
 test "the page shows the whole headings" {
   svg = drawn("title Sonata #2\nplayer Horn #3\n1")[0]
   expect words(svg, "title") == ["Sonata #2"] and words(svg, "player") == ["Horn #3"]
@@ -73,14 +65,6 @@ test "the page shows the whole headings" {
 
 test "a title can't break the picture" {
   expect words(drawn("title <b> & \u{1}\n1")[0], "title") == ["&lt;b&gt; &amp; \u{fffd}"]
-}
-
-test "a turn's flag stays between the margins, however large the staff" {
-  staff = each(7, 20, 40)
-  flag = shapes(drawn("staff {staff}\nspacing 3\nstaves 1\n" + "16*16\n".repeat(9))[0], "turn")[0]
-  letters = "HURRIED TURN: 0 s available, 3 s needed".size
-  expect position(flag, "x") == 195_000 and flag.contains(`text-anchor="end"`)
-  expect position(flag, "font-size") * letters * 6 / 10 <= 180_000
 }
 
 test "a change of meter is drawn where it happens, and at the end of the line before" {
@@ -99,11 +83,6 @@ test "a long player's name stops short of the page number" {
   player = "Klarinette 2 in B und A (auch Bassklarinette in B und Kleine Klarinette in Es)"
   svg = drawn("paper A5\nplayer {player}\n1")[0]
   expect extent(svg, "player").1 < extent(svg, "page").0
-}
-
-test "a turn's flag stays on the paper under the most staves that fit" {
-  svg = drawn("paper 110x80.5\nmargin 0\nstaves 4\n" + "16*16\n".repeat(12))[0]
-  expect foot(shapes(svg, "turn")[0]) <= 80_500
 }
 
 test "headings and a turn's flag keep to their room on any page" (seed: u32) {

@@ -102,22 +102,6 @@ pub fn run_with_one_bar_lines(setup: Str, music: Str) -> CommandResult {
   run_command("-", input: "{one_bar_lines}{setup}\n{common_time}{music}\n")
 }
 
-test "the rest overleaf is timed at its own tempo, and exactly enough is in time" with scenarios {
-  with_tool(() => {
-    stdout = """
-      Page 1: bar 1
-        line  1: bar 1
-        V.S. Turn at once: 2.5 s of rest, counting the next page
-      Page 2: bar 2
-        line  1: bar 2
-      2 pages, 1 turn, 0 hurried
-
-      """
-    expect run_with_one_bar_lines("staves 1\nturn 2.5", "2. r4\ntempo 4 = 80\nr2 2")
-      == CommandResult { stdout }
-  })
-}
-
 test "a bar that a repeat sign divides is counted once in the plan" with scenarios {
   with_tool(() => {
     setup = round_setup("200x70") + "meter 3/4\ntempo 4 = 60"

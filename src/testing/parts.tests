@@ -1,4 +1,5 @@
 // Makes the parts and the plans that tests look at.
+import ./model { Sample, music_of }
 import ../part { Part, read_part }
 import ../plan { Page }
 import ../sheet { Key, Setup, Sheet }
@@ -68,4 +69,8 @@ pub fn line_of(text: Str, to: Size) -> Line {
 pub fn rooms(placed: PlacedBar) -> List<Int> {
   edges = placed.ticks + [placed.right]
   List.filled_by(placed.ticks.size, i => edges[i + 1] - edges[i])
+}
+
+pub fn small_pages(samples: [Sample], setup: Str) -> List<Page> {
+  pages_of("paper 120x90\n{setup}\n{music_of(samples)}")
 }
