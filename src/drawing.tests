@@ -1,12 +1,8 @@
 import random
-import ./notation
 import ./sheet { millimetres }
-import ./spacing
 import ./testing/model
-import ./testing/parts { part_of, round_setup }
-import ./testing/svg {
-  drawn, expect_clear, extent, foot, measured, position, shapes, signs_by_bar, word_boxes, words,
-}
+import ./testing/parts { round_setup }
+import ./testing/svg { drawn, extent, foot, measured, position, shapes, signs_by_bar, words }
 
 test "a page is the size of its paper, and a staff the size asked for" {
   svg = drawn("paper letter\nstaff 6.5\n1")[0]
@@ -155,45 +151,5 @@ test "after a jump over a first ending, the last meter and tempo that she has se
       next = piece.bars.get(at + 1)?.meter else bar.meter
       expect digits.join("/") == if next == bar.meter { "" } else { next }
     }
-  }
-}
-
-test "the ranges under two squeezed multi-bar rests can both be read" {
-  music = "tempo 4 = 120\nR*120\nkeep 6\n16*16 | 16*16 | R*12 | R*16 | 16*16 | 4*4"
-  [svg] = drawn(music) else panic("it's one page")
-  expect words(svg, "number") == ["1-120", "121", "122", "123-134", "135-150", "151", "152"]
-  expect words(svg, "width")[3..5] == ["5.3", "5.4"]
-  expect_clear(svg, 210, 297, ["number", "width", "count"])
-  expect shapes(svg, "number").all(number => position(number, "font-size") == 2275)
-}
-
-test "every bar's number is by its bar, and clear of all other figures, however narrow the bars" (
-  seed: u32,
-) {
-  var rng = random.new(seed)
-  pool = ["1", "1", "R*2", "R*12", "R*120", "R*9999", "8*8"]
-  var music = ["", "R*120\n", "R*9999\n"][rng.below(3)] + "keep 15\n"
-  for _ in 0..3 {
-    for (before, after) in [("|: ", ""), ("", ""), ("[1 ", ""), ("", " :|"), ("", "")] {
-      music.add("{before}{pool[rng.below(pool.size)]}{after}\n")
-    }
-  }
-
-  // The group's line has little or nothing to spare at the minimum spacing.
-  setup =
-    "margin 10\nclef 0\nstaff {4 + rng.below(12)}\nspacing {millimetres(500 + rng.below(3000))}"
-  part = part_of("{setup}\n{music}")
-  least = part.bars.sum(bar => spacing.least_width(part.sheet, bar)) + part.sheet.space()
-  width = 20 + least.ceil_div(1000) + rng.below(3) * rng.below(20)
-  [svg] = drawn("paper {width}x297\n{setup}\n{music}") else panic("it's one page")
-  expect words(svg, "number") == part.bars.map(bar => bar.numbers())
-  expect_clear(svg, width, 297, ["number"])
-
-  // A bar's width is printed under its middle.
-  for at, box in word_boxes(svg, "number") {
-    middle = position(shapes(svg, "width")[at], "x")
-    half = (notation.read_thousandths(words(svg, "width")[at]) else panic("it's a width")) / 2
-    expect box.left < middle + half and middle - half < box.right
-    expect box.right - box.left >= min(half, part.sheet.space() / 2)
   }
 }

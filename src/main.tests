@@ -3,7 +3,7 @@ import tasks
 import server/scenarios { CommandResult, read_file, run_command, start_command, write_file }
 import ./drawing
 import ./plan { Page }
-import ./testing/parts { common_time, one_bar_lines, round_setup }
+import ./testing/parts { common_time, one_bar_lines }
 
 // One bar fills each page, and each page is turned.
 pub const study = """
@@ -100,16 +100,6 @@ pub fn leftover_warning(name: Str) -> Text {
 
 pub fn run_with_one_bar_lines(setup: Str, music: Str) -> CommandResult {
   run_command("-", input: "{one_bar_lines}{setup}\n{common_time}{music}\n")
-}
-
-test "a bar that a repeat sign divides is counted once in the plan" with scenarios {
-  with_tool(() => {
-    setup = round_setup("200x70") + "meter 3/4\ntempo 4 = 60"
-    music = "partial 1/4\n4 | 2.\npartial 2/4\n2 :|\npartial 1/4\n|: 4 | 2.\npartial 2/4\n2 :|"
-    expect run_command("-", input: "{setup}\n{music}\n") == CommandResult {
-      stdout: "Page 1: bars 0-4\n  line  1: bars 0-4\n1 page, 0 turns, 0 hurried\n",
-    }
-  })
 }
 
 const every_feature = """

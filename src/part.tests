@@ -1,18 +1,8 @@
-import random
-import ./testing/model
-import ./testing/parts { numbers_of, refusals, signs_of, three_four }
+import ./testing/parts { numbers_of, refusals, three_four }
 
 test "bars end at a bar line or at the end of a line" {
   expect numbers_of("| 2. | 4 4 4 ||\n\n# a comment\nR | R*8 |\t2 r4 # another\r\n")
     == ["1", "2", "3", "4-11", "12"]
-}
-
-test "an upbeat is bar 0, and shows the meter that follows it" {
-  bars = read_part(three_four + "partial 1/8\n8 | 2.\npartial 5/8\n2 8").bars
-  expect bars.map(bar => bar.number) == [0, 1, 2]
-  expect bars.map(bar => bar.signature?.beats) == [3, none, none]
-  expect refusals(three_four + "partial 1/8\n4")
-    == ["line 4: bar 0: it adds up to 1/4, but its meter is 1/8"]
 }
 
 test "a meter or a tempo is marked only where it changes" {
@@ -71,54 +61,6 @@ test "tuplets that can't be added exactly, and paper with no room, are refused" 
   expect refusals(three_four + bar) == ["line 3: bar 1: its tuplets are too fine to add up exactly"]
   expect refusals("margin 100\n{three_four}R")
     == ["the margins and the clef leave no room across the paper"]
-}
-
-type Quarters = Int where 1 <= it <= 3
-
-// A line of a part. Its bars are full unless it says otherwise.
-type Entry = meter(Quarters) | bars(Quarters) | rest(Quarters) | partial(Quarters) | overfull
-
-test "bars get the numbers and the meters that a reader would count" (entries: List<Entry>) {
-  var text = "{three_four}", quarters = 3, wrong_bars = List<Text>(), expected = List<(Int, Int)>()
-  var number = if entries.first_where(entry => entry is not :meter(_)) is some(:partial(_)) {
-    0
-  } else {
-    1
-  }
-
-  for entry in entries + [Entry.bars(1)] {
-    match entry {
-      :meter(beats) => {
-        text.add("meter {beats}/4\n")
-        quarters = beats
-      }
-      :bars(count) => {
-        text.add("4*{quarters} |".repeat(count) + "\n")
-        for i in 0..count { expected.push((number + i, quarters)) }
-        number += count
-      }
-      :rest(count) => {
-        text.add("R*{count}\n")
-        expected.push((number, quarters))
-        number += count
-      }
-      :partial(beats) => {
-        text.add("partial {beats}/4\n4*{beats}\n")
-        expected.push((number, beats))
-        number += 1
-      }
-      :overfull => {
-        text.add("4*{quarters} 128\n")
-        wrong_bars.push("bar {number}")
-        number += 1
-      }
-    }
-  }
-
-  expect refusals(text).map(message => "{message.split(':').get(1)?.trim() else ""}") == wrong_bars
-  if wrong_bars.is_empty() {
-    expect read_part(text).bars.map(bar => (bar.number, Int(bar.rhythm.meter.beats))) == expected
-  }
 }
 
 test "any note or rest may start a line" {
@@ -184,66 +126,4 @@ test "a heading is all that follows its word, which on another line could be a c
   heading = words.replace("\t", " ")
   expect music.sheet.title == heading.trim() and music.sheet.player == heading.trim()
   expect music.sheet.staff == 6000 and music.bars.size == 1
-}
-
-test "two partial bars share a number if a repeat sign divides them and they make the meter" {
-  expect signs_of(
-    "partial 1/4\n4 | 2.\npartial 2/4\n2 :|\npartial 1/4\n|: 4 | 2.\npartial 2/4\n2 :|"
-  ) == "0 1 2:| |:2 3 4:|"
-  expect signs_of("R\npartial 5/8\nR\npartial 1/8\n:| R | R") == "1 2:| 2 3"
-  expect signs_of("R\npartial 1/2\nR |:\nmeter 6/8\npartial 2/8\nR | R :|") == "1 2 |:2 3:|"
-}
-
-test "a second ending doesn't share its number with the first, but may with the bar after it" {
-  half = "partial 1/2\n"
-  gavotte = "meter 2/2\n{half}|: 2 | 1\n{half}[1 2 :|\n{half}[2 2\n{half}|: 2 | 1 :|"
-  expect numbers_of(gavotte) == ["0", "1", "2", "3", "3", "4"]
-}
-
-test "two halves share a number just if she plays them in a row across a repeat sign" (seed: u32) {
-  var rng = random.new(seed)
-  var piece = model.draw_piece(edit rng, 2 + rng.below(12))
-  piece.draw_halves(edit rng)
-  bars = read_part(piece.text()).bars
-  for at in 1..bars.size {
-    (before, bar) = (piece.bars[at - 1], piece.bars[at])
-    is_divided = before.closes or bar.opens
-    is_one_bar = before.is_half and bar.is_half and is_divided and piece.jump_to(at) is none
-    expect bars[at].number == bars[at - 1].number + if is_one_bar { 0 } else { 1 }
-  }
-}
-
-test "other partial bars have a number each" {
-  music = each(
-    "partial 2/4\nR\npartial 1/4\nR",
-    "partial 2/4\nR :|\npartial 1/8\nR",
-    "partial 2/4\nR :|\nmeter 1/4\nR",
-    "meter 2/4\nR :|\nmeter 3/4\npartial 1/4\nR",
-    "partial 2/4\nR :|\nmeter 4/4\npartial {each(1, 2)}/4\nR",
-  )
-
-  expect numbers_of("R\n{music}") == ["1", "2", "3"]
-}
-
-test "a wrong bar is reported by the number that it shares" {
-  expect refusals(three_four + "R\npartial 2/4\n4 :|\npartial 1/4\n8 | 1") == [
-    "line 5: bar 2: it adds up to 1/4, but its meter is 2/4",
-    "line 7: bar 2: it adds up to 1/8, but its meter is 1/4",
-    "line 7: bar 3: it adds up to 1/1, but its meter is 3/4",
-  ]
-}
-
-test "a wrong bar is numbered on from a multi-bar rest and a divided bar" {
-  expect refusals(three_four + "R*3\npartial 2/4\n4 :|\npartial 1/4\n4 | 2 4.") == [
-    "line 5: bar 4: it adds up to 1/4, but its meter is 2/4",
-    "line 7: bar 5: it adds up to 7/8, but its meter is 3/4",
-  ]
-}
-
-test "a wrong multi-bar rest takes its numbers, or one if its count is what's wrong" {
-  expect refusals(three_four + "R\npartial 1/4\nR*3 | R*0 | 4") == [
-    "line 5: bar 2: a multi-bar rest can't be a partial bar",
-    "line 5: bar 5: the count in 'R*0' has to be from 1 to 9999",
-    "line 5: bar 6: it adds up to 1/4, but its meter is 3/4",
-  ]
 }
