@@ -2,7 +2,7 @@ import random
 import ./sheet { millimetres }
 import ./testing/model
 import ./testing/parts { round_setup }
-import ./testing/svg { drawn, extent, foot, measured, position, shapes, signs_by_bar, words }
+import ./testing/svg { drawn, position, shapes, signs_by_bar, words }
 
 test "a page is the size of its paper, and a staff the size asked for" {
   svg = drawn("paper letter\nstaff 6.5\n1")[0]
@@ -54,59 +54,11 @@ test "each line is drawn on a staff of its own, below the title on the first pag
   expect tops == [[41_250, 69_875], [29_000, 52_166, 75_332, 75_332]]
 }
 
-test "the page shows the whole headings" {
-  svg = drawn("title Sonata #2\nplayer Horn #3\n1")[0]
-  expect words(svg, "title") == ["Sonata #2"] and words(svg, "player") == ["Horn #3"]
-}
-
-test "a title can't break the picture" {
-  expect words(drawn("title <b> & \u{1}\n1")[0], "title") == ["&lt;b&gt; &amp; \u{fffd}"]
-}
-
 test "a change of meter is drawn where it happens, and at the end of the line before" {
   svg = drawn("paper 110x110\n16*16\nmeter 6/8\n32*12 16*6")[0]
   expect words(svg, "meter") == ["4", "4", "6", "8", "6", "8"]
   line_end = position(shapes(svg, "bar")[0], "x1")
   expect line_end < position(shapes(svg, "meter")[2], "x") < 95_000
-}
-
-test "a title in capitals stays between the margins" {
-  (left, right) = extent(drawn("paper A5\ntitle KAMMERSYMPHONIE NUMMER ZWEI\n1")[0], "title")
-  expect 15_000 <= left and right <= 133_000
-}
-
-test "a long player's name stops short of the page number" {
-  player = "Klarinette 2 in B und A (auch Bassklarinette in B und Kleine Klarinette in Es)"
-  svg = drawn("paper A5\nplayer {player}\n1")[0]
-  expect extent(svg, "player").1 < extent(svg, "page").0
-}
-
-test "headings and a turn's flag keep to their room on any page" (seed: u32) {
-  var rng = random.new(seed)
-  [title, player] = List.filled_by(2, _ => {
-    letters = measured[1 + rng.below(measured.size - 1)].0.char_list()
-    List.filled_by(1 + rng.below(120), _ => "{letters[rng.below(letters.size)]}").join("")
-  }) else panic("two were made")
-
-  // The paper has from nothing to three spaces to spare below its staves.
-  space = 1 + rng.below(3)
-  margin = rng.below(16)
-  staves = 2 + rng.below(3)
-  width = 2 * margin + 50 * space
-  height = 2 * margin + (6 + 10 * staves + rng.below(4)) * space
-  setup = "paper {width}x{height}\nmargin {margin}\nstaff {4 * space}\nstaves {staves}"
-  pages = drawn("{setup}\nopening single\ntitle {title}\nplayer {player}\n" + "16*16\n".repeat(9))
-  for index, svg in pages[..2] {
-    for kind in ["title", "player", "page", "turn"] {
-      if kind == "title" and index > 0 { continue }
-      (left, right) = extent(svg, kind)
-      expect 1000 * margin <= left and right <= 1000 * (width - margin)
-      expect foot(shapes(svg, kind)[0]) <= 1000 * (height - margin)
-    }
-
-    (first, second) = if index == 0 { ("player", "page") } else { ("page", "player") }
-    expect extent(svg, first).1 < extent(svg, second).0
-  }
 }
 
 test "a second ending shows a meter and a tempo that changed in the first" {

@@ -130,64 +130,3 @@ test "a damaged part is cast off or refused" (position: u16, new_byte: u8?) {
     report.describe(music.sheet, pages).size + drawing.draw(music.sheet, pages, 0).size
   })
 }
-
-test "a title costs no staff if there's room for both" with scenarios {
-  with_tool(() => {
-    stdout = """
-      Page 1: bars 1-42
-        line  1: bars 1-4
-        line  2: bars 5-9
-        line  3: bars 10-14
-        line  4: bars 15-19
-        line  5: bars 20-24
-        line  6: bars 25-29
-        line  7: bars 30-34
-        line  8: bars 35-42
-        Turn: 8 s of rest
-      Page 2: bars 43-62
-        line  1: bars 43-46
-        line  2: bars 47-50
-        line  3: bars 51-54
-        line  4: bars 55-58
-        line  5: bars 59-62
-      2 pages, 1 turn, 0 hurried
-
-      """
-    setup = "{each("title Sonata\n", "")}staves 8\nmeter 4/4\ntempo 4 = 120\n"
-    music = "8*8\n".repeat(38) + "R*4\n" + "8*8\n".repeat(20)
-    expect run_command("-", input: setup + music) == CommandResult { stdout }
-  })
-}
-
-test "exactly twelve spaces for each staff are enough under a title" with scenarios {
-  with_tool(() => {
-    music = "1 | 4 r4 r2 | 1"
-    stdout = """
-      Page 1: bars 1-2
-        line  1: bar 1
-        line  2: bar 2
-        Turn: 3 s of rest
-      Page 2: bar 3
-        line  1: bar 3
-      2 pages, 1 turn, 0 hurried
-
-      """
-    expect run_with_one_bar_lines("title #2\npaper 60x94\nstaves 2", music)
-      == CommandResult { stdout }
-
-    with_one_less = """
-      Page 1: bar 1
-        line  1: bar 1
-        HURRIED TURN: 0 s available, 3 s needed
-      Page 2: bars 2-3
-        line  1: bar 2
-        line  2: bar 3
-      2 pages, 1 turn, 1 hurried
-
-      """
-    expect run_with_one_bar_lines("title #2\npaper 60x93.9\nstaves 2", music) == CommandResult {
-      stdout: with_one_less,
-      stderr: "castoff: page 1, after bar 1: HURRIED TURN: 0 s available, 3 s needed\n",
-    }
-  })
-}

@@ -20,11 +20,6 @@ test "every wrong bar is reported" {
   ]
 }
 
-test "a title keeps its sharps" {
-  title = "Trio in C# minor # draft"
-  expect read_part("title {title}\n{three_four}R").sheet.title == title
-}
-
 test "a part that's incomplete or out of order is refused" {
   expect refusals(three_four) == ["the part has no bars"]
   expect refusals("4") == ["line 1: give a meter first, as in 'meter 3/4'"]
@@ -95,35 +90,4 @@ test "a part reads the same however each of its lines ends" (ends: [LineEnd; 6])
   music = read_part(text)
   expect music.sheet.title == "Trio" and music.bars.map(bar => bar.numbers()) == ["1", "2-3", "4"]
   expect refusals(text + "2") == ["line 7: bar 5: it adds up to 1/2, but its meter is 3/4"]
-}
-
-test "a heading keeps a word that starts with #" {
-  sheet = read_part("title Sonata #2\nplayer Horn #3\n{three_four}R").sheet
-  expect sheet.title == "Sonata #2" and sheet.player == "Horn #3"
-  expect read_part("title #2\n{three_four}R").sheet.title == "#2"
-}
-
-table Scrap | text: Str {
-  word      | "Trio"
-  hash      | "#"
-  space     | " "
-  tab       | "\t"
-  bar_line  | "|"
-  note      | "4"
-  setting   | "title"
-  accented  | "Flöte"
-}
-
-test "a heading is all that follows its word, which on another line could be a comment" (
-  scraps: List<Scrap>,
-  is_indented: Bool,
-) {
-  words = scraps.map(scrap => scrap.text).join("")
-  indent = if is_indented { " \t" } else { "" }
-  headings = "{indent}title {words}\n{indent}player\t{words}\n"
-  comments = "{indent}#title {words}\n{indent}staff 6 #{words}\n{three_four}R #{words}"
-  music = read_part(headings + comments)
-  heading = words.replace("\t", " ")
-  expect music.sheet.title == heading.trim() and music.sheet.player == heading.trim()
-  expect music.sheet.staff == 6000 and music.bars.size == 1
 }

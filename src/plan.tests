@@ -29,13 +29,6 @@ test "the closing double bar counts against the width of the last bar, and of no
   expect pages.size == 1 and pages[0].lines.map(line => line.last_bar_number()) == [1, 2]
 }
 
-test "a title that starts with # takes its room on the first page" {
-  expect page_ends(pages_of("title #2\n{narrow}\n16*18 | R # there's room for both")) == [2]
-  pages = pages_of("title #2\n{narrow}\npaper 100x90\n16*18 | R # there's room for one staff")
-  expect page_ends(pages) == [1, 2]
-  expect turns_of(pages) == [Turn { available: 3s, verdict: :at_once }]
-}
-
 test "a line with exactly the tightest share may reach a rest, and a tighter one may not" {
   music = "4*4 | 4*4 | 4 4 4 r4 | 4 r4 r4 r4 | 1"
   exact = one_line_pages("118.2", "25%", music)

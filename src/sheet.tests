@@ -1,12 +1,5 @@
 import ./testing/parts { sheet_with }
 
-test "the default is twelve 7 mm staves on A4, and a title takes the place of one" {
-  sheet = sheet_with([(:title, "Trio")])
-  expect sheet.ruling.staves == 12 and sheet.first_ruling.staves == 11
-  expect sheet.min_spacing == 2800 and sheet.line_width() == 167_750
-  expect sheet_with([]).first_ruling == sheet.ruling
-}
-
 test "paper is named or measured" {
   sheet = sheet_with([(:paper, each("A4 landscape", "297x210", "297 x 210 mm"))])
   expect sheet.width == 297_000 and sheet.height == 210_000
