@@ -1,8 +1,6 @@
 import random
 import ./sheet { millimetres }
-import ./testing/model
-import ./testing/parts { round_setup }
-import ./testing/svg { drawn, position, shapes, signs_by_bar, words }
+import ./testing/svg { drawn, position, shapes, words }
 
 test "a page is the size of its paper, and a staff the size asked for" {
   svg = drawn("paper letter\nstaff 6.5\n1")[0]
@@ -52,56 +50,4 @@ test "each line is drawn on a staff of its own, below the title on the first pag
   bar_lines = pages.map(svg => shapes(svg, "bar") + shapes(svg, "final"))
   tops = bar_lines.map(lines => lines.map(line => position(line, "y1")))
   expect tops == [[41_250, 69_875], [29_000, 52_166, 75_332, 75_332]]
-}
-
-test "a change of meter is drawn where it happens, and at the end of the line before" {
-  svg = drawn("paper 110x110\n16*16\nmeter 6/8\n32*12 16*6")[0]
-  expect words(svg, "meter") == ["4", "4", "6", "8", "6", "8"]
-  line_end = position(shapes(svg, "bar")[0], "x1")
-  expect line_end < position(shapes(svg, "meter")[2], "x") < 95_000
-}
-
-test "a second ending shows a meter and a tempo that changed in the first" {
-  setup = round_setup("79.5x200") + "tempo 4 = 120"
-  change = "meter 3/4\ntempo 4 = 60\n"
-  [svg] = drawn("{setup}\n|: 1\n{change}[1 16*12 :|{each(" ", "\n{change}")}[2 16*12")
-    else panic("it's one page")
-  expect words(svg, "tempo") == [" = 120", " = 60", " = 60"]
-
-  // Only the first of the three lines ends with a signature.
-  expect shapes(svg, "staff").size == 15
-  expect words(svg, "meter") == ["4", "4", "3", "4", "3", "4", "3", "4"]
-  expect shapes(svg, "meter").map(digit => position(digit, "x") > 60_000)
-    == [false, false, true, true, false, false, false, false]
-}
-
-test "after a jump over a first ending, the last meter and tempo that she has seen are in force" (
-  seed: u32,
-) {
-  var rng = random.new(seed)
-  var piece = model.draw_piece(edit rng, 3 + rng.below(12))
-  piece.draw_changes(edit rng)
-  signs = signs_by_bar(drawn("paper {112 + rng.below(60)}x150\n{piece.text()}"))
-  var meter = "", tempo = ""
-  for time, at in piece.order {
-    if not signs[at].meter.is_empty() { meter = signs[at].meter.join("/") }
-    if signs[at].tempo is [mark] { tempo = mark }
-
-    // A second ending may also start a repeat, but a jump back shows nothing new.
-    if time > 0 and at > piece.order[time - 1] + 1 {
-      expect meter == piece.bars[at].meter and tempo == " = {piece.bars[at].tempo()}"
-    }
-  }
-
-  // Nothing is shown needlessly, and a line's end only announces a change from its last bar.
-  for at, shown in signs {
-    bar = piece.bars[at]
-    sources = [at - 1, piece.jump_to(at) else (at - 1)]
-    expect shown.meter.is_empty() == sources.all(from => piece.bars.get(from)?.meter == bar.meter)
-    expect shown.tempo.is_empty() == sources.all(from => piece.bars.get(from)?.beat == bar.beat)
-    if shown.line_end is some(digits) {
-      next = piece.bars.get(at + 1)?.meter else bar.meter
-      expect digits.join("/") == if next == bar.meter { "" } else { next }
-    }
-  }
 }

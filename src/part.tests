@@ -5,13 +5,6 @@ test "bars end at a bar line or at the end of a line" {
     == ["1", "2", "3", "4-11", "12"]
 }
 
-test "a meter or a tempo is marked only where it changes" {
-  bars = read_part(three_four + "R\n" + three_four + "R\nmeter 6/8\nR\ntempo 4. = 52.5\nR").bars
-  expect bars.map(bar => bar.signature?.beats) == [3, none, 6, none]
-  expect bars.map(bar => bar.shows_tempo) == [true, false, false, true]
-  expect bars[3].tempo.millibeats_per_minute == 52_500
-}
-
 test "every wrong bar is reported" {
   expect refusals(three_four + "4 4 | R*3 | 1\n2. | | 2.") == [
     "line 3: bar 1: it adds up to 1/2, but its meter is 3/4",

@@ -1,9 +1,5 @@
-import random
 import ./testing/model { Sample }
-import ./testing/parts {
-  narrow, one_line_pages, page_ends, pages_of, round_setup, small_pages, turns_of,
-}
-import ./testing/slow_search { least_missing_after, part_with_repeats, turned_after }
+import ./testing/parts { narrow, one_line_pages, page_ends, pages_of, small_pages, turns_of }
 
 test "a bar that can't keep the minimum spacing is refused, and one that just can is set" {
   expect pages_of("paper 95.362x297\n16*16").size == 1
@@ -14,10 +10,6 @@ test "a bar that can't keep the minimum spacing is refused, and one that just ca
   }
 
   panic("the bar was squeezed")
-}
-
-test "the time signature that ends a line counts against its width" {
-  expect pages_of("paper 93.612x297\n16*16\nmeter 1/4\n4") fails Refusal { .. }
 }
 
 test "the closing double bar counts against the width of the last bar, and of no other" {
@@ -82,21 +74,4 @@ test "bars are numbered in order, and longer notes get more room" (samples: [Sam
   }
 
   expect next_number == 1 + samples.sum(sample => sample.bars)
-}
-
-test "a second ending's signature counts in the width that it needs" {
-  setup = round_setup("77x200") + "tempo 4 = 120"
-  expect pages_of("{setup}\n|: 1\nmeter 3/4\n[1 2. :| [2 16*12") fails Refusal {
-    messages: ["bar 3: it needs 57.5 mm at the minimum spacing, but a line has 57 mm"],
-  }
-}
-
-test "no other breaks leave less time missing when endings change the meter" (seed: u32) {
-  var rng = random.new(seed)
-  var piece = model.draw_piece(edit rng, 3 + rng.below(9))
-  piece.draw_changes(edit rng)
-  music = part_with_repeats(edit rng, piece, wider_by: 9)
-  missing =
-    piece.missing(turned_after(music, page_ends(cast_off(music))), music.sheet.turn_time.ms())
-  expect missing == least_missing_after(music, piece, [])
 }

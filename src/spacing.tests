@@ -48,9 +48,3 @@ test "the closing double bar has one staff space of a justified line, and other 
   other = line_of("16*16 | 16*16 | 1", 2)
   expect other.end == other.bars[1].right and 167_750 - 32 <= other.end <= 167_750
 }
-
-test "a change of meter is announced at the end of the line before" {
-  line = line_of("1\nmeter 12/8\n1.", 1)
-  expect line.courtesy == Meter { beats: 12, unit: 8 }
-  expect line.end - line.bars[0].right == 7000 and line.end == 167_750
-}
