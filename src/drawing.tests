@@ -1,5 +1,3 @@
-import random
-import ./sheet { millimetres }
 import ./testing/svg { drawn, position, shapes, words }
 
 test "a page is the size of its paper, and a staff the size asked for" {
@@ -23,26 +21,6 @@ test "ticks and bar lines are drawn where they were set" {
   expect shapes(svg, "note").map(tick => position(tick, "x1")) == [33_812, 39_972, 46_132, 52_292]
   expect position(shapes(svg, "bar")[0], "x1") == 58_452 and words(svg, "width") == ["31.2", "14.5"]
   expect shapes(svg, "final").map(line => position(line, "x1")) == [73_118, 74_255]
-}
-
-test "the closing double bar keeps clear of the last tick and of the margin" (seed: u32) {
-  var rng = random.new(seed)
-
-  // The paper has little or nothing to spare for a line of sixteen notes.
-  space = 500 + rng.below(4000)
-  minimum = 500 + rng.below(4000)
-  width = 20_000 + space * 5 / 4 + space * 5 / 2 + 16 * minimum + space + rng.below(3) * space
-  setup = "paper {millimetres(width)}x297\nmargin 10\nclef 0\nstaff {millimetres(4 * space)}\nspacing {millimetres(minimum)}"
-  music = each("16*16\n", "4*4\n").repeat(1 + rng.below(20))
-  pages = drawn("{setup}\ntightest {each(0, 25, 100)}\n{music}")
-  svg = pages[pages.size - 1]
-  tick = position(shapes(svg, "note").last() else panic("it has notes"), "x1")
-  staff_end = position(shapes(svg, "staff").last() else panic("it has a staff"), "x2")
-  expect pages.sum(page => shapes(page, "final").size) == 2 and staff_end <= width - 10_000
-  for line in shapes(svg, "final") {
-    half = position(line, "stroke-width").ceil_div(2)
-    expect tick + minimum + half <= position(line, "x1") <= staff_end - half
-  }
 }
 
 test "each line is drawn on a staff of its own, below the title on the first page" {

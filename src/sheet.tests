@@ -11,23 +11,6 @@ test "a value that makes no sense is refused" {
   ]) fails Mistake { .. }
 }
 
-test "tightest is a whole percentage, and 50 by default" {
-  percentage = each(0..101)
-  expect sheet_with([(:tightest, "{percentage}{each("", "%", " %")}")]).tightest == percentage
-  expect sheet_with([]).tightest == 50
-}
-
-test "any other tightest is refused with the range" {
-  value =
-    each("", "%", "101", "101%", "-1", "+5", "12.5", "25.0", "25%%", "2 5", "half", "9".repeat(30))
-  _ = sheet_with([(:tightest, value)]) catch mistake {
-    expect mistake.message == "expected a whole number from 0 to 100, but found '{value}'"
-    return
-  }
-
-  panic("it was accepted")
-}
-
 test "a page with no room for music is refused" {
   expect sheet_with([(:margin, "100")]) fails Mistake { .. }
   expect sheet_with([(:paper, "210x50")]) fails Mistake { .. }

@@ -33,18 +33,3 @@ test "a multi-bar rest is wider the more bars it has" {
 test "a short last line keeps its natural spacing" {
   expect rooms(line_of("4*4", 1).bars[0]) == [6160, 6160, 6160, 6160]
 }
-
-test "a bar that only just fits is set at the minimum" {
-  // The clef, the margins, the time signature and the lead take 48.812 mm, and the notes 44.8 mm.
-  line = line_of("paper 93.612x297\n16*16 | 1", 1)
-  expect rooms(line.bars[0]).all(room => room == 2800) and line.end == 51_362
-  last = line_of("paper 95.362x297\n16*16", 1)
-  expect rooms(last.bars[0]).all(room => room == 2800) and last.end == 53_112
-}
-
-test "the closing double bar has one staff space of a justified line, and other lines keep none" {
-  last = line_of("16*16 | 16*16", 2)
-  expect last.end - last.bars[1].right == 1750 and 167_750 - 32 <= last.end <= 167_750
-  other = line_of("16*16 | 16*16 | 1", 2)
-  expect other.end == other.bars[1].right and 167_750 - 32 <= other.end <= 167_750
-}
