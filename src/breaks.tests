@@ -1,9 +1,11 @@
 import random
-import ./testing/model { Sample, music_of }
 import ./part { read_part }
 import ./plan
+import ./testing/model { Sample, music_of }
 import ./testing/parts { one_bar_lines, part_of }
 import ./turns
+
+// --- Where the breaks fall ---
 
 fn layout_of(part: Part) -> List<List<Size>> { choose(part, playing.course_of(part.bars)) }
 
@@ -35,6 +37,13 @@ test "a rest before the turn is preferred to one overleaf" {
   expect first_page_size(music) == 47
 }
 
+test "a page ends early so that a repeat needs no turn back" {
+  music = part_of("{one_bar_lines}staves 2\n2. r4 |: 4 r4 r2 | 1 | 1 | 1 :|")
+  expect layout_of(music) == [[1], [2, 3], [4, 5]]
+}
+
+// --- The cost of a line ---
+
 test "a line that's too tight costs more than one that's as much too loose" {
   demand = Demand { least: 10_000, weight: 99_999 }
   scores =
@@ -50,6 +59,8 @@ test "bars on one line keep the tightest share of their weight, and one alone ne
     expect line_cost(narrowest - 1, demand, may_be_parted, false, tightest) is none
   }
 }
+
+// --- Against trying all the breaks ---
 
 // The cost of some breaks, with the turns in playing order, or none if they don't fit.
 fn cost_of(part: Part, visits: [Visit], pages: [List<Size>]) -> Cost? {
@@ -105,6 +116,16 @@ fn numbered_breaks(bar_count: Size, choice: Int) -> List<List<Size>> {
   pages
 }
 
+fn expect_cheapest(music: Part) {
+  visits = playing.course_of(music.bars).visits
+  chosen = cost_of(music, visits, layout_of(music)) else panic("the chosen breaks don't fit")
+  for choice in 0..Int(3).pow(music.bars.size - 1) {
+    if cost_of(music, visits, numbered_breaks(music.bars.size, choice)) is some(other) {
+      expect not other.is_below(chosen)
+    }
+  }
+}
+
 test "no other breaks are cheaper" (
   samples: [Sample; 7],
   opening: sheet.Opening,
@@ -115,16 +136,6 @@ test "no other breaks are cheaper" (
   title = if has_title { "title Trio" } else { "" }
   setup = "{title}\npaper 115x110\nstaves {staves % 3 + 1}\nopening {opening.name}"
   expect_cheapest(part_of("{setup}\ntightest {tightest}\n{music_of(samples)}"))
-}
-
-fn expect_cheapest(music: Part) {
-  visits = playing.course_of(music.bars).visits
-  chosen = cost_of(music, visits, layout_of(music)) else panic("the chosen breaks don't fit")
-  for choice in 0..Int(3).pow(music.bars.size - 1) {
-    if cost_of(music, visits, numbered_breaks(music.bars.size, choice)) is some(other) {
-      expect not other.is_below(chosen)
-    }
-  }
 }
 
 test "nor are any in a part with repeats" (seed: u32, opening: sheet.Opening) {
@@ -149,9 +160,4 @@ test "nor are any that keep the groups" (seed: u32, opening: sheet.Opening) {
   var width = 103
   while not has_room(read_part("paper {width}x110\n{setup}")) { width += 10 }
   expect_cheapest(read_part("paper {width}x110\n{setup}"))
-}
-
-test "a page ends early so that a repeat needs no turn back" {
-  music = part_of("{one_bar_lines}staves 2\n2. r4 |: 4 r4 r2 | 1 | 1 | 1 :|")
-  expect layout_of(music) == [[1], [2, 3], [4, 5]]
 }

@@ -1,9 +1,11 @@
-// These tests run the real main on a simulated machine.
+// These tests run the real main on a simulated machine, as do some of those in rules/.
 import tasks
 import server/scenarios { CommandResult, read_file, run_command, start_command, write_file }
 import ./drawing
 import ./plan { Page }
 import ./testing/parts { common_time, one_bar_lines }
+
+// --- For every test of the command ---
 
 // One bar fills each page, and each page is turned.
 pub const study = """
@@ -51,6 +53,20 @@ pub fn with_tool(scene: fn()) {
   scenarios.run(main, autostart: false, files: [("study", study), ("short", short)], scene)
 }
 
+pub fn run_with_one_bar_lines(setup: Str, music: Str) -> CommandResult {
+  run_command("-", input: "{one_bar_lines}{setup}\n{common_time}{music}\n")
+}
+
+pub fn saved_pages() -> List<Int> {
+  [1, 2, 3, 4, 5, 6].filter(number => read_file("out/page-00{number}.svg") is not none)
+}
+
+pub fn leftover_warning(name: Str) -> Text {
+  "castoff: {name} was kept, but isn't part of the new plan\n"
+}
+
+// --- Input, output and exit codes ---
+
 test "the plan is printed, and hurried turns are also warnings" with scenarios {
   with_tool(() => {
     expected = CommandResult { stdout: study_plan, stderr: study_warnings }
@@ -90,17 +106,7 @@ test "a plan that can't be printed is a failure" with scenarios {
   })
 }
 
-pub fn saved_pages() -> List<Int> {
-  [1, 2, 3, 4, 5, 6].filter(number => read_file("out/page-00{number}.svg") is not none)
-}
-
-pub fn leftover_warning(name: Str) -> Text {
-  "castoff: {name} was kept, but isn't part of the new plan\n"
-}
-
-pub fn run_with_one_bar_lines(setup: Str, music: Str) -> CommandResult {
-  run_command("-", input: "{one_bar_lines}{setup}\n{common_time}{music}\n")
-}
+// --- Damaged input ---
 
 const every_feature = """
   title T #2
