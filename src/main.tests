@@ -2,7 +2,6 @@
 import tasks
 import server/scenarios { CommandResult, read_file, run_command, start_command, write_file }
 import ./drawing
-import ./plan { Page }
 import ./testing/parts { common_time, one_bar_lines }
 
 // --- For every test of the command ---

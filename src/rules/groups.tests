@@ -4,7 +4,7 @@ import random
 import server/scenarios { CommandResult, run_command }
 import ../main { run_with_one_bar_lines, saved_pages, with_tool }
 import ../part { Refusal, read_part }
-import ../plan { Page, cast_off }
+import ../plan { cast_off }
 import ../testing/model
 import ../testing/parts {
   common_time, one_bar_lines, one_line_pages, page_ends, refusals, three_four,

@@ -3,7 +3,6 @@ import random
 import server/scenarios { CommandResult, run_command }
 import ../main { run_with_one_bar_lines, with_tool }
 import ../part { read_part }
-import ../plan { Page }
 import ../sheet
 import ../testing/parts { narrow, page_ends, pages_of, sheet_with, three_four, turns_of }
 import ../testing/svg { drawn, extent, foot, measured, shapes, words }

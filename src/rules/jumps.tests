@@ -4,7 +4,7 @@ import server/scenarios { CommandResult }
 import ../drawing { draw }
 import ../drawing/lettering { Ink }
 import ../main { run_with_one_bar_lines, with_tool }
-import ../plan { Jump, Page, cast_off }
+import ../plan { Jump, cast_off }
 import ../report
 import ../sheet { millimetres }
 import ../testing/model

@@ -5,7 +5,7 @@ import server/scenarios { CommandResult }
 import ../drawing/lettering { Ink }
 import ../main { run_with_one_bar_lines, with_tool }
 import ../notation
-import ../plan { Page, cast_off }
+import ../plan { cast_off }
 import ../sheet
 import ../testing/model { Sample, music_of }
 import ../testing/parts { pages_of, part_of, small_pages, turns_of }
